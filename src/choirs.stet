@@ -1,0 +1,109 @@
+// The choirs and their sections, read from a CSV file that has a row for each section.
+import csv
+import unicode
+import ./input { Mistake, Singers }
+import ./pitch { Pitch }
+
+// A section can't sing outside lowest..=highest, and strains outside easy_low..=easy_high.
+pub data Range { lowest: Pitch, easy_low: Pitch, easy_high: Pitch, highest: Pitch }
+  where lowest <= easy_low <= easy_high <= highest
+
+// `choir` and `voice` are positions in the Roster's lists.
+pub data Section { choir: Size, voice: Size, name: Text, singers: Singers, range: Range }
+
+pub data Choir { name: Text, promised: Size }
+
+// `voices` has the `unicode.name_key` of each different name of a section, such as "alto".
+pub data Roster { choirs: List<Choir>, voices: List<Text>, sections: List<Section> }
+
+// The cells are read as text, so that a message can quote the one that's wrong.
+data Row {
+  choir: Text,
+  promised: Text,
+  section: Text,
+  singers: Text,
+  lowest: Text,
+  easy_low: Text,
+  easy_high: Text,
+  highest: Text,
+}
+
+Row is csv.Csv
+
+fn Row.range(self, line: Int) -> Range {
+  lowest = input.read_pitch(@lowest, line)
+  easy_low = input.read_pitch(@easy_low, line)
+  easy_high = input.read_pitch(@easy_high, line)
+  highest = input.read_pitch(@highest, line)
+  if not (lowest <= easy_low <= easy_high <= highest) {
+    fail Mistake { line, message: "lowest, easy_low, easy_high and highest aren't in rising order" }
+  }
+
+  Range { lowest, easy_low, easy_high, highest }
+}
+
+// Returns none for a blank cell.
+fn Row.promise(self, line: Int) -> Size? {
+  if @promised.is_empty() { return none }
+  if @promised.parse_digits(10) is some(number) and Size.of(number) is some(songs) { return songs }
+  fail Mistake { line, message: "'{@promised}' isn't a number of songs" }
+}
+
+type Builder {
+  roster: Roster = Roster { choirs: [], voices: [], sections: [] },
+  choir_by_name: Map<Text, Size> = Map(),
+  voice_by_name: Map<Text, Size> = Map(),
+  choirs_and_voices: Set<(Size, Size)> = Set(),
+}
+
+// Finds the row's choir, or adds it if this is its first row.
+fn Builder.choir_of(edit self, row: Row, line: Int) -> Size {
+  name = input.read_name(row.choir, "choir", line)
+  promise = row.promise(line)
+  choir = @choir_by_name.get_or_insert(unicode.name_key(name), @roster.choirs.size)
+  if choir == @roster.choirs.size {
+    promised = promise else fail Mistake { line, message: "{name}'s first row needs its promise" }
+    @roster.choirs.push(Choir { name, promised })
+  } else if promise is some(songs) and songs != @roster.choirs[choir].promised {
+    fail Mistake { line, message: "{name} has a different promise on an earlier row" }
+  }
+
+  choir
+}
+
+fn Builder.add(edit self, row: Row, line: Int) {
+  choir = @choir_of(row, line)
+  name = input.read_name(row.section, "section", line)
+  key = unicode.name_key(name)
+  voice = @voice_by_name.get_or_insert(key, @roster.voices.size)
+  if voice == @roster.voices.size { @roster.voices.push(key) }
+  if not @choirs_and_voices.add((choir, voice)) {
+    fail Mistake { line, message: "{row.choir} already has a section called {name}" }
+  }
+
+  singers = input.read_singers(row.singers, line)
+  @roster.sections.push(Section { choir, voice, name, singers, range: row.range(line) })
+}
+
+fn read_rows(text: Str) -> Roster {
+  var rows = csv.named_reader(text, csv.guess_separator(text)), builder = Builder {}
+  rows.rename_columns(name => name.trim().lower_ascii())
+  while rows.next() {
+    // A spreadsheet writes an empty row as a line of separators.
+    if rows.row.all(cell => cell.is_blank()) { continue }
+    builder.add(rows.decode<Row>(csv.RecordOptions { trim_cells: true }), rows.line)
+  }
+
+  if builder.roster.sections.is_empty() { fail Mistake { line: 1, message: "there are no choirs" } }
+  builder.roster
+}
+
+pub fn parse(text: Str) -> Roster fails Mistake {
+  read_rows(text) catch failure {
+    match failure {
+      Mistake(mistake) => fail mistake
+      csv.ParseError(e) => fail Mistake { line: e.line, message: "{e.kind.message()}" }
+      csv.RecordError(e) => fail Mistake { line: e.line, message: "{e.column}: {e.message}" }
+    }
+  }
+}
