@@ -1,0 +1,172 @@
+// The songs and their parts, read from lines of the form "field: value".
+import unicode
+import ./input { Mistake, Singers }
+import ./notes { Note, max_seconds }
+import ./pitch { Key, Shift }
+
+pub type Seconds = Int where 1 <= it <= max_seconds
+
+// `sung_by` has the `unicode.name_key` of each kind of section that may take the part.
+pub data Part { name: Text, sung_by: List<Text>, needs: Singers, notes: List<Note> }
+
+// `shifts` are the allowed keys, as moves from the written `key`.
+pub data Song { title: Text, seconds: Seconds, key: Key, shifts: List<Shift>, parts: List<Part> }
+
+// In `sung_by`, this stands for every section.
+pub const any_voice = "*"
+
+pub fn Part.calls_for(self, voice: Str) -> Bool {
+  @sung_by.any(name => name == voice or name == any_voice)
+}
+
+data Field { name: Text, value: Str, line: Int }
+
+// A "song:" or "part:" line, and the lines after it up to the next of either.
+data Block { heading: Field, fields: List<Field> }
+
+fn Field.mistake(self, take message: Text) -> Mistake { Mistake { line: @line, message } }
+
+table has_field(heading: Str, field: Str) -> Bool {
+  "song" | "length" or "tempo" or "key" or "allowed" => true
+  "part" | "sung by" or "needs" or "notes"           => true
+  _      | _                                         => false
+}
+
+fn read_blocks(text: Str) -> List<Block> {
+  var blocks = List<Block>()
+  for index, written in text.trim_prefix("\u{feff}").lines() {
+    line = index + 1
+    if written.is_blank() or written.trim().starts_with("#") { continue }
+    (name, some(value)) = written.cut(':')
+      else fail Mistake { line, message: "expected a field, a colon and a value" }
+    field = Field { name: name.trim().lower_ascii(), value: value.trim(), line }
+    if field.name == "song" or (field.name == "part" and not blocks.is_empty()) {
+      blocks.push(Block { heading: field, fields: [] })
+      continue
+    }
+
+    edit block = blocks.last() else fail field.mistake("the file has to start with 'song:'")
+    if not has_field(block.heading.name, field.name) {
+      fail field.mistake("a {block.heading.name} has no field '{field.name}'")
+    }
+
+    if field.name != "notes" and block.find(field.name) is not none {
+      fail field.mistake("'{field.name}' is given twice")
+    }
+
+    block.fields.push(field)
+  }
+
+  blocks
+}
+
+fn Block.find(self, name: Str) -> read Field? { @fields.first_where(field => field.name == name) }
+
+fn Block.required(self, name: Str) -> read Field {
+  @find(name) else fail @heading.mistake("this {@heading.name} has no '{name}'")
+}
+
+// Reads minutes and seconds, such as 3:05.
+fn parse_length(text: Str) -> Seconds? {
+  (minutes_text, some(seconds_text)) = text.cut(':') else return none
+  minutes = try minutes_text.parse_digits(10)
+  seconds = try seconds_text.parse_digits(10)
+  if seconds_text.size != 2 or seconds >= 60 or minutes > max_seconds { return none }
+  Seconds.of(minutes * 60 + seconds)
+}
+
+// Reads a key's name, or a signed number of semitones.
+fn parse_shift(word: Str, written: Key) -> Shift? {
+  if word.to_int() is some(semitones) { return Shift.of(semitones) }
+  key = try pitch.parse_key(word)
+  if key.is_minor == written.is_minor { written.shift_to(key) } else { none }
+}
+
+fn read_shifts(allowed: Field, written: Key) -> List<Shift> {
+  var shifts = List<Shift>()
+  for word in allowed.value.replace(",", " ").words() {
+    mode = if written.is_minor { "minor" } else { "major" }
+    shift = parse_shift(word, written) else fail allowed.mistake(
+      "'{word}' isn't a {mode} key or a number of semitones{input.spelling_hint(word)}"
+    )
+    shifts.push_unique(shift)
+  }
+
+  if shifts.is_empty() { fail allowed.mistake("no key is allowed") }
+  shifts.sorted()
+}
+
+fn read_part(block: Block, tempo: Int, seconds: Seconds) -> Part {
+  require tempo >= 1
+
+  name = input.read_name(block.heading.value, "part", block.heading.line)
+  var sung_by: List<Text> = [unicode.name_key(name)], needs: Singers = 1
+  if block.find("sung by") is some(field) {
+    sung_by = field.value.split(',')
+      .list()
+      .map(voice => unicode.name_key(input.read_name(voice, "section", field.line)))
+  }
+
+  if block.find("needs") is some(field) { needs = input.read_singers(field.value, field.line) }
+
+  var sung = List<Note>(), ms = 0
+  for field in block.fields {
+    if field.name != "notes" { continue }
+    ms += notes.read_line(field.value, tempo, field.line, edit sung)
+    if ms > 1000 * seconds { fail field.mistake("these notes go past the song's length") }
+  }
+
+  if sung.is_empty() { fail block.heading.mistake("this part has no notes") }
+  Part { name, sung_by, needs, notes: sung }
+}
+
+fn read_song(block: Block, part_blocks: [Block]) -> Song {
+  title = input.read_name(block.heading.value, "song", block.heading.line)
+
+  length = block.required("length")
+  seconds = parse_length(length.value)
+    else fail length.mistake("the length isn't minutes and seconds from 0:01 to 1440:00")
+
+  beats = block.required("tempo")
+  tempo = beats.value.parse_digits(10) else fail beats.mistake("the tempo isn't a whole number")
+  if tempo < 1 { fail beats.mistake("the tempo has to be at least 1") }
+
+  written = block.required("key")
+  key = pitch.parse_key(written.value) else fail written.mistake(
+    "'{written.value}' isn't a key such as F, Eb or C#m{input.spelling_hint(written.value)}"
+  )
+  var shifts: List<Shift> = [0]
+  if block.find("allowed") is some(allowed) { shifts = read_shifts(allowed, key) }
+
+  var parts = List<Part>(), names = Set<Text>()
+  for part_block in part_blocks {
+    part = read_part(part_block, tempo, seconds)
+    if not names.add(unicode.name_key(part.name)) {
+      fail part_block.heading.mistake("this song already has a part called {part.name}")
+    }
+
+    parts.push(part)
+  }
+
+  if parts.is_empty() { fail block.heading.mistake("this song has no parts") }
+  Song { title, seconds, key, shifts, parts }
+}
+
+pub fn parse(text: Str) -> List<Song> fails Mistake {
+  blocks = read_blocks(text)
+  var songs = List<Song>(), titles = Set<Text>(), at = 0
+  while at < blocks.size {
+    var end = at + 1
+    while end < blocks.size and blocks[end].heading.name == "part" { end += 1 }
+    song = read_song(blocks[at], blocks[at + 1..end])
+    if not titles.add(unicode.name_key(song.title)) {
+      fail blocks[at].heading.mistake("there's already a song called {song.title}")
+    }
+
+    songs.push(song)
+    at = end
+  }
+
+  if songs.is_empty() { fail Mistake { line: 1, message: "there are no songs" } }
+  songs
+}

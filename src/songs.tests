@@ -1,0 +1,80 @@
+const sample = """
+  # A comment.
+  song: Koit: I
+  length: 0:10
+  tempo: 120
+  key: F
+  allowed: G, Eb F +7 -2
+
+  part: High
+    sung by: Soprano, Treble
+    needs: 40
+    notes: C5:1 r:1
+    notes: F#5:2
+  part: Bass
+    notes: F2:20
+
+  Song: Öö
+  length: 2:05
+  tempo: 60
+  key: Am
+  part: All
+  sung by: *
+  notes: A3:1
+  """
+
+fn mistake_in(text: Str) -> Text {
+  _ = parse(text) catch e { return "{e.line}: {e.message}" }
+  "none"
+}
+
+test "songs are read with their keys and parts" {
+  songs = parse(each(sample, "\u{feff}{sample.replace("\n", "\r\n")}"))
+  expect songs.map(song => "{song.title} {song.seconds} {song.shifts}")
+    == ["Koit: I 10 [-2, 0, 2, 7]", "Öö 125 [0]"]
+  expect songs[0].parts == [
+    Part {
+      name: "High",
+      sung_by: ["soprano", "treble"],
+      needs: 40,
+      notes: [Note { pitch: 72, ms: 500 }, Note { pitch: 78, ms: 1000 }],
+    },
+    Part { name: "Bass", sung_by: ["bass"], needs: 1, notes: [Note { pitch: 41, ms: 10_000 }] },
+  ]
+  expect songs[1].parts[0].calls_for("alto") and not songs[0].parts[0].calls_for("alto")
+}
+
+test "the written key isn't allowed if a list leaves it out" {
+  expect parse(sample.replace("G, Eb F +7 -2", "G"))[0].shifts == [2]
+}
+
+test "a mistake is reported with its line" {
+  (right, wrong, message) = each(
+    ("# A comment.", "part: X", "1: the file has to start with 'song:'"),
+    ("tempo: 120", "tempo 120", "4: expected a field, a colon and a value"),
+    ("tempo: 120", "speed: 120", "4: a song has no field 'speed'"),
+    ("tempo: 120", "key: G", "5: 'key' is given twice"),
+    ("tempo: 120", "", "2: this song has no 'tempo'"),
+    ("tempo: 120", "tempo: 0", "4: the tempo has to be at least 1"),
+    ("0:10", "0:60", "3: the length isn't minutes and seconds from 0:01 to 1440:00"),
+    ("0:10", "1440:01", "3: the length isn't minutes and seconds from 0:01 to 1440:00"),
+    ("key: F", "key: Fis", "5: 'Fis' isn't a key such as F, Eb or C#m"),
+    ("G, Eb", "Gm", "6: 'Gm' isn't a major key or a number of semitones"),
+    ("G, Eb F +7 -2", "", "6: no key is allowed"),
+    ("F2:20", "F2:20 r:0.01", "14: these notes go past the song's length"),
+    ("F2:20", "r:1", "13: this part has no notes"),
+    ("Treble", "", "9: the section has no name"),
+    ("part: Bass", "part: HIGH", "13: this song already has a part called HIGH"),
+    ("Öö", "koit: i", "16: there's already a song called koit: i"),
+    ("part: All\nsung by: *\nnotes: A3:1", "", "16: this song has no parts"),
+    (sample, "", "1: there are no songs"),
+  )
+  expect mistake_in(sample.replace(right, wrong)) == message
+}
+
+test "a damaged file is read or refused" (position: u16, byte: u8?) {
+  var bytes = copy sample.bytes
+  at = Int(position) % bytes.size
+  if byte is some(new) { bytes[at] = new } else { bytes.truncate(at) }
+  _ = mistake_in(bytes.utf8_lossy())
+}
