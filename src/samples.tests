@@ -1,0 +1,69 @@
+// Helpers for the other tests: the plain calculation of strain, and made-up choirs and songs.
+import random { Rng }
+import ./choirs { Choir, Range, Roster, Section }
+import ./notes { Note }
+import ./pitch { Key, Shift }
+import ./songs { Part, Song }
+
+// Works out a score note by note, or returns none if a note is outside the limits.
+pub fn plain_strain(notes: [Note], shift: Int, range: Range) -> Int? {
+  var total = 0
+  for note in notes {
+    sung = note.pitch + shift
+    if sung < range.lowest or sung > range.highest { return none }
+    if sung < range.easy_low { total += note.ms * (range.easy_low - sung).pow(2) }
+    if sung > range.easy_high { total += note.ms * (sung - range.easy_high).pow(2) }
+  }
+
+  total
+}
+
+const voices: List<Text> = ["high", "middle", "low"]
+
+// Ranges and notes stay near middle C, so that they often meet at their ends.
+fn any_range(edit rng: Rng) -> Range {
+  (easy_low, easy_high) = (rng.between(55, 60), rng.between(60, 65))
+  Range { lowest: easy_low - rng.below(6), easy_low, easy_high, highest: easy_high + rng.below(6) }
+}
+
+pub fn any_roster(edit rng: Rng, choir_count: Int) -> Roster {
+  var roster = Roster { choirs: [], voices, sections: [] }
+  for choir in 0..choir_count {
+    roster.choirs.push(Choir { name: "Choir {choir}", promised: rng.below(4) })
+    for voice in rng.sample([0, 1, 2], rng.between(1, 3)) {
+      singers = rng.between(1, 9)
+      roster.sections.push(Section {
+        choir,
+        voice,
+        name: voices[voice],
+        singers,
+        range: any_range(edit rng),
+      })
+    }
+  }
+
+  roster
+}
+
+pub fn any_song(edit rng: Rng, title: Str, max_parts: Int, max_keys: Int) -> Song {
+  var parts = List<Part>()
+  for part in 0..rng.between(1, max_parts) {
+    var notes = List<Note>()
+    for _ in 0..rng.between(1, 4) {
+      notes.push(Note { pitch: rng.between(55, 65), ms: 500 * rng.between(1, 4) })
+    }
+
+    sung_by = rng.sample(voices, rng.between(1, 3))
+    parts.push(Part { name: "Part {part}", sung_by, needs: 1, notes })
+  }
+
+  all_shifts: List<Shift> = [-3, -2, -1, 0, 1, 2, 3]
+  shifts = rng.sample(all_shifts, rng.between(1, max_keys)).sorted()
+  Song {
+    title,
+    seconds: rng.between(10, 40),
+    key: Key { tonic: 0, is_minor: false },
+    shifts,
+    parts,
+  }
+}

@@ -1,0 +1,76 @@
+import random
+import ./choirs { Range }
+import ./notes { max_ms }
+import ./pitch { Key, Pitch }
+import ./samples
+import ./songs { Part }
+
+fn song_of(parts: [List<Note>], shifts: [Shift]) -> Song {
+  Song {
+    title: "Song",
+    seconds: 1,
+    key: Key { tonic: 0, is_minor: false },
+    shifts: copy shifts,
+    parts: parts.map(notes => Part { name: "Part", sung_by: [], needs: 1, notes }),
+  }
+}
+
+fn section_of(lowest: Pitch, easy_low: Pitch, easy_high: Pitch, highest: Pitch) -> Section {
+  range = Range { lowest, easy_low, easy_high, highest }
+  Section { choir: 0, voice: 0, name: "Alto", singers: 1, range }
+}
+
+fn expect_plain_scores(song: Song, sections: [Section]) {
+  scores = Scores.of(song, sections)
+  for key, shift in song.shifts {
+    for p, part in song.parts {
+      for s, section in sections {
+        expect scores.strain(key, p, s) == samples.plain_strain(part.notes, shift, section.range)
+      }
+    }
+  }
+}
+
+test "scores that were worked out by hand" {
+  tune: List<Note> = [
+    Note { pitch: 58, ms: 1000 },
+    Note { pitch: 63, ms: 700 },
+    Note { pitch: 70, ms: 500 },
+  ]
+  scores = Scores.of(song_of([tune], [-2, -1, 0, 1]), [section_of(57, 60, 67, 70)])
+  expect scores.strain(0, 0, 0) is none
+  expect scores.strain(1, 0, 0) == 1000 * 9 + 500 * 4
+  expect scores.strain(2, 0, 0) == 1000 * 4 + 500 * 9
+  expect scores.strain(3, 0, 0) is none
+}
+
+test "scores match the plain calculation, over several batches" (seed: u64) {
+  var rng = random.new(seed)
+  song = samples.any_song(edit rng, "Song", max_parts: 11, max_keys: 7)
+  expect_plain_scores(song, samples.any_roster(edit rng, 4).sections)
+}
+
+test "and for any notes, shifts and range" (
+  notes: List<Note>,
+  shifts: List<Shift>,
+  ends: [Pitch; 4],
+) {
+  rising = ends.sorted()
+  expect_plain_scores(song_of([notes], shifts), [
+    section_of(rising[0], rising[1], rising[2], rising[3]),
+    section_of(0, rising[1], rising[2], 127),
+  ])
+}
+
+test "the longest notes, at the ends of the scale and off it" {
+  (low, high) = (Note { pitch: 0, ms: max_ms }, Note { pitch: 127, ms: max_ms })
+  sections = [section_of(0, 0, 0, 127), section_of(0, 127, 127, 127), section_of(0, 0, 127, 127)]
+  song = song_of([[low], [high], [low, high]], [0, -127, -1, 1, 127])
+  expect_plain_scores(song, sections)
+  expect Scores.of(song, sections).strain(0, 1, 0) == 1_393_545_600_000
+}
+
+test "a pitch's time can pass 32 bits" {
+  notes = List.filled(50, Note { pitch: 0, ms: max_ms })
+  expect_plain_scores(song_of([notes], [0]), [section_of(0, 127, 127, 127)])
+}
