@@ -9,13 +9,19 @@ pub data Mistake { line: Int, message: Text }
 pub type Singers = Int where 1 <= it <= 1_000_000
 
 pub fn read_singers(text: Str, line: Int) -> Singers {
-  if text.parse_digits(10) is some(number) and Singers.of(number) is some(singers) { return singers }
+  if text.parse_digits(10) is some(number) and Singers.of(number) is some(singers) {
+    return singers
+  }
+
   fail Mistake { line, message: "'{text}' isn't a number of singers from 1 to 1000000" }
 }
 
 pub fn read_pitch(text: Str, line: Int) -> Pitch {
   if pitch.parse(text) is some(found) { return found }
-  fail Mistake { line, message: "'{text}' isn't a pitch such as C4, F#3 or 60{spelling_hint(text)}" }
+  fail Mistake {
+    line,
+    message: "'{text}' isn't a pitch such as C4, F#3 or 60{spelling_hint(text)}",
+  }
 }
 
 // Estonian scores write H for the English B, and B for the English B flat.

@@ -55,9 +55,14 @@ pub fn Key.shift_to(self, other: Key) -> Shift {
 const major_names: List<Text> = ["C", "Db", "D", "Eb", "E", "F", "F#", "G", "Ab", "A", "Bb", "B"]
 const minor_names: List<Text> = ["C", "C#", "D", "Eb", "E", "F", "F#", "G", "G#", "A", "Bb", "B"]
 
-// Names the key that a shift leads to, as in "Eb (-2)".
+// Names the key that a shift leads to.
 pub fn Key.name_after(self, shift: Shift) -> Text {
   tonic = (@tonic + shift).floor_mod(12)
-  name = if @is_minor { "{minor_names[tonic]}m" } else { major_names[tonic] }
+  if @is_minor { "{minor_names[tonic]}m" } else { major_names[tonic] }
+}
+
+// Names that key with its shift, as in "Eb (-2)".
+pub fn Key.label_after(self, shift: Shift) -> Text {
+  name = @name_after(shift)
   if shift == 0 { name } else if shift > 0 { "{name} (+{shift})" } else { "{name} ({shift})" }
 }

@@ -22,7 +22,7 @@ test "a song moves to another key by the shortest way" {
 }
 
 test "a key is named with its shift" {
-  expect key("F").name_after(0) == "F" and key("F").name_after(-2) == "Eb (-2)"
-  expect key("Am").name_after(4) == "C#m (+4)" and key("C").name_after(-12) == "C (-12)"
+  expect key("F").label_after(0) == "F" and key("F").label_after(-2) == "Eb (-2)"
+  expect key("Am").label_after(4) == "C#m (+4)" and key("C").label_after(-12) == "C (-12)"
   expect parse_key("Fmaj") is none
 }
