@@ -1,0 +1,81 @@
+// Shares out a song's sections among its parts, where a section may be able to take several.
+import ./input { Singers }
+
+pub data Choice { part: Size, strain: Int }
+
+// A section, and where its choices are in the list that all the candidates share.
+pub data Candidate { section: Size, singers: Singers, first: Size, end: Size } where first < end
+
+type Seating {
+  candidates: [Candidate],
+  choices: [Choice],
+  part_of: List<Size>,
+  // The voices on each part, less what it needs.
+  spare: List<Int>,
+}
+
+fn Seating.choices_of(self, at: Size) -> [Choice] {
+  @choices[@candidates[at].first..@candidates[at].end]
+}
+
+fn Seating.seat_on_thinnest_part(edit self, at: Size) {
+  choice = @choices_of(at).min_by(choice => (@spare[choice.part], choice.strain))
+    else panic("a candidate has a choice")
+  part = choice.part
+  @part_of[at] = part
+  @spare[part] += @candidates[at].singers
+}
+
+// Tries to move a section of at least this size to the part. If that would leave its old part
+// short, another section has to replace it there first. This is an augmenting path, as in bipartite
+// matching, so if each part needs just one section, it succeeds whenever there's a way.
+fn Seating.recruit(edit self, part: Size, at_least: Int, edit visited: [Bool]) -> Bool {
+  visited[part] = true
+  for at in 0..@candidates.size {
+    (singers, from) = (@candidates[at].singers, @part_of[at])
+    if visited[from] or singers < at_least { continue }
+    if not @choices_of(at).any(choice => choice.part == part) { continue }
+
+    missed = singers - max(@spare[from], 0)
+    if missed <= 0 or @recruit(from, missed, edit visited) {
+      @spare[from] -= singers
+      @spare[part] += singers
+      @part_of[at] = part
+      return true
+    }
+  }
+
+  false
+}
+
+// Returns a part for each candidate, from among its choices. `needs` has each part's fewest voices.
+pub fn seat(candidates: [Candidate], choices: [Choice], needs: [Singers]) -> List<Size> {
+  var seating = Seating {
+    candidates,
+    choices,
+    part_of: List.filled(candidates.size, Size(0)),
+    spare: needs.map(singers => -singers),
+  }
+
+  // Sections with a choice go last, and largest first, so that they can even out the parts.
+  var flexible = List<Size>()
+  for at, candidate in candidates {
+    if candidate.end - candidate.first > 1 {
+      flexible.push(at)
+    } else {
+      seating.seat_on_thinnest_part(at)
+    }
+  }
+
+  flexible.sort_by_int(at => -candidates[at].singers)
+  for at in flexible { seating.seat_on_thinnest_part(at) }
+
+  for part in 0..needs.size {
+    while seating.spare[part] < 0 {
+      var visited = List.filled(needs.size, false)
+      if not seating.recruit(part, 1, edit visited) { break }
+    }
+  }
+
+  seating.part_of
+}
