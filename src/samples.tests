@@ -1,4 +1,4 @@
-// Helpers for the other tests: the plain calculation of strain, and made-up choirs and songs.
+// Helpers for the other tests: plain calculations, and made-up choirs and songs.
 import random { Rng }
 import ./choirs { Choir, Range, Roster, Section }
 import ./notes { Note }
@@ -16,6 +16,19 @@ pub fn plain_strain(notes: [Note], shift: Int, range: Range) -> Int? {
   }
 
   total
+}
+
+pub fn plain_choir_sings(song: Song, shift: Int, roster: Roster, choir: Int, max_strain: Int) -> Bool {
+  var is_called = false
+  for section in roster.sections {
+    parts = song.parts.filter(part => part.sung_by.has(roster.voices[section.voice]))
+    if section.choir != choir or parts.is_empty() { continue }
+    is_called = true
+    strains = parts.filter_map(part => plain_strain(part.notes, shift, section.range))
+    if not strains.any(strain => strain <= max_strain) { return false }
+  }
+
+  is_called
 }
 
 const voices: List<Text> = ["high", "middle", "low"]

@@ -1,0 +1,75 @@
+import random
+import ./choirs
+import ./samples
+import ./songs
+
+const choirs_text = """
+  choir,promised,section,singers,lowest,easy_low,easy_high,highest
+  Wide,0,Alto,10,F3,A3,D5,E5
+  Wide,,Bass,5,E2,G2,A3,D4
+  Wide,,Treble,3,C5,C5,C5,C5
+  Narrow,0,Bass,2,E2,G2,A3,D4
+  Narrow,,Alto,7,G3,A3,A4,C5
+  Children,0,Treble,30,C4,D4,C5,E5
+  """
+
+const song_text = """
+  song: Koit
+  length: 2:00
+  tempo: 60
+  key: C
+  allowed: C D
+  part: Alto
+  needs: 17
+  notes: C5:2
+  part: Bass
+  notes: C3:2
+  """
+
+fn lineup_of(key: Size, max_strain: Int) -> Lineup {
+  (song, roster) = (songs.parse(song_text)[0], choirs.parse(choirs_text))
+  Audition.new(song, roster, max_strain).lineup(key)
+}
+
+test "a choir sings without the sections that the song doesn't call for" {
+  lineup = lineup_of(0, max_strain: 18_000)
+  expect lineup.rests == [none, none, some(:not_called)]
+  expect lineup.voices == [17, 7] and lineup.singers() == 24 and lineup.strain() == 18_000
+  expect lineup.thin_part(songs.parse(song_text)[0]) is none
+}
+
+test "a whole choir rests if one section would strain too much" {
+  lineup = lineup_of(0, max_strain: 17_999)
+  expect lineup.rests[1] == some(:strained(4)) and lineup.voices == [10, 5]
+  expect lineup.thin_part(songs.parse(song_text)[0]) == 0
+}
+
+test "no allowance for strain lets a section past its limits" {
+  lineup = lineup_of(1, max_strain: Int.max_value())
+  expect lineup.rests[1] == some(:out_of_reach(4)) and lineup.voices == [10, 5]
+}
+
+test "a lineup matches a plain calculation" (seed: u64, max_strain: u16) {
+  var rng = random.new(seed)
+  roster = samples.any_roster(edit rng, 6)
+  song = samples.any_song(edit rng, "Song", max_parts: 4, max_keys: 3)
+  audition = Audition.new(song, roster, max_strain)
+  for key, shift in song.shifts {
+    lineup = audition.lineup(key)
+    var voices = List.filled(song.parts.size, 0)
+    for s, section in roster.sections {
+      choir_sings = samples.plain_choir_sings(song, shift, roster, section.choir, max_strain)
+      is_called = song.parts.any(part => part.sung_by.has(section.name))
+      expect (lineup.rests[section.choir] is none) == choir_sings
+      expect (lineup.seats[s] is not none) == (choir_sings and is_called)
+
+      seat = lineup.seats[s] else continue
+      part = song.parts[seat.part]
+      expect part.sung_by.has(section.name) and seat.strain <= max_strain
+      expect samples.plain_strain(part.notes, shift, section.range) == seat.strain
+      voices[seat.part] += section.singers
+    }
+
+    expect lineup.voices == voices
+  }
+}
