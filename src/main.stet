@@ -7,14 +7,25 @@ import system
 import ./choirs
 import ./festival { Festival }
 import ./input { Mistake }
+import ./report
 import ./sheets
 import ./songs
+import ./survey
 
 // Checks every song in every allowed key against every choir's voices.
 type Command =
-  | strain(choirs: cli.File, songs: cli.File)  // print every strain score, as CSV
+  | keys(choirs: cli.File, songs: cli.File, Keys)  // compare each song's keys
+  | strain(choirs: cli.File, songs: cli.File)      // print every strain score, as CSV
+
+// This is as much as 30 seconds of singing two semitones outside the easy range.
+const default_max_strain = 120_000
+
+data Keys {
+  max_strain: Size = default_max_strain,  // the most that a song may ask of a section
+}
 
 Command is cli.Cli
+Keys is cli.Cli
 
 data Stop { exit_code: u8, message: Text }
 
@@ -37,6 +48,11 @@ fn read_festival(choirs_file: cli.File, songs_file: cli.File) -> Festival {
 
 fn run(command: Command) {
   match command {
+    :keys(choirs_file, songs_file, options) => {
+      festival = read_festival(choirs_file, songs_file)
+      text = report.keys(festival, survey.survey(festival, options.max_strain))
+      io.with_stdout(add => add(text))
+    }
     :strain(choirs_file, songs_file) => {
       festival = read_festival(choirs_file, songs_file)
       io.with_stdout(add => sheets.write_strains(festival, add))

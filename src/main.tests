@@ -44,6 +44,28 @@ test "strain prints every score" with scenarios {
   with_tool(() => expect run_command("strain c s") == CommandResult { stdout: expected })
 }
 
+test "keys compares a song's keys" with scenarios {
+  with_tool(() => {
+    expect run_command("keys c s") == CommandResult {
+      stdout: """
+        Koit, 2:00
+          Key     Choirs  Singers  Strain  Alto  Bass
+          C            2       22   18000    17     5  best
+          D (+2)       1       15    8000    10     5
+
+        """,
+    }
+
+    expect run_command("keys c s --max-strain 0").stdout == """
+      Koit, 2:00
+        Key     Choirs  Singers  Strain  Alto  Bass
+        C            1       15       0    10     5  best
+        D (+2)       0        0       0     0     0  Alto needs 1
+
+      """
+  })
+}
+
 test "a section's name that's in only one file gets a warning" with scenarios {
   with_tool(() => {
     write_file("s", songs_text.replace("Bass", "Basses"))

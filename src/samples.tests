@@ -18,7 +18,13 @@ pub fn plain_strain(notes: [Note], shift: Int, range: Range) -> Int? {
   total
 }
 
-pub fn plain_choir_sings(song: Song, shift: Int, roster: Roster, choir: Int, max_strain: Int) -> Bool {
+pub fn plain_choir_sings(
+  song: Song,
+  shift: Int,
+  roster: Roster,
+  choir: Int,
+  max_strain: Int,
+) -> Bool {
   var is_called = false
   for section in roster.sections {
     parts = song.parts.filter(part => part.sung_by.has(roster.voices[section.voice]))
