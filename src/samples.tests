@@ -1,6 +1,7 @@
 // Helpers for the other tests: plain calculations, and made-up choirs and songs.
 import random { Rng }
 import ./choirs { Choir, Range, Roster, Section }
+import ./festival { Festival }
 import ./notes { Note }
 import ./pitch { Key, Shift }
 import ./songs { Part, Song }
@@ -85,4 +86,10 @@ pub fn any_song(edit rng: Rng, title: Str, max_parts: Int, max_keys: Int) -> Son
     shifts,
     parts,
   }
+}
+
+pub fn any_festival(edit rng: Rng, choir_count: Int, song_count: Int) -> Festival {
+  var songs = List<Song>()
+  for at in 0..song_count { songs.push(any_song(edit rng, "Song {at}", max_parts: 2, max_keys: 3)) }
+  Festival { roster: any_roster(edit rng, choir_count), songs }
 }
