@@ -1,5 +1,40 @@
-// Looks for the program of the greatest merit.
+// Looks for the program of the greatest merit. That's as hard as set cover, so only a small problem
+// is solved exactly. A larger one gets a local search, with fixed seeds so that runs agree.
+import parallel
+import random { Rng }
 import ./draft { Draft, Problem }
+
+const max_exact_programs = 200_000
+const starts = 8
+const rounds_per_start = 4000
+
+// `is_best` means that every program was tried.
+pub data Found { draft: Draft, is_best: Bool }
+
+pub fn search(problem: Problem) -> Found {
+  var allowance = max_exact_programs
+  if has_few_programs(problem, problem.entries.size, problem.budget, edit allowance) {
+    Found { draft: best_of_all(problem), is_best: true }
+  } else {
+    Found { draft: best_nearby(problem, rounds_per_start), is_best: false }
+  }
+}
+
+// Counts off the programs that `try_all` would visit, and returns false if the allowance runs out.
+fn has_few_programs(problem: Problem, end: Size, time_left: Int, edit allowance: Int) -> Bool {
+  allowance -= 1
+  var song_start: Size = 0
+  for at in 0..end {
+    entry = problem.entries[at]
+    if entry.song != problem.entries[song_start].song { song_start = at }
+    if entry.cost > time_left { continue }
+    if not has_few_programs(problem, song_start, time_left - entry.cost, edit allowance) {
+      return false
+    }
+  }
+
+  allowance >= 0
+}
 
 // Tries every way to add entries from before `end`. Going from the first entry keeps the recursion
 // shallow, since a depth of n is only reached after 2^(n - 1) programs.
@@ -14,8 +49,80 @@ fn try_all(problem: Problem, end: Size, edit draft: Draft, edit best: Draft) {
   }
 }
 
-pub fn best_of_all(problem: Problem) -> Draft {
+fn best_of_all(problem: Problem) -> Draft {
   var draft = Draft.empty(problem), best = Draft.empty(problem)
   try_all(problem, problem.entries.size, edit draft, edit best)
   best
+}
+
+// Keeps adding the entry that does the most for each second that it takes.
+fn fill(problem: Problem, edit draft: Draft) {
+  loop {
+    var best: Size? = none, best_rates = (-1.0, -1.0)
+    for at, entry in problem.entries {
+      if not draft.has_room_for(entry) { continue }
+      cost = F64(entry.cost)
+      rates = (F64(draft.gain(entry)) / cost, F64(entry.merit.singer_seconds) / cost)
+      if rates > best_rates { (best, best_rates) = (at, rates) }
+    }
+
+    draft.add(problem, best else return)
+  }
+}
+
+// Takes out a few songs at random, and forces in a random entry, taking out more if it needs room.
+fn shake(problem: Problem, edit draft: Draft, edit rng: Rng) {
+  forced = rng.below(problem.entries.size)
+  entry = problem.entries[forced]
+  draft.remove(problem, entry.song)
+
+  var songs = draft.chosen.filter_map(chosen => chosen.map(at => problem.entries[at].song))
+  var extra = rng.below(4)
+  while not songs.is_empty() and (extra > 0 or not draft.has_room_for(entry)) {
+    draft.remove(problem, songs.swap_remove(rng.below(songs.size)))
+    extra -= 1
+  }
+
+  draft.add(problem, forced)
+}
+
+// Goes on until no single addition, swap or change of key improves the draft.
+fn polish(problem: Problem, edit draft: Draft) {
+  loop {
+    before = draft.merit
+    for song in 0..problem.song_count {
+      var best = draft.chosen[song], best_merit = draft.merit
+      draft.remove(problem, song)
+      for at, entry in problem.entries {
+        if not draft.has_room_for(entry) { continue }
+        merit = draft.merit_with(entry)
+        if merit > best_merit { (best, best_merit) = (at, merit) }
+      }
+
+      if best is some(at) { draft.add(problem, at) }
+    }
+
+    if draft.merit == before { return }
+  }
+}
+
+fn climb(problem: Problem, seed: u64, rounds: Int) -> Draft {
+  var rng = random.new(seed), draft = Draft.empty(problem)
+  fill(problem, edit draft)
+  for _ in 0..rounds {
+    var trial = copy draft
+    shake(problem, edit trial, edit rng)
+    fill(problem, edit trial)
+    if trial.merit >= draft.merit { draft = trial }
+  }
+
+  polish(problem, edit draft)
+  draft
+}
+
+fn best_nearby(problem: Problem, rounds: Int) -> Draft {
+  require not problem.entries.is_empty()
+
+  drafts = parallel.filled_by(starts, start => climb(problem, u64(start), rounds))
+  drafts.max_by(draft => draft.merit) else panic("there's at least one start")
 }

@@ -67,3 +67,56 @@ test "trying every program finds the best that the rules allow" (seed: u64, limi
   expect plain_merit(festival, versions, timing, keys_of(best, problem)) == best.merit
   expect best.merit == plain_best(festival, versions, timing, [])
 }
+
+test "the local search keeps to the rules, and no single change improves its program" (
+  seed: u64,
+  limit: u8,
+) {
+  var rng = random.new(seed)
+  festival = samples.any_festival(edit rng, choir_count: 8, song_count: 7)
+  versions = survey.survey(festival, max_strain)
+  timing = Timing { limit, gap: 5 }
+  problem = Problem.of(festival, versions, timing)
+  if problem.entries.is_empty() { return }
+
+  found = best_nearby(problem, rounds: 2)
+  keys = keys_of(found, problem)
+  expect plain_merit(festival, versions, timing, keys) == found.merit
+  for dropped in 0..keys.size {
+    for version in versions.flat_map(song => song) {
+      var changed = copy keys
+      changed[dropped] = none
+      changed[version.song] = version.key
+      if plain_merit(festival, versions, timing, changed) is some(merit) {
+        expect merit <= found.merit
+      }
+    }
+  }
+}
+
+fn sample_problem(seed: u64, song_count: Int, limit: Size) -> Problem {
+  var rng = random.new(seed)
+  festival = samples.any_festival(edit rng, choir_count: 20, song_count)
+  Problem.of(festival, survey.survey(festival, max_strain), Timing { limit, gap: 5 })
+}
+
+test "on these problems, the local search finds the best program" {
+  problem = sample_problem(u64(each(0..10)), song_count: 14, limit: 120)
+  expect best_nearby(problem, rounds: 100).merit == best_of_all(problem).merit
+}
+
+test "only a problem with few programs is solved exactly" {
+  expect search(sample_problem(1, song_count: 6, limit: 120)).is_best
+  expect search(sample_problem(1, song_count: 6, limit: 0)).is_best
+
+  // Each of 10 songs is left out or sung in one of its entries' keys.
+  problem = sample_problem(1, song_count: 10, limit: 1000)
+  var programs = 1
+  for song in 0..10 {
+    programs *= 1 + problem.entries.count(entry => entry.song == song)
+  }
+
+  var enough = programs, too_few = programs - 1
+  expect has_few_programs(problem, problem.entries.size, problem.budget, edit enough)
+  expect not has_few_programs(problem, problem.entries.size, problem.budget, edit too_few)
+}
