@@ -39,7 +39,14 @@ fn Entry.of(version: Version, seconds: Seconds, timing: Timing) -> Entry {
     ease: -version.strain,
     nearness: -version.shift.abs(),
   }
-  Entry { song: version.song, key: version.key, cost: seconds + timing.gap, choirs: version.choirs, merit }
+
+  Entry {
+    song: version.song,
+    key: version.key,
+    cost: seconds + timing.gap,
+    choirs: version.choirs,
+    merit,
+  }
 }
 
 // Returns true if this key is better than the other in every program.

@@ -5,8 +5,10 @@ import cli
 import io
 import system
 import ./choirs
+import ./draft { Timing }
 import ./festival { Festival }
 import ./input { Mistake }
+import ./program
 import ./report
 import ./sheets
 import ./songs
@@ -14,17 +16,30 @@ import ./survey
 
 // Checks every song in every allowed key against every choir's voices.
 type Command =
+  | plan(choirs: cli.File, songs: cli.File, Plan)  // recommend keys and a program
   | keys(choirs: cli.File, songs: cli.File, Keys)  // compare each song's keys
   | strain(choirs: cli.File, songs: cli.File)      // print every strain score, as CSV
 
 // This is as much as 30 seconds of singing two semitones outside the easy range.
 const default_max_strain = 120_000
 
+type Span = Duration
+  where it >= 0s and it.micros() % 1_000_000 == 0, "must be a whole number of seconds"
+
+data Plan {
+  time: Span,                             // the program's time limit, such as 90m or 2h30m
+  gap: Span = 0s,                         // the pause between songs
+  max_strain: Size = default_max_strain,  // the most that a song may ask of a section
+}
+
+fn Plan.timing(self) -> Timing { Timing { limit: @time.seconds(), gap: @gap.seconds() } }
+
 data Keys {
   max_strain: Size = default_max_strain,  // the most that a song may ask of a section
 }
 
 Command is cli.Cli
+Plan is cli.Cli
 Keys is cli.Cli
 
 data Stop { exit_code: u8, message: Text }
@@ -48,6 +63,13 @@ fn read_festival(choirs_file: cli.File, songs_file: cli.File) -> Festival {
 
 fn run(command: Command) {
   match command {
+    :plan(choirs_file, songs_file, options) => {
+      festival = read_festival(choirs_file, songs_file)
+      versions = survey.survey(festival, options.max_strain)
+      chosen = program.plan(festival, versions, options.timing(), options.max_strain)
+      text = report.plan(festival, versions, chosen, options.timing().limit)
+      io.with_stdout(add => add(text))
+    }
     :keys(choirs_file, songs_file, options) => {
       festival = read_festival(choirs_file, songs_file)
       text = report.keys(festival, survey.survey(festival, options.max_strain))

@@ -44,6 +44,60 @@ test "strain prints every score" with scenarios {
   with_tool(() => expect run_command("strain c s") == CommandResult { stdout: expected })
 }
 
+test "plan shows the voices, the rests and the broken promises" with scenarios {
+  with_tool(() => {
+    write_file("s", "{songs_text}\n{songs_text.replace("Koit", "Öö").replace("C D", "D")}")
+    expect run_command("plan c s --time 4m10s --gap 10s") == CommandResult {
+      stdout: """
+        The best program has 2 songs, and takes 4:10 of 4:10.
+
+        1. Koit in C, 2:00
+          22 singers from 2 choirs, with a strain of 18000
+          Alto: 17, Bass: 5
+          No choir rests.
+
+        2. Öö in D (+2), 2:00
+          15 singers from 1 choir, with a strain of 8000
+          Alto: 10, Bass: 5
+          Resting:
+            Õie  out of reach for its Alto
+
+        Choirs below their promise:
+          Õie  sings 1 of 2 promised  1 song is within its reach
+
+        """,
+    }
+
+    one_second_less = run_command("plan c s --time 4m9s --gap 10s").stdout
+    expect one_second_less.starts_with("The best program has 1 song, and takes 2:00 of 4:09.")
+    expect one_second_less.contains("Songs left out:\n  Öö  no time for it\n")
+
+    gentle = run_command("plan c s --time 2h --max-strain 0").stdout
+    expect gentle.contains("Õie  too much strain for its Alto\n")
+    expect gentle.contains("Öö  too few voices on a part, in every allowed key\n")
+  })
+}
+
+test "plan with no time, and with more than can be used" with scenarios {
+  with_tool(() => {
+    expect run_command("plan c s --time 0s").stdout == """
+      The best program has 0 songs, and takes 0:00 of 0:00.
+
+      Songs left out:
+        Koit  no time for it
+
+      Choirs below their promise:
+        Kaja  sings 0 of 1 promised  1 song is within its reach
+        Õie   sings 0 of 2 promised  1 song is within its reach
+
+      """
+
+    write_file("c", choirs_text.replace("Õie,2", "Õie,1"))
+    endless = run_command("plan c s --time 1000000h --gap 1000000h").stdout
+    expect endless.ends_with("\nEvery choir sings as many songs as it was promised.\n")
+  })
+}
+
 test "keys compares a song's keys" with scenarios {
   with_tool(() => {
     expect run_command("keys c s") == CommandResult {
@@ -86,7 +140,9 @@ test "each way to fail has its exit code" with scenarios {
 
     expect run_command("strain x s")
       == CommandResult { exit_code: 2, stderr: "reach: \"x\": no such file or folder\n" }
-    expect run_command("strain c").exit_code == 2
+    for wrong in ["strain c", "plan c s", "plan c s --time 1.5s", "keys c s --max-strain -1"] {
+      expect run_command(wrong).exit_code == 2
+    }
 
     process = start_command("strain c s")
     process.close_output()

@@ -90,6 +90,9 @@ pub fn any_song(edit rng: Rng, title: Str, max_parts: Int, max_keys: Int) -> Son
 
 pub fn any_festival(edit rng: Rng, choir_count: Int, song_count: Int) -> Festival {
   var songs = List<Song>()
-  for at in 0..song_count { songs.push(any_song(edit rng, "Song {at}", max_parts: 2, max_keys: 3)) }
+  for at in 0..song_count {
+    songs.push(any_song(edit rng, "Song {at}", max_parts: 2, max_keys: 3))
+  }
+
   Festival { roster: any_roster(edit rng, choir_count), songs }
 }
