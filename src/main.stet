@@ -16,9 +16,10 @@ import ./survey
 
 // Checks every song in every allowed key against every choir's voices.
 type Command =
-  | plan(choirs: cli.File, songs: cli.File, Plan)  // recommend keys and a program
-  | keys(choirs: cli.File, songs: cli.File, Keys)  // compare each song's keys
-  | strain(choirs: cli.File, songs: cli.File)      // print every strain score, as CSV
+  | plan(choirs: cli.File, songs: cli.File, Plan)   // recommend keys and a program
+  | parts(choirs: cli.File, songs: cli.File, Plan)  // print who sings what in it, as CSV
+  | keys(choirs: cli.File, songs: cli.File, Keys)   // compare each song's keys
+  | strain(choirs: cli.File, songs: cli.File)       // print every strain score, as CSV
 
 // This is as much as 30 seconds of singing two semitones outside the easy range.
 const default_max_strain = 120_000
@@ -69,6 +70,12 @@ fn run(command: Command) {
       chosen = program.plan(festival, versions, options.timing(), options.max_strain)
       text = report.plan(festival, versions, chosen, options.timing().limit)
       io.with_stdout(add => add(text))
+    }
+    :parts(choirs_file, songs_file, options) => {
+      festival = read_festival(choirs_file, songs_file)
+      versions = survey.survey(festival, options.max_strain)
+      chosen = program.plan(festival, versions, options.timing(), options.max_strain)
+      io.with_stdout(add => sheets.write_parts(festival, chosen, add))
     }
     :keys(choirs_file, songs_file, options) => {
       festival = read_festival(choirs_file, songs_file)

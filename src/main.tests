@@ -98,6 +98,21 @@ test "plan with no time, and with more than can be used" with scenarios {
   })
 }
 
+test "parts lists what each section sings" with scenarios {
+  with_tool(() => {
+    header = "song,key,shift,choir,section,singers,part,strain\n"
+    expect run_command("parts c s --time 0s") == CommandResult { stdout: header }
+
+    write_file("s", songs_text.replace("C D", "D"))
+    expect run_command("parts c s --time 2m").stdout == header + """
+      Koit,D,2,Kaja,Alto,10,Alto,8000
+      Koit,D,2,Kaja,Bass,5,Bass,0
+      Koit,D,2,Õie,Alto,7,,
+
+      """
+  })
+}
+
 test "keys compares a song's keys" with scenarios {
   with_tool(() => {
     expect run_command("keys c s") == CommandResult {
