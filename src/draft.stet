@@ -100,6 +100,8 @@ pub fn Draft.has_room_for(self, entry: Entry) -> Bool {
   entry.cost <= @time_left and @chosen[entry.song] is none
 }
 
+pub fn Draft.keeps_every_promise(self) -> Bool { @waiting.is_empty() }
+
 // Returns how many promised songs the entry would add.
 pub fn Draft.gain(self, entry: Entry) -> Int { @waiting.count_shared(entry.choirs) }
 

@@ -6,7 +6,11 @@ import ./draft { Draft, Problem }
 
 const max_exact_programs = 200_000
 const starts = 8
-const rounds_per_start = 4000
+const rounds_per_start = 10_000
+
+// A promised song is weighed as a power of two singer-seconds in this range.
+const min_weight_bits = 10
+const max_weight_bits = 26
 
 // `is_best` means that every program was tried.
 pub data Found { draft: Draft, is_best: Bool }
@@ -55,15 +59,16 @@ fn best_of_all(problem: Problem) -> Draft {
   best
 }
 
-// Keeps adding the entry that does the most for each second that it takes.
-fn fill(problem: Problem, edit draft: Draft) {
+// Keeps adding the entry that does the most for each second that it takes. A promised song counts
+// as `weight` singer-seconds.
+fn fill(problem: Problem, edit draft: Draft, weight: F64) {
   loop {
-    var best: Size? = none, best_rates = (-1.0, -1.0)
+    var best: Size? = none, best_rate = -1.0
     for at, entry in problem.entries {
       if not draft.has_room_for(entry) { continue }
-      cost = F64(entry.cost)
-      rates = (F64(draft.gain(entry)) / cost, F64(entry.merit.singer_seconds) / cost)
-      if rates > best_rates { (best, best_rates) = (at, rates) }
+      worth = weight * F64(draft.gain(entry)) + F64(entry.merit.singer_seconds)
+      rate = worth / F64(entry.cost)
+      if rate > best_rate { (best, best_rate) = (at, rate) }
     }
 
     draft.add(problem, best else return)
@@ -106,13 +111,29 @@ fn polish(problem: Problem, edit draft: Draft) {
   }
 }
 
+fn neighbor(problem: Problem, draft: Draft, weight: F64, edit rng: Rng) -> Draft {
+  var trial = copy draft
+  shake(problem, edit trial, edit rng)
+  fill(problem, edit trial, weight)
+  trial
+}
+
 fn climb(problem: Problem, seed: u64, rounds: Int) -> Draft {
   var rng = random.new(seed), draft = Draft.empty(problem)
-  fill(problem, edit draft)
+  promises_first = F64(1 << max_weight_bits)
+  fill(problem, edit draft, promises_first)
+
+  // At first only promises count, which leaves the search free to wander among equal programs.
   for _ in 0..rounds {
-    var trial = copy draft
-    shake(problem, edit trial, edit rng)
-    fill(problem, edit trial)
+    if draft.keeps_every_promise() { break }
+    trial = neighbor(problem, draft, promises_first, edit rng)
+    if trial.merit.promised_songs >= draft.merit.promised_songs { draft = trial }
+  }
+
+  // Then the weight varies, to bring in large songs that keep the promises just as well.
+  for _ in 0..rounds {
+    weight = F64(1 << rng.between(min_weight_bits, max_weight_bits))
+    trial = neighbor(problem, draft, weight, edit rng)
     if trial.merit >= draft.merit { draft = trial }
   }
 

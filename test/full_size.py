@@ -25,7 +25,7 @@ def make_choirs():
         print("choir,promised,section,singers,lowest,easy_low,easy_high,highest", file=out)
         for number in range(CHOIRS):
             choir, width = f"Choir {number}", rng.randint(4, 8)
-            promises[choir] = rng.randint(2, 14)
+            promises[choir] = rng.randint(2, 14) if number else SONGS  # One is sure to fall short.
             for voice in rng.choice(KINDS):
                 low = CENTERS[voice] - width - rng.randint(0, 1)
                 high = CENTERS[voice] + width + rng.randint(0, 1)
