@@ -1,8 +1,8 @@
 // Who sings which part of one song in one key, and which choirs rest.
-import ./choirs { Roster }
+import ./choirs { Roster, Section }
 import ./seating { Candidate, Choice }
 import ./songs { Song }
-import ./strain { Scores }
+import ./strain { Scores, is_within_limits, plain_strain }
 
 // Why a choir rests. The last two have the position of the first section that can't take a part.
 pub type Rest = not_called | out_of_reach(section: Size) | strained(section: Size)
@@ -20,16 +20,51 @@ pub type Lineup {
   pub readonly rests: List<Rest?>,
 }
 
+// The seat's part has no note outside the section's limits, and its strain is the plain one.
+pub spec fn Seat.suits(self, section: Section, song: Song, shift: Int) -> Bool {
+  @part < song.parts.size
+    and is_within_limits(song.parts[@part].notes, shift, section.range)
+    and @strain == plain_strain(song.parts[@part].notes, shift, section.range)
+}
+
+pub spec fn singers_on(part: Int, seats: [Seat?], sections: [Section]) -> Int {
+  if seats.is_empty() or seats.size > sections.size { return 0 }
+  last = seats.size - 1
+  singers = if seats[last] is some(seat) and seat.part == part { sections[last].singers } else { 0 }
+  singers_on(part, seats[..last], sections) + singers
+}
+
+pub spec fn has_seat(choir: Int, seats: [Seat?], sections: [Section]) -> Bool {
+  seats.size <= sections.size
+    and any s, seat in seats { seat is not none and sections[s].choir == choir }
+}
+
+// Every seat suits its section, the totals add up, and a choir rests just if it has no seat.
+pub spec fn Lineup.is_sound(self, song: Song, roster: Roster) -> Bool {
+  @key < song.shifts.size
+    and @seats.size == roster.sections.size
+    and @voices.size == song.parts.size
+    and @rests.size == roster.choirs.size
+    and (every s, seat in @seats {
+      if seat is some(taken) { taken.suits(roster.sections[s], song, song.shifts[@key]) }
+    })
+    and (every part, voices in @voices { voices == singers_on(part, @seats, roster.sections) })
+    and (every choir, rest in @rests { (rest is none) == has_seat(choir, @seats, roster.sections) })
+}
+
 // What all the keys of one song share.
 pub type Audition {
-  song: read Song,
-  roster: read Roster,
+  pub readonly song: read Song,
+  pub readonly roster: read Roster,
   max_strain: Int,
   scores: Scores,
   parts_by_voice: List<List<Size>>,
 }
+  claim @scores.are_for(@song, @roster.sections)
 
 pub fn Audition.new(song: Song, roster: Roster, max_strain: Int) -> Audition {
+  claim result.song == song and result.roster == roster
+
   var parts_by_voice = List.filled(roster.voices.size, List<Size>())
   for v, voice in roster.voices {
     for p, part in song.parts {
@@ -40,53 +75,80 @@ pub fn Audition.new(song: Song, roster: Roster, max_strain: Int) -> Audition {
   Audition { song, roster, max_strain, scores: Scores.of(song, roster.sections), parts_by_voice }
 }
 
-// A choir sings only if the song calls for it, and each section that's called for can take a part.
-fn Audition.find_candidates(
-  self,
-  key: Size,
-  edit rests: [Rest?],
-  edit choices: List<Choice>,
-) -> List<Candidate> {
-  var candidates = List<Candidate>()
+// Returns each section's part, if it sings, and notes the choirs that can't. A choir sings only if
+// each of its sections that the song calls for can take a part.
+fn Audition.assign_parts(self, key: Size, edit reasons: [Rest]) -> List<Size?> {
+  var candidates = List<Candidate>(), choices = List<Choice>()
   for s, section in @roster.sections {
     parts = @parts_by_voice[section.voice]
-    if parts.is_empty() or rests[section.choir] is some(:out_of_reach(_) | :strained(_)) {
-      continue
-    }
+    if parts.is_empty() or reasons[section.choir] is not :not_called { continue }
 
     first = choices.size
     var is_in_reach = false
     for part in parts {
-      strain = @scores.strain(key, part, s) else continue
+      score = @scores.strain(key, part, s) else continue
       is_in_reach = true
-      if strain <= @max_strain { choices.push(Choice { part, strain }) }
+      if score <= @max_strain { choices.push(Choice { part, strain: score }) }
     }
 
     if choices.size > first {
-      rests[section.choir] = none
       candidates.push(Candidate { section: s, singers: section.singers, first, end: choices.size })
     } else {
-      rests[section.choir] = if is_in_reach { Rest.strained(s) } else { Rest.out_of_reach(s) }
+      reasons[section.choir] = if is_in_reach { :strained(s) } else { :out_of_reach(s) }
     }
   }
 
-  candidates.retain(candidate => rests[@roster.sections[candidate.section].choir] is none)
-  candidates
+  candidates.retain(candidate => reasons[@roster.sections[candidate.section].choir] is :not_called)
+  var parts = List<Size?>.filled(@roster.sections.size, none)
+  for at, part in seating.seat(candidates, choices, @song.parts.map(part => part.needs)) {
+    parts[candidates[at].section] = part
+  }
+
+  parts
+}
+
+fn Audition.seat(self, key: Size, part: Size, section: Size) -> Seat {
+  require key < @song.shifts.size, part < @song.parts.size, section < @roster.sections.size
+  claim result.part == part and result.suits(@roster.sections[section], @song, @song.shifts[key])
+
+  proof strain.scores_are_plain(@scores, @song, @roster.sections, key, part, section)
+  score =
+    @scores.strain(key, part, section) else panic("a section was given a part beyond its limits")
+  Seat { part, strain: score }
 }
 
 pub fn Audition.lineup(self, key: Size) -> Lineup {
-  var rests = List<Rest?>.filled(@roster.choirs.size, :not_called), choices = List<Choice>()
-  candidates = @find_candidates(key, edit rests, edit choices)
-  part_of = seating.seat(candidates, choices, @song.parts.map(part => part.needs))
+  require key < @song.shifts.size
+  claim result.key == key and result.is_sound(@song, @roster)
 
-  var seats = List<Seat?>.filled(@roster.sections.size, none)
-  var voices = List.filled(@song.parts.size, 0)
-  for at, candidate in candidates {
-    part = part_of[at]
-    strain = @scores.strain(key, part, candidate.section)
-      else panic("a section is only seated on one of its choices")
-    seats[candidate.section] = Seat { part, strain }
-    voices[part] += candidate.singers
+  // Until a section of it gets a seat, a choir rests for the reason that's here.
+  var reasons = List.filled(@roster.choirs.size, Rest.not_called)
+  parts = @assign_parts(key, edit reasons)
+  var rests: List<Rest?> = reasons.map(reason => some(reason))
+
+  var seats = List<Seat?>(), voices = List.filled(@song.parts.size, 0)
+  for s, section in @roster.sections {
+    invariant seats.size == s
+      and voices.size == @song.parts.size
+      and rests.size == @roster.choirs.size
+    invariant every done, seat in seats {
+      if seat is some(taken) {
+        taken.suits(@roster.sections[done], @song, @song.shifts[key])
+      }
+    }
+
+    invariant every part, count in voices { count == singers_on(part, seats, @roster.sections) }
+    invariant every choir, rest in rests {
+      (rest is none) == has_seat(choir, seats, @roster.sections)
+    }
+
+    if parts[s] is some(part) {
+      seats.push(@seat(key, part, s))
+      voices[part] += section.singers
+      rests[section.choir] = none
+    } else {
+      seats.push(none)
+    }
   }
 
   Lineup { key, seats, voices, rests }
@@ -105,6 +167,9 @@ pub fn Lineup.strain(self) -> i128 {
 
 // Returns the first part that has fewer voices than it needs. With none, the key can be sung.
 pub fn Lineup.thin_part(self, song: Song) -> Size? {
+  require @voices.size == song.parts.size
+  claim (result is none) == every p, part in song.parts { @voices[p] >= part.needs }
+
   for p, part in song.parts {
     if @voices[p] < part.needs { return p }
   }
