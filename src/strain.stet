@@ -219,6 +219,7 @@ pub fn Scores.of(song: Song, sections: [Section]) -> Scores {
     invariant profiles.size == at
       and every p in 0..at { profiles[p].describes(song.parts[p].notes) }
 
+    // allow(slow-guard): it adds one pass over the notes for each song, and not for each section.
     profiles.push(Profile.of(part.notes))
   }
 
