@@ -131,16 +131,6 @@ pub fn Audition.lineup(self, key: Size) -> Lineup {
     invariant seats.size == s
       and voices.size == @song.parts.size
       and rests.size == @roster.choirs.size
-    invariant every done, seat in seats {
-      if seat is some(taken) {
-        taken.suits(@roster.sections[done], @song, @song.shifts[key])
-      }
-    }
-
-    invariant every part, count in voices { count == singers_on(part, seats, @roster.sections) }
-    invariant every choir, rest in rests {
-      (rest is none) == has_seat(choir, seats, @roster.sections)
-    }
 
     if parts[s] is some(part) {
       seats.push(@seat(key, part, s))

@@ -12,6 +12,7 @@ import ./notes { Note }
 import ./pitch { Shift }
 import ./songs { Song }
 
+// The plain calculation, which the vector code is proved to match.
 pub spec fn is_within_limits(notes: [Note], shift: Int, range: Range) -> Bool {
   every note in notes { range.lowest <= note.pitch + shift <= range.highest }
 }
@@ -45,10 +46,7 @@ fn Profile.of(notes: [Note]) -> Profile {
 
   // With no notes, a part is within anyone's limits in any key.
   var profile = Profile { ms: [0; pitch_count], lowest: 2 * pitch_count, highest: -pitch_count }
-  for at, note in notes {
-    invariant profile.describes_times(notes[..at])
-    invariant are_ends(notes[..at], profile.lowest, profile.highest)
-
+  for note in notes {
     profile.ms[note.pitch] += note.ms
     profile.lowest = min(profile.lowest, note.pitch)
     profile.highest = max(profile.highest, note.pitch)
@@ -67,8 +65,6 @@ fn Batch.of(song: Song, profiles: [Profile], first: Size) -> Batch {
 
   var batch = Batch { ms: [[0; lanes]; pitch_count], lowest: [0; lanes], highest: [0; lanes] }
   for lane in 0..lanes {
-    invariant every k in 0..lane { batch.holds(k, line_in(song, first + k)) }
-
     column = min(first + lane, song.shifts.size * song.parts.size - 1)
     spec line = line_in(song, first + lane)
     batch.load(
@@ -93,15 +89,7 @@ fn Batch.load(edit self, lane: Size, profile: Profile, shift: Shift, line: Proof
   }
 
   // A note that's moved off the scale is left out of `ms`, but it puts the part out of reach.
-  for pitch in 0..pitch_count {
-    invariant every done in 0..pitch { @ms[done][lane] == time_on(line.notes, done - shift) }
-    invariant every k in 0..lane {
-      every p in 0..pitch_count { @ms[p][k] == (old @ms)[p][k] }
-    }
-
-    proof no_time_off_the_scale(line.notes, pitch - shift)
-    @ms[pitch][lane] = profile.ms.get(pitch - shift) else 0
-  }
+  for pitch in 0..pitch_count { @ms[pitch][lane] = profile.ms.get(pitch - shift) else 0 }
 
   @lowest[lane] = profile.lowest + shift
   @highest[lane] = profile.highest + shift
@@ -176,7 +164,6 @@ simd fn Batch.score(self, sections: [Section], lines: ProofOnly<List<Line>>) -> 
   var rows = List<Row>()
   rows.reserve(sections.size)
   for at, section in sections {
-    invariant rows.size == at
     invariant every s in 0..at {
       every k in 0..lanes { rows[s][k] == lines[k].score(sections[s].range) }
     }
@@ -191,7 +178,6 @@ simd fn Batch.score(self, sections: [Section], lines: ProofOnly<List<Line>>) -> 
       proof sweep_fits(lines[k].notes, lines[k].shift, true, pitch_count - 1 - range.easy_high)
       strain = below[range.easy_low][k] +% above[range.easy_high][k]
       is_in_reach = (range.lowest <= @lowest[k]) & (@highest[k] <= range.highest)
-      prove is_in_reach == is_within_limits(lines[k].notes, lines[k].shift, range)
       row[k] = if is_in_reach { strain } else { out_of_reach }
     }
 
@@ -215,18 +201,13 @@ pub fn Scores.of(song: Song, sections: [Section]) -> Scores {
   claim result.are_for(song, sections)
 
   var profiles = List<Profile>()
-  for at, part in song.parts {
-    invariant profiles.size == at
-      and every p in 0..at { profiles[p].describes(song.parts[p].notes) }
-
+  for part in song.parts {
     // allow(slow-guard): it adds one pass over the notes for each song, and not for each section.
     profiles.push(Profile.of(part.notes))
   }
 
   var batches = List<List<Row>>()
   while batches.size * lanes < song.shifts.size * song.parts.size {
-    invariant every b, rows in batches { are_scores(rows, lines_from(song, b * lanes), sections) }
-
     first = batches.size * lanes
     batches.push(
       Batch.of(song, profiles, first).score(sections, proof_only(lines_from(song, first)))

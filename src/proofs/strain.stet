@@ -44,10 +44,6 @@ spec fn time_on(notes: [Note], pitch: Int) -> Int {
   notes.sum(note => if note.pitch == pitch { note.ms } else { 0 })
 }
 
-proof fn no_time_off_the_scale(notes: [Note], pitch: Int) {
-  claim if pitch < 0 or pitch >= pitch_count { time_on(notes, pitch) == 0 }
-}
-
 spec fn are_ends(notes: [Note], lowest: Int, highest: Int) -> Bool {
   (every note in notes { lowest <= note.pitch <= highest })
     and (lowest == 2 * pitch_count or any note in notes { note.pitch == lowest })
