@@ -18,3 +18,19 @@
 4. The program fits its time limit, with the gaps between songs.
 5. Every choir that's left below its promised number of songs is named, and no other.
 6. A song is sung at most once, in a key that's allowed, and with the voices that each part needs.
+
+## Other rules that a user would notice
+- Songs are listed in the order of the songs file. No running order is suggested.
+- A key's name means the nearest such key, and a tritone goes down. Write `+6` or `+7` to go up.
+- A note's length is rounded down to a whole millisecond. One that's shorter than that is refused,
+  as is a part that lasts longer than its song.
+- A song lasts at most a day, and a section has at most a million singers, so that sums can't overflow.
+- Names are matched whatever their case. A section's name that's in only one file gets a warning.
+- A section is never split. One that can take several parts goes where the fewest voices are to
+  spare, even if another part would strain it less. Balance counts no further, so use `needs` for it.
+- If parts that compete for the same sections need more than one voice, a way to share them out that
+  only just works may be missed. The key is then treated as one that can't be sung.
+- A choir is credited with a song even if the song calls for only some of its sections.
+- Strain is limited for each song, and not over the whole program.
+- A broken promise or an empty program is a result, and exits with 0.
+- The same files and options always give the same program.
