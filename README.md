@@ -26,7 +26,7 @@ That prints, among the rest:
 | `strain CHOIRS SONGS` | The score of every part in every key against every section, as CSV. |
 
 It exits with 1 for a mistake in a file, and with 2 for a wrong option or a file that can't be read.
-On four cores, planning for 1,000 choirs and 200 songs in 12 keys each takes about half a second.
+On four cores, planning for 1,000 choirs and 200 songs in 12 keys each takes under a second.
 
 ## The two files
 Both are UTF-8. A pitch is an English name, such as `C4` (middle C), `F#3` or `Bb2`, or a MIDI
@@ -91,6 +91,6 @@ Checked on every run, with a proof that no program is returned without the check
 - No section is counted on a part that has a note outside its limits.
 - The program fits its time limit, and each part has the voices that it needs.
 
-Only tested, against plain versions on generated festivals and by a script on one of 1,000 choirs:
-which choirs rest, `sung by`, `--max-strain`, the totals of strain, the sharing out of sections, and
-how good the program is.
+Only tested, by examples, by plain versions on generated festivals, and by a script on a festival of
+1,000 choirs: which choirs rest, `sung by`, `--max-strain`, a song's total strain, the sharing out of
+sections among parts, and how good the program is.
