@@ -1,5 +1,5 @@
 // The problem of choosing a program, and a choice that a search can add to and take from.
-import bitset { BitSet }
+import ./bits { Block, Counts }
 import ./festival { Festival }
 import ./songs { Seconds }
 import ./survey { Version }
@@ -25,13 +25,22 @@ pub data Entry {
   key: Size,
   // The song's seconds and the gap after it.
   cost: Int,
-  choirs: BitSet,
+  choirs: [Block],
   // This leaves out promised_songs, which depends on the rest of the program.
   merit: Merit,
 }
 
-// The budget is the time limit and one gap, since the last song needs none.
-pub data Problem { entries: List<Entry>, song_count: Size, promised: List<Size>, budget: Int }
+pub data Problem {
+  // They're in the order of their songs, and each fits the time limit by itself.
+  entries: List<Entry>,
+  song_count: Size,
+  // The time limit and one gap, since the last song needs none.
+  budget: Int,
+  // The sum of the choirs' promises.
+  promised_songs: i128,
+  // An empty draft's `ahead`.
+  ahead: Counts,
+}
 
 fn Entry.of(version: Version, seconds: Seconds, timing: Timing) -> Entry {
   merit = Merit {
@@ -49,61 +58,59 @@ fn Entry.of(version: Version, seconds: Seconds, timing: Timing) -> Entry {
   }
 }
 
-// Returns true if this key is better than the other in every program.
-fn Entry.outdoes(self, other: Entry) -> Bool {
-  @merit > other.merit and @choirs.has_all(other.choirs)
-}
-
-// The entries are in the order of their songs, and each fits the time limit by itself.
+// `versions` is the festival's shortlist.
 pub fn Problem.of(festival: Festival, versions: [List<Version>], timing: Timing) -> Problem {
-  var entries = List<Entry>()
+  budget = timing.limit + timing.gap
+  var entries = List<Entry>(), most_songs = 0
+  entries.reserve(versions.sum(keys => keys.size))
   for at, song in festival.songs {
     if song.seconds > timing.limit { continue }
-    keys = versions[at].filter(v => v.is_singable()).map(v => Entry.of(v, song.seconds, timing))
-    entries.append(keys.filter(entry => not keys.any(other => other.outdoes(entry))))
+    for version in versions[at] { entries.push(Entry.of(version, song.seconds, timing)) }
+    most_songs = max(most_songs, min(budget / (song.seconds + timing.gap), festival.songs.size))
   }
 
-  Problem {
-    entries,
-    song_count: festival.songs.size,
-    promised: festival.roster.choirs.map(choir => choir.promised),
-    budget: timing.limit + timing.gap,
+  // The part of a promise that no program could keep makes no difference to any program's merit.
+  in_reach = survey.songs_in_reach(versions, festival.roster.choirs.size)
+  var ahead = List<Int>(), promised_songs: i128 = 0
+  for at, choir in festival.roster.choirs {
+    ahead.push(-min(choir.promised, min(in_reach.get(at), most_songs)))
+    promised_songs += choir.promised
   }
+
+  song_count = festival.songs.size
+  Problem { entries, song_count, budget, promised_songs, ahead: Counts.of(ahead, most_songs) }
 }
 
 pub type Draft {
-  // For each song, the position of its entry if it's in the program.
-  pub readonly chosen: List<Size?>,
+  // The positions of the program's entries, in rising order.
+  pub readonly sung: List<Size> = [],
   pub readonly time_left: Int,
   pub readonly merit: Merit = Merit {},
-  // For each choir, its promised songs less those that it sings.
-  owed: List<Int>,
-  // The choirs that are still owed a song.
-  waiting: BitSet,
+  is_sung: List<Bool>,
+  // For each choir, the songs that it sings less those that it was promised.
+  ahead: Counts,
 }
 
 pub fn Draft.empty(problem: Problem) -> Draft {
-  var waiting = BitSet.new()
-  for choir, songs in problem.promised {
-    if songs > 0 { waiting.add(choir) }
-  }
-
-  Draft {
-    chosen: List<Size?>.filled(problem.song_count, none),
-    time_left: problem.budget,
-    owed: problem.promised.map(songs => Int(songs)),
-    waiting,
-  }
+  is_sung = List.filled(problem.song_count, false)
+  Draft { time_left: problem.budget, is_sung, ahead: problem.ahead }
 }
 
 pub fn Draft.has_room_for(self, entry: Entry) -> Bool {
-  entry.cost <= @time_left and @chosen[entry.song] is none
+  entry.cost <= @time_left and not @is_sung[entry.song]
 }
 
-pub fn Draft.keeps_every_promise(self) -> Bool { @waiting.is_empty() }
+// Returns the song's position in `sung`.
+pub fn Draft.find(self, problem: Problem, song: Size) -> Size? {
+  if not @is_sung[song] { return none }
+  @sung.partition_point(at => problem.entries[at].song < song)
+}
+
+// The choirs that are still owed a song.
+pub fn Draft.waiting(self) -> [Block] { @ahead.negatives() }
 
 // Returns how many promised songs the entry would add.
-pub fn Draft.gain(self, entry: Entry) -> Int { @waiting.count_shared(entry.choirs) }
+pub fn Draft.gain(self, entry: Entry) -> Int { bits.count_shared(@waiting(), entry.choirs) }
 
 pub fn Draft.merit_with(self, entry: Entry) -> Merit {
   Merit {
@@ -118,24 +125,18 @@ pub fn Draft.add(edit self, problem: Problem, at: Size) {
   require @has_room_for(problem.entries[at])
 
   entry = problem.entries[at]
-  @chosen[entry.song] = at
+  @sung.insert(@sung.partition_point(other => other < at), at)
+  @is_sung[entry.song] = true
   @time_left -= entry.cost
   @merit = @merit_with(entry)
-  for choir in entry.choirs.iter() {
-    @owed[choir] -= 1
-    if @owed[choir] == 0 { @waiting.remove(choir) }
-  }
+  @ahead.increment(entry.choirs)
 }
 
-// Does nothing if the song isn't in the program.
-pub fn Draft.remove(edit self, problem: Problem, song: Size) {
-  at = @chosen[song].take() else return
+pub fn Draft.remove(edit self, problem: Problem, at: Size) {
   entry = problem.entries[at]
-  for choir in entry.choirs.iter() {
-    if @owed[choir] == 0 { @waiting.add(choir) }
-    @owed[choir] += 1
-  }
-
+  @sung.remove(@sung.find(at) else panic("only an entry that's sung is removed"))
+  @is_sung[entry.song] = false
+  @ahead.decrement(entry.choirs)
   @time_left += entry.cost
   @merit = Merit {
     promised_songs: @merit.promised_songs - @gain(entry),

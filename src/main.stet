@@ -66,14 +66,14 @@ fn run(command: Command) {
   match command {
     :plan(choirs_file, songs_file, options) => {
       festival = read_festival(choirs_file, songs_file)
-      versions = survey.survey(festival, options.max_strain)
+      versions = survey.shortlist(festival, options.max_strain)
       chosen = program.plan(festival, versions, options.timing(), options.max_strain)
       text = report.plan(festival, versions, chosen, options.timing().limit)
       io.with_stdout(add => add(text))
     }
     :parts(choirs_file, songs_file, options) => {
       festival = read_festival(choirs_file, songs_file)
-      versions = survey.survey(festival, options.max_strain)
+      versions = survey.shortlist(festival, options.max_strain)
       chosen = program.plan(festival, versions, options.timing(), options.max_strain)
       io.with_stdout(add => sheets.write_parts(festival, chosen, add))
     }

@@ -74,7 +74,7 @@ fn find_shortfalls(festival: Festival, pieces: [Piece]) -> List<Shortfall> {
   shortfalls
 }
 
-// `versions` is the festival's survey, with the same `max_strain`.
+// `versions` is the festival's shortlist, with the same `max_strain`.
 pub fn plan(
   festival: Festival,
   versions: [List<Version>],
@@ -92,9 +92,10 @@ pub fn plan(
   problem = Problem.of(festival, versions, timing)
   found = search.search(problem)
 
-  var pieces = List<Piece>()
+  var keys = List<Size?>.filled(festival.songs.size, none), pieces = List<Piece>()
+  for at in found.draft.sung { keys[problem.entries[at].song] = problem.entries[at].key }
   for at, song in festival.songs {
-    key = problem.entries[found.draft.chosen[at] else continue].key
+    key = keys[at] else continue
     lineup = Audition.new(song, festival.roster, max_strain).lineup(key)
     if lineup.thin_part(song) is not none { panic("the search chose a key that can't be sung") }
     pieces.push(Piece { song: at, lineup })

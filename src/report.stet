@@ -1,5 +1,6 @@
 // The output that's meant for people to read.
 import unicode
+import ./bits
 import ./choirs { Roster }
 import ./festival { Festival }
 import ./lineup { Rest }
@@ -25,7 +26,7 @@ fn key_table(song: Song, versions: [Version]) -> Text {
   for version in versions {
     var row: List<Text> = [
       song.key.label_after(version.shift),
-      "{version.choirs.count()}",
+      "{bits.count(version.choirs)}",
       "{version.singers}",
       "{version.strain}",
     ]
@@ -108,10 +109,8 @@ fn left_out_rows(
 }
 
 // The songs within a choir's reach tell the committee whether more time could help it.
-fn shortfall_row(festival: Festival, versions: [List<Version>], short: Shortfall) -> List<Text> {
+fn shortfall_row(festival: Festival, short: Shortfall, in_reach: Int) -> List<Text> {
   choir = festival.roster.choirs[short.choir]
-  in_reach =
-    versions.count(keys => keys.any(key => key.is_singable() and key.choirs.has(short.choir)))
   [
     choir.name,
     "sings {short.sings} of {choir.promised} promised",
@@ -130,7 +129,8 @@ pub fn plan(festival: Festival, versions: [List<Version>], program: Program, lim
   left_out = left_out_rows(festival, versions, program)
   if not left_out.is_empty() { blocks.push(titled_table("Songs left out:", left_out)) }
 
-  short = program.shortfalls.map(shortfall => shortfall_row(festival, versions, shortfall))
+  in_reach = survey.songs_in_reach(versions, festival.roster.choirs.size)
+  short = program.shortfalls.map(choir => shortfall_row(festival, choir, in_reach.get(choir.choir)))
   blocks.push(
     if short.is_empty() {
       "Every choir sings as many songs as it was promised.\n"

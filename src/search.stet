@@ -16,28 +16,38 @@ const max_weight_bits = 26
 pub data Found { draft: Draft, is_best: Bool }
 
 pub fn search(problem: Problem) -> Found {
-  var allowance = max_exact_programs
-  if has_few_programs(problem, problem.entries.size, problem.budget, edit allowance) {
+  if has_at_most(problem, max_exact_programs) {
     Found { draft: best_of_all(problem), is_best: true }
   } else {
     Found { draft: best_nearby(problem, rounds_per_start), is_best: false }
   }
 }
 
-// Counts off the programs that `try_all` would visit, and returns false if the allowance runs out.
-fn has_few_programs(problem: Problem, end: Size, time_left: Int, edit allowance: Int) -> Bool {
-  allowance -= 1
-  var song_start: Size = 0
-  for at in 0..end {
-    entry = problem.entries[at]
-    if entry.song != problem.entries[song_start].song { song_start = at }
-    if entry.cost > time_left { continue }
-    if not has_few_programs(problem, song_start, time_left - entry.cost, edit allowance) {
+data Slot { cost: Int, keys: Int }
+
+// Counts off the programs that add some of these songs to a choice that can be made in `ways` ways.
+// Returns false if the allowance runs out. The songs go from the shortest to the longest.
+fn count_off(songs: [Slot], ways: Int, time_left: Int, edit allowance: Int) -> Bool {
+  allowance -= ways
+  if allowance < 0 { return false }
+  for at, song in songs {
+    if song.cost > time_left { break }
+    if not count_off(songs[..at], ways * song.keys, time_left - song.cost, edit allowance) {
       return false
     }
   }
 
-  allowance >= 0
+  true
+}
+
+fn has_at_most(problem: Problem, programs: Int) -> Bool {
+  var songs = List<Slot>(), allowance = programs
+  for keys in problem.entries.chunks_by(entry => entry.song) {
+    songs.push(Slot { cost: keys[0].cost, keys: keys.size })
+  }
+
+  songs.sort_by_int(song => song.cost)
+  count_off(songs, 1, problem.budget, edit allowance)
 }
 
 // Tries every way to add entries from before `end`. Going from the first entry keeps the recursion
@@ -49,7 +59,7 @@ fn try_all(problem: Problem, end: Size, edit draft: Draft, edit best: Draft) {
     if not draft.has_room_for(entry) { continue }
     draft.add(problem, at)
     try_all(problem, at, edit draft, edit best)
-    draft.remove(problem, entry.song)
+    draft.remove(problem, at)
   }
 }
 
@@ -79,10 +89,9 @@ fn fill(problem: Problem, edit draft: Draft, weight: F64) {
 fn shake(problem: Problem, edit draft: Draft, edit rng: Rng) {
   forced = rng.below(problem.entries.size)
   entry = problem.entries[forced]
-  draft.remove(problem, entry.song)
+  if draft.find(problem, entry.song) is some(own) { draft.remove(problem, draft.sung[own]) }
 
-  var songs = draft.chosen.filter_map(chosen => chosen.map(at => problem.entries[at].song))
-  var extra = rng.below(4)
+  var songs = copy draft.sung, extra = rng.below(4)
   while not songs.is_empty() and (extra > 0 or not draft.has_room_for(entry)) {
     draft.remove(problem, songs.swap_remove(rng.below(songs.size)))
     extra -= 1
@@ -96,8 +105,8 @@ fn polish(problem: Problem, edit draft: Draft) {
   loop {
     before = draft.merit
     for song in 0..problem.song_count {
-      var best = draft.chosen[song], best_merit = draft.merit
-      draft.remove(problem, song)
+      var best = draft.find(problem, song).map(own => draft.sung[own]), best_merit = draft.merit
+      if best is some(at) { draft.remove(problem, at) }
       for at, entry in problem.entries {
         if not draft.has_room_for(entry) { continue }
         merit = draft.merit_with(entry)
@@ -125,7 +134,7 @@ fn climb(problem: Problem, seed: u64, rounds: Int) -> Draft {
 
   // At first only promises count, which leaves the search free to wander among equal programs.
   for _ in 0..rounds {
-    if draft.keeps_every_promise() { break }
+    if draft.merit.promised_songs == problem.promised_songs { break }
     trial = neighbor(problem, draft, promises_first, edit rng)
     if trial.merit.promised_songs >= draft.merit.promised_songs { draft = trial }
   }

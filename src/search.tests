@@ -1,6 +1,8 @@
 import random { Rng }
+import ./bits
 import ./draft { Merit, Timing }
 import ./festival { Festival }
+import ./plain_search { Task }
 import ./samples
 import ./survey { Version }
 
@@ -21,7 +23,7 @@ fn plain_merit(
     merit.singer_seconds += version.singers * song.seconds
     merit.ease -= version.strain
     merit.nearness -= version.shift.abs()
-    for choir in version.choirs.list() { sung[choir] += 1 }
+    for choir in 0..sung.size { sung[choir] += Int(bits.has(version.choirs, choir)) }
   }
 
   for at, choir in festival.roster.choirs { merit.promised_songs += min(sung[at], choir.promised) }
@@ -48,7 +50,9 @@ fn plain_best(
 }
 
 fn keys_of(draft: Draft, problem: Problem) -> List<Size?> {
-  draft.chosen.map(chosen => chosen.map(at => problem.entries[at].key))
+  var keys = List<Size?>.filled(problem.song_count, none)
+  for at in draft.sung { keys[problem.entries[at].song] = problem.entries[at].key }
+  keys
 }
 
 test "promises outweigh singing, which outweighs strain, which outweighs transposing" {
@@ -62,7 +66,8 @@ test "trying every program finds the best that the rules allow" (seed: u64, limi
   festival = samples.any_festival(edit rng, choir_count: 6, song_count: 4)
   versions = survey.survey(festival, max_strain)
   timing = Timing { limit, gap: gap % 16 }
-  problem = Problem.of(festival, versions, timing)
+  shortlist = survey.shortlist(festival, max_strain)
+  problem = Problem.of(festival, shortlist, timing)
   best = best_of_all(problem)
   expect plain_merit(festival, versions, timing, keys_of(best, problem)) == best.merit
   expect best.merit == plain_best(festival, versions, timing, [])
@@ -76,7 +81,8 @@ test "the local search keeps to the rules, and no single change improves its pro
   festival = samples.any_festival(edit rng, choir_count: 8, song_count: 7)
   versions = survey.survey(festival, max_strain)
   timing = Timing { limit, gap: 5 }
-  problem = Problem.of(festival, versions, timing)
+  shortlist = survey.shortlist(festival, max_strain)
+  problem = Problem.of(festival, shortlist, timing)
   if problem.entries.is_empty() { return }
 
   found = best_nearby(problem, rounds: 2)
@@ -94,29 +100,66 @@ test "the local search keeps to the rules, and no single change improves its pro
   }
 }
 
-fn sample_problem(seed: u64, song_count: Int, limit: Size) -> Problem {
+data Sample { festival: Festival, shortlist: List<List<Version>> }
+
+fn Sample.new(seed: u64, song_count: Int, choir_count: Int = 20) -> Sample {
   var rng = random.new(seed)
-  festival = samples.any_festival(edit rng, choir_count: 20, song_count)
-  Problem.of(festival, survey.survey(festival, max_strain), Timing { limit, gap: 5 })
+  festival = samples.any_festival(edit rng, choir_count, song_count)
+  Sample { shortlist: survey.shortlist(festival, max_strain), festival }
+}
+
+fn Sample.problem(self, limit: Size, gap: Size = 5) -> Problem {
+  Problem.of(@festival, @shortlist, Timing { limit, gap })
+}
+
+fn Sample.task(self, problem: Problem) -> Task {
+  promised = @festival.roster.choirs.map(choir => Int(choir.promised))
+  Task {
+    entries: problem.entries,
+    song_count: problem.song_count,
+    promised,
+    budget: problem.budget,
+  }
 }
 
 test "on these problems, the local search finds the best program" {
-  problem = sample_problem(u64(each(0..10)), song_count: 14, limit: 120)
+  sample = Sample(u64(each(0..10)), song_count: 14)
+  problem = sample.problem(limit: 120)
   expect best_nearby(problem, rounds: 100).merit == best_of_all(problem).merit
 }
 
 test "only a problem with few programs is solved exactly" {
-  expect search(sample_problem(1, song_count: 6, limit: 120)).is_best
-  expect search(sample_problem(1, song_count: 6, limit: 0)).is_best
+  small = Sample(1, song_count: 6)
+  expect search(small.problem(limit: 120)).is_best and search(small.problem(limit: 0)).is_best
 
   // Each of 10 songs is left out or sung in one of its entries' keys.
-  problem = sample_problem(1, song_count: 10, limit: 1000)
+  sample = Sample(1, song_count: 10)
+  problem = sample.problem(limit: 1000)
   var programs = 1
   for song in 0..10 {
     programs *= 1 + problem.entries.count(entry => entry.song == song)
   }
 
-  var enough = programs, too_few = programs - 1
-  expect has_few_programs(problem, problem.entries.size, problem.budget, edit enough)
-  expect not has_few_programs(problem, problem.entries.size, problem.budget, edit too_few)
+  expect has_at_most(problem, programs) and not has_at_most(problem, programs - 1)
+}
+
+test "the exact search counts and chooses as the plain one does" (seed: u64, limit: u8) {
+  sample = Sample(seed, song_count: 6, choir_count: 3)
+  problem = sample.problem(limit)
+  (best, programs) = plain_search.best_of_all(sample.task(problem))
+  expect best_of_all(problem).sung == best.sung()
+  expect has_at_most(problem, programs) and not has_at_most(problem, programs - 1)
+}
+
+fn Sample.expect_plain_climb(self, problem: Problem, seed: u64, rounds: Int) {
+  if problem.entries.is_empty() { return }
+  (found, plain) = (climb(problem, seed, rounds), plain_search.climb(@task(problem), seed, rounds))
+  expect found.sung == plain.sung() and found.merit == plain.merit
+}
+
+test "the local search ends where the plain one does" (seed: u64) {
+  var rng = random.new(seed)
+  sample = Sample(seed, song_count: rng.between(1, 30), choir_count: rng.between(1, 12))
+  problem = sample.problem(limit: rng.between(10, 250), gap: rng.below(8))
+  sample.expect_plain_climb(problem, seed, rounds: rng.below(120))
 }

@@ -1,0 +1,103 @@
+// Sets of small numbers, and a count for each number, laid out so that a vector holds 512 of them.
+
+pub const block_bits = 512
+pub type Block = [u64; 8]
+pub const empty_block: Block = [0; 8]
+
+// Returns a set that has room for the numbers below `size`.
+pub fn empty_set(size: Size) -> List<Block> { List.filled(size.ceil_div(block_bits), empty_block) }
+
+pub inline fn has(set: [Block], number: Size) -> Bool {
+  (set[number / block_bits][number / 64 % 8] >> (number % 64)) & 1 != 0
+}
+
+pub inline fn add(edit set: [Block], number: Size) {
+  set[number / block_bits][number / 64 % 8] |= u64(1) << (number % 64)
+}
+
+pub simd fn add_all(edit set: [Block], other: [Block]) {
+  require set.size == other.size
+
+  for at in 0..set.size {
+    for k in 0..8 { set[at][k] |= other[at][k] }
+  }
+}
+
+pub simd fn count_shared(set: [Block], other: [Block]) -> Int {
+  require set.size == other.size
+
+  // A count of bits that are in memory can't overflow.
+  var sums = [0; 8], total = 0
+  for at in 0..set.size {
+    for k in 0..8 {
+      sums[k] = sums[k] +% (set[at][k] & other[at][k]).count_ones()
+    }
+  }
+
+  for k in 0..8 { total = total +% sums[k] }
+  total
+}
+
+pub fn count(set: [Block]) -> Int { count_shared(set, set) }
+
+// The counts are in two's complement. The first plane is the set of numbers whose count is odd, the
+// next has the twos, and so on, so the last has the numbers whose count is negative.
+pub type Counts { width: Size, depth: Size, planes: List<Block> }
+
+// No count may ever be further from 0 than `limit`.
+pub fn Counts.zeros(size: Size, limit: Size) -> Counts {
+  (width, depth) = (size.ceil_div(block_bits), u64(limit).bit_width() + 1)
+  Counts { width, depth, planes: List.filled(width * depth, empty_block) }
+}
+
+pub fn Counts.of(values: [Int], limit: Size) -> Counts {
+  var counts = Counts.zeros(values.size, limit)
+  for plane in 0..counts.depth {
+    for first in 0..values.size by 64 {
+      var word: u64 = 0
+      for k in 0..min(64, values.size - first) {
+        word |= u64((values[first + k] >> plane) & 1) << k
+      }
+
+      counts.planes[plane * counts.width + first / block_bits][first / 64 % 8] = word
+    }
+  }
+
+  counts
+}
+
+fn Counts.plane(self, at: Size) -> [Block] { @planes[at * @width..][..@width] }
+
+pub fn Counts.negatives(self) -> [Block] { @planes[@planes.size - @width..] }
+
+pub fn Counts.get(self, number: Size) -> Int {
+  var count = -Int(has(@negatives(), number))
+  for at in reverse 0..@depth - 1 { count = 2 * count + Int(has(@plane(at), number)) }
+  count
+}
+
+pub fn Counts.copy_from(edit self, other: Counts) { @planes.copy_from(other.planes) }
+
+// A carry goes on past each bit that was 1, and a borrow past each that was 0.
+inline fn Counts.ripple(edit self, set: [Block], is_borrow: Bool) {
+  (width, depth) = (@width, @depth)
+  edit planes = @planes[..]
+  for first, block in set {
+    var carry = block, at = first
+    for _ in 0..depth {
+      edit plane = planes[at]
+      var sum = empty_block
+      for k in 0..8 { sum[k] = plane[k] ^ carry[k] }
+      for k in 0..8 {
+        carry[k] &= if is_borrow { sum[k] } else { ~sum[k] }
+      }
+
+      plane = sum
+      at += width
+    }
+  }
+}
+
+pub simd fn Counts.increment(edit self, set: [Block]) { @ripple(set, is_borrow: false) }
+
+pub simd fn Counts.decrement(edit self, set: [Block]) { @ripple(set, is_borrow: true) }
