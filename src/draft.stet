@@ -1,5 +1,6 @@
 // The problem of choosing a program, and a choice that a search can add to and take from.
 import ./bits { Block, Counts }
+import ./catalog { Catalog }
 import ./festival { Festival }
 import ./songs { Seconds }
 import ./survey { Version }
@@ -28,11 +29,14 @@ pub data Entry {
   choirs: [Block],
   // This leaves out promised_songs, which depends on the rest of the program.
   merit: Merit,
+  // The merit's singer-seconds.
+  singing: F64,
 }
 
 pub data Problem {
   // They're in the order of their songs, and each fits the time limit by itself.
   entries: List<Entry>,
+  catalog: Catalog,
   song_count: Size,
   // The time limit and one gap, since the last song needs none.
   budget: Int,
@@ -55,6 +59,7 @@ fn Entry.of(version: Version, seconds: Seconds, timing: Timing) -> Entry {
     cost: seconds + timing.gap,
     choirs: version.choirs,
     merit,
+    singing: F64(merit.singer_seconds),
   }
 }
 
@@ -78,7 +83,15 @@ pub fn Problem.of(festival: Festival, versions: [List<Version>], timing: Timing)
   }
 
   song_count = festival.songs.size
-  Problem { entries, song_count, budget, promised_songs, ahead: Counts.of(ahead, most_songs) }
+  catalog = Catalog.of(entries, song_count, ahead.size)
+  Problem {
+    entries,
+    catalog,
+    song_count,
+    budget,
+    promised_songs,
+    ahead: Counts.of(ahead, most_songs),
+  }
 }
 
 pub type Draft {
@@ -86,23 +99,53 @@ pub type Draft {
   pub readonly sung: List<Size> = [],
   pub readonly time_left: Int,
   pub readonly merit: Merit = Merit {},
-  is_sung: List<Bool>,
+  // A bit for each place in the catalog, which is set if its song is in the program.
+  taken: List<u64>,
   // For each choir, the songs that it sings less those that it was promised.
   ahead: Counts,
 }
 
 pub fn Draft.empty(problem: Problem) -> Draft {
-  is_sung = List.filled(problem.song_count, false)
-  Draft { time_left: problem.budget, is_sung, ahead: problem.ahead }
+  taken = List.filled(problem.entries.size.ceil_div(64), u64(0))
+  Draft { time_left: problem.budget, taken, ahead: problem.ahead }
 }
 
-pub fn Draft.has_room_for(self, entry: Entry) -> Bool {
-  entry.cost <= @time_left and not @is_sung[entry.song]
+// Unlike an assignment, this reuses the draft's memory.
+pub fn Draft.copy_from(edit self, other: Draft) {
+  @sung.clear()
+  @sung.extend(other.sung)
+  (@time_left, @merit) = (other.time_left, other.merit)
+  @taken.copy_from(other.taken)
+  @ahead.copy_from(other.ahead)
+}
+
+pub inline fn Draft.has_song(self, problem: Problem, song: Size) -> Bool {
+  places = problem.catalog.places_of_song[song]
+  places.end > 0 and (@taken[places.first / 64] >> (places.first % 64)) & 1 != 0
+}
+
+fn Draft.toggle_song(edit self, problem: Problem, song: Size) {
+  places = problem.catalog.places_of_song[song]
+  var place = places.first
+  while place < places.end {
+    size = min(places.end - place, 64 - place % 64)
+    @taken[place / 64] ^= (u64.max_value() >> (64 - size)) << (place % 64)
+    place += size
+  }
+}
+
+// Returns one word of the set of places before `end` whose songs aren't in the program.
+pub inline fn Draft.open_places(self, word: Size, end: Size) -> u64 {
+  ~@taken[word] & (u64.max_value() >> max(64 * (word + 1) - end, 0))
+}
+
+pub fn Draft.has_room_for(self, problem: Problem, entry: Entry) -> Bool {
+  entry.cost <= @time_left and not @has_song(problem, entry.song)
 }
 
 // Returns the song's position in `sung`.
-pub fn Draft.find(self, problem: Problem, song: Size) -> Size? {
-  if not @is_sung[song] { return none }
+pub inline fn Draft.find(self, problem: Problem, song: Size) -> Size? {
+  if not @has_song(problem, song) { return none }
   @sung.partition_point(at => problem.entries[at].song < song)
 }
 
@@ -122,11 +165,11 @@ pub fn Draft.merit_with(self, entry: Entry) -> Merit {
 }
 
 pub fn Draft.add(edit self, problem: Problem, at: Size) {
-  require @has_room_for(problem.entries[at])
+  require @has_room_for(problem, problem.entries[at])
 
   entry = problem.entries[at]
   @sung.insert(@sung.partition_point(other => other < at), at)
-  @is_sung[entry.song] = true
+  @toggle_song(problem, entry.song)
   @time_left -= entry.cost
   @merit = @merit_with(entry)
   @ahead.increment(entry.choirs)
@@ -135,7 +178,7 @@ pub fn Draft.add(edit self, problem: Problem, at: Size) {
 pub fn Draft.remove(edit self, problem: Problem, at: Size) {
   entry = problem.entries[at]
   @sung.remove(@sung.find(at) else panic("only an entry that's sung is removed"))
-  @is_sung[entry.song] = false
+  @toggle_song(problem, entry.song)
   @ahead.decrement(entry.choirs)
   @time_left += entry.cost
   @merit = Merit {

@@ -3,6 +3,7 @@
 import parallel
 import random { Rng }
 import ./draft { Draft, Problem }
+import ./picker { Picker }
 
 const max_exact_programs = 200_000
 const starts = 8
@@ -53,10 +54,12 @@ fn has_at_most(problem: Problem, programs: Int) -> Bool {
 // Tries every way to add entries from before `end`. Going from the first entry keeps the recursion
 // shallow, since a depth of n is only reached after 2^(n - 1) programs.
 fn try_all(problem: Problem, end: Size, edit draft: Draft, edit best: Draft) {
-  if draft.merit > best.merit { best = copy draft }
+  if draft.merit > best.merit { best.copy_from(draft) }
   for at in 0..end {
     entry = problem.entries[at]
-    if not draft.has_room_for(entry) { continue }
+    if not draft.has_room_for(problem, entry) { continue }
+    is_last = problem.catalog.longest_within(draft.time_left - entry.cost) == 0
+    if is_last and draft.merit_with(entry) <= best.merit { continue }
     draft.add(problem, at)
     try_all(problem, at, edit draft, edit best)
     draft.remove(problem, at)
@@ -71,18 +74,8 @@ fn best_of_all(problem: Problem) -> Draft {
 
 // Keeps adding the entry that does the most for each second that it takes. A promised song counts
 // as `weight` singer-seconds.
-fn fill(problem: Problem, edit draft: Draft, weight: F64) {
-  loop {
-    var best: Size? = none, best_rate = -1.0
-    for at, entry in problem.entries {
-      if not draft.has_room_for(entry) { continue }
-      worth = weight * F64(draft.gain(entry)) + F64(entry.merit.singer_seconds)
-      rate = worth / F64(entry.cost)
-      if rate > best_rate { (best, best_rate) = (at, rate) }
-    }
-
-    draft.add(problem, best else return)
-  }
+fn fill(problem: Problem, edit draft: Draft, weight: F64, edit picker: Picker) {
+  while picker.best_rate(problem, draft, weight) is some(at) { draft.add(problem, at) }
 }
 
 // Takes out a few songs at random, and forces in a random entry, taking out more if it needs room.
@@ -92,7 +85,7 @@ fn shake(problem: Problem, edit draft: Draft, edit rng: Rng) {
   if draft.find(problem, entry.song) is some(own) { draft.remove(problem, draft.sung[own]) }
 
   var songs = copy draft.sung, extra = rng.below(4)
-  while not songs.is_empty() and (extra > 0 or not draft.has_room_for(entry)) {
+  while not songs.is_empty() and (extra > 0 or not draft.has_room_for(problem, entry)) {
     draft.remove(problem, songs.swap_remove(rng.below(songs.size)))
     extra -= 1
   }
@@ -101,16 +94,16 @@ fn shake(problem: Problem, edit draft: Draft, edit rng: Rng) {
 }
 
 // Goes on until no single addition, swap or change of key improves the draft.
-fn polish(problem: Problem, edit draft: Draft) {
+fn polish(problem: Problem, edit draft: Draft, edit picker: Picker) {
   loop {
     before = draft.merit
     for song in 0..problem.song_count {
-      var best = draft.find(problem, song).map(own => draft.sung[own]), best_merit = draft.merit
+      merit = draft.merit
+      var best = draft.find(problem, song).map(own => draft.sung[own])
       if best is some(at) { draft.remove(problem, at) }
-      for at, entry in problem.entries {
-        if not draft.has_room_for(entry) { continue }
-        merit = draft.merit_with(entry)
-        if merit > best_merit { (best, best_merit) = (at, merit) }
+      if picker.best_merit(problem, draft) is some(at)
+          and draft.merit_with(problem.entries[at]) > merit {
+        best = at
       }
 
       if best is some(at) { draft.add(problem, at) }
@@ -120,33 +113,31 @@ fn polish(problem: Problem, edit draft: Draft) {
   }
 }
 
-fn neighbor(problem: Problem, draft: Draft, weight: F64, edit rng: Rng) -> Draft {
-  var trial = copy draft
-  shake(problem, edit trial, edit rng)
-  fill(problem, edit trial, weight)
-  trial
-}
-
 fn climb(problem: Problem, seed: u64, rounds: Int) -> Draft {
-  var rng = random.new(seed), draft = Draft.empty(problem)
+  var rng = random.new(seed), picker = Picker(problem)
+  var draft = Draft.empty(problem), trial = Draft.empty(problem)
   promises_first = F64(1 << max_weight_bits)
-  fill(problem, edit draft, promises_first)
+  fill(problem, edit draft, promises_first, edit picker)
 
   // At first only promises count, which leaves the search free to wander among equal programs.
   for _ in 0..rounds {
     if draft.merit.promised_songs == problem.promised_songs { break }
-    trial = neighbor(problem, draft, promises_first, edit rng)
-    if trial.merit.promised_songs >= draft.merit.promised_songs { draft = trial }
+    trial.copy_from(draft)
+    shake(problem, edit trial, edit rng)
+    fill(problem, edit trial, promises_first, edit picker)
+    if trial.merit.promised_songs >= draft.merit.promised_songs { swap(edit draft, edit trial) }
   }
 
   // Then the weight varies, to bring in large songs that keep the promises just as well.
   for _ in 0..rounds {
     weight = F64(1 << rng.between(min_weight_bits, max_weight_bits))
-    trial = neighbor(problem, draft, weight, edit rng)
-    if trial.merit >= draft.merit { draft = trial }
+    trial.copy_from(draft)
+    shake(problem, edit trial, edit rng)
+    fill(problem, edit trial, weight, edit picker)
+    if trial.merit >= draft.merit { swap(edit draft, edit trial) }
   }
 
-  polish(problem, edit draft)
+  polish(problem, edit draft, edit picker)
   draft
 }
 

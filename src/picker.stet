@@ -1,0 +1,99 @@
+// Picks the entry to add to a draft, from all those that it has room for.
+import masks
+import ./catalog { Rates, lanes }
+import ./draft { Draft, Problem }
+import ./gains { Gains }
+
+// Rates are first worked out as F32s, which are off by less than one part in a million.
+const nearly: F32 = 0.999_998
+
+// This is only scratch space.
+pub type Picker { gains: Gains, rates: List<Rates> }
+
+pub fn Picker.new(problem: Problem) -> Picker {
+  Picker { gains: Gains(problem.catalog), rates: problem.catalog.singing }
+}
+
+// Returns the first of the entries that do the most for each second that they take. A promised song
+// counts as `weight` singer-seconds.
+pub simd fn Picker.best_rate(edit self, problem: Problem, draft: Draft, weight: F64) -> Size? {
+  catalog = problem.catalog
+  places = catalog.places_within(draft.time_left)
+  if places == 0 { return none }
+  @gains.count(catalog, draft.waiting(), places)
+
+  rough_weight = F32(weight)
+  var highest = [F32(0); lanes]
+  for word in 0..places.ceil_div(64) {
+    open = draft.open_places(word, places)
+    (gains, singing) = (@gains.rows[4 * word..][..4], catalog.singing[4 * word..][..4])
+    per_second = catalog.per_second[4 * word..][..4]
+    edit rates = @rates[4 * word..][..4]
+    for row in 0..4 {
+      mask = u16.wrap(open >> (row * lanes))
+      var rate = [F32(0); lanes]
+      for k in 0..lanes {
+        rate[k] = (rough_weight * F32(gains[row][k]) + singing[row][k]) * per_second[row][k]
+      }
+
+      for k in 0..lanes {
+        rate[k] = if (mask >> k) & 1 != 0 { rate[k] } else { 0.0 }
+      }
+
+      for k in 0..lanes {
+        highest[k] = if rate[k] > highest[k] { rate[k] } else { highest[k] }
+      }
+
+      rates[row] = rate
+    }
+  }
+
+  var top = F32(0)
+  for k in 0..lanes {
+    top = if highest[k] > top { highest[k] } else { top }
+  }
+
+  if top == 0.0 { return none }
+
+  near_top = top * nearly
+  var best: Size = 0, best_rate = 0.0
+  for row, rates in @rates[..places.ceil_div(lanes)] {
+    var left = u64(masks.bitmask_x16(k => rates[k] >= near_top))
+    while left != 0 {
+      place = row * lanes + masks.first_set_bit(left)
+      at = catalog.entry_at[place]
+      entry = problem.entries[at]
+      rate = (weight * F64(@gains.at(place)) + entry.singing) / F64(entry.cost)
+      if rate > best_rate or (rate == best_rate and at < best) { (best, best_rate) = (at, rate) }
+      left = masks.clear_first_set_bit(left)
+    }
+  }
+
+  best
+}
+
+// Returns the first of the entries that add the most merit.
+pub fn Picker.best_merit(edit self, problem: Problem, draft: Draft) -> Size? {
+  places = problem.catalog.places_within(draft.time_left)
+  if places == 0 { return none }
+  @gains.count(problem.catalog, draft.waiting(), places)
+
+  var best: Size = 0, best_gain = -1, best_singing = F32(0)
+  for word in reverse 0..places.ceil_div(64) {
+    var left = draft.open_places(word, places)
+    while left != 0 {
+      place = word * 64 + masks.first_set_bit(left)
+      left = masks.clear_first_set_bit(left)
+      (gain, singing) = (@gains.at(place), problem.catalog.singing[place / lanes][place % lanes])
+      if (gain < best_gain) | ((gain == best_gain) & (singing < best_singing)) { continue }
+
+      at = problem.catalog.entry_at[place]
+      if gain > best_gain
+          or (problem.entries[at].merit, -at) > (problem.entries[best].merit, -best) {
+        (best, best_gain, best_singing) = (at, gain, singing)
+      }
+    }
+  }
+
+  if best_gain >= 0 { best } else { none }
+}
