@@ -42,16 +42,16 @@ pub fn count(set: [Block]) -> Int { count_shared(set, set) }
 
 // The counts are in two's complement. The first plane is the set of numbers whose count is odd, the
 // next has the twos, and so on, so the last has the numbers whose count is negative.
-pub type Counts { width: Size, depth: Size, planes: List<Block> }
+pub type Counts { size: Size, width: Size, depth: Size, planes: List<Block> }
 
 // No count may ever be further from 0 than `limit`.
-pub fn Counts.zeros(size: Size, limit: Size) -> Counts {
+pub fn Counts.new(size: Size, limit: Size) -> Counts {
   (width, depth) = (size.ceil_div(block_bits), u64(limit).bit_width() + 1)
-  Counts { width, depth, planes: List.filled(width * depth, empty_block) }
+  Counts { size, width, depth, planes: List.filled(width * depth, empty_block) }
 }
 
 pub fn Counts.of(values: [Int], limit: Size) -> Counts {
-  var counts = Counts.zeros(values.size, limit)
+  var counts = Counts(values.size, limit)
   for plane in 0..counts.depth {
     for first in 0..values.size by 64 {
       var word: u64 = 0
@@ -69,6 +69,21 @@ pub fn Counts.of(values: [Int], limit: Size) -> Counts {
 fn Counts.plane(self, at: Size) -> [Block] { @planes[at * @width..][..@width] }
 
 pub fn Counts.negatives(self) -> [Block] { @planes[@planes.size - @width..] }
+
+pub simd fn Counts.zeros(self) -> List<Block> {
+  var set = List.filled(@width, empty_block)
+  for first in 0..@size by 64 {
+    set[first / block_bits][first / 64 % 8] = u64.max_value() >> max(first + 64 - @size, 0)
+  }
+
+  for plane in 0..@depth {
+    for at, block in @plane(plane) {
+      for k in 0..8 { set[at][k] &= ~block[k] }
+    }
+  }
+
+  set
+}
 
 pub fn Counts.get(self, number: Size) -> Int {
   var count = -Int(has(@negatives(), number))

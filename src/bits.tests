@@ -21,4 +21,5 @@ test "counts match a list of Ints" (seed: u64) {
 
   expect List.filled_by(size, number => counts.get(number)) == plain
   expect count(counts.negatives()) == plain.count(value => value < 0)
+  expect count(counts.zeros()) == plain.count(value => value == 0)
 }

@@ -152,6 +152,9 @@ pub inline fn Draft.find(self, problem: Problem, song: Size) -> Size? {
 // The choirs that are still owed a song.
 pub fn Draft.waiting(self) -> [Block] { @ahead.negatives() }
 
+// The choirs that have no song to spare, and aren't owed one.
+pub fn Draft.at_promise(self) -> List<Block> { @ahead.zeros() }
+
 // Returns how many promised songs the entry would add.
 pub fn Draft.gain(self, entry: Entry) -> Int { bits.count_shared(@waiting(), entry.choirs) }
 

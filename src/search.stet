@@ -2,8 +2,10 @@
 // is solved exactly. A larger one gets a local search, with fixed seeds so that runs agree.
 import parallel
 import random { Rng }
-import ./draft { Draft, Problem }
+import ./draft { Draft, Merit, Problem }
 import ./picker { Picker }
+import ./screen { Screen }
+import ./shake { Shake }
 
 const max_exact_programs = 200_000
 const starts = 8
@@ -12,6 +14,10 @@ const rounds_per_start = 10_000
 // A promised song is weighed as a power of two singer-seconds in this range.
 const min_weight_bits = 10
 const max_weight_bits = 26
+
+// Measuring a draft for the screen costs about as much as this many trials, so it waits until that
+// many have left the draft as it was.
+const trials_before_screen = 12
 
 // `is_best` means that every program was tried.
 pub data Found { draft: Draft, is_best: Bool }
@@ -78,21 +84,6 @@ fn fill(problem: Problem, edit draft: Draft, weight: F64, edit picker: Picker) {
   while picker.best_rate(problem, draft, weight) is some(at) { draft.add(problem, at) }
 }
 
-// Takes out a few songs at random, and forces in a random entry, taking out more if it needs room.
-fn shake(problem: Problem, edit draft: Draft, edit rng: Rng) {
-  forced = rng.below(problem.entries.size)
-  entry = problem.entries[forced]
-  if draft.find(problem, entry.song) is some(own) { draft.remove(problem, draft.sung[own]) }
-
-  var songs = copy draft.sung, extra = rng.below(4)
-  while not songs.is_empty() and (extra > 0 or not draft.has_room_for(problem, entry)) {
-    draft.remove(problem, songs.swap_remove(rng.below(songs.size)))
-    extra -= 1
-  }
-
-  draft.add(problem, forced)
-}
-
 // Goes on until no single addition, swap or change of key improves the draft.
 fn polish(problem: Problem, edit draft: Draft, edit picker: Picker) {
   loop {
@@ -113,28 +104,43 @@ fn polish(problem: Problem, edit draft: Draft, edit picker: Picker) {
   }
 }
 
-fn climb(problem: Problem, seed: u64, rounds: Int) -> Draft {
-  var rng = random.new(seed), picker = Picker(problem)
+fn is_as_good(merit: Merit, other: Merit, singing_counts: Bool) -> Bool {
+  if singing_counts { merit >= other } else { merit.promised_songs >= other.promised_songs }
+}
+
+simd fn climb(problem: Problem, seed: u64, rounds: Int) -> Draft {
+  var rng = random.new(seed), picker = Picker(problem), shake = Shake(problem)
   var draft = Draft.empty(problem), trial = Draft.empty(problem)
-  promises_first = F64(1 << max_weight_bits)
-  fill(problem, edit draft, promises_first, edit picker)
+  var screen = Screen(problem), idle_trials = 0
+  fill(problem, edit draft, F64(1 << max_weight_bits), edit picker)
 
-  // At first only promises count, which leaves the search free to wander among equal programs.
-  for _ in 0..rounds {
-    if draft.merit.promised_songs == problem.promised_songs { break }
-    trial.copy_from(draft)
-    shake(problem, edit trial, edit rng)
-    fill(problem, edit trial, promises_first, edit picker)
-    if trial.merit.promised_songs >= draft.merit.promised_songs { swap(edit draft, edit trial) }
-  }
+  // At first only promises count, which leaves the search free to wander among equal programs. Then
+  // the weight varies, to bring in large songs that keep the promises just as well.
+  for singing_counts in [false, true] {
+    for _ in 0..rounds {
+      if not singing_counts and draft.merit.promised_songs == problem.promised_songs { break }
+      weight_bits = if singing_counts {
+        rng.between(min_weight_bits, max_weight_bits)
+      } else {
+        max_weight_bits
+      }
 
-  // Then the weight varies, to bring in large songs that keep the promises just as well.
-  for _ in 0..rounds {
-    weight = F64(1 << rng.between(min_weight_bits, max_weight_bits))
-    trial.copy_from(draft)
-    shake(problem, edit trial, edit rng)
-    fill(problem, edit trial, weight, edit picker)
-    if trial.merit >= draft.merit { swap(edit draft, edit trial) }
+      shake.draw(problem, draft, edit rng)
+      if idle_trials >= trials_before_screen and screen.rules_out(problem, shake, singing_counts) {
+        continue
+      }
+
+      trial.copy_from(draft)
+      shake.apply(problem, edit trial)
+      fill(problem, edit trial, F64(1 << weight_bits), edit picker)
+      if is_as_good(trial.merit, draft.merit, singing_counts) and trial.sung != draft.sung {
+        swap(edit draft, edit trial)
+        idle_trials = 0
+      } else {
+        idle_trials += 1
+        if idle_trials == trials_before_screen { screen.measure(problem, draft) }
+      }
+    }
   }
 
   polish(problem, edit draft, edit picker)

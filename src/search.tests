@@ -1,6 +1,6 @@
 import random { Rng }
 import ./bits
-import ./draft { Merit, Timing }
+import ./draft { Timing }
 import ./festival { Festival }
 import ./plain_search { Task }
 import ./samples
@@ -162,4 +162,25 @@ test "the local search ends where the plain one does" (seed: u64) {
   sample = Sample(seed, song_count: rng.between(1, 30), choir_count: rng.between(1, 12))
   problem = sample.problem(limit: rng.between(10, 250), gap: rng.below(8))
   sample.expect_plain_climb(problem, seed, rounds: rng.below(120))
+}
+
+test "no way to fill the time makes up for a shake that the screen rules out" (seed: u64) {
+  var rng = random.new(seed)
+  sample = Sample(seed, song_count: 8, choir_count: rng.between(1, 12))
+  problem = sample.problem(limit: rng.between(40, 150))
+  if problem.entries.is_empty() { return }
+
+  draft = climb(problem, seed, rounds: 0)
+  var screen = Screen(problem), shake = Shake(problem)
+  screen.measure(problem, draft)
+  for _ in 0..20 {
+    singing_counts = rng.chance(0.5)
+    shake.draw(problem, draft, edit rng)
+    if not screen.rules_out(problem, shake, singing_counts) { continue }
+
+    var trial = copy draft, best = Draft.empty(problem)
+    shake.apply(problem, edit trial)
+    try_all(problem, problem.entries.size, edit trial, edit best)
+    expect not is_as_good(best.merit, draft.merit, singing_counts)
+  }
 }

@@ -77,7 +77,7 @@ pub fn shortlist(festival: Festival, max_strain: Int) -> List<List<Version>> {
 
 // For each choir, counts the songs of a shortlist that it can sing in some key.
 pub fn songs_in_reach(shortlist: [List<Version>], choir_count: Size) -> Counts {
-  var counts = Counts.zeros(choir_count, shortlist.size), choirs = bits.empty_set(choir_count)
+  var counts = Counts(choir_count, shortlist.size), choirs = bits.empty_set(choir_count)
   for versions in shortlist {
     choirs.fill(bits.empty_block)
     for version in versions { bits.add_all(edit choirs, version.choirs) }
