@@ -29,23 +29,16 @@ fn parse_length(text: Str, tempo: Int) -> Milliseconds? {
   Milliseconds.of(try Int.of(i128(top) * 60_000 / (i128(bottom) * tempo)))
 }
 
-// Adds a line's notes to the list, and returns the milliseconds that they and its rests take.
-pub fn read_line(text: Str, tempo: Int, line: Int, edit notes: List<Note>) -> Int {
+// Returns a note's pitch and length. A rest has no pitch.
+pub fn read_word(word: Str, tempo: Int, line: Int) -> (Pitch?, Milliseconds) {
   require tempo >= 1
 
-  var total = 0
-  for word in text.words() {
-    if word == "|" { continue }
-    (name, some(beats)) = word.cut(':')
-      else fail Mistake { line, message: "'{word}' isn't a pitch and its beats, such as C4:1" }
-    ms = parse_length(beats, tempo) else fail Mistake {
-      line,
-      message: "'{beats}' isn't a number of beats, such as 2, 1.5 or 1/3, that lasts from 1 ms to a day",
-    }
-
-    if name != "r" { notes.push(Note { pitch: input.read_pitch(name, line), ms }) }
-    total += ms
+  (name, some(beats)) = word.cut(':')
+    else fail Mistake { line, message: "'{word}' isn't a pitch and its beats, such as C4:1" }
+  ms = parse_length(beats, tempo) else fail Mistake {
+    line,
+    message: "'{beats}' isn't a number of beats, such as 2, 1.5 or 1/3, that lasts from 1 ms to a day",
   }
 
-  total
+  if name == "r" { (none, ms) } else { (input.read_pitch(name, line), ms) }
 }

@@ -1,9 +1,3 @@
-test "beats become milliseconds, and a rest takes time but isn't a note" {
-  var notes = List<Note>()
-  expect read_line("C4:2 62:1.5 | r:1  E4:1/3", 120, 1, edit notes) == 2416
-  expect notes.map(note => (note.pitch, note.ms)) == [(60, 1000), (62, 750), (64, 166)]
-}
-
 test "a note needs a pitch and a length from 1 ms to a day" {
   word = each(
     "C4",
@@ -21,8 +15,7 @@ test "a note needs a pitch and a length from 1 ms to a day" {
     "C4:9223372036854775807",
     "C4:0.00000000000000000000001",
   )
-  var notes = List<Note>()
-  expect read_line(word, 60, 7, edit notes) fails Mistake { line: 7, .. }
+  expect read_word(word, 60, 7) fails Mistake { line: 7, .. }
 }
 
 test "the shortest and longest notes" {

@@ -2,6 +2,7 @@
 
 // A MIDI note number, which counts semitones. Middle C, or C4, is 60.
 pub type Pitch = Int where 0 <= it <= 127
+pub const pitch_count = 128
 
 // The semitones by which a song is moved up from its written key.
 pub type Shift = Int where -127 <= it <= 127

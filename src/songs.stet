@@ -3,10 +3,12 @@ import unicode
 import ./input { Mistake, Singers }
 import ./notes { Note, max_seconds }
 import ./pitch { Key, Shift }
+import ./profile { Profile }
 
 pub type Seconds = Int where 1 <= it <= max_seconds
 
-// `sung_by` has the `unicode.name_key` of each kind of section that may take the part.
+// `sung_by` has the `unicode.name_key` of each kind of section that may take the part. Strain
+// doesn't depend on the order of the notes, so all those on one pitch are kept as one long note.
 pub data Part { name: Text, sung_by: List<Text>, needs: Singers, notes: List<Note> }
 
 // `shifts` are the allowed keys, as moves from the written `key`.
@@ -19,51 +21,100 @@ pub fn Part.calls_for(self, voice: Str) -> Bool {
   @sung_by.any(name => name == voice or name == any_voice)
 }
 
-data Field { name: Text, value: Str, line: Int }
+table Kind | word: Str {
+  notes    | "notes"
+  part     | "part"
+  sung_by  | "sung by"
+  needs    | "needs"
+  song     | "song"
+  length   | "length"
+  tempo    | "tempo"
+  key      | "key"
+  allowed  | "allowed"
+}
+
+// `onward` is the value and all of the text after it.
+data Field { kind: Kind, value: Str, onward: [u8], line: Int }
 
 // A "song:" or "part:" line, and the lines after it up to the next of either.
-data Block { heading: Field, fields: List<Field> }
+data Block { heading: Field, fields: [Field] }
 
 fn Field.mistake(self, take message: Text) -> Mistake { Mistake { line: @line, message } }
 
-table has_field(heading: Str, field: Str) -> Bool {
-  "song" | "length" or "tempo" or "key" or "allowed" => true
-  "part" | "sung by" or "needs" or "notes"           => true
-  _      | _                                         => false
+table has_field(heading: Kind, field: Kind) -> Bool {
+  :song | :length or :tempo or :key or :allowed => true
+  :part | :sung_by or :needs or :notes          => true
+  _     | _                                     => false
 }
 
-fn read_blocks(text: Str) -> List<Block> {
-  var blocks = List<Block>()
-  for index, written in text.trim_prefix("\u{feff}").lines() {
-    line = index + 1
-    if written.is_blank() or written.trim().starts_with("#") { continue }
-    (name, some(value)) = written.cut(':')
-      else fail Mistake { line, message: "expected a field, a colon and a value" }
-    field = Field { name: name.trim().lower_ascii(), value: value.trim(), line }
-    if field.name == "song" or (field.name == "part" and not blocks.is_empty()) {
-      blocks.push(Block { heading: field, fields: [] })
-      continue
+const blanks = ascii_set(" \t\r\u{c}")
+
+fn read_fields(file_text: Str) -> List<Field> {
+  text = file_text.trim_prefix("\u{feff}").trim_prefix("\u{feff}")
+  var fields = List<Field>(), heading_at: Size = 0, line = 0, next: Size = 0
+  while next < text.size {
+    start = text.skip(next, blanks)
+    end = start + text.bytes[start..].find_or_end('\n')
+    (line, next) = (line + 1, end + 1)
+    if start == end or text.bytes[start] == '#' { continue }
+
+    (name, some(after)) = text[start..end].cut(':') else {
+      if text[start..end].is_blank() { continue }
+      fail Mistake { line, message: "expected a field, a colon and a value" }
     }
 
-    edit block = blocks.last() else fail field.mistake("the file has to start with 'song:'")
-    if not has_field(block.heading.name, field.name) {
-      fail field.mistake("a {block.heading.name} has no field '{field.name}'")
+    found = if name == "notes" {
+      Kind.notes
+    } else {
+      Kind.all.first_where(kind => name.trim().equals_no_case_ascii(kind.word))
     }
 
-    if field.name != "notes" and block.find(field.name) is not none {
-      fail field.mistake("'{field.name}' is given twice")
+    if fields.is_empty() and found != :song {
+      fail Mistake { line, message: "the file has to start with 'song:'" }
     }
 
-    block.fields.push(field)
+    heading = fields.get(heading_at)?.kind else :song
+    kind = match found {
+      some(kind) if kind is :song | :part or has_field(heading, kind) => kind
+      else => fail Mistake {
+        line,
+        message: "a {heading.word} has no field '{name.trim().lower_ascii()}'",
+      }
+    }
+
+    if kind is :song | :part {
+      heading_at = fields.size
+    } else if kind is not :notes and fields[heading_at..].any(field => field.kind == kind) {
+      fail Mistake { line, message: "'{kind.word}' is given twice" }
+    }
+
+    value = after.trim_start()
+    fields.push(Field {
+      kind,
+      value: value.trim_end(),
+      onward: text.bytes[end - value.size..],
+      line,
+    })
+  }
+
+  fields
+}
+
+fn blocks_of(fields: [Field]) -> List<Block> {
+  var blocks = List<Block>(), heading_at: Size = 0
+  for at in 1..=fields.size {
+    if at < fields.size and fields[at].kind is not :song | :part { continue }
+    blocks.push(Block { heading: fields[heading_at], fields: fields[heading_at + 1..at] })
+    heading_at = at
   }
 
   blocks
 }
 
-fn Block.find(self, name: Str) -> read Field? { @fields.first_where(field => field.name == name) }
+fn Block.find(self, kind: Kind) -> read Field? { @fields.first_where(field => field.kind == kind) }
 
-fn Block.required(self, name: Str) -> read Field {
-  @find(name) else fail @heading.mistake("this {@heading.name} has no '{name}'")
+fn Block.required(self, kind: Kind) -> read Field {
+  @find(kind) else fail @heading.mistake("this {@heading.kind.word} has no '{kind.word}'")
 }
 
 // Reads minutes and seconds, such as 3:05.
@@ -96,51 +147,52 @@ fn read_shifts(allowed: Field, written: Key) -> List<Shift> {
   shifts.sorted()
 }
 
-fn read_part(block: Block, tempo: Int, seconds: Seconds) -> Part {
+fn read_part(block: Block, tempo: Int, seconds: Seconds, edit profile: Profile) -> Part {
   require tempo >= 1
 
   name = input.read_name(block.heading.value, "part", block.heading.line)
   var sung_by: List<Text> = [unicode.name_key(name)], needs: Singers = 1
-  if block.find("sung by") is some(field) {
+  if block.find(:sung_by) is some(field) {
     sung_by = field.value.split(',')
       .list()
       .map(voice => unicode.name_key(input.read_name(voice, "section", field.line)))
   }
 
-  if block.find("needs") is some(field) { needs = input.read_singers(field.value, field.line) }
+  if block.find(:needs) is some(field) { needs = input.read_singers(field.value, field.line) }
 
-  var sung = List<Note>(), ms = 0
+  var ms = 0
   for field in block.fields {
-    if field.name != "notes" { continue }
-    ms += notes.read_line(field.value, tempo, field.line, edit sung)
+    if field.kind is not :notes { continue }
+    ms += profile.add_line(field.value, field.onward, tempo, field.line)
     if ms > 1000 * seconds { fail field.mistake("these notes go past the song's length") }
   }
 
+  sung = profile.take_notes()
   if sung.is_empty() { fail block.heading.mistake("this part has no notes") }
   Part { name, sung_by, needs, notes: sung }
 }
 
-fn read_song(block: Block, part_blocks: [Block]) -> Song {
+fn read_song(block: Block, part_blocks: [Block], edit profile: Profile) -> Song {
   title = input.read_name(block.heading.value, "song", block.heading.line)
 
-  length = block.required("length")
+  length = block.required(:length)
   seconds = parse_length(length.value)
     else fail length.mistake("the length isn't minutes and seconds from 0:01 to 1440:00")
 
-  beats = block.required("tempo")
+  beats = block.required(:tempo)
   tempo = beats.value.parse_digits(10) else fail beats.mistake("the tempo isn't a whole number")
   if tempo < 1 { fail beats.mistake("the tempo has to be at least 1") }
 
-  written = block.required("key")
+  written = block.required(:key)
   key = pitch.parse_key(written.value) else fail written.mistake(
     "'{written.value}' isn't a key such as F, Eb or C#m{input.spelling_hint(written.value)}"
   )
   var shifts: List<Shift> = [0]
-  if block.find("allowed") is some(allowed) { shifts = read_shifts(allowed, key) }
+  if block.find(:allowed) is some(allowed) { shifts = read_shifts(allowed, key) }
 
   var parts = List<Part>(), names = Set<Text>()
   for part_block in part_blocks {
-    part = read_part(part_block, tempo, seconds)
+    part = read_part(part_block, tempo, seconds, edit profile)
     if not names.add(unicode.name_key(part.name)) {
       fail part_block.heading.mistake("this song already has a part called {part.name}")
     }
@@ -153,12 +205,13 @@ fn read_song(block: Block, part_blocks: [Block]) -> Song {
 }
 
 pub fn parse(text: Str) -> List<Song> fails Mistake {
-  blocks = read_blocks(text)
-  var songs = List<Song>(), titles = Set<Text>(), at = 0
+  fields = read_fields(text)
+  blocks = blocks_of(fields)
+  var songs = List<Song>(), titles = Set<Text>(), profile = Profile.new(), at = 0
   while at < blocks.size {
     var end = at + 1
-    while end < blocks.size and blocks[end].heading.name == "part" { end += 1 }
-    song = read_song(blocks[at], blocks[at + 1..end])
+    while end < blocks.size and blocks[end].heading.kind is :part { end += 1 }
+    song = read_song(blocks[at], blocks[at + 1..end], edit profile)
     if not titles.add(unicode.name_key(song.title)) {
       fail blocks[at].heading.mistake("there's already a song called {song.title}")
     }

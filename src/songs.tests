@@ -44,6 +44,10 @@ test "songs are read with their keys and parts" {
   expect songs[1].parts[0].calls_for("alto") and not songs[0].parts[0].calls_for("alto")
 }
 
+test "a line of invisible characters is blank" {
+  expect parse(sample.replace("\n\n", "\n\u{a0}\u{200b}\n")) == parse(sample)
+}
+
 test "the written key isn't allowed if a list leaves it out" {
   expect parse(sample.replace("G, Eb F +7 -2", "G"))[0].shifts == [2]
 }
