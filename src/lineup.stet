@@ -1,8 +1,9 @@
 // Who sings which part of one song in one key, and which choirs rest.
 import ./choirs { Roster, Section }
+import ./pitch { Shift }
 import ./seating { Candidate, Choice }
 import ./songs { Song }
-import ./strain { Scores, is_within_limits, plain_strain }
+import ./strain { Curve, is_within_limits, plain_strain }
 
 // Why a choir rests. The last two have the position of the first section that can't take a part.
 pub type Rest = not_called | out_of_reach(section: Size) | strained(section: Size)
@@ -52,43 +53,50 @@ pub spec fn Lineup.is_sound(self, song: Song, roster: Roster) -> Bool {
     and (every choir, rest in @rests { (rest is none) == has_seat(choir, @seats, roster.sections) })
 }
 
-// What all the keys of one song share.
-pub type Audition {
-  pub readonly song: read Song,
-  pub readonly roster: read Roster,
-  max_strain: Int,
-  scores: Scores,
-  parts_by_voice: List<List<Size>>,
-}
-  claim @scores.are_for(@song, @roster.sections)
-
-pub fn Audition.new(song: Song, roster: Roster, max_strain: Int) -> Audition {
-  claim result.song == song and result.roster == roster
-
-  var parts_by_voice = List.filled(roster.voices.size, List<Size>())
+// For each of the roster's voices, returns the parts that call for it.
+pub fn parts_by_voice(song: Song, roster: Roster) -> List<List<Size>> {
+  var parts = List.filled(roster.voices.size, List<Size>())
   for v, voice in roster.voices {
     for p, part in song.parts {
-      if part.calls_for(voice) { parts_by_voice[v].push(p) }
+      if part.calls_for(voice) { parts[v].push(p) }
     }
   }
 
-  Audition { song, roster, max_strain, scores: Scores.of(song, roster.sections), parts_by_voice }
+  parts
+}
+
+type Audition { song: read Song, roster: read Roster, shift: Shift, curves: List<Curve> }
+  claim @curves.size == @song.parts.size
+    and every p, curve in @curves { curve.is_for(@song.parts[p].notes, @shift) }
+
+fn Audition.new(song: Song, shift: Shift, roster: Roster) -> Audition {
+  claim result.song == song and result.shift == shift and result.roster == roster
+
+  var curves = List<Curve>()
+  curves.reserve(song.parts.size)
+  for part in song.parts {
+    // allow(slow-guard): it adds one pass over the notes for each part, and not for each section.
+    curves.push(Curve.of(part.notes, shift))
+  }
+
+  Audition { song, roster, shift, curves }
 }
 
 // Returns each section's part, if it sings, and notes the choirs that can't. A choir sings only if
 // each of its sections that the song calls for can take a part.
-fn Audition.assign_parts(self, key: Size, edit reasons: [Rest]) -> List<Size?> {
+fn Audition.assign_parts(self, max_strain: Int, edit reasons: [Rest]) -> List<Size?> {
+  called = parts_by_voice(@song, @roster)
   var candidates = List<Candidate>(), choices = List<Choice>()
   for s, section in @roster.sections {
-    parts = @parts_by_voice[section.voice]
+    parts = called[section.voice]
     if parts.is_empty() or reasons[section.choir] is not :not_called { continue }
 
     first = choices.size
     var is_in_reach = false
     for part in parts {
-      score = @scores.strain(key, part, s) else continue
+      score = @curves[part].strain(section.range) else continue
       is_in_reach = true
-      if score <= @max_strain { choices.push(Choice { part, strain: score }) }
+      if score <= max_strain { choices.push(Choice { part, strain: score }) }
     }
 
     if choices.size > first {
@@ -107,33 +115,34 @@ fn Audition.assign_parts(self, key: Size, edit reasons: [Rest]) -> List<Size?> {
   parts
 }
 
-fn Audition.seat(self, key: Size, part: Size, section: Size) -> Seat {
-  require key < @song.shifts.size, part < @song.parts.size, section < @roster.sections.size
-  claim result.part == part and result.suits(@roster.sections[section], @song, @song.shifts[key])
+fn Audition.seat(self, part: Size, section: Section) -> Seat {
+  require part < @song.parts.size
+  claim result.part == part and result.suits(section, @song, @shift)
 
-  proof strain.scores_are_plain(@scores, @song, @roster.sections, key, part, section)
+  proof strain.scores_are_plain(@curves[part], @song.parts[part].notes, @shift, section.range)
   score =
-    @scores.strain(key, part, section) else panic("a section was given a part beyond its limits")
+    @curves[part].strain(section.range) else panic("a section was given a part beyond its limits")
   Seat { part, strain: score }
 }
 
-pub fn Audition.lineup(self, key: Size) -> Lineup {
-  require key < @song.shifts.size
-  claim result.key == key and result.is_sound(@song, @roster)
+pub fn Lineup.of(song: Song, key: Size, roster: Roster, max_strain: Int) -> Lineup {
+  require key < song.shifts.size
+  claim result.key == key and result.is_sound(song, roster)
 
   // Until a section of it gets a seat, a choir rests for the reason that's here.
-  var reasons = List.filled(@roster.choirs.size, Rest.not_called)
-  parts = @assign_parts(key, edit reasons)
+  var reasons = List.filled(roster.choirs.size, Rest.not_called)
+  audition = Audition(song, song.shifts[key], roster)
+  parts = audition.assign_parts(max_strain, edit reasons)
   var rests: List<Rest?> = reasons.map(reason => some(reason))
 
-  var seats = List<Seat?>(), voices = List.filled(@song.parts.size, 0)
-  for s, section in @roster.sections {
+  var seats = List<Seat?>(), voices = List.filled(song.parts.size, 0)
+  for s, section in roster.sections {
     invariant seats.size == s
-      and voices.size == @song.parts.size
-      and rests.size == @roster.choirs.size
+      and voices.size == song.parts.size
+      and rests.size == roster.choirs.size
 
     if parts[s] is some(part) {
-      seats.push(@seat(key, part, s))
+      seats.push(audition.seat(part, section))
       voices[part] += section.singers
       rests[section.choir] = none
     } else {

@@ -28,7 +28,7 @@ const song_text = """
 
 fn lineup_of(key: Size, max_strain: Int) -> Lineup {
   (song, roster) = (songs.parse(song_text)[0], choirs.parse(choirs_text))
-  Audition.new(song, roster, max_strain).lineup(key)
+  Lineup.of(song, key, roster, max_strain)
 }
 
 test "a choir sings without the sections that the song doesn't call for" {
@@ -53,9 +53,8 @@ test "a lineup matches a plain calculation" (seed: u64, max_strain: u16) {
   var rng = random.new(seed)
   roster = samples.any_roster(edit rng, 6)
   song = samples.any_song(edit rng, "Song", max_parts: 4, max_keys: 3)
-  audition = Audition.new(song, roster, max_strain)
   for key, shift in song.shifts {
-    lineup = audition.lineup(key)
+    lineup = Lineup.of(song, key, roster, max_strain)
     var voices = List.filled(song.parts.size, 0)
     for s, section in roster.sections {
       choir_sings = samples.plain_choir_sings(song, shift, roster, section.choir, max_strain)

@@ -3,7 +3,7 @@
 import ./choirs { Roster }
 import ./draft { Problem, Timing }
 import ./festival { Festival }
-import ./lineup { Audition, Lineup, has_seat }
+import ./lineup { Lineup, has_seat }
 import ./search
 import ./songs { Song }
 import ./survey { Version }
@@ -96,7 +96,7 @@ pub fn plan(
   for at in found.draft.sung { keys[problem.entries[at].song] = problem.entries[at].key }
   for at, song in festival.songs {
     key = keys[at] else continue
-    lineup = Audition.new(song, festival.roster, max_strain).lineup(key)
+    lineup = Lineup.of(song, key, festival.roster, max_strain)
     if lineup.thin_part(song) is not none { panic("the search chose a key that can't be sung") }
     pieces.push(Piece { song: at, lineup })
   }

@@ -2,7 +2,7 @@
 import csv
 import ./festival { Festival }
 import ./program { Program }
-import ./strain { Scores }
+import ./strain { Curve }
 
 // Writes a row for every part in every allowed key against every section. That can be millions of
 // rows, so they go to `add` a part at a time.
@@ -11,18 +11,20 @@ pub fn write_strains<E>(festival: Festival, add: fn([u8]) fails E) {
   var sheet = csv.Writer.for_people(',', line_ending: :lf)
   sheet.write_row(["song", "key", "shift", "part", "choir", "section", "strain"])
   for song in festival.songs {
-    scores = Scores.of(song, roster.sections)
-    for key, shift in song.shifts {
+    for shift in song.shifts {
       key_name = song.key.name_after(shift)
-      for p, part in song.parts {
-        for s, section in roster.sections {
+      for part in song.parts {
+        curve = Curve.of(part.notes, shift)
+        for section in roster.sections {
           sheet.write_cell(song.title)
           sheet.write_cell(key_name)
           sheet.write_cell("{shift}")
           sheet.write_cell(part.name)
           sheet.write_cell(roster.choirs[section.choir].name)
           sheet.write_cell(section.name)
-          sheet.write_cell(if scores.strain(key, p, s) is some(n) { "{n}" } else { "out of reach" })
+          sheet.write_cell(
+            if curve.strain(section.range) is some(n) { "{n}" } else { "out of reach" }
+          )
           sheet.end_row()
         }
 

@@ -1,9 +1,9 @@
 import random
-import ./choirs { Range }
+import ./choirs { Section }
 import ./notes { max_ms }
 import ./pitch { Key, Pitch }
 import ./samples
-import ./songs { Part }
+import ./songs { Part, Song }
 
 fn song_of(parts: [List<Note>], shifts: [Shift]) -> Song {
   Song {
@@ -21,11 +21,11 @@ fn section_of(lowest: Pitch, easy_low: Pitch, easy_high: Pitch, highest: Pitch) 
 }
 
 fn expect_plain_scores(song: Song, sections: [Section]) {
-  scores = Scores.of(song, sections)
-  for key, shift in song.shifts {
-    for p, part in song.parts {
-      for s, section in sections {
-        expect scores.strain(key, p, s) == samples.plain_strain(part.notes, shift, section.range)
+  for shift in song.shifts {
+    for part in song.parts {
+      curve = Curve.of(part.notes, shift)
+      for section in sections {
+        expect curve.strain(section.range) == samples.plain_strain(part.notes, shift, section.range)
       }
     }
   }
@@ -37,14 +37,14 @@ test "scores that were worked out by hand" {
     Note { pitch: 63, ms: 700 },
     Note { pitch: 70, ms: 500 },
   ]
-  scores = Scores.of(song_of([tune], [-2, -1, 0, 1]), [section_of(57, 60, 67, 70)])
-  expect scores.strain(0, 0, 0) is none
-  expect scores.strain(1, 0, 0) == 1000 * 9 + 500 * 4
-  expect scores.strain(2, 0, 0) == 1000 * 4 + 500 * 9
-  expect scores.strain(3, 0, 0) is none
+  range = section_of(57, 60, 67, 70).range
+  expect Curve.of(tune, -2).strain(range) is none
+  expect Curve.of(tune, -1).strain(range) == 1000 * 9 + 500 * 4
+  expect Curve.of(tune, 0).strain(range) == 1000 * 4 + 500 * 9
+  expect Curve.of(tune, 1).strain(range) is none
 }
 
-test "scores match the plain calculation, over several batches" (seed: u64) {
+test "scores match the plain calculation" (seed: u64) {
   var rng = random.new(seed)
   song = samples.any_song(edit rng, "Song", max_parts: 11, max_keys: 7)
   expect_plain_scores(song, samples.any_roster(edit rng, 4).sections)
@@ -67,7 +67,7 @@ test "the longest notes, at the ends of the scale and off it" {
   sections = [section_of(0, 0, 0, 127), section_of(0, 127, 127, 127), section_of(0, 0, 127, 127)]
   song = song_of([[low], [high], [low, high]], [0, -127, -1, 1, 127])
   expect_plain_scores(song, sections)
-  expect Scores.of(song, sections).strain(0, 1, 0) == 1_393_545_600_000
+  expect Curve.of([high], 0).strain(sections[0].range) == 1_393_545_600_000
 }
 
 test "a pitch's time can pass 32 bits" {

@@ -2,7 +2,7 @@
 import parallel
 import ./bits { Block, Counts }
 import ./festival { Festival }
-import ./lineup { Audition }
+import ./lineup { Lineup }
 import ./pitch { Shift }
 
 // One song in one key. `song` and `key` are positions in the festival's songs and the song's
@@ -20,10 +20,9 @@ pub data Version {
 
 fn versions_of(festival: Festival, at: Size, max_strain: Int) -> List<Version> {
   song = festival.songs[at]
-  audition = Audition.new(song, festival.roster, max_strain)
   var versions = List<Version>()
   for key, shift in song.shifts {
-    lineup = audition.lineup(key)
+    lineup = Lineup.of(song, key, festival.roster, max_strain)
     var choirs = bits.empty_set(lineup.rests.size)
     for choir, rest in lineup.rests {
       if rest is none { bits.add(edit choirs, choir) }
