@@ -79,7 +79,7 @@ fn run(command: Command) {
     }
     :keys(choirs_file, songs_file, options) => {
       festival = read_festival(choirs_file, songs_file)
-      text = report.keys(festival, survey.survey(festival, options.max_strain))
+      text = report.keys(festival, options.max_strain)
       io.with_stdout(add => add(text))
     }
     :strain(choirs_file, songs_file) => {

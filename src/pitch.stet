@@ -5,7 +5,8 @@ pub type Pitch = Int where 0 <= it <= 127
 pub const pitch_count = 128
 
 // The semitones by which a song is moved up from its written key.
-pub type Shift = Int where -127 <= it <= 127
+pub type Shift = Int where -max_shift <= it <= max_shift
+pub const max_shift = 127
 
 // A key's tonic is in semitones above C.
 pub data Key { tonic: Int, is_minor: Bool } where 0 <= tonic < 12

@@ -44,11 +44,11 @@ fn key_table(song: Song, versions: [Version]) -> Text {
 }
 
 // Compares each song's keys.
-pub fn keys(festival: Festival, versions: [List<Version>]) -> Text {
-  var tables = List<Text>()
-  for at, song in festival.songs {
-    tables.push("{song.title}, {clock(song.seconds)}\n{indented(key_table(song, versions[at]))}")
-  }
+pub fn keys(festival: Festival, max_strain: Int) -> Text {
+  tables = survey.survey(festival, max_strain, (take versions) => {
+    song = festival.songs[versions[0].song]
+    "{song.title}, {clock(song.seconds)}\n{indented(key_table(song, versions))}"
+  })
 
   tables.join("\n")
 }

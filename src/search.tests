@@ -64,7 +64,7 @@ test "promises outweigh singing, which outweighs strain, which outweighs transpo
 test "trying every program finds the best that the rules allow" (seed: u64, limit: u8, gap: u8) {
   var rng = random.new(seed)
   festival = samples.any_festival(edit rng, choir_count: 6, song_count: 4)
-  versions = survey.survey(festival, max_strain)
+  versions = survey.survey(festival, max_strain, (take all) => all)
   timing = Timing { limit, gap: gap % 16 }
   shortlist = survey.shortlist(festival, max_strain)
   problem = Problem.of(festival, shortlist, timing)
@@ -79,7 +79,7 @@ test "the local search keeps to the rules, and no single change improves its pro
 ) {
   var rng = random.new(seed)
   festival = samples.any_festival(edit rng, choir_count: 8, song_count: 7)
-  versions = survey.survey(festival, max_strain)
+  versions = survey.survey(festival, max_strain, (take all) => all)
   timing = Timing { limit, gap: 5 }
   shortlist = survey.shortlist(festival, max_strain)
   problem = Problem.of(festival, shortlist, timing)

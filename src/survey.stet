@@ -4,6 +4,9 @@ import ./bits { Block, Counts }
 import ./festival { Festival }
 import ./lineup { Lineup }
 import ./pitch { Shift }
+import ./rehearsal { Rehearsal }
+import ./stage { Stage }
+import ./strain { key_span }
 
 // One song in one key. `song` and `key` are positions in the festival's songs and the song's
 // shifts.
@@ -18,34 +21,85 @@ pub data Version {
   thin_part: Size?,
 }
 
-fn versions_of(festival: Festival, at: Size, max_strain: Int) -> List<Version> {
+fn Version.of_lineup(festival: Festival, at: Size, key: Size, max_strain: Int) -> Version {
   song = festival.songs[at]
+  lineup = Lineup.of(song, key, festival.roster, max_strain)
+  var choirs = bits.empty_set(lineup.rests.size)
+  for choir, rest in lineup.rests {
+    if rest is none { bits.add(edit choirs, choir) }
+  }
+
+  Version {
+    song: at,
+    key,
+    shift: song.shifts[key],
+    voices: lineup.voices,
+    singers: lineup.singers(),
+    strain: lineup.strain(),
+    choirs,
+    thin_part: lineup.thin_part(song),
+  }
+}
+
+fn Version.of_lane(
+  festival: Festival,
+  at: Size,
+  key: Size,
+  rehearsal: Rehearsal,
+  lane: Size,
+) -> Version {
+  song = festival.songs[at]
+  voices =
+    List.filled_by(song.parts.size, part => song.parts[part].needs + rehearsal.spare[part][lane])
+  Version {
+    song: at,
+    key,
+    shift: song.shifts[key],
+    singers: voices.sum(),
+    voices,
+    strain: rehearsal.strain[lane],
+    choirs: rehearsal.choirs(lane),
+    thin_part: rehearsal.spare.find_where(spare => spare[lane] < 0).map(part => Size(part)),
+  }
+}
+
+// One rehearsal usually covers all of a song's keys. A key that it can't settle gets a whole
+// lineup.
+fn versions_of(festival: Festival, stage: Stage?, at: Size, max_strain: Int) -> List<Version> {
+  song = festival.songs[at]
+  called = lineup.parts_by_voice(song, festival.roster)
   var versions = List<Version>()
-  for key, shift in song.shifts {
-    lineup = Lineup.of(song, key, festival.roster, max_strain)
-    var choirs = bits.empty_set(lineup.rests.size)
-    for choir, rest in lineup.rests {
-      if rest is none { bits.add(edit choirs, choir) }
+  versions.reserve(song.shifts.size)
+  while versions.size < song.shifts.size {
+    top = min(song.shifts[versions.size] + key_span - 1, pitch.max_shift)
+    rehearsal = if stage is some(on) {
+      Rehearsal.of(song, top, on, called, max_strain)
+    } else {
+      none
     }
 
-    versions.push(Version {
-      song: at,
-      key,
-      shift,
-      voices: lineup.voices,
-      singers: lineup.singers(),
-      strain: lineup.strain(),
-      choirs,
-      thin_part: lineup.thin_part(song),
-    })
+    for key in versions.size..song.shifts.size {
+      lane = top - song.shifts[key]
+      if not (0 <= lane < key_span) { break }
+      if rehearsal is some(held) and held.is_settled(lane) {
+        versions.push(Version.of_lane(festival, at, key, held, lane))
+      } else {
+        versions.push(Version.of_lineup(festival, at, key, max_strain))
+      }
+    }
   }
 
   versions
 }
 
-// Returns each song's versions, from its lowest key to its highest.
-pub fn survey(festival: Festival, max_strain: Int) -> List<List<Version>> {
-  parallel.filled_by(festival.songs.size, at => versions_of(festival, at, max_strain))
+// Returns what `keep` makes of each song's versions, which go from its lowest key to its highest.
+pub fn survey<T>(
+  festival: Festival,
+  max_strain: Int,
+  keep: pure fn(take List<Version>) -> T,
+) -> List<T> {
+  stage = Stage.of(festival.roster)
+  parallel.filled_by(festival.songs.size, at => keep(versions_of(festival, stage, at, max_strain)))
 }
 
 pub fn Version.is_singable(self) -> Bool { @thin_part is none }
@@ -71,7 +125,7 @@ fn contenders(take versions: List<Version>) -> List<Version> {
 // Returns just the versions that a program could want: those that can be sung, and that no other
 // key of their song outdoes.
 pub fn shortlist(festival: Festival, max_strain: Int) -> List<List<Version>> {
-  parallel.filled_by(festival.songs.size, at => contenders(versions_of(festival, at, max_strain)))
+  survey(festival, max_strain, contenders)
 }
 
 // For each choir, counts the songs of a shortlist that it can sing in some key.

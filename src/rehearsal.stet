@@ -1,0 +1,328 @@
+// Works out the totals of a song's lineups in 16 keys at once, with a key in each vector lane. Each
+// lane is a semitone lower than the one before. The totals are those of `Lineup.of`.
+import masks
+import ./bits { Block, block_bits }
+import ./songs { Part, Song }
+import ./stage { Band, Member, Stage }
+import ./pitch { Shift, pitch_count }
+import ./strain { Curve, key_span, table_size }
+
+type Row = [i32; key_span]
+const zeros: Row = [0; key_span]
+
+// A set of lanes.
+type Keys = u16
+
+// Scores and their halves are kept below this. The sums of rows can't overflow, given that and the
+// stage's limit on singers, and use `+%` only because a guard would take longer than the sum.
+const score_limit = 1 << 29
+
+inline fn add_in(edit sums: Row, keys: Keys, amounts: Row) {
+  for k in 0..key_span {
+    sums[k] = if (keys >> k) & 1 != 0 { sums[k] +% amounts[k] } else { sums[k] }
+  }
+}
+
+// One part in all the keys.
+data Line {
+  // A curve's tables, but with one more than the most strain that's allowed for anything greater.
+  below: [i32; table_size] = [0; table_size],
+  above: [i32; table_size] = [0; table_size],
+  // The keys in which the part stays at or above each pitch, and at or below it.
+  stays_above: [Keys; pitch_count] = [0; pitch_count],
+  stays_below: [Keys; pitch_count] = [0; pitch_count],
+  // The keys in which the strain is allowed, for each band of the voices that the part calls for.
+  bearable: List<Keys>,
+}
+
+// Returns the first `count` lanes.
+inline fn first_keys(count: i32) -> Keys { u16.wrap((u32(1) << Int(count.clamp(0, key_span))) - 1) }
+
+inline fn Line.load(edit self, part: Part, top: Shift, max_strain: Int) {
+  require 0 <= max_strain < score_limit
+
+  curve = Curve.of(part.notes, top)
+  for at in 0..table_size { @below[at] = i32.wrap(min(curve.below[at], max_strain + 1)) }
+  for at in 0..table_size { @above[at] = i32.wrap(min(curve.above[at], max_strain + 1)) }
+  (lowest, highest) = (i32(i16(curve.lowest)), i32(i16(curve.highest)))
+  for at in 0..pitch_count { @stays_above[at] = first_keys(lowest - i32(at) + 1) }
+  for at in 0..pitch_count { @stays_below[at] = ~first_keys(highest - i32(at)) }
+}
+
+inline fn Line.scores(self, easy: Band) -> Row {
+  var scores = zeros
+  for k in 0..key_span {
+    scores[k] = @below[Int(easy.low) + k] +% @above[Int(easy.high) + k]
+  }
+
+  scores
+}
+
+// Returns the keys in which the member can take the part.
+inline fn Line.keys_for(self, member: Member) -> Keys {
+  @bearable[member.band] & @stays_above[member.lowest] & @stays_below[member.highest]
+}
+
+pub type Rehearsal {
+  // For each part, its voices less those that it needs.
+  pub readonly spare: List<Row>,
+  pub readonly strain: [Int; key_span] = [0; key_span],
+  // For each choir, the keys that it sings in. This is filled out to a whole word of choirs.
+  sings: List<Keys>,
+  // For each part, the keys in which a section could have taken it, and took another.
+  passed_over: List<Keys>,
+  // How many scores can be added up in a Row.
+  run: Size,
+}
+
+inline fn Rehearsal.add_strain(edit self, sums: Row) {
+  for k in 0..key_span { @strain[k] = @strain[k] +% Int(sums[k]) }
+}
+
+// A choir sings if the song calls for any of its sections, and each of those can take a part.
+simd fn who_sings(stage: Stage, called: [List<Size>], lines: [Line]) -> List<Keys> {
+  // The low half has the keys that a choir can't sing in.
+  is_called: u32 = 1 << key_span
+  var marks = List.filled(stage.choir_count.round_up(64), u32(0))
+  for voice, parts in called {
+    members = stage.voices[voice].members
+    match parts {
+      [] => {}
+      [part] => {
+        line = lines[part]
+        for member in members {
+          marks[member.choir] |= is_called | u32(~line.keys_for(member))
+        }
+      }
+      [a, b] => {
+        (first, second) = (lines[a], lines[b])
+        for member in members {
+          marks[member.choir] |= is_called
+            | u32(~(first.keys_for(member) | second.keys_for(member)))
+        }
+      }
+      else => for member in members {
+        marks[member.choir] |= is_called | u32(~choices(member, parts, lines).0)
+      }
+    }
+  }
+
+  marks.map(mark => if mark != 0 { ~u16.wrap(mark) } else { 0 })
+}
+
+// Returns the keys in which the member can take any of the parts, and those with more than one.
+inline fn choices(member: Member, parts: [Size], lines: [Line]) -> (Keys, Keys) {
+  var once: Keys = 0, twice: Keys = 0
+  for part in parts {
+    keys = lines[part].keys_for(member)
+    (once, twice) = (once | keys, twice | (once & keys))
+  }
+
+  (once, twice)
+}
+
+// Puts each member on the part, in the keys that it sings in and that `keys_of` gives.
+inline fn Rehearsal.seat(
+  edit self,
+  members: [Member],
+  part: Size,
+  line: Line,
+  keys_of: fn(Member) -> Keys,
+) {
+  var spare = @spare[part]
+  for run in members.chunks(@run) {
+    var strain = zeros
+    for member in run {
+      keys = @sings[member.choir] & keys_of(member)
+      add_in(edit spare, keys, [member.singers; key_span])
+      add_in(edit strain, keys, line.scores(member.easy))
+    }
+
+    @add_strain(strain)
+  }
+
+  @spare[part] = spare
+}
+
+// Seats the members wherever they can take only one of the parts.
+simd fn Rehearsal.seat_bound(edit self, members: [Member], parts: [Size], lines: [Line]) {
+  for at, part in parts {
+    line = lines[part]
+    if parts.size == 1 {
+      @seat(members, part, line, _ => Keys.max_value())
+    } else if parts.size == 2 {
+      other = lines[parts[1 - at]]
+      @seat(members, part, line, member => ~other.keys_for(member))
+    } else {
+      @seat(members, part, line, member => line.keys_for(member) & ~choices(member, parts, lines).1)
+    }
+  }
+}
+
+// Seats a member wherever it has a choice, on the part that has the fewest voices to spare, and
+// then the least strain.
+inline fn Rehearsal.seat_free(edit self, member: Member, parts: [Size], lines: [Line]) {
+  free = @sings[member.choir] & choices(member, parts, lines).1
+  if free == 0 { return }
+
+  var fewest = [i32.max_value(); key_span], least = zeros, chosen = zeros
+  for part in parts {
+    (spare, scores, label) = (@spare[part], lines[part].scores(member.easy), i32(part))
+    keys = free
+      & lines[part].keys_for(member)
+      & masks.bitmask_x16(
+        k => (spare[k] < fewest[k]) | ((spare[k] == fewest[k]) & (scores[k] < least[k]))
+      )
+    for k in 0..key_span {
+      is_better = (keys >> k) & 1 != 0
+      fewest[k] = if is_better { spare[k] } else { fewest[k] }
+      least[k] = if is_better { scores[k] } else { least[k] }
+      chosen[k] = if is_better { label } else { chosen[k] }
+    }
+  }
+
+  for part in parts {
+    label = i32(part)
+    keys = free & masks.bitmask_x16(k => chosen[k] == label)
+    add_in(edit @spare[part], keys, [member.singers; key_span])
+    @passed_over[part] |= free & lines[part].keys_for(member) & ~keys
+  }
+
+  @add_strain(least)
+}
+
+// Does what `seat_free` does, for members that all choose between the same two parts.
+simd fn Rehearsal.divide(edit self, members: [Member], a: Size, b: Size, lines: [Line]) {
+  (first, second) = (lines[a], lines[b])
+  var lead = zeros, total = zeros, to_first: Keys = 0, to_second: Keys = 0
+  for k in 0..key_span {
+    (lead[k], total[k]) = (@spare[a][k] -% @spare[b][k], @spare[a][k] +% @spare[b][k])
+  }
+
+  for run in members.chunks(@run) {
+    var strain = zeros
+    for member in run {
+      free = @sings[member.choir] & first.keys_for(member) & second.keys_for(member)
+      (on_first, on_second) = (first.scores(member.easy), second.scores(member.easy))
+      var singers = zeros, scores = zeros
+      add_in(edit singers, free, [member.singers; key_span])
+
+      // If the second part is the easier, a lead of 0 is enough to send the member there.
+      seconds = masks.bitmask_x16(k => lead[k] > (on_second[k] -% on_first[k]) >> 31)
+      for k in 0..key_span {
+        is_second = (seconds >> k) & 1 != 0
+        lead[k] = if is_second { lead[k] -% singers[k] } else { lead[k] +% singers[k] }
+        scores[k] = if is_second { on_second[k] } else { on_first[k] }
+        total[k] = total[k] +% singers[k]
+      }
+
+      add_in(edit strain, free, scores)
+      (to_first, to_second) = (to_first | (free & ~seconds), to_second | (free & seconds))
+    }
+
+    @add_strain(strain)
+  }
+
+  for k in 0..key_span {
+    @spare[a][k] = i32((Int(total[k]) + lead[k]) / 2)
+    @spare[b][k] = total[k] - @spare[a][k]
+  }
+
+  @passed_over[a] |= to_second
+  @passed_over[b] |= to_first
+}
+
+// Returns the voices that have a choice, grouped by their two parts. Returns none if any has more
+// than two, or if two groups have a part in common.
+fn pairs_of(called: [List<Size>]) -> List<List<Size>>? {
+  var pairs = List<List<Size>>()
+  for voice, parts in called {
+    if parts.size < 2 { continue }
+    if parts.size > 2 { return none }
+    match pairs.find_where(voices => called[voices[0]].any(part => parts.has(part))) {
+      some(at) if called[pairs[at][0]] == parts => pairs[at].push(voice)
+      some(_) => return none
+      none => pairs.push([voice])
+    }
+  }
+
+  pairs
+}
+
+simd fn Rehearsal.seat_all(edit self, stage: Stage, called: [List<Size>], lines: [Line]) {
+  for voice, parts in called { @seat_bound(stage.voices[voice].members, parts, lines) }
+  pairs = pairs_of(called) else {
+    for at, member in stage.members { @seat_free(member, called[stage.voice_of[at]], lines) }
+    return
+  }
+
+  for voices in pairs {
+    parts = called[voices[0]]
+    if voices is [voice] {
+      @divide(stage.voices[voice].members, parts[0], parts[1], lines)
+    } else {
+      @divide(stage.members_of(voices), parts[0], parts[1], lines)
+    }
+  }
+}
+
+// `top` is the first lane's shift, and `called` has the parts that call for each voice. Returns
+// none if a section might be given a score that's too large for a lane.
+pub simd fn Rehearsal.of(
+  song: Song,
+  top: Shift,
+  stage: Stage,
+  called: [List<Size>],
+  max_strain: Int,
+) -> Rehearsal? {
+  longest = song.parts.map(part => part.notes.sum(note => Int(note.ms))).max() else 0
+  most = min(max_strain, longest * stage.widest_margin * stage.widest_margin)
+  if not (0 <= most < score_limit) { return none }
+
+  var lines =
+    List.filled(song.parts.size, Line { bearable: List.filled(stage.bands.size, Keys(0)) })
+  for at, part in song.parts { lines[at].load(part, top, most) }
+  limit = i32(most)
+  for voice, parts in called {
+    for part in parts {
+      edit line = lines[part]
+      for band in stage.voices[voice].bands {
+        scores = line.scores(stage.bands[band])
+        line.bearable[band] = masks.bitmask_x16(k => scores[k] <= limit)
+      }
+    }
+  }
+
+  var rehearsal = Rehearsal {
+    spare: song.parts.map(part => [-i32(part.needs); key_span]),
+    sings: who_sings(stage, called, lines),
+    passed_over: List.filled(song.parts.size, Keys(0)),
+    run: Int(i32.max_value()) / (most + 1),
+  }
+
+  rehearsal.seat_all(stage, called, lines)
+  rehearsal
+}
+
+// Returns false if a part is short and the seating might move a section to it. The lane's voices
+// and strain may then not be the lineup's.
+pub fn Rehearsal.is_settled(self, lane: Size) -> Bool {
+  if not @spare.any(spare => spare[lane] > 0) { return true }
+  for part, spare in @spare {
+    if spare[lane] < 0 and (@passed_over[part] >> lane) & 1 != 0 { return false }
+  }
+
+  true
+}
+
+// Returns the choirs that sing.
+pub simd fn Rehearsal.choirs(self, lane: Size) -> List<Block> {
+  key = u16(1) << lane
+  var choirs = bits.empty_set(@sings.size)
+  for word in 0..@sings.size / 64 {
+    sings = @sings[64 * word..][..64]
+    choirs[word / 8][word % 8] = masks.bitmask_x64(k => sings[k] & key != 0)
+  }
+
+  choirs
+}
