@@ -1,5 +1,7 @@
 // Sets of small numbers, and a count for each number, laid out so that a vector holds 512 of them.
 
+import masks
+
 pub const block_bits = 512
 pub type Block = [u64; 8]
 pub const empty_block: Block = [0; 8]
@@ -7,7 +9,14 @@ pub const empty_block: Block = [0; 8]
 // Returns a set that has room for the numbers below `size`.
 pub fn empty_set(size: Size) -> List<Block> { List.filled(size.ceil_div(block_bits), empty_block) }
 
+pub spec fn holds(set: [Block], number: Int) -> Bool {
+  0 <= number < set.size * block_bits
+    and (set[number / block_bits][number / 64 % 8] >> (number % 64)) & 1 != 0
+}
+
 pub inline fn has(set: [Block], number: Size) -> Bool {
+  claim result == holds(set, number)
+
   (set[number / block_bits][number / 64 % 8] >> (number % 64)) & 1 != 0
 }
 
@@ -39,6 +48,22 @@ pub simd fn count_shared(set: [Block], other: [Block]) -> Int {
 }
 
 pub fn count(set: [Block]) -> Int { count_shared(set, set) }
+
+// Returns the numbers below `size` that aren't in the set.
+pub fn missing(set: [Block], size: Size) -> List<Size> {
+  var numbers = List<Size>()
+  numbers.reserve(size - count(set))
+  for first in 0..size by 64 {
+    var left =
+      ~set[first / block_bits][first / 64 % 8] & (u64.max_value() >> max(first + 64 - size, 0))
+    while left != 0 {
+      numbers.push(first + masks.first_set_bit(left))
+      left = masks.clear_first_set_bit(left)
+    }
+  }
+
+  numbers
+}
 
 // The counts are in two's complement. The first plane is the set of numbers whose count is odd, the
 // next has the twos, and so on, so the last has the numbers whose count is negative.

@@ -16,6 +16,26 @@ pub data Choir { name: Text, promised: Size }
 // `voices` has the `unicode.name_key` of each different name of a section, such as "alto".
 pub data Roster { choirs: List<Choir>, voices: List<Text>, sections: List<Section> }
 
+// The positions of each choir's sections, in order.
+pub type SectionsByChoir { positions: List<Size>, starts: List<Size> }
+
+pub fn SectionsByChoir.new(roster: Roster) -> SectionsByChoir {
+  var starts = List.filled(roster.choirs.size + 1, Size(0))
+  var positions = List.filled(roster.sections.size, Size(0))
+  for section in roster.sections { starts[section.choir] += 1 }
+  for choir in 1..starts.size { starts[choir] += starts[choir - 1] }
+  for at, section in reverse roster.sections {
+    starts[section.choir] -= 1
+    positions[starts[section.choir]] = at
+  }
+
+  SectionsByChoir { positions, starts }
+}
+
+pub fn SectionsByChoir.of(self, choir: Size) -> [Size] {
+  @positions[@starts[choir]..@starts[choir + 1]]
+}
+
 // The cells are read as text, so that a message can quote the one that's wrong.
 data Row {
   choir: Text,

@@ -17,8 +17,6 @@ pub type Lineup {
   pub readonly seats: List<Seat?>,
   // For each part, its singers.
   pub readonly voices: List<Int>,
-  // For each choir, why it rests, or none if it sings.
-  pub readonly rests: List<Rest?>,
 }
 
 // The seat's part has no note outside the section's limits, and its strain is the plain one.
@@ -35,22 +33,15 @@ pub spec fn singers_on(part: Int, seats: [Seat?], sections: [Section]) -> Int {
   singers_on(part, seats[..last], sections) + singers
 }
 
-pub spec fn has_seat(choir: Int, seats: [Seat?], sections: [Section]) -> Bool {
-  seats.size <= sections.size
-    and any s, seat in seats { seat is not none and sections[s].choir == choir }
-}
-
-// Every seat suits its section, the totals add up, and a choir rests just if it has no seat.
+// Every seat suits its section, and the totals add up.
 pub spec fn Lineup.is_sound(self, song: Song, roster: Roster) -> Bool {
   @key < song.shifts.size
     and @seats.size == roster.sections.size
     and @voices.size == song.parts.size
-    and @rests.size == roster.choirs.size
     and (every s, seat in @seats {
       if seat is some(taken) { taken.suits(roster.sections[s], song, song.shifts[@key]) }
     })
     and (every part, voices in @voices { voices == singers_on(part, @seats, roster.sections) })
-    and (every choir, rest in @rests { (rest is none) == has_seat(choir, @seats, roster.sections) })
 }
 
 // For each of the roster's voices, returns the parts that call for it.
@@ -65,11 +56,19 @@ pub fn parts_by_voice(song: Song, roster: Roster) -> List<List<Size>> {
   parts
 }
 
-type Audition { song: read Song, roster: read Roster, shift: Shift, curves: List<Curve> }
+// One song in one key, ready to be tried on any section.
+pub type Audition {
+  pub readonly song: read Song,
+  pub readonly roster: read Roster,
+  pub readonly shift: Shift,
+  max_strain: Int,
+  curves: List<Curve>,
+  called: List<List<Size>>,
+}
   claim @curves.size == @song.parts.size
     and every p, curve in @curves { curve.is_for(@song.parts[p].notes, @shift) }
 
-fn Audition.new(song: Song, shift: Shift, roster: Roster) -> Audition {
+pub fn Audition.new(song: Song, shift: Shift, roster: Roster, max_strain: Int) -> Audition {
   claim result.song == song and result.shift == shift and result.roster == roster
 
   var curves = List<Curve>()
@@ -79,34 +78,55 @@ fn Audition.new(song: Song, shift: Shift, roster: Roster) -> Audition {
     curves.push(Curve.of(part.notes, shift))
   }
 
-  Audition { song, roster, shift, curves }
+  Audition { song, roster, shift, max_strain, curves, called: parts_by_voice(song, roster) }
 }
 
-// Returns each section's part, if it sings, and notes the choirs that can't. A choir sings only if
-// each of its sections that the song calls for can take a part.
-fn Audition.assign_parts(self, max_strain: Int, edit reasons: [Rest]) -> List<Size?> {
-  called = parts_by_voice(@song, @roster)
-  var candidates = List<Candidate>(), choices = List<Choice>()
-  for s, section in @roster.sections {
-    parts = called[section.voice]
-    if parts.is_empty() or reasons[section.choir] is not :not_called { continue }
+// Returns why a choir rests, given the positions of its sections, or none if it sings.
+pub fn Audition.rest(self, sections: [Size]) -> Rest? {
+  var is_called = false
+  for s in sections {
+    section = @roster.sections[s]
+    parts = @called[section.voice]
+    if parts.is_empty() { continue }
 
-    first = choices.size
-    var is_in_reach = false
+    var least: Int? = none
     for part in parts {
       score = @curves[part].strain(section.range) else continue
-      is_in_reach = true
-      if score <= max_strain { choices.push(Choice { part, strain: score }) }
+      least = min(least else score, score)
+    }
+
+    if (least else return Rest.out_of_reach(s)) > @max_strain { return Rest.strained(s) }
+    is_called = true
+  }
+
+  if is_called { none } else { Rest.not_called }
+}
+
+// Returns each section's part, if it sings. A choir sings only if each of its sections that the
+// song calls for can take a part.
+fn Audition.assign_parts(self) -> List<Size?> {
+  var candidates = List<Candidate>(), choices = List<Choice>()
+  var must_rest = List.filled(@roster.choirs.size, false)
+  candidates.reserve(@roster.sections.size)
+  choices.reserve(2 * @roster.sections.size)
+  for s, section in @roster.sections {
+    parts = @called[section.voice]
+    if parts.is_empty() or must_rest[section.choir] { continue }
+
+    first = choices.size
+    for part in parts {
+      score = @curves[part].strain(section.range) else continue
+      if score <= @max_strain { choices.push(Choice { part, strain: score }) }
     }
 
     if choices.size > first {
       candidates.push(Candidate { section: s, singers: section.singers, first, end: choices.size })
     } else {
-      reasons[section.choir] = if is_in_reach { :strained(s) } else { :out_of_reach(s) }
+      must_rest[section.choir] = true
     }
   }
 
-  candidates.retain(candidate => reasons[@roster.sections[candidate.section].choir] is :not_called)
+  candidates.retain(candidate => not must_rest[@roster.sections[candidate.section].choir])
   var parts = List<Size?>.filled(@roster.sections.size, none)
   for at, part in seating.seat(candidates, choices, @song.parts.map(part => part.needs)) {
     parts[candidates[at].section] = part
@@ -129,28 +149,22 @@ pub fn Lineup.of(song: Song, key: Size, roster: Roster, max_strain: Int) -> Line
   require key < song.shifts.size
   claim result.key == key and result.is_sound(song, roster)
 
-  // Until a section of it gets a seat, a choir rests for the reason that's here.
-  var reasons = List.filled(roster.choirs.size, Rest.not_called)
-  audition = Audition(song, song.shifts[key], roster)
-  parts = audition.assign_parts(max_strain, edit reasons)
-  var rests: List<Rest?> = reasons.map(reason => some(reason))
-
+  audition = Audition(song, song.shifts[key], roster, max_strain)
+  parts = audition.assign_parts()
   var seats = List<Seat?>(), voices = List.filled(song.parts.size, 0)
+  seats.reserve(roster.sections.size)
   for s, section in roster.sections {
-    invariant seats.size == s
-      and voices.size == song.parts.size
-      and rests.size == roster.choirs.size
+    invariant seats.size == s and voices.size == song.parts.size
 
     if parts[s] is some(part) {
       seats.push(audition.seat(part, section))
       voices[part] += section.singers
-      rests[section.choir] = none
     } else {
       seats.push(none)
     }
   }
 
-  Lineup { key, seats, voices, rests }
+  Lineup { key, seats, voices }
 }
 
 pub fn Lineup.singers(self) -> Int { @voices.sum() }

@@ -31,22 +31,32 @@ fn lineup_of(key: Size, max_strain: Int) -> Lineup {
   Lineup.of(song, key, roster, max_strain)
 }
 
+fn rests_in(song: Song, key: Size, roster: Roster, max_strain: Int) -> List<Rest?> {
+  (audition, sections) =
+    (Audition(song, song.shifts[key], roster, max_strain), choirs.SectionsByChoir(roster))
+  List.filled_by(roster.choirs.size, choir => audition.rest(sections.of(choir)))
+}
+
+fn rests_of(key: Size, max_strain: Int) -> List<Rest?> {
+  rests_in(songs.parse(song_text)[0], key, choirs.parse(choirs_text), max_strain)
+}
+
 test "a choir sings without the sections that the song doesn't call for" {
   lineup = lineup_of(0, max_strain: 18_000)
-  expect lineup.rests == [none, none, some(:not_called)]
+  expect rests_of(0, 18_000) == [none, none, some(:not_called)]
   expect lineup.voices == [17, 7] and lineup.singers() == 24 and lineup.strain() == 18_000
   expect lineup.thin_part(songs.parse(song_text)[0]) is none
 }
 
 test "a whole choir rests if one section would strain too much" {
   lineup = lineup_of(0, max_strain: 17_999)
-  expect lineup.rests[1] == some(:strained(4)) and lineup.voices == [10, 5]
+  expect rests_of(0, 17_999)[1] == some(:strained(4)) and lineup.voices == [10, 5]
   expect lineup.thin_part(songs.parse(song_text)[0]) == 0
 }
 
 test "no allowance for strain lets a section past its limits" {
   lineup = lineup_of(1, max_strain: Int.max_value())
-  expect lineup.rests[1] == some(:out_of_reach(4)) and lineup.voices == [10, 5]
+  expect rests_of(1, Int.max_value())[1] == some(:out_of_reach(4)) and lineup.voices == [10, 5]
 }
 
 test "a lineup matches a plain calculation" (seed: u64, max_strain: u16) {
@@ -55,11 +65,12 @@ test "a lineup matches a plain calculation" (seed: u64, max_strain: u16) {
   song = samples.any_song(edit rng, "Song", max_parts: 4, max_keys: 3)
   for key, shift in song.shifts {
     lineup = Lineup.of(song, key, roster, max_strain)
+    rests = rests_in(song, key, roster, max_strain)
     var voices = List.filled(song.parts.size, 0)
     for s, section in roster.sections {
       choir_sings = samples.plain_choir_sings(song, shift, roster, section.choir, max_strain)
       is_called = song.parts.any(part => part.sung_by.has(section.name))
-      expect (lineup.rests[section.choir] is none) == choir_sings
+      expect (rests[section.choir] is none) == choir_sings
       expect (lineup.seats[s] is not none) == (choir_sings and is_called)
 
       seat = lineup.seats[s] else continue

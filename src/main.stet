@@ -67,20 +67,27 @@ fn run(command: Command) {
     :plan(choirs_file, songs_file, options) => {
       festival = read_festival(choirs_file, songs_file)
       versions = survey.shortlist(festival, options.max_strain)
-      chosen = program.plan(festival, versions, options.timing(), options.max_strain)
-      text = report.plan(festival, versions, chosen, options.timing().limit)
-      io.with_stdout(add => add(text))
+      chosen = program.plan(festival, versions, options.timing())
+      io.with_stdout(
+        add => report.write_plan(
+          festival,
+          versions,
+          chosen,
+          options.timing().limit,
+          options.max_strain,
+          add,
+        )
+      )
     }
     :parts(choirs_file, songs_file, options) => {
       festival = read_festival(choirs_file, songs_file)
       versions = survey.shortlist(festival, options.max_strain)
-      chosen = program.plan(festival, versions, options.timing(), options.max_strain)
-      io.with_stdout(add => sheets.write_parts(festival, chosen, add))
+      chosen = program.plan(festival, versions, options.timing())
+      io.with_stdout(add => sheets.write_parts(festival, chosen, options.max_strain, add))
     }
     :keys(choirs_file, songs_file, options) => {
       festival = read_festival(choirs_file, songs_file)
-      text = report.keys(festival, options.max_strain)
-      io.with_stdout(add => add(text))
+      io.with_stdout(add => report.write_keys(festival, options.max_strain, add))
     }
     :strain(choirs_file, songs_file) => {
       festival = read_festival(choirs_file, songs_file)

@@ -50,6 +50,14 @@ pub fn Phrases.push(edit self, text: [u8]) {
   @longest = max(@longest, text.size)
 }
 
+pub fn Phrases.of(texts: [Str]) -> Phrases {
+  var phrases = Phrases()
+  for text in texts { phrases.push(text) }
+  phrases
+}
+
+pub fn Phrases.get(self, index: Size) -> [u8] { @bytes[@ends[index]..@ends[index + 1]] }
+
 // Returns the total size of a range of the texts.
 pub fn Phrases.size_of(self, first: Size, end: Size) -> Int { @ends[end] - @ends[first] }
 
@@ -68,6 +76,11 @@ pub inline fn put_span(bytes: [u8], first: Size, size: Size, edit out: [u8], edi
   }
 
   at += size
+}
+
+pub inline fn put_spaces(count: Size, edit out: [u8], edit at: Size) {
+  for done in 0..count by step { out[at + done..][..step].copy_from([u8(' '); step]) }
+  at += count
 }
 
 // Returns a number's digits, with the first in the lowest byte, and how many there are.

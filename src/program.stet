@@ -1,55 +1,53 @@
-// The recommended program. The search only proposes songs and keys. All that's reported about them
-// is worked out again here, from their lineups.
+// The recommended program. The search only proposes songs and keys. The running time and the
+// shortfalls are worked out again here.
+import ./bits
 import ./choirs { Roster }
 import ./draft { Problem, Timing }
 import ./festival { Festival }
-import ./lineup { Lineup, has_seat }
 import ./search
 import ./songs { Song }
 import ./survey { Version }
-
-// `song` is a position in the festival's songs.
-pub data Piece { song: Size, lineup: Lineup }
 
 // A choir that sings fewer songs than it was promised.
 pub data Shortfall { choir: Size, sings: Int }
 
 // `is_best` means that no other program is better.
-pub data Program { pieces: List<Piece>, seconds: Int, shortfalls: List<Shortfall>, is_best: Bool }
+pub data Program { pieces: List<Version>, seconds: Int, shortfalls: List<Shortfall>, is_best: Bool }
 
-// The piece is in an allowed key, its lineup is sound, and each part has the voices that it needs.
-pub spec fn Piece.can_be_sung(self, festival: Festival) -> Bool {
-  @song < festival.songs.size
-    and @lineup.is_sound(festival.songs[@song], festival.roster)
-    and every p, part in festival.songs[@song].parts { @lineup.voices[p] >= part.needs }
+// The piece is in an allowed key, and each part has the voices that it needs.
+pub spec fn can_be_sung(piece: Version, festival: Festival) -> Bool {
+  piece.song < festival.songs.size
+    and piece.key < festival.songs[piece.song].shifts.size
+    and piece.voices.size == festival.songs[piece.song].parts.size
+    and every p, part in festival.songs[piece.song].parts { piece.voices[p] >= part.needs }
 }
 
 // When the last song ends, if each starts a gap after the one before.
-pub spec fn end_time(songs: [Song], pieces: [Piece], gap: Int) -> Int {
+pub spec fn end_time(songs: [Song], pieces: [Version], gap: Int) -> Int {
   last = pieces.last() else return 0
   start = if pieces.size == 1 { 0 } else { end_time(songs, pieces[..pieces.size - 1], gap) + gap }
   start + (songs.get(last.song)?.seconds else 0)
 }
 
-pub spec fn songs_sung(choir: Int, pieces: [Piece], roster: Roster) -> Int {
-  pieces.count(piece => has_seat(choir, piece.lineup.seats, roster.sections))
+pub spec fn songs_sung(choir: Int, pieces: [Version]) -> Int {
+  pieces.count(piece => bits.holds(piece.choirs, choir))
 }
 
 // The list has every choir that's below its promise and no other, with the number that it sings.
-pub spec fn are_the_shortfalls(shortfalls: [Shortfall], pieces: [Piece], roster: Roster) -> Bool {
+pub spec fn are_the_shortfalls(shortfalls: [Shortfall], pieces: [Version], roster: Roster) -> Bool {
   (every short in shortfalls {
     short.choir < roster.choirs.size
-      and short.sings == songs_sung(short.choir, pieces, roster)
+      and short.sings == songs_sung(short.choir, pieces)
       and short.sings < roster.choirs[short.choir].promised
   })
     and every at, choir in roster.choirs {
-      if songs_sung(at, pieces, roster) < choir.promised {
+      if songs_sung(at, pieces) < choir.promised {
         any short in shortfalls { short.choir == at }
       }
     }
 }
 
-fn running_time(songs: [Song], pieces: [Piece], gap: Size) -> Int {
+fn running_time(songs: [Song], pieces: [Version], gap: Size) -> Int {
   claim result == end_time(songs, pieces, gap)
 
   var seconds = 0
@@ -61,27 +59,35 @@ fn running_time(songs: [Song], pieces: [Piece], gap: Size) -> Int {
   seconds
 }
 
-fn find_shortfalls(festival: Festival, pieces: [Piece]) -> List<Shortfall> {
-  proved require every piece in pieces { piece.can_be_sung(festival) }
+fn find_shortfalls(festival: Festival, pieces: [Version]) -> List<Shortfall> {
   claim are_the_shortfalls(result, pieces, festival.roster)
 
   var shortfalls = List<Shortfall>()
   for at, choir in festival.roster.choirs {
-    sings = pieces.count(piece => piece.lineup.rests[at] is none)
+    sings = pieces.count(piece => bits.has(piece.choirs, at))
     if sings < choir.promised { shortfalls.push(Shortfall { choir: at, sings }) }
   }
 
   shortfalls
 }
 
-// `versions` is the festival's shortlist, with the same `max_strain`.
-pub fn plan(
-  festival: Festival,
-  versions: [List<Version>],
-  timing: Timing,
-  max_strain: Int,
-) -> Program {
-  claim every piece in result.pieces { piece.can_be_sung(festival) }
+fn suits(piece: Version, song: Song) -> Bool {
+  claim result
+    == (piece.key < song.shifts.size
+      and piece.voices.size == song.parts.size
+      and every p, part in song.parts { piece.voices[p] >= part.needs })
+
+  if piece.key >= song.shifts.size or piece.voices.size != song.parts.size { return false }
+  for p, part in song.parts {
+    if piece.voices[p] < part.needs { return false }
+  }
+
+  true
+}
+
+// `versions` is the festival's shortlist.
+pub fn plan(festival: Festival, versions: [List<Version>], timing: Timing) -> Program {
+  claim every piece in result.pieces { can_be_sung(piece, festival) }
   claim result.seconds == end_time(festival.songs, result.pieces, timing.gap)
   claim result.seconds <= timing.limit
   claim are_the_shortfalls(result.shortfalls, result.pieces, festival.roster)
@@ -92,13 +98,17 @@ pub fn plan(
   problem = Problem.of(festival, versions, timing)
   found = search.search(problem)
 
-  var keys = List<Size?>.filled(festival.songs.size, none), pieces = List<Piece>()
+  var keys = List<Size?>.filled(festival.songs.size, none), pieces = List<Version>()
   for at in found.draft.sung { keys[problem.entries[at].song] = problem.entries[at].key }
   for at, song in festival.songs {
     key = keys[at] else continue
-    lineup = Lineup.of(song, key, festival.roster, max_strain)
-    if lineup.thin_part(song) is not none { panic("the search chose a key that can't be sung") }
-    pieces.push(Piece { song: at, lineup })
+    piece =
+      versions[at].first_where(version => version.key == key) else panic("it's on the shortlist")
+    if piece.song != at or not suits(piece, song) {
+      panic("the search chose a key that can't be sung")
+    }
+
+    pieces.push(piece)
   }
 
   seconds = running_time(festival.songs, pieces, timing.gap)

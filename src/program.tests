@@ -10,14 +10,14 @@ test "a program fits its limit, and names just the choirs that are short" (
   var rng = random.new(seed)
   festival = samples.any_festival(edit rng, choir_count: 6, song_count: 5)
   timing = Timing { limit, gap: gap % 16 }
-  program = plan(festival, survey.shortlist(festival, 8000), timing, 8000)
+  program = plan(festival, survey.shortlist(festival, 8000), timing)
 
   var seconds = 0, sung = List.filled(6, 0)
   for at, piece in program.pieces {
     song = festival.songs[piece.song]
     seconds += song.seconds + if at > 0 { timing.gap } else { 0 }
     for choir in 0..6 {
-      shift = song.shifts[piece.lineup.key]
+      shift = song.shifts[piece.key]
       if samples.plain_choir_sings(song, shift, festival.roster, choir, 8000) { sung[choir] += 1 }
     }
   }

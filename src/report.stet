@@ -1,10 +1,11 @@
 // The output that's meant for people to read.
 import unicode
 import ./bits
-import ./choirs { Roster }
+import ./choirs { Roster, SectionsByChoir }
 import ./festival { Festival }
-import ./lineup { Rest }
-import ./program { Piece, Program, Shortfall }
+import ./lineup { Audition }
+import ./page { Page, Phrases, put_spaces, put_span }
+import ./program { Program }
 import ./songs { Song }
 import ./survey { Version }
 
@@ -13,130 +14,230 @@ fn clock(seconds: Int) -> Text {
   if hours == 0 { "{minutes}:{rest}" } else { "{hours}:{minutes.zero_pad(2)}:{rest}" }
 }
 
-fn indented(text: Str) -> Text { text.lines().map(line => "  {line.trim_end()}\n").join("") }
+fn add_spaces(edit text: Text, count: Int) {
+  for _ in 0..count { text.push(' ') }
+}
+
+fn digit_count(number: i128) -> Int {
+  if u64.of(number) is some(small) { max(small, 1).ilog10() + 1 } else { "{number}".size }
+}
+
+const key_headings: List<Text> = ["Choirs", "Singers", "Strain"]
+
+// Returns the number under one of `key_headings`, or under a part's name after them.
+fn key_cell(version: Version, column: Size) -> i128 {
+  match column {
+    0 => bits.count(version.choirs)
+    1 => version.singers
+    2 => version.strain
+    else => version.voices[column - key_headings.size]
+  }
+}
 
 fn key_table(song: Song, versions: [Version]) -> Text {
-  best = survey.best_key(versions)
-  var heading: List<Text> = ["Key", "Choirs", "Singers", "Strain"]
-  for part in song.parts { heading.push(part.name) }
-  var alignments = List.filled(heading.size, unicode.Align.right)
-  var rows: List<List<Text>> = [heading]
-  alignments[0] = :left
-
-  for version in versions {
-    var row: List<Text> = [
-      song.key.label_after(version.shift),
-      "{bits.count(version.choirs)}",
-      "{version.singers}",
-      "{version.strain}",
-    ]
-    for voices in version.voices { row.push("{voices}") }
-    if version.thin_part is some(thin) {
-      row.push("{song.parts[thin].name} needs {song.parts[thin].needs}")
-    } else if best == version.key {
-      row.push("best")
-    }
-
-    rows.push(row)
+  labels = versions.map(version => song.key.label_after(version.shift))
+  label_width = max(labels.map(label => label.size).max() else 0, "Key".size)
+  var text = "", widths = List<Int>()
+  text.reserve(80 * (versions.size + 1))
+  text.add("{song.title}, {clock(song.seconds)}\n  {"Key".pad_end(label_width)}")
+  for column in 0..key_headings.size + song.parts.size {
+    heading = key_headings.get(column) else song.parts[column - key_headings.size].name
+    heading_width = unicode.display_width(heading)
+    var width = heading_width
+    for version in versions { width = max(width, digit_count(key_cell(version, column))) }
+    add_spaces(edit text, 2 + width - heading_width)
+    text.add(heading)
+    widths.push(width)
   }
 
-  unicode.format_table(rows, alignments)
+  best = survey.best_key(versions)
+  for at, version in versions {
+    text.add("\n  {labels[at]}")
+    add_spaces(edit text, label_width - labels[at].size)
+    for column, width in widths {
+      number = key_cell(version, column)
+      add_spaces(edit text, 2 + width - digit_count(number))
+      if Int.of(number) is some(small) { text.add_int(small) } else { text.add("{number}") }
+    }
+
+    if version.thin_part is some(thin) {
+      text.add("  {song.parts[thin].name} needs {song.parts[thin].needs}")
+    } else if best == version.key {
+      text.add("  best")
+    }
+  }
+
+  text.push('\n')
+  text
 }
 
 // Compares each song's keys.
-pub fn keys(festival: Festival, max_strain: Int) -> Text {
-  tables = survey.survey(festival, max_strain, (take versions) => {
-    song = festival.songs[versions[0].song]
-    "{song.title}, {clock(song.seconds)}\n{indented(key_table(song, versions))}"
-  })
-
-  tables.join("\n")
-}
-
-fn reason_to_rest(rest: Rest, roster: Roster) -> Text {
-  match rest {
-    :not_called => "no part is for its sections"
-    :out_of_reach(section) => "out of reach for its {roster.sections[section].name}"
-    :strained(section) => "too much strain for its {roster.sections[section].name}"
-  }
-}
-
-fn piece_text(festival: Festival, piece: Piece) -> Text {
-  song = festival.songs[piece.song]
-  lineup = piece.lineup
-  var parts = List<Text>(), resting = List<List<Text>>()
-  for at, part in song.parts { parts.push("{part.name}: {lineup.voices[at]}") }
-  for at, choir in festival.roster.choirs {
-    if lineup.rests[at] is some(rest) {
-      resting.push([choir.name, reason_to_rest(rest, festival.roster)])
-    }
-  }
-
-  choirs = (festival.roster.choirs.size - resting.size).with_noun("choir", "choirs")
-  singers = lineup.singers().with_noun("singer", "singers")
-  var details = "{singers} from {choirs}, with a strain of {lineup.strain()}\n{parts.join(", ")}\n"
-  details.add(
-    if resting.is_empty() { "No choir rests." } else { titled_table("Resting:", resting) }
+pub fn write_keys<E>(festival: Festival, max_strain: Int, print: fn([u8]) fails E) {
+  tables = survey.survey(
+    festival,
+    max_strain,
+    (take versions) => key_table(festival.songs[versions[0].song], versions),
   )
-  key = song.key.label_after(song.shifts[lineup.key])
-  "{song.title} in {key}, {clock(song.seconds)}\n{indented(details)}"
+  print(tables.join("\n"))
 }
 
-fn titled_table(title: Str, rows: [List<Text>]) -> Text {
-  "{title}\n{indented(unicode.format_table(rows, []))}"
+// Names that can be the first column of a table.
+type Names { texts: Phrases = Phrases(), widths: List<Int> = [] }
+
+fn Names.push(edit self, name: Str) {
+  @texts.push(name)
+  @widths.push(unicode.display_width(name))
 }
 
-fn left_out_rows(
-  festival: Festival,
-  versions: [List<Version>],
-  program: Program,
-) -> List<List<Text>> {
-  chosen = Set.of(program.pieces.map(piece => piece.song))
-  var rows = List<List<Text>>()
-  for at, song in festival.songs {
-    if chosen.has(at) { continue }
-    is_singable = versions[at].any(version => version.is_singable())
-    reason = if is_singable {
-      "no time for it"
-    } else {
-      "too few voices on a part, in every allowed key"
+// Adds a line for each of the rows, with its name, and then in a second column what `put_rest`
+// puts, which is up to `most` bytes.
+inline fn Names.add_table(
+  self,
+  indent: Size,
+  rows: [Size],
+  most: Int,
+  edit page: Page,
+  put_rest: fn(Int, edit [u8], edit Size),
+) {
+  var width = 0
+  for row in rows { width = max(width, @widths[row] + 2) }
+  for position, row in rows {
+    // A byte-order mark is dropped from the start of a table.
+    skipped = if position == 0 and @texts.get(row).starts_with("\u{feff}") { 3 } else { 0 }
+    (first, end) = (@texts.ends[row] + skipped, @texts.ends[row + 1])
+    page.add_with(indent + end - first + width + most, (edit out) => {
+      var at: Size = 0
+      put_spaces(indent, edit out, edit at)
+      put_span(@texts.bytes, first, end - first, edit out, edit at)
+      put_spaces(width - @widths[row], edit out, edit at)
+      put_rest(position, edit out, edit at)
+      at
+    })
+  }
+}
+
+// What the tables of choirs are made from.
+type Roll {
+  choirs: Names = Names {},
+  sections: SectionsByChoir,
+  section_names: Phrases = Phrases(),
+  reasons: Phrases = Phrases.of([
+    "no part is for its sections\n",
+    "out of reach for its ",
+    "too much strain for its ",
+  ]),
+}
+
+fn Roll.new(roster: Roster) -> Roll {
+  var roll = Roll { sections: SectionsByChoir(roster) }
+  for choir in roster.choirs { roll.choirs.push(choir.name) }
+  for section in roster.sections { roll.section_names.push(section.name) }
+  roll
+}
+
+simd fn Roll.add_resting(self, audition: Audition, resting: [Size], edit page: Page) {
+  most = @reasons.longest + @section_names.longest + 1
+  @choirs.add_table(4, resting, most, edit page, (row, edit out, edit at) => {
+    rest = audition.rest(@sections.of(resting[row])) else panic("a choir rests for no reason")
+    match rest {
+      :not_called => @reasons.put(0, edit out, edit at)
+      :out_of_reach(section) | :strained(section) => {
+        @reasons.put(if rest is :out_of_reach(_) { 1 } else { 2 }, edit out, edit at)
+        @section_names.put(section, edit out, edit at)
+        out[at] = '\n'
+        at += 1
+      }
     }
+  })
+}
 
-    rows.push([song.title, reason])
+fn add_piece(festival: Festival, roll: Roll, piece: Version, max_strain: Int, edit page: Page) {
+  (song, choir_count) = (festival.songs[piece.song], festival.roster.choirs.size)
+  (shift, resting) = (song.shifts[piece.key], bits.missing(piece.choirs, choir_count))
+  choirs = (choir_count - resting.size).with_noun("choir", "choirs")
+  singers = piece.singers.with_noun("singer", "singers")
+  parts = List.filled_by(song.parts.size, at => "{song.parts[at].name}: {piece.voices[at]}")
+  page.add("{song.title} in {song.key.label_after(shift)}, {clock(song.seconds)}\n")
+  page.add("  {singers} from {choirs}, with a strain of {piece.strain}\n  {parts.join(", ")}\n")
+  page.add(if resting.is_empty() { "  No choir rests.\n" } else { "  Resting:\n" })
+  roll.add_resting(Audition(song, shift, festival.roster, max_strain), resting, edit page)
+}
+
+fn add_left_out(festival: Festival, versions: [List<Version>], program: Program, edit page: Page) {
+  chosen = Set.of(program.pieces.map(piece => piece.song))
+  var titles = Names {}, left_out = List<Size>()
+  for at, song in festival.songs {
+    titles.push(song.title)
+    if not chosen.has(at) { left_out.push(at) }
   }
 
-  rows
+  if left_out.is_empty() { return }
+  page.add("\nSongs left out:\n")
+  reasons = Phrases.of(["no time for it\n", "too few voices on a part, in every allowed key\n"])
+  titles.add_table(2, left_out, reasons.longest, edit page, (row, edit out, edit at) => {
+    reasons.put(Int(versions[left_out[row]].is_empty()), edit out, edit at)
+  })
 }
 
 // The songs within a choir's reach tell the committee whether more time could help it.
-fn shortfall_row(festival: Festival, short: Shortfall, in_reach: Int) -> List<Text> {
-  choir = festival.roster.choirs[short.choir]
-  [
-    choir.name,
-    "sings {short.sings} of {choir.promised} promised",
-    "{in_reach.with_noun("song is", "songs are")} within its reach",
-  ]
+fn add_shortfalls(
+  roster: Roster,
+  roll: Roll,
+  versions: [List<Version>],
+  program: Program,
+  edit page: Page,
+) {
+  if program.shortfalls.is_empty() {
+    page.add("\nEvery choir sings as many songs as it was promised.\n")
+    return
+  }
+
+  digits = program.shortfalls.map(
+    short => digit_count(short.sings) + digit_count(roster.choirs[short.choir].promised)
+  )
+  (most_digits, in_reach) =
+    (digits.max() else 0, survey.songs_in_reach(versions, roster.choirs.size))
+  var details = Phrases(), line = ""
+  for row, short in program.shortfalls {
+    line.clear()
+    line.add("sings {short.sings} of {roster.choirs[short.choir].promised} promised")
+    add_spaces(edit line, 2 + most_digits - digits[row])
+    line.add("{in_reach.get(short.choir).with_noun("song is", "songs are")} within its reach\n")
+    details.push(line)
+  }
+
+  page.add("\nChoirs below their promise:\n")
+  rows = program.shortfalls.map(short => short.choir)
+  roll.choirs.add_table(
+    2,
+    rows,
+    details.longest,
+    edit page,
+    (row, edit out, edit at) => details.put(row, edit out, edit at),
+  )
 }
 
-pub fn plan(festival: Festival, versions: [List<Version>], program: Program, limit: Size) -> Text {
+// `versions` is the shortlist that the program was chosen from, for this `max_strain`.
+pub fn write_plan<E>(
+  festival: Festival,
+  versions: [List<Version>],
+  program: Program,
+  limit: Size,
+  max_strain: Int,
+  print: fn([u8]) fails E,
+) {
   songs = program.pieces.size.with_noun("song", "songs")
   quality = if program.is_best { "The best program" } else { "The best program that was found" }
-  var blocks: List<Text> = [
-    "{quality} has {songs}, and takes {clock(program.seconds)} of {clock(limit)}.\n",
-  ]
-  for at, piece in program.pieces { blocks.push("{at + 1}. {piece_text(festival, piece)}") }
+  roll = Roll(festival.roster)
+  var page = Page()
+  page.add("{quality} has {songs}, and takes {clock(program.seconds)} of {clock(limit)}.\n")
+  for at, piece in program.pieces {
+    page.add("\n{at + 1}. ")
+    add_piece(festival, roll, piece, max_strain, edit page)
+    page.print_if_full(print)
+  }
 
-  left_out = left_out_rows(festival, versions, program)
-  if not left_out.is_empty() { blocks.push(titled_table("Songs left out:", left_out)) }
-
-  in_reach = survey.songs_in_reach(versions, festival.roster.choirs.size)
-  short = program.shortfalls.map(choir => shortfall_row(festival, choir, in_reach.get(choir.choir)))
-  blocks.push(
-    if short.is_empty() {
-      "Every choir sings as many songs as it was promised.\n"
-    } else {
-      titled_table("Choirs below their promise:", short)
-    }
-  )
-  blocks.join("\n")
+  add_left_out(festival, versions, program, edit page)
+  add_shortfalls(festival.roster, roll, versions, program, edit page)
+  print(page.text())
 }

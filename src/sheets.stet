@@ -1,12 +1,13 @@
 // The output that's meant for a spreadsheet, as CSV. That can be millions of rows, so the csv
 // library escapes each name just once, and the rows are made a page at a time.
 import csv
+import parallel
 import cpu/simd512
 import ./choirs { Range, Roster }
 import ./festival { Festival }
 import ./page { Page, Phrases, put_number, put_span, step }
 import ./program { Program }
-import ./lineup { Seat }
+import ./lineup { Lineup, Seat }
 import ./pitch { Shift }
 import ./songs { Part, Song }
 import ./strain { Curve }
@@ -277,25 +278,48 @@ simd fn put_seats(
   at
 }
 
-// Writes a row for every section in every song of the program, with a blank part if it rests.
-pub fn write_parts<E>(festival: Festival, program: Program, print: fn([u8]) fails E) {
-  sections = section_labels(festival.roster, with_singers: true)
-  var page = Page(), writer = new_writer()
-  page.add("song,key,shift,choir,section,singers,part,strain\n")
-  for piece in program.pieces {
-    song = festival.songs[piece.song]
-    var start = Labels {}, parts = Labels {}
-    start.push(key_cells(song, song.shifts[piece.lineup.key], edit writer))
-    for part in song.parts { parts.push(Cells.of(part.name, edit writer)) }
-    parts.bare.push(",\n")
-    parts.quoted.push("\"\",\"\"\n")
+fn write_seats<E>(
+  song: Song,
+  lineup: Lineup,
+  sections: Labels,
+  edit page: Page,
+  print: fn([u8]) fails E,
+) {
+  var start = Labels {}, parts = Labels {}, writer = new_writer()
+  start.push(key_cells(song, song.shifts[lineup.key], edit writer))
+  for part in song.parts { parts.push(Cells.of(part.name, edit writer)) }
+  parts.bare.push(",\n")
+  parts.quoted.push("\"\",\"\"\n")
 
-    row_size = start.quoted.longest + parts.quoted.longest + score_size
-    for from in 0..piece.lineup.seats.size by run {
-      seats = piece.lineup.seats[from..].first_items(run)
-      most = seats.size * row_size + sections.quoted.size_of(from, from + seats.size)
-      page.add_with(most, (edit out) => put_seats(start, sections, parts, seats, from, edit out))
-      page.print_if_full(print)
+  row_size = start.quoted.longest + parts.quoted.longest + score_size
+  for from in 0..lineup.seats.size by run {
+    seats = lineup.seats[from..].first_items(run)
+    most = seats.size * row_size + sections.quoted.size_of(from, from + seats.size)
+    page.add_with(most, (edit out) => put_seats(start, sections, parts, seats, from, edit out))
+    page.print_if_full(print)
+  }
+}
+
+// A lineup is large, so only this many are kept.
+const lineups_at_once = 8
+
+// Writes a row for every section in every song of the program, with a blank part if it rests.
+pub fn write_parts<E>(
+  festival: Festival,
+  program: Program,
+  max_strain: Int,
+  print: fn([u8]) fails E,
+) {
+  sections = section_labels(festival.roster, with_singers: true)
+  var page = Page()
+  page.add("song,key,shift,choir,section,singers,part,strain\n")
+  for pieces in program.pieces.chunks(lineups_at_once) {
+    lineups = parallel.map(
+      pieces,
+      piece => Lineup.of(festival.songs[piece.song], piece.key, festival.roster, max_strain),
+    )
+    for at, lineup in lineups {
+      write_seats(festival.songs[pieces[at].song], lineup, sections, edit page, print)
     }
   }
 

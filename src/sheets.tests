@@ -57,11 +57,12 @@ fn plain_parts(festival: Festival, chosen: Program) -> Text {
   sheet.write_row(["song", "key", "shift", "choir", "section", "singers", "part", "strain"])
   for piece in chosen.pieces {
     song = festival.songs[piece.song]
-    shift = song.shifts[piece.lineup.key]
+    shift = song.shifts[piece.key]
+    lineup = Lineup.of(song, piece.key, festival.roster, 8000)
     for at, section in festival.roster.sections {
       var row: List<Text> = [song.title, song.key.name_after(shift), "{shift}"]
       row.append([festival.roster.choirs[section.choir].name, section.name, "{section.singers}"])
-      match piece.lineup.seats[at] {
+      match lineup.seats[at] {
         some(seat) => row.append([song.parts[seat.part].name, "{seat.strain}"])
         none => row.append(["", ""])
       }
@@ -78,9 +79,8 @@ fn expect_plain_sheets(festival: Festival) {
   write_strains(festival, page => strains.extend(page))
   expect strains.utf8_lossy() == plain_strains(festival)
 
-  chosen =
-    program.plan(festival, survey.shortlist(festival, 8000), Timing { limit: 99, gap: 0 }, 8000)
-  write_parts(festival, chosen, page => parts.extend(page))
+  chosen = program.plan(festival, survey.shortlist(festival, 8000), Timing { limit: 99, gap: 0 })
+  write_parts(festival, chosen, 8000, page => parts.extend(page))
   expect parts.utf8_lossy() == plain_parts(festival, chosen)
 }
 

@@ -24,9 +24,9 @@ pub data Version {
 fn Version.of_lineup(festival: Festival, at: Size, key: Size, max_strain: Int) -> Version {
   song = festival.songs[at]
   lineup = Lineup.of(song, key, festival.roster, max_strain)
-  var choirs = bits.empty_set(lineup.rests.size)
-  for choir, rest in lineup.rests {
-    if rest is none { bits.add(edit choirs, choir) }
+  var choirs = bits.empty_set(festival.roster.choirs.size)
+  for s, seat in lineup.seats {
+    if seat is not none { bits.add(edit choirs, festival.roster.sections[s].choir) }
   }
 
   Version {

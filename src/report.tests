@@ -1,0 +1,177 @@
+// The reports are compared with plain versions, which leave their tables to the unicode library.
+import random
+import ./draft { Timing }
+import ./lineup { Lineup, Rest }
+import ./program { Shortfall }
+import ./samples
+
+fn indented(text: Str) -> Text { text.lines().map(line => "  {line.trim_end()}\n").join("") }
+
+fn plain_key_table(song: Song, versions: [Version]) -> Text {
+  best = survey.best_key(versions)
+  var heading: List<Text> = ["Key", "Choirs", "Singers", "Strain"]
+  for part in song.parts { heading.push(part.name) }
+  var alignments = List.filled(heading.size, unicode.Align.right)
+  var rows: List<List<Text>> = [heading]
+  alignments[0] = :left
+
+  for version in versions {
+    var row: List<Text> = [
+      song.key.label_after(version.shift),
+      "{bits.count(version.choirs)}",
+      "{version.singers}",
+      "{version.strain}",
+    ]
+    for voices in version.voices { row.push("{voices}") }
+    if version.thin_part is some(thin) {
+      row.push("{song.parts[thin].name} needs {song.parts[thin].needs}")
+    } else if best == version.key {
+      row.push("best")
+    }
+
+    rows.push(row)
+  }
+
+  unicode.format_table(rows, alignments)
+}
+
+// Compares each song's keys.
+fn plain_keys(festival: Festival, versions: [List<Version>]) -> Text {
+  var tables = List<Text>()
+  for at, song in festival.songs {
+    tables.push(
+      "{song.title}, {clock(song.seconds)}\n{indented(plain_key_table(song, versions[at]))}"
+    )
+  }
+
+  tables.join("\n")
+}
+
+fn reason_to_rest(rest: Rest, roster: Roster) -> Text {
+  match rest {
+    :not_called => "no part is for its sections"
+    :out_of_reach(section) => "out of reach for its {roster.sections[section].name}"
+    :strained(section) => "too much strain for its {roster.sections[section].name}"
+  }
+}
+
+fn piece_text(festival: Festival, piece: Version) -> Text {
+  song = festival.songs[piece.song]
+  lineup = Lineup.of(song, piece.key, festival.roster, 8000)
+  audition = Audition(song, song.shifts[piece.key], festival.roster, 8000)
+  sections = SectionsByChoir(festival.roster)
+  var parts = List<Text>(), resting = List<List<Text>>()
+  for at, part in song.parts { parts.push("{part.name}: {lineup.voices[at]}") }
+  for at, choir in festival.roster.choirs {
+    if audition.rest(sections.of(at)) is some(rest) {
+      resting.push([choir.name, reason_to_rest(rest, festival.roster)])
+    }
+  }
+
+  choirs = (festival.roster.choirs.size - resting.size).with_noun("choir", "choirs")
+  singers = lineup.singers().with_noun("singer", "singers")
+  var details = "{singers} from {choirs}, with a strain of {lineup.strain()}\n{parts.join(", ")}\n"
+  details.add(
+    if resting.is_empty() { "No choir rests." } else { titled_table("Resting:", resting) }
+  )
+  key = song.key.label_after(song.shifts[lineup.key])
+  "{song.title} in {key}, {clock(song.seconds)}\n{indented(details)}"
+}
+
+fn titled_table(title: Str, rows: [List<Text>]) -> Text {
+  "{title}\n{indented(unicode.format_table(rows, []))}"
+}
+
+fn left_out_rows(
+  festival: Festival,
+  versions: [List<Version>],
+  program: Program,
+) -> List<List<Text>> {
+  chosen = Set.of(program.pieces.map(piece => piece.song))
+  var rows = List<List<Text>>()
+  for at, song in festival.songs {
+    if chosen.has(at) { continue }
+    is_singable = versions[at].any(version => version.is_singable())
+    reason = if is_singable {
+      "no time for it"
+    } else {
+      "too few voices on a part, in every allowed key"
+    }
+
+    rows.push([song.title, reason])
+  }
+
+  rows
+}
+
+// The songs within a choir's reach tell the committee whether more time could help it.
+fn shortfall_row(festival: Festival, versions: [List<Version>], short: Shortfall) -> List<Text> {
+  choir = festival.roster.choirs[short.choir]
+  in_reach =
+    versions.count(keys => keys.any(key => key.is_singable() and bits.has(key.choirs, short.choir)))
+  [
+    choir.name,
+    "sings {short.sings} of {choir.promised} promised",
+    "{in_reach.with_noun("song is", "songs are")} within its reach",
+  ]
+}
+
+fn plain_plan(
+  festival: Festival,
+  versions: [List<Version>],
+  program: Program,
+  limit: Size,
+) -> Text {
+  songs = program.pieces.size.with_noun("song", "songs")
+  quality = if program.is_best { "The best program" } else { "The best program that was found" }
+  var blocks: List<Text> = [
+    "{quality} has {songs}, and takes {clock(program.seconds)} of {clock(limit)}.\n",
+  ]
+  for at, piece in program.pieces { blocks.push("{at + 1}. {piece_text(festival, piece)}") }
+
+  left_out = left_out_rows(festival, versions, program)
+  if not left_out.is_empty() { blocks.push(titled_table("Songs left out:", left_out)) }
+
+  short = program.shortfalls.map(shortfall => shortfall_row(festival, versions, shortfall))
+  blocks.push(
+    if short.is_empty() {
+      "Every choir sings as many songs as it was promised.\n"
+    } else {
+      titled_table("Choirs below their promise:", short)
+    }
+  )
+  blocks.join("\n")
+}
+
+const names: List<Text> = [
+  "A",
+  "Jõgeva Lastekoor",
+  "日本",
+  "e\u{301}",
+  "\u{feff}B",
+  "Long ".repeat(30) + "name",
+]
+
+test "the reports are the plain ones, whatever the names" (seed: u64, limit: u8) {
+  var rng = random.new(seed)
+  var festival = samples.any_festival(edit rng, choir_count: 6, song_count: 4)
+  for edit choir in festival.roster.choirs {
+    (choir.name, choir.promised) = (names[rng.below(names.size)], choir.promised * rng.below(5))
+  }
+
+  for edit section in festival.roster.sections { section.name = names[rng.below(names.size)] }
+  for edit song in festival.songs {
+    song.title = names[rng.below(names.size)]
+    for edit part in song.parts { part.name = names[rng.below(names.size)] }
+  }
+
+  all = survey.survey(festival, 8000, (take versions) => versions)
+  var keys = List<u8>(), plan = List<u8>()
+  write_keys(festival, 8000, page => keys.extend(page))
+  expect keys.utf8_lossy() == plain_keys(festival, all)
+
+  shortlist = survey.shortlist(festival, 8000)
+  chosen = program.plan(festival, shortlist, Timing { limit, gap: 0 })
+  write_plan(festival, shortlist, chosen, limit, 8000, page => plan.extend(page))
+  expect plan.utf8_lossy() == plain_plan(festival, all, chosen, limit)
+}
