@@ -8,6 +8,7 @@ import ./choirs
 import ./draft { Timing }
 import ./festival { Festival }
 import ./input { Mistake }
+import ./pieces
 import ./program
 import ./report
 import ./sheets
@@ -53,7 +54,7 @@ fn read_file<T: Owned>(file: cli.File, parse: fn(Str) -> T fails Mistake) -> T {
 }
 
 fn read_festival(choirs_file: cli.File, songs_file: cli.File) -> Festival {
-  festival = Festival {
+  festival = pieces.read_festival(choirs_file.path(), songs_file.path()) else Festival {
     roster: read_file(choirs_file, text => choirs.parse(text)),
     songs: read_file(songs_file, text => songs.parse(text)),
   }

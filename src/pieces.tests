@@ -1,0 +1,43 @@
+import system { FakeDisk }
+
+with Fs, Disk, FileInfo, FileControl = FakeDisk.new()
+
+const choirs_text =
+  "choir,promised,section,singers,lowest,easy_low,easy_high,highest\nA,1,Alto,5,53,57,72,76"
+
+fn song_text(heading: Str) -> Text {
+  "{heading}\nlength: 1:00\ntempo: 60\nkey: C\n# song: no\npart: Alto\nnotes: C4:1 D4:2\n"
+}
+
+const headings: List<Text> = [
+  "\u{feff}# Songs\nsong: Öö",
+  "\n\n  Song: B",
+  "song : C",
+  "{" ".repeat(40)}song: D",
+  "song: E",
+]
+
+fn read_with(songs_text: Str, piece_size: Size) -> Festival? {
+  require piece_size > 0
+
+  io.save("c", choirs_text)
+  io.save("s", songs_text)
+  read_festival("c", "s", piece_size)
+}
+
+test "pieces of any size give the songs that the whole file does" {
+  text = headings.map(heading => song_text(heading)).join("")
+  whole = Festival { roster: choirs.parse(choirs_text), songs: songs.parse(text) }
+  for piece_size in 1..200 { expect read_with(text, piece_size) == whole }
+}
+
+test "a mistake in any piece, or between two, is left to be found in the whole file" {
+  text = headings.map(heading => song_text(heading)).join("")
+  damaged = each(
+    text + song_text("song: öö"),
+    text + "notes: X",
+    "key: C\n{text[3..]}",
+    "# no songs\n".repeat(40),
+  )
+  expect read_with(damaged, each(3, 100)) is none
+}
