@@ -1,8 +1,8 @@
 // The choirs and their sections, read from a CSV file that has a row for each section.
 import csv
-import unicode
 import ./input { Mistake, Singers }
 import ./pitch { Pitch }
+import ./simple_csv
 
 // A section can't sing outside lowest..=highest, and strains outside easy_low..=easy_high.
 pub data Range { lowest: Pitch, easy_low: Pitch, easy_high: Pitch, highest: Pitch }
@@ -50,7 +50,32 @@ data Row {
 
 Row is csv.Csv
 
-fn Row.range(self, line: Int) -> Range {
+// A Row's cells, borrowed.
+data Cells {
+  choir: Str,
+  promised: Str,
+  section: Str,
+  singers: Str,
+  lowest: Str,
+  easy_low: Str,
+  easy_high: Str,
+  highest: Str,
+}
+
+fn Row.cells(self) -> Cells {
+  Cells {
+    choir: @choir,
+    promised: @promised,
+    section: @section,
+    singers: @singers,
+    lowest: @lowest,
+    easy_low: @easy_low,
+    easy_high: @easy_high,
+    highest: @highest,
+  }
+}
+
+fn Cells.range(self, line: Int) -> Range {
   lowest = input.read_pitch(@lowest, line)
   easy_low = input.read_pitch(@easy_low, line)
   easy_high = input.read_pitch(@easy_high, line)
@@ -63,7 +88,7 @@ fn Row.range(self, line: Int) -> Range {
 }
 
 // Returns none for a blank cell.
-fn Row.promise(self, line: Int) -> Size? {
+fn Cells.promise(self, line: Int) -> Size? {
   if @promised.is_empty() { return none }
   if @promised.parse_digits(10) is some(number) and Size.of(number) is some(songs) { return songs }
   fail Mistake { line, message: "'{@promised}' isn't a number of songs" }
@@ -73,17 +98,27 @@ type Builder {
   roster: Roster = Roster { choirs: [], voices: [], sections: [] },
   choir_by_name: Map<Text, Size> = Map(),
   voice_by_name: Map<Text, Size> = Map(),
-  choirs_and_voices: Set<(Size, Size)> = Set(),
+  // Each way that a section's cell has been written, with its name and voice.
+  spellings: Map<Text, (Text, Size)> = Map(),
+  // For each choir, a bit for each of the first 64 voices that it has. The Set has any others.
+  first_voices: List<u64> = [],
+  later_voices: Set<(Size, Size)> = Set(),
 }
 
 // Finds the row's choir, or adds it if this is its first row.
-fn Builder.choir_of(edit self, row: Row, line: Int) -> Size {
+fn Builder.choir_of(edit self, row: Cells, line: Int) -> Size {
+  if @roster.sections.last() is some(above) and @roster.choirs[above.choir].name == row.choir {
+    promised = @roster.choirs[above.choir].promised
+    if (row.promise(line) else promised) == promised { return above.choir }
+  }
+
   name = input.read_name(row.choir, "choir", line)
   promise = row.promise(line)
-  choir = @choir_by_name.get_or_insert(unicode.name_key(name), @roster.choirs.size)
+  choir = @choir_by_name.get_or_insert(input.name_key(name), @roster.choirs.size)
   if choir == @roster.choirs.size {
     promised = promise else fail Mistake { line, message: "{name}'s first row needs its promise" }
     @roster.choirs.push(Choir { name, promised })
+    @first_voices.push(0)
   } else if promise is some(songs) and songs != @roster.choirs[choir].promised {
     fail Mistake { line, message: "{name} has a different promise on an earlier row" }
   }
@@ -91,13 +126,28 @@ fn Builder.choir_of(edit self, row: Row, line: Int) -> Size {
   choir
 }
 
-fn Builder.add(edit self, row: Row, line: Int) {
-  choir = @choir_of(row, line)
-  name = input.read_name(row.section, "section", line)
-  key = unicode.name_key(name)
+fn Builder.name_and_voice(edit self, cell: Str, line: Int) -> (Text, Size) {
+  if @spellings.get(cell) is some(known) { return known }
+  name = input.read_name(cell, "section", line)
+  key = input.name_key(name)
   voice = @voice_by_name.get_or_insert(key, @roster.voices.size)
   if voice == @roster.voices.size { @roster.voices.push(key) }
-  if not @choirs_and_voices.add((choir, voice)) {
+  @spellings[cell] = (name, voice)
+  (name, voice)
+}
+
+// Returns false if the choir already has the voice.
+fn Builder.add_voice(edit self, choir: Size, voice: Size) -> Bool {
+  if voice >= 64 { return @later_voices.add((choir, voice)) }
+  is_new = (@first_voices[choir] >> voice) & 1 == 0
+  @first_voices[choir] |= u64(1) << voice
+  is_new
+}
+
+fn Builder.add(edit self, row: Cells, line: Int) {
+  choir = @choir_of(row, line)
+  (name, voice) = @name_and_voice(row.section, line)
+  if not @add_voice(choir, voice) {
     fail Mistake { line, message: "{row.choir} already has a section called {name}" }
   }
 
@@ -111,14 +161,39 @@ fn read_rows(text: Str) -> Roster {
   while rows.next() {
     // A spreadsheet writes an empty row as a line of separators.
     if rows.row.all(cell => cell.is_blank()) { continue }
-    builder.add(rows.decode<Row>(csv.RecordOptions { trim_cells: true }), rows.line)
+    builder.add(rows.decode<Row>(csv.RecordOptions { trim_cells: true }).cells(), rows.line)
   }
 
   if builder.roster.sections.is_empty() { fail Mistake { line: 1, message: "there are no choirs" } }
   builder.roster
 }
 
+// Returns none if the file isn't simple CSV, or has a mistake. `read_rows` then reads it.
+fn read_simple_rows(text: Str) -> Roster? {
+  var table = try simple_csv.reader(text), builder = Builder {}
+  at = try table.find_columns(csv.column_names<Row>())
+  builder.roster.sections.reserve(text.bytes.count(byte => byte == '\n'))
+  while try table.next() {
+    if table.is_blank() { continue }
+    row = Cells {
+      choir: table.cell(at[0]),
+      promised: table.cell(at[1]),
+      section: table.cell(at[2]),
+      singers: table.cell(at[3]),
+      lowest: table.cell(at[4]),
+      easy_low: table.cell(at[5]),
+      easy_high: table.cell(at[6]),
+      highest: table.cell(at[7]),
+    }
+
+    builder.add(row, 0) catch _ { return none }
+  }
+
+  if builder.roster.sections.is_empty() { none } else { builder.roster }
+}
+
 pub fn parse(text: Str) -> Roster fails Mistake {
+  if read_simple_rows(text) is some(roster) { return roster }
   read_rows(text) catch failure {
     match failure {
       Mistake(mistake) => fail mistake

@@ -1,3 +1,5 @@
+import sim
+
 const header = "choir,promised,section,singers,lowest,easy_low,easy_high,highest\n"
 
 fn mistake_in(text: Str) -> Text {
@@ -55,4 +57,33 @@ test "a damaged file is read or refused" (position: u8, byte: u8?) {
   at = Int(position) % bytes.size
   if byte is some(new) { bytes[at] = new } else { bytes.truncate(at) }
   _ = mistake_in(bytes.utf8_lossy())
+}
+
+test "a simple file is read as the csv library reads it, even when it's damaged" (changes: u8) {
+  var text = "\u{feff}Town,{header}"
+  for number in 0..sim.one_of([2, 30]) {
+    name = sim.one_of(["Õie", "\"Kaja, naiskoor", " Kaja", "Long".repeat(20)])
+    choir = "{name} {number}{if name.has('"') { "\"" } else { "" }}"
+    text.add("Tartu,{choir},3,Alto,12,F3,A3,C5,E5\n{sim.one_of(["", "", "\n", ",,,,,,,,\n"])}")
+    text.add(",{choir},,Bass,\t9 ,40,43,57,62\n")
+  }
+
+  text = text.replace(",", sim.one_of([",", ";"])).replace("\n", sim.one_of(["\n", "\r\n"]))
+  expect read_simple_rows(text) == read_rows(text)
+
+  var bytes = copy text.bytes
+  for _ in 0..=changes % 3 {
+    bytes.insert(Sim.below(bytes.size + 1), sim.one_of("\n\r\t ,;\"\"x0".bytes))
+  }
+
+  damaged = bytes.utf8_lossy()
+  if read_simple_rows(damaged) is some(roster) { expect read_rows(damaged) == roster }
+}
+
+test "a repeated section is noticed however many kinds there are" {
+  rows = List.filled_by(70, voice => "A,1,Voice {voice},5,F3,A3,C5,E5\n")
+  expect parse(header + rows.join("")).voices.size == 70
+  voice = each(63, 64)
+  expect mistake_in(header + rows.join("") + rows[voice])
+    == "72: A already has a section called Voice {voice}"
 }
