@@ -12,15 +12,15 @@ const batch = 8
 pub type Gains {
   // The count for each place.
   pub readonly rows: List<[i32; lanes]>,
-  // Where each choir of the set has its row in the catalog.
-  starts: List<Size>,
+  // The choirs of the set.
+  members: List<u32>,
   planes: List<Block> = List.filled(32, empty_block),
 }
 
 pub fn Gains.new(catalog: Catalog) -> Gains {
   Gains {
     rows: List.filled(catalog.singing.size, [i32(0); lanes]),
-    starts: List.filled(catalog.choir_count + batch, Size(0)),
+    members: List.filled(u32(catalog.choir_count + batch), u32(0)),
   }
 }
 
@@ -35,17 +35,17 @@ inline fn add_two(edit sum: Block, first: Block, second: Block) -> Block {
   carry
 }
 
-// Adds up the blocks that are at `starts`. The ones go in the first plane, the twos in the next,
+// Adds up one block from each member's row. The ones go in the first plane, the twos in the next,
 // and so on.
-inline fn add_up(blocks: [Block], starts: [Size], edit planes: [Block]) {
+inline fn add_up(blocks: [Block], width: u32, members: [u32], edit planes: [Block]) {
   var ones = empty_block, twos = empty_block, fours = empty_block
   for edit plane in planes[3..] { plane = empty_block }
-  for first in 0..starts.size by batch {
-    at = starts[first..first + batch]
-    a = add_two(edit ones, blocks[at[0]], blocks[at[1]])
-    b = add_two(edit ones, blocks[at[2]], blocks[at[3]])
-    c = add_two(edit ones, blocks[at[4]], blocks[at[5]])
-    d = add_two(edit ones, blocks[at[6]], blocks[at[7]])
+  for first in 0..members.size by batch {
+    at = members[first..first + batch]
+    a = add_two(edit ones, blocks[u64(at[0]) * width], blocks[u64(at[1]) * width])
+    b = add_two(edit ones, blocks[u64(at[2]) * width], blocks[u64(at[3]) * width])
+    c = add_two(edit ones, blocks[u64(at[4]) * width], blocks[u64(at[5]) * width])
+    d = add_two(edit ones, blocks[u64(at[6]) * width], blocks[u64(at[7]) * width])
     low = add_two(edit twos, a, b)
     high = add_two(edit twos, c, d)
     var carry = add_two(edit fours, low, high)
@@ -71,7 +71,7 @@ inline fn bytes_in(planes: [Block], word: Size) -> [u8; 64] {
 
 // Counts for the first `places` entries at least.
 pub simd fn Gains.count(edit self, catalog: Catalog, choirs: [Block], places: Size) {
-  edit starts = @starts[..]
+  edit members = @members[..]
   var size: Size = 0
   for at, block in choirs {
     var words = u64(0)
@@ -81,21 +81,34 @@ pub simd fn Gains.count(edit self, catalog: Catalog, choirs: [Block], places: Si
 
     while words != 0 {
       word = masks.first_set_bit(words)
-      var left = block[word]
-      while left != 0 {
-        starts[size] = (at * block_bits + word * 64 + masks.first_set_bit(left)) * catalog.row_width
-        size += 1
-        left = masks.clear_first_set_bit(left)
+      first = at * block_bits + word * 64
+      var left = block[word], next: Size = size
+      size += left.count_ones()
+
+      // Writing a whole batch, and some of it in vain, saves a branch that's hard to predict.
+      while next < size {
+        edit slots = members[next..next + batch]
+        for k in 0..batch {
+          slots[k] = u32.wrap(first + left.trailing_zeros())
+          left &= left -% 1
+        }
+
+        next += batch
       }
 
       words = masks.clear_first_set_bit(words)
     }
   }
 
-  starts[size..size + batch].fill(catalog.choir_count * catalog.row_width)
+  members[size..size + batch].fill(u32(catalog.choir_count))
   edit planes = @planes[..max(u64(size).bit_width(), 3)]
   for block in 0..places.ceil_div(block_bits) {
-    add_up(catalog.places_by_choir[block..], starts[..size.round_up(batch)], edit planes)
+    add_up(
+      catalog.places_by_choir[block..],
+      u32(catalog.row_width),
+      members[..size.round_up(batch)],
+      edit planes,
+    )
     for word in 0..min(8, (places - block * block_bits).ceil_div(64)) {
       edit rows = @rows[(block * 8 + word) * 4..][..4]
       low = bytes_in(planes.first_items(8), word)

@@ -5,6 +5,7 @@
 // Each entry gets three values. A program gains no more promised songs over the draft than it gains
 // in either of the first two, summed over its entries, and it gains just as much singing as in the
 // third.
+import ./catalog { Catalog }
 import ./draft { Draft, Problem }
 import ./gains { Gains }
 import ./shake { Shake }
@@ -20,6 +21,9 @@ const singing_lane = 2
 
 // This makes a bound safe from rounding.
 const margin = 1.000_000_001
+
+// With more dropped songs than this, a trial is quicker than trying every choice of them.
+const max_returns = 5
 
 // The most that one entry has of each value, and the most for each second of its cost.
 data Most { value: Values = zeros, rate: Values = zeros }
@@ -46,6 +50,16 @@ pub fn Screen.new(problem: Problem) -> Screen {
 
 inline fn larger(a: F64, b: F64) -> F64 {
   if a > b { a } else { b }
+}
+
+inline fn smaller(a: F64, b: F64) -> F64 {
+  if a < b { a } else { b }
+}
+
+inline fn sum(a: Values, b: Values) -> Values {
+  var total = zeros
+  for k in 0..4 { total[k] = a[k] + b[k] }
+  total
 }
 
 pub simd fn Screen.measure(edit self, problem: Problem, draft: Draft) {
@@ -109,12 +123,71 @@ pub inline fn Screen.rules_out(self, problem: Problem, shake: Shake, singing_cou
   }
 
   (songs, forced) = (F64(time / problem.catalog.lengths[1].cost), @by_entry[shake.forced])
-  var gain = zeros
+  var added = zeros
   for k in 0..4 {
-    added = if songs * by_song[k] < by_time[k] { songs * by_song[k] } else { by_time[k] }
-    gain[k] = (forced[k] + added) * margin - lost[k]
+    added[k] = forced[k] + smaller(songs * by_song[k], by_time[k])
   }
 
-  promised_songs = -larger(-gain[below_lane], -gain[at_or_below_lane])
+  if falls_short(added, lost, singing_counts) { return true }
+  shake.dropped().size <= max_returns
+    and @always_falls_short(problem, shake, 0, time, forced, lost, singing_counts)
+}
+
+inline fn falls_short(added: Values, lost: Values, singing_counts: Bool) -> Bool {
+  var gain = zeros
+  for k in 0..4 { gain[k] = added[k] * margin - lost[k] }
+  promised_songs = smaller(gain[below_lane], gain[at_or_below_lane])
   (promised_songs < 0.0) | (singing_counts & (promised_songs < 1.0) & (gain[singing_lane] < 0.0))
+}
+
+// Returns the most that the songs which aren't in the draft could add in this time.
+inline fn Screen.most_in(self, catalog: Catalog, time: Int) -> Values {
+  // If there are several, the longest leaves room for another, and the others take half at most.
+  shortest = catalog.lengths[1].cost
+  only = @by_length[catalog.longest_within(time)]
+  longest = @by_length[catalog.longest_within(time - shortest)].value
+  other = @by_length[catalog.longest_within(time / 2)].value
+  others = F64(time / shortest - 1)
+  var most = zeros
+  for k in 0..4 {
+    most[k] =
+      smaller(larger(only.value[k], longest[k] + others * other[k]), only.rate[k] * F64(time))
+  }
+
+  most
+}
+
+// A closer look, which tries each choice of the dropped songs to bring back, from `first` on.
+simd fn Screen.always_falls_short(
+  self,
+  problem: Problem,
+  shake: Shake,
+  first: Size,
+  time: Int,
+  added: Values,
+  lost: Values,
+  singing_counts: Bool,
+) -> Bool {
+  if not falls_short(sum(added, @most_in(problem.catalog, time)), lost, singing_counts) {
+    return false
+  }
+
+  for at in first..shake.dropped().size {
+    entry = problem.entries[shake.dropped()[at]]
+    if entry.cost > time or entry.song == problem.entries[shake.forced].song { continue }
+    with_it = sum(added, @by_song[entry.song])
+    if not @always_falls_short(
+      problem,
+      shake,
+      at + 1,
+      time - entry.cost,
+      with_it,
+      lost,
+      singing_counts,
+    ) {
+      return false
+    }
+  }
+
+  true
 }
