@@ -41,6 +41,7 @@ inline fn first_keys(count: i32) -> Keys { u16.wrap((u32(1) << Int(count.clamp(0
 inline fn Line.load(edit self, part: Part, top: Shift, max_strain: Int) {
   require 0 <= max_strain < score_limit
 
+  // allow(slow-guard): it adds one pass over the notes, and the curve takes several.
   curve = Curve.of(part.notes, top)
   for at in 0..table_size { @below[at] = i32.wrap(min(curve.below[at], max_strain + 1)) }
   for at in 0..table_size { @above[at] = i32.wrap(min(curve.above[at], max_strain + 1)) }
@@ -69,8 +70,8 @@ pub type Rehearsal {
   pub readonly strain: [Int; key_span] = [0; key_span],
   // For each choir, the keys that it sings in. This is filled out to a whole word of choirs.
   sings: List<Keys>,
-  // For each part, the keys in which a section could have taken it, and took another.
-  passed_over: List<Keys>,
+  // For each part, the keys in which a section that took another might be moved to it.
+  may_recruit: List<Keys>,
   // How many scores can be added up in a Row.
   run: Size,
 }
@@ -146,13 +147,10 @@ inline fn Rehearsal.seat(
 
 // Seats the members wherever they can take only one of the parts.
 simd fn Rehearsal.seat_bound(edit self, members: [Member], parts: [Size], lines: [Line]) {
-  for at, part in parts {
+  for part in parts {
     line = lines[part]
     if parts.size == 1 {
       @seat(members, part, line, _ => Keys.max_value())
-    } else if parts.size == 2 {
-      other = lines[parts[1 - at]]
-      @seat(members, part, line, member => ~other.keys_for(member))
     } else {
       @seat(members, part, line, member => line.keys_for(member) & ~choices(member, parts, lines).1)
     }
@@ -185,51 +183,71 @@ inline fn Rehearsal.seat_free(edit self, member: Member, parts: [Size], lines: [
     label = i32(part)
     keys = free & masks.bitmask_x16(k => chosen[k] == label)
     add_in(edit @spare[part], keys, [member.singers; key_span])
-    @passed_over[part] |= free & lines[part].keys_for(member) & ~keys
+    @may_recruit[part] |= free & lines[part].keys_for(member) & ~keys
   }
 
   @add_strain(least)
 }
 
-// Does what `seat_free` does, for members that all choose between the same two parts.
+// The keys in which a member can take each of two parts, and its choir sings.
+data Options { first: Keys, second: Keys }
+
+// Does what `seat_bound` and then `seat_free` do, for members that are all called for the same two
+// parts. Any other sections have to be on those parts already.
 simd fn Rehearsal.divide(edit self, members: [Member], a: Size, b: Size, lines: [Line]) {
   (first, second) = (lines[a], lines[b])
-  var lead = zeros, total = zeros, to_first: Keys = 0, to_second: Keys = 0
-  for k in 0..key_span {
-    (lead[k], total[k]) = (@spare[a][k] -% @spare[b][k], @spare[a][k] +% @spare[b][k])
+  var options = List.filled(members.size, Options { first: 0, second: 0 })
+  var bound_first = copy @spare[a], bound_second = copy @spare[b]
+  for at, member in members {
+    sings = @sings[member.choir]
+    keys = Options {
+      first: sings & first.keys_for(member),
+      second: sings & second.keys_for(member),
+    }
+
+    add_in(edit bound_first, sings ^ keys.second, [member.singers; key_span])
+    add_in(edit bound_second, sings ^ keys.first, [member.singers; key_span])
+    options[at] = keys
   }
 
-  for run in members.chunks(@run) {
+  // The lead is how many more voices the first part has to spare than the second.
+  var lead = zeros, free_singers = zeros
+  for k in 0..key_span { lead[k] = bound_first[k] -% bound_second[k] }
+  for run in 0..members.size.ceil_div(@run) {
     var strain = zeros
-    for member in run {
-      free = @sings[member.choir] & first.keys_for(member) & second.keys_for(member)
+    for at in run * @run..min((run + 1) * @run, members.size) {
+      (member, keys) = (members[at], options[at])
       (on_first, on_second) = (first.scores(member.easy), second.scores(member.easy))
       var singers = zeros, scores = zeros
-      add_in(edit singers, free, [member.singers; key_span])
+      add_in(edit singers, keys.first & keys.second, [member.singers; key_span])
 
       // If the second part is the easier, a lead of 0 is enough to send the member there.
-      seconds = masks.bitmask_x16(k => lead[k] > (on_second[k] -% on_first[k]) >> 31)
+      is_ahead = masks.bitmask_x16(k => lead[k] > (on_second[k] -% on_first[k]) >> 31)
+      takes_second = (is_ahead & keys.second) | ~keys.first
       for k in 0..key_span {
-        is_second = (seconds >> k) & 1 != 0
-        lead[k] = if is_second { lead[k] -% singers[k] } else { lead[k] +% singers[k] }
-        scores[k] = if is_second { on_second[k] } else { on_first[k] }
-        total[k] = total[k] +% singers[k]
+        lead[k] = if (is_ahead >> k) & 1 != 0 {
+          lead[k] -% singers[k]
+        } else {
+          lead[k] +% singers[k]
+        }
+
+        scores[k] = if (takes_second >> k) & 1 != 0 { on_second[k] } else { on_first[k] }
+        free_singers[k] = free_singers[k] +% singers[k]
       }
 
-      add_in(edit strain, free, scores)
-      (to_first, to_second) = (to_first | (free & ~seconds), to_second | (free & seconds))
+      add_in(edit strain, keys.first | keys.second, scores)
     }
 
     @add_strain(strain)
   }
 
   for k in 0..key_span {
-    @spare[a][k] = i32((Int(total[k]) + lead[k]) / 2)
-    @spare[b][k] = total[k] - @spare[a][k]
+    total = Int(bound_first[k]) + bound_second[k] + free_singers[k]
+    (on_a, on_b) = (i32((total + lead[k]) / 2), i32((total - lead[k]) / 2))
+    (@spare[a][k], @spare[b][k]) = (on_a, on_b)
+    @may_recruit[a] |= u16(Int(on_b > max(bound_second[k], 0))) << k
+    @may_recruit[b] |= u16(Int(on_a > max(bound_first[k], 0))) << k
   }
-
-  @passed_over[a] |= to_second
-  @passed_over[b] |= to_first
 }
 
 // Returns the voices that have a choice, grouped by their two parts. Returns none if any has more
@@ -250,8 +268,12 @@ fn pairs_of(called: [List<Size>]) -> List<List<Size>>? {
 }
 
 simd fn Rehearsal.seat_all(edit self, stage: Stage, called: [List<Size>], lines: [Line]) {
-  for voice, parts in called { @seat_bound(stage.voices[voice].members, parts, lines) }
-  pairs = pairs_of(called) else {
+  found = pairs_of(called)
+  for voice, parts in called {
+    if parts.size == 1 or found is none { @seat_bound(stage.voices[voice].members, parts, lines) }
+  }
+
+  pairs = found else {
     for at, member in stage.members { @seat_free(member, called[stage.voice_of[at]], lines) }
     return
   }
@@ -296,7 +318,7 @@ pub simd fn Rehearsal.of(
   var rehearsal = Rehearsal {
     spare: song.parts.map(part => [-i32(part.needs); key_span]),
     sings: who_sings(stage, called, lines),
-    passed_over: List.filled(song.parts.size, Keys(0)),
+    may_recruit: List.filled(song.parts.size, Keys(0)),
     run: Int(i32.max_value()) / (most + 1),
   }
 
@@ -309,7 +331,7 @@ pub simd fn Rehearsal.of(
 pub fn Rehearsal.is_settled(self, lane: Size) -> Bool {
   if not @spare.any(spare => spare[lane] > 0) { return true }
   for part, spare in @spare {
-    if spare[lane] < 0 and (@passed_over[part] >> lane) & 1 != 0 { return false }
+    if spare[lane] < 0 and (@may_recruit[part] >> lane) & 1 != 0 { return false }
   }
 
   true

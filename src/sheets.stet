@@ -229,6 +229,8 @@ pub fn write_strains<E>(festival: Festival, print: fn([u8]) fails E) {
       for at, part in song.parts {
         var start = copy key
         start.add(names[at])
+
+        // allow(slow-guard): it adds one pass over the notes, and the curve takes several.
         column = strains.column(start, Curve.of(part.notes, shift))
         for from in 0..section_count by run {
           to = min(from + run, section_count)

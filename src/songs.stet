@@ -50,29 +50,30 @@ const blanks = ascii_set(" \t\r\u{c}")
 
 fn read_fields(file_text: Str) -> List<Field> {
   text = file_text.trim_prefix("\u{feff}").trim_prefix("\u{feff}")
-  var fields = List<Field>(), heading_at: Size = 0, line = 0, next: Size = 0
+  var fields = List<Field>(), heading = Kind.song, heading_at: Size = 0, line = 0, next: Size = 0
   while next < text.size {
     start = text.skip(next, blanks)
     end = start + text.bytes[start..].find_or_end('\n')
     (line, next) = (line + 1, end + 1)
     if start == end or text.bytes[start] == '#' { continue }
 
+    // Most lines are like this.
+    if heading is :part and text[start..end].strip_prefix("notes:") is some(value) {
+      fields.push(Field { kind: :notes, value, onward: text.bytes[end - value.size..], line })
+      continue
+    }
+
     (name, some(after)) = text[start..end].cut(':') else {
       if text[start..end].is_blank() { continue }
       fail Mistake { line, message: "expected a field, a colon and a value" }
     }
 
-    found = if name == "notes" {
-      Kind.notes
-    } else {
-      Kind.all.first_where(kind => name.trim().equals_no_case_ascii(kind.word))
-    }
-
+    written = name.trim()
+    found = Kind.all.first_where(kind => written.equals_no_case_ascii(kind.word))
     if fields.is_empty() and found != :song {
       fail Mistake { line, message: "the file has to start with 'song:'" }
     }
 
-    heading = fields.get(heading_at)?.kind else :song
     kind = match found {
       some(kind) if kind is :song | :part or has_field(heading, kind) => kind
       else => fail Mistake {
@@ -82,7 +83,7 @@ fn read_fields(file_text: Str) -> List<Field> {
     }
 
     if kind is :song | :part {
-      heading_at = fields.size
+      (heading, heading_at) = (kind, fields.size)
     } else if kind is not :notes and fields[heading_at..].any(field => field.kind == kind) {
       fail Mistake { line, message: "'{kind.word}' is given twice" }
     }
