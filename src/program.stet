@@ -101,6 +101,8 @@ pub fn plan(festival: Festival, versions: [List<Version>], timing: Timing) -> Pr
   var keys = List<Size?>.filled(festival.songs.size, none), pieces = List<Version>()
   for at in found.draft.sung { keys[problem.entries[at].song] = problem.entries[at].key }
   for at, song in festival.songs {
+    invariant every piece in pieces { piece.song < at }
+
     key = keys[at] else continue
     piece =
       versions[at].first_where(version => version.key == key) else panic("it's on the shortlist")

@@ -6,8 +6,8 @@
 // tabulated, with a pitch in each vector lane, and then a score takes two loads and an addition,
 // however many notes there are.
 import ./choirs { Range }
-import ./notes { Note }
-import ./pitch { Shift, pitch_count }
+import ./notes { Milliseconds, Note }
+import ./pitch { Shift, max_shift, pitch_count }
 
 // The plain calculation, which the vector code is proved to match.
 pub spec fn is_within_limits(notes: [Note], shift: Int, range: Range) -> Bool {
@@ -61,24 +61,55 @@ pub spec fn Curve.is_for(self, notes: [Note], shift: Int) -> Bool {
   }
 }
 
-// Returns both halves for the ends from `first` on. The sums can't overflow, and use `+%` only
-// because a guard would keep them out of vectors.
+// The strain of a note that's this far outside one end of a range.
+spec fn strain_past(ms: Int, distance: Int) -> Int { ms * square(max(distance, 0)) }
+
+// Adds a note that's `start + k` semitones below the end in lane k. The sums can't overflow, and
+// use `+%` only because a guard would keep them out of vectors.
+inline fn add_note(
+  edit below: [Int; key_span],
+  edit above: [Int; key_span],
+  ms: Milliseconds,
+  start: Int,
+) {
+  require -255 <= start <= 255
+  claim every k in 0..key_span {
+    below[k] == (old below)[k] +% strain_past(ms, start + k)
+      and above[k] == (old above)[k] +% strain_past(ms, -(start + k))
+  }
+
+  for k in 0..key_span {
+    distance = start + k
+    strain = ms * (distance * distance)
+    (low, high) = if distance > 0 { (strain, 0) } else { (0, strain) }
+    prove low == strain_past(ms, start + k) and high == strain_past(ms, -(start + k))
+    below[k] = below[k] +% low
+    above[k] = above[k] +% high
+  }
+}
+
+// Returns both halves for the ends from `first` on.
 inline fn halves(notes: [Note], shift: Shift, first: Size) -> ([Int; key_span], [Int; key_span]) {
   require first <= pitch_count
   proved require notes.sum(note => note.ms) <= max_total_ms
-  tested claim every k in 0..key_span {
+  claim every k in 0..key_span {
     result.0[k] == strain_below(notes, shift, first + k)
       and result.1[k] == strain_above(notes, shift, first + k)
   }
 
   var below = [0; key_span], above = [0; key_span]
-  for note in notes {
-    (ms, start) = (note.ms, first - (note.pitch + shift))
-    for k in 0..key_span {
-      distance = start + k
-      strain = ms * (distance * distance)
-      below[k] = below[k] +% if distance > 0 { strain } else { 0 }
-      above[k] = above[k] +% if distance > 0 { 0 } else { strain }
+  for at, note in notes {
+    invariant every k in 0..key_span {
+      below[k] == strain_below(notes[..at], shift, first + k)
+        and above[k] == strain_above(notes[..at], shift, first + k)
+    }
+
+    add_note(edit below, edit above, note.ms, first - (note.pitch + shift))
+    prove every k in 0..key_span {
+      below[k] == strain_below(notes[..at + 1], shift, first + k)
+        and above[k] == strain_above(notes[..at + 1], shift, first + k)
+    } by {
+      one_more_note(notes, at, shift, first + k)
     }
   }
 
@@ -87,7 +118,7 @@ inline fn halves(notes: [Note], shift: Shift, first: Size) -> ([Int; key_span], 
 
 pub simd fn Curve.of(notes: [Note], shift: Shift) -> Curve {
   require notes.sum(note => note.ms) <= max_total_ms
-  tested claim result.is_for(notes, shift)
+  claim result.is_for(notes, shift)
 
   // With no notes, a part is within anyone's limits in any key.
   var lowest = 2 * pitch_count, highest = -pitch_count
@@ -126,4 +157,29 @@ pub proof fn scores_are_plain(curve: Curve, notes: [Note], shift: Shift, range: 
 proof fn halves_add_up(notes: [Note], shift: Int, range: Range) {
   claim plain_strain(notes, shift, range)
     == strain_below(notes, shift, range.easy_low) + strain_above(notes, shift, range.easy_high)
+}
+
+// No note is further than this from an end, squared.
+const max_square = (table_size + max_shift) * (table_size + max_shift)
+
+proof fn halves_fit(notes: [Note], shift: Shift, end: Int) {
+  require 0 <= end < table_size
+  claim 0 <= strain_below(notes, shift, end) <= max_square * notes.sum(note => note.ms)
+  claim 0 <= strain_above(notes, shift, end) <= max_square * notes.sum(note => note.ms)
+}
+
+proof fn one_more_note(notes: [Note], at: Int, shift: Shift, end: Int) {
+  require 0 <= at < notes.size, 0 <= end < table_size, notes.sum(note => note.ms) <= max_total_ms
+  claim strain_below(notes[..at + 1], shift, end)
+    == strain_below(notes[..at], shift, end)
+      + strain_past(notes[at].ms, end - (notes[at].pitch + shift))
+  claim strain_above(notes[..at + 1], shift, end)
+    == strain_above(notes[..at], shift, end)
+      + strain_past(notes[at].ms, notes[at].pitch + shift - end)
+  claim 0 <= strain_below(notes[..at + 1], shift, end) <= max_square * max_total_ms
+  claim 0 <= strain_above(notes[..at + 1], shift, end) <= max_square * max_total_ms
+
+  prove notes[..at + 1].sum(note => note.ms) <= max_total_ms
+
+  halves_fit(notes[..at + 1], shift, end)
 }
