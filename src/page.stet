@@ -1,5 +1,4 @@
 // Output that's put together from many short, ready-made texts, and printed a page at a time.
-import hint
 
 // Texts are copied this many bytes at a time.
 pub const step = 64
@@ -70,7 +69,6 @@ pub inline fn put_span(bytes: [u8], first: Size, size: Size, edit out: [u8], edi
   out[at..at + step].copy_from(bytes[first..first + step])
   var done: Size = step
   while done < size {
-    hint.cold_path()
     out[at + done..][..step].copy_from(bytes[first + done..][..step])
     done += step
   }

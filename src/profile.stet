@@ -3,7 +3,6 @@
 // Notes are nearly all of a songs file, but they're spelled in only a few ways. So words are found
 // 64 bytes at a time, and their pitches and lengths are looked up. `notes.read_word` reads any word
 // that isn't found, and reports mistakes.
-import hint
 import masks
 import ./notes { Note }
 import ./pitch { pitch_count }
@@ -67,8 +66,6 @@ pub fn Profile.new() -> Profile { Profile {} }
 fn Profile.add_word(edit self, word: Str, tempo: Int, line: Int) -> Int {
   require tempo >= 1
 
-  hint.no_inline()
-
   (sung, ms) = notes.read_word(word, tempo, line)
   @ms[sung else rest] += ms
   if word.cut(':').1 is some(beats) and beats.size < 16 {
@@ -119,7 +116,6 @@ pub simd fn Profile.add_line(edit self, text: Str, onward: [u8], tempo: Int, lin
         }
       }
 
-      hint.cold_path()
       total += @add_word(text[at + start..at + end], tempo, line)
     }
 
