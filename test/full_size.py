@@ -101,3 +101,15 @@ for block, title in zip(blocks[1:], voices):
 sung = Counter(choir for choirs in singing.values() for choir in choirs)
 short = [(choir, str(sung[choir])) for choir in promises if sung[choir] < promises[choir]]
 assert short and re.findall(r"(Choir \d+) +sings (\d+)", blocks[-1]) == short
+
+# All the scores would take gigabytes, so this reads the first few songs' and closes the pipe.
+words = [os.environ["PROGRAM"], "strain", "choirs.csv", "songs.txt"]
+with subprocess.Popen(words, stdout=subprocess.PIPE, encoding="utf-8") as child:
+    expected = ((title, shift, part, section) for title in songs for shift in range(-6, 6)
+                for part in songs[title][1] for section in sections)
+    for number, row, (title, shift, part, section) in zip(range(300_000), csv.DictReader(child.stdout), expected):
+        assert (row["song"], int(row["shift"]), row["part"]) == (title, shift, part), row
+        assert (row["choir"], row["section"]) == section, row
+        if number % 37 == 0:
+            score = plain_strain(songs[title][1][part][1], shift, sections[section])
+            assert row["strain"] == ("out of reach" if score is None else str(score)), row
