@@ -26,7 +26,6 @@ That prints, among the rest:
 | `strain CHOIRS SONGS` | The score of every part in every key against every section, as CSV. |
 
 It exits with 1 for a mistake in a file, and with 2 for a wrong option or a file that can't be read.
-On four cores, planning for 1,000 choirs and 200 songs in 12 keys each takes under a second.
 
 ## The two files
 Both are UTF-8. A pitch is an English name, such as `C4` (middle C), `F#3` or `Bb2`, or a MIDI
@@ -75,22 +74,39 @@ The songs are in a text file, where a line that starts with `#` is a comment.
 With up to 200,000 candidate programs it tries them all, and says "The best program". Otherwise it
 searches, and says "The best program that was found", since a better one may exist.
 
+## Speed
+On four cores with AVX-512, for festivals that `bench/make_festival.py FOLDER CHOIRS SONGS` writes:
+
+| | 1,000 choirs, 200 songs | 5,000 choirs, 1,000 songs |
+|-|-|-|
+| `plan`, for one to four hours | 6 to 8 ms, 6 MB | 25 to 30 ms, 15 MB |
+| `parts`, for two hours | 8 ms, 7 MB | 32 ms, 20 MB |
+| `keys` | 3 ms, 5 MB | 17 ms, 10 MB |
+| `strain`, which prints 1 GB or 27 GB | 60 ms, 5 MB | 1.3 s, 10 MB |
+
+Those times are with the output thrown away. A file or a pipe adds 0.1 to 0.3 s for each GB.
+
 ## What's proved, and what isn't
-The proofs cover the values that are worked out from the two files. Reading the files and printing
-the results are only tested.
+The proofs cover the values that are worked out from the two files. Reading the files, which includes
+adding up a part's time on each pitch, and printing the results are only tested.
 
 Proved:
-- The vector code gives exactly the strain that a plain calculation does, note by note. It calls a
-  part out of reach just when a note is outside the section's limits.
-- The voices on each part are the singers of the sections on it, and a section is on at most one.
-- The program's shortfalls are all the choirs below their promise and no others, each with the number
-  of songs in which it has a section singing.
-- The program has no song twice, uses only allowed keys, and has the right running time.
+- The tables that the vector code makes for a part give exactly the strain that a plain calculation
+  does. They call it out of reach just when a note is outside the section's limits.
+- The program has no song twice, and has the right running time.
+- The program's shortfalls are all the choirs below their promise and no others, each with its number
+  of songs, given which choirs sing in each song.
 
-Checked on every run, with a proof that no program is returned without the check:
-- No section is counted on a part that has a note outside its limits.
-- The program fits its time limit, and each part has the voices that it needs.
+Checked on every run, with a proof that the check isn't skipped:
+- The program fits its time limit and uses only allowed keys, and the voices shown on each part are
+  at least those that it needs.
+- `parts` puts no section on a part that has a note outside its limits.
 
 Only tested, by examples, by plain versions on generated festivals, and by a script on a festival of
-1,000 choirs: which choirs rest, `sung by`, `--max-strain`, a song's total strain, the sharing out of
-sections among parts, and how good the program is.
+1,000 choirs:
+- The voices, total strain and resting choirs that `plan` and `keys` show. They come from vector code
+  that tries all of a song's keys at once, and are compared with the section-by-section lineup that
+  `parts` prints. So for those two commands, it's only tested that no section is counted outside its
+  limits and that the totals add up.
+- That each row of `strain` has the score that belongs to it.
+- `sung by`, `--max-strain`, the sharing out of sections among parts, and how good the program is.
