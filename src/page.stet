@@ -66,13 +66,13 @@ pub inline fn Phrases.put(self, index: Size, edit out: [u8], edit at: Size) {
 
 // Puts `size` bytes from `first` on, which need a vector's worth of bytes after them.
 pub inline fn put_span(bytes: [u8], first: Size, size: Size, edit out: [u8], edit at: Size) {
-  out[at..at + step].copy_from(bytes[first..first + step])
-  var done: Size = step
-  while done < size {
-    out[at + done..][..step].copy_from(bytes[first + done..][..step])
-    done += step
-  }
+  if size > step { out[at..at + size].copy_from(bytes[first..first + size]) }
+  put_short(bytes, first, size, edit out, edit at)
+}
 
+// The same, for up to `step` bytes.
+pub inline fn put_short(bytes: [u8], first: Size, size: Size, edit out: [u8], edit at: Size) {
+  out[at..at + step].copy_from(bytes[first..first + step])
   at += size
 }
 

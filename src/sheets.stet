@@ -5,7 +5,7 @@ import parallel
 import cpu/simd512
 import ./choirs { Range, Roster }
 import ./festival { Festival }
-import ./page { Page, Phrases, put_number, put_span, step }
+import ./page { Page, Phrases, put_number, put_short, put_span, step }
 import ./program { Program }
 import ./lineup { Lineup, Seat }
 import ./pitch { Shift }
@@ -208,10 +208,18 @@ simd fn Strains.put_rows(self, column: Column, from: Size, to: Size, edit out: [
   (bytes, joints, sizes) = (labels.bytes[..], column.joints[..], column.joint_sizes[..])
   stride = column.joint_stride
   var at: Size = 0, first: Size = labels.ends[from]
-  for k, end in labels.ends[from + 1..to + 1] {
-    put_span(bytes, first, end - first, edit out, edit at)
-    put_span(joints, Int(picks[k]) * stride, sizes[picks[k]], edit out, edit at)
-    first = end
+  ends = labels.ends[from + 1..to + 1]
+  if labels.longest <= step and stride == step {
+    for k, end in ends {
+      put_short(bytes, first, end - first, edit out, edit at)
+      put_short(joints, Int(picks[k]) * step, sizes[picks[k]], edit out, edit at)
+      first = end
+    }
+  } else {
+    for k in 0..ends.size {
+      labels.put(from + k, edit out, edit at)
+      put_span(joints, Int(picks[k]) * stride, sizes[picks[k]], edit out, edit at)
+    }
   }
 
   at
