@@ -96,7 +96,7 @@ pub fn Problem.of(festival: Festival, versions: [List<Version>], timing: Timing)
 
 pub type Draft {
   // The positions of the program's entries, in rising order.
-  pub readonly sung: List<Size> = [],
+  pub readonly sung: List<u32> = [],
   pub readonly time_left: Int,
   pub readonly merit: Merit = Merit {},
   // A bit for each place in the catalog, which is set if its song is in the program.
@@ -143,6 +143,15 @@ pub fn Draft.has_room_for(self, problem: Problem, entry: Entry) -> Bool {
   entry.cost <= @time_left and not @has_song(problem, entry.song)
 }
 
+inline fn Draft.position_of(self, at: Size) -> Size {
+  entry = u32(at)
+  if @sung.size <= 64 {
+    @sung.count(other => other < entry)
+  } else {
+    @sung.partition_point(other => other < entry)
+  }
+}
+
 // Returns the song's position in `sung`.
 pub inline fn Draft.find(self, problem: Problem, song: Size) -> Size? {
   if not @has_song(problem, song) { return none }
@@ -167,20 +176,20 @@ pub fn Draft.merit_with(self, entry: Entry) -> Merit {
   }
 }
 
-pub fn Draft.add(edit self, problem: Problem, at: Size) {
+pub simd fn Draft.add(edit self, problem: Problem, at: Size) {
   require @has_room_for(problem, problem.entries[at])
 
   entry = problem.entries[at]
-  @sung.insert(@sung.partition_point(other => other < at), at)
+  @sung.insert(@position_of(at), u32(at))
   @toggle_song(problem, entry.song)
   @time_left -= entry.cost
   @merit = @merit_with(entry)
   @ahead.increment(entry.choirs)
 }
 
-pub fn Draft.remove(edit self, problem: Problem, at: Size) {
+pub simd fn Draft.remove(edit self, problem: Problem, at: Size) {
   entry = problem.entries[at]
-  @sung.remove(@sung.find(at) else panic("only an entry that's sung is removed"))
+  if @sung.remove(@position_of(at)) != at { panic("only an entry that's sung is removed") }
   @toggle_song(problem, entry.song)
   @ahead.decrement(entry.choirs)
   @time_left += entry.cost

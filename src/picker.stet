@@ -14,6 +14,10 @@ pub fn Picker.new(problem: Problem) -> Picker {
   Picker { gains: Gains(problem.catalog), rates: problem.catalog.singing }
 }
 
+inline fn larger(a: F32, b: F32) -> F32 {
+  if a > b { a } else { b }
+}
+
 // Returns the first of the entries that do the most for each second that they take. A promised song
 // counts as `weight` singer-seconds.
 pub simd fn Picker.best_rate(edit self, problem: Problem, draft: Draft, weight: F64) -> Size? {
@@ -40,27 +44,29 @@ pub simd fn Picker.best_rate(edit self, problem: Problem, draft: Draft, weight: 
         rate[k] = if (mask >> k) & 1 != 0 { rate[k] } else { 0.0 }
       }
 
-      for k in 0..lanes {
-        highest[k] = if rate[k] > highest[k] { rate[k] } else { highest[k] }
-      }
+      for k in 0..lanes { highest[k] = larger(rate[k], highest[k]) }
 
       rates[row] = rate
     }
   }
 
-  var top = F32(0)
-  for k in 0..lanes {
-    top = if highest[k] > top { highest[k] } else { top }
-  }
-
+  var half = [F32(0); 8], quarter = [F32(0); 4]
+  for k in 0..8 { half[k] = larger(highest[k], highest[k + 8]) }
+  for k in 0..4 { quarter[k] = larger(half[k], half[k + 4]) }
+  top = larger(larger(quarter[0], quarter[1]), larger(quarter[2], quarter[3]))
   if top == 0.0 { return none }
 
   near_top = top * nearly
   var best: Size = 0, best_rate = 0.0
-  for row, rates in @rates[..places.ceil_div(lanes)] {
-    var left = u64(masks.bitmask_x16(k => rates[k] >= near_top))
+  for word in 0..places.ceil_div(64) {
+    rates = @rates[4 * word..][..4]
+    var left: u64 = 0
+    for row in 0..4 {
+      left |= u64(masks.bitmask_x16(k => rates[row][k] >= near_top)) << (row * lanes)
+    }
+
     while left != 0 {
-      place = row * lanes + masks.first_set_bit(left)
+      place = 64 * word + masks.first_set_bit(left)
       at = catalog.entry_at[place]
       entry = problem.entries[at]
       rate = (weight * F64(@gains.at(place)) + entry.singing) / F64(entry.cost)

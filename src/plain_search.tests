@@ -13,7 +13,7 @@ fn Choice.empty(task: Task) -> Choice {
   Choice { chosen, time_left: task.budget, owed: task.promised }
 }
 
-pub fn Choice.sung(self) -> List<Size> { @chosen.filter_map(at => at) }
+pub fn Choice.sung(self) -> List<u32> { @chosen.filter_map(at => u32(try at)) }
 
 fn Choice.has_room_for(self, entry: Entry) -> Bool {
   entry.cost <= @time_left and @chosen[entry.song] is none

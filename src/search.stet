@@ -90,7 +90,7 @@ fn polish(problem: Problem, edit draft: Draft, edit picker: Picker) {
     before = draft.merit
     for song in 0..problem.song_count {
       merit = draft.merit
-      var best = draft.find(problem, song).map(own => draft.sung[own])
+      var best = draft.find(problem, song).map(own => Size(draft.sung[own]))
       if best is some(at) { draft.remove(problem, at) }
       if picker.best_merit(problem, draft) is some(at)
           and draft.merit_with(problem.entries[at]) > merit {

@@ -184,3 +184,14 @@ test "no way to fill the time makes up for a shake that the screen rules out" (s
     expect not is_as_good(best.merit, draft.merit, singing_counts)
   }
 }
+
+test "and it does with more entries, more choirs or a longer program than a vector holds" {
+  set_time_limit(120s)
+  (song_count, choir_count, limit) = each((700, 12, 60), (12, 600, 90), (120, 5, 2100))
+  sample = Sample(7, song_count, choir_count)
+  problem = sample.problem(limit)
+  expect problem.entries.size > 512
+    or choir_count > 512
+    or climb(problem, 7, rounds: 0).sung.size > 64
+  sample.expect_plain_climb(problem, 7, rounds: 100)
+}
