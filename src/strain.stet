@@ -99,6 +99,7 @@ inline fn halves(notes: [Note], shift: Shift, first: Size) -> ([Int; key_span], 
 
   var below = [0; key_span], above = [0; key_span]
   for at, note in notes {
+    // Each lane has the plain sums of the notes so far.
     invariant every k in 0..key_span {
       below[k] == strain_below(notes[..at], shift, first + k)
         and above[k] == strain_above(notes[..at], shift, first + k)
@@ -178,8 +179,6 @@ proof fn one_more_note(notes: [Note], at: Int, shift: Shift, end: Int) {
       + strain_past(notes[at].ms, notes[at].pitch + shift - end)
   claim 0 <= strain_below(notes[..at + 1], shift, end) <= max_square * max_total_ms
   claim 0 <= strain_above(notes[..at + 1], shift, end) <= max_square * max_total_ms
-
-  prove notes[..at + 1].sum(note => note.ms) <= max_total_ms
 
   halves_fit(notes[..at + 1], shift, end)
 }
