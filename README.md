@@ -84,7 +84,8 @@ On four cores with AVX-512, for festivals that `bench/make_festival.py FOLDER CH
 | `keys` | 3 ms, 5 MB | 17 ms, 10 MB |
 | `strain`, which prints 1 GB or 27 GB | 60 ms, 5 MB | 1.3 s, 10 MB |
 
-Those times are with the output thrown away. A file or a pipe adds 0.1 to 0.3 s for each GB.
+Those times are with the output thrown away. A file or a pipe adds 0.1 to 0.3 s for each GB. A
+long program with a promise that can't be kept takes two or three times as long to plan.
 
 ## What's proved, and what isn't
 The proofs cover the values that are worked out from the two files. Reading the files, which includes

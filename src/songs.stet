@@ -49,6 +49,7 @@ table has_field(heading: Kind, field: Kind) -> Bool {
 const blanks = ascii_set(" \t\r\u{c}")
 
 fn read_fields(file_text: Str) -> List<Field> {
+  // An editor may put a byte-order mark on a file that already has one.
   text = file_text.trim_prefix("\u{feff}").trim_prefix("\u{feff}")
   var fields = List<Field>(), heading = Kind.song, heading_at: Size = 0, line = 0, next: Size = 0
   while next < text.size {
@@ -78,7 +79,7 @@ fn read_fields(file_text: Str) -> List<Field> {
       some(kind) if kind is :song | :part or has_field(heading, kind) => kind
       else => fail Mistake {
         line,
-        message: "a {heading.word} has no field '{name.trim().lower_ascii()}'",
+        message: "a {heading.word} has no field '{written.lower_ascii()}'",
       }
     }
 
