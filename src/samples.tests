@@ -2,8 +2,8 @@
 import random { Rng }
 import ./choirs { Choir, Range, Roster, Section }
 import ./festival { Festival }
-import ./notes { Note }
-import ./pitch { Key, Shift }
+import ./notes { Note, max_ms }
+import ./pitch { Key, Pitch, Shift }
 import ./songs { Part, Song }
 
 // Works out a score note by note, or returns none if a note is outside the limits.
@@ -19,6 +19,10 @@ pub fn plain_strain(notes: [Note], shift: Int, range: Range) -> Int? {
   total
 }
 
+pub fn plain_calls(part: Part, voice: Text) -> Bool {
+  part.sung_by.has(voice) or part.sung_by.has("*")
+}
+
 pub fn plain_choir_sings(
   song: Song,
   shift: Int,
@@ -28,8 +32,9 @@ pub fn plain_choir_sings(
 ) -> Bool {
   var is_called = false
   for section in roster.sections {
-    parts = song.parts.filter(part => part.sung_by.has(roster.voices[section.voice]))
-    if section.choir != choir or parts.is_empty() { continue }
+    if section.choir != choir { continue }
+    parts = song.parts.filter(part => plain_calls(part, roster.voices[section.voice]))
+    if parts.is_empty() { continue }
     is_called = true
     strains = parts.filter_map(part => plain_strain(part.notes, shift, section.range))
     if not strains.any(strain => strain <= max_strain) { return false }
@@ -95,4 +100,53 @@ pub fn any_festival(edit rng: Rng, choir_count: Int, song_count: Int) -> Festiva
   }
 
   Festival { roster: any_roster(edit rng, choir_count), songs }
+}
+
+fn pitch_near(edit rng: Rng, center: Int, distance: Int) -> Pitch {
+  (center + rng.between(-distance, distance)).clamp(0, 127)
+}
+
+// Returns a festival of one song, which may be anywhere on the scale and in any keys. Its sections
+// and notes may be of any size, and its choirs' rows aren't together.
+pub fn any_extreme_festival(edit rng: Rng, choir_count: Int) -> Festival {
+  center = [0, 3, 124, 127, rng.below(128)][rng.below(5)]
+  written = [center, center, 0, 127][rng.below(4)]
+  (width, most_singers) = ([6, 20, 127][rng.below(3)], [3, 1000, 1_000_000][rng.below(3)])
+  longest = [2, 2000, max_ms / 3][rng.below(3)]
+
+  var roster = Roster { choirs: [], voices: voices + ["other"], sections: [] }
+  for choir in 0..choir_count {
+    roster.choirs.push(Choir { name: "Choir {choir}", promised: rng.below(2) })
+    for voice in rng.sample([0, 1, 2, 3], rng.between(1, 2)) {
+      var ends = List<Pitch>()
+      for _ in 0..4 { ends.push(pitch_near(edit rng, center, width)) }
+      ends.sort()
+      roster.sections.push(Section {
+        choir,
+        voice,
+        name: roster.voices[voice],
+        singers: rng.between(1, most_singers),
+        range: Range { lowest: ends[0], easy_low: ends[1], easy_high: ends[2], highest: ends[3] },
+      })
+    }
+  }
+
+  rng.shuffle(edit roster.sections)
+
+  var song = any_song(edit rng, "Song", max_parts: 5, max_keys: 1)
+  for edit part in song.parts {
+    part.sung_by = if rng.chance(0.1) { ["*"] } else { rng.sample(voices, rng.between(1, 2)) }
+    part.needs = rng.between(1, min(most_singers * choir_count / 8 + 1, 1_000_000))
+    for edit note in part.notes {
+      note = Note { pitch: pitch_near(edit rng, written, 2), ms: rng.between(1, longest) }
+    }
+  }
+
+  song.shifts.clear()
+  for move in [0, rng.between(-2, 2), rng.between(-17, 17), rng.between(-17, 17)] {
+    song.shifts.push_unique((center - written + move).clamp(-127, 127))
+  }
+
+  song.shifts.sort()
+  Festival { roster, songs: [song] }
 }

@@ -59,3 +59,69 @@ test "and it does if scores or singers are too many for 32 bits" {
 
   expect_lineups(festival, max_strain)
 }
+
+// The last two are on either side of the most that a lane is trusted with.
+const strain_limits: List<Int> = [0, 5, 120_000, Int.max_value(), (1 << 29) - 1, 1 << 29]
+
+fn expect_extreme_survey(seed: u64, choir_count: Int) {
+  var rng = random.new(seed)
+  festival = samples.any_extreme_festival(edit rng, choir_count)
+  (song, roster) = (festival.songs[0], festival.roster)
+  max_strain = strain_limits[rng.below(strain_limits.size)]
+  expect_lineups(festival, max_strain)
+
+  for version in survey(festival, max_strain, (take all) => all)[0] {
+    sings = List.filled_by(
+      choir_count,
+      choir => samples.plain_choir_sings(song, version.shift, roster, choir, max_strain),
+    )
+    expect List.filled_by(choir_count, choir => bits.has(version.choirs, choir)) == sings
+    expect bits.count(version.choirs) == sings.count(does => does)
+    expect bits.missing(version.choirs, choir_count)
+      == List.filled_by(choir_count, choir => Size(choir)).filter(choir => not sings[choir])
+
+    called = roster.sections.filter(
+      section => song.parts.any(part => samples.plain_calls(part, roster.voices[section.voice]))
+    )
+    expect version.singers
+      == called.sum(section => if sings[section.choir] { Int(section.singers) } else { 0 })
+  }
+}
+
+test "and it does at the ends of the scale, with sections and notes of any size" (seed: u64) {
+  expect_extreme_survey(seed, choir_count: [1, 2, 7, 20, 63, 64, 65][Int(seed % 7)])
+}
+
+test "and on either side of a whole block of choirs" {
+  set_time_limit(120s)
+  choir_count = each(511, 512, 513, 1025)
+  expect_extreme_survey(u64(choir_count + each(0..6) * 10_000), choir_count)
+}
+
+test "and with as many singers as a lane is trusted with, on one part or between two" {
+  set_time_limit(120s)
+  var rng = random.new(1)
+  var song = samples.any_song(edit rng, "Song", max_parts: 1, max_keys: 1)
+  part = songs.Part { name: "All", sung_by: ["*"], needs: 1, notes: [Note { pitch: 60, ms: 1 }] }
+  song.parts = List.filled(each(1, 2, 3), part)
+  song.parts[0].needs = 1_000_000
+  if each(false, true) { song.parts[0].notes[0].pitch = 0 }
+  song.shifts = [0]
+
+  var roster = samples.any_roster(edit rng, 1200)
+  roster.sections.truncate(1074)
+  for edit section in roster.sections { section.singers = 1_000_000 }
+  roster.sections[0].singers = (1 << 30) - 1073 * 1_000_000
+  expect Stage.of(roster) is not none
+  expect_lineups(Festival { roster, songs: [song] }, 0)
+}
+
+test "an ordinary song is settled by the vector code, with no need for a whole lineup" {
+  var rng = random.new(1)
+  festival = samples.any_festival(edit rng, choir_count: 70, song_count: 5)
+  stage = Stage.of(festival.roster) else panic("the singers are few")
+  for song in festival.songs {
+    called = lineup.parts_by_voice(song, festival.roster)
+    expect Rehearsal.of(song, 3, stage, called, 120_000) is some(held) and held.is_settled(3)
+  }
+}
