@@ -1,9 +1,10 @@
 // Who sings which part of one song in one key, and which choirs rest.
 import ./choirs { Roster, Section }
 import ./pitch { Shift }
+import ./rules { Casting, is_sung_by }
 import ./seating { Candidate, Choice }
 import ./songs { Song }
-import ./strain { Curve, is_within_limits, plain_strain }
+import ./strain { Curve }
 
 // Why a choir rests. The last two have the position of the first section that can't take a part.
 pub type Rest = not_called | out_of_reach(section: Size) | strained(section: Size)
@@ -19,41 +20,61 @@ pub type Lineup {
   pub readonly voices: List<Int>,
 }
 
-// The seat's part has no note outside the section's limits, and its strain is the plain one.
-pub spec fn Seat.suits(self, section: Section, song: Song, shift: Int) -> Bool {
-  @part < song.parts.size
-    and is_within_limits(song.parts[@part].notes, shift, section.range)
-    and @strain == plain_strain(song.parts[@part].notes, shift, section.range)
-}
+pub spec fn Lineup.parts(self) -> [Size?] { @seats.map(seat => seat?.part) }
 
-pub spec fn singers_on(part: Int, seats: [Seat?], sections: [Section]) -> Int {
-  if seats.is_empty() or seats.size > sections.size { return 0 }
-  last = seats.size - 1
-  singers = if seats[last] is some(seat) and seat.part == part { sections[last].singers } else { 0 }
-  singers_on(part, seats[..last], sections) + singers
-}
-
-// Every seat suits its section, and the totals add up.
-pub spec fn Lineup.is_sound(self, song: Song, roster: Roster) -> Bool {
-  @key < song.shifts.size
-    and @seats.size == roster.sections.size
-    and @voices.size == song.parts.size
+// The rules allow the seats, each strain is the plain one, and the totals add up.
+pub spec fn Lineup.is_sound(self, casting: Casting) -> Bool {
+  casting.allows(@parts())
     and (every s, seat in @seats {
-      if seat is some(taken) { taken.suits(roster.sections[s], song, song.shifts[@key]) }
+      if seat is some(taken) { taken.strain == casting.strain(s, taken.part) }
     })
-    and (every part, voices in @voices { voices == singers_on(part, @seats, roster.sections) })
+    and @voices.size == casting.song.parts.size
+    and every part, voices in @voices { voices == casting.singers_on(part, @parts()) }
+}
+
+// These are the parts that call for the voice, in order, and no others.
+pub spec fn are_parts_for(parts: [Size], voice: Int, song: Song, roster: Roster) -> Bool {
+  (every p in parts {
+    p < song.parts.size and is_sung_by(song.parts[p], roster, voice)
+  })
+    and (every p, part in song.parts {
+      if is_sung_by(part, roster, voice) { parts.has(p) }
+    })
+    and every j in 0..parts.size {
+      every i in 0..j { parts[i] < parts[j] }
+    }
+}
+
+pub spec fn are_called(called: [[Size]], song: Song, roster: Roster) -> Bool {
+  called.size == roster.voices.size
+    and every voice, parts in called { are_parts_for(parts, voice, song, roster) }
+}
+
+fn parts_for(voice: Size, song: Song, roster: Roster) -> List<Size> {
+  require voice < roster.voices.size
+  claim are_parts_for(result, voice, song, roster)
+
+  var parts = List<Size>()
+  for p, part in song.parts {
+    invariant every own in parts { own < p and is_sung_by(song.parts[own], roster, voice) }
+    invariant every q in 0..p {
+      if is_sung_by(song.parts[q], roster, voice) { parts.has(q) }
+    }
+
+    if part.calls_for(roster.voices[voice]) { parts.push(p) }
+  }
+
+  parts
 }
 
 // For each of the roster's voices, returns the parts that call for it.
 pub fn parts_by_voice(song: Song, roster: Roster) -> List<List<Size>> {
-  var parts = List.filled(roster.voices.size, List<Size>())
-  for v, voice in roster.voices {
-    for p, part in song.parts {
-      if part.calls_for(voice) { parts[v].push(p) }
-    }
-  }
+  claim are_called(result, song, roster)
 
-  parts
+  var called = List<List<Size>>()
+  called.reserve(roster.voices.size)
+  for voice in 0..roster.voices.size { called.push(parts_for(voice, song, roster)) }
+  called
 }
 
 // One song in one key, ready to be tried on any section.
@@ -61,15 +82,20 @@ pub type Audition {
   pub readonly song: read Song,
   pub readonly roster: read Roster,
   pub readonly shift: Shift,
-  max_strain: Int,
+  pub readonly max_strain: Int,
   curves: List<Curve>,
   called: List<List<Size>>,
 }
   claim @curves.size == @song.parts.size
     and every p, curve in @curves { curve.is_for(@song.parts[p].notes, @shift) }
+  claim are_called(@called, @song, @roster)
+
+pub spec fn Audition.casting(self) -> Casting {
+  Casting { song: @song, shift: @shift, roster: @roster, max_strain: @max_strain }
+}
 
 pub fn Audition.new(song: Song, shift: Shift, roster: Roster, max_strain: Int) -> Audition {
-  claim result.song == song and result.shift == shift and result.roster == roster
+  claim result.casting() == Casting { song, shift, roster, max_strain }
 
   var curves = List<Curve>()
   curves.reserve(song.parts.size)
@@ -79,6 +105,30 @@ pub fn Audition.new(song: Song, shift: Shift, roster: Roster, max_strain: Int) -
   }
 
   Audition { song, roster, shift, max_strain, curves, called: parts_by_voice(song, roster) }
+}
+
+// Returns the parts that call for a section.
+inline fn Audition.parts_of(self, s: Size) -> [Size] {
+  require s < @roster.sections.size
+  claim every part in result { @casting().is_named(s, part) }
+  claim every part in 0..@song.parts.size {
+    if @casting().is_named(s, part) { result.has(part) }
+  }
+
+  claim result.is_empty() == not @casting().is_called(s)
+
+  @called[@roster.sections[s].voice]
+}
+
+// Returns a section's strain on a part that calls for it, or none if that's out of its reach.
+inline fn Audition.score(self, s: Size, part: Size) -> Int? {
+  proved require @casting().is_named(s, part)
+  claim (result is not none) == @casting().can_reach(s, part)
+  claim if result is some(score) { score == @casting().strain(s, part) }
+
+  range = @roster.sections[s].range
+  proof strain.scores_are_plain(@curves[part], @song.parts[part].notes, @shift, range)
+  @curves[part].strain(range)
 }
 
 // Returns why a choir rests, given the positions of its sections, or none if it sings.
@@ -102,52 +152,111 @@ pub fn Audition.rest(self, sections: [Size]) -> Rest? {
   if is_called { none } else { Rest.not_called }
 }
 
-// Returns each section's part, if it sings. A choir sings only if each of its sections that the
-// song calls for can take a part.
-fn Audition.assign_parts(self) -> List<Size?> {
+// Adds the parts that a section can take, and returns false if there are none.
+inline fn Audition.add_choices(self, s: Size, parts: [Size], edit choices: List<Choice>) -> Bool {
+  proved require every part in parts { @casting().is_named(s, part) }
+  claim (old choices).is_prefix_of(choices)
+  claim every at in (old choices).size..choices.size { @casting().can_take(s, choices[at].part) }
+  claim result == (choices.size > (old choices).size)
+  claim result == any part in parts { @casting().can_take(s, part) }
+
+  first = choices.size
+  for done, part in parts {
+    invariant (old choices).is_prefix_of(choices)
+    invariant every at in first..choices.size { @casting().can_take(s, choices[at].part) }
+    invariant (choices.size > first) == any p in parts[..done] { @casting().can_take(s, p) }
+
+    score = @score(s, part) else continue
+    if score <= @max_strain { choices.push(Choice { part, strain: score }) }
+  }
+
+  choices.size > first
+}
+
+// The section can take each of the candidate's choices.
+spec fn is_fair(candidate: Candidate, choices: [Choice], casting: Casting) -> Bool {
+  candidate.section < casting.roster.sections.size
+    and casting.is_called(candidate.section)
+    and candidate.end <= choices.size
+    and every at in candidate.first..candidate.end {
+      casting.can_take(candidate.section, choices[at].part)
+    }
+}
+
+// Returns the sections that sing, and their choices. A choir sings only if each of its sections
+// that the song calls for can take a part.
+fn Audition.candidates(self) -> (List<Candidate>, List<Choice>) {
+  spec casting = @casting()
+  claim every candidate in result.0 {
+    is_fair(candidate, result.1, casting)
+      and casting.sings(@roster.sections[candidate.section].choir)
+  }
+
+  claim every s, section in @roster.sections {
+    if casting.is_called(s) and casting.sings(section.choir) {
+      any candidate in result.0 { candidate.section == s }
+    }
+  }
+
   var candidates = List<Candidate>(), choices = List<Choice>()
   var must_rest = List.filled(@roster.choirs.size, false)
   candidates.reserve(@roster.sections.size)
   choices.reserve(2 * @roster.sections.size)
   for s, section in @roster.sections {
-    parts = @called[section.voice]
+    invariant every candidate in candidates { is_fair(candidate, choices, casting) }
+    invariant every choir, rests in must_rest {
+      rests == any t in 0..s { @roster.sections[t].choir == choir and casting.is_stuck(t) }
+    }
+
+    invariant every t in 0..s {
+      if casting.is_called(t) and casting.sings(@roster.sections[t].choir) {
+        any candidate in candidates { candidate.section == t }
+      }
+    }
+
+    parts = @parts_of(s)
     if parts.is_empty() or must_rest[section.choir] { continue }
 
     first = choices.size
-    for part in parts {
-      score = @curves[part].strain(section.range) else continue
-      if score <= @max_strain { choices.push(Choice { part, strain: score }) }
-    }
-
-    if choices.size > first {
+    if @add_choices(s, parts, edit choices) {
+      prove not casting.is_stuck(s)
       candidates.push(Candidate { section: s, singers: section.singers, first, end: choices.size })
     } else {
+      prove casting.is_stuck(s)
       must_rest[section.choir] = true
     }
   }
 
   candidates.retain(candidate => not must_rest[@roster.sections[candidate.section].choir])
+  (candidates, choices)
+}
+
+// Returns each section's part, if it sings.
+fn Audition.assign_parts(self) -> List<Size?> {
+  claim @casting().allows(result)
+
+  (candidates, choices) = @candidates()
   var parts = List<Size?>.filled(@roster.sections.size, none)
   for at, part in seating.seat(candidates, choices, @song.parts.map(part => part.needs)) {
+    invariant parts.size == @roster.sections.size
+    invariant every s, seat in parts {
+      if seat is some(own) {
+        @casting().can_take(s, own) and @casting().sings(@roster.sections[s].choir)
+      }
+    }
+
+    invariant every done in 0..at { parts[candidates[done].section] is not none }
+
     parts[candidates[at].section] = part
   }
 
   parts
 }
 
-fn Audition.seat(self, part: Size, section: Section) -> Seat {
-  require part < @song.parts.size
-  claim result.part == part and result.suits(section, @song, @shift)
-
-  proof strain.scores_are_plain(@curves[part], @song.parts[part].notes, @shift, section.range)
-  score =
-    @curves[part].strain(section.range) else panic("a section was given a part beyond its limits")
-  Seat { part, strain: score }
-}
-
 pub fn Lineup.of(song: Song, key: Size, roster: Roster, max_strain: Int) -> Lineup {
   require key < song.shifts.size
-  claim result.key == key and result.is_sound(song, roster)
+  spec casting = Casting { song, shift: song.shifts[key], roster, max_strain }
+  claim result.key == key and result.is_sound(casting)
 
   audition = Audition(song, song.shifts[key], roster, max_strain)
   parts = audition.assign_parts()
@@ -155,21 +264,32 @@ pub fn Lineup.of(song: Song, key: Size, roster: Roster, max_strain: Int) -> Line
   seats.reserve(roster.sections.size)
   for s, section in roster.sections {
     invariant seats.size == s and voices.size == song.parts.size
+    invariant every t, seat in seats {
+      seat?.part == parts[t]
+        and if seat is some(taken) { taken.strain == casting.strain(t, taken.part) }
+    }
+
+    invariant every part, total in voices { total == casting.singers_on(part, parts[..s]) }
 
     if parts[s] is some(part) {
-      seats.push(audition.seat(part, section))
+      score = audition.score(s, part)
+      prove score is not none  // No seat is beyond its section's limits.
+      seats.push(Seat { part, strain: score else never })
       voices[part] += section.singers
     } else {
       seats.push(none)
     }
   }
 
+  prove seats.map(seat => seat?.part) == parts
   Lineup { key, seats, voices }
 }
 
 pub fn Lineup.singers(self) -> Int { @voices.sum() }
 
 pub fn Lineup.strain(self) -> i128 {
+  claim result == @seats.sum(seat => seat?.strain else 0)
+
   var total: i128 = 0
   for seat in @seats {
     if seat is some(taken) { total += taken.strain }

@@ -18,7 +18,30 @@ fn Seating.choices_of(self, at: Size) -> [Choice] {
   @choices[@candidates[at].first..@candidates[at].end]
 }
 
+// The part is one of the candidate's choices.
+pub spec fn Candidate.offers(self, part: Int, choices: [Choice]) -> Bool {
+  @end <= choices.size and any at in @first..@end { choices[at].part == part }
+}
+
+spec fn Seating.is_seated(self, at: Int) -> Bool {
+  0 <= at < @candidates.size
+    and at < @part_of.size
+    and @candidates[at].offers(@part_of[at], @choices)
+}
+
+// Whoever had one of their choices still does.
+spec fn Seating.follows(self, before: Seating) -> Bool {
+  @candidates == before.candidates
+    and @choices == before.choices
+    and @part_of.size == before.part_of.size
+    and every at in 0..@candidates.size {
+      if before.is_seated(at) { @is_seated(at) }
+    }
+}
+
 fn Seating.seat_on_thinnest_part(edit self, at: Size) {
+  claim @follows(old self) and @is_seated(at)
+
   choice = @choices_of(at).min_by(choice => (@spare[choice.part], choice.strain))
     else panic("a candidate has a choice")
   part = choice.part
@@ -30,8 +53,12 @@ fn Seating.seat_on_thinnest_part(edit self, at: Size) {
 // short, another section has to replace it there first. This is an augmenting path, as in bipartite
 // matching, so if each part needs just one section, it succeeds whenever there's a way.
 fn Seating.recruit(edit self, part: Size, at_least: Int, edit visited: [Bool]) -> Bool {
+  claim @follows(old self)
+
   visited[part] = true
   for at in 0..@candidates.size {
+    invariant @follows(old self)
+
     (singers, from) = (@candidates[at].singers, @part_of[at])
     if visited[from] or singers < at_least { continue }
     if not @choices_of(at).any(choice => choice.part == part) { continue }
@@ -50,6 +77,9 @@ fn Seating.recruit(edit self, part: Size, at_least: Int, edit visited: [Bool]) -
 
 // Returns a part for each candidate, from among its choices. `needs` has each part's fewest voices.
 pub fn seat(candidates: [Candidate], choices: [Choice], needs: [Singers]) -> List<Size> {
+  claim result.size == candidates.size
+  claim every at, candidate in candidates { candidate.offers(result[at], choices) }
+
   var seating = Seating {
     candidates,
     choices,
@@ -58,8 +88,12 @@ pub fn seat(candidates: [Candidate], choices: [Choice], needs: [Singers]) -> Lis
   }
 
   // Sections with a choice go last, and largest first, so that they can even out the parts.
+  spec empty = seating
   var flexible = List<Size>()
   for at, candidate in candidates {
+    invariant seating.follows(empty)
+    invariant every done in 0..at { seating.is_seated(done) or flexible.has(done) }
+
     if candidate.end - candidate.first > 1 {
       flexible.push(at)
     } else {
@@ -68,10 +102,20 @@ pub fn seat(candidates: [Candidate], choices: [Choice], needs: [Singers]) -> Lis
   }
 
   flexible.sort_by_int(at => -candidates[at].singers)
-  for at in flexible { seating.seat_on_thinnest_part(at) }
+  for turn, at in flexible {
+    invariant seating.follows(empty)
+    invariant every c in 0..candidates.size { seating.is_seated(c) or flexible[turn..].has(c) }
 
+    seating.seat_on_thinnest_part(at)
+  }
+
+  spec seated = seating
   for part in 0..needs.size {
+    invariant seating.follows(seated)
+
     while seating.spare[part] < 0 {
+      invariant seating.follows(seated)
+
       var visited = List.filled(needs.size, false)
       if not seating.recruit(part, 1, edit visited) { break }
     }
