@@ -7,7 +7,12 @@ pub type Block = [u64; 8]
 pub const empty_block: Block = [0; 8]
 
 // Returns a set that has room for the numbers below `size`.
-pub fn empty_set(size: Size) -> List<Block> { List.filled(size.ceil_div(block_bits), empty_block) }
+pub fn empty_set(size: Size) -> List<Block> {
+  claim result.size == size.ceil_div(block_bits)
+  claim every number: Size { not holds(result, number) }
+
+  List.filled(size.ceil_div(block_bits), empty_block)
+}
 
 pub spec fn holds(set: [Block], number: Int) -> Bool {
   0 <= number < set.size * block_bits
@@ -21,6 +26,10 @@ pub inline fn has(set: [Block], number: Size) -> Bool {
 }
 
 pub inline fn add(edit set: [Block], number: Size) {
+  claim every other: Size {
+    holds(set, other) == (other == number or holds(old set, other))
+  }
+
   set[number / block_bits][number / 64 % 8] |= u64(1) << (number % 64)
 }
 
@@ -49,16 +58,41 @@ pub simd fn count_shared(set: [Block], other: [Block]) -> Int {
 
 pub fn count(set: [Block]) -> Int { count_shared(set, set) }
 
-// Returns the numbers below `size` that aren't in the set.
+// These are the numbers below `size` that aren't in the set, in order.
+pub spec fn are_missing(numbers: [Size], set: [Block], size: Int) -> Bool {
+  (every number in numbers { number < size and not holds(set, number) })
+    and (every number in 0..size { holds(set, number) or numbers.has(number) })
+    and every at in 1..numbers.size { numbers[at - 1] < numbers[at] }
+}
+
 pub fn missing(set: [Block], size: Size) -> List<Size> {
+  claim are_missing(result, set, size)
+
   var numbers = List<Size>()
   numbers.reserve(size - count(set))
-  for first in 0..size by 64 {
-    var left =
-      ~set[first / block_bits][first / 64 % 8] & (u64.max_value() >> max(first + 64 - size, 0))
+  for word in 0..size.ceil_div(64) {
+    invariant are_missing(numbers, set, min(64 * word, size))
+
+    first = 64 * word
+    var left = ~set[word / 8][word % 8] & (u64.max_value() >> max(first + 64 - size, 0))
+    spec var from = 0
     while left != 0 {
+      invariant 0 <= from <= 64 and first + from <= size and are_missing(numbers, set, first + from)
+      invariant every k in 0..64 {
+        has_bit(left, k) == (from <= k and first + k < size and not holds(set, first + k))
+      }
+
+      prove every n in first + from..first + masks.first_set_bit(left) {
+        not has_bit(left, n - first) and holds(set, n)
+      }
+
       numbers.push(first + masks.first_set_bit(left))
+      spec from = masks.first_set_bit(left) + 1
       left = masks.clear_first_set_bit(left)
+    }
+
+    prove every n in first + from..min(first + 64, size) {
+      not has_bit(left, n - first) and holds(set, n)
     }
   }
 

@@ -16,24 +16,34 @@ pub data Choir { name: Text, promised: Size }
 // `voices` has the `unicode.name_key` of each different name of a section, such as "alto".
 pub data Roster { choirs: List<Choir>, voices: List<Text>, sections: List<Section> }
 
-// The positions of each choir's sections, in order.
-pub type SectionsByChoir { positions: List<Size>, starts: List<Size> }
-
-pub fn SectionsByChoir.new(roster: Roster) -> SectionsByChoir {
-  var starts = List.filled(roster.choirs.size + 1, Size(0))
-  var positions = List.filled(roster.sections.size, Size(0))
-  for section in roster.sections { starts[section.choir] += 1 }
-  for choir in 1..starts.size { starts[choir] += starts[choir - 1] }
-  for at, section in reverse roster.sections {
-    starts[section.choir] -= 1
-    positions[starts[section.choir]] = at
-  }
-
-  SectionsByChoir { positions, starts }
+// These are the positions of all of the choir's sections, and of no others.
+pub spec fn Roster.has_sections(self, choir: Int, positions: [Size]) -> Bool {
+  (every at in positions { at < @sections.size and @sections[at].choir == choir })
+    and every at, section in @sections {
+      if section.choir == choir { positions.has(at) }
+    }
 }
 
-pub fn SectionsByChoir.of(self, choir: Size) -> [Size] {
-  @positions[@starts[choir]..@starts[choir + 1]]
+// Returns the positions of each choir's sections, in order.
+pub fn Roster.sections_by_choir(self) -> List<List<Size>> {
+  claim result.size == @choirs.size
+  claim every choir, positions in result { @has_sections(choir, positions) }
+
+  var by_choir = List.filled(@choirs.size, List<Size>())
+  for at, section in @sections {
+    invariant by_choir.size == @choirs.size
+    invariant every choir, positions in by_choir {
+      every s in positions { s < at and @sections[s].choir == choir }
+    }
+
+    invariant every s in 0..at {
+      @sections[s].choir < by_choir.size and by_choir[@sections[s].choir].has(s)
+    }
+
+    by_choir[section.choir].push(at)
+  }
+
+  by_choir
 }
 
 // The cells are read as text, so that a message can quote the one that's wrong.

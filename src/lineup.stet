@@ -1,5 +1,5 @@
 // Who sings which part of one song in one key, and which choirs rest.
-import ./choirs { Roster, Section }
+import ./choirs { Roster }
 import ./pitch { Shift }
 import ./rules { Casting, is_sung_by }
 import ./seating { Candidate, Choice }
@@ -8,6 +8,19 @@ import ./strain { Curve }
 
 // Why a choir rests. The last two have the position of the first section that can't take a part.
 pub type Rest = not_called | out_of_reach(section: Size) | strained(section: Size)
+
+pub spec fn Rest.is_true_of(self, choir: Int, casting: Casting) -> Bool {
+  sections = casting.roster.sections
+  match self {
+    :not_called => every s, section in sections {
+      section.choir != choir or not casting.is_called(s)
+    }
+    :out_of_reach(s) | :strained(s) => casting.is_stuck(s)
+      and sections[s].choir == choir
+      and (self is :strained(_))
+        == any part in 0..casting.song.parts.size { casting.can_reach(s, part) }
+  }
+}
 
 pub data Seat { part: Size, strain: Int }
 
@@ -131,21 +144,42 @@ inline fn Audition.score(self, s: Size, part: Size) -> Int? {
   @curves[part].strain(range)
 }
 
+// Returns the least strain of any of the parts, or none if they're all out of the section's reach.
+inline fn Audition.least_strain(self, s: Size, parts: [Size]) -> Int? {
+  proved require every part in parts { @casting().is_named(s, part) }
+  claim (result is not none) == any part in parts { @casting().can_reach(s, part) }
+  claim (result is some(least) and least <= @max_strain)
+    == any part in parts { @casting().can_take(s, part) }
+
+  var least: Int? = none
+  for done, part in parts {
+    invariant (least is not none) == any p in parts[..done] { @casting().can_reach(s, p) }
+    invariant (least is some(score) and score <= @max_strain)
+      == any p in parts[..done] { @casting().can_take(s, p) }
+
+    score = @score(s, part) else continue
+    least = min(least else score, score)
+  }
+
+  least
+}
+
 // Returns why a choir rests, given the positions of its sections, or none if it sings.
-pub fn Audition.rest(self, sections: [Size]) -> Rest? {
+pub fn Audition.rest(self, choir: Size, sections: [Size]) -> Rest? {
+  proved require @roster.has_sections(choir, sections)
+  claim (result is none) == @casting().sings(choir)
+  claim if result is some(rest) { rest.is_true_of(choir, @casting()) }
+
   var is_called = false
-  for s in sections {
-    section = @roster.sections[s]
-    parts = @called[section.voice]
+  for done, s in sections {
+    invariant every t in sections[..done] { not @casting().is_stuck(t) }
+    invariant is_called == any t in sections[..done] { @casting().is_called(t) }
+
+    parts = @parts_of(s)
     if parts.is_empty() { continue }
 
-    var least: Int? = none
-    for part in parts {
-      score = @curves[part].strain(section.range) else continue
-      least = min(least else score, score)
-    }
-
-    if (least else return Rest.out_of_reach(s)) > @max_strain { return Rest.strained(s) }
+    least = @least_strain(s, parts) else return Rest.out_of_reach(s)
+    if least > @max_strain { return Rest.strained(s) }
     is_called = true
   }
 

@@ -33,8 +33,8 @@ fn lineup_of(key: Size, max_strain: Int) -> Lineup {
 
 fn rests_in(song: Song, key: Size, roster: Roster, max_strain: Int) -> List<Rest?> {
   (audition, sections) =
-    (Audition(song, song.shifts[key], roster, max_strain), choirs.SectionsByChoir(roster))
-  List.filled_by(roster.choirs.size, choir => audition.rest(sections.of(choir)))
+    (Audition(song, song.shifts[key], roster, max_strain), roster.sections_by_choir())
+  List.filled_by(roster.choirs.size, choir => audition.rest(choir, sections[choir]))
 }
 
 fn rests_of(key: Size, max_strain: Int) -> List<Rest?> {

@@ -1,7 +1,7 @@
 // The output that's meant for people to read.
 import unicode
 import ./bits
-import ./choirs { Roster, SectionsByChoir }
+import ./choirs { Roster }
 import ./festival { Festival }
 import ./lineup { Audition }
 import ./page { Page, Phrases, put_spaces, put_span }
@@ -119,7 +119,7 @@ inline fn Names.add_table(
 // What the tables of choirs are made from.
 type Roll {
   choirs: Names = Names {},
-  sections: SectionsByChoir,
+  sections: List<List<Size>>,
   section_names: Phrases = Phrases(),
   reasons: Phrases = Phrases.of([
     "no part is for its sections\n",
@@ -128,17 +128,26 @@ type Roll {
   ]),
 }
 
+spec fn Roll.is_for(self, roster: Roster) -> Bool {
+  every choir, positions in @sections { roster.has_sections(choir, positions) }
+}
+
 fn Roll.new(roster: Roster) -> Roll {
-  var roll = Roll { sections: SectionsByChoir(roster) }
+  claim result.is_for(roster)
+
+  var roll = Roll { sections: roster.sections_by_choir() }
   for choir in roster.choirs { roll.choirs.push(choir.name) }
   for section in roster.sections { roll.section_names.push(section.name) }
   roll
 }
 
 simd fn Roll.add_resting(self, audition: Audition, resting: [Size], edit page: Page) {
+  proved require @is_for(audition.roster)
+
   most = @reasons.longest + @section_names.longest + 1
   @choirs.add_table(4, resting, most, edit page, (row, edit out, edit at) => {
-    rest = audition.rest(@sections.of(resting[row])) else panic("a choir rests for no reason")
+    rest =
+      audition.rest(resting[row], @sections[resting[row]]) else panic("a choir rests for no reason")
     match rest {
       :not_called => @reasons.put(0, edit out, edit at)
       :out_of_reach(section) | :strained(section) => {
@@ -152,6 +161,8 @@ simd fn Roll.add_resting(self, audition: Audition, resting: [Size], edit page: P
 }
 
 fn add_piece(festival: Festival, roll: Roll, piece: Version, max_strain: Int, edit page: Page) {
+  proved require roll.is_for(festival.roster)
+
   (song, choir_count) = (festival.songs[piece.song], festival.roster.choirs.size)
   (shift, resting) = (song.shifts[piece.key], bits.missing(piece.choirs, choir_count))
   choirs = (choir_count - resting.size).with_noun("choir", "choirs")

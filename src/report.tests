@@ -59,11 +59,11 @@ fn piece_text(festival: Festival, piece: Version) -> Text {
   song = festival.songs[piece.song]
   lineup = Lineup.of(song, piece.key, festival.roster, 8000)
   audition = Audition(song, song.shifts[piece.key], festival.roster, 8000)
-  sections = SectionsByChoir(festival.roster)
+  sections = festival.roster.sections_by_choir()
   var parts = List<Text>(), resting = List<List<Text>>()
   for at, part in song.parts { parts.push("{part.name}: {lineup.voices[at]}") }
   for at, choir in festival.roster.choirs {
-    if audition.rest(sections.of(at)) is some(rest) {
+    if audition.rest(at, sections[at]) is some(rest) {
       resting.push([choir.name, reason_to_rest(rest, festival.roster)])
     }
   }
