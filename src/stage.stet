@@ -15,6 +15,32 @@ pub data Member {
   easy: Band,
   lowest: SmallPitch,
   highest: SmallPitch,
+  // Its position in the roster.
+  section: ProofOnly<Size>,
+}
+
+pub spec fn Member.is_from(self, roster: Roster) -> Bool {
+  roster.sections.get(@section) is some(section)
+    and @choir == section.choir
+    and @singers == section.singers
+    and @easy.low == section.range.easy_low
+    and @easy.high == section.range.easy_high
+    and @lowest == section.range.lowest
+    and @highest == section.range.highest
+}
+
+pub spec fn Member.voice(self, roster: Roster) -> Int {
+  roster.sections.get(@section)?.voice else -1
+}
+
+pub spec fn are_distinct(members: [Member]) -> Bool {
+  every j in 0..members.size {
+    every i in 0..j { members[i].section != members[j].section }
+  }
+}
+
+pub spec fn has_section(members: [Member], section: Int) -> Bool {
+  any member in members { member.section == section }
 }
 
 // The sections of one of the roster's voices, and the bands that they have.
@@ -22,73 +48,244 @@ pub data Voice { members: List<Member> = [], bands: List<u16> = [] }
 
 // Members are in the order in which those that have a choice are seated, which is largest first.
 pub type Stage {
+  pub readonly roster: ProofOnly<Roster>,
   pub readonly voices: List<Voice>,
-  pub readonly bands: List<Band> = [],
+  pub readonly bands: List<Band>,
   // The most semitones that any section can go outside its easy range.
-  pub readonly widest_margin: Int = 0,
-  pub readonly members: List<Member> = [],
-  pub readonly voice_of: List<u32> = [],
+  pub readonly widest_margin: Int,
+  pub readonly members: List<Member>,
+  pub readonly voice_of: List<u32>,
   pub readonly choir_count: Size,
 }
+  claim @is_sound()
 
-// Returns none if there are too many singers to count in 32 bits.
-pub fn Stage.of(roster: Roster) -> Stage? {
-  if roster.sections.sum(section => Int(section.singers)) > 1 << 30 { return none }
-  var order = List.filled_by(roster.sections.size, at => u32(at))
-  order.sort_by_int(at => -roster.sections[at].singers)
+// The singers of a stage can be counted in 32 bits.
+pub const max_singers = 1 << 30
 
-  var stage = Stage {
-    voices: List.filled(roster.voices.size, Voice {}),
-    choir_count: roster.choirs.size,
+// The member has its section's numbers, and its band is among its voice's.
+pub spec fn Stage.knows(self, member: Member) -> Bool {
+  member.is_from(@roster)
+    and @bands.get(member.band) == member.easy
+    and @voices.get(member.voice(@roster)) is some(voice)
+    and voice.bands.has(member.band)
+}
+
+// The members are all the sections of these voices, once each.
+pub spec fn Stage.lists(self, members: [Member], voices: [Int]) -> Bool {
+  (every member in members { @knows(member) and voices.has(member.voice(@roster)) })
+    and are_distinct(members)
+    and every s, section in @roster.sections {
+      if voices.has(section.voice) { has_section(members, s) }
+    }
+}
+
+pub spec fn Stage.is_sound(self) -> Bool {
+  @roster.sections.sum(section => section.singers) <= max_singers
+    and @voices.size == @roster.voices.size
+    and (every v, voice in @voices { @lists(voice.members, [v]) })
+    and @voice_of.size == @members.size
+    and (every at, member in @members { @knows(member) and @voice_of[at] == member.voice(@roster) })
+    and are_distinct(@members)
+    and every s, section in @roster.sections {
+      has_section(@members, s)
+        and section.voice < @voices.size
+        and section.range.easy_low - section.range.lowest <= @widest_margin
+        and section.range.highest - section.range.easy_high <= @widest_margin
+    }
+}
+
+// Returns the sections as members, largest first, with their voices and their different bands.
+fn line_up(roster: Roster) -> (List<Member>, List<u32>, List<Band>) {
+  spec members = result.0
+  spec voice_of = result.1
+  spec bands = result.2
+  claim voice_of.size == members.size and are_distinct(members)
+  claim every at, member in members {
+    member.is_from(roster)
+      and voice_of[at] == member.voice(roster)
+      and bands.get(member.band) == member.easy
   }
 
+  claim every s in 0..roster.sections.size { has_section(members, s) }
+
+  var order = List.filled_by(roster.sections.size, at => u32(at))
+  spec unsorted = order
+  prove every s in 0..roster.sections.size { unsorted[s] == s }
+  order.sort_by_int(at => -roster.sections[at].singers)
+  prove every j in 0..order.size {
+    every i in 0..j { order[i] != order[j] }
+  }
+
+  prove every s in 0..roster.sections.size { order.has(unsorted[s]) }
+
+  var lined_up = List<Member>(), voices = List<u32>(), easy_ranges = List<Band>()
   var band_after = List.filled(pitch_count * pitch_count, u16(0))
-  stage.members.reserve(order.size)
-  for at in order {
+  lined_up.reserve(order.size)
+  voices.reserve(order.size)
+  for done, at in order {
+    invariant lined_up.size == done and voices.size == done
+    invariant every i, member in lined_up {
+      member.section == order[i]
+        and member.is_from(roster)
+        and voices[i] == member.voice(roster)
+        and easy_ranges.get(member.band) == member.easy
+    }
+
+    invariant every slot, after in band_after {
+      after == 0
+        or (easy_ranges.get(after - 1) is some(band)
+          and Int(band.low) * pitch_count + band.high == slot)
+    }
+
     section = roster.sections[at]
     range = section.range
     easy = Band { low: u8(range.easy_low), high: u8(range.easy_high) }
     edit after = band_after[range.easy_low * pitch_count + range.easy_high]
     if after == 0 {
-      stage.bands.push(easy)
-      after = u16(stage.bands.size)
+      easy_ranges.push(easy)
+      after = u16(easy_ranges.size)
     }
 
-    member = Member {
+    lined_up.push(Member {
       choir: u32(section.choir),
       singers: i32(section.singers),
       band: after - 1,
       easy,
       lowest: u8(range.lowest),
       highest: u8(range.highest),
-    }
+      section: proof_only(at),
+    })
 
-    stage.members.push(member)
-    stage.voice_of.push(u32(section.voice))
-    stage.voices[section.voice].members.push(member)
-    margin = max(range.easy_low - range.lowest, range.highest - range.easy_high)
-    stage.widest_margin = max(stage.widest_margin, margin)
+    voices.push(u32(section.voice))
   }
 
-  var last_voice = List.filled(stage.bands.size, -1)
-  for at in 0..stage.voices.size {
-    edit voice = stage.voices[at]
-    for member in voice.members {
-      if replace(edit last_voice[member.band], at) != at { voice.bands.push(member.band) }
+  (lined_up, voices, easy_ranges)
+}
+
+// Returns each voice's members, in order.
+fn split_by_voice(members: [Member], voice_of: [u32], voice_count: Size) -> List<Voice> {
+  proved require voice_of.size == members.size and are_distinct(members)
+  claim result.size == voice_count
+  claim every at, member in members {
+    voice_of[at] < voice_count and result[voice_of[at]].members.has(member)
+  }
+
+  claim every v, voice in result {
+    are_distinct(voice.members) and every own in voice.members {
+      any at, member in members { member == own and voice_of[at] == v }
     }
   }
 
-  stage
+  var voices = List.filled(voice_count, Voice {})
+  for at, member in members {
+    invariant voices.size == voice_count
+    invariant every i in 0..at {
+      voice_of[i] < voice_count and voices[voice_of[i]].members.has(members[i])
+    }
+
+    invariant every voice in voices { are_distinct(voice.members) }
+    invariant every v, voice in voices {
+      every own in voice.members {
+        any i in 0..at { members[i] == own and voice_of[i] == v }
+      }
+    }
+
+    voices[voice_of[at]].members.push(member)
+  }
+
+  voices
+}
+
+// Returns the members' bands, once each. `is_listed` has a false for each band, before and after.
+fn bands_of(members: [Member], edit is_listed: [Bool]) -> List<u16> {
+  proved require every listed in is_listed { not listed }
+  claim every listed in is_listed { not listed }
+  claim every member in members { result.has(member.band) }
+
+  var bands = List<u16>()
+  for at, member in members {
+    invariant every band, listed in is_listed {
+      if listed {
+        any own in bands { own == band }
+      }
+    }
+
+    invariant every done in members[..at] { bands.has(done.band) }
+
+    if not replace(edit is_listed[member.band], true) { bands.push(member.band) }
+  }
+
+  for at, band in bands {
+    invariant every other, listed in is_listed {
+      if listed {
+        any own in bands[at..] { own == other }
+      }
+    }
+
+    is_listed[band] = false
+  }
+
+  bands
+}
+
+// Returns none if there are too many singers.
+pub fn Stage.of(roster: Roster) -> Stage? {
+  claim if result is some(stage) { stage.roster == roster }
+
+  if roster.sections.sum(section => Int(section.singers)) > max_singers { return none }
+  (members, voice_of, bands) = line_up(roster)
+  var voices = split_by_voice(members, voice_of, roster.voices.size)
+  spec split = voices
+  var is_listed = List.filled(bands.size, false)
+  for at in 0..voices.size {
+    invariant every listed in is_listed { not listed }
+    invariant voices.size == split.size
+      and every v, voice in voices { voice.members == split[v].members }
+    invariant every v in 0..at {
+      every member in voices[v].members { voices[v].bands.has(member.band) }
+    }
+
+    voices[at].bands = bands_of(voices[at].members, edit is_listed)
+  }
+
+  var widest_margin = 0
+  for section in roster.sections {
+    range = section.range
+    widest_margin =
+      max(widest_margin, max(range.easy_low - range.lowest, range.highest - range.easy_high))
+  }
+
+  Stage {
+    roster: proof_only(roster),
+    voices,
+    bands,
+    widest_margin,
+    members,
+    voice_of,
+    choir_count: roster.choirs.size,
+  }
 }
 
 // Returns the members of several voices, in order.
 pub fn Stage.members_of(self, voices: [Size]) -> List<Member> {
+  claim @lists(result, voices)
+
   var is_wanted = List.filled(@voices.size, false)
   for voice in voices { is_wanted[voice] = true }
+  prove every voice, wanted in is_wanted { wanted == voices.has(voice) }
 
   var members = List.filled(voices.sum(voice => @voices[voice].members.size) + 1, @members[0])
   var size: Size = 0
   for at, voice in @voice_of {
+    invariant size <= members.size and are_distinct(members[..size])
+    invariant every own in members[..size] {
+      voices.has(own.voice(@roster)) and any i in 0..at { @members[i] == own }
+    }
+
+    invariant every i in 0..at {
+      if voices.has(@voice_of[i]) { members[..size].has(@members[i]) }
+    }
+
     members[size] = @members[at]
     size += Int(is_wanted[voice])
   }
