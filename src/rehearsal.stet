@@ -2,66 +2,18 @@
 // lane is a semitone lower than the one before. The totals are those of `Lineup.of`.
 import masks
 import ./bits { Block, block_bits }
-import ./songs { Part, Song }
-import ./stage { Band, Member, Stage }
-import ./pitch { Shift, pitch_count }
-import ./strain { Curve, key_span, table_size }
-
-type Row = [i32; key_span]
-const zeros: Row = [0; key_span]
-
-// A set of lanes.
-type Keys = u16
-
-// Scores and their halves are kept below this. The sums of rows can't overflow, given that and the
-// stage's limit on singers, and use `+%` only because a guard would take longer than the sum.
-const score_limit = 1 << 29
+import ./line { Line, lines_of, most_strain }
+import ./lineup { are_called }
+import ./pitch { Shift, max_shift }
+import ./scene { Keys, Row, Scene, zeros }
+import ./songs { Song }
+import ./stage { Member, Stage }
+import ./strain { key_span }
 
 inline fn add_in(edit sums: Row, keys: Keys, amounts: Row) {
   for k in 0..key_span {
     sums[k] = if (keys >> k) & 1 != 0 { sums[k] +% amounts[k] } else { sums[k] }
   }
-}
-
-// One part in all the keys.
-data Line {
-  // A curve's tables, but with one more than the most strain that's allowed for anything greater.
-  below: [i32; table_size] = [0; table_size],
-  above: [i32; table_size] = [0; table_size],
-  // The keys in which the part stays at or above each pitch, and at or below it.
-  stays_above: [Keys; pitch_count] = [0; pitch_count],
-  stays_below: [Keys; pitch_count] = [0; pitch_count],
-  // The keys in which the strain is allowed, for each band of the voices that the part calls for.
-  bearable: List<Keys>,
-}
-
-// Returns the first `count` lanes.
-inline fn first_keys(count: i32) -> Keys { u16.wrap((u32(1) << Int(count.clamp(0, key_span))) - 1) }
-
-inline fn Line.load(edit self, part: Part, top: Shift, max_strain: Int) {
-  require 0 <= max_strain < score_limit
-
-  // allow(slow-guard): it adds one pass over the notes, and the curve takes several.
-  curve = Curve.of(part.notes, top)
-  for at in 0..table_size { @below[at] = i32.wrap(min(curve.below[at], max_strain + 1)) }
-  for at in 0..table_size { @above[at] = i32.wrap(min(curve.above[at], max_strain + 1)) }
-  (lowest, highest) = (i32(i16(curve.lowest)), i32(i16(curve.highest)))
-  for at in 0..pitch_count { @stays_above[at] = first_keys(lowest - i32(at) + 1) }
-  for at in 0..pitch_count { @stays_below[at] = ~first_keys(highest - i32(at)) }
-}
-
-inline fn Line.scores(self, easy: Band) -> Row {
-  var scores = zeros
-  for k in 0..key_span {
-    scores[k] = @below[Int(easy.low) + k] +% @above[Int(easy.high) + k]
-  }
-
-  scores
-}
-
-// Returns the keys in which the member can take the part.
-inline fn Line.keys_for(self, member: Member) -> Keys {
-  @bearable[member.band] & @stays_above[member.lowest] & @stays_below[member.highest]
 }
 
 pub type Rehearsal {
@@ -297,24 +249,11 @@ pub simd fn Rehearsal.of(
   called: [List<Size>],
   max_strain: Int,
 ) -> Rehearsal? {
-  longest = song.parts.map(part => part.notes.sum(note => Int(note.ms))).max() else 0
-  most = min(max_strain, longest * stage.widest_margin * stage.widest_margin)
-  if not (0 <= most < score_limit) { return none }
+  proved require top >= key_span - 1 - max_shift and are_called(called, song, stage.roster)
 
-  var lines =
-    List.filled(song.parts.size, Line { bearable: List.filled(stage.bands.size, Keys(0)) })
-  for at, part in song.parts { lines[at].load(part, top, most) }
-  limit = i32(most)
-  for voice, parts in called {
-    for part in parts {
-      edit line = lines[part]
-      for band in stage.voices[voice].bands {
-        scores = line.scores(stage.bands[band])
-        line.bearable[band] = masks.bitmask_x16(k => scores[k] <= limit)
-      }
-    }
-  }
-
+  most = try most_strain(song, stage, max_strain, proof_only(top))
+  spec scene = Scene { song, stage, top, max_strain, most }
+  lines = lines_of(song, top, stage, called, most, proof_only(scene))
   var rehearsal = Rehearsal {
     spare: song.parts.map(part => [-i32(part.needs); key_span]),
     sings: who_sings(stage, called, lines),

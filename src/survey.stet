@@ -66,6 +66,8 @@ fn Version.of_lane(
 // One rehearsal usually covers all of a song's keys. A key that it can't settle gets a whole
 // lineup.
 fn versions_of(festival: Festival, stage: Stage?, at: Size, max_strain: Int) -> List<Version> {
+  proved require if stage is some(on) { on.roster == festival.roster }
+
   song = festival.songs[at]
   called = lineup.parts_by_voice(song, festival.roster)
   var versions = List<Version>()
