@@ -33,6 +33,16 @@ pub inline fn add(edit set: [Block], number: Size) {
   set[number / block_bits][number / 64 % 8] |= u64(1) << (number % 64)
 }
 
+// Replaces the 64 numbers from `64 * word` on.
+pub inline fn set_word(edit set: [Block], word: Size, mask: u64) {
+  claim every number: Size {
+    holds(set, number)
+      == if number / 64 == word { has_bit(mask, number % 64) } else { holds(old set, number) }
+  }
+
+  set[word / 8][word % 8] = mask
+}
+
 pub simd fn add_all(edit set: [Block], other: [Block]) {
   require set.size == other.size
 

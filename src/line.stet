@@ -75,6 +75,21 @@ pub spec fn Line.tells_in(self, lane: Int, member: Member, part: Int, scene: Sce
     }
 }
 
+pub proof fn line_tells(line: Line, part: Int, member: Member, scene: Scene) {
+  about line.is_for(part, scene), scene.knows(member)
+  claim if line.is_for(part, scene)
+      and scene.knows(member)
+      and scene.is_named(member.section, part) {
+    line.tells(member, part, scene)
+  }
+}
+
+pub spec fn are_lines(lines: [Line], scene: Scene) -> Bool {
+  0 <= scene.most < score_limit
+    and lines.size == scene.song.parts.size
+    and every part, line in lines { line.is_for(part, scene) }
+}
+
 // Returns the first `count` lanes.
 inline fn first_keys(count: i32) -> Keys {
   claim every lane in 0..key_span { has_bit(result, lane) == (lane < count) }
@@ -112,6 +127,48 @@ pub inline fn Line.keys_for(self, member: Member) -> Keys {
   claim every lane in 0..key_span { has_bit(result, lane) == @allows(member, lane) }
 
   @bearable[member.band] & @stays_above[member.lowest] & @stays_below[member.highest]
+}
+
+// Returns the keys in which the member can take any of the parts, and those with more than one.
+pub inline fn choices(
+  member: Member,
+  parts: [Size],
+  lines: [Line],
+  scene: ProofOnly<Scene>,
+) -> (Keys, Keys) {
+  proved require are_lines(lines, scene) and scene.has_parts(member, parts)
+  claim every lane in 0..key_span {
+    has_bit(result.0, lane) == scene.can_sing(member.section, lane)
+  }
+
+  claim every lane in 0..key_span {
+    has_bit(result.1, lane) == scene.has_choice(member.section, lane)
+  }
+
+  var once: Keys = 0, twice: Keys = 0
+  for at, part in parts {
+    invariant every lane in 0..key_span {
+      has_bit(once, lane) == any i in 0..at { scene.can_take(member.section, parts[i], lane) }
+    }
+
+    invariant every lane in 0..key_span {
+      has_bit(twice, lane) == any j in 0..at {
+        any i in 0..j {
+          scene.can_take(member.section, parts[i], lane)
+            and scene.can_take(member.section, parts[j], lane)
+        }
+      }
+    }
+
+    keys = lines[part].keys_for(member)
+    prove every lane in 0..key_span {
+      has_bit(keys, lane) == scene.can_take(member.section, part, lane)
+    }
+
+    (once, twice) = (once | keys, twice | (once & keys))
+  }
+
+  (once, twice)
 }
 
 inline fn Line.weigh(edit self, bands: [u16], stage: Stage, most: Int, curve: ProofOnly<Curve>) {
@@ -227,7 +284,7 @@ pub inline fn lines_of(
   proved require scene.is_capped()
     and top >= key_span - 1 - max_shift
     and are_called(called, song, stage.roster)
-  claim every part, line in result { line.is_for(part, scene) }
+  claim are_lines(result, scene)
 
   var lines =
     List.filled(song.parts.size, Line { bearable: List.filled(stage.bands.size, Keys(0)) })

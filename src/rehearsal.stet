@@ -3,6 +3,7 @@
 import masks
 import ./bits { Block, block_bits }
 import ./line { Line, lines_of, most_strain }
+import ./roll_call { who_sings }
 import ./lineup { are_called }
 import ./pitch { Shift, max_shift }
 import ./scene { Keys, Row, Scene, zeros }
@@ -30,37 +31,6 @@ pub type Rehearsal {
 
 inline fn Rehearsal.add_strain(edit self, sums: Row) {
   for k in 0..key_span { @strain[k] = @strain[k] +% Int(sums[k]) }
-}
-
-// A choir sings if the song calls for any of its sections, and each of those can take a part.
-simd fn who_sings(stage: Stage, called: [List<Size>], lines: [Line]) -> List<Keys> {
-  // The low half has the keys that a choir can't sing in.
-  is_called: u32 = 1 << key_span
-  var marks = List.filled(stage.choir_count.round_up(64), u32(0))
-  for voice, parts in called {
-    members = stage.voices[voice].members
-    match parts {
-      [] => {}
-      [part] => {
-        line = lines[part]
-        for member in members {
-          marks[member.choir] |= is_called | u32(~line.keys_for(member))
-        }
-      }
-      [a, b] => {
-        (first, second) = (lines[a], lines[b])
-        for member in members {
-          marks[member.choir] |= is_called
-            | u32(~(first.keys_for(member) | second.keys_for(member)))
-        }
-      }
-      else => for member in members {
-        marks[member.choir] |= is_called | u32(~choices(member, parts, lines).0)
-      }
-    }
-  }
-
-  marks.map(mark => if mark != 0 { ~u16.wrap(mark) } else { 0 })
 }
 
 // Returns the keys in which the member can take any of the parts, and those with more than one.
@@ -256,7 +226,7 @@ pub simd fn Rehearsal.of(
   lines = lines_of(song, top, stage, called, most, proof_only(scene))
   var rehearsal = Rehearsal {
     spare: song.parts.map(part => [-i32(part.needs); key_span]),
-    sings: who_sings(stage, called, lines),
+    sings: who_sings(stage, called, lines, proof_only(scene)),
     may_recruit: List.filled(song.parts.size, Keys(0)),
     run: Int(i32.max_value()) / (most + 1),
   }
@@ -277,13 +247,4 @@ pub fn Rehearsal.is_settled(self, lane: Size) -> Bool {
 }
 
 // Returns the choirs that sing.
-pub simd fn Rehearsal.choirs(self, lane: Size) -> List<Block> {
-  key = u16(1) << lane
-  var choirs = bits.empty_set(@sings.size)
-  for word in 0..@sings.size / 64 {
-    sings = @sings[64 * word..][..64]
-    choirs[word / 8][word % 8] = masks.bitmask_x64(k => sings[k] & key != 0)
-  }
-
-  choirs
-}
+pub fn Rehearsal.choirs(self, lane: Size) -> List<Block> { roll_call.choirs_in(@sings, lane) }

@@ -1,5 +1,6 @@
 // One song in 16 keys at once, as the claims of the vector code see it. Each key has a lane, and
 // each lane is a semitone lower than the one before. Only the first few lines are ever run.
+import ./lineup { are_called }
 import ./rules { Casting }
 import ./songs { Song }
 import ./stage { Member, Stage }
@@ -24,17 +25,25 @@ pub spec fn Scene.in_lane(self, lane: Int) -> Casting {
 pub spec fn Scene.knows(self, member: Member) -> Bool {
   opaque
 
+  claim if result { member.is_from(@stage.roster) }
+
   @stage.knows(member)
 }
 
 pub spec fn Scene.is_named(self, section: Int, part: Int) -> Bool {
   opaque
 
+  claim if result {
+    0 <= section < @stage.roster.sections.size and 0 <= part < @song.parts.size
+  }
+
   @in_lane(0).is_named(section, part)
 }
 
 pub spec fn Scene.can_take(self, section: Int, part: Int, lane: Int) -> Bool {
   opaque
+
+  claim if result { @is_named(section, part) }
 
   @in_lane(lane).can_take(section, part)
 }
@@ -43,6 +52,55 @@ pub spec fn Scene.strain(self, section: Int, part: Int, lane: Int) -> Int {
   opaque
 
   @in_lane(lane).strain(section, part)
+}
+
+// The section can take some part.
+pub spec fn Scene.can_sing(self, section: Int, lane: Int) -> Bool {
+  any part in 0..@song.parts.size { @can_take(section, part, lane) }
+}
+
+// It can take more than one.
+pub spec fn Scene.has_choice(self, section: Int, lane: Int) -> Bool {
+  any part in 0..@song.parts.size {
+    any other in 0..part {
+      @can_take(section, part, lane) and @can_take(section, other, lane)
+    }
+  }
+}
+
+pub spec fn Scene.sings(self, choir: Int, lane: Int) -> Bool {
+  opaque
+
+  @in_lane(lane).sings(choir)
+}
+
+// These are the parts that name the member's section, in order.
+pub spec fn Scene.has_parts(self, member: Member, parts: [Size]) -> Bool {
+  @knows(member)
+    and (every part in parts { @is_named(member.section, part) })
+    and (every part in 0..@song.parts.size {
+      if @is_named(member.section, part) { parts.has(part) }
+    })
+    and every j in 0..parts.size {
+      every i in 0..j { parts[i] < parts[j] }
+    }
+}
+
+pub proof fn has_its_voices_parts(scene: Scene, member: Member, called: [[Size]]) {
+  require scene.stage.knows(member), are_called(called, scene.song, scene.stage.roster)
+  claim scene.has_parts(member, called[member.voice(scene.stage.roster)])
+}
+
+// Who's called for doesn't depend on the key.
+pub proof fn same_in_lane(scene: Scene, section: Int, lane: Int) {
+  claim scene.in_lane(lane).is_called(section) == scene.in_lane(0).is_called(section)
+  claim scene.in_lane(lane).is_stuck(section)
+    == (scene.in_lane(0).is_called(section) and not scene.can_sing(section, lane))
+
+  prove every part in 0..scene.song.parts.size {
+    scene.in_lane(lane).is_named(section, part) == scene.in_lane(0).is_named(section, part)
+      and scene.can_take(section, part, lane) == scene.in_lane(lane).can_take(section, part)
+  }
 }
 
 // `most` fits a lane, and rules out just the seats that `max_strain` does.
