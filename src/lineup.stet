@@ -333,12 +333,12 @@ pub fn Lineup.strain(self) -> i128 {
 }
 
 // Returns the first part that has fewer voices than it needs. With none, the key can be sung.
-pub fn Lineup.thin_part(self, song: Song) -> Size? {
-  require @voices.size == song.parts.size
-  claim (result is none) == every p, part in song.parts { @voices[p] >= part.needs }
+pub fn thin_part(voices: [Int], song: Song) -> Size? {
+  require voices.size == song.parts.size
+  claim (result is none) == every p, part in song.parts { voices[p] >= part.needs }
 
   for p, part in song.parts {
-    if @voices[p] < part.needs { return p }
+    if voices[p] < part.needs { return p }
   }
 
   none

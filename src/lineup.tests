@@ -45,13 +45,13 @@ test "a choir sings without the sections that the song doesn't call for" {
   lineup = lineup_of(0, max_strain: 18_000)
   expect rests_of(0, 18_000) == [none, none, some(:not_called)]
   expect lineup.voices == [17, 7] and lineup.singers() == 24 and lineup.strain() == 18_000
-  expect lineup.thin_part(songs.parse(song_text)[0]) is none
+  expect thin_part(lineup.voices, songs.parse(song_text)[0]) is none
 }
 
 test "a whole choir rests if one section would strain too much" {
   lineup = lineup_of(0, max_strain: 17_999)
   expect rests_of(0, 17_999)[1] == some(:strained(4)) and lineup.voices == [10, 5]
-  expect lineup.thin_part(songs.parse(song_text)[0]) == 0
+  expect thin_part(lineup.voices, songs.parse(song_text)[0]) == 0
 }
 
 test "no allowance for strain lets a section past its limits" {

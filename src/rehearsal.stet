@@ -1,182 +1,51 @@
 // Works out the totals of a song's lineups in 16 keys at once, with a key in each vector lane. Each
-// lane is a semitone lower than the one before. The totals are those of `Lineup.of`.
-import masks
-import ./bits { Block, block_bits }
-import ./line { Line, lines_of, most_strain }
-import ./roll_call { who_sings }
+// lane is a semitone lower than the one before. The totals are proved to be those of seats that the
+// rules allow, and tested to be those of `Lineup.of`.
+import ./bits { Block, holds }
+import ./ledger { Ledger, full_ledger_is_allowed }
+import ./line { lines_of, most_strain, are_lines, Line }
 import ./lineup { are_called }
 import ./pitch { Shift, max_shift }
-import ./scene { Keys, Row, Scene, zeros }
+import ./roll_call { who_sings }
+import ./scene { Keys, Row, Scene, has_its_voices_parts, due_if_choir_sings }
 import ./songs { Song }
-import ./stage { Member, Stage }
+import ./stage { Member, Stage, has_section }
 import ./strain { key_span }
+import ./tally { Tally }
 
-inline fn add_in(edit sums: Row, keys: Keys, amounts: Row) {
-  for k in 0..key_span {
-    sums[k] = if (keys >> k) & 1 != 0 { sums[k] +% amounts[k] } else { sums[k] }
-  }
-}
-
-pub type Rehearsal {
-  // For each part, its voices less those that it needs.
-  pub readonly spare: List<Row>,
-  pub readonly strain: [Int; key_span] = [0; key_span],
-  // For each choir, the keys that it sings in. This is filled out to a whole word of choirs.
-  sings: List<Keys>,
-  // For each part, the keys in which a section that took another might be moved to it.
-  may_recruit: List<Keys>,
-  // How many scores can be added up in a Row.
-  run: Size,
-}
-
-inline fn Rehearsal.add_strain(edit self, sums: Row) {
-  for k in 0..key_span { @strain[k] = @strain[k] +% Int(sums[k]) }
-}
-
-// Returns the keys in which the member can take any of the parts, and those with more than one.
-inline fn choices(member: Member, parts: [Size], lines: [Line]) -> (Keys, Keys) {
-  var once: Keys = 0, twice: Keys = 0
-  for part in parts {
-    keys = lines[part].keys_for(member)
-    (once, twice) = (once | keys, twice | (once & keys))
+pub type Rehearsal { tally: Tally, pub readonly scene: ProofOnly<Scene> }
+  claim @tally.adds_up(@scene)
+  claim every lane in 0..key_span {
+    every s: Size { @tally.ledger.is_seated(s, lane) == @scene.is_due(s, lane) }
   }
 
-  (once, twice)
-}
-
-// Puts each member on the part, in the keys that it sings in and that `keys_of` gives.
-inline fn Rehearsal.seat(
-  edit self,
-  members: [Member],
-  part: Size,
-  line: Line,
-  keys_of: fn(Member) -> Keys,
-) {
-  var spare = @spare[part]
-  for run in members.chunks(@run) {
-    var strain = zeros
-    for member in run {
-      keys = @sings[member.choir] & keys_of(member)
-      add_in(edit spare, keys, [member.singers; key_span])
-      add_in(edit strain, keys, line.scores(member.easy))
-    }
-
-    @add_strain(strain)
-  }
-
-  @spare[part] = spare
-}
-
-// Seats the members wherever they can take only one of the parts.
-simd fn Rehearsal.seat_bound(edit self, members: [Member], parts: [Size], lines: [Line]) {
-  for part in parts {
-    line = lines[part]
-    if parts.size == 1 {
-      @seat(members, part, line, _ => Keys.max_value())
-    } else {
-      @seat(members, part, line, member => line.keys_for(member) & ~choices(member, parts, lines).1)
-    }
-  }
-}
-
-// Seats a member wherever it has a choice, on the part that has the fewest voices to spare, and
-// then the least strain.
-inline fn Rehearsal.seat_free(edit self, member: Member, parts: [Size], lines: [Line]) {
-  free = @sings[member.choir] & choices(member, parts, lines).1
-  if free == 0 { return }
-
-  var fewest = [i32.max_value(); key_span], least = zeros, chosen = zeros
-  for part in parts {
-    (spare, scores, label) = (@spare[part], lines[part].scores(member.easy), i32(part))
-    keys = free
-      & lines[part].keys_for(member)
-      & masks.bitmask_x16(
-        k => (spare[k] < fewest[k]) | ((spare[k] == fewest[k]) & (scores[k] < least[k]))
-      )
-    for k in 0..key_span {
-      is_better = (keys >> k) & 1 != 0
-      fewest[k] = if is_better { spare[k] } else { fewest[k] }
-      least[k] = if is_better { scores[k] } else { least[k] }
-      chosen[k] = if is_better { label } else { chosen[k] }
-    }
-  }
-
-  for part in parts {
-    label = i32(part)
-    keys = free & masks.bitmask_x16(k => chosen[k] == label)
-    add_in(edit @spare[part], keys, [member.singers; key_span])
-    @may_recruit[part] |= free & lines[part].keys_for(member) & ~keys
-  }
-
-  @add_strain(least)
-}
-
-// The keys in which a member can take each of two parts, and its choir sings.
-data Options { first: Keys, second: Keys }
-
-// Does what `seat_bound` and then `seat_free` do, for members that are all called for the same two
-// parts. Any other sections have to be on those parts already.
-simd fn Rehearsal.divide(edit self, members: [Member], a: Size, b: Size, lines: [Line]) {
-  (first, second) = (lines[a], lines[b])
-  var options = List.filled(members.size, Options { first: 0, second: 0 })
-  var bound_first = copy @spare[a], bound_second = copy @spare[b]
-  for at, member in members {
-    sings = @sings[member.choir]
-    keys = Options {
-      first: sings & first.keys_for(member),
-      second: sings & second.keys_for(member),
-    }
-
-    add_in(edit bound_first, sings ^ keys.second, [member.singers; key_span])
-    add_in(edit bound_second, sings ^ keys.first, [member.singers; key_span])
-    options[at] = keys
-  }
-
-  // The lead is how many more voices the first part has to spare than the second.
-  var lead = zeros, free_singers = zeros
-  for k in 0..key_span { lead[k] = bound_first[k] -% bound_second[k] }
-  for run in 0..members.size.ceil_div(@run) {
-    var strain = zeros
-    for at in run * @run..min((run + 1) * @run, members.size) {
-      (member, keys) = (members[at], options[at])
-      (on_first, on_second) = (first.scores(member.easy), second.scores(member.easy))
-      var singers = zeros, scores = zeros
-      add_in(edit singers, keys.first & keys.second, [member.singers; key_span])
-
-      // If the second part is the easier, a lead of 0 is enough to send the member there.
-      is_ahead = masks.bitmask_x16(k => lead[k] > (on_second[k] -% on_first[k]) >> 31)
-      takes_second = (is_ahead & keys.second) | ~keys.first
-      for k in 0..key_span {
-        lead[k] = if (is_ahead >> k) & 1 != 0 {
-          lead[k] -% singers[k]
-        } else {
-          lead[k] +% singers[k]
-        }
-
-        scores[k] = if (takes_second >> k) & 1 != 0 { on_second[k] } else { on_first[k] }
-        free_singers[k] = free_singers[k] +% singers[k]
+// Each voice that has a choice is in one group, whose voices are all called for the same two parts.
+spec fn are_pairs(pairs: [[Size]], called: [[Size]], voice_count: Int) -> Bool {
+  0 <= voice_count <= called.size
+    and (every voices in pairs {
+      voices.size > 0 and every voice in voices {
+        voice < voice_count and called[voice].size == 2 and called.get(voices[0]) == called[voice]
       }
-
-      add_in(edit strain, keys.first | keys.second, scores)
+    })
+    and (every voice in 0..voice_count {
+      called[voice].size < 2 or any voices in pairs { voices.has(voice) }
+    })
+    and every j in 0..pairs.size {
+      every i in 0..j {
+        every voice in pairs[i] { not pairs[j].has(voice) }
+      }
     }
-
-    @add_strain(strain)
-  }
-
-  for k in 0..key_span {
-    total = Int(bound_first[k]) + bound_second[k] + free_singers[k]
-    (on_a, on_b) = (i32((total + lead[k]) / 2), i32((total - lead[k]) / 2))
-    (@spare[a][k], @spare[b][k]) = (on_a, on_b)
-    @may_recruit[a] |= u16(Int(on_b > max(bound_second[k], 0))) << k
-    @may_recruit[b] |= u16(Int(on_a > max(bound_first[k], 0))) << k
-  }
 }
 
 // Returns the voices that have a choice, grouped by their two parts. Returns none if any has more
 // than two, or if two groups have a part in common.
 fn pairs_of(called: [List<Size>]) -> List<List<Size>>? {
+  claim if result is some(pairs) { are_pairs(pairs, called, called.size) }
+
   var pairs = List<List<Size>>()
   for voice, parts in called {
+    invariant are_pairs(pairs, called, voice)
+
     if parts.size < 2 { continue }
     if parts.size > 2 { return none }
     match pairs.find_where(voices => called[voices[0]].any(part => parts.has(part))) {
@@ -189,23 +58,149 @@ fn pairs_of(called: [List<Size>]) -> List<List<Size>>? {
   pairs
 }
 
-simd fn Rehearsal.seat_all(edit self, stage: Stage, called: [List<Size>], lines: [Line]) {
-  found = pairs_of(called)
+// The seats have gone to the sections that are due one and that `has_turn` picks.
+spec fn seats_go_to(ledger: Ledger, scene: Scene, has_turn: fn(Size, Int) -> Bool) -> Bool {
+  every lane in 0..key_span {
+    every s: Size {
+      ledger.is_seated(s, lane) == (scene.is_due(s, lane) and has_turn(s, lane))
+    }
+  }
+}
+
+spec fn voice_of(section: Int, scene: Scene) -> Int {
+  scene.stage.roster.sections.get(section)?.voice else -1
+}
+
+spec fn part_count(section: Int, called: [[Size]], scene: Scene) -> Int {
+  called.get(voice_of(section, scene))?.size else 0
+}
+
+spec fn is_set_for(stage: Stage, called: [[Size]], lines: [Line], scene: Scene) -> Bool {
+  scene.stage == stage and are_lines(lines, scene) and are_called(called, scene.song, stage.roster)
+}
+
+// A list of all of some voices' members has just the sections of those voices.
+proof fn lists_voices(
+  members: [Member],
+  voices: [Int],
+  parts: [Size],
+  called: [[Size]],
+  scene: Scene,
+) {
+  require scene.stage.lists(members, voices), are_called(called, scene.song, scene.stage.roster)
+  require every voice in voices { called.get(voice) == parts }
+  claim every s: Size { has_section(members, s) == voices.has(voice_of(s, scene)) }
+  claim every member in members { scene.has_parts(member, parts) } by {
+    has_its_voices_parts(scene, member, called)
+  }
+}
+
+// A section that's due a seat has a part, and with only one, it has no choice.
+proof fn due_has_parts(called: [[Size]], scene: Scene) {
+  require are_called(called, scene.song, scene.stage.roster)
+  claim every lane in 0..key_span {
+    every s: Size {
+      if scene.is_due(s, lane) {
+        s < scene.stage.roster.sections.size
+          and part_count(s, called, scene) >= if scene.has_choice(s, lane) { 2 } else { 1 }
+      }
+    }
+  } by {
+    unfold scene.is_due(s, lane)
+    prove every part in 0..scene.song.parts.size {
+      if scene.in_lane(lane).is_named(s, part) or scene.is_named(s, part) {
+        called[voice_of(s, scene)].has(part)
+      }
+    }
+  }
+}
+
+// Seats the sections that have no choice, and then the others from the largest down.
+simd fn seat_one_by_one(
+  edit tally: Tally,
+  stage: Stage,
+  called: [List<Size>],
+  lines: [Line],
+  scene: ProofOnly<Scene>,
+) {
+  proved require is_set_for(stage, called, lines, scene)
+  proved require tally.adds_up(scene) and tally.ledger == Ledger.empty(scene)
+  claim tally.adds_up(scene) and seats_go_to(tally.ledger, scene, (_, _) => true)
+
   for voice, parts in called {
-    if parts.size == 1 or found is none { @seat_bound(stage.voices[voice].members, parts, lines) }
+    invariant tally.adds_up(scene)
+    invariant seats_go_to(
+      tally.ledger,
+      scene,
+      (s, lane) => 0 <= voice_of(s, scene) < voice and not scene.has_choice(s, lane),
+    )
+
+    proof lists_voices(stage.voices[voice].members, [voice], parts, called, scene)
+    tally.seat_bound(stage.voices[voice].members, parts, lines, scene)
   }
 
-  pairs = found else {
-    for at, member in stage.members { @seat_free(member, called[stage.voice_of[at]], lines) }
-    return
+  proof due_has_parts(called, scene)
+  for at, member in stage.members {
+    invariant tally.adds_up(scene)
+    invariant seats_go_to(
+      tally.ledger,
+      scene,
+      (s, lane) => not scene.has_choice(s, lane) or has_section(stage.members[..at], s),
+    )
+
+    proof has_its_voices_parts(scene, member, called)
+    prove not has_section(stage.members[..at], member.section)
+    tally.seat_free(member, called[stage.voice_of[at]], lines, scene)
+  }
+}
+
+// Does the same more quickly, by seating the voices that have one part, and then each pair's.
+fn seat_in_pairs(
+  edit tally: Tally,
+  pairs: [List<Size>],
+  stage: Stage,
+  called: [List<Size>],
+  lines: [Line],
+  scene: ProofOnly<Scene>,
+) {
+  proved require is_set_for(stage, called, lines, scene) and are_pairs(pairs, called, called.size)
+  proved require tally.adds_up(scene) and tally.ledger == Ledger.empty(scene)
+  claim tally.adds_up(scene) and seats_go_to(tally.ledger, scene, (_, _) => true)
+
+  proof due_has_parts(called, scene)
+  for voice, parts in called {
+    invariant tally.adds_up(scene)
+    invariant seats_go_to(
+      tally.ledger,
+      scene,
+      (s, _) => voice_of(s, scene) < voice and part_count(s, called, scene) == 1,
+    )
+
+    proof lists_voices(stage.voices[voice].members, [voice], parts, called, scene)
+    if parts.size == 1 {
+      tally.seat_bound(stage.voices[voice].members, parts, lines, scene)
+    }
   }
 
-  for voices in pairs {
+  for at, voices in pairs {
+    invariant tally.adds_up(scene)
+    invariant seats_go_to(
+      tally.ledger,
+      scene,
+      (s, _) => part_count(s, called, scene) == 1
+        or any i in 0..at { pairs[i].has(voice_of(s, scene)) },
+    )
+
     parts = called[voices[0]]
+    (a, b) = (parts[0], parts[1])
+    prove parts == [a, b] and a != b
     if voices is [voice] {
-      @divide(stage.voices[voice].members, parts[0], parts[1], lines)
+      proof lists_voices(stage.voices[voice].members, [voice], [a, b], called, scene)
+      tally.divide(stage.voices[voice].members, a, b, lines, scene)
     } else {
-      @divide(stage.members_of(voices), parts[0], parts[1], lines)
+      members = stage.members_of(voices)
+      proof lists_voices(members, voices, [a, b], called, scene)
+      tally.divide(members, a, b, lines, scene)
     }
   }
 }
@@ -220,31 +215,73 @@ pub simd fn Rehearsal.of(
   max_strain: Int,
 ) -> Rehearsal? {
   proved require top >= key_span - 1 - max_shift and are_called(called, song, stage.roster)
+  claim if result is some(held) {
+    held.scene == Scene { song, stage, top, max_strain, most: held.scene.most }
+  }
 
   most = try most_strain(song, stage, max_strain, proof_only(top))
   spec scene = Scene { song, stage, top, max_strain, most }
   lines = lines_of(song, top, stage, called, most, proof_only(scene))
-  var rehearsal = Rehearsal {
-    spare: song.parts.map(part => [-i32(part.needs); key_span]),
-    sings: who_sings(stage, called, lines, proof_only(scene)),
-    may_recruit: List.filled(song.parts.size, Keys(0)),
-    run: Int(i32.max_value()) / (most + 1),
+  sings = who_sings(stage, called, lines, proof_only(scene))
+  var tally = Tally(song, sings, most, proof_only(scene))
+  match pairs_of(called) {
+    some(pairs) => seat_in_pairs(edit tally, pairs, stage, called, lines, proof_only(scene))
+    none => seat_one_by_one(edit tally, stage, called, lines, proof_only(scene))
   }
 
-  rehearsal.seat_all(stage, called, lines)
-  rehearsal
+  Rehearsal { tally, scene: proof_only(scene) }
 }
 
 // Returns false if a part is short and the seating might move a section to it. The lane's voices
 // and strain may then not be the lineup's.
 pub fn Rehearsal.is_settled(self, lane: Size) -> Bool {
-  if not @spare.any(spare => spare[lane] > 0) { return true }
-  for part, spare in @spare {
-    if spare[lane] < 0 and (@may_recruit[part] >> lane) & 1 != 0 { return false }
+  if not @tally.spare.any(spare => spare[lane] > 0) { return true }
+  for part, spare in @tally.spare {
+    if spare[lane] < 0 and (@tally.may_recruit[part] >> lane) & 1 != 0 { return false }
   }
 
   true
 }
 
+// The seats that a lane's totals are for.
+pub spec fn Rehearsal.seats(self, lane: Int) -> [Size?] {
+  opaque
+
+  claim if 0 <= lane < key_span { @scene.in_lane(lane).allows(result) } by {
+    full_ledger_is_allowed(@tally.ledger, lane, @scene)
+  }
+
+  @tally.ledger.in_lane(lane)
+}
+
+pub fn Rehearsal.voices(self, song: Song, lane: Size) -> List<Int> {
+  require lane < key_span
+  proved require song == @scene.song
+  claim result.size == song.parts.size
+  claim every part, voices in result {
+    voices == @scene.in_lane(lane).singers_on(part, @seats(lane))
+  }
+
+  proof full_ledger_is_allowed(@tally.ledger, lane, @scene)
+  proof unfold @seats(lane)
+  List.filled_by(song.parts.size, part => song.parts[part].needs + @tally.spare[part][lane])
+}
+
+pub fn Rehearsal.strain(self, lane: Size) -> Int {
+  require lane < key_span
+  claim result == @scene.in_lane(lane).total_strain(@seats(lane))
+
+  proof full_ledger_is_allowed(@tally.ledger, lane, @scene)
+  proof unfold @seats(lane)
+  @tally.strain[lane]
+}
+
 // Returns the choirs that sing.
-pub fn Rehearsal.choirs(self, lane: Size) -> List<Block> { roll_call.choirs_in(@sings, lane) }
+pub fn Rehearsal.choirs(self, lane: Size) -> List<Block> {
+  require lane < key_span
+  claim every choir: Size { holds(result, choir) == @scene.in_lane(lane).sings(choir) } by {
+    unfold @scene.sings(choir, lane)
+  }
+
+  roll_call.choirs_in(@tally.sings, lane)
+}

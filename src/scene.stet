@@ -74,6 +74,30 @@ pub spec fn Scene.sings(self, choir: Int, lane: Int) -> Bool {
   @in_lane(lane).sings(choir)
 }
 
+// The song calls for the section, and its choir sings.
+pub spec fn Scene.is_due(self, section: Int, lane: Int) -> Bool {
+  opaque
+
+  @in_lane(lane).is_called(section) and @in_lane(lane).sings(@stage.roster.sections[section].choir)
+}
+
+pub proof fn due_if_choir_sings(scene: Scene, member: Member, parts: [Size]) {
+  require scene.has_parts(member, parts)
+  claim every lane in 0..key_span {
+    scene.is_due(member.section, lane) == (parts.size > 0 and scene.sings(member.choir, lane))
+      and if scene.is_due(member.section, lane) { scene.can_sing(member.section, lane) }
+  } by {
+    same_in_lane(scene, member.section, lane)
+    unfold scene.is_due(member.section, lane)
+    unfold scene.sings(member.choir, lane)
+    prove every part in 0..scene.song.parts.size {
+      scene.is_named(member.section, part) == scene.in_lane(0).is_named(member.section, part)
+    }
+
+    prove scene.in_lane(0).is_called(member.section) == (parts.size > 0)
+  }
+}
+
 // These are the parts that name the member's section, in order.
 pub spec fn Scene.has_parts(self, member: Member, parts: [Size]) -> Bool {
   @knows(member)

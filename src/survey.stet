@@ -2,7 +2,7 @@
 import parallel
 import ./bits { Block, Counts }
 import ./festival { Festival }
-import ./lineup { Lineup }
+import ./lineup { Lineup, thin_part }
 import ./pitch { Shift }
 import ./rehearsal { Rehearsal }
 import ./stage { Stage }
@@ -37,7 +37,7 @@ fn Version.of_lineup(festival: Festival, at: Size, key: Size, max_strain: Int) -
     singers: lineup.singers(),
     strain: lineup.strain(),
     choirs,
-    thin_part: lineup.thin_part(song),
+    thin_part: thin_part(lineup.voices, song),
   }
 }
 
@@ -48,18 +48,20 @@ fn Version.of_lane(
   rehearsal: Rehearsal,
   lane: Size,
 ) -> Version {
+  proved require at < festival.songs.size and rehearsal.scene.song == festival.songs[at]
+
   song = festival.songs[at]
-  voices =
-    List.filled_by(song.parts.size, part => song.parts[part].needs + rehearsal.spare[part][lane])
+  voices = rehearsal.voices(song, lane)
+  thin = thin_part(voices, song)
   Version {
     song: at,
     key,
     shift: song.shifts[key],
     singers: voices.sum(),
     voices,
-    strain: rehearsal.strain[lane],
+    strain: rehearsal.strain(lane),
     choirs: rehearsal.choirs(lane),
-    thin_part: rehearsal.spare.find_where(spare => spare[lane] < 0).map(part => Size(part)),
+    thin_part: thin,
   }
 }
 
