@@ -1,4 +1,5 @@
 // Who sings which part of one song in one key, and which choirs rest.
+import ./bits { Block }
 import ./choirs { Roster }
 import ./pitch { Shift }
 import ./rules { Casting, is_sung_by }
@@ -186,6 +187,16 @@ pub fn Audition.rest(self, choir: Size, sections: [Size]) -> Rest? {
   if is_called { none } else { Rest.not_called }
 }
 
+// The same, for a choir that's known to rest.
+pub inline fn Audition.reason(self, choir: Size, sections: [Size]) -> Rest {
+  proved require @roster.has_sections(choir, sections) and not @casting().sings(choir)
+  claim result.is_true_of(choir, @casting())
+
+  rest = @rest(choir, sections)
+  prove rest is not none  // So the next line can't panic.
+  rest else never
+}
+
 // Adds the parts that a section can take, and returns false if there are none.
 inline fn Audition.add_choices(self, s: Size, parts: [Size], edit choices: List<Choice>) -> Bool {
   proved require every part in parts { @casting().is_named(s, part) }
@@ -322,20 +333,57 @@ pub fn Lineup.of(song: Song, key: Size, roster: Roster, max_strain: Int) -> Line
 pub fn Lineup.singers(self) -> Int { @voices.sum() }
 
 pub fn Lineup.strain(self) -> i128 {
-  claim result == @seats.sum(seat => seat?.strain else 0)
+  claim every casting: Casting {
+    if @is_sound(casting) { result == casting.total_strain(@parts()) }
+  }
 
   var total: i128 = 0
-  for seat in @seats {
+  for s, seat in @seats {
+    invariant every casting: Casting {
+      if @is_sound(casting) { total == casting.total_strain(@parts()[..s]) }
+    }
+
     if seat is some(taken) { total += taken.strain }
   }
 
   total
 }
 
+// Returns the choirs that have a section with a seat.
+pub fn Lineup.choirs(self, roster: Roster) -> List<Block> {
+  claim every choir: Size {
+    bits.holds(result, choir) == @has_choir(choir, @seats.size, roster)
+  }
+
+  var choirs = bits.empty_set(roster.choirs.size)
+  for s, seat in @seats {
+    invariant every choir: Size { bits.holds(choirs, choir) == @has_choir(choir, s, roster) }
+
+    if seat is not none { bits.add(edit choirs, roster.sections[s].choir) }
+  }
+
+  choirs
+}
+
+// One of the first `count` sections is the choir's, and has a seat.
+pub spec fn Lineup.has_choir(self, choir: Int, count: Int, roster: Roster) -> Bool {
+  any s in 0..min(count, min(@seats.size, roster.sections.size)) {
+    roster.sections[s].choir == choir and @seats[s] is not none
+  }
+}
+
+// It's a part that has fewer voices than it needs, and is none only if there's no such part.
+pub spec fn is_thin_part(thin: Size?, voices: [Int], song: Song) -> Bool {
+  voices.size == song.parts.size and match thin {
+    some(p) => p < voices.size and voices[p] < song.parts[p].needs
+    none => every p, part in song.parts { voices[p] >= part.needs }
+  }
+}
+
 // Returns the first part that has fewer voices than it needs. With none, the key can be sung.
 pub fn thin_part(voices: [Int], song: Song) -> Size? {
   require voices.size == song.parts.size
-  claim (result is none) == every p, part in song.parts { voices[p] >= part.needs }
+  claim is_thin_part(result, voices, song)
 
   for p, part in song.parts {
     if voices[p] < part.needs { return p }

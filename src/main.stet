@@ -68,13 +68,13 @@ fn run(command: Command) {
     :plan(choirs_file, songs_file, options) => {
       festival = read_festival(choirs_file, songs_file)
       versions = survey.shortlist(festival, options.max_strain)
-      chosen = program.plan(festival, versions, options.timing())
+      chosen = program.plan(festival, versions, options.timing(), options.max_strain)
       io.with_stdout(
         add => report.write_plan(
           festival,
           versions,
           chosen,
-          options.timing().limit,
+          options.timing(),
           options.max_strain,
           add,
         )
@@ -83,7 +83,7 @@ fn run(command: Command) {
     :parts(choirs_file, songs_file, options) => {
       festival = read_festival(choirs_file, songs_file)
       versions = survey.shortlist(festival, options.max_strain)
-      chosen = program.plan(festival, versions, options.timing())
+      chosen = program.plan(festival, versions, options.timing(), options.max_strain)
       io.with_stdout(add => sheets.write_parts(festival, chosen, options.max_strain, add))
     }
     :keys(choirs_file, songs_file, options) => {

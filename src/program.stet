@@ -1,12 +1,11 @@
 // The recommended program. The search only proposes songs and keys. The running time and the
 // shortfalls are worked out again here.
 import ./bits
-import ./choirs { Roster }
 import ./draft { Problem, Timing }
 import ./festival { Festival }
 import ./search
 import ./songs { Song }
-import ./survey { Version }
+import ./survey { Version, is_shortlist }
 
 // A choir that sings fewer songs than it was promised.
 pub data Shortfall { choir: Size, sings: Int }
@@ -29,22 +28,43 @@ pub spec fn end_time(songs: [Song], pieces: [Version], gap: Int) -> Int {
   start + (songs.get(last.song)?.seconds else 0)
 }
 
-pub spec fn songs_sung(choir: Int, pieces: [Version]) -> Int {
-  pieces.count(piece => bits.holds(piece.choirs, choir))
+// The pieces in which the rules have the choir sing.
+pub spec fn songs_sung(choir: Int, pieces: [Version], festival: Festival, max_strain: Int) -> Int {
+  pieces.count(
+    piece => piece.song < festival.songs.size and piece.casting(festival, max_strain).sings(choir)
+  )
 }
 
 // The list has every choir that's below its promise and no other, with the number that it sings.
-pub spec fn are_the_shortfalls(shortfalls: [Shortfall], pieces: [Version], roster: Roster) -> Bool {
+pub spec fn are_the_shortfalls(
+  shortfalls: [Shortfall],
+  pieces: [Version],
+  festival: Festival,
+  max_strain: Int,
+) -> Bool {
+  choirs = festival.roster.choirs
   (every short in shortfalls {
-    short.choir < roster.choirs.size
-      and short.sings == songs_sung(short.choir, pieces)
-      and short.sings < roster.choirs[short.choir].promised
+    short.choir < choirs.size
+      and short.sings == songs_sung(short.choir, pieces, festival, max_strain)
+      and short.sings < choirs[short.choir].promised
   })
-    and every at, choir in roster.choirs {
-      if songs_sung(at, pieces) < choir.promised {
+    and every at, choir in choirs {
+      if songs_sung(at, pieces, festival, max_strain) < choir.promised {
         any short in shortfalls { short.choir == at }
       }
     }
+}
+
+// Each piece is right and can be sung, no song is sung twice, the program fits its time limit, and
+// its shortfalls are the true ones.
+pub spec fn Program.is_right(self, festival: Festival, timing: Timing, max_strain: Int) -> Bool {
+  (every piece in @pieces {
+    piece.is_right(festival, max_strain) and can_be_sung(piece, festival)
+  })
+    and (every at in 1..@pieces.size { @pieces[at - 1].song < @pieces[at].song })
+    and @seconds == end_time(festival.songs, @pieces, timing.gap)
+    and @seconds <= timing.limit
+    and are_the_shortfalls(@shortfalls, @pieces, festival, max_strain)
 }
 
 fn running_time(songs: [Song], pieces: [Version], gap: Size) -> Int {
@@ -59,62 +79,46 @@ fn running_time(songs: [Song], pieces: [Version], gap: Size) -> Int {
   seconds
 }
 
-fn find_shortfalls(festival: Festival, pieces: [Version]) -> List<Shortfall> {
-  claim are_the_shortfalls(result, pieces, festival.roster)
+fn find_shortfalls(festival: Festival, pieces: [Version], max_strain: Int) -> List<Shortfall> {
+  proved require every piece in pieces { piece.is_right(festival, max_strain) }
+  claim are_the_shortfalls(result, pieces, festival, max_strain)
 
   var shortfalls = List<Shortfall>()
   for at, choir in festival.roster.choirs {
     sings = pieces.count(piece => bits.has(piece.choirs, at))
+    prove sings == songs_sung(at, pieces, festival, max_strain)
     if sings < choir.promised { shortfalls.push(Shortfall { choir: at, sings }) }
   }
 
   shortfalls
 }
 
-fn suits(piece: Version, song: Song) -> Bool {
-  claim result
-    == (piece.key < song.shifts.size
-      and piece.voices.size == song.parts.size
-      and every p, part in song.parts { piece.voices[p] >= part.needs })
-
-  if piece.key >= song.shifts.size or piece.voices.size != song.parts.size { return false }
-  for p, part in song.parts {
-    if piece.voices[p] < part.needs { return false }
-  }
-
-  true
-}
-
-// `versions` is the festival's shortlist.
-pub fn plan(festival: Festival, versions: [List<Version>], timing: Timing) -> Program {
-  claim every piece in result.pieces { can_be_sung(piece, festival) }
-  claim result.seconds == end_time(festival.songs, result.pieces, timing.gap)
-  claim result.seconds <= timing.limit
-  claim are_the_shortfalls(result.shortfalls, result.pieces, festival.roster)
-
-  // No song is sung twice.
-  claim every at in 1..result.pieces.size { result.pieces[at - 1].song < result.pieces[at].song }
+// `versions` is the festival's shortlist, for this `max_strain`.
+pub fn plan(
+  festival: Festival,
+  versions: [List<Version>],
+  timing: Timing,
+  max_strain: Int,
+) -> Program {
+  proved require is_shortlist(versions, festival, max_strain)
+  claim result.is_right(festival, timing, max_strain)
 
   problem = Problem.of(festival, versions, timing)
   found = search.search(problem)
 
   var keys = List<Size?>.filled(festival.songs.size, none), pieces = List<Version>()
   for at in found.draft.sung { keys[problem.entries[at].song] = problem.entries[at].key }
-  for at, song in festival.songs {
-    invariant every piece in pieces { piece.song < at }
+  for at in 0..festival.songs.size {
+    invariant every piece in pieces { piece.song < at and versions[piece.song].has(piece) }
 
     key = keys[at] else continue
     piece =
       versions[at].first_where(version => version.key == key) else panic("it's on the shortlist")
-    if piece.song != at or not suits(piece, song) {
-      panic("the search chose a key that can't be sung")
-    }
-
     pieces.push(piece)
   }
 
   seconds = running_time(festival.songs, pieces, timing.gap)
   if seconds > timing.limit { panic("the search went over the time limit") }
-  shortfalls = find_shortfalls(festival, pieces)
+  shortfalls = find_shortfalls(festival, pieces, max_strain)
   Program { pieces, seconds, shortfalls, is_best: found.is_best }
 }

@@ -10,7 +10,7 @@ test "a program fits its limit, and names just the choirs that are short" (
   var rng = random.new(seed)
   festival = samples.any_festival(edit rng, choir_count: 6, song_count: 5)
   timing = Timing { limit, gap: gap % 16 }
-  program = plan(festival, survey.shortlist(festival, 8000), timing)
+  program = plan(festival, survey.shortlist(festival, 8000), timing, 8000)
 
   var seconds = 0, sung = List.filled(6, 0)
   for at, piece in program.pieces {

@@ -2,12 +2,13 @@
 import unicode
 import ./bits
 import ./choirs { Roster }
+import ./draft { Timing }
 import ./festival { Festival }
 import ./lineup { Audition }
 import ./page { Page, Phrases, put_spaces, put_span }
 import ./program { Program }
 import ./songs { Song }
-import ./survey { Version }
+import ./survey { Version, are_versions }
 
 fn clock(seconds: Int) -> Text {
   (hours, minutes, rest) = (seconds / 3600, seconds / 60 % 60, (seconds % 60).zero_pad(2))
@@ -34,7 +35,14 @@ fn key_cell(version: Version, column: Size) -> i128 {
   }
 }
 
-fn key_table(song: Song, versions: [Version]) -> Text {
+// `versions` has all of a song's keys.
+fn key_table(festival: Festival, versions: [Version], max_strain: Int) -> Text {
+  proved require if versions.first() is some(first) {
+    are_versions(versions, first.song, festival, max_strain)
+      and versions.size == festival.songs[first.song].shifts.size
+  }
+
+  song = festival.songs[versions[0].song]
   labels = versions.map(version => song.key.label_after(version.shift))
   label_width = max(labels.map(label => label.size).max() else 0, "Key".size)
   var text = "", widths = List<Int>()
@@ -76,7 +84,7 @@ pub fn write_keys<E>(festival: Festival, max_strain: Int, print: fn([u8]) fails 
   tables = survey.survey(
     festival,
     max_strain,
-    (take versions) => key_table(festival.songs[versions[0].song], versions),
+    (take versions) => key_table(festival, versions, max_strain),
   )
   print(tables.join("\n"))
 }
@@ -143,11 +151,11 @@ fn Roll.new(roster: Roster) -> Roll {
 
 simd fn Roll.add_resting(self, audition: Audition, resting: [Size], edit page: Page) {
   proved require @is_for(audition.roster)
+  proved require every choir in resting { not audition.casting().sings(choir) }
 
   most = @reasons.longest + @section_names.longest + 1
   @choirs.add_table(4, resting, most, edit page, (row, edit out, edit at) => {
-    rest =
-      audition.rest(resting[row], @sections[resting[row]]) else panic("a choir rests for no reason")
+    rest = audition.reason(resting[row], @sections[resting[row]])
     match rest {
       :not_called => @reasons.put(0, edit out, edit at)
       :out_of_reach(section) | :strained(section) => {
@@ -161,7 +169,7 @@ simd fn Roll.add_resting(self, audition: Audition, resting: [Size], edit page: P
 }
 
 fn add_piece(festival: Festival, roll: Roll, piece: Version, max_strain: Int, edit page: Page) {
-  proved require roll.is_for(festival.roster)
+  proved require roll.is_for(festival.roster) and piece.is_right(festival, max_strain)
 
   (song, choir_count) = (festival.songs[piece.song], festival.roster.choirs.size)
   (shift, resting) = (song.shifts[piece.key], bits.missing(piece.choirs, choir_count))
@@ -233,15 +241,17 @@ pub fn write_plan<E>(
   festival: Festival,
   versions: [List<Version>],
   program: Program,
-  limit: Size,
+  timing: Timing,
   max_strain: Int,
   print: fn([u8]) fails E,
 ) {
+  proved require program.is_right(festival, timing, max_strain)
+
   songs = program.pieces.size.with_noun("song", "songs")
   quality = if program.is_best { "The best program" } else { "The best program that was found" }
   roll = Roll(festival.roster)
   var page = Page()
-  page.add("{quality} has {songs}, and takes {clock(program.seconds)} of {clock(limit)}.\n")
+  page.add("{quality} has {songs}, and takes {clock(program.seconds)} of {clock(timing.limit)}.\n")
   for at, piece in program.pieces {
     page.add("\n{at + 1}. ")
     add_piece(festival, roll, piece, max_strain, edit page)

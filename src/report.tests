@@ -1,6 +1,5 @@
 // The reports are compared with plain versions, which leave their tables to the unicode library.
 import random
-import ./draft { Timing }
 import ./lineup { Lineup, Rest }
 import ./program { Shortfall }
 import ./samples
@@ -171,7 +170,8 @@ test "the reports are the plain ones, whatever the names" (seed: u64, limit: u8)
   expect keys.utf8_lossy() == plain_keys(festival, all)
 
   shortlist = survey.shortlist(festival, 8000)
-  chosen = program.plan(festival, shortlist, Timing { limit, gap: 0 })
-  write_plan(festival, shortlist, chosen, limit, 8000, page => plan.extend(page))
+  timing = Timing { limit, gap: 0 }
+  chosen = program.plan(festival, shortlist, timing, 8000)
+  write_plan(festival, shortlist, chosen, timing, 8000, page => plan.extend(page))
   expect plan.utf8_lossy() == plain_plan(festival, all, chosen, limit)
 }

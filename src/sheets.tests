@@ -79,7 +79,8 @@ fn expect_plain_sheets(festival: Festival) {
   write_strains(festival, page => strains.extend(page))
   expect strains.utf8_lossy() == plain_strains(festival)
 
-  chosen = program.plan(festival, survey.shortlist(festival, 8000), Timing { limit: 99, gap: 0 })
+  chosen =
+    program.plan(festival, survey.shortlist(festival, 8000), Timing { limit: 99, gap: 0 }, 8000)
   write_parts(festival, chosen, 8000, page => parts.extend(page))
   expect parts.utf8_lossy() == plain_parts(festival, chosen)
 }

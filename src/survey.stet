@@ -2,9 +2,10 @@
 import parallel
 import ./bits { Block, Counts }
 import ./festival { Festival }
-import ./lineup { Lineup, thin_part }
+import ./lineup { Lineup, is_thin_part, thin_part }
 import ./pitch { Shift }
 import ./rehearsal { Rehearsal }
+import ./rules { Casting }
 import ./stage { Stage }
 import ./strain { key_span }
 
@@ -21,24 +22,72 @@ pub data Version {
   thin_part: Size?,
 }
 
-fn Version.of_lineup(festival: Festival, at: Size, key: Size, max_strain: Int) -> Version {
-  song = festival.songs[at]
-  lineup = Lineup.of(song, key, festival.roster, max_strain)
-  var choirs = bits.empty_set(festival.roster.choirs.size)
-  for s, seat in lineup.seats {
-    if seat is not none { bits.add(edit choirs, festival.roster.sections[s].choir) }
+pub spec fn Version.casting(self, festival: Festival, max_strain: Int) -> Casting {
+  require @song < festival.songs.size
+
+  Casting { song: festival.songs[@song], shift: @shift, roster: festival.roster, max_strain }
+}
+
+// The rules allow these seats, and the version's voices and strain are their plain totals.
+pub spec fn Version.has_seats(self, seats: [Size?], casting: Casting) -> Bool {
+  casting.allows(seats)
+    and @voices.size == casting.song.parts.size
+    and (every part, voices in @voices { voices == casting.singers_on(part, seats) })
+    and @strain == casting.total_strain(seats)
+}
+
+// All that `plan` and `keys` show of a song in one key is true of one way to seat the sections.
+pub spec fn Version.is_right(self, festival: Festival, max_strain: Int) -> Bool {
+  if @song >= festival.songs.size { return false }
+  (song, casting) = (festival.songs[@song], @casting(festival, max_strain))
+  song.shifts.get(@key) == @shift
+    and (any seats: List<Size?> { @has_seats(seats, casting) })
+    and @singers == @voices.sum()
+    and (every choir: Size { bits.holds(@choirs, choir) == casting.sings(choir) })
+    and is_thin_part(@thin_part, @voices, song)
+}
+
+// A version counts a choir as singing just when one of its sections has a seat.
+pub proof fn choirs_have_seats(
+  version: Version,
+  seats: [Size?],
+  choir: Size,
+  festival: Festival,
+  max_strain: Int,
+) {
+  require version.is_right(festival, max_strain)
+  require version.has_seats(seats, version.casting(festival, max_strain))
+  claim bits.holds(version.choirs, choir) == any s, section in festival.roster.sections {
+    section.choir == choir and seats[s] is not none
   }
 
-  Version {
+  rules.singers_have_seats(version.casting(festival, max_strain), seats, choir)
+}
+
+fn Version.of_lineup(festival: Festival, at: Size, key: Size, max_strain: Int) -> Version {
+  claim result.song == at and result.key == key and result.is_right(festival, max_strain)
+
+  song = festival.songs[at]
+  lineup = Lineup.of(song, key, festival.roster, max_strain)
+  spec casting = Casting { song, shift: song.shifts[key], roster: festival.roster, max_strain }
+  spec seats = lineup.parts()
+  version = Version {
     song: at,
     key,
     shift: song.shifts[key],
     voices: lineup.voices,
     singers: lineup.singers(),
     strain: lineup.strain(),
-    choirs,
+    choirs: lineup.choirs(festival.roster),
     thin_part: thin_part(lineup.voices, song),
   }
+
+  prove version.has_seats(seats, casting)
+  prove every choir: Size { bits.holds(version.choirs, choir) == casting.sings(choir) } by {
+    rules.singers_have_seats(casting, seats, choir)
+  }
+
+  version
 }
 
 fn Version.of_lane(
@@ -48,20 +97,38 @@ fn Version.of_lane(
   rehearsal: Rehearsal,
   lane: Size,
 ) -> Version {
-  proved require at < festival.songs.size and rehearsal.scene.song == festival.songs[at]
+  spec casting = rehearsal.scene.in_lane(lane)
+  proved require festival.songs.get(at) == casting.song
+    and casting.song.shifts.get(key) == casting.shift
+  proved require casting.roster == festival.roster
+  claim result.song == at and result.key == key and result.is_right(festival, casting.max_strain)
 
   song = festival.songs[at]
   voices = rehearsal.voices(song, lane)
-  thin = thin_part(voices, song)
-  Version {
+  version = Version {
     song: at,
     key,
     shift: song.shifts[key],
     singers: voices.sum(),
+    thin_part: thin_part(voices, song),
     voices,
     strain: rehearsal.strain(lane),
     choirs: rehearsal.choirs(lane),
-    thin_part: thin,
+  }
+
+  prove version.has_seats(rehearsal.seats(lane), casting)
+  version
+}
+
+// These are the song's first keys, in order.
+pub spec fn are_versions(
+  versions: [Version],
+  song: Int,
+  festival: Festival,
+  max_strain: Int,
+) -> Bool {
+  every key, version in versions {
+    version.song == song and version.key == key and version.is_right(festival, max_strain)
   }
 }
 
@@ -69,12 +136,16 @@ fn Version.of_lane(
 // lineup.
 fn versions_of(festival: Festival, stage: Stage?, at: Size, max_strain: Int) -> List<Version> {
   proved require if stage is some(on) { on.roster == festival.roster }
+  claim result.size == festival.songs[at].shifts.size
+    and are_versions(result, at, festival, max_strain)
 
   song = festival.songs[at]
   called = lineup.parts_by_voice(song, festival.roster)
   var versions = List<Version>()
   versions.reserve(song.shifts.size)
   while versions.size < song.shifts.size {
+    invariant versions.size <= song.shifts.size and are_versions(versions, at, festival, max_strain)
+
     top = min(song.shifts[versions.size] + key_span - 1, pitch.max_shift)
     rehearsal = if stage is some(on) {
       Rehearsal.of(song, top, on, called, max_strain)
@@ -83,6 +154,8 @@ fn versions_of(festival: Festival, stage: Stage?, at: Size, max_strain: Int) -> 
     }
 
     for key in versions.size..song.shifts.size {
+      invariant versions.size == key and are_versions(versions, at, festival, max_strain)
+
       lane = top - song.shifts[key]
       if not (0 <= lane < key_span) { break }
       if rehearsal is some(held) and held.is_settled(lane) {
@@ -97,7 +170,8 @@ fn versions_of(festival: Festival, stage: Stage?, at: Size, max_strain: Int) -> 
 }
 
 // Returns what `keep` makes of each song's versions, which go from its lowest key to its highest.
-pub fn survey<T>(
+// It's inline so that a caller's proof can see what `keep` is given.
+pub inline fn survey<T>(
   festival: Festival,
   max_strain: Int,
   keep: pure fn(take List<Version>) -> T,
@@ -122,13 +196,26 @@ fn Version.outdoes(self, other: Version) -> Bool {
 }
 
 fn contenders(take versions: List<Version>) -> List<Version> {
+  claim every version in result { version.is_singable() and (old versions).has(version) }
+
   versions.retain(version => version.is_singable())
   versions.filter(version => not versions.any(other => other.outdoes(version)))
+}
+
+// Each song has only versions of its own, which are right and can be sung.
+pub spec fn is_shortlist(shortlist: [[Version]], festival: Festival, max_strain: Int) -> Bool {
+  shortlist.size == festival.songs.size and every at, versions in shortlist {
+    every version in versions {
+      version.song == at and version.is_right(festival, max_strain) and version.thin_part is none
+    }
+  }
 }
 
 // Returns just the versions that a program could want: those that can be sung, and that no other
 // key of their song outdoes.
 pub fn shortlist(festival: Festival, max_strain: Int) -> List<List<Version>> {
+  claim is_shortlist(result, festival, max_strain)
+
   survey(festival, max_strain, contenders)
 }
 
