@@ -1,6 +1,6 @@
 // The problem of choosing a program, and a choice that a search can add to and take from.
 import ./bits { Block, Counts }
-import ./catalog { Catalog }
+import ./catalog { Catalog, are_by_song }
 import ./festival { Festival }
 import ./songs { Seconds }
 import ./survey { Version }
@@ -33,18 +33,20 @@ pub data Entry {
   singing: F64,
 }
 
-pub data Problem {
+pub type Problem {
   // They're in the order of their songs, and each fits the time limit by itself.
-  entries: List<Entry>,
-  catalog: Catalog,
-  song_count: Size,
+  pub readonly entries: List<Entry>,
+  pub readonly catalog: Catalog,
+  pub readonly song_count: Size,
   // The time limit and one gap, since the last song needs none.
-  budget: Int,
+  pub readonly budget: Int,
   // The sum of the choirs' promises.
-  promised_songs: i128,
+  pub readonly promised_songs: i128,
   // An empty draft's `ahead`.
-  ahead: Counts,
+  pub readonly ahead: Counts,
 }
+  claim are_by_song(@entries) and @catalog.is_for(@entries)
+  claim @budget >= 0 and every entry in @entries { 0 < entry.cost <= @budget }
 
 fn Entry.of(version: Version, seconds: Seconds, timing: Timing) -> Entry {
   merit = Merit {
@@ -63,14 +65,42 @@ fn Entry.of(version: Version, seconds: Seconds, timing: Timing) -> Entry {
   }
 }
 
+// The entry is for a version on the shortlist, and costs its song's time and a gap.
+pub spec fn Entry.is_from(self, versions: [[Version]], festival: Festival, timing: Timing) -> Bool {
+  @song < min(versions.size, festival.songs.size)
+    and (any version in versions[@song] { version.key == @key })
+    and @cost == festival.songs[@song].seconds + timing.gap
+    and @cost <= timing.limit + timing.gap
+}
+
 // `versions` is the festival's shortlist.
 pub fn Problem.of(festival: Festival, versions: [List<Version>], timing: Timing) -> Problem {
+  proved require every at, keys in versions {
+    every version in keys { version.song == at }
+  }
+
+  claim result.budget == timing.limit + timing.gap
+  claim every entry in result.entries { entry.is_from(versions, festival, timing) }
+
   budget = timing.limit + timing.gap
   var entries = List<Entry>(), most_songs = 0
   entries.reserve(versions.sum(keys => keys.size))
   for at, song in festival.songs {
+    invariant are_by_song(entries)
+    invariant every entry in entries {
+      entry.song < at and entry.is_from(versions, festival, timing)
+    }
+
     if song.seconds > timing.limit { continue }
-    for version in versions[at] { entries.push(Entry.of(version, song.seconds, timing)) }
+    for version in versions[at] {
+      invariant are_by_song(entries)
+      invariant every entry in entries {
+        entry.song <= at and entry.is_from(versions, festival, timing)
+      }
+
+      entries.push(Entry.of(version, song.seconds, timing))
+    }
+
     most_songs = max(most_songs, min(budget / (song.seconds + timing.gap), festival.songs.size))
   }
 
