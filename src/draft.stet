@@ -1,6 +1,6 @@
 // The problem of choosing a program, and a choice that a search can add to and take from.
 import ./bits { Block, Counts }
-import ./catalog { Catalog, are_by_song }
+import ./catalog { Catalog, Places, are_by_song, songs_have_their_places }
 import ./festival { Festival }
 import ./songs { Seconds }
 import ./survey { Version }
@@ -135,13 +135,66 @@ pub type Draft {
   ahead: Counts,
 }
 
+pub spec fn Problem.cost_of(self, sung: [u32]) -> Int {
+  sung.sum(at => @entries.get(at)?.cost else 0)
+}
+
+// They're positions of entries, in the order of their songs, and no song is there twice.
+pub spec fn Problem.is_program(self, sung: [u32]) -> Bool {
+  (every at in sung { at < @entries.size }) and every j in 0..sung.size {
+    every i in 0..j {
+      sung[i] < sung[j] and @entries[sung[i]].song < @entries[sung[j]].song
+    }
+  }
+}
+
+pub spec fn Problem.has_song(self, sung: [u32], song: Int) -> Bool {
+  any at in sung { @entries.get(at)?.song == song }
+}
+
+spec fn is_set(words: [u64], place: Int) -> Bool {
+  0 <= place < 64 * words.size and has_bit(words[place / 64], place % 64)
+}
+
+pub spec fn Draft.marks_its_songs(self, problem: Problem) -> Bool {
+  opaque
+
+  every place, at in problem.catalog.entry_at {
+    at < problem.entries.size
+      and is_set(@taken, place) == problem.has_song(@sung, problem.entries[at].song)
+  }
+}
+
+// The draft has no song twice, and keeps within the problem's time.
+pub spec fn Draft.is_sound(self, problem: Problem) -> Bool {
+  problem.is_program(@sung)
+    and @time_left == problem.budget - problem.cost_of(@sung)
+    and @time_left >= 0
+    and @marks_its_songs(problem)
+}
+
+// The entry fits in the time that's left, and its song isn't sung yet.
+pub spec fn Draft.can_add(self, problem: Problem, at: Int) -> Bool {
+  problem.entries.get(at) is some(entry)
+    and entry.cost <= @time_left
+    and not problem.has_song(@sung, entry.song)
+}
+
 pub fn Draft.empty(problem: Problem) -> Draft {
+  claim result.is_sound(problem) and result.sung.is_empty()
+
+  proof songs_have_their_places(problem.catalog, problem.entries)
   taken = List.filled(problem.entries.size.ceil_div(64), u64(0))
   Draft { time_left: problem.budget, taken, ahead: problem.ahead }
 }
 
 // Unlike an assignment, this reuses the draft's memory.
 pub fn Draft.copy_from(edit self, other: Draft) {
+  claim @sung == other.sung and @time_left == other.time_left
+  claim every problem: Problem {
+    if other.is_sound(problem) { @is_sound(problem) }
+  }
+
   @sung.clear()
   @sung.extend(other.sung)
   (@time_left, @merit) = (other.time_left, other.merit)
@@ -150,40 +203,104 @@ pub fn Draft.copy_from(edit self, other: Draft) {
 }
 
 pub inline fn Draft.has_song(self, problem: Problem, song: Size) -> Bool {
+  claim if @is_sound(problem) { result == problem.has_song(@sung, song) }
+
+  proof songs_have_their_places(problem.catalog, problem.entries)
+  proof unfold @marks_its_songs(problem)
   places = problem.catalog.places_of_song[song]
   places.end > 0 and (@taken[places.first / 64] >> (places.first % 64)) & 1 != 0
 }
 
-fn Draft.toggle_song(edit self, problem: Problem, song: Size) {
-  places = problem.catalog.places_of_song[song]
+// Returns a word with `size` bits set, from `first` up.
+inline fn run_of_bits(first: Size, size: Size) -> u64 {
+  require size > 0, first + size <= 64
+  claim every k in 0..64 { has_bit(result, k) == (first <= k < first + size) }
+
+  (u64.max_value() >> (64 - size)) << first
+}
+
+fn toggle(edit taken: [u64], places: Places) {
+  claim every p: Size {
+    is_set(taken, p) == (is_set(old taken, p) != (places.first <= p < places.end))
+  }
+
   var place = places.first
   while place < places.end {
+    invariant places.first <= place and place <= max(places.first, places.end)
+    invariant every p: Size {
+      is_set(taken, p) == (is_set(old taken, p) != (places.first <= p < place))
+    }
+
     size = min(places.end - place, 64 - place % 64)
-    @taken[place / 64] ^= (u64.max_value() >> (64 - size)) << (place % 64)
+    taken[place / 64] ^= run_of_bits(place % 64, size)
     place += size
   }
 }
 
+pub spec fn Draft.has_place(self, place: Int) -> Bool { is_set(@taken, place) }
+
+// The entry at an open place can be added, if there's time for it.
+pub proof fn open_place_is_free(draft: Draft, problem: Problem, place: Int) {
+  require draft.is_sound(problem),
+    0 <= place < problem.catalog.entry_at.size,
+    not draft.has_place(place)
+
+  spec at = problem.catalog.entry_at[place]
+  claim at < problem.entries.size and not problem.has_song(draft.sung, problem.entries[at].song)
+
+  unfold draft.marks_its_songs(problem)
+}
+
 // Returns one word of the set of places before `end` whose songs aren't in the program.
 pub inline fn Draft.open_places(self, word: Size, end: Size) -> u64 {
+  claim every k in 0..64 {
+    if has_bit(result, k) { 64 * word + k < end and not @has_place(64 * word + k) }
+  }
+
   ~@taken[word] & (u64.max_value() >> max(64 * (word + 1) - end, 0))
 }
 
 pub fn Draft.has_room_for(self, problem: Problem, entry: Entry) -> Bool {
+  claim if @is_sound(problem) {
+    result == (entry.cost <= @time_left and not problem.has_song(@sung, entry.song))
+  }
+
   entry.cost <= @time_left and not @has_song(problem, entry.song)
 }
 
-inline fn Draft.position_of(self, at: Size) -> Size {
-  entry = u32(at)
-  if @sung.size <= 64 {
-    @sung.count(other => other < entry)
+spec fn is_rising(sung: [u32]) -> Bool {
+  every j in 0..sung.size {
+    every i in 0..j { sung[i] < sung[j] }
+  }
+}
+
+proof fn count_is_position(sung: [u32], entry: u32) {
+  require is_rising(sung)
+  claim every i, other in sung { (i < sung.count(own => own < entry)) == (other < entry) }
+
+  if sung.size > 0 { count_is_position(sung[..sung.size - 1], entry) }
+}
+
+inline fn position_in(sung: [u32], entry: u32) -> Size {
+  proved require is_rising(sung)
+  claim result <= sung.size and every i, other in sung { (i < result) == (other < entry) }
+
+  proof count_is_position(sung, entry)
+  if sung.size <= 64 {
+    sung.count(other => other < entry)
   } else {
-    @sung.partition_point(other => other < entry)
+    sung.partition_point(other => other < entry)
   }
 }
 
 // Returns the song's position in `sung`.
 pub inline fn Draft.find(self, problem: Problem, song: Size) -> Size? {
+  proved require @is_sound(problem)
+  claim (result is not none) == problem.has_song(@sung, song)
+  claim if result is some(own) {
+    own < @sung.size and problem.entries[@sung[own]].song == song
+  }
+
   if not @has_song(problem, song) { return none }
   @sung.partition_point(at => problem.entries[at].song < song)
 }
@@ -207,20 +324,47 @@ pub fn Draft.merit_with(self, entry: Entry) -> Merit {
 }
 
 pub simd fn Draft.add(edit self, problem: Problem, at: Size) {
-  require @has_room_for(problem, problem.entries[at])
+  proved require @is_sound(problem) and @can_add(problem, at)
+  claim @is_sound(problem) and @time_left == old @time_left - problem.entries[at].cost
+  claim every other: u32 { @sung.has(other) == (other == at or (old @sung).has(other)) }
 
   entry = problem.entries[at]
-  @sung.insert(@position_of(at), u32(at))
-  @toggle_song(problem, entry.song)
+  position = position_in(@sung, u32(at))
+  @sung.insert(position, u32(at))
+  toggle(edit @taken, problem.catalog.places_of_song[entry.song])
+  prove @sung == (old @sung)[..position] + [u32(at)] + (old @sung)[position..]
+  prove every song: Size {
+    problem.has_song(@sung, song) == (song == entry.song or problem.has_song(old @sung, song))
+  }
+
+  proof songs_have_their_places(problem.catalog, problem.entries)
+  proof unfold (old self).marks_its_songs(problem)
   @time_left -= entry.cost
   @merit = @merit_with(entry)
   @ahead.increment(entry.choirs)
 }
 
 pub simd fn Draft.remove(edit self, problem: Problem, at: Size) {
+  proved require @is_sound(problem) and any own in @sung { own == at }
+  claim @is_sound(problem) and @time_left == old @time_left + problem.entries[at].cost
+  claim every other: u32 { @sung.has(other) == (other != at and (old @sung).has(other)) }
+  claim every song: Size {
+    problem.has_song(@sung, song)
+      == (song != problem.entries[at].song and problem.has_song(old @sung, song))
+  }
+
   entry = problem.entries[at]
-  if @sung.remove(@position_of(at)) != at { panic("only an entry that's sung is removed") }
-  @toggle_song(problem, entry.song)
+  position = position_in(@sung, u32(at))
+  prove @sung.get(position) == at
+  @sung.remove(position)
+  toggle(edit @taken, problem.catalog.places_of_song[entry.song])
+  prove @sung == (old @sung).without(position)
+  prove every song: Size {
+    problem.has_song(@sung, song) == (song != entry.song and problem.has_song(old @sung, song))
+  }
+
+  proof songs_have_their_places(problem.catalog, problem.entries)
+  proof unfold (old self).marks_its_songs(problem)
   @ahead.decrement(entry.choirs)
   @time_left += entry.cost
   @merit = Merit {

@@ -1,7 +1,7 @@
 // Picks the entry to add to a draft, from all those that it has room for.
 import masks
 import ./catalog { Rates, lanes }
-import ./draft { Draft, Problem }
+import ./draft { Draft, Problem, open_place_is_free }
 import ./gains { Gains }
 
 // Rates are first worked out as F32s, which are off by less than one part in a million.
@@ -18,9 +18,19 @@ inline fn larger(a: F32, b: F32) -> F32 {
   if a > b { a } else { b }
 }
 
+// The word's places are all before `end`, and none is for a song that's in the draft.
+spec fn are_open(places: u64, word: Int, end: Int, draft: Draft) -> Bool {
+  every k in 0..64 {
+    if has_bit(places, k) { 64 * word + k < end and not draft.has_place(64 * word + k) }
+  }
+}
+
 // Returns the first of the entries that do the most for each second that they take. A promised song
 // counts as `weight` singer-seconds.
 pub simd fn Picker.best_rate(edit self, problem: Problem, draft: Draft, weight: F64) -> Size? {
+  proved require draft.is_sound(problem)
+  claim if result is some(at) { draft.can_add(problem, at) }
+
   catalog = problem.catalog
   places = catalog.places_within(draft.time_left)
   if places == 0 { return none }
@@ -57,38 +67,57 @@ pub simd fn Picker.best_rate(edit self, problem: Problem, draft: Draft, weight: 
   if top == 0.0 { return none }
 
   near_top = top * nearly
-  var best: Size = 0, best_rate = 0.0
+  var best: Size = 0, best_rate = 0.0, is_found = false
   for word in 0..places.ceil_div(64) {
+    invariant if is_found { draft.can_add(problem, best) }
+
     rates = @rates[4 * word..][..4]
     var left: u64 = 0
     for row in 0..4 {
       left |= u64(masks.bitmask_x16(k => rates[row][k] >= near_top)) << (row * lanes)
     }
 
+    left &= draft.open_places(word, places)
     while left != 0 {
+      invariant if is_found { draft.can_add(problem, best) }
+      invariant are_open(left, word, places, draft)
+
       place = 64 * word + masks.first_set_bit(left)
+      proof open_place_is_free(draft, problem, place)
       at = catalog.entry_at[place]
       entry = problem.entries[at]
       rate = (weight * F64(@gains.at(place)) + entry.singing) / F64(entry.cost)
-      if rate > best_rate or (rate == best_rate and at < best) { (best, best_rate) = (at, rate) }
+      if rate > best_rate or (rate == best_rate and at < best) {
+        (best, best_rate, is_found) = (at, rate, true)
+      }
+
       left = masks.clear_first_set_bit(left)
     }
   }
 
-  best
+  if is_found { best } else { none }
 }
 
 // Returns the first of the entries that add the most merit.
 pub fn Picker.best_merit(edit self, problem: Problem, draft: Draft) -> Size? {
+  proved require draft.is_sound(problem)
+  claim if result is some(at) { draft.can_add(problem, at) }
+
   places = problem.catalog.places_within(draft.time_left)
   if places == 0 { return none }
   @gains.count(problem.catalog, draft.waiting(), places)
 
   var best: Size = 0, best_gain = -1, best_singing = F32(0)
   for word in reverse 0..places.ceil_div(64) {
+    invariant if best_gain >= 0 { draft.can_add(problem, best) }
+
     var left = draft.open_places(word, places)
     while left != 0 {
+      invariant if best_gain >= 0 { draft.can_add(problem, best) }
+      invariant are_open(left, word, places, draft)
+
       place = word * 64 + masks.first_set_bit(left)
+      proof open_place_is_free(draft, problem, place)
       left = masks.clear_first_set_bit(left)
       (gain, singing) = (@gains.at(place), problem.catalog.singing[place / lanes][place % lanes])
       if (gain < best_gain) | ((gain == best_gain) & (singing < best_singing)) { continue }

@@ -106,19 +106,24 @@ pub fn plan(
   problem = Problem.of(festival, versions, timing)
   found = search.search(problem)
 
-  var keys = List<Size?>.filled(festival.songs.size, none), pieces = List<Version>()
-  for at in found.draft.sung { keys[problem.entries[at].song] = problem.entries[at].key }
-  for at in 0..festival.songs.size {
-    invariant every piece in pieces { piece.song < at and versions[piece.song].has(piece) }
+  var pieces = List<Version>()
+  spec sung = found.draft.sung
+  for done, at in found.draft.sung {
+    invariant pieces.size == done
+    invariant every i, piece in pieces {
+      piece.song == problem.entries[sung[i]].song and versions[piece.song].has(piece)
+    }
 
-    key = keys[at] else continue
-    piece =
-      versions[at].first_where(version => version.key == key) else panic("it's on the shortlist")
-    pieces.push(piece)
+    invariant done == 0
+      or end_time(festival.songs, pieces, timing.gap) + timing.gap == problem.cost_of(sung[..done])
+
+    entry = problem.entries[at]
+    piece = versions[entry.song].first_where(version => version.key == entry.key)
+    prove piece is not none  // So the next line can't panic.
+    pieces.push(piece else never)
   }
 
   seconds = running_time(festival.songs, pieces, timing.gap)
-  if seconds > timing.limit { panic("the search went over the time limit") }
   shortfalls = find_shortfalls(festival, pieces, max_strain)
   Program { pieces, seconds, shortfalls, is_best: found.is_best }
 }

@@ -23,6 +23,8 @@ const trials_before_screen = 12
 pub data Found { draft: Draft, is_best: Bool }
 
 pub fn search(problem: Problem) -> Found {
+  claim result.draft.is_sound(problem)
+
   if has_at_most(problem, max_exact_programs) {
     Found { draft: best_of_all(problem), is_best: true }
   } else {
@@ -60,8 +62,15 @@ fn has_at_most(problem: Problem, programs: Int) -> Bool {
 // Tries every way to add entries from before `end`. Going from the first entry keeps the recursion
 // shallow, since a depth of n is only reached after 2^(n - 1) programs.
 fn try_all(problem: Problem, end: Size, edit draft: Draft, edit best: Draft) {
+  proved require draft.is_sound(problem) and best.is_sound(problem)
+  claim draft.is_sound(problem) and best.is_sound(problem)
+  claim every at in old draft.sung { draft.sung.has(at) }
+
   if draft.merit > best.merit { best.copy_from(draft) }
   for at in 0..end {
+    invariant draft.is_sound(problem) and best.is_sound(problem)
+    invariant every own in old draft.sung { draft.sung.has(own) }
+
     entry = problem.entries[at]
     if not draft.has_room_for(problem, entry) { continue }
     is_last = problem.catalog.longest_within(draft.time_left - entry.cost) == 0
@@ -73,6 +82,8 @@ fn try_all(problem: Problem, end: Size, edit draft: Draft, edit best: Draft) {
 }
 
 fn best_of_all(problem: Problem) -> Draft {
+  claim result.is_sound(problem)
+
   var draft = Draft.empty(problem), best = Draft.empty(problem)
   try_all(problem, problem.entries.size, edit draft, edit best)
   best
@@ -81,11 +92,17 @@ fn best_of_all(problem: Problem) -> Draft {
 // Keeps adding the entry that does the most for each second that it takes. A promised song counts
 // as `weight` singer-seconds.
 fn fill(problem: Problem, edit draft: Draft, weight: F64, edit picker: Picker) {
+  proved require draft.is_sound(problem)
+  claim draft.is_sound(problem)
+
   while picker.best_rate(problem, draft, weight) is some(at) { draft.add(problem, at) }
 }
 
 // Goes on until no single addition, swap or change of key improves the draft.
 fn polish(problem: Problem, edit draft: Draft, edit picker: Picker) {
+  proved require draft.is_sound(problem)
+  claim draft.is_sound(problem)
+
   loop {
     before = draft.merit
     for song in 0..problem.song_count {
@@ -109,6 +126,8 @@ fn is_as_good(merit: Merit, other: Merit, singing_counts: Bool) -> Bool {
 }
 
 simd fn climb(problem: Problem, seed: u64, rounds: Int) -> Draft {
+  claim result.is_sound(problem)
+
   var rng = random.new(seed), picker = Picker(problem), shake = Shake(problem)
   var draft = Draft.empty(problem), trial = Draft.empty(problem)
   var screen = Screen(problem), idle_trials = 0
@@ -117,7 +136,11 @@ simd fn climb(problem: Problem, seed: u64, rounds: Int) -> Draft {
   // At first only promises count, which leaves the search free to wander among equal programs. Then
   // the weight varies, to bring in large songs that keep the promises just as well.
   for singing_counts in [false, true] {
+    invariant draft.is_sound(problem)
+
     for _ in 0..rounds {
+      invariant draft.is_sound(problem)
+
       if not singing_counts and draft.merit.promised_songs == problem.promised_songs { break }
       weight_bits = if singing_counts {
         rng.between(min_weight_bits, max_weight_bits)
@@ -149,6 +172,7 @@ simd fn climb(problem: Problem, seed: u64, rounds: Int) -> Draft {
 
 fn best_nearby(problem: Problem, rounds: Int) -> Draft {
   require not problem.entries.is_empty()
+  claim result.is_sound(problem)
 
   drafts = parallel.filled_by(starts, start => climb(problem, u64(start), rounds))
   drafts.max_by(draft => draft.merit) else panic("there's at least one start")

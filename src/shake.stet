@@ -13,6 +13,32 @@ pub type Shake {
   order: List<Size>,
   picks: List<Size>,
 }
+  claim every at, position in @order { position == at }
+
+// The drops are different entries that are sung. They include any for the forced entry's song, and
+// leave time for it.
+pub spec fn Shake.suits(self, draft: Draft, problem: Problem) -> Bool {
+  @forced < problem.entries.size
+    and @drop_count <= @drops.size
+    and are_drops(@drops[..@drop_count], problem.entries[@forced].song, draft, problem)
+    and draft.time_left + freed_by(@drops[..@drop_count], problem) >= problem.entries[@forced].cost
+}
+
+spec fn are_drops(drops: [Size], song: Int, draft: Draft, problem: Problem) -> Bool {
+  (every at in drops {
+    any own in draft.sung { own == at }
+  })
+    and (every j in 0..drops.size {
+      every i in 0..j { drops[i] != drops[j] }
+    })
+    and every own in draft.sung {
+      if problem.entries.get(own)?.song == song { drops.has(own) }
+    }
+}
+
+spec fn freed_by(drops: [Size], problem: Problem) -> Int {
+  drops.sum(at => problem.entries.get(at)?.cost else 0)
+}
 
 pub fn Shake.new(problem: Problem) -> Shake {
   zeros = List.filled(problem.song_count, Size(0))
@@ -24,6 +50,9 @@ pub inline fn Shake.dropped(self) -> [Size] { @drops[..@drop_count] }
 
 // Takes out the forced entry's song and up to three others, and then more if it needs room.
 pub inline fn Shake.draw(edit self, problem: Problem, draft: Draft, edit rng: Rng) {
+  proved require draft.is_sound(problem)
+  claim @suits(draft, problem)
+
   @forced = rng.below(problem.entries.size)
   (entry, sung) = (problem.entries[@forced], draft.sung[..])
   var time_left = draft.time_left - entry.cost, count: Size = 0
@@ -34,8 +63,25 @@ pub inline fn Shake.draw(edit self, problem: Problem, draft: Draft, edit rng: Rn
     (time_left, count) = (draft.time_left, 1)
   }
 
+  // These are the entries that haven't been dropped, in the order that they're drawn from.
+  spec var kept = if own < sung.size { sung.without(own) } else { sung }
   at_least = count + rng.below(4)
   while (count < sung.size) & ((count < at_least) | (time_left < 0)) {
+    invariant count <= @drops.size and kept.size == sung.size - count
+    invariant every i, left in kept {
+      if @order.get(i) is some(p) { sung.get(p + Int(p >= own)) == left }
+    }
+
+    invariant every j in 0..kept.size {
+      every i in 0..j { kept[i] != kept[j] }
+    }
+
+    invariant every left in kept { not @drops[..count].has(left) }
+    invariant are_drops(@drops[..count], entry.song, draft, problem)
+    invariant time_left == draft.time_left + freed_by(@drops[..count], problem) - entry.cost
+    invariant time_left == problem.budget - problem.cost_of(kept) - entry.cost
+    invariant every i, p in @order { p == i or (count <= @picks.size and @picks[..count].has(i)) }
+
     pick = rng.below(sung.size - count)
     position = @order[pick]
     @order[pick] = @order[sung.size - count - 1]
@@ -43,13 +89,32 @@ pub inline fn Shake.draw(edit self, problem: Problem, draft: Draft, edit rng: Rn
     (@picks[count], @drops[count]) = (pick, at)
     time_left += problem.entries[at].cost
     count += 1
+    spec kept = kept.swap_removed(pick)
   }
 
-  for pick in @picks[..count] { @order[pick] = pick }
+  for done, pick in @picks[..count] {
+    invariant every i, p in @order { p == i or @picks[done..count].has(i) }
+
+    @order[pick] = pick
+  }
+
   (@time_left, @drop_count) = (time_left, count)
 }
 
 pub fn Shake.apply(self, problem: Problem, edit draft: Draft) {
-  for at in @dropped() { draft.remove(problem, at) }
+  proved require draft.is_sound(problem) and @suits(draft, problem)
+  claim draft.is_sound(problem)
+
+  drops = @dropped()
+  for done, at in drops {
+    invariant draft.is_sound(problem)
+    invariant draft.time_left == old draft.time_left + freed_by(drops[..done], problem)
+    invariant every own: u32 {
+      draft.sung.has(own) == ((old draft.sung).has(own) and not drops[..done].has(own))
+    }
+
+    draft.remove(problem, at)
+  }
+
   draft.add(problem, @forced)
 }
