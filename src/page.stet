@@ -40,6 +40,12 @@ pub fn Page.add(edit self, text: [u8]) {
   })
 }
 
+pub fn Page.drop_last(edit self, count: Size) {
+  claim @text() == (old self).text()[..(old self).text().size - count]
+
+  @size -= count
+}
+
 // Texts with spare bytes after them, so that each can be copied in whole vectors.
 pub type Phrases {
   pub readonly bytes: List<u8> = List.filled(step, u8(0)),
