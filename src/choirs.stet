@@ -1,5 +1,6 @@
 // The choirs and their sections, read from a CSV file that has a row for each section.
 import csv
+import unicode
 import ./input { Mistake, Singers }
 import ./pitch { Pitch }
 import ./simple_csv
@@ -124,7 +125,7 @@ fn Builder.choir_of(edit self, row: Cells, line: Int) -> Size {
 
   name = input.read_name(row.choir, "choir", line)
   promise = row.promise(line)
-  choir = @choir_by_name.get_or_insert(input.name_key(name), @roster.choirs.size)
+  choir = @choir_by_name.get_or_insert(unicode.name_key(name), @roster.choirs.size)
   if choir == @roster.choirs.size {
     promised = promise else fail Mistake { line, message: "{name}'s first row needs its promise" }
     @roster.choirs.push(Choir { name, promised })
@@ -139,7 +140,7 @@ fn Builder.choir_of(edit self, row: Cells, line: Int) -> Size {
 fn Builder.name_and_voice(edit self, cell: Str, line: Int) -> (Text, Size) {
   if @spellings.get(cell) is some(known) { return known }
   name = input.read_name(cell, "section", line)
-  key = input.name_key(name)
+  key = unicode.name_key(name)
   voice = @voice_by_name.get_or_insert(key, @roster.voices.size)
   if voice == @roster.voices.size { @roster.voices.push(key) }
   @spellings[cell] = (name, voice)

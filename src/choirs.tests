@@ -19,6 +19,11 @@ test "a choir's rows needn't be together, and names ignore case" {
   expect roster.sections[1].range == roster.sections[0].range
 }
 
+test "a name is the same with its accents typed apart, but not without them" {
+  rows = ["Õie,3,Alto", "O\u{303}IE,,Bass", "Oie,1,Alto"].map(row => "{row},5,F3,A3,C5,E5\n")
+  expect parse(header + rows.join("")).sections.map(section => section.choir) == [0, 0, 1]
+}
+
 test "a spreadsheet's export is read, with its semicolons, extra columns and empty rows" {
   roster = parse(
     "\u{feff}Choir;Town;Section;Singers;Lowest;Easy_low;Easy_high;Highest;Promised\r\n"

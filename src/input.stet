@@ -38,30 +38,3 @@ pub fn read_name(text: Str, what: Str, line: Int) -> Text {
 
   name
 }
-
-// The keys of the Latin characters, none of which depends on the characters around it.
-const latin_keys: List<Char?> = List.filled_by(0x250, code => {
-  [key] = unicode.name_key("{try Char.of(u32(code))}").char_list() else return none
-  key
-})
-
-// This is `unicode.name_key`, but quicker for names in the Latin alphabet.
-pub fn name_key(name: Str) -> Text {
-  tested claim result == unicode.name_key(name)
-
-  trimmed = unicode.trim(name)
-  if trimmed.is_ascii() { return trimmed.lower_ascii() }
-  var key = ""
-  key.reserve(trimmed.size)
-  for c in trimmed.chars {
-    if c == ' ' {
-      key.push(' ')
-      continue
-    }
-
-    some(some(lower)) = latin_keys.get(Int(c)) else return unicode.name_key(name)
-    key.push_char(lower)
-  }
-
-  key
-}

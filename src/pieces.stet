@@ -1,9 +1,9 @@
 // Reads the two files on all cores, with the songs file cut into pieces between its songs.
 import cores
 import io
+import unicode
 import ./choirs { Roster }
 import ./festival { Festival }
-import ./input
 import ./songs { Song }
 
 // A heading is looked for only in this much of a line, so that a piece needn't read any more to see
@@ -87,7 +87,7 @@ pub fn read_festival(
   }
 
   for song in all_songs {
-    if not titles.add(input.name_key(song.title)) { return none }
+    if not titles.add(unicode.name_key(song.title)) { return none }
   }
 
   if all_songs.is_empty() { return none }

@@ -1,4 +1,5 @@
 // The songs and their parts, read from lines of the form "field: value".
+import unicode
 import ./input { Mistake, Singers }
 import ./notes { Note, max_seconds }
 import ./pitch { Key, Shift }
@@ -152,11 +153,11 @@ fn read_part(block: Block, tempo: Int, seconds: Seconds, edit profile: Profile) 
   require tempo >= 1
 
   name = input.read_name(block.heading.value, "part", block.heading.line)
-  var sung_by: List<Text> = [input.name_key(name)], needs: Singers = 1
+  var sung_by: List<Text> = [unicode.name_key(name)], needs: Singers = 1
   if block.find(:sung_by) is some(field) {
     sung_by = field.value.split(',')
       .list()
-      .map(voice => input.name_key(input.read_name(voice, "section", field.line)))
+      .map(voice => unicode.name_key(input.read_name(voice, "section", field.line)))
   }
 
   if block.find(:needs) is some(field) { needs = input.read_singers(field.value, field.line) }
@@ -194,7 +195,7 @@ fn read_song(block: Block, part_blocks: [Block], edit profile: Profile) -> Song 
   var parts = List<Part>(), names = Set<Text>()
   for part_block in part_blocks {
     part = read_part(part_block, tempo, seconds, edit profile)
-    if not names.add(input.name_key(part.name)) {
+    if not names.add(unicode.name_key(part.name)) {
       fail part_block.heading.mistake("this song already has a part called {part.name}")
     }
 
@@ -214,7 +215,7 @@ pub fn parse_some(text: Str) -> List<Song> fails Mistake {
     var end = at + 1
     while end < blocks.size and blocks[end].heading.kind is :part { end += 1 }
     song = read_song(blocks[at], blocks[at + 1..end], edit profile)
-    if not titles.add(input.name_key(song.title)) {
+    if not titles.add(unicode.name_key(song.title)) {
       fail blocks[at].heading.mistake("there's already a song called {song.title}")
     }
 
