@@ -49,6 +49,12 @@ fn Seating.seat_on_thinnest_part(edit self, at: Size) {
   @spare[part] += @candidates[at].singers
 }
 
+fn Seating.move(edit self, at: Size, part: Size) {
+  @spare[@part_of[at]] -= @candidates[at].singers
+  @spare[part] += @candidates[at].singers
+  @part_of[at] = part
+}
+
 // Tries to move a section of at least this size to the part. If that would leave its old part
 // short, another section has to replace it there first. This is an augmenting path, as in bipartite
 // matching, so if each part needs just one section, it succeeds whenever there's a way.
@@ -65,14 +71,62 @@ fn Seating.recruit(edit self, part: Size, at_least: Int, edit visited: [Bool]) -
 
     missed = singers - max(@spare[from], 0)
     if missed <= 0 or @recruit(from, missed, edit visited) {
-      @spare[from] -= singers
-      @spare[part] += singers
-      @part_of[at] = part
+      @move(at, part)
       return true
     }
   }
 
   false
+}
+
+// Moves each section that can be spared one step closer to a part that's short, and returns false
+// if none can. A part is one step further than another if it has a section that could go there.
+// Those distances never shrink, so this can't go round in circles.
+fn Seating.draw_toward(edit self, short: Size) -> Bool {
+  claim @follows(old self)
+
+  var distance = List<Int?>.filled(@spare.size, none), has_moved = false, is_last = false, step = 0
+  distance[short] = 0
+  while not is_last {
+    invariant @follows(old self)
+
+    is_last = true
+    for at in 0..@candidates.size {
+      invariant @follows(old self)
+
+      (singers, from) = (@candidates[at].singers, @part_of[at])
+      if (distance[from] else step + 1) <= step { continue }
+      closer = @choices_of(at).first_where(choice => distance[choice.part] == step) else continue
+      (distance[from], is_last) = (step + 1, false)
+      if @spare[from] >= singers and @spare[short] < 0 {
+        @move(at, closer.part)
+        has_moved = true
+      }
+    }
+
+    step += 1
+  }
+
+  has_moved
+}
+
+// Fills the parts that `recruit` couldn't, by letting several sections make up for one. It only
+// gets stuck if no part that could help has a section's worth to spare. So it succeeds whenever
+// some way leaves each part with one less than the largest section to spare.
+fn Seating.fill_in_steps(edit self) -> Bool {
+  claim @follows(old self)
+
+  for part in 0..@spare.size {
+    invariant @follows(old self)
+
+    while @spare[part] < 0 {
+      invariant @follows(old self)
+
+      if not @draw_toward(part) { return false }
+    }
+  }
+
+  true
 }
 
 // Returns a part for each candidate, from among its choices. `needs` has each part's fewest voices.
@@ -119,6 +173,12 @@ pub fn seat(candidates: [Candidate], choices: [Choice], needs: [Singers]) -> Lis
       var visited = List.filled(needs.size, false)
       if not seating.recruit(part, 1, edit visited) { break }
     }
+  }
+
+  if seating.spare.any(spare => spare < 0) {
+    // A key that still can't be sung keeps the seats that it had.
+    var trial = copy seating
+    if trial.fill_in_steps() { return trial.part_of }
   }
 
   seating.part_of

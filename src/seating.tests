@@ -60,3 +60,61 @@ test "every part gets a section if there's any way, and sections keep to their c
   needs = parts.map(part => Singers(1 + 2 * part))
   for at, part in seat_offers(offers, needs) { expect offers[at].parts.has(part) }
 }
+
+fn meets_needs(offers: [Offer], part_of: [Size], needs: [Singers]) -> Bool {
+  var voices = List.filled(needs.size, 0)
+  for at, part in part_of { voices[part] += offers[at].singers }
+  every part, least in needs { voices[part] >= least }
+}
+
+fn finds_a_way(offers: [Offer], needs: [Singers]) -> Bool {
+  meets_needs(offers, seat_offers(offers, needs), needs)
+}
+
+// Tries every way to seat the sections that come after those in `part_of`.
+fn has_a_way(offers: [Offer], needs: [Singers], part_of: [Size]) -> Bool {
+  next = offers.get(part_of.size) else return meets_needs(offers, part_of, needs)
+  next.parts.any(part => has_a_way(offers, needs, part_of + [part]))
+}
+
+test "with sections of one size, any needs are met if there's a way" (seed: u64) {
+  var rng = random.new(seed), offers = List<Offer>(), needs = List<Singers>()
+  (parts, singers) = (List.filled_by(rng.between(2, 4), part => Size(part)), rng.between(1, 5))
+  for _ in 0..rng.between(4, 8) {
+    offers.push(offer(singers, rng.sample(parts, rng.between(1, 2))))
+  }
+
+  for _ in parts { needs.push(rng.between(1, 3 * singers)) }
+  expect finds_a_way(offers, needs) == has_a_way(offers, needs, [])
+}
+
+test "several small sections can make up for a large one that's needed elsewhere" {
+  // The two large sections start on the second part, and nobody as large can replace them there.
+  offers = List.filled(2, offer(10, [0, 1]))
+    + List.filled(40, offer(2, [1, 2]))
+    + List.filled(300, offer(1, [2, 3]))
+  expect finds_a_way(offers, [1, 30, 200, 1])
+}
+
+test "with sections of any sizes, needs are met if some way leaves a section to spare" (seed: u64) {
+  var rng = random.new(seed), offers = List<Offer>()
+  parts = List.filled_by(rng.between(2, 5), part => Size(part))
+  var voices = List.filled(parts.size, 0)
+
+  // Sections come in groups along a chain of parts, the large at one end and the small at the
+  // other, since that's what the first seating does worst on. The way to seat them is drawn with
+  // them.
+  for part in parts {
+    singers = if rng.chance(0.8) { max(12 >> (2 * part), 1) } else { rng.between(1, 12) }
+    for _ in 0..(24 + rng.below(40 * part + 1)) / singers {
+      other = if rng.chance(0.98) { min(part + 1, parts.size - 1) } else { rng.below(parts.size) }
+      offers.push(offer(singers, if other == part { [part] } else { [part, other] }))
+      voices[part] += singers
+    }
+  }
+
+  largest = offers.map(one => Int(one.singers)).max() else 0
+  needs = voices.map(total => Singers(total - largest + 1))
+  expect finds_a_way(offers, needs)
+  expect finds_a_way(offers, needs.map(most => if most % 3 == 0 { Singers(1) } else { most }))
+}
