@@ -13,6 +13,7 @@ import ./lineup { Lineup, Seat }
 import ./notes { Note }
 import ./pitch { Shift }
 import ./songs { Part, Song }
+import ./survey { Version }
 import ./strain { Curve, is_within_limits, plain_strain }
 
 // The rows of scores are put together this many at a time.
@@ -146,13 +147,28 @@ simd fn put_seats(
   at
 }
 
+// The lineup is sound, and its seats add up to the piece's voices and strain.
+spec fn is_lineup_for(lineup: Lineup, piece: Version, festival: Festival, max_strain: Int) -> Bool {
+  opaque
+
+  piece.song < festival.songs.size
+    and lineup.key == piece.key
+    and lineup.is_sound(piece.casting(festival, max_strain))
+    and piece.has_seats(lineup.parts(), piece.casting(festival, max_strain))
+}
+
 fn write_seats<E>(
-  song: Song,
+  festival: Festival,
+  piece: Version,
   lineup: Lineup,
+  max_strain: Int,
   sections: Labels,
   edit page: Page,
   print: fn([u8]) fails E,
 ) {
+  proved require is_lineup_for(lineup, piece, festival, max_strain)
+
+  song = festival.songs[piece.song]
   var start = Labels {}, parts = Labels {}, writer = new_writer()
   start.push(key_cells(song, song.shifts[lineup.key], edit writer))
   for part in song.parts { parts.push(Cells.of(part.name, edit writer)) }
@@ -168,6 +184,21 @@ fn write_seats<E>(
   }
 }
 
+// Seats each section again, for a piece whose totals may have come from the vector code. The two
+// are only tested to share out the sections alike, so this makes sure that `parts` agrees with
+// `plan`.
+fn lineup_for(piece: Version, festival: Festival, max_strain: Int) -> Lineup {
+  proved require piece.is_right(festival, max_strain)
+  claim is_lineup_for(result, piece, festival, max_strain)
+
+  lineup = Lineup.of(festival.songs[piece.song], piece.key, festival.roster, max_strain)
+  if lineup.voices != piece.voices or lineup.strain() != piece.strain {
+    panic("the sections' parts don't add up to the program's totals")
+  }
+
+  lineup
+}
+
 // A lineup is large, so only this many are kept.
 const lineups_at_once = 8
 
@@ -178,16 +209,15 @@ pub fn write_parts<E>(
   max_strain: Int,
   print: fn([u8]) fails E,
 ) {
+  proved require every piece in program.pieces { piece.is_right(festival, max_strain) }
+
   sections = section_labels(festival.roster, with_singers: true)
   var page = Page()
   page.add("song,key,shift,choir,section,singers,part,strain\n")
   for pieces in program.pieces.chunks(lineups_at_once) {
-    lineups = parallel.map(
-      pieces,
-      piece => Lineup.of(festival.songs[piece.song], piece.key, festival.roster, max_strain),
-    )
+    lineups = parallel.map(pieces, piece => lineup_for(piece, festival, max_strain))
     for at, lineup in lineups {
-      write_seats(festival.songs[pieces[at].song], lineup, sections, edit page, print)
+      write_seats(festival, pieces[at], lineup, max_strain, sections, edit page, print)
     }
   }
 

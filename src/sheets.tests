@@ -1,7 +1,6 @@
 import random { Rng }
 import ./draft { Timing }
 import ./samples
-import ./survey
 
 const pieces_of_names: List<Text> = [
   "a", "Õie", "12", " ", ",", ";", "\"", "'", "=", "-", "+", "@", "ID", "sep=",
@@ -93,4 +92,9 @@ test "and they are when they take several pages" {
   var festival = any_festival(1, choir_count: 200)
   for edit song in festival.songs { song.title = "Long".repeat(300) }
   expect_plain_sheets(festival)
+}
+
+test "and at the ends of the scale, with scores of any size" (seed: u64) {
+  var rng = random.new(seed)
+  expect_plain_sheets(samples.any_extreme_festival(edit rng, choir_count: rng.between(1, 12)))
 }

@@ -38,6 +38,10 @@ pub spec fn Version.has_seats(self, seats: [Size?], casting: Casting) -> Bool {
 
 // All that `plan` and `keys` show of a song in one key is true of one way to seat the sections.
 pub spec fn Version.is_right(self, festival: Festival, max_strain: Int) -> Bool {
+  opaque
+
+  claim if result { @song < festival.songs.size }
+
   if @song >= festival.songs.size { return false }
   (song, casting) = (festival.songs[@song], @casting(festival, max_strain))
   song.shifts.get(@key) == @shift

@@ -92,6 +92,17 @@ test "and it does at the ends of the scale, with sections and notes of any size"
   expect_extreme_survey(seed, choir_count: [1, 2, 7, 20, 63, 64, 65][Int(seed % 7)])
 }
 
+test "and where a key's needs are only just met, or just missed" (seed: u64) {
+  var rng = random.new(seed)
+  var song = samples.any_song(edit rng, "Song", max_parts: 4, max_keys: 3)
+  roster = samples.any_roster(edit rng, rng.between(3, 30))
+  for at, voices in Lineup.of(song, 0, roster, 8000).voices {
+    song.parts[at].needs = max(voices + rng.between(-6, 6), 1)
+  }
+
+  expect_lineups(Festival { roster, songs: [song] }, 8000)
+}
+
 test "and on either side of a whole block of choirs" {
   set_time_limit(120s)
   choir_count = each(511, 512, 513, 1025)
