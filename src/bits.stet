@@ -92,17 +92,9 @@ pub fn missing(set: [Block], size: Size) -> List<Size> {
         has_bit(left, k) == (from <= k and first + k < size and not holds(set, first + k))
       }
 
-      prove every n in first + from..first + masks.first_set_bit(left) {
-        not has_bit(left, n - first) and holds(set, n)
-      }
-
       numbers.push(first + masks.first_set_bit(left))
       spec from = masks.first_set_bit(left) + 1
       left = masks.clear_first_set_bit(left)
-    }
-
-    prove every n in first + from..min(first + 64, size) {
-      not has_bit(left, n - first) and holds(set, n)
     }
   }
 

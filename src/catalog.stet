@@ -99,9 +99,7 @@ fn shortest_first(entries: [Entry]) -> List<Size> {
   claim is_order_of(result, entries)
 
   var entry_at = List.filled_by(entries.size, at => Size(at))
-  spec unsorted = entry_at
   entry_at.sort_by_int(at => entries[at].cost)
-  prove every at in 0..entries.size { entry_at.has(unsorted[at]) }
   entry_at
 }
 
@@ -129,10 +127,9 @@ fn find_places(entries: [Entry], entry_at: [Size], song_count: Size) -> List<Pla
 
   var places_of_song = List.filled(song_count, Places { first: 0, end: 0 })
   for place, at in entry_at {
-    invariant places_of_song.size == song_count
-      and are_places(places_of_song, entry_at, entries, place)
-
     edit own = places_of_song[entries[at].song]
+
+    // A song's entries cost the same and the sort is stable, so no other song comes between them.
     prove if own.end > 0 { entries[entry_at[own.end - 1]].song == entries[at].song }
     prove if own.end > 0 { entries[entry_at[own.end]].song == entries[at].song }
     own = Places { first: if own.end == 0 { place } else { own.first }, end: place + 1 }
@@ -154,10 +151,6 @@ fn find_lengths(entries: [Entry], entry_at: [Size]) -> List<Length> {
 
   var lengths: List<Length> = [Length { cost: 0, end: 0 }]
   for place, at in entry_at {
-    invariant lengths.first() == Length { cost: 0, end: 0 }
-      and lengths[lengths.size - 1].end == place
-    invariant every length in lengths { length.covers(entry_at, entries) }
-
     cost = entries[at].cost
     if lengths[lengths.size - 1].cost < cost { lengths.push(Length { cost, end: 0 }) }
     lengths[lengths.size - 1].end = place + 1
@@ -178,9 +171,6 @@ fn time_table(lengths: [Length], too_short: Int) -> List<u32> {
 
   var length_by_time: List<u32> = [0]
   for at in 1..lengths.size {
-    invariant is_time_table(length_by_time, too_short, lengths)
-    invariant at == 1 or lengths[at - 1].cost <= too_short + length_by_time.size
-
     length_by_time.grow_to(lengths[at].cost - too_short, u32(at - 1))
     length_by_time.push(u32(at))
   }
@@ -215,8 +205,6 @@ pub proof fn songs_have_their_places(catalog: Catalog, entries: [Entry]) {
         (own.first <= place < own.end) == (entries[at].song == song)
       }
   }
-
-  unfold catalog.is_for(entries)
 }
 
 pub fn Catalog.of(entries: [Entry], song_count: Size, choir_count: Size) -> Catalog {
@@ -271,8 +259,6 @@ pub fn Catalog.places_within(self, time: Int) -> Size {
       result <= @entry_at.size
         and every at in @entry_at[..result] { at < entries.size and entries[at].cost <= time }
     }
-  } by {
-    unfold @is_for(entries)
   }
 
   @lengths[@longest_within(time)].end

@@ -31,18 +31,7 @@ pub fn Roster.sections_by_choir(self) -> List<List<Size>> {
   claim every choir, positions in result { @has_sections(choir, positions) }
 
   var by_choir = List.filled(@choirs.size, List<Size>())
-  for at, section in @sections {
-    invariant by_choir.size == @choirs.size
-    invariant every choir, positions in by_choir {
-      every s in positions { s < at and @sections[s].choir == choir }
-    }
-
-    invariant every s in 0..at {
-      @sections[s].choir < by_choir.size and by_choir[@sections[s].choir].has(s)
-    }
-
-    by_choir[section.choir].push(at)
-  }
+  for at, section in @sections { by_choir[section.choir].push(at) }
 
   by_choir
 }

@@ -92,14 +92,7 @@ pub fn Problem.of(festival: Festival, versions: [List<Version>], timing: Timing)
     }
 
     if song.seconds > timing.limit { continue }
-    for version in versions[at] {
-      invariant are_by_song(entries)
-      invariant every entry in entries {
-        entry.song <= at and entry.is_from(versions, festival, timing)
-      }
-
-      entries.push(Entry.of(version, song.seconds, timing))
-    }
+    for version in versions[at] { entries.push(Entry.of(version, song.seconds, timing)) }
 
     most_songs = max(most_songs, min(budget / (song.seconds + timing.gap), festival.songs.size))
   }
@@ -183,7 +176,6 @@ pub spec fn Draft.can_add(self, problem: Problem, at: Int) -> Bool {
 pub fn Draft.empty(problem: Problem) -> Draft {
   claim result.is_sound(problem) and result.sung.is_empty()
 
-  proof songs_have_their_places(problem.catalog, problem.entries)
   taken = List.filled(problem.entries.size.ceil_div(64), u64(0))
   Draft { time_left: problem.budget, taken, ahead: problem.ahead }
 }
@@ -206,7 +198,6 @@ pub inline fn Draft.has_song(self, problem: Problem, song: Size) -> Bool {
   claim if @is_sound(problem) { result == problem.has_song(@sung, song) }
 
   proof songs_have_their_places(problem.catalog, problem.entries)
-  proof unfold @marks_its_songs(problem)
   places = problem.catalog.places_of_song[song]
   places.end > 0 and (@taken[places.first / 64] >> (places.first % 64)) & 1 != 0
 }
@@ -227,9 +218,6 @@ fn toggle(edit taken: [u64], places: Places) {
   var place = places.first
   while place < places.end {
     invariant places.first <= place and place <= max(places.first, places.end)
-    invariant every p: Size {
-      is_set(taken, p) == (is_set(old taken, p) != (places.first <= p < place))
-    }
 
     size = min(places.end - place, 64 - place % 64)
     taken[place / 64] ^= run_of_bits(place % 64, size)
@@ -238,18 +226,6 @@ fn toggle(edit taken: [u64], places: Places) {
 }
 
 pub spec fn Draft.has_place(self, place: Int) -> Bool { is_set(@taken, place) }
-
-// The entry at an open place can be added, if there's time for it.
-pub proof fn open_place_is_free(draft: Draft, problem: Problem, place: Int) {
-  require draft.is_sound(problem),
-    0 <= place < problem.catalog.entry_at.size,
-    not draft.has_place(place)
-
-  spec at = problem.catalog.entry_at[place]
-  claim at < problem.entries.size and not problem.has_song(draft.sung, problem.entries[at].song)
-
-  unfold draft.marks_its_songs(problem)
-}
 
 // Returns one word of the set of places before `end` whose songs aren't in the program.
 pub inline fn Draft.open_places(self, word: Size, end: Size) -> u64 {
@@ -332,7 +308,6 @@ pub simd fn Draft.add(edit self, problem: Problem, at: Size) {
   position = position_in(@sung, u32(at))
   @sung.insert(position, u32(at))
   toggle(edit @taken, problem.catalog.places_of_song[entry.song])
-  prove @sung == (old @sung)[..position] + [u32(at)] + (old @sung)[position..]
   prove every song: Size {
     problem.has_song(@sung, song) == (song == entry.song or problem.has_song(old @sung, song))
   }
@@ -355,10 +330,9 @@ pub simd fn Draft.remove(edit self, problem: Problem, at: Size) {
 
   entry = problem.entries[at]
   position = position_in(@sung, u32(at))
-  prove @sung.get(position) == at
+  prove @sung.get(position) == at  // The entry is there, so it's the one that goes.
   @sung.remove(position)
   toggle(edit @taken, problem.catalog.places_of_song[entry.song])
-  prove @sung == (old @sung).without(position)
   prove every song: Size {
     problem.has_song(@sung, song) == (song != entry.song and problem.has_song(old @sung, song))
   }

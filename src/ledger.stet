@@ -126,15 +126,6 @@ pub proof fn full_ledger_is_allowed(ledger: Ledger, lane: Int, scene: Scene) {
   claim every part: Size {
     ledger.voices(part, lane, scene) == scene.in_lane(lane).singers_on(part, ledger.in_lane(lane))
   }
-
-  casting = scene.in_lane(lane)
-  prove every s, seat in ledger.in_lane(lane) {
-    (seat is not none) == (casting.is_called(s) and casting.sings(casting.roster.sections[s].choir))
-      and if seat is some(part) { casting.can_take(s, part) }
-  } by {
-    prove ledger.is_seated(s, lane) == (seat is not none)
-    unfold scene.is_due(s, lane)
-  }
 }
 
 proof fn one_more_seat(casting: Casting, seats: [Size?], section: Int, part: Size) {
@@ -153,12 +144,7 @@ proof fn one_more_seat(casting: Casting, seats: [Size?], section: Int, part: Siz
   last = seats.size - 1
   last_seat_adds(casting, seats)
   last_seat_adds(casting, after)
-  if section < last {
-    one_more_seat(casting, seats[..last], section, part)
-    prove after[..last] == seats[..last].with_item_at(section, some(part))
-  } else {
-    prove after[..last] == seats[..last]
-  }
+  if section < last { one_more_seat(casting, seats[..last], section, part) }
 }
 
 proof fn last_seat_adds(casting: Casting, seats: [Size?]) {

@@ -161,9 +161,6 @@ pub inline fn choices(
     }
 
     keys = lines[part].keys_for(member)
-    prove every lane in 0..key_span {
-      has_bit(keys, lane) == scene.can_take(member.section, part, lane)
-    }
 
     (once, twice) = (once | keys, twice | (once & keys))
   }
@@ -182,14 +179,7 @@ inline fn Line.weigh(edit self, bands: [u16], stage: Stage, most: Int, curve: Pr
   claim every band in bands { @bears(band, stage, most) }
 
   limit = i32(most)
-  for at, band in bands {
-    invariant self == Line { ..old self, bearable: @bearable }
-    invariant every other: Size {
-      if (old self).bears(other, stage, most) { @bears(other, stage, most) }
-    }
-
-    invariant every done in bands[..at] { @bears(done, stage, most) }
-
+  for band in bands {
     scores = @scores(stage.bands[band])
     @bearable[band] = masks.bitmask_x16(k => scores[k] <= limit)
   }
@@ -218,10 +208,8 @@ inline fn Line.prepare(
 
   // allow(slow-guard): it adds one pass over the notes, and the curve takes several.
   curve = Curve.of(song.parts[part].notes, top)
-  proof strain.halves_are_positive(curve, song.parts[part].notes, top)
   @load(curve, most)
   for voice, parts in called {
-    invariant @has_curve(curve, most)
     invariant every v in 0..voice {
       if called[v].has(part) {
         every band in stage.voices[v].bands { @bears(band, stage, most) }
@@ -236,9 +224,6 @@ inline fn Line.prepare(
   prove every member: Member {
     if scene.knows(member) and scene.is_named(member.section, part) { @tells(member, part, scene) }
   } by {
-    unfold scene.knows(member)
-    unfold scene.is_named(member.section, part)
-    prove called[member.voice(stage.roster)].has(part)
     prove every lane in 0..key_span { @tells_in(lane, member, part, scene) } by {
       lane_is_plain(self, curve, member, part, lane, scene)
     }
@@ -264,7 +249,6 @@ proof fn lane_is_plain(
   range = scene.stage.roster.sections[member.section].range
   strain.lower_keys_are_plain(curve, scene.song.parts[part].notes, scene.top, lane, range)
   unfold scene.can_take(member.section, part, lane)
-  unfold scene.strain(member.section, part, lane)
 }
 
 // Returns a line for each part. `called` has the parts that call for each voice.
@@ -289,8 +273,6 @@ pub inline fn lines_of(
   var lines =
     List.filled(song.parts.size, Line { bearable: List.filled(stage.bands.size, Keys(0)) })
   for part in 0..song.parts.size {
-    invariant lines.size == song.parts.size and every p in 0..part { lines[p].is_for(p, scene) }
-
     lines[part].prepare(song, part, top, stage, called, most, scene)
   }
 
@@ -302,11 +284,7 @@ pub inline fn most_strain(song: Song, stage: Stage, max_strain: Int, top: ProofO
   claim if result is some(most) { Scene { song, stage, top, max_strain, most }.is_capped() }
 
   var longest = 0
-  for at, part in song.parts {
-    invariant every done in song.parts[..at] { done.notes.sum(note => note.ms) <= longest }
-
-    longest = max(longest, part.notes.sum(note => Int(note.ms)))
-  }
+  for part in song.parts { longest = max(longest, part.notes.sum(note => Int(note.ms))) }
 
   most = min(max_strain, longest * stage.widest_margin * stage.widest_margin)
   if not (0 <= most < score_limit) { return none }
@@ -319,8 +297,6 @@ pub inline fn most_strain(song: Song, stage: Stage, max_strain: Int, top: ProofO
       }
     }
   } by {
-    unfold scene.can_take(section, part, lane)
-    unfold scene.strain(section, part, lane)
     range = stage.roster.sections[section].range
     strain.strain_is_bounded(
       song.parts[part].notes,

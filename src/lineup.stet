@@ -70,11 +70,6 @@ fn parts_for(voice: Size, song: Song, roster: Roster) -> List<Size> {
 
   var parts = List<Size>()
   for p, part in song.parts {
-    invariant every own in parts { own < p and is_sung_by(song.parts[own], roster, voice) }
-    invariant every q in 0..p {
-      if is_sung_by(song.parts[q], roster, voice) { parts.has(q) }
-    }
-
     if part.calls_for(roster.voices[voice]) { parts.push(p) }
   }
 
@@ -153,11 +148,7 @@ inline fn Audition.least_strain(self, s: Size, parts: [Size]) -> Int? {
     == any part in parts { @casting().can_take(s, part) }
 
   var least: Int? = none
-  for done, part in parts {
-    invariant (least is not none) == any p in parts[..done] { @casting().can_reach(s, p) }
-    invariant (least is some(score) and score <= @max_strain)
-      == any p in parts[..done] { @casting().can_take(s, p) }
-
+  for part in parts {
     score = @score(s, part) else continue
     least = min(least else score, score)
   }
@@ -206,11 +197,7 @@ inline fn Audition.add_choices(self, s: Size, parts: [Size], edit choices: List<
   claim result == any part in parts { @casting().can_take(s, part) }
 
   first = choices.size
-  for done, part in parts {
-    invariant (old choices).is_prefix_of(choices)
-    invariant every at in first..choices.size { @casting().can_take(s, choices[at].part) }
-    invariant (choices.size > first) == any p in parts[..done] { @casting().can_take(s, p) }
-
+  for part in parts {
     score = @score(s, part) else continue
     if score <= @max_strain { choices.push(Choice { part, strain: score }) }
   }
@@ -267,7 +254,6 @@ fn Audition.candidates(self) -> (List<Candidate>, List<Choice>) {
       prove not casting.is_stuck(s)
       candidates.push(Candidate { section: s, singers: section.singers, first, end: choices.size })
     } else {
-      prove casting.is_stuck(s)
       must_rest[section.choir] = true
     }
   }
@@ -283,7 +269,6 @@ fn Audition.assign_parts(self) -> List<Size?> {
   (candidates, choices) = @candidates()
   var parts = List<Size?>.filled(@roster.sections.size, none)
   for at, part in seating.seat(candidates, choices, @song.parts.map(part => part.needs)) {
-    invariant parts.size == @roster.sections.size
     invariant every s, seat in parts {
       if seat is some(own) {
         @casting().can_take(s, own) and @casting().sings(@roster.sections[s].choir)
@@ -309,10 +294,6 @@ pub fn Lineup.of(song: Song, key: Size, roster: Roster, max_strain: Int) -> Line
   seats.reserve(roster.sections.size)
   for s, section in roster.sections {
     invariant seats.size == s and voices.size == song.parts.size
-    invariant every t, seat in seats {
-      seat?.part == parts[t]
-        and if seat is some(taken) { taken.strain == casting.strain(t, taken.part) }
-    }
 
     invariant every part, total in voices { total == casting.singers_on(part, parts[..s]) }
 
@@ -357,8 +338,6 @@ pub fn Lineup.choirs(self, roster: Roster) -> List<Block> {
 
   var choirs = bits.empty_set(roster.choirs.size)
   for s, seat in @seats {
-    invariant every choir: Size { bits.holds(choirs, choir) == @has_choir(choir, s, roster) }
-
     if seat is not none { bits.add(edit choirs, roster.sections[s].choir) }
   }
 

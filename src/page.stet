@@ -187,7 +187,6 @@ proof fn leading_is_decimal(digits: [Int], zeros: Int, count: Int) {
 
   if count > zeros + 1 {
     leading_is_decimal(digits, zeros, count - 1)
-    prove number / 10 == leading(digits, count - 1) and number % 10 == digits[count - 1]
   } else {
     prove every n in 0..=zeros { leading(digits, n) == 0 }
   }
@@ -207,7 +206,6 @@ proof fn eight_digits(digits: [Int], zeros: Int, number: Int) {
   claim every at in 0..8 - zeros { decimal(number)[at] == '0' + digits[zeros + at] }
 
   leading_is_decimal(digits, zeros, 8)
-  unfold leading(digits, 8) 9
 }
 
 pub inline fn put_number(number: Int, edit out: [u8], edit at: Size) {
@@ -216,7 +214,6 @@ pub inline fn put_number(number: Int, edit out: [u8], edit at: Size) {
   if 0 <= number < 100_000_000 {
     (digits, size) = digits_of(u64(number))
     out.store_le64(at, digits)
-    prove every k in 0..8 { out[at + k] == byte_in(digits, k) }
     at += size
   } else {
     text = "{number}"

@@ -1,7 +1,7 @@
 // Picks the entry to add to a draft, from all those that it has room for.
 import masks
 import ./catalog { Rates, lanes }
-import ./draft { Draft, Problem, open_place_is_free }
+import ./draft { Draft, Problem }
 import ./gains { Gains }
 
 // Rates are first worked out as F32s, which are off by less than one part in a million.
@@ -69,8 +69,6 @@ pub simd fn Picker.best_rate(edit self, problem: Problem, draft: Draft, weight: 
   near_top = top * nearly
   var best: Size = 0, best_rate = 0.0, is_found = false
   for word in 0..places.ceil_div(64) {
-    invariant if is_found { draft.can_add(problem, best) }
-
     rates = @rates[4 * word..][..4]
     var left: u64 = 0
     for row in 0..4 {
@@ -83,7 +81,6 @@ pub simd fn Picker.best_rate(edit self, problem: Problem, draft: Draft, weight: 
       invariant are_open(left, word, places, draft)
 
       place = 64 * word + masks.first_set_bit(left)
-      proof open_place_is_free(draft, problem, place)
       at = catalog.entry_at[place]
       entry = problem.entries[at]
       rate = (weight * F64(@gains.at(place)) + entry.singing) / F64(entry.cost)
@@ -109,15 +106,12 @@ pub fn Picker.best_merit(edit self, problem: Problem, draft: Draft) -> Size? {
 
   var best: Size = 0, best_gain = -1, best_singing = F32(0)
   for word in reverse 0..places.ceil_div(64) {
-    invariant if best_gain >= 0 { draft.can_add(problem, best) }
-
     var left = draft.open_places(word, places)
     while left != 0 {
       invariant if best_gain >= 0 { draft.can_add(problem, best) }
       invariant are_open(left, word, places, draft)
 
       place = word * 64 + masks.first_set_bit(left)
-      proof open_place_is_free(draft, problem, place)
       left = masks.clear_first_set_bit(left)
       (gain, singing) = (@gains.at(place), problem.catalog.singing[place / lanes][place % lanes])
       if (gain < best_gain) | ((gain == best_gain) & (singing < best_singing)) { continue }

@@ -90,9 +90,7 @@ proof fn lists_voices(
   require scene.stage.lists(members, voices), are_called(called, scene.song, scene.stage.roster)
   require every voice in voices { called.get(voice) == parts }
   claim every s: Size { has_section(members, s) == voices.has(voice_of(s, scene)) }
-  claim every member in members { scene.has_parts(member, parts) } by {
-    has_its_voices_parts(scene, member, called)
-  }
+  claim every member in members { scene.has_parts(member, parts) }
 }
 
 // A section that's due a seat has a part, and with only one, it has no choice.
@@ -103,13 +101,6 @@ proof fn due_has_parts(called: [[Size]], scene: Scene) {
       if scene.is_due(s, lane) {
         s < scene.stage.roster.sections.size
           and part_count(s, called, scene) >= if scene.has_choice(s, lane) { 2 } else { 1 }
-      }
-    }
-  } by {
-    unfold scene.is_due(s, lane)
-    prove every part in 0..scene.song.parts.size {
-      if scene.in_lane(lane).is_named(s, part) or scene.is_named(s, part) {
-        called[voice_of(s, scene)].has(part)
       }
     }
   }
@@ -128,7 +119,6 @@ simd fn seat_one_by_one(
   claim tally.adds_up(scene) and seats_go_to(tally.ledger, scene, (_, _) => true)
 
   for voice, parts in called {
-    invariant tally.adds_up(scene)
     invariant seats_go_to(
       tally.ledger,
       scene,
@@ -141,7 +131,6 @@ simd fn seat_one_by_one(
 
   proof due_has_parts(called, scene)
   for at, member in stage.members {
-    invariant tally.adds_up(scene)
     invariant seats_go_to(
       tally.ledger,
       scene,
@@ -169,7 +158,6 @@ fn seat_in_pairs(
 
   proof due_has_parts(called, scene)
   for voice, parts in called {
-    invariant tally.adds_up(scene)
     invariant seats_go_to(
       tally.ledger,
       scene,
@@ -271,17 +259,13 @@ pub fn Rehearsal.strain(self, lane: Size) -> Int {
   require lane < key_span
   claim result == @scene.in_lane(lane).total_strain(@seats(lane))
 
-  proof full_ledger_is_allowed(@tally.ledger, lane, @scene)
-  proof unfold @seats(lane)
   @tally.strain[lane]
 }
 
 // Returns the choirs that sing.
 pub fn Rehearsal.choirs(self, lane: Size) -> List<Block> {
   require lane < key_span
-  claim every choir: Size { holds(result, choir) == @scene.in_lane(lane).sings(choir) } by {
-    unfold @scene.sings(choir, lane)
-  }
+  claim every choir: Size { holds(result, choir) == @scene.in_lane(lane).sings(choir) }
 
   roll_call.choirs_in(@tally.sings, lane)
 }

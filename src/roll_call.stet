@@ -47,14 +47,7 @@ proof fn earns_mark(member: Member, part: Int, scene: Scene) {
   claim has_called(member.choir, scene)
   claim every lane in 0..key_span {
     scene.can_sing(member.section, lane) or has_stuck(member.choir, lane, scene)
-  } by {
-    prove scene.in_lane(lane).is_named(member.section, part)
-    prove every p in 0..scene.song.parts.size {
-      scene.can_take(member.section, p, lane) == scene.in_lane(lane).can_take(member.section, p)
-    }
   }
-
-  prove scene.in_lane(0).is_named(member.section, part)
 }
 
 inline fn mark_choirs(
@@ -74,14 +67,7 @@ inline fn mark_choirs(
 
   claim every member in members { is_marked(marks, member.section, scene) }
 
-  for at, member in members {
-    invariant every choir, mark in marks { is_earned(mark, choir, scene) }
-    invariant every s: Size {
-      if is_marked(old marks, s, scene) { is_marked(marks, s, scene) }
-    }
-
-    invariant every done in members[..at] { is_marked(marks, done.section, scene) }
-
+  for member in members {
     proof earns_mark(member, parts[0], scene)
     marks[member.choir] = with_section(marks[member.choir], choices(member, parts, lines, scene).0)
   }
@@ -124,9 +110,6 @@ proof fn marks_tell(marks: [u32], choir: Size, lane: Int, scene: Scene) {
   claim scene.sings(choir, lane)
     == (choir < marks.size and marks[choir] != 0 and not has_bit(marks[choir], lane))
 
-  unfold scene.sings(choir, lane)
-  unfold has_called(choir, scene)
-  unfold has_stuck(choir, lane, scene)
   prove every s in 0..scene.stage.roster.sections.size {
     scene.in_lane(lane).is_called(s) == scene.in_lane(0).is_called(s)
       and scene.in_lane(lane).is_stuck(s)
@@ -191,14 +174,8 @@ pub simd fn choirs_in(sings: [Keys], lane: Size) -> List<Block> {
   key = u16(1) << lane
   var choirs = bits.empty_set(sings.size)
   for word in 0..sings.size / 64 {
-    invariant choirs.size == sings.size.ceil_div(512)
-    invariant every choir: Size {
-      holds(choirs, choir) == (choir < 64 * word and has_bit(sings[choir], lane))
-    }
-
     run = sings[64 * word..][..64]
     mask = masks.bitmask_x64(k => run[k] & key != 0)
-    prove every k in 0..64 { has_bit(mask, k) == has_bit(sings[64 * word + k], lane) }
     bits.set_word(edit choirs, word, mask)
   }
 

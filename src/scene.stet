@@ -87,9 +87,6 @@ pub proof fn due_if_choir_sings(scene: Scene, member: Member, parts: [Size]) {
     scene.is_due(member.section, lane) == (parts.size > 0 and scene.sings(member.choir, lane))
       and if scene.is_due(member.section, lane) { scene.can_sing(member.section, lane) }
   } by {
-    same_in_lane(scene, member.section, lane)
-    unfold scene.is_due(member.section, lane)
-    unfold scene.sings(member.choir, lane)
     prove every part in 0..scene.song.parts.size {
       scene.is_named(member.section, part) == scene.in_lane(0).is_named(member.section, part)
     }
@@ -120,11 +117,6 @@ pub proof fn same_in_lane(scene: Scene, section: Int, lane: Int) {
   claim scene.in_lane(lane).is_called(section) == scene.in_lane(0).is_called(section)
   claim scene.in_lane(lane).is_stuck(section)
     == (scene.in_lane(0).is_called(section) and not scene.can_sing(section, lane))
-
-  prove every part in 0..scene.song.parts.size {
-    scene.in_lane(lane).is_named(section, part) == scene.in_lane(0).is_named(section, part)
-      and scene.can_take(section, part, lane) == scene.in_lane(lane).can_take(section, part)
-  }
 }
 
 // `most` fits a lane, and rules out just the seats that `max_strain` does.

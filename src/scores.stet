@@ -196,14 +196,12 @@ fn Strains.column(self, cells: Cells, notes: [Note], shift: Shift, roster: Roste
   (count, stride) = (2 * @ranges.size + 2, (score_size + cells.bare.size).round_up(step))
   var joints = List.filled(count * stride, u8(0)), joint_sizes = List.filled(count, u32(0))
   for at in 0..count {
-    invariant joints.size == count * stride and joint_sizes.size == count
     invariant every done in 0..at {
       if @ending(done, curve, cells.starts_quotes) is some(ending) {
         has_joint(joints, joint_sizes, stride, done, ending + cells.bare)
       }
     }
 
-    prove every done in 0..at { done * stride + stride <= at * stride }
     joint_sizes[at] =
       u32(@put_joint(at, cells, curve, edit joints[at * stride..at * stride + stride]))
   }

@@ -136,11 +136,7 @@ simd fn climb(problem: Problem, seed: u64, rounds: Int) -> Draft {
   // At first only promises count, which leaves the search free to wander among equal programs. Then
   // the weight varies, to bring in large songs that keep the promises just as well.
   for singing_counts in [false, true] {
-    invariant draft.is_sound(problem)
-
     for _ in 0..rounds {
-      invariant draft.is_sound(problem)
-
       if not singing_counts and draft.merit.promised_songs == problem.promised_songs { break }
       weight_bits = if singing_counts {
         rng.between(min_weight_bits, max_weight_bits)

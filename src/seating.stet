@@ -63,8 +63,6 @@ fn Seating.recruit(edit self, part: Size, at_least: Int, edit visited: [Bool]) -
 
   visited[part] = true
   for at in 0..@candidates.size {
-    invariant @follows(old self)
-
     (singers, from) = (@candidates[at].singers, @part_of[at])
     if visited[from] or singers < at_least { continue }
     if not @choices_of(at).any(choice => choice.part == part) { continue }
@@ -88,12 +86,8 @@ fn Seating.draw_toward(edit self, short: Size) -> Bool {
   var distance = List<Int?>.filled(@spare.size, none), has_moved = false, is_last = false, step = 0
   distance[short] = 0
   while not is_last {
-    invariant @follows(old self)
-
     is_last = true
     for at in 0..@candidates.size {
-      invariant @follows(old self)
-
       (singers, from) = (@candidates[at].singers, @part_of[at])
       if (distance[from] else step + 1) <= step { continue }
       closer = @choices_of(at).first_where(choice => distance[choice.part] == step) else continue
@@ -117,11 +111,7 @@ fn Seating.fill_in_steps(edit self) -> Bool {
   claim @follows(old self)
 
   for part in 0..@spare.size {
-    invariant @follows(old self)
-
     while @spare[part] < 0 {
-      invariant @follows(old self)
-
       if not @draw_toward(part) { return false }
     }
   }
@@ -145,9 +135,6 @@ pub fn seat(candidates: [Candidate], choices: [Choice], needs: [Singers]) -> Lis
   spec empty = seating
   var flexible = List<Size>()
   for at, candidate in candidates {
-    invariant seating.follows(empty)
-    invariant every done in 0..at { seating.is_seated(done) or flexible.has(done) }
-
     if candidate.end - candidate.first > 1 {
       flexible.push(at)
     } else {
@@ -168,8 +155,6 @@ pub fn seat(candidates: [Candidate], choices: [Choice], needs: [Singers]) -> Lis
     invariant seating.follows(seated)
 
     while seating.spare[part] < 0 {
-      invariant seating.follows(seated)
-
       var visited = List.filled(needs.size, false)
       if not seating.recruit(part, 1, edit visited) { break }
     }

@@ -92,11 +92,7 @@ pub inline fn Shake.draw(edit self, problem: Problem, draft: Draft, edit rng: Rn
     spec kept = kept.swap_removed(pick)
   }
 
-  for done, pick in @picks[..count] {
-    invariant every i, p in @order { p == i or @picks[done..count].has(i) }
-
-    @order[pick] = pick
-  }
+  for pick in @picks[..count] { @order[pick] = pick }
 
   (@time_left, @drop_count) = (time_left, count)
 }

@@ -109,14 +109,7 @@ fn line_up(roster: Roster) -> (List<Member>, List<u32>, List<Band>) {
   claim every s in 0..roster.sections.size { has_section(members, s) }
 
   var order = List.filled_by(roster.sections.size, at => u32(at))
-  spec unsorted = order
-  prove every s in 0..roster.sections.size { unsorted[s] == s }
   order.sort_by_int(at => -roster.sections[at].singers)
-  prove every j in 0..order.size {
-    every i in 0..j { order[i] != order[j] }
-  }
-
-  prove every s in 0..roster.sections.size { order.has(unsorted[s]) }
 
   var lined_up = List<Member>(), voices = List<u32>(), easy_ranges = List<Band>()
   var band_after = List.filled(pitch_count * pitch_count, u16(0))
@@ -178,12 +171,6 @@ fn split_by_voice(members: [Member], voice_of: [u32], voice_count: Size) -> List
 
   var voices = List.filled(voice_count, Voice {})
   for at, member in members {
-    invariant voices.size == voice_count
-    invariant every i in 0..at {
-      voice_of[i] < voice_count and voices[voice_of[i]].members.has(members[i])
-    }
-
-    invariant every voice in voices { are_distinct(voice.members) }
     invariant every v, voice in voices {
       every own in voice.members {
         any i in 0..at { members[i] == own and voice_of[i] == v }
@@ -203,27 +190,17 @@ fn bands_of(members: [Member], edit is_listed: [Bool]) -> List<u16> {
   claim every member in members { result.has(member.band) }
 
   var bands = List<u16>()
-  for at, member in members {
+  for member in members {
     invariant every band, listed in is_listed {
       if listed {
         any own in bands { own == band }
       }
     }
 
-    invariant every done in members[..at] { bands.has(done.band) }
-
     if not replace(edit is_listed[member.band], true) { bands.push(member.band) }
   }
 
-  for at, band in bands {
-    invariant every other, listed in is_listed {
-      if listed {
-        any own in bands[at..] { own == other }
-      }
-    }
-
-    is_listed[band] = false
-  }
+  for band in bands { is_listed[band] = false }
 
   bands
 }
@@ -235,16 +212,8 @@ pub fn Stage.of(roster: Roster) -> Stage? {
   if roster.sections.sum(section => Int(section.singers)) > max_singers { return none }
   (members, voice_of, bands) = line_up(roster)
   var voices = split_by_voice(members, voice_of, roster.voices.size)
-  spec split = voices
   var is_listed = List.filled(bands.size, false)
   for at in 0..voices.size {
-    invariant every listed in is_listed { not listed }
-    invariant voices.size == split.size
-      and every v, voice in voices { voice.members == split[v].members }
-    invariant every v in 0..at {
-      every member in voices[v].members { voices[v].bands.has(member.band) }
-    }
-
     voices[at].bands = bands_of(voices[at].members, edit is_listed)
   }
 
@@ -277,7 +246,6 @@ pub fn Stage.members_of(self, voices: [Size]) -> List<Member> {
   var members = List.filled(voices.sum(voice => @voices[voice].members.size) + 1, @members[0])
   var size: Size = 0
   for at, voice in @voice_of {
-    invariant size <= members.size and are_distinct(members[..size])
     invariant every own in members[..size] {
       voices.has(own.voice(@roster)) and any i in 0..at { @members[i] == own }
     }

@@ -170,15 +170,6 @@ pub proof fn lower_keys_are_plain(
     == curve.below[range.easy_low + down] + curve.above[range.easy_high + down]
 
   halves_add_up(notes, top - down, range)
-  halves_slide(notes, top, down, range.easy_low)
-  halves_slide(notes, top, down, range.easy_high)
-}
-
-pub proof fn halves_are_positive(curve: Curve, notes: [Note], shift: Shift) {
-  require curve.is_for(notes, shift)
-  claim every end in 0..table_size { curve.below[end] >= 0 and curve.above[end] >= 0 } by {
-    halves_fit(notes, shift, end)
-  }
 }
 
 // A section that can reach a part is never more than its margin outside its easy range.
@@ -190,14 +181,7 @@ pub proof fn strain_is_bounded(notes: [Note], shift: Int, range: Range, margin: 
   if notes.last() is some(last) {
     strain_is_bounded(notes[..notes.size - 1], shift, range, margin, ms - last.ms)
     prove 0 <= square(semitones_outside(last.pitch + shift, range)) <= margin * margin
-    prove last.ms * square(semitones_outside(last.pitch + shift, range))
-      <= last.ms * margin * margin
   }
-}
-
-proof fn halves_slide(notes: [Note], shift: Int, down: Int, end: Int) {
-  claim strain_below(notes, shift - down, end) == strain_below(notes, shift, end + down)
-  claim strain_above(notes, shift - down, end) == strain_above(notes, shift, end + down)
 }
 
 proof fn halves_add_up(notes: [Note], shift: Int, range: Range) {

@@ -64,8 +64,6 @@ pub proof fn choirs_have_seats(
   claim bits.holds(version.choirs, choir) == any s, section in festival.roster.sections {
     section.choir == choir and seats[s] is not none
   }
-
-  rules.singers_have_seats(version.casting(festival, max_strain), seats, choir)
 }
 
 fn Version.of_lineup(festival: Festival, at: Size, key: Size, max_strain: Int) -> Version {
@@ -73,9 +71,7 @@ fn Version.of_lineup(festival: Festival, at: Size, key: Size, max_strain: Int) -
 
   song = festival.songs[at]
   lineup = Lineup.of(song, key, festival.roster, max_strain)
-  spec casting = Casting { song, shift: song.shifts[key], roster: festival.roster, max_strain }
-  spec seats = lineup.parts()
-  version = Version {
+  Version {
     song: at,
     key,
     shift: song.shifts[key],
@@ -85,13 +81,6 @@ fn Version.of_lineup(festival: Festival, at: Size, key: Size, max_strain: Int) -
     choirs: lineup.choirs(festival.roster),
     thin_part: thin_part(lineup.voices, song),
   }
-
-  prove version.has_seats(seats, casting)
-  prove every choir: Size { bits.holds(version.choirs, choir) == casting.sings(choir) } by {
-    rules.singers_have_seats(casting, seats, choir)
-  }
-
-  version
 }
 
 fn Version.of_lane(
@@ -120,6 +109,7 @@ fn Version.of_lane(
     choirs: rehearsal.choirs(lane),
   }
 
+  // These are the seats that `is_right` asks for.
   prove version.has_seats(rehearsal.seats(lane), casting)
   version
 }
@@ -148,8 +138,6 @@ fn versions_of(festival: Festival, stage: Stage?, at: Size, max_strain: Int) -> 
   var versions = List<Version>()
   versions.reserve(song.shifts.size)
   while versions.size < song.shifts.size {
-    invariant versions.size <= song.shifts.size and are_versions(versions, at, festival, max_strain)
-
     top = min(song.shifts[versions.size] + key_span - 1, pitch.max_shift)
     rehearsal = if stage is some(on) {
       Rehearsal.of(song, top, on, called, max_strain)

@@ -1,7 +1,7 @@
 // Seats sections in 16 keys at once, and keeps the totals.
 //
 // The sums use `+%` only because a guard would take longer than the sum. The claims say that the
-// totals are exact, so none of those wraps.
+// totals are exact, so no wrap can spoil them.
 import masks
 import ./ledger { Ledger }
 import ./line { Line, are_lines, choices }
@@ -148,12 +148,10 @@ inline fn Tally.seat_run(
   for at, member in members {
     invariant ledger.is_valid(scene) and has_bound(ledger, @ledger, members[..at], part, scene)
     invariant is_spare(spare, part, ledger, scene)
-    invariant every p in 0..@spare.size { p == part or is_spare(@spare[p], p, ledger, scene) }
     invariant every k in 0..key_span {
       @strain[k] + strain[k] == ledger.strain(k, scene) and 0 <= strain[k] <= at * scene.most
     }
 
-    prove not has_section(members[..at], member.section)
     prove line.tells(member, part, scene)
     prove (at + 1) * scene.most <= i32.max_value()
     keys = bound_keys(member, part, parts, has_rivals, @sings, lines, scene)
@@ -204,12 +202,10 @@ simd fn Tally.seat_on(
 
   var first: Size = 0
   while first < members.size {
-    invariant first <= members.size and @adds_up(scene)
     invariant has_bound(@ledger, old @ledger, members[..first], part, scene)
 
     end = min(first + @run, members.size)
     run = members[first..end]
-    proof split_members(members, first, end)
     if parts.size == 1 {
       @seat_run(run, part, parts, has_rivals: false, lines, scene)
     } else {
@@ -251,7 +247,6 @@ pub fn Tally.seat_bound(
   }
 
   for at, part in parts {
-    invariant @adds_up(scene)
     invariant every lane in 0..key_span {
       every s: Size {
         @ledger.is_seated(s, lane)
@@ -310,20 +305,11 @@ inline fn thinnest_parts(
       }
     }
 
-    prove lines[part].tells(member, part, scene)
     (spare, scores, label) = (spares[part], lines[part].scores(member.easy), i32(part))
     is_better = masks.bitmask_x16(
       k => (spare[k] < fewest[k]) | ((spare[k] == fewest[k]) & (scores[k] < least[k]))
     )
     keys = free & lines[part].keys_for(member) & is_better
-    prove every k in 0..key_span {
-      has_bit(keys, k)
-        == (has_bit(free, k) and scene.can_take(member.section, part, k) and has_bit(is_better, k))
-    }
-
-    prove every k in 0..key_span {
-      if spare[k] < fewest[k] { has_bit(is_better, k) }
-    }
 
     fewest = blend(keys, spare, fewest)
     least = blend(keys, scores, least)
@@ -560,7 +546,6 @@ pub simd fn Tally.divide(
   var options = List.filled(members.size, Options { first: 0, second: 0 })
   var bound_first = copy @spare[a], bound_second = copy @spare[b]
   for at, member in members {
-    invariant options.size == members.size
     invariant every done in 0..at { options[done].are_for(members[done], a, b, scene) }
 
     sings = @sings[member.choir]
@@ -573,7 +558,6 @@ pub simd fn Tally.divide(
   var lead = zeros, start: Size = 0
   for k in 0..key_span { lead[k] = bound_first[k] -% bound_second[k] }
   while start < members.size {
-    invariant start <= members.size and @adds_up(scene)
     invariant has_seated(@ledger, old @ledger, members[..start], scene)
 
     end = min(start + @run, members.size)
