@@ -457,13 +457,14 @@ inline fn Options.choose(
   free_singers = blend(@first & @second, [singers; key_span], zeros)
 
   // If the second part is the easier, a lead of 0 is enough to send the member there.
-  is_ahead = masks.bitmask_x16(k => lead[k] > (on_second[k] -% on_first[k]) >> 31)
+  var bar = zeros
+  for k in 0..key_span { bar[k] = (on_second[k] -% on_first[k]) >> 31 }
+  is_ahead = masks.bitmask_x16(k => lead[k] > bar[k])
+
+  // The next member waits for this, and without AVX-512 it's quicker to compare than to use the
+  // mask.
   for k in 0..key_span {
-    lead[k] = if (is_ahead >> k) & 1 != 0 {
-      lead[k] -% free_singers[k]
-    } else {
-      lead[k] +% free_singers[k]
-    }
+    lead[k] = if lead[k] > bar[k] { lead[k] -% free_singers[k] } else { lead[k] +% free_singers[k] }
   }
 
   second = @second & (is_ahead | ~@first)
