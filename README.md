@@ -88,26 +88,41 @@ Those times are with the output thrown away. A file or a pipe adds 0.1 to 0.3 s 
 long program with a promise that can't be kept takes two or three times as long to plan.
 
 ## What's proved, and what isn't
-The proofs cover the values that are worked out from the two files. Reading the files, which includes
-adding up a part's time on each pitch, and printing the results are only tested.
+The proofs start from the choirs and songs as they were read, and hold for any of those. The rules
+that they use are written out in src/rules.stet and at the top of src/strain.stet.
 
-Proved:
-- The tables that the vector code makes for a part give exactly the strain that a plain calculation
-  does. They call it out of reach just when a note is outside the section's limits.
-- The program has no song twice, and has the right running time.
-- The program's shortfalls are all the choirs below their promise and no others, each with its number
-  of songs, given which choirs sing in each song.
+Proved, for every key that `keys` shows and every song that `plan` or `parts` does:
+- The voices on each part, the singers and the strain are exactly the plain totals of one way to seat
+  the sections, in which nobody is counted twice. No sum in the vector code spoils them by wrapping.
+- In that seating, a section is only on a part that names it in `sung by`, has no note outside its
+  limits, and is within `--max-strain`.
+- A choir counts as singing just when one of its sections has a seat. Then all of its sections that
+  the song calls for have one.
+- A choir rests only if the song calls for none of its sections, or for one that can take no part.
+  The reason that `plan` gives is true.
+- A key is marked as short of voices just when that seating leaves a part below its `needs`.
 
-Checked on every run, with a proof that the check isn't skipped:
-- The program fits its time limit and uses only allowed keys, and the voices shown on each part are
-  at least those that it needs.
-- `parts` puts no section on a part that has a note outside its limits.
+Proved of the program:
+- It fits its time limit, with the gaps, and has the right running time.
+- It has no song twice, and each is in an allowed key, with the voices that each part needs.
+- Its shortfalls are all the choirs below their promise and no others, each with its number of songs.
 
-Only tested, by examples, by plain versions on generated festivals, and by a script on a festival of
-1,000 choirs:
-- The voices, total strain and resting choirs that `plan` and `keys` show. They come from vector code
-  that tries all of a song's keys at once, and are compared with the section-by-section lineup that
-  `parts` prints. So for those two commands, it's only tested that no section is counted outside its
-  limits and that the totals add up.
-- That each row of `strain` has the score that belongs to it.
-- `sung by`, `--max-strain`, the sharing out of sections among parts, and how good the program is.
+Proved of `strain`:
+- The rows for a part in a key end, byte for byte, in each section's plain score, in the order of the
+  sections. They say "out of reach" just when a note is outside that section's limits.
+
+None of those rests on a check at run time. This one does, with a proof that it isn't skipped:
+- The seats that `parts` prints add up to the voices and strain that `plan` shows, and so meet
+  `needs`. They're worked out by different code, which is only tested to choose alike.
+
+The proofs are about runs that finish. They don't rule out every panic, such as for an index that's
+out of range. These are only tested, by examples, by plain versions on generated festivals, and by a
+script on a festival of 1,000 choirs:
+- Reading the files and the options, which includes matching names and adding up a part's time on
+  each pitch.
+- Printing, apart from the scores above. That includes the names in each row of `strain`, that it goes
+  through every song, key and part, and the count under "Choirs" in `keys`.
+- Which part a section gets when it could take several, and that a way to meet `needs` is found when
+  NOTES.md says that it is.
+- The best key, how good the program is, why a song is left out, and how many songs are within a
+  choir's reach. An empty program would satisfy the proofs.
