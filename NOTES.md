@@ -18,6 +18,8 @@
 4. The program fits its time limit, with the gaps between songs.
 5. Every choir that's left below its promised number of songs is named, and no other.
 6. A song is sung at most once, in a key that's allowed, and with the voices that each part needs.
+7. A section is only counted on a part that names it, and within `--max-strain`.
+8. A choir is credited with a song just when it has a section on a part, and rests only for cause.
 
 ## Other rules that a user would notice
 - Songs are listed in the order of the songs file. No running order is suggested.

@@ -101,6 +101,7 @@ Proved, for every key that `keys` shows and every song that `plan` or `parts` do
 - A choir rests only if the song calls for none of its sections, or for one that can take no part.
   The reason that `plan` gives is true.
 - A key is marked as short of voices just when that seating leaves a part below its `needs`.
+- The seats that `parts` is given to print keep those rules too, and each has its plain strain.
 
 Proved of the program:
 - It fits its time limit, with the gaps, and has the right running time.
@@ -121,7 +122,7 @@ script on a festival of 1,000 choirs:
 - Reading the files and the options, which includes matching names and adding up a part's time on
   each pitch.
 - Printing, apart from the scores above. That includes the names in each row of `strain`, that it goes
-  through every song, key and part, and the count under "Choirs" in `keys`.
+  through every song, key, part and run of sections, and the count under "Choirs" in `keys`.
 - Which part a section gets when it could take several, and that a way to meet `needs` is found when
   NOTES.md says that it is.
 - The best key, how good the program is, why a song is left out, and how many songs are within a
