@@ -135,6 +135,48 @@ test "keys compares a song's keys" with scenarios {
   })
 }
 
+test "a song is sung if two sections only have to change places" with scenarios {
+  with_tool(() => {
+    write_file(
+      "c",
+      """
+        choir,promised,section,singers,lowest,easy_low,easy_high,highest
+        Kaja,1,Alto,30,F3,A3,C5,E5
+        Õie,1,Alto,20,F3,A3,C5,E5
+        Leelo,1,Alto,20,F3,A3,C5,E5
+        """,
+    )
+    write_file(
+      "s",
+      """
+        song: Koit
+        length: 2:00
+        tempo: 60
+        key: C
+        part: Alto 1
+        sung by: Alto
+        needs: 35
+        notes: E4:2
+        part: Alto 2
+        sung by: Alto
+        needs: 25
+        notes: C4:2
+        """,
+    )
+    expect run_command("plan c s --time 2m").stdout == """
+      The best program has 1 song, and takes 2:00 of 2:00.
+
+      1. Koit in C, 2:00
+        70 singers from 3 choirs, with a strain of 0
+        Alto 1: 40, Alto 2: 30
+        No choir rests.
+
+      Every choir sings as many songs as it was promised.
+
+      """
+  })
+}
+
 test "a section's name that's in only one file gets a warning" with scenarios {
   with_tool(() => {
     write_file("s", songs_text.replace("Bass", "Basses"))
