@@ -1,8 +1,8 @@
-import random
-import ./choirs { Range }
+import random { Rng }
+import ./choirs { Range, Roster }
 import ./notes { Note, max_ms }
 import ./samples
-import ./songs
+import ./songs { Song }
 
 // Returns the best shift for a song of one note.
 fn best_shift(note: Str, allowed: Str) -> Shift? {
@@ -134,5 +134,69 @@ test "an ordinary song is settled by the vector code, with no need for a whole l
   for song in festival.songs {
     called = lineup.parts_by_voice(song, festival.roster)
     expect Rehearsal.of(song, 3, stage, called, 120_000) is some(held) and held.is_settled(3)
+  }
+}
+
+// Returns each singing section's size, and the parts that it can take.
+fn plain_offers(song: Song, shift: Int, roster: Roster) -> List<(Int, List<Int>)> {
+  var offers = List<(Int, List<Int>)>()
+  for section in roster.sections {
+    if not samples.plain_choir_sings(song, shift, roster, section.choir, 8000) { continue }
+    var parts = List<Int>()
+    for at, part in song.parts {
+      strain = samples.plain_strain(part.notes, shift, section.range) else continue
+      if strain <= 8000 and samples.plain_calls(part, section.name) { parts.push(at) }
+    }
+
+    if not parts.is_empty() { offers.push((section.singers, parts)) }
+  }
+
+  offers
+}
+
+// Tries every way to seat the sections.
+fn can_meet(offers: [(Int, List<Int>)], edit needs: [Int]) -> Bool {
+  (singers, parts) = offers.first() else return needs.all(voices => voices <= 0)
+  for part in parts {
+    needs[part] -= singers
+    is_met = can_meet(offers[1..], edit needs)
+    needs[part] += singers
+    if is_met { return true }
+  }
+
+  false
+}
+
+// In its first key, the song needs every voice of one way to seat the sections.
+fn any_tight_festival(edit rng: Rng, section_count: Size) -> Festival {
+  var song = samples.any_song(edit rng, "Song", max_parts: 4, max_keys: 3)
+  var roster = samples.any_roster(edit rng, choir_count: section_count)
+  roster.sections.truncate(section_count)
+  for edit section in roster.sections {
+    section.singers = rng.between(3, 40)
+    if rng.chance(0.8) {
+      section.range = Range { lowest: 50, easy_low: 53, easy_high: 67, highest: 70 }
+    }
+  }
+
+  var voices = List.filled(song.parts.size, 0)
+  for (singers, parts) in plain_offers(song, song.shifts[0], roster) {
+    voices[parts[rng.below(parts.size)]] += singers
+  }
+
+  for at, total in voices { song.parts[at].needs = max(total, 1) }
+  Festival { roster, songs: [song] }
+}
+
+test "a key can be sung just when some way to seat the sections meets its needs" (seed: u64) {
+  var rng = random.new(seed)
+  var festival = any_tight_festival(edit rng, section_count: rng.between(3, 8))
+  for edit part in festival.songs[0].parts { part.needs = max(part.needs + rng.between(-2, 1), 1) }
+
+  song = festival.songs[0]
+  var needs = song.parts.map(part => Int(part.needs))
+  for version in survey(festival, 8000, (take all) => all)[0] {
+    offers = plain_offers(song, version.shift, festival.roster)
+    expect version.is_singable() == can_meet(offers, edit needs)
   }
 }
