@@ -30,9 +30,10 @@
 - Names are matched whatever their case. A section's name that's in only one file gets a warning.
 - A section is never split. One that can take several parts goes where the fewest voices are to
   spare, even if another part would strain it less. Balance counts no further, so use `needs` for it.
-- A way to share out the sections is found if there's one that leaves each part with as many voices to
-  spare as the largest section has. It's also found if each part needs one voice, or the sections are
-  all of one size. A tighter way may be missed, and the key is then treated as one that can't be sung.
+- A way to share out the sections is found if there is one, unless the search for it gives up, and the
+  key is then treated as one that can't be sung. It's always found if some way leaves each part with as
+  many voices to spare as the largest section has, if each part needs one voice, or if the sections are
+  all of one size.
 - A choir is credited with a song even if the song calls for only some of its sections.
 - Strain is limited for each song, and not over the whole program.
 - A broken promise or an empty program is a result, and exits with 0.

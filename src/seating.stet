@@ -1,5 +1,7 @@
 // Shares out a song's sections among its parts, where a section may be able to take several.
+import graph { Graph }
 import ./input { Singers }
+import ./tight_fit { Mover }
 
 pub data Choice { part: Size, strain: Int }
 
@@ -107,13 +109,46 @@ fn Seating.draw_toward(edit self, short: Size) -> Bool {
 // Fills the parts that `recruit` couldn't, by letting several sections make up for one. It only
 // gets stuck if no part that could help has a section's worth to spare. So it succeeds whenever
 // some way leaves each part with one less than the largest section to spare.
-fn Seating.fill_in_steps(edit self) -> Bool {
+fn Seating.fill_in_steps(edit self) {
   claim @follows(old self)
 
   for part in 0..@spare.size {
     while @spare[part] < 0 {
-      if not @draw_toward(part) { return false }
+      if not @draw_toward(part) { break }
     }
+  }
+}
+
+// Gives each part a label, which it shares with the parts that it competes with for sections, even
+// by way of others.
+fn Seating.group_parts(self) -> List<u32> {
+  var links = List<(Int, Int)>()
+  for at in 0..@candidates.size {
+    choices = @choices_of(at)
+    for choice in choices[1..] { links.push((choices[0].part, choice.part)) }
+  }
+
+  rivals = Graph.from_edges(@spare.size, links) else panic("each choice is one of the parts")
+  rivals.connected_components().labels
+}
+
+// Seats again, by a search, each group of parts that still has a short one. Returns false if one
+// has to stay short. `flexible` has the candidates that have a choice, from the largest down.
+fn Seating.fill_by_search(edit self, flexible: [Size]) -> Bool {
+  claim @follows(old self)
+
+  if @spare.all(spare => spare >= 0) { return true }
+  group_of = @group_parts()
+  for group in 0..@spare.size {
+    var spare =
+      List.filled_by(@spare.size, part => if group_of[part] == group { @spare[part] } else { 0 })
+    if spare.all(voices => voices >= 0) { continue }
+
+    members = flexible.filter(at => group_of[@part_of[at]] == group)
+    for at in members { spare[@part_of[at]] -= @candidates[at].singers }
+    movers = members.map(at => Mover { singers: @candidates[at].singers, choices: @choices_of(at) })
+    :found(picks) = tight_fit.find(movers, spare) else return false
+    for turn, at in members { @move(at, @choices_of(at)[picks[turn]].part) }
   }
 
   true
@@ -163,7 +198,8 @@ pub fn seat(candidates: [Candidate], choices: [Choice], needs: [Singers]) -> Lis
   if seating.spare.any(spare => spare < 0) {
     // A key that still can't be sung keeps the seats that it had.
     var trial = copy seating
-    if trial.fill_in_steps() { return trial.part_of }
+    trial.fill_in_steps()
+    if trial.fill_by_search(flexible) { return trial.part_of }
   }
 
   seating.part_of
