@@ -20,6 +20,7 @@
 6. A song is sung at most once, in a key that's allowed, and with the voices that each part needs.
 7. A section is only counted on a part that names it, and within `--max-strain`.
 8. A choir is credited with a song just when it has a section on a part, and rests only for cause.
+9. A key is only ruled out if no way to seat the sections meets its needs. A key in doubt is named.
 
 ## Other rules that a user would notice
 - Songs are listed in the order of the songs file. No running order is suggested.
@@ -30,10 +31,9 @@
 - Names are matched whatever their case. A section's name that's in only one file gets a warning.
 - A section is never split. One that can take several parts goes where the fewest voices are to
   spare, even if another part would strain it less. Balance counts no further, so use `needs` for it.
-- A way to share out the sections is found if there is one, unless the search for it gives up, and the
-  key is then treated as one that can't be sung. It's always found if some way leaves each part with as
-  many voices to spare as the largest section has, if each part needs one voice, or if the sections are
-  all of one size.
+- A way to share out the sections is always found if there's one that leaves each part with as many
+  voices to spare as the largest section has, if each part needs one voice, or if the sections are all
+  of one size. A tighter way is searched for, and only then can a key be left in doubt.
 - A choir is credited with a song even if the song calls for only some of its sections.
 - Strain is limited for each song, and not over the whole program.
 - A broken promise or an empty program is a result, and exits with 0.

@@ -67,12 +67,15 @@ The songs are in a text file, where a line that starts with `#` is a comment.
   comfortable pitches. A section can take a part if every note is within its limits, and the notes'
   strain adds up to at most `--max-strain`. That's 120000 by default, or 30 seconds at two semitones.
 - A **choir rests** if the song calls for none of its sections, or for one that can take no part.
-- A **key can be sung** if every part has the voices that it needs.
+- A **key can be sung** if the sections can be shared out so that every part has the voices that it
+  needs. Where many parts compete for nearly every voice, the search for a way may give up. That key is
+  **in doubt**: it isn't used, and `plan` and `keys` say that another seating might meet its needs.
+  Lowering a part's `needs` a little usually settles it.
 - The **best program** gives the most promised songs. Ties go to the most singers times seconds, then
   the least strain, and then the least transposing.
 
-With up to 200,000 candidate programs it tries them all, and says "The best program". Otherwise it
-searches, and says "The best program that was found", since a better one may exist.
+With up to 200,000 candidate programs it tries them all, and says "The best program". With more, or
+if a key is in doubt, it says "The best program that was found", since a better one may exist.
 
 ## Speed
 On four cores with AVX-512, for festivals that `bench/make_festival.py FOLDER CHOIRS SONGS` writes:
@@ -123,7 +126,7 @@ script on a festival of 1,000 choirs:
   each pitch.
 - Printing, apart from the scores above. That includes the names in each row of `strain`, that it goes
   through every song, key, part and run of sections, and the count under "Choirs" in `keys`.
-- Which part a section gets when it could take several, and that a way to meet `needs` is found when
-  NOTES.md says that it is.
+- Which part a section gets when it could take several, and that no other seating would meet the
+  `needs` of a key that's ruled out.
 - The best key, how good the program is, why a song is left out, and how many songs are within a
   choir's reach. An empty program would satisfy the proofs.

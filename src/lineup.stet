@@ -32,6 +32,8 @@ pub type Lineup {
   pub readonly seats: List<Seat?>,
   // For each part, its singers.
   pub readonly voices: List<Int>,
+  // A part is short, but other seats might have met every need.
+  pub readonly is_in_doubt: Bool,
 }
 
 pub spec fn Lineup.parts(self) -> [Size?] { @seats.map(seat => seat?.part) }
@@ -262,13 +264,14 @@ fn Audition.candidates(self) -> (List<Candidate>, List<Choice>) {
   (candidates, choices)
 }
 
-// Returns each section's part, if it sings.
-fn Audition.assign_parts(self) -> List<Size?> {
-  claim @casting().allows(result)
+// Returns each section's part, if it sings, and whether the key is in doubt.
+fn Audition.assign_parts(self) -> (List<Size?>, Bool) {
+  claim @casting().allows(result.0)
 
   (candidates, choices) = @candidates()
+  seats = seating.seat(candidates, choices, @song.parts.map(part => part.needs))
   var parts = List<Size?>.filled(@roster.sections.size, none)
-  for at, part in seating.seat(candidates, choices, @song.parts.map(part => part.needs)) {
+  for at, part in seats.parts {
     invariant every s, seat in parts {
       if seat is some(own) {
         @casting().can_take(s, own) and @casting().sings(@roster.sections[s].choir)
@@ -280,7 +283,7 @@ fn Audition.assign_parts(self) -> List<Size?> {
     parts[candidates[at].section] = part
   }
 
-  parts
+  (parts, seats.is_in_doubt)
 }
 
 pub fn Lineup.of(song: Song, key: Size, roster: Roster, max_strain: Int) -> Lineup {
@@ -289,7 +292,7 @@ pub fn Lineup.of(song: Song, key: Size, roster: Roster, max_strain: Int) -> Line
   claim result.key == key and result.is_sound(casting)
 
   audition = Audition(song, song.shifts[key], roster, max_strain)
-  parts = audition.assign_parts()
+  (parts, is_in_doubt) = audition.assign_parts()
   var seats = List<Seat?>(), voices = List.filled(song.parts.size, 0)
   seats.reserve(roster.sections.size)
   for s, section in roster.sections {
@@ -308,7 +311,7 @@ pub fn Lineup.of(song: Song, key: Size, roster: Roster, max_strain: Int) -> Line
   }
 
   prove seats.map(seat => seat?.part) == parts
-  Lineup { key, seats, voices }
+  Lineup { key, seats, voices, is_in_doubt }
 }
 
 pub fn Lineup.singers(self) -> Int { @voices.sum() }

@@ -67,12 +67,12 @@ fn run(command: Command) {
   match command {
     :plan(choirs_file, songs_file, options) => {
       festival = read_festival(choirs_file, songs_file)
-      versions = survey.shortlist(festival, options.max_strain)
-      chosen = program.plan(festival, versions, options.timing(), options.max_strain)
+      shortlist = survey.shortlist(festival, options.max_strain)
+      chosen = program.plan(festival, shortlist, options.timing(), options.max_strain)
       io.with_stdout(
         add => report.write_plan(
           festival,
-          versions,
+          shortlist,
           chosen,
           options.timing(),
           options.max_strain,
@@ -82,8 +82,8 @@ fn run(command: Command) {
     }
     :parts(choirs_file, songs_file, options) => {
       festival = read_festival(choirs_file, songs_file)
-      versions = survey.shortlist(festival, options.max_strain)
-      chosen = program.plan(festival, versions, options.timing(), options.max_strain)
+      shortlist = survey.shortlist(festival, options.max_strain)
+      chosen = program.plan(festival, shortlist, options.timing(), options.max_strain)
       io.with_stdout(add => sheets.write_parts(festival, chosen, options.max_strain, add))
     }
     :keys(choirs_file, songs_file, options) => {

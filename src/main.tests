@@ -177,6 +177,44 @@ test "a song is sung if two sections only have to change places" with scenarios 
   })
 }
 
+test "a key that the search can't settle is said to be in doubt" with scenarios {
+  with_tool(() => {
+    // Four parts need an odd number with none to spare, and only one section's size is odd.
+    sizes = List.filled_by(100, at => 4 + 2 * (at % 19)) + [1]
+    rows = List.filled_by(sizes.size, at => "Choir {at},0,Alto,{sizes[at]},F3,A3,C5,E5\n")
+    write_file("c", "{choirs_text.lines()[0]}\n{rows.join("")}")
+
+    var song = "song: Koit\nlength: 2:00\ntempo: 60\nkey: C\nallowed: C +12\n"
+    for at, needs in [401, 401, 401, 401, sizes.sum() - 1604] {
+      song.add("part: Alto {at + 1}\nsung by: Alto\nneeds: {needs}\nnotes: A4:1\n")
+    }
+
+    write_file("s", song)
+    expect run_command("plan c s --time 2m").stdout == """
+      The best program that was found has 0 songs, and takes 0:00 of 2:00.
+
+      Songs left out:
+        Koit  no key is known to have enough voices
+
+      Keys that weren't used, though another seating might meet their needs:
+        Koit in C
+
+      Every choir sings as many songs as it was promised.
+
+      """
+
+    keys = run_command("keys c s").stdout.lines().map(line => "{line}")
+    expect keys[2].ends_with(" needs 401, which another seating might meet")
+    expect keys[3].ends_with("  Alto 1 needs 401")
+
+    // A part that nobody can sing settles it.
+    write_file("s", "{song}part: Low\nsung by: Alto\nnotes: C2:1\n")
+    settled = run_command("plan c s --time 2m").stdout
+    expect settled.starts_with("The best program has 0 songs")
+    expect settled.contains("Koit  too few voices on a part, in every allowed key\n\nEvery choir")
+  })
+}
+
 test "a section's name that's in only one file gets a warning" with scenarios {
   with_tool(() => {
     write_file("s", songs_text.replace("Bass", "Basses"))

@@ -5,7 +5,7 @@ import ./draft { Problem, Timing }
 import ./festival { Festival }
 import ./search
 import ./songs { Song }
-import ./survey { Version, is_shortlist }
+import ./survey { Shortlist, Version, is_shortlist }
 
 // A choir that sings fewer songs than it was promised.
 pub data Shortfall { choir: Size, sings: Int }
@@ -93,16 +93,12 @@ fn find_shortfalls(festival: Festival, pieces: [Version], max_strain: Int) -> Li
   shortfalls
 }
 
-// `versions` is the festival's shortlist, for this `max_strain`.
-pub fn plan(
-  festival: Festival,
-  versions: [List<Version>],
-  timing: Timing,
-  max_strain: Int,
-) -> Program {
-  proved require is_shortlist(versions, festival, max_strain)
+// The shortlist is the festival's, for this `max_strain`.
+pub fn plan(festival: Festival, shortlist: Shortlist, timing: Timing, max_strain: Int) -> Program {
+  proved require is_shortlist(shortlist.versions, festival, max_strain)
   claim result.is_right(festival, timing, max_strain)
 
+  versions = shortlist.versions
   problem = Problem.of(festival, versions, timing)
   found = search.search(problem)
 
@@ -125,5 +121,5 @@ pub fn plan(
 
   seconds = running_time(festival.songs, pieces, timing.gap)
   shortfalls = find_shortfalls(festival, pieces, max_strain)
-  Program { pieces, seconds, shortfalls, is_best: found.is_best }
+  Program { pieces, seconds, shortfalls, is_best: found.is_best and not shortlist.has_doubts() }
 }

@@ -8,7 +8,7 @@ import ./lineup { Audition }
 import ./page { Page, Phrases, put_spaces, put_span }
 import ./program { Program }
 import ./songs { Song }
-import ./survey { Version, are_versions }
+import ./survey { Shortlist, Version, are_versions }
 
 fn clock(seconds: Int) -> Text {
   (hours, minutes, rest) = (seconds / 3600, seconds / 60 % 60, (seconds % 60).zero_pad(2))
@@ -70,6 +70,7 @@ fn key_table(festival: Festival, versions: [Version], max_strain: Int) -> Text {
 
     if version.thin_part is some(thin) {
       text.add("  {song.parts[thin].name} needs {song.parts[thin].needs}")
+      if version.is_in_doubt { text.add(", which another seating might meet") }
     } else if best == version.key {
       text.add("  best")
     }
@@ -182,7 +183,7 @@ fn add_piece(festival: Festival, roll: Roll, piece: Version, max_strain: Int, ed
   roll.add_resting(Audition(song, shift, festival.roster, max_strain), resting, edit page)
 }
 
-fn add_left_out(festival: Festival, versions: [List<Version>], program: Program, edit page: Page) {
+fn add_left_out(festival: Festival, shortlist: Shortlist, program: Program, edit page: Page) {
   chosen = Set.of(program.pieces.map(piece => piece.song))
   var titles = Names {}, left_out = List<Size>()
   for at, song in festival.songs {
@@ -192,10 +193,26 @@ fn add_left_out(festival: Festival, versions: [List<Version>], program: Program,
 
   if left_out.is_empty() { return }
   page.add("\nSongs left out:\n")
-  reasons = Phrases.of(["no time for it\n", "too few voices on a part, in every allowed key\n"])
+  reasons = Phrases.of([
+    "no time for it\n",
+    "too few voices on a part, in every allowed key\n",
+    "no key is known to have enough voices\n",
+  ])
   titles.add_table(2, left_out, reasons.longest, edit page, (row, edit out, edit at) => {
-    reasons.put(Int(versions[left_out[row]].is_empty()), edit out, edit at)
+    (versions, doubts) = (shortlist.versions[left_out[row]], shortlist.doubts[left_out[row]])
+    reason = if not versions.is_empty() { 0 } else if doubts.is_empty() { 1 } else { 2 }
+    reasons.put(reason, edit out, edit at)
   })
+}
+
+fn add_doubts(songs: [Song], shortlist: Shortlist, edit page: Page) {
+  if not shortlist.has_doubts() { return }
+  page.add("\nKeys that weren't used, though another seating might meet their needs:\n")
+  for at, shifts in shortlist.doubts {
+    if shifts.is_empty() { continue }
+    keys = shifts.map(shift => songs[at].key.label_after(shift))
+    page.add("  {songs[at].title} in {keys.join(", ")}\n")
+  }
 }
 
 // The songs within a choir's reach tell the committee whether more time could help it.
@@ -236,10 +253,10 @@ fn add_shortfalls(
   )
 }
 
-// `versions` is the shortlist that the program was chosen from, for this `max_strain`.
+// The program was chosen from this shortlist, with this `max_strain`.
 pub fn write_plan<E>(
   festival: Festival,
-  versions: [List<Version>],
+  shortlist: Shortlist,
   program: Program,
   timing: Timing,
   max_strain: Int,
@@ -258,7 +275,8 @@ pub fn write_plan<E>(
     page.print_if_full(print)
   }
 
-  add_left_out(festival, versions, program, edit page)
-  add_shortfalls(festival.roster, roll, versions, program, edit page)
+  add_left_out(festival, shortlist, program, edit page)
+  add_doubts(festival.songs, shortlist, edit page)
+  add_shortfalls(festival.roster, roll, shortlist.versions, program, edit page)
   print(page.text())
 }

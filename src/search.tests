@@ -66,7 +66,7 @@ test "trying every program finds the best that the rules allow" (seed: u64, limi
   festival = samples.any_festival(edit rng, choir_count: 6, song_count: 4)
   versions = survey.survey(festival, max_strain, (take all) => all)
   timing = Timing { limit, gap: gap % 16 }
-  shortlist = survey.shortlist(festival, max_strain)
+  shortlist = survey.shortlist(festival, max_strain).versions
   problem = Problem.of(festival, shortlist, timing)
   best = best_of_all(problem)
   expect plain_merit(festival, versions, timing, keys_of(best, problem)) == best.merit
@@ -81,7 +81,7 @@ test "the local search keeps to the rules, and no single change improves its pro
   festival = samples.any_festival(edit rng, choir_count: 8, song_count: 7)
   versions = survey.survey(festival, max_strain, (take all) => all)
   timing = Timing { limit, gap: 5 }
-  shortlist = survey.shortlist(festival, max_strain)
+  shortlist = survey.shortlist(festival, max_strain).versions
   problem = Problem.of(festival, shortlist, timing)
   if problem.entries.is_empty() { return }
 
@@ -105,7 +105,7 @@ data Sample { festival: Festival, shortlist: List<List<Version>> }
 fn Sample.new(seed: u64, song_count: Int, choir_count: Int = 20) -> Sample {
   var rng = random.new(seed)
   festival = samples.any_festival(edit rng, choir_count, song_count)
-  Sample { shortlist: survey.shortlist(festival, max_strain), festival }
+  Sample { shortlist: survey.shortlist(festival, max_strain).versions, festival }
 }
 
 fn Sample.problem(self, limit: Size, gap: Size = 5) -> Problem {

@@ -132,13 +132,16 @@ fn Seating.group_parts(self) -> List<u32> {
   rivals.connected_components().labels
 }
 
-// Seats again, by a search, each group of parts that still has a short one. Returns false if one
-// has to stay short. `flexible` has the candidates that have a choice, from the largest down.
-fn Seating.fill_by_search(edit self, flexible: [Size]) -> Bool {
+type Outcome = met | impossible | in_doubt
+
+// Seats again, by a search, each group of parts that still has a short one. `flexible` has the
+// candidates that have a choice, from the largest down.
+fn Seating.fill_by_search(edit self, flexible: [Size]) -> Outcome {
   claim @follows(old self)
 
-  if @spare.all(spare => spare >= 0) { return true }
+  if @spare.all(spare => spare >= 0) { return :met }
   group_of = @group_parts()
+  var outcome = Outcome.met
   for group in 0..@spare.size {
     var spare =
       List.filled_by(@spare.size, part => if group_of[part] == group { @spare[part] } else { 0 })
@@ -147,17 +150,23 @@ fn Seating.fill_by_search(edit self, flexible: [Size]) -> Bool {
     members = flexible.filter(at => group_of[@part_of[at]] == group)
     for at in members { spare[@part_of[at]] -= @candidates[at].singers }
     movers = members.map(at => Mover { singers: @candidates[at].singers, choices: @choices_of(at) })
-    :found(picks) = tight_fit.find(movers, spare) else return false
-    for turn, at in members { @move(at, @choices_of(at)[picks[turn]].part) }
+    match tight_fit.find(movers, spare) {
+      :found(picks) => for turn, at in members { @move(at, @choices_of(at)[picks[turn]].part) }
+      :impossible => return :impossible
+      :gave_up => outcome = :in_doubt
+    }
   }
 
-  true
+  outcome
 }
 
+// `is_in_doubt` means that a part is short, but that other seats might have met every need.
+pub data Seats { parts: List<Size>, is_in_doubt: Bool = false }
+
 // Returns a part for each candidate, from among its choices. `needs` has each part's fewest voices.
-pub fn seat(candidates: [Candidate], choices: [Choice], needs: [Singers]) -> List<Size> {
-  claim result.size == candidates.size
-  claim every at, candidate in candidates { candidate.offers(result[at], choices) }
+pub fn seat(candidates: [Candidate], choices: [Choice], needs: [Singers]) -> Seats {
+  claim result.parts.size == candidates.size
+  claim every at, candidate in candidates { candidate.offers(result.parts[at], choices) }
 
   var seating = Seating {
     candidates,
@@ -195,12 +204,14 @@ pub fn seat(candidates: [Candidate], choices: [Choice], needs: [Singers]) -> Lis
     }
   }
 
-  if seating.spare.any(spare => spare < 0) {
-    // A key that still can't be sung keeps the seats that it had.
-    var trial = copy seating
-    trial.fill_in_steps()
-    if trial.fill_by_search(flexible) { return trial.part_of }
-  }
+  if seating.spare.all(spare => spare >= 0) { return Seats { parts: seating.part_of } }
 
-  seating.part_of
+  // A key that still can't be sung keeps the seats that it had.
+  var trial = copy seating
+  trial.fill_in_steps()
+  match trial.fill_by_search(flexible) {
+    :met => Seats { parts: trial.part_of }
+    :impossible => Seats { parts: seating.part_of }
+    :in_doubt => Seats { parts: seating.part_of, is_in_doubt: true }
+  }
 }

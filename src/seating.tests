@@ -13,7 +13,7 @@ fn seat_offers(offers: [Offer], needs: [Singers]) -> List<Size> {
     candidates.push(Candidate { section, singers: offer.singers, first, end: choices.size })
   }
 
-  seat(candidates, choices, needs)
+  seat(candidates, choices, needs).parts
 }
 
 test "sections that have a choice even out the parts" {
@@ -23,7 +23,8 @@ test "sections that have a choice even out the parts" {
 
 test "between equally thin parts, a section takes the easier" {
   choices = [Choice { part: 0, strain: 9 }, Choice { part: 1, strain: 8 }]
-  expect seat([Candidate { section: 0, singers: 4, first: 0, end: 2 }], choices, [5, 5]) == [1]
+  expect seat([Candidate { section: 0, singers: 4, first: 0, end: 2 }], choices, [5, 5]).parts
+    == [1]
 }
 
 test "a chain of moves fills a part that was left empty" {

@@ -20,6 +20,8 @@ pub data Version {
   strain: i128,
   choirs: List<Block>,
   thin_part: Size?,
+  // A part is short, but other seats might have met every need.
+  is_in_doubt: Bool,
 }
 
 pub spec fn Version.casting(self, festival: Festival, max_strain: Int) -> Casting {
@@ -80,6 +82,7 @@ fn Version.of_lineup(festival: Festival, at: Size, key: Size, max_strain: Int) -
     strain: lineup.strain(),
     choirs: lineup.choirs(festival.roster),
     thin_part: thin_part(lineup.voices, song),
+    is_in_doubt: lineup.is_in_doubt,
   }
 }
 
@@ -107,6 +110,7 @@ fn Version.of_lane(
     voices,
     strain: rehearsal.strain(lane),
     choirs: rehearsal.choirs(lane),
+    is_in_doubt: false,
   }
 
   // These are the seats that `is_right` asks for.
@@ -203,12 +207,31 @@ pub spec fn is_shortlist(shortlist: [[Version]], festival: Festival, max_strain:
   }
 }
 
-// Returns just the versions that a program could want: those that can be sung, and that no other
-// key of their song outdoes.
-pub fn shortlist(festival: Festival, max_strain: Int) -> List<List<Version>> {
-  claim is_shortlist(result, festival, max_strain)
+pub data Shortlist {
+  // For each song, just the versions that a program could want: those that can be sung, and that no
+  // other of its keys outdoes.
+  versions: List<List<Version>> = [],
+  // For each song, the keys that were left off although there may be a way to sing them.
+  doubts: List<List<Shift>> = [],
+}
 
-  survey(festival, max_strain, contenders)
+pub fn Shortlist.has_doubts(self) -> Bool { @doubts.any(shifts => not shifts.is_empty()) }
+
+pub fn shortlist(festival: Festival, max_strain: Int) -> Shortlist {
+  claim is_shortlist(result.versions, festival, max_strain)
+
+  by_song = survey(festival, max_strain, (take versions) => {
+    doubts = versions.filter_map(version => if version.is_in_doubt { version.shift } else { none })
+    (contenders(versions), doubts)
+  })
+
+  var shortlist = Shortlist {}
+  for (versions, doubts) in take by_song {
+    shortlist.versions.push(versions)
+    shortlist.doubts.push(doubts)
+  }
+
+  shortlist
 }
 
 // For each choir, counts the songs of a shortlist that it can sing in some key.

@@ -198,5 +198,14 @@ test "a key can be sung just when some way to seat the sections meets its needs"
   for version in survey(festival, 8000, (take all) => all)[0] {
     offers = plain_offers(song, version.shift, festival.roster)
     expect version.is_singable() == can_meet(offers, edit needs)
+    expect not version.is_in_doubt
   }
+}
+
+test "with more sections, a key that has a way is sung or else said to be in doubt" (seed: u64) {
+  var rng = random.new(seed)
+  festival = any_tight_festival(edit rng, section_count: rng.between(9, 60))
+  version = survey(festival, 8000, (take all) => all)[0][0]
+  has_a_way = festival.songs[0].parts.sum(part => Int(part.needs)) == version.singers
+  if has_a_way { expect version.is_singable() != version.is_in_doubt }
 }
