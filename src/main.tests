@@ -226,6 +226,27 @@ test "a section's name that's in only one file gets a warning" with scenarios {
   })
 }
 
+test "a misspelled section gets its warning even if some part is for every section" with scenarios {
+  with_tool(() => {
+    write_file("c", choirs_text.replace("Kaja,1,Alto", "Kaja,1,Altto"))
+    write_file(
+      "s",
+      """
+        {songs_text}
+        song: Hümn
+        length: 1:00
+        tempo: 60
+        key: C
+        part: Everyone
+        sung by: *
+        notes: C4:1
+        """,
+    )
+    expect run_command("plan c s --time 1h").stderr
+      == "reach: warning: no part names 'altto' sections, so they only sing parts that are for all\n"
+  })
+}
+
 test "each way to fail has its exit code" with scenarios {
   with_tool(() => {
     expect run_command("strain c c") == CommandResult {
