@@ -28,7 +28,8 @@
 - A note's length is rounded down to a whole millisecond. One that's shorter than that is refused,
   as is a part that lasts longer than its song.
 - A song lasts at most a day, and a section has at most a million singers, so that sums can't overflow.
-- Names are matched whatever their case. A section's name that's in only one file gets a warning.
+- Names are matched whatever their case. A section's name that's in only one file gets a warning,
+  unless every part is sung by `*`.
 - A section is never split. One that can take several parts goes where the fewest voices are to
   spare, even if another part would strain it less. Balance counts no further, so use `needs` for it.
 - A way to share out the sections is always found if there's one that leaves each part with as many

@@ -6,9 +6,19 @@ pub data Festival { roster: Roster, songs: List<Song> }
 
 // Lists the names of sections that are in only one of the files, and so may be misspelled.
 pub fn Festival.warnings(self) -> List<Text> {
-  var warnings = List<Text>()
+  var warnings = List<Text>(), named = Set<Text>()
+  for song in @songs {
+    for part in song.parts { named.extend(part.sung_by) }
+  }
+
+  // If every part is for every section, no spelling matters.
+  if named.all(name => name == songs.any_voice) { return warnings }
+
   for voice in @roster.voices {
-    if not @songs.any(song => song.parts.any(part => part.calls_for(voice))) {
+    if named.has(voice) { continue }
+    if named.has(songs.any_voice) {
+      warnings.push("no part names '{voice}' sections, so they only sing parts that are for all")
+    } else {
       warnings.push("no part is sung by '{voice}' sections")
     }
   }
