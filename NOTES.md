@@ -9,6 +9,17 @@
 - **What makes one program better than another?** Taken as keeping promises first, and then the most
   singing. So several short songs may displace a long one that more people could sing.
 - **What are a choir's "strengths"?** Taken as the sizes of its sections.
+- **Should an even balance come before comfort?** Taken as yes. The largest section is seated first, on
+  the thinnest part, so it may get the most strain that's allowed where a swap would strain nobody.
+- **Should strain be limited over the whole program too?** Taken as no, so a choir may be at the limit
+  in every song.
+- **Should a part that's much shorter than its song get a warning?** Taken as no, so a phrase will do.
+  But then missing verses, or a songs file that's cut short, can hide strain and notes out of reach.
+- **Are whole milliseconds exact enough?** Taken as yes. Each note is rounded down, so 30 seconds of
+  triplets at a tempo of 70 score 119700 and not 120000.
+- **Should a key keep the committee's spelling?** Taken as no, so Gb is printed as F#, and C# as Db.
+- **Should the CSV start with a byte-order mark?** Taken as no, which suits scripts. Excel needs one
+  to show letters such as õ, unless the file is imported as UTF-8.
 
 ## Rules that must always hold
 1. No section is counted on a part that has a note outside its stated limits, in the key that's sung.
@@ -36,6 +47,5 @@
   voices to spare as the largest section has, if each part needs one voice, or if the sections are all
   of one size. A tighter way is searched for, and only then can a key be left in doubt.
 - A choir is credited with a song even if the song calls for only some of its sections.
-- Strain is limited for each song, and not over the whole program.
 - A broken promise or an empty program is a result, and exits with 0.
 - The same files and options always give the same program.

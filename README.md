@@ -25,7 +25,8 @@ That prints, among the rest:
 | `keys CHOIRS SONGS` | Each song's voices and strain in each allowed key, and its best key by itself. |
 | `strain CHOIRS SONGS` | The score of every part in every key against every section, as CSV. |
 
-It exits with 1 for a mistake in a file, and with 2 for a wrong option or a file that can't be read.
+It exits with 1 for a mistake in a file, with 2 for a wrong option or a file that can't be read, and
+with 101 if its output can't be written.
 
 ## The two files
 Both are UTF-8. A pitch is an English name, such as `C4` (middle C), `F#3` or `Bb2`, or a MIDI
@@ -70,7 +71,7 @@ The songs are in a text file, where a line that starts with `#` is a comment.
 - A **key can be sung** if the sections can be shared out so that every part has the voices that it
   needs. Where many parts compete for nearly every voice, the search for a way may give up. That key is
   **in doubt**: it isn't used, and `plan` and `keys` say that another seating might meet its needs.
-  Lowering a part's `needs` a little usually settles it.
+  Lowering the parts' `needs` a little usually settles it.
 - The **best program** gives the most promised songs. Ties go to the most singers times seconds, then
   the least strain, and then the least transposing.
 
@@ -88,7 +89,8 @@ On four cores with AVX-512, for festivals that `bench/make_festival.py FOLDER CH
 | `strain`, which prints 1 GB or 27 GB | 60 ms, 5 MB | 1.3 s, 10 MB |
 
 Those times are with the output thrown away. A file or a pipe adds 0.1 to 0.3 s for each GB. A
-long program with a promise that can't be kept takes two or three times as long to plan.
+long program with a promise that can't be kept takes two or three times as long to plan. A key whose
+parts compete for nearly every voice can take some 50 ms more of one core.
 
 ## What's proved, and what isn't
 The proofs start from the choirs and songs as they were read, and hold for any of those. The rules
@@ -122,11 +124,11 @@ None of those rests on a check at run time. This one does, with a proof that it 
 The proofs are about runs that finish. They don't rule out every panic, such as for an index that's
 out of range. These are only tested, by examples, by plain versions on generated festivals, and by a
 script on a festival of 1,000 choirs:
-- Reading the files and the options, which includes matching names and adding up a part's time on
-  each pitch.
+- Reading the files and the options, which includes matching names, the warnings about them, and
+  adding up a part's time on each pitch.
 - Printing, apart from the scores above. That includes the names in each row of `strain`, that it goes
   through every song, key, part and run of sections, and the count under "Choirs" in `keys`.
 - Which part a section gets when it could take several, and that no other seating would meet the
   `needs` of a key that's ruled out.
-- The best key, how good the program is, why a song is left out, and how many songs are within a
-  choir's reach. An empty program would satisfy the proofs.
+- The best key, how good the program is, which keys are in doubt, why a song is left out, and how
+  many songs are within a choir's reach. An empty program would satisfy the proofs.
