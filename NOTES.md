@@ -1,25 +1,7 @@
 # Notes
 
 ## Open questions about the spec
-- **Does a choir rest as a whole?** Taken as yes. If a song calls for one of its sections, and that
-  section can manage no part, the whole choir rests. Letting the others sing would add voices.
-- **What is strain?** The spec gives no formula. It's taken as each note's milliseconds times the
-  square of its semitones outside the comfortable pitches. A choirmaster should review that, and the
-  default limit.
-- **What makes one program better than another?** Taken as keeping promises first, and then the most
-  singing. So several short songs may displace a long one that more people could sing.
-- **What are a choir's "strengths"?** Taken as the sizes of its sections.
-- **Should an even balance come before comfort?** Taken as yes. The largest section is seated first, on
-  the thinnest part, so it may get the most strain that's allowed where a swap would strain nobody.
-- **Should strain be limited over the whole program too?** Taken as no, so a choir may be at the limit
-  in every song.
-- **Should a part that's much shorter than its song get a warning?** Taken as no, so a phrase will do.
-  But then missing verses, or a songs file that's cut short, can hide strain and notes out of reach.
-- **Are whole milliseconds exact enough?** Taken as yes. Each note is rounded down, so 30 seconds of
-  triplets at a tempo of 70 score 119700 and not 120000.
-- **Should a key keep the committee's spelling?** Taken as no, so Gb is printed as F#, and C# as Db.
-- **Should the CSV start with a byte-order mark?** Taken as no, which suits scripts. Excel needs one
-  to show letters such as õ, unless the file is imported as UTF-8.
+None.
 
 ## Rules that must always hold
 1. No section is counted on a part that has a note outside its stated limits, in the key that's sung.
@@ -32,20 +14,37 @@
 7. A section is only counted on a part that names it, and within `--max-strain`.
 8. A choir is credited with a song just when it has a section on a part, and rests only for cause.
 9. A key is only ruled out if no way to seat the sections meets its needs. A key in doubt is named.
+10. A printed key is always the key that's sung, however it's spelled.
+11. A song is warned of as unfinished just when one of its parts lasts less than half of it, however
+    large the file is.
 
 ## Other rules that a user would notice
+- A choir rests as a whole. If a song calls for one of its sections, and that section can manage no
+  part, none of its sections sing.
+- A note's strain is its milliseconds times the square of its semitones outside the comfortable
+  pitches. It's limited in each song, and not over the program, so a choir may be at the limit in all.
+- A better program keeps more of the promises, and then has more singing. So several short songs may
+  displace a long one that more people could sing.
+- A choir's "strengths" are the sizes of its sections.
 - Songs are listed in the order of the songs file. No running order is suggested.
 - A key's name means the nearest such key, and a tritone goes down. Write `+6` or `+7` to go up.
-- A note's length is rounded down to a whole millisecond. One that's shorter than that is refused,
-  as is a part that lasts longer than its song.
+- A key is printed as its song's `allowed` line first names it, or else as its `key` line does, or
+  else by its usual name. Keys that are whole octaves apart are spelled alike.
+- A note's length is rounded down to a whole millisecond, so 30 seconds of triplets at a tempo of 70
+  score 119700 and not 120000. A shorter note is refused, as is a part that lasts longer than its song.
+- A part's rests count toward its length. Each unfinished song gets one warning, in the file's order
+  and after those about names. It names the shortest part, or the first of equals, and gives times
+  rounded down to a second. It changes neither the output nor the exit code.
 - A song lasts at most a day, and a section has at most a million singers, so that sums can't overflow.
 - Names are matched whatever their case. A section's name that's in only one file gets a warning,
   unless every part is sung by `*`.
-- A section is never split. One that can take several parts goes where the fewest voices are to
-  spare, even if another part would strain it less. Balance counts no further, so use `needs` for it.
+- A section is never split, and balance comes before comfort. Of those that can take several parts,
+  the largest is seated first. Each goes where the fewest voices are to spare, even if another part
+  would strain it less. Balance counts no further, so use `needs` for it.
 - A way to share out the sections is always found if there's one that leaves each part with as many
   voices to spare as the largest section has, if each part needs one voice, or if the sections are all
   of one size. A tighter way is searched for, and only then can a key be left in doubt.
 - A choir is credited with a song even if the song calls for only some of its sections.
 - A broken promise or an empty program is a result, and exits with 0.
+- The CSV that's printed has no byte-order mark.
 - The same files and options always give the same program.

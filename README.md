@@ -25,6 +25,9 @@ That prints, among the rest:
 | `keys CHOIRS SONGS` | Each song's voices and strain in each allowed key, and its best key by itself. |
 | `strain CHOIRS SONGS` | The score of every part in every key against every section, as CSV. |
 
+The CSV has no byte-order mark. **In a spreadsheet, import it as UTF-8,** or letters such as õ may be
+garbled.
+
 It exits with 1 for a mistake in a file, with 2 for a wrong option or a file that can't be read, and
 with 101 if its output can't be written.
 
