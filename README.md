@@ -60,7 +60,8 @@ The songs are in a text file, where a line that starts with `#` is a comment.
 
 - `length` is the song's time on stage, and `tempo` is in beats a minute.
 - `key` is the written key. `allowed` lists keys, or moves in semitones. Without it, only the written
-  key is allowed.
+  key is allowed. A key is printed as `allowed` first names it, or else as `key` does, in any octave,
+  so `+12` from Gb is "Gb (+12)". One that neither names gets its usual name.
 - `sung by` lists the sections that may take the part, or is `*` for any. By default it's the part's
   own name. `needs` is the fewest voices that the part can do with, and is 1 by default.
 - A note is a pitch, or `r` for a rest, and its beats. Bar lines are ignored. Use as many `notes`

@@ -135,6 +135,92 @@ test "keys compares a song's keys" with scenarios {
   })
 }
 
+const choirs_header = "choir,promised,section,singers,lowest,easy_low,easy_high,highest\n"
+
+// Runs a command for one choir of sopranos.
+fn run_for_sopranos(command: Str, songs: Str) -> CommandResult {
+  write_file("c", "{choirs_header}Kaja,1,Soprano,20,C4,D4,F5,A5\n")
+  write_file("s", songs)
+  run_command(command)
+}
+
+// `keys` has the song's `key` line, and any `allowed` line.
+fn soprano_song(title: Str, keys: Str, pitch: Str) -> Text {
+  "song: {title}\nlength: 0:30\ntempo: 60\n{keys}\npart: Soprano\n  notes: {pitch}:30\n"
+}
+
+test "keys keeps the committee's spelling, in any octave" with scenarios {
+  with_tool(() => {
+    song = soprano_song("Koit", "key: Gb\nallowed: +12 C# 0 +2", "Gb4")
+    expect run_for_sopranos("keys c s", song) == CommandResult {
+      stdout: """
+        Koit, 0:30
+          Key       Choirs  Singers  Strain  Soprano
+          C# (-5)        1       20   30000       20
+          Gb             1       20       0       20  best
+          Ab (+2)        1       20       0       20
+          Gb (+12)       1       20   30000       20
+
+        """,
+    }
+  })
+}
+
+test "plan spells each song's key in that song's own way" with scenarios {
+  with_tool(() => {
+    three_songs = soprano_song("Öö", "key: D#m", "D#4")
+      + soprano_song("Koit", "key: F#\nallowed: 0 Gb F#", "F#4")
+      + soprano_song("Meri", "key: E\nallowed: +2", "E4")
+    expect run_for_sopranos("plan c s --time 2m", three_songs) == CommandResult {
+      stdout: """
+        The best program has 3 songs, and takes 1:30 of 2:00.
+
+        1. Öö in D#m, 0:30
+          20 singers from 1 choir, with a strain of 0
+          Soprano: 20
+          No choir rests.
+
+        2. Koit in Gb, 0:30
+          20 singers from 1 choir, with a strain of 0
+          Soprano: 20
+          No choir rests.
+
+        3. Meri in F# (+2), 0:30
+          20 singers from 1 choir, with a strain of 0
+          Soprano: 20
+          No choir rests.
+
+        Every choir sings as many songs as it was promised.
+
+        """,
+    }
+  })
+}
+
+test "parts and strain keep the committee's spelling too" with scenarios {
+  with_tool(() => {
+    major = soprano_song("Koit", "key: C\nallowed: C C#", "C4")
+    expect run_for_sopranos("parts c s --time 1m", major) == CommandResult {
+      stdout: """
+        song,key,shift,choir,section,singers,part,strain
+        Koit,C#,1,Kaja,Soprano,20,Soprano,30000
+
+        """,
+    }
+
+    minor = soprano_song("Öö", "key: Gm\nallowed: 0 Abm +13", "G4")
+    expect run_for_sopranos("strain c s", minor) == CommandResult {
+      stdout: """
+        song,key,shift,part,choir,section,strain
+        Öö,Gm,0,Soprano,Kaja,Soprano,0
+        Öö,Abm,1,Soprano,Kaja,Soprano,0
+        Öö,Abm,13,Soprano,Kaja,Soprano,270000
+
+        """,
+    }
+  })
+}
+
 test "a song is sung if two sections only have to change places" with scenarios {
   with_tool(() => {
     write_file(

@@ -57,14 +57,9 @@ pub fn Key.shift_to(self, other: Key) -> Shift {
 const major_names: List<Text> = ["C", "Db", "D", "Eb", "E", "F", "F#", "G", "Ab", "A", "Bb", "B"]
 const minor_names: List<Text> = ["C", "C#", "D", "Eb", "E", "F", "F#", "G", "G#", "A", "Bb", "B"]
 
-// Names the key that a shift leads to.
-pub fn Key.name_after(self, shift: Shift) -> Text {
-  tonic = (@tonic + shift).floor_mod(12)
-  if @is_minor { "{minor_names[tonic]}m" } else { major_names[tonic] }
-}
-
-// Names that key with its shift, as in "Eb (-2)".
-pub fn Key.label_after(self, shift: Shift) -> Text {
-  name = @name_after(shift)
-  if shift == 0 { name } else if shift > 0 { "{name} (+{shift})" } else { "{name} ({shift})" }
+// Names the key that a shift leads to, by the first of `preferred` that means it, if any does.
+pub fn Key.name_after(self, shift: Shift, preferred: [Text]) -> Text {
+  key = Key { tonic: (@tonic + shift).floor_mod(12), is_minor: @is_minor }
+  if preferred.first_where(name => parse_key(name) == key) is some(name) { return name }
+  if @is_minor { "{minor_names[key.tonic]}m" } else { major_names[key.tonic] }
 }

@@ -21,8 +21,8 @@ test "a song moves to another key by the shortest way" {
   expect key("C").shift_to(key("F")) == 5 and key("C").shift_to(key("F#")) == -6
 }
 
-test "a key is named with its shift" {
-  expect key("F").label_after(0) == "F" and key("F").label_after(-2) == "Eb (-2)"
-  expect key("Am").label_after(4) == "C#m (+4)" and key("C").label_after(-12) == "C (-12)"
+test "a key has the first name that's preferred for it, or else its usual one" {
+  expect key("C").name_after(6, ["G", "Gbm", "Gb", "F#"]) == "Gb"
+  expect key("C").name_after(6, ["G", "Gbm"]) == "F#"
   expect parse_key("Fmaj") is none
 }

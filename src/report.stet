@@ -43,7 +43,7 @@ fn key_table(festival: Festival, versions: [Version], max_strain: Int) -> Text {
   }
 
   song = festival.songs[versions[0].song]
-  labels = versions.map(version => song.key.label_after(version.shift))
+  labels = versions.map(version => song.key_label(version.shift))
   label_width = max(labels.map(label => label.size).max() else 0, "Key".size)
   var text = "", widths = List<Int>()
   text.reserve(80 * (versions.size + 1))
@@ -177,7 +177,7 @@ fn add_piece(festival: Festival, roll: Roll, piece: Version, max_strain: Int, ed
   choirs = (choir_count - resting.size).with_noun("choir", "choirs")
   singers = piece.singers.with_noun("singer", "singers")
   parts = List.filled_by(song.parts.size, at => "{song.parts[at].name}: {piece.voices[at]}")
-  page.add("{song.title} in {song.key.label_after(shift)}, {clock(song.seconds)}\n")
+  page.add("{song.title} in {song.key_label(shift)}, {clock(song.seconds)}\n")
   page.add("  {singers} from {choirs}, with a strain of {piece.strain}\n  {parts.join(", ")}\n")
   page.add(if resting.is_empty() { "  No choir rests.\n" } else { "  Resting:\n" })
   roll.add_resting(Audition(song, shift, festival.roster, max_strain), resting, edit page)
@@ -210,7 +210,7 @@ fn add_doubts(songs: [Song], shortlist: Shortlist, edit page: Page) {
   page.add("\nKeys that weren't used, though another seating might meet their needs:\n")
   for at, shifts in shortlist.doubts {
     if shifts.is_empty() { continue }
-    keys = shifts.map(shift => songs[at].key.label_after(shift))
+    keys = shifts.map(shift => songs[at].key_label(shift))
     page.add("  {songs[at].title} in {keys.join(", ")}\n")
   }
 }

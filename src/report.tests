@@ -16,7 +16,7 @@ fn plain_key_table(song: Song, versions: [Version]) -> Text {
 
   for version in versions {
     var row: List<Text> = [
-      song.key.label_after(version.shift),
+      samples.plain_key_label(song, version.shift),
       "{bits.count(version.choirs)}",
       "{version.singers}",
       "{version.strain}",
@@ -73,7 +73,7 @@ fn piece_text(festival: Festival, piece: Version) -> Text {
   details.add(
     if resting.is_empty() { "No choir rests." } else { titled_table("Resting:", resting) }
   )
-  key = song.key.label_after(song.shifts[lineup.key])
+  key = samples.plain_key_label(song, song.shifts[lineup.key])
   "{song.title} in {key}, {clock(song.seconds)}\n{indented(details)}"
 }
 
@@ -163,6 +163,8 @@ test "the reports are the plain ones, whatever the names" (seed: u64, limit: u8)
     song.title = names[rng.below(names.size)]
     for edit part in song.parts { part.name = names[rng.below(names.size)] }
   }
+
+  for edit song in festival.songs { samples.spell_keys(edit rng, edit song) }
 
   all = survey.survey(festival, 8000, (take versions) => versions)
   var keys = List<u8>(), plan = List<u8>()

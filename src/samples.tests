@@ -43,6 +43,44 @@ pub fn plain_choir_sings(
   is_called
 }
 
+// Every way to write each tonic, from C up. The first is its usual name in a major key.
+pub const tonics: List<List<Text>> = [
+  ["C", "B#"],
+  ["Db", "C#"],
+  ["D"],
+  ["Eb", "D#"],
+  ["E", "Fb"],
+  ["F", "E#"],
+  ["F#", "Gb"],
+  ["G"],
+  ["Ab", "G#"],
+  ["A"],
+  ["Bb", "A#"],
+  ["B", "Cb"],
+]
+
+pub fn plain_key_name(song: Song, shift: Int) -> Text {
+  mode = if song.key.is_minor { "m" } else { "" }
+  ways = tonics[(song.key.tonic + shift + 120 * 12) % 12].map(tonic => "{tonic}{mode}")
+  for name in song.key_names {
+    if ways.has(name) { return name }
+  }
+
+  if ways[0] is "Dbm" | "Abm" { ways[1] } else { ways[0] }
+}
+
+pub fn plain_key_label(song: Song, shift: Int) -> Text {
+  name = plain_key_name(song, shift)
+  if shift == 0 { name } else { "{name} ({if shift > 0 { "+" } else { "-" }}{shift.abs()})" }
+}
+
+// Gives the song any written key, and names of its own for some keys.
+pub fn spell_keys(edit rng: Rng, edit song: Song) {
+  song.key = Key { tonic: rng.below(12), is_minor: rng.chance(0.5) }
+  names = tonics.flat_map(ways => ways.map(way => if song.key.is_minor { "{way}m" } else { way }))
+  song.key_names = rng.sample(names, rng.between(1, names.size))
+}
+
 const voices: List<Text> = ["high", "middle", "low"]
 
 // Ranges and notes stay near middle C, so that they often meet at their ends.

@@ -58,7 +58,7 @@ fn Cells.clear(edit self) {
 
 fn key_cells(song: Song, shift: Shift, edit writer: csv.Writer) -> Cells {
   var cells = Cells.of(song.title, edit writer)
-  cells.add(Cells.of(song.key.name_after(shift), edit writer))
+  cells.add(Cells.of(song.key_name(shift), edit writer))
   cells.add(Cells.of("{shift}", edit writer))
   cells
 }

@@ -24,6 +24,7 @@ fn any_festival(seed: u64, choir_count: Int) -> Festival {
     for edit part in song.parts { part.name = any_name(edit rng) }
   }
 
+  for edit song in festival.songs { samples.spell_keys(edit rng, edit song) }
   festival
 }
 
@@ -36,7 +37,7 @@ fn plain_strains(festival: Festival) -> Text {
         for section in festival.roster.sections {
           score = samples.plain_strain(part.notes, shift, section.range)
           sheet.write_cell(song.title)
-          sheet.write_cell(song.key.name_after(shift))
+          sheet.write_cell(samples.plain_key_name(song, shift))
           sheet.write_cell("{shift}")
           sheet.write_cell(part.name)
           sheet.write_cell(festival.roster.choirs[section.choir].name)
@@ -59,7 +60,7 @@ fn plain_parts(festival: Festival, chosen: Program) -> Text {
     shift = song.shifts[piece.key]
     lineup = Lineup.of(song, piece.key, festival.roster, 8000)
     for at, section in festival.roster.sections {
-      var row: List<Text> = [song.title, song.key.name_after(shift), "{shift}"]
+      var row: List<Text> = [song.title, samples.plain_key_name(song, shift), "{shift}"]
       row.append([festival.roster.choirs[section.choir].name, section.name, "{section.singers}"])
       match lineup.seats[at] {
         some(seat) => row.append([song.parts[seat.part].name, "{seat.strain}"])

@@ -11,8 +11,25 @@ pub type Seconds = Int where 1 <= it <= max_seconds
 // doesn't depend on the order of the notes, so all those on one pitch are kept as one long note.
 pub data Part { name: Text, sung_by: List<Text>, needs: Singers, notes: List<Note> }
 
-// `shifts` are the allowed keys, as moves from the written `key`.
-pub data Song { title: Text, seconds: Seconds, key: Key, shifts: List<Shift>, parts: List<Part> }
+pub data Song {
+  title: Text,
+  seconds: Seconds,
+  key: Key,
+  // The allowed keys, as moves from the written `key`.
+  shifts: List<Shift>,
+  // How the committee spells keys: the names on the `allowed` line, and then the `key` line's.
+  key_names: List<Text> = [],
+  parts: List<Part>,
+}
+
+// Names the key that a shift leads to, as the committee spells it.
+pub fn Song.key_name(self, shift: Shift) -> Text { @key.name_after(shift, @key_names) }
+
+// Names that key with its shift, as in "Eb (-2)".
+pub fn Song.key_label(self, shift: Shift) -> Text {
+  name = @key_name(shift)
+  if shift == 0 { name } else if shift > 0 { "{name} (+{shift})" } else { "{name} ({shift})" }
+}
 
 // In `sung_by`, this stands for every section.
 pub const any_voice = "*"
@@ -135,18 +152,20 @@ fn parse_shift(word: Str, written: Key) -> Shift? {
   if key.is_minor == written.is_minor { written.shift_to(key) } else { none }
 }
 
-fn read_shifts(allowed: Field, written: Key) -> List<Shift> {
-  var shifts = List<Shift>()
+// Returns the shifts from the lowest up, and the keys' names in the order that they first appear.
+fn read_allowed(allowed: Field, written: Key) -> (List<Shift>, List<Text>) {
+  var shifts = List<Shift>(), key_names = List<Text>()
   for word in allowed.value.replace(",", " ").words() {
     mode = if written.is_minor { "minor" } else { "major" }
     shift = parse_shift(word, written) else fail allowed.mistake(
       "'{word}' isn't a {mode} key or a number of semitones{input.spelling_hint(word)}"
     )
     shifts.push_unique(shift)
+    if pitch.parse_key(word) is not none { key_names.push_unique(word) }
   }
 
   if shifts.is_empty() { fail allowed.mistake("no key is allowed") }
-  shifts.sorted()
+  (shifts.sorted(), key_names)
 }
 
 fn read_part(block: Block, tempo: Int, seconds: Seconds, edit profile: Profile) -> Part {
@@ -189,8 +208,9 @@ fn read_song(block: Block, part_blocks: [Block], edit profile: Profile) -> Song 
   key = pitch.parse_key(written.value) else fail written.mistake(
     "'{written.value}' isn't a key such as F, Eb or C#m{input.spelling_hint(written.value)}"
   )
-  var shifts: List<Shift> = [0]
-  if block.find(:allowed) is some(allowed) { shifts = read_shifts(allowed, key) }
+  var shifts: List<Shift> = [0], key_names = List<Text>()
+  if block.find(:allowed) is some(allowed) { (shifts, key_names) = read_allowed(allowed, key) }
+  key_names.push_unique(written.value)
 
   var parts = List<Part>(), names = Set<Text>()
   for part_block in part_blocks {
@@ -203,7 +223,7 @@ fn read_song(block: Block, part_blocks: [Block], edit profile: Profile) -> Song 
   }
 
   if parts.is_empty() { fail block.heading.mistake("this song has no parts") }
-  Song { title, seconds, key, shifts, parts }
+  Song { title, seconds, key, shifts, key_names, parts }
 }
 
 // Reads some of a file's songs, which may be none.

@@ -1,3 +1,6 @@
+import random
+import ./samples
+
 const sample = """
   # A comment.
   song: Koit: I
@@ -50,6 +53,45 @@ test "a line of invisible characters is blank" {
 
 test "the written key isn't allowed if a list leaves it out" {
   expect parse(sample.replace("G, Eb F +7 -2", "G"))[0].shifts == [2]
+}
+
+fn song_in(key: Str, allowed: Str) -> Song {
+  parse("song:S\nlength:0:01\ntempo:60\nkey:{key}\nallowed:{allowed}\npart:A\nnotes:C4:1")[0]
+}
+
+fn labels(key: Str, allowed: Str) -> List<Text> {
+  song = song_in(key, allowed)
+  song.shifts.map(shift => song.key_label(shift))
+}
+
+test "a key is named with its shift" {
+  expect labels("F", "0 -2") == ["Eb (-2)", "F"]
+  expect labels("Am", "+4") == ["C#m (+4)"] and labels("C", "-12") == ["C (-12)"]
+}
+
+test "a name may cross the octave's end, and holds in every octave" {
+  expect labels("C", "Cb,B#,B -13 +120") == ["Cb (-13)", "Cb (-1)", "B#", "B# (+120)"]
+}
+
+test "a key is spelled as the allowed line first has it, or the key line, or as usual" (seed: u64) {
+  var rng = random.new(seed)
+  (tonic, mode) = (rng.below(12), if rng.chance(0.5) { "m" } else { "" })
+  ways = samples.tonics.map(names => names.map(name => "{name}{mode}"))
+  written = rng.sample(ways[tonic], 1)[0]
+  var words = List<Text>()
+  for _ in 0..rng.between(1, 20) {
+    name = rng.sample(ways[rng.below(12)], 1)[0]
+    words.push(if rng.chance(0.3) { "{rng.between(-127, 127)}" } else { name })
+  }
+
+  song = song_in(written, words.join(if rng.chance(0.5) { " " } else { "," }))
+  for shift in -127..=127 {
+    same = ways[(tonic + shift).floor_mod(12)]
+    usual = samples.plain_key_name(Song { ..song, key_names: [] }, shift)
+    expected =
+      words.first_where(word => same.has(word)) else (if shift % 12 == 0 { written } else { usual })
+    expect song.key_name(shift) == expected and same.has(expected)
+  }
 }
 
 test "a mistake is reported with its line" {
