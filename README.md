@@ -5,18 +5,18 @@ a program, with the voices on each part, the choirs that rest in each song, and 
 below its promised number of songs.
 
     stet build -o tmp/reach
-    tmp/reach plan example/choirs.csv example/songs.txt --time 10m --gap 30s
+    tmp/reach plan example/choirs.csv example/songs.txt --time 3m --gap 15s
 
 That prints, among the rest:
 
-    2. Väike kägu in F, 1:50
-      124 singers from 4 choirs, with a strain of 2140
+    2. Väike kägu in F, 0:30
+      124 singers from 4 choirs, with a strain of 8560
       Melody: 78, Alto: 46
       Resting:
         Pärnu Meeskoor  no part is for its sections
 
     Choirs below their promise:
-      Pärnu Meeskoor  sings 2 of 3 promised  4 songs are within its reach
+      Pärnu Meeskoor  sings 2 of 3 promised  3 songs are within its reach
 
 | Command | What it prints |
 |-|-|
