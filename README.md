@@ -66,6 +66,8 @@ The songs are in a text file, where a line that starts with `#` is a comment.
   own name. `needs` is the fewest voices that the part can do with, and is 1 by default.
 - A note is a pitch, or `r` for a rest, and its beats. Bar lines are ignored. Use as many `notes`
   lines as you like, and write out every verse, since strain adds up over time.
+- If a part's notes and rests last **less than half** of its song's `length`, verses may be missing, so
+  every command warns of that song on standard error, and names its shortest part.
 
 ## How it chooses
 - A note's **strain** is its milliseconds times the square of its semitones outside the section's

@@ -1,11 +1,21 @@
 // The committee's two files together.
 import ./choirs { Roster }
-import ./songs { Song }
+import ./songs { Song, clock }
 
 pub data Festival { roster: Roster, songs: List<Song> }
 
-// Lists the names of sections that are in only one of the files, and so may be misspelled.
 pub fn Festival.warnings(self) -> List<Text> {
+  @name_warnings() + @songs.filter_map(song => length_warning(song))
+}
+
+fn length_warning(song: Song) -> Text? {
+  part = song.parts[try song.unfinished_part()]
+  (length, written) = (clock(song.seconds), clock(part.ms / 1000))
+  "{song.title} lasts {length}, but its part {part.name} is written out for only {written}"
+}
+
+// Lists the names of sections that are in only one of the files, and so may be misspelled.
+fn Festival.name_warnings(self) -> List<Text> {
   var warnings = List<Text>(), named = Set<Text>()
   for song in @songs {
     for part in song.parts { named.extend(part.sung_by) }

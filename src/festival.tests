@@ -1,4 +1,4 @@
-import random
+import random { Rng }
 import ./samples
 
 test "a name gets a warning just when it's in only one of the files" (seed: u64) {
@@ -23,4 +23,42 @@ test "a name gets a warning just when it's in only one of the files" (seed: u64)
   )
   expect names.filter(name => warnings.any(warning => warning.contains("'{name}'"))) == lone
   expect warnings.size == lone.size
+}
+
+// Writes lines of notes and rests that last this long, at a tempo of 60.
+fn any_notes(edit rng: Rng, ms: Int) -> Text {
+  var text = "notes: C4:0.001", left = ms - 1
+  while left > 0 {
+    length = min(left, 250 * rng.between(1, 4))
+    start = if rng.chance(0.1) { "\nnotes:" } else { "" }
+    text.add("{start} {if rng.chance(0.3) { "r" } else { "D4" }}:{length}/1000")
+    left -= length
+  }
+
+  text
+}
+
+test "a song gets a warning just when a part lasts less than half of it" (seed: u64) {
+  var rng = random.new(seed), text = "", expected = List<Text>()
+
+  // With every part for every section, the names get no warnings.
+  for song in 0..rng.between(1, 4) {
+    seconds = rng.between(1, 59)
+    half = 500 * seconds
+    text.add("song: S{song}\nlength: 0:{seconds.zero_pad(2)}\ntempo: 60\nkey: C\n")
+    var shortest = half, warning: Text? = none
+    for part in 0..rng.between(1, 4) {
+      ms = [half - 2, half - 1, half, half + 1, 2 * half, rng.between(1, 2 * half)][rng.below(6)]
+      text.add("part: P{part}\nsung by: *\n{any_notes(edit rng, ms)}\n")
+      if ms >= shortest { continue }
+      shortest = ms
+      warning = "S{song} lasts 0:{seconds.zero_pad(2)}, but its part P{part} is written out "
+        + "for only 0:{(ms / 1000).zero_pad(2)}"
+    }
+
+    if warning is some(line) { expected.push(line) }
+  }
+
+  festival = Festival { roster: samples.any_roster(edit rng, 2), songs: songs.parse(text) }
+  expect festival.warnings() == expected
 }

@@ -15,9 +15,9 @@ const songs_text = """
   key: C
   allowed: C D
   part: Alto
-  notes: C5:2
+  notes: C5:2 r:118
   part: Bass
-  notes: C3:2
+  notes: C3:2 r:118
   """
 
 fn with_tool(scene: fn()) {
@@ -325,11 +325,81 @@ test "a misspelled section gets its warning even if some part is for every secti
         key: C
         part: Everyone
         sung by: *
-        notes: C4:1
+        notes: C4:1 r:59
         """,
     )
     expect run_command("plan c s --time 1h").stderr
       == "reach: warning: no part names 'altto' sections, so they only sing parts that are for all\n"
+  })
+}
+
+test "every command warns of a part that lasts less than half of its song" with scenarios {
+  with_tool(() => {
+    write_file(
+      "c",
+      choirs_header + """
+        Kaja,1,Soprano,20,C4,D4,F5,A5
+        Kaja,,Alto,15,F3,A3,C5,E5
+        Kaja,,Tenor,8,B2,D3,F4,A4
+        """,
+    )
+    song = """
+      song: Koit
+      length: 2:00
+      tempo: 60
+      key: C
+      part: Soprano
+        notes: G4:10 r:50
+      part: Alto
+        notes: E4:30 r:29.5
+      part: Tenor
+        notes: C4:59.5
+      """
+    warning = "reach: warning: Koit lasts 2:00, but its part Alto is written out for only 0:59\n"
+    write_file("s", song)
+    expect run_command("plan c s --time 2m") == CommandResult {
+      stdout: """
+        The best program has 1 song, and takes 2:00 of 2:00.
+
+        1. Koit in C, 2:00
+          43 singers from 1 choir, with a strain of 0
+          Soprano: 20, Alto: 15, Tenor: 8
+          No choir rests.
+
+        Every choir sings as many songs as it was promised.
+
+        """,
+      stderr: warning,
+    }
+
+    // Rests that bring the parts to exactly half take away the warning, and change nothing else.
+    write_file("half", song.replace(".5", ".5 r:0.5"))
+    for command in ["plan c s --time 2m", "parts c s --time 2m", "keys c s", "strain c s"] {
+      quiet = run_command(command.replace(" c s", " c half"))
+      expect quiet.stderr == ""
+      expect run_command(command) == CommandResult { stdout: quiet.stdout, stderr: warning }
+    }
+  })
+}
+
+test "unfinished songs are warned of in the file's order, after the names" with scenarios {
+  with_tool(() => {
+    title = "Öö".repeat(400)
+    write_file(
+      "s",
+      [
+        "song: {title}\nlength: 1440:00\ntempo: 60\nkey: C\npart: Alto\nnotes: C4:43199.999",
+        "song: Meri\nlength: 0:01\ntempo: 60\nkey: C\npart: Tenor\nnotes: C4:0.5",
+        // Each of these notes is rounded down to 166 ms, so they fall just short of half.
+        "song: Koit\nlength: 0:01\ntempo: 120\nkey: C\npart: Bass\nnotes: C3:1/3 C3:1/3 C3:1/3",
+      ].join("\n"),
+    )
+    expect run_command("keys c s").stderr == """
+      reach: warning: no choir has a 'tenor' section, which Meri calls for
+      reach: warning: {title} lasts 24:00:00, but its part Alto is written out for only 11:59:59
+      reach: warning: Koit lasts 0:01, but its part Bass is written out for only 0:00
+
+      """
   })
 }
 

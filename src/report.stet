@@ -7,13 +7,8 @@ import ./festival { Festival }
 import ./lineup { Audition }
 import ./page { Page, Phrases, put_spaces, put_span }
 import ./program { Program }
-import ./songs { Song }
+import ./songs { Song, clock }
 import ./survey { Shortlist, Version, are_versions }
-
-fn clock(seconds: Int) -> Text {
-  (hours, minutes, rest) = (seconds / 3600, seconds / 60 % 60, (seconds % 60).zero_pad(2))
-  if hours == 0 { "{minutes}:{rest}" } else { "{hours}:{minutes.zero_pad(2)}:{rest}" }
-}
 
 fn add_spaces(edit text: Text, count: Int) {
   for _ in 0..count { text.push(' ') }

@@ -117,18 +117,16 @@ pub fn any_song(edit rng: Rng, title: Str, max_parts: Int, max_keys: Int) -> Son
     }
 
     sung_by = rng.sample(voices, rng.between(1, 3))
-    parts.push(Part { name: "Part {part}", sung_by, needs: 1, notes })
+    parts.push(Part { name: "Part {part}", sung_by, needs: 1, notes, ms: 0 })
   }
 
   all_shifts: List<Shift> = [-3, -2, -1, 0, 1, 2, 3]
   shifts = rng.sample(all_shifts, rng.between(1, max_keys)).sorted()
-  Song {
-    title,
-    seconds: rng.between(10, 40),
-    key: Key { tonic: 0, is_minor: false },
-    shifts,
-    parts,
-  }
+  seconds = rng.between(10, 40)
+
+  // Rests fill out each part.
+  for edit part in parts { part.ms = 1000 * seconds }
+  Song { title, seconds, key: Key { tonic: 0, is_minor: false }, shifts, parts }
 }
 
 pub fn any_festival(edit rng: Rng, choir_count: Int, song_count: Int) -> Festival {

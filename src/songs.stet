@@ -7,9 +7,16 @@ import ./profile { Profile }
 
 pub type Seconds = Int where 1 <= it <= max_seconds
 
+// Writes a time as 3:05, or from an hour up as 1:03:05.
+pub fn clock(seconds: Int) -> Text {
+  (hours, minutes, rest) = (seconds / 3600, seconds / 60 % 60, (seconds % 60).zero_pad(2))
+  if hours == 0 { "{minutes}:{rest}" } else { "{hours}:{minutes.zero_pad(2)}:{rest}" }
+}
+
 // `sung_by` has the `unicode.name_key` of each kind of section that may take the part. Strain
 // doesn't depend on the order of the notes, so all those on one pitch are kept as one long note.
-pub data Part { name: Text, sung_by: List<Text>, needs: Singers, notes: List<Note> }
+// `ms` is how long its notes and rests last.
+pub data Part { name: Text, sung_by: List<Text>, needs: Singers, notes: List<Note>, ms: Size }
 
 pub data Song {
   title: Text,
@@ -29,6 +36,13 @@ pub fn Song.key_name(self, shift: Shift) -> Text { @key.name_after(shift, @key_n
 pub fn Song.key_label(self, shift: Shift) -> Text {
   name = @key_name(shift)
   if shift == 0 { name } else if shift > 0 { "{name} (+{shift})" } else { "{name} ({shift})" }
+}
+
+// Returns the position of the shortest part, or the first of equals, if it lasts less than half of
+// the song. Then verses are probably missing.
+pub fn Song.unfinished_part(self) -> Size? {
+  shortest = try @parts.find_min_by(part => part.ms)
+  if 2 * @parts[shortest].ms < 1000 * @seconds { shortest } else { none }
 }
 
 // In `sung_by`, this stands for every section.
@@ -190,7 +204,7 @@ fn read_part(block: Block, tempo: Int, seconds: Seconds, edit profile: Profile) 
 
   sung = profile.take_notes()
   if sung.is_empty() { fail block.heading.mistake("this part has no notes") }
-  Part { name, sung_by, needs, notes: sung }
+  Part { name, sung_by, needs, notes: sung, ms }
 }
 
 fn read_song(block: Block, part_blocks: [Block], edit profile: Profile) -> Song {

@@ -41,8 +41,15 @@ test "songs are read with their keys and parts" {
       sung_by: ["soprano", "treble"],
       needs: 40,
       notes: [Note { pitch: 72, ms: 500 }, Note { pitch: 78, ms: 1000 }],
+      ms: 2000,
     },
-    Part { name: "Bass", sung_by: ["bass"], needs: 1, notes: [Note { pitch: 41, ms: 10_000 }] },
+    Part {
+      name: "Bass",
+      sung_by: ["bass"],
+      needs: 1,
+      notes: [Note { pitch: 41, ms: 10_000 }],
+      ms: 10_000,
+    },
   ]
   expect songs[1].parts[0].calls_for("alto") and not songs[0].parts[0].calls_for("alto")
 }

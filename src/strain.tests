@@ -11,7 +11,7 @@ fn song_of(parts: [List<Note>], shifts: [Shift]) -> Song {
     seconds: 1,
     key: Key { tonic: 0, is_minor: false },
     shifts: copy shifts,
-    parts: parts.map(notes => Part { name: "Part", sung_by: [], needs: 1, notes }),
+    parts: parts.map(notes => Part { name: "Part", sung_by: [], needs: 1, notes, ms: 1000 }),
   }
 }
 

@@ -113,7 +113,14 @@ test "and with as many singers as a lane is trusted with, on one part or between
   set_time_limit(120s)
   var rng = random.new(1)
   var song = samples.any_song(edit rng, "Song", max_parts: 1, max_keys: 1)
-  part = songs.Part { name: "All", sung_by: ["*"], needs: 1, notes: [Note { pitch: 60, ms: 1 }] }
+  part = songs.Part {
+    name: "All",
+    sung_by: ["*"],
+    needs: 1,
+    notes: [Note { pitch: 60, ms: 1 }],
+    ms: 1,
+  }
+
   song.parts = List.filled(each(1, 2, 3), part)
   song.parts[0].needs = 1_000_000
   if each(false, true) { song.parts[0].notes[0].pitch = 0 }

@@ -113,3 +113,24 @@ with subprocess.Popen(words, stdout=subprocess.PIPE, encoding="utf-8") as child:
         if number % 37 == 0:
             score = plain_strain(songs[title][1][part][1], shift, sections[section])
             assert row["strain"] == ("out of reach" if score is None else str(score)), row
+
+# A large file is read in pieces, and a pipe is read whole. Here each song has a part that's a
+# millisecond either side of half its length, or exactly half.
+with open("songs.txt") as whole:
+    texts = re.split(r"(?m)^(?=song: )", whole.read())[1:]
+warnings = []
+for number, (title, (seconds, parts)) in enumerate(songs.items()):
+    lengths = {part: sum(ms for _, ms in notes) for part, (_, notes) in parts.items()}
+    lengths["Solo"] = 500 * seconds + number % 3 - 1
+    texts[number] += f"part: Solo\nsung by: Alto\nnotes: 64:0.25 r:{lengths['Solo'] - 250}/1000\n"
+    shortest = min(lengths, key=lengths.get)
+    if lengths[shortest] < 500 * seconds:
+        length, written = (f"{s // 60}:{s % 60:02}" for s in (seconds, lengths[shortest] // 1000))
+        warnings.append(f"reach: warning: {title} lasts {length}, but its part {shortest} "
+                        f"is written out for only {written}")
+with open("solos.txt", "w") as out:
+    out.writelines(texts)
+for path, piped in ("solos.txt", ""), ("/dev/stdin", "".join(texts)):
+    words = [os.environ["PROGRAM"], "keys", "choirs.csv", path]
+    result = subprocess.run(words, input=piped, check=True, capture_output=True, encoding="utf-8")
+    assert warnings and result.stderr.splitlines() == warnings, result.stderr
