@@ -263,6 +263,45 @@ test "a song is sung if two sections only have to change places" with scenarios 
   })
 }
 
+test "and if its altos and its tenors each have to" with scenarios {
+  with_tool(() => {
+    write_file(
+      "c",
+      choirs_header + """
+        Kaja,1,Alto,30,F3,A3,C5,E5
+        Kaja,,Tenor,30,B2,D3,F4,A4
+        Õie,1,Alto,20,F3,A3,C5,E5
+        Õie,,Tenor,20,B2,D3,F4,A4
+        Leelo,1,Alto,20,F3,A3,C5,E5
+        Leelo,,Tenor,20,B2,D3,F4,A4
+        """,
+    )
+    write_file(
+      "s",
+      """
+        song: Koit\nlength: 2:00\ntempo: 60\nkey: C
+        part: Alto 1\nsung by: Alto\nneeds: 35\nnotes: E4:120
+        part: Alto 2\nsung by: Alto\nneeds: 25\nnotes: C4:120
+        part: Tenor 1\nsung by: Tenor\nneeds: 35\nnotes: G3:120
+        part: Tenor 2\nsung by: Tenor\nneeds: 25\nnotes: E3:120
+        """,
+    )
+    expect run_command("plan c s --time 2m") == CommandResult {
+      stdout: """
+        The best program has 1 song, and takes 2:00 of 2:00.
+
+        1. Koit in C, 2:00
+          140 singers from 3 choirs, with a strain of 0
+          Alto 1: 40, Alto 2: 30, Tenor 1: 40, Tenor 2: 30
+          No choir rests.
+
+        Every choir sings as many songs as it was promised.
+
+        """,
+    }
+  })
+}
+
 test "a key that the search can't settle is said to be in doubt" with scenarios {
   with_tool(() => {
     // Four parts need an odd number with none to spare, and only one section's size is odd.

@@ -1,11 +1,11 @@
-import random
+import random { Rng }
 
 // A section's size, and the parts that it can take.
 data Offer { singers: Singers, parts: List<Size> }
 
 fn offer(singers: Singers, parts: [Size]) -> Offer { Offer { singers, parts: copy parts } }
 
-fn seat_offers(offers: [Offer], needs: [Singers]) -> List<Size> {
+fn seats_for(offers: [Offer], needs: [Singers]) -> Seats {
   var candidates = List<Candidate>(), choices = List<Choice>()
   for section, offer in offers {
     first = choices.size
@@ -13,8 +13,10 @@ fn seat_offers(offers: [Offer], needs: [Singers]) -> List<Size> {
     candidates.push(Candidate { section, singers: offer.singers, first, end: choices.size })
   }
 
-  seat(candidates, choices, needs).parts
+  seat(candidates, choices, needs)
 }
+
+fn seat_offers(offers: [Offer], needs: [Singers]) -> List<Size> { seats_for(offers, needs).parts }
 
 test "sections that have a choice even out the parts" {
   offers = [offer(5, [0, 1]), offer(20, [0, 1]), offer(10, [0]), offer(6, [0, 1])]
@@ -118,4 +120,83 @@ test "with sections of any sizes, needs are met if some way leaves a section to 
   needs = voices.map(total => Singers(total - largest + 1))
   expect finds_a_way(offers, needs)
   expect finds_a_way(offers, needs.map(most => if most % 3 == 0 { Singers(1) } else { most }))
+}
+
+// Parts that compete for the same sections.
+data Group { offers: List<Offer>, needs: List<Singers> }
+
+// Makes one song of the groups, which share no section. Their parts are mixed together.
+fn mix(groups: [Group], edit rng: Rng) -> Group {
+  var places = List.filled_by(groups.sum(group => group.needs.size), part => Size(part))
+  rng.shuffle(edit places)
+  var song = Group { offers: [], needs: List.filled(places.size, Singers(1)) }, first = 0
+  for group in groups {
+    for part, least in group.needs { song.needs[places[first + part]] = least }
+    for one in group.offers {
+      song.offers.push(offer(one.singers, one.parts.map(part => places[first + part])))
+    }
+
+    first += group.needs.size
+  }
+
+  rng.shuffle(edit song.offers)
+  song
+}
+
+// The needs take every voice of one way to seat the sections, or sometimes a voice moves.
+fn any_tight_group(edit rng: Rng) -> Group {
+  parts = List.filled_by(rng.between(2, 3), part => Size(part))
+  var offers = List<Offer>(), voices = List.filled(parts.size, 0)
+  for at in 0..rng.between(4, 6) {
+    one = offer(rng.between(3, 40), rng.sample(parts, rng.between(2, parts.size)))
+    voices[one.parts[at % 2]] += one.singers
+    offers.push(one)
+  }
+
+  if rng.chance(0.15) { (voices[0], voices[1]) = (voices[0] + 1, voices[1] - 1) }
+  Group { offers, needs: voices.map(total => Singers(max(total, 1))) }
+}
+
+test "a song's needs are met just when each group of its parts has a way" (seed: u64) {
+  var rng = random.new(seed), groups = List<Group>()
+  for _ in 0..rng.between(2, 5) { groups.push(any_tight_group(edit rng)) }
+  song = mix(groups, edit rng)
+  seats = seats_for(song.offers, song.needs)
+  expect meets_needs(song.offers, seats.parts, song.needs)
+    == groups.all(group => has_a_way(group.offers, group.needs, []))
+  expect not seats.is_in_doubt
+}
+
+// How a group of parts fares by itself.
+type Fate = met_at_once | met_by_search | ruled_out | given_up
+
+fn group_with(fate: Fate) -> Group {
+  three = [offer(30, [0, 1]), offer(20, [0, 1]), offer(20, [0, 1])]
+  match fate {
+    :met_at_once => Group { offers: three, needs: [1, 1] }
+    :met_by_search => Group { offers: three, needs: [35, 25] }
+    :ruled_out => Group { offers: three, needs: [35, 35] }
+    :given_up => {
+      // Every part needs an odd number and has none to spare, but just one section's size is odd.
+      sizes = List.filled_by(100, at => 4 + 2 * (at % 19)) + [1]
+      Group {
+        offers: sizes.map(singers => offer(singers, [0, 1, 2, 3, 4])),
+        needs: [401, 401, 401, 401, sizes.sum() - 1604],
+      }
+    }
+  }
+}
+
+test "a song is in doubt just when one group is and none is ruled out, in either order" {
+  set_time_limit(120s)
+  fates = [each(Fate.all), each(Fate.all)]
+  (first, second) = (group_with(fates[0]), group_with(fates[1]))
+  offers = first.offers + second.offers.map(
+    one => offer(one.singers, one.parts.map(part => Size(first.needs.size + part)))
+  )
+  needs = first.needs + second.needs
+  seats = seats_for(offers, needs)
+  expect meets_needs(offers, seats.parts, needs)
+    == fates.all(fate => fate is :met_at_once | :met_by_search)
+  expect seats.is_in_doubt == (fates.has(:given_up) and not fates.has(:ruled_out))
 }
