@@ -302,18 +302,29 @@ test "and if its altos and its tenors each have to" with scenarios {
   })
 }
 
+// Just one of these sections has an odd size.
+fn many_altos() -> Text {
+  sizes = List.filled_by(100, at => 4 + 2 * (at % 19)) + [1]
+  rows = List.filled_by(sizes.size, at => "Koor {at},0,Alto,{sizes[at]},F3,A3,C5,E5\n")
+  choirs_header + rows.join("")
+}
+
+// Each part needs an odd number of those altos, with none to spare, so the search gives up.
+fn tight_song(title: Str, allowed: Str) -> Text {
+  var song = "song: {title}\nlength: 2:00\ntempo: 60\nkey: C\nallowed: {allowed}\n"
+  for at, needs in [401, 401, 401, 401, 527] {
+    song.add("part: Alto {at + 1}\nsung by: Alto\nneeds: {needs}\nnotes: A4:120\n")
+  }
+
+  song
+}
+
+const ordinary_song = "song: Hümn\nlength: 1:00\ntempo: 60\nkey: C\npart: Alto\nnotes: E4:60\n"
+
 test "a key that the search can't settle is said to be in doubt" with scenarios {
   with_tool(() => {
-    // Four parts need an odd number with none to spare, and only one section's size is odd.
-    sizes = List.filled_by(100, at => 4 + 2 * (at % 19)) + [1]
-    rows = List.filled_by(sizes.size, at => "Choir {at},0,Alto,{sizes[at]},F3,A3,C5,E5\n")
-    write_file("c", "{choirs_text.lines()[0]}\n{rows.join("")}")
-
-    var song = "song: Koit\nlength: 2:00\ntempo: 60\nkey: C\nallowed: C +12\n"
-    for at, needs in [401, 401, 401, 401, sizes.sum() - 1604] {
-      song.add("part: Alto {at + 1}\nsung by: Alto\nneeds: {needs}\nnotes: A4:1\n")
-    }
-
+    song = tight_song("Koit", "C +12")
+    write_file("c", many_altos())
     write_file("s", song)
     expect run_command("plan c s --time 2m").stdout == """
       The best program that was found has 0 songs, and takes 0:00 of 2:00.
@@ -337,6 +348,72 @@ test "a key that the search can't settle is said to be in doubt" with scenarios 
     settled = run_command("plan c s --time 2m").stdout
     expect settled.starts_with("The best program has 0 songs")
     expect settled.contains("Koit  too few voices on a part, in every allowed key\n\nEvery choir")
+  })
+}
+
+test "and it is with an ordinary song before or after it" with scenarios {
+  song = tight_song("Koit", "D")
+  both = each(ordinary_song + song, song + ordinary_song)
+  with_tool(() => {
+    write_file("c", many_altos())
+    write_file("s", both)
+    expect run_command("plan c s --time 5m") == CommandResult {
+      stdout: """
+        The best program that was found has 1 song, and takes 1:00 of 5:00.
+
+        1. Hümn in C, 1:00
+          2,131 singers from 101 choirs, with a strain of 0
+          Alto: 2131
+          No choir rests.
+
+        Songs left out:
+          Koit  no key is known to have enough voices
+
+        Keys that weren't used, though another seating might meet their needs:
+          Koit in D (+2)
+
+        Every choir sings as many songs as it was promised.
+
+        """,
+    }
+  })
+}
+
+test "each doubt is given for its own song and key, even if another key can be sung"
+    with scenarios {
+  set_time_limit(120s)
+  with_tool(() => {
+    // This choir settles the written key, and reaches no other. Nobody reaches two octaves away.
+    write_file("c", many_altos() + "Suur,0,Alto,500,A4,A4,A4,A4\n")
+    write_file(
+      "s",
+      ordinary_song
+        + tight_song("Meri", "+24")
+        + tight_song("Koit", "-24 A# D")
+        + tight_song("Öö", "C C#"),
+    )
+    doubts = """
+      Keys that weren't used, though another seating might meet their needs:
+        Koit in A# (-2), D (+2)
+        Öö in C# (+1)
+      """
+    expect run_command("plan c s --time 1m").stdout.contains("""
+      Songs left out:
+        Meri  too few voices on a part, in every allowed key
+        Koit  no key is known to have enough voices
+        Öö    no time for it
+
+      {doubts}
+
+      Every choir
+      """)
+
+    longer = run_command("plan c s --time 3m").stdout
+    expect longer.contains("\n2. Öö in C, 2:00\n") and longer.contains("\n\n{doubts}\n\n")
+
+    keys = run_command("keys c s").stdout
+    marked = keys.lines().filter(line => line.ends_with("might meet"))
+    expect marked.map(line => "{line[2..9]}") == ["A# (-2)", "D (+2) ", "C# (+1)"]
   })
 }
 

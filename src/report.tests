@@ -23,7 +23,8 @@ fn plain_key_table(song: Song, versions: [Version]) -> Text {
     ]
     for voices in version.voices { row.push("{voices}") }
     if version.thin_part is some(thin) {
-      row.push("{song.parts[thin].name} needs {song.parts[thin].needs}")
+      doubt = if version.is_in_doubt { ", which another seating might meet" } else { "" }
+      row.push("{song.parts[thin].name} needs {song.parts[thin].needs}{doubt}")
     } else if best == version.key {
       row.push("best")
     }
@@ -93,11 +94,25 @@ fn left_out_rows(
     is_singable = versions[at].any(version => version.is_singable())
     reason = if is_singable {
       "no time for it"
+    } else if versions[at].any(version => version.is_in_doubt) {
+      "no key is known to have enough voices"
     } else {
       "too few voices on a part, in every allowed key"
     }
 
     rows.push([song.title, reason])
+  }
+
+  rows
+}
+
+fn doubt_rows(festival: Festival, versions: [List<Version>]) -> List<List<Text>> {
+  var rows = List<List<Text>>()
+  for at, song in festival.songs {
+    keys = versions[at]
+      .filter(version => version.is_in_doubt)
+      .map(version => samples.plain_key_label(song, song.shifts[version.key]))
+    if not keys.is_empty() { rows.push(["{song.title} in {keys.join(", ")}"]) }
   }
 
   rows
@@ -130,6 +145,13 @@ fn plain_plan(
 
   left_out = left_out_rows(festival, versions, program)
   if not left_out.is_empty() { blocks.push(titled_table("Songs left out:", left_out)) }
+
+  doubts = doubt_rows(festival, versions)
+  if not doubts.is_empty() {
+    blocks.push(
+      titled_table("Keys that weren't used, though another seating might meet their needs:", doubts)
+    )
+  }
 
   short = program.shortfalls.map(shortfall => shortfall_row(festival, versions, shortfall))
   blocks.push(
@@ -176,4 +198,34 @@ test "the reports are the plain ones, whatever the names" (seed: u64, limit: u8)
   chosen = program.plan(festival, shortlist, timing, 8000)
   write_plan(festival, shortlist, chosen, timing, 8000, page => plan.extend(page))
   expect plan.utf8_lossy() == plain_plan(festival, all, chosen, limit)
+}
+
+test "and whichever keys are in doubt" (seed: u64, limit: u8) {
+  var rng = random.new(seed)
+  var festival = samples.any_festival(edit rng, choir_count: 6, song_count: rng.between(1, 6))
+  for edit song in festival.songs {
+    samples.spell_keys(edit rng, edit song)
+    song.parts[0].needs = rng.between(1, 25)
+  }
+
+  // A search takes long to give up, so some of the keys that are short are just marked as in doubt.
+  var all = survey.survey(festival, 8000, (take versions) => versions)
+  var shortlist = survey.shortlist(festival, 8000)
+  for edit versions in all {
+    for edit version in versions {
+      if version.is_singable() or rng.chance(0.6) { continue }
+      version.is_in_doubt = true
+      shortlist.doubts[version.song].push(version.shift)
+    }
+  }
+
+  tables = all.map(versions => key_table(festival, versions, 8000))
+  expect tables.join("\n") == plain_keys(festival, all)
+
+  timing = Timing { limit: limit % 100, gap: 0 }
+  chosen = program.plan(festival, shortlist, timing, 8000)
+  expect chosen.is_best == doubt_rows(festival, all).is_empty()
+  var plan = List<u8>()
+  write_plan(festival, shortlist, chosen, timing, 8000, page => plan.extend(page))
+  expect plan.utf8_lossy() == plain_plan(festival, all, chosen, timing.limit)
 }
