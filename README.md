@@ -118,6 +118,12 @@ Proved of the program:
 - It fits its time limit, with the gaps, and has the right running time.
 - It has no song twice, and each is in an allowed key, with the voices that each part needs.
 - Its shortfalls are all the choirs below their promise and no others, each with its number of songs.
+- It isn't marked as the best if any key is listed as in doubt.
+
+Proved of keys' names and unfinished parts:
+- The name that's chosen for a key reads back as the key that's sung, however it's spelled.
+- A song counts as unfinished just when one of its parts lasts less than half of it. The part that's
+  picked is the shortest, or the first of equals.
 
 Proved of `strain`:
 - The rows for a part in a key end, byte for byte, in each section's plain score, in the order of the
@@ -131,9 +137,11 @@ The proofs are about runs that finish. They don't rule out every panic, such as 
 out of range. These are only tested, by examples, by plain versions on generated festivals, and by a
 script on a festival of 1,000 choirs:
 - Reading the files and the options, which includes matching names, the warnings about them, and
-  adding up a part's time on each pitch.
+  adding up a part's time, both on each pitch and in all.
 - Printing, apart from the scores above. That includes the names in each row of `strain`, that it goes
   through every song, key, part and run of sections, and the count under "Choirs" in `keys`.
+- Which spelling a key gets, that its name is printed for the right song and shift, and that each
+  unfinished song's warning is printed.
 - Which part a section gets when it could take several, and that no other seating would meet the
   `needs` of a key that's ruled out.
 - The best key, how good the program is, which keys are in doubt, why a song is left out, and how

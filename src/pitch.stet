@@ -59,6 +59,11 @@ const minor_names: List<Text> = ["C", "C#", "D", "Eb", "E", "F", "F#", "G", "G#"
 
 // Names the key that a shift leads to, by the first of `preferred` that means it, if any does.
 pub fn Key.name_after(self, shift: Shift, preferred: [Text]) -> Text {
+  // However it's spelled, the name means the key that's sung.
+  claim parse_key(result) is some(named)
+    and named.is_minor == @is_minor
+    and (named.tonic - @tonic - shift) % 12 == 0
+
   key = Key { tonic: (@tonic + shift).floor_mod(12), is_minor: @is_minor }
   if preferred.first_where(name => parse_key(name) == key) is some(name) { return name }
   if @is_minor { "{minor_names[key.tonic]}m" } else { major_names[key.tonic] }

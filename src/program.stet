@@ -98,6 +98,11 @@ pub fn plan(festival: Festival, shortlist: Shortlist, timing: Timing, max_strain
   proved require is_shortlist(shortlist.versions, festival, max_strain)
   claim result.is_right(festival, timing, max_strain)
 
+  // A program is never called the best while any key is in doubt.
+  claim if result.is_best {
+    every shifts in shortlist.doubts { shifts.is_empty() }
+  }
+
   versions = shortlist.versions
   problem = Problem.of(festival, versions, timing)
   found = search.search(problem)

@@ -41,6 +41,13 @@ pub fn Song.key_label(self, shift: Shift) -> Text {
 // Returns the position of the shortest part, or the first of equals, if it lasts less than half of
 // the song. Then verses are probably missing.
 pub fn Song.unfinished_part(self) -> Size? {
+  claim (result is none) == every part in @parts { part.ms >= 500 * @seconds }
+  claim if result is some(named) {
+    named < @parts.size and every at, part in @parts {
+      if at < named { part.ms > @parts[named].ms } else { part.ms >= @parts[named].ms }
+    }
+  }
+
   shortest = try @parts.find_min_by(part => part.ms)
   if 2 * @parts[shortest].ms < 1000 * @seconds { shortest } else { none }
 }
