@@ -31,7 +31,8 @@ None.
 - A key is printed as its song's `allowed` line first names it, or else as its `key` line does, or
   else by its usual name. Keys that are whole octaves apart are spelled alike.
 - A note's length is rounded down to a whole millisecond, so 30 seconds of triplets at a tempo of 70
-  score 119700 and not 120000. A shorter note is refused, as is a part that lasts longer than its song.
+  score 119700 and not 120000. A note of under a millisecond is refused, as is a part that lasts
+  longer than its song.
 - A part's rests count toward its length. Each unfinished song gets one warning, in the file's order
   and after those about names. It names the shortest part, or the first of equals, and gives times
   rounded down to a second. It changes neither the output nor the exit code.
