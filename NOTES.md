@@ -8,7 +8,7 @@ None.
 2. Every strain score is exactly what a plain calculation, note by note, gives.
 3. The voices shown on a part are exactly the singers of the sections on it, and nobody is counted
    twice in a song.
-4. The program fits its time limit, with the gaps between songs.
+4. The program fits its time limit, with its gaps and intervals, and no stretch passes `--stretch`.
 5. Every choir that's left below its promised number of songs is named, and no other.
 6. A song is sung at most once, in a key that's allowed, and with the voices that each part needs.
 7. A section is only counted on a part that names it, and within `--max-strain`.
@@ -17,6 +17,10 @@ None.
 10. A printed key is always the key that's sung, however it's spelled.
 11. A song is warned of as unfinished just when one of its parts lasts less than half of it, however
     large the file is.
+12. A program has every required song, with the first and last in their places. It's only refused if
+    a required song has no usable key or is longer than a stretch, or the required songs alone overrun.
+13. A song only has "no time for it" if adding it would pass `--time`, with the intervals then needed.
+14. `plan`, `parts` and `timetable` show the same program, and the timetable's times add up exactly.
 
 ## Other rules that a user would notice
 - A choir rests as a whole. If a song calls for one of its sections, and that section can manage no
@@ -26,7 +30,13 @@ None.
 - A better program keeps more of the promises, and then has more singing. So several short songs may
   displace a long one that more people could sing.
 - A choir's "strengths" are the sizes of its sections.
-- Songs are listed in the order of the songs file. No running order is suggested.
+- Apart from the first and the last, songs keep the file's order, even if another order would save an
+  interval.
+- The value of `required` is in lower case, so `Yes` is a mistake.
+- The 200,000 candidate programs are counted among those that have every required song, and that fit
+  with their intervals.
+- A song counts as within a choir's reach even if it's longer than a stretch or than `--time`.
+- `timetable` doesn't say whether its program is the best, or which keys are in doubt. `plan` does.
 - A key's name means the nearest such key, and a tritone goes down. Write `+6` or `+7` to go up.
 - A key is printed as its song's `allowed` line first names it, or else as its `key` line does, or
   else by its usual name. Keys that are whole octaves apart are spelled alike.
