@@ -519,6 +519,31 @@ test "unfinished songs are warned of in the file's order, after the names" with 
   })
 }
 
+// The sopranos hold one note for all of the song. `lines` has any more of its fields.
+fn held_song(title: Str, seconds: Int, lines: Str = "") -> Text {
+  length = "{seconds / 60}:{(seconds % 60).zero_pad(2)}"
+  "song: {title}\n{lines}\nlength: {length}\ntempo: 60\nkey: C\npart: Soprano\nnotes: G4:{seconds}\n"
+}
+
+test "keys and strain ignore what's required, but every command refuses a second first"
+    with scenarios {
+  with_tool(() => {
+    koit = held_song("Koit", 60, "required: first")
+    for command in ["keys c s", "strain c s"] {
+      expect run_for_sopranos(command, held_song("Meri", 60, "required: last") + koit)
+        == run_for_sopranos(command, held_song("Meri", 60) + held_song("Koit", 60))
+    }
+
+    for command in ["keys c s", "strain c s", "plan c s --time 1h", "parts c s --time 1h"] {
+      expect run_for_sopranos(command, koit + held_song("Meri", 60, "required: first"))
+        == CommandResult {
+          exit_code: 1,
+          stderr: "reach: s, line 9: another song is already first\n",
+        }
+    }
+  })
+}
+
 test "each way to fail has its exit code" with scenarios {
   with_tool(() => {
     expect run_command("strain c c") == CommandResult {

@@ -4,7 +4,7 @@ import io
 import unicode
 import ./choirs { Roster }
 import ./festival { Festival }
-import ./songs { Song }
+import ./songs { Required, Song }
 
 // A heading is looked for only in this much of a line, so that a piece needn't read any more to see
 // where it starts. One that's missed just stays in the piece before.
@@ -86,8 +86,10 @@ pub fn read_festival(
     }
   }
 
+  var ends = List<Required>()
   for song in all_songs {
-    if not titles.add(unicode.name_key(song.title)) { return none }
+    if not titles.add(unicode.name_key(song.title)) or ends.has(song.required) { return none }
+    if song.required.is_first_or_last() { ends.push(song.required) }
   }
 
   if all_songs.is_empty() { return none }

@@ -10,11 +10,11 @@ fn song_text(heading: Str) -> Text {
 }
 
 const headings: List<Text> = [
-  "\u{feff}# Songs\nsong: Öö",
-  "\n\n  Song: B",
-  "song : C",
+  "\u{feff}# Songs\nsong: Öö\nrequired: last",
+  "\n\n  Song: B\nrequired: yes",
+  "song : C\nrequired: first",
   "{" ".repeat(40)}song: D",
-  "song: E",
+  "song: E\nrequired: yes",
 ]
 
 fn read_with(songs_text: Str, piece_size: Size) -> Festival? {
@@ -35,6 +35,8 @@ test "a mistake in any piece, or between two, is left to be found in the whole f
   text = headings.map(heading => song_text(heading)).join("")
   damaged = each(
     text + song_text("song: öö"),
+    text + song_text("song: F\nrequired: first"),
+    text + song_text("song: F\nrequired: last"),
     text + "notes: X",
     "key: C\n{text[3..]}",
     "# no songs\n".repeat(40),

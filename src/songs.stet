@@ -18,8 +18,14 @@ pub fn clock(seconds: Int) -> Text {
 // `ms` is how long its notes and rests last.
 pub data Part { name: Text, sung_by: List<Text>, needs: Singers, notes: List<Note>, ms: Size }
 
+// Whether a program has to have a song, and whether it has to open or close with it.
+pub type Required = no | yes | first | last
+
+pub fn Required.is_first_or_last(self) -> Bool { self is :first | :last }
+
 pub data Song {
   title: Text,
+  required: Required = :no,
   seconds: Seconds,
   key: Key,
   // The allowed keys, as moves from the written `key`.
@@ -69,6 +75,7 @@ table Kind | word: Str {
   tempo    | "tempo"
   key      | "key"
   allowed  | "allowed"
+  required | "required"
 }
 
 // `onward` is the value and all of the text after it.
@@ -80,9 +87,9 @@ data Block { heading: Field, fields: [Field] }
 fn Field.mistake(self, take message: Text) -> Mistake { Mistake { line: @line, message } }
 
 table has_field(heading: Kind, field: Kind) -> Bool {
-  :song | :length or :tempo or :key or :allowed => true
-  :part | :sung_by or :needs or :notes          => true
-  _     | _                                     => false
+  :song | :length or :tempo or :key or :allowed or :required => true
+  :part | :sung_by or :needs or :notes => true
+  _     | _                            => false
 }
 
 const blanks = ascii_set(" \t\r\u{c}")
@@ -189,6 +196,18 @@ fn read_allowed(allowed: Field, written: Key) -> (List<Shift>, List<Text>) {
   (shifts.sorted(), key_names)
 }
 
+// `seen` has the values that the earlier songs have.
+fn read_required(field: Field, edit seen: List<Required>) -> Required {
+  required = Required.from_name(field.value)
+    else fail field.mistake("'{field.value}' isn't yes, first, last or no")
+  if required.is_first_or_last() and seen.has(required) {
+    fail field.mistake("another song is already {required.name}")
+  }
+
+  seen.push_unique(required)
+  required
+}
+
 fn read_part(block: Block, tempo: Int, seconds: Seconds, edit profile: Profile) -> Part {
   require tempo >= 1
 
@@ -214,8 +233,18 @@ fn read_part(block: Block, tempo: Int, seconds: Seconds, edit profile: Profile) 
   Part { name, sung_by, needs, notes: sung, ms }
 }
 
-fn read_song(block: Block, part_blocks: [Block], edit profile: Profile) -> Song {
+fn read_song(
+  block: Block,
+  part_blocks: [Block],
+  edit profile: Profile,
+  edit seen: List<Required>,
+) -> Song {
   title = input.read_name(block.heading.value, "song", block.heading.line)
+  required = if block.find(:required) is some(field) {
+    read_required(field, edit seen)
+  } else {
+    :no
+  }
 
   length = block.required(:length)
   seconds = parse_length(length.value)
@@ -244,7 +273,7 @@ fn read_song(block: Block, part_blocks: [Block], edit profile: Profile) -> Song 
   }
 
   if parts.is_empty() { fail block.heading.mistake("this song has no parts") }
-  Song { title, seconds, key, shifts, key_names, parts }
+  Song { title, required, seconds, key, shifts, key_names, parts }
 }
 
 // Reads some of a file's songs, which may be none.
@@ -252,10 +281,11 @@ pub fn parse_some(text: Str) -> List<Song> fails Mistake {
   fields = read_fields(text)
   blocks = blocks_of(fields)
   var songs = List<Song>(), titles = Set<Text>(), profile = Profile.new(), at = 0
+  var seen = List<Required>()
   while at < blocks.size {
     var end = at + 1
     while end < blocks.size and blocks[end].heading.kind is :part { end += 1 }
-    song = read_song(blocks[at], blocks[at + 1..end], edit profile)
+    song = read_song(blocks[at], blocks[at + 1..end], edit profile, edit seen)
     if not titles.add(unicode.name_key(song.title)) {
       fail blocks[at].heading.mistake("there's already a song called {song.title}")
     }

@@ -125,6 +125,26 @@ test "a mistake is reported with its line" {
   expect mistake_in(sample.replace(right, wrong)) == message
 }
 
+// Each song takes seven lines, and its second has the value.
+fn songs_with(values: [Str]) -> Text {
+  rest = "length:0:01\ntempo:60\nkey:C\npart:A\nnotes:C4:1\n"
+  List.filled_by(values.size, at => "song: {at}\nRequired: {values[at]} \n{rest}").join("")
+}
+
+test "any songs may be required, but only one is first and one last" {
+  expect parse(sample).all(song => song.required is :no)
+  songs = parse(songs_with(["last", "yes", "no", "first", "no", "yes"]))
+  expect songs.map(song => song.required) == [:last, :yes, :no, :first, :no, :yes]
+  expect mistake_in(songs_with(["first", "last", "first"])) == "16: another song is already first"
+  expect mistake_in(songs_with(["last", "last"])) == "9: another song is already last"
+  for wrong in ["", "Yes", "true", "first last"] {
+    expect mistake_in(songs_with(["no", wrong])) == "9: '{wrong}' isn't yes, first, last or no"
+  }
+
+  expect mistake_in(songs_with(["no\nrequired: no"])) == "3: 'required' is given twice"
+  expect mistake_in("{sample}\nrequired: yes") == "23: a part has no field 'required'"
+}
+
 test "a damaged file is read or refused" (position: u16, byte: u8?) {
   var bytes = copy sample.bytes
   at = Int(position) % bytes.size
