@@ -544,6 +544,21 @@ test "keys and strain ignore what's required, but every command refuses a second
   })
 }
 
+test "the first song opens, the last closes, and the others keep the file's order" with scenarios {
+  with_tool(() => {
+    five_songs = held_song("Isamaa", 60, "required: last")
+      + held_song("Öö", 60)
+      + held_song("Tuljak", 60, "required: yes")
+      + held_song("Meri", 60)
+      + held_song("Koit", 60, "required: first")
+    order: List<Text> = ["Koit", "Öö", "Tuljak", "Meri", "Isamaa"]
+    plan = run_for_sopranos("plan c s --time 5m", five_songs).stdout
+    for at, title in order { expect plan.contains("\n{at + 1}. {title} in C") }
+    parts = run_command("parts c s --time 5m").stdout
+    expect parts.lines()[1..].map(row => "{row.cut(',').0}") == order
+  })
+}
+
 test "each way to fail has its exit code" with scenarios {
   with_tool(() => {
     expect run_command("strain c c") == CommandResult {

@@ -10,7 +10,7 @@ import ./survey { Shortlist, Version, is_shortlist }
 // A choir that sings fewer songs than it was promised.
 pub data Shortfall { choir: Size, sings: Int }
 
-// `is_best` means that no other program is better.
+// The pieces are in their running order. `is_best` means that no other program is better.
 pub data Program { pieces: List<Version>, seconds: Int, shortfalls: List<Shortfall>, is_best: Bool }
 
 // The piece is in an allowed key, and each part has the voices that it needs.
@@ -19,6 +19,13 @@ pub spec fn can_be_sung(piece: Version, festival: Festival) -> Bool {
     and piece.key < festival.songs[piece.song].shifts.size
     and piece.voices.size == festival.songs[piece.song].parts.size
     and every p, part in festival.songs[piece.song].parts { piece.voices[p] >= part.needs }
+}
+
+// The first song opens, the last closes, and the others keep the file's order.
+pub spec fn comes_before(earlier: Int, later: Int, songs: [Song]) -> Bool {
+  (a, b) = (songs.get(earlier)?.required, songs.get(later)?.required)
+  earlier != later
+    and (a == :first or b == :last or (a != :last and b != :first and earlier < later))
 }
 
 // When the last song ends, if each starts a gap after the one before.
@@ -55,13 +62,17 @@ pub spec fn are_the_shortfalls(
     }
 }
 
-// Each piece is right and can be sung, no song is sung twice, the program fits its time limit, and
-// its shortfalls are the true ones.
+// Each piece is right and can be sung, the songs are in order with none twice, the program fits its
+// time limit, and its shortfalls are the true ones.
 pub spec fn Program.is_right(self, festival: Festival, timing: Timing, max_strain: Int) -> Bool {
   (every piece in @pieces {
     piece.is_right(festival, max_strain) and can_be_sung(piece, festival)
   })
-    and (every at in 1..@pieces.size { @pieces[at - 1].song < @pieces[at].song })
+    and (every j in 0..@pieces.size {
+      every i in 0..j {
+        comes_before(@pieces[i].song, @pieces[j].song, festival.songs)
+      }
+    })
     and @seconds == end_time(festival.songs, @pieces, timing.gap)
     and @seconds <= timing.limit
     and are_the_shortfalls(@shortfalls, @pieces, festival, max_strain)
@@ -124,6 +135,7 @@ pub fn plan(festival: Festival, shortlist: Shortlist, timing: Timing, max_strain
     pieces.push(piece else never)
   }
 
+  pieces.sort_by_int(piece => festival.songs[piece.song].required.turn)
   seconds = running_time(festival.songs, pieces, timing.gap)
   shortfalls = find_shortfalls(festival, pieces, max_strain)
   Program { pieces, seconds, shortfalls, is_best: found.is_best and not shortlist.has_doubts() }

@@ -18,8 +18,13 @@ pub fn clock(seconds: Int) -> Text {
 // `ms` is how long its notes and rests last.
 pub data Part { name: Text, sung_by: List<Text>, needs: Singers, notes: List<Note>, ms: Size }
 
-// Whether a program has to have a song, and whether it has to open or close with it.
-pub type Required = no | yes | first | last
+// Whether a program has to have a song. The running order goes by `turn`, and then by the file.
+pub table Required | turn: Int {
+  first            | 0
+  yes              | 1
+  no               | 1
+  last             | 2
+}
 
 pub fn Required.is_first_or_last(self) -> Bool { self is :first | :last }
 
