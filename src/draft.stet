@@ -2,11 +2,9 @@
 import ./bits { Block, Counts }
 import ./catalog { Catalog, Places, are_by_song, songs_have_their_places }
 import ./festival { Festival }
+import ./schedule { Timing }
 import ./songs { Seconds }
 import ./survey { Version }
-
-// The time that a program may take, and the pause between one song and the next, in seconds.
-pub data Timing { limit: Size, gap: Size }
 
 // Greater is better, and an earlier field outweighs all the later ones.
 pub data Merit {

@@ -5,12 +5,12 @@ import cli
 import io
 import system
 import ./choirs
-import ./draft { Timing }
 import ./festival { Festival }
 import ./input { Mistake }
 import ./pieces
 import ./program
 import ./report
+import ./schedule { Timing }
 import ./sheets
 import ./songs
 import ./survey

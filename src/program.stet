@@ -1,17 +1,23 @@
 // The recommended program. The search only proposes songs and keys. The running time and the
 // shortfalls are worked out again here.
 import ./bits
-import ./draft { Problem, Timing }
+import ./draft { Problem }
 import ./festival { Festival }
+import ./schedule { Schedule, Timing, running_time }
 import ./search
-import ./songs { Song }
+import ./songs { Seconds, Song }
 import ./survey { Shortlist, Version, is_shortlist }
 
 // A choir that sings fewer songs than it was promised.
 pub data Shortfall { choir: Size, sings: Int }
 
 // The pieces are in their running order. `is_best` means that no other program is better.
-pub data Program { pieces: List<Version>, seconds: Int, shortfalls: List<Shortfall>, is_best: Bool }
+pub data Program {
+  pieces: List<Version>,
+  schedule: Schedule,
+  shortfalls: List<Shortfall>,
+  is_best: Bool,
+}
 
 // The piece is in an allowed key, and each part has the voices that it needs.
 pub spec fn can_be_sung(piece: Version, festival: Festival) -> Bool {
@@ -28,11 +34,8 @@ pub spec fn comes_before(earlier: Int, later: Int, songs: [Song]) -> Bool {
     and (a == :first or b == :last or (a != :last and b != :first and earlier < later))
 }
 
-// When the last song ends, if each starts a gap after the one before.
-pub spec fn end_time(songs: [Song], pieces: [Version], gap: Int) -> Int {
-  last = pieces.last() else return 0
-  start = if pieces.size == 1 { 0 } else { end_time(songs, pieces[..pieces.size - 1], gap) + gap }
-  start + (songs.get(last.song)?.seconds else 0)
+pub spec fn lengths_of(pieces: [Version], songs: [Song]) -> [Seconds] {
+  pieces.map(piece => songs.get(piece.song)?.seconds else 1)
 }
 
 // The pieces in which the rules have the choir sing.
@@ -73,21 +76,10 @@ pub spec fn Program.is_right(self, festival: Festival, timing: Timing, max_strai
         comes_before(@pieces[i].song, @pieces[j].song, festival.songs)
       }
     })
-    and @seconds == end_time(festival.songs, @pieces, timing.gap)
-    and @seconds <= timing.limit
+    and @schedule.seconds
+      == running_time(lengths_of(@pieces, festival.songs), @schedule.after_interval, timing)
+    and @schedule.seconds <= timing.limit
     and are_the_shortfalls(@shortfalls, @pieces, festival, max_strain)
-}
-
-fn running_time(songs: [Song], pieces: [Version], gap: Size) -> Int {
-  claim result == end_time(songs, pieces, gap)
-
-  var seconds = 0
-  for at, piece in pieces {
-    if at > 0 { seconds += gap }
-    seconds += songs[piece.song].seconds
-  }
-
-  seconds
 }
 
 fn find_shortfalls(festival: Festival, pieces: [Version], max_strain: Int) -> List<Shortfall> {
@@ -126,8 +118,8 @@ pub fn plan(festival: Festival, shortlist: Shortlist, timing: Timing, max_strain
       piece.song == problem.entries[sung[i]].song and versions[piece.song].has(piece)
     }
 
-    invariant done == 0
-      or end_time(festival.songs, pieces, timing.gap) + timing.gap == problem.cost_of(sung[..done])
+    invariant lengths_of(pieces, festival.songs).sum() + done * timing.gap
+      == problem.cost_of(sung[..done])
 
     entry = problem.entries[at]
     piece = versions[entry.song].first_where(version => version.key == entry.key)
@@ -136,7 +128,7 @@ pub fn plan(festival: Festival, shortlist: Shortlist, timing: Timing, max_strain
   }
 
   pieces.sort_by_int(piece => festival.songs[piece.song].required.turn)
-  seconds = running_time(festival.songs, pieces, timing.gap)
+  schedule = Schedule.of(pieces.map(piece => festival.songs[piece.song].seconds), timing)
   shortfalls = find_shortfalls(festival, pieces, max_strain)
-  Program { pieces, seconds, shortfalls, is_best: found.is_best and not shortlist.has_doubts() }
+  Program { pieces, schedule, shortfalls, is_best: found.is_best and not shortlist.has_doubts() }
 }

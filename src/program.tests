@@ -22,7 +22,7 @@ test "a program fits its limit, and names just the choirs that are short" (
     }
   }
 
-  expect program.seconds == seconds and seconds <= limit
+  expect program.schedule.seconds == seconds and seconds <= limit
   var short = List<Shortfall>()
   for at, choir in festival.roster.choirs {
     if sung[at] < choir.promised { short.push(Shortfall { choir: at, sings: sung[at] }) }

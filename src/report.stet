@@ -2,11 +2,11 @@
 import unicode
 import ./bits
 import ./choirs { Roster }
-import ./draft { Timing }
 import ./festival { Festival }
 import ./lineup { Audition }
 import ./page { Page, Phrases, put_spaces, put_span }
 import ./program { Program }
+import ./schedule { Timing }
 import ./songs { Song, clock }
 import ./survey { Shortlist, Version, are_versions }
 
@@ -263,7 +263,9 @@ pub fn write_plan<E>(
   quality = if program.is_best { "The best program" } else { "The best program that was found" }
   roll = Roll(festival.roster)
   var page = Page()
-  page.add("{quality} has {songs}, and takes {clock(program.seconds)} of {clock(timing.limit)}.\n")
+  page.add(
+    "{quality} has {songs}, and takes {clock(program.schedule.seconds)} of {clock(timing.limit)}.\n"
+  )
   for at, piece in program.pieces {
     page.add("\n{at + 1}. ")
     add_piece(festival, roll, piece, max_strain, edit page)

@@ -139,7 +139,7 @@ fn plain_plan(
   songs = program.pieces.size.with_noun("song", "songs")
   quality = if program.is_best { "The best program" } else { "The best program that was found" }
   var blocks: List<Text> = [
-    "{quality} has {songs}, and takes {clock(program.seconds)} of {clock(limit)}.\n",
+    "{quality} has {songs}, and takes {clock(program.schedule.seconds)} of {clock(limit)}.\n",
   ]
   for at, piece in program.pieces { blocks.push("{at + 1}. {piece_text(festival, piece)}") }
 

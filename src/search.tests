@@ -1,9 +1,9 @@
 import random { Rng }
 import ./bits
-import ./draft { Timing }
 import ./festival { Festival }
 import ./plain_search { Task }
 import ./samples
+import ./schedule { Timing }
 import ./survey { Version }
 
 const max_strain = 8000

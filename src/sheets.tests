@@ -1,6 +1,6 @@
 import random { Rng }
-import ./draft { Timing }
 import ./samples
+import ./schedule { Timing }
 
 const pieces_of_names: List<Text> = [
   "a", "Õie", "12", " ", ",", ";", "\"", "'", "=", "-", "+", "@", "ID", "sep=",
