@@ -8,12 +8,12 @@ import ./choirs
 import ./festival { Festival }
 import ./input { Mistake }
 import ./pieces
-import ./program
+import ./program { Program }
 import ./report
 import ./schedule { Timing }
 import ./sheets
 import ./songs
-import ./survey
+import ./survey { Shortlist, is_shortlist }
 
 // Checks every song in every allowed key against every choir's voices.
 type Command =
@@ -45,6 +45,7 @@ Plan is cli.Cli
 Keys is cli.Cli
 
 data Stop { exit_code: u8, message: Text }
+data NoProgram { reasons: List<Text> }
 
 fn read_file<T: Owned>(file: cli.File, parse: fn(Str) -> T fails Mistake) -> T {
   text = io.read_text(file.path()) catch e { fail Stop { exit_code: 2, message: "{e}" } }
@@ -63,12 +64,23 @@ fn read_festival(choirs_file: cli.File, songs_file: cli.File) -> Festival {
   festival
 }
 
+fn choose(festival: Festival, shortlist: Shortlist, options: Plan) -> Program {
+  proved require is_shortlist(shortlist.versions, festival, options.max_strain)
+  claim if succeeds {
+    result.is_right(festival, options.timing(), options.max_strain)
+  }
+
+  program.plan(festival, shortlist, options.timing(), options.max_strain) catch refusal {
+    fail NoProgram { reasons: report.refusal_lines(refusal, festival.songs, options.timing()) }
+  }
+}
+
 fn run(command: Command) {
   match command {
     :plan(choirs_file, songs_file, options) => {
       festival = read_festival(choirs_file, songs_file)
       shortlist = survey.shortlist(festival, options.max_strain)
-      chosen = program.plan(festival, shortlist, options.timing(), options.max_strain)
+      chosen = choose(festival, shortlist, options)
       io.with_stdout(
         add => report.write_plan(
           festival,
@@ -83,7 +95,7 @@ fn run(command: Command) {
     :parts(choirs_file, songs_file, options) => {
       festival = read_festival(choirs_file, songs_file)
       shortlist = survey.shortlist(festival, options.max_strain)
-      chosen = program.plan(festival, shortlist, options.timing(), options.max_strain)
+      chosen = choose(festival, shortlist, options)
       io.with_stdout(add => sheets.write_parts(festival, chosen, options.max_strain, add))
     }
     :keys(choirs_file, songs_file, options) => {
@@ -102,6 +114,10 @@ fn main() -> u8 {
   run(command) catch failure {
     return match failure {
       Stop(stop) => io.report(stop.exit_code, "reach: {system.unquoted_line(stop.message)}")
+      NoProgram(refused) => {
+        for reason in refused.reasons { Log.line("reach: {system.unquoted_line(reason)}") }
+        3
+      }
       io.Error(e) => io.report(101, "reach: the output is incomplete: {e}")
     }
   }

@@ -559,6 +559,48 @@ test "the first song opens, the last closes, and the others keep the file's orde
   })
 }
 
+const planners: List<Text> = ["plan c s", "parts c s"]
+
+fn refused(lines: [Str]) -> CommandResult {
+  CommandResult { exit_code: 3, stderr: lines.map(line => "reach: {line}\n").join("") }
+}
+
+test "each required song with no usable key is named, in the file's order" with scenarios {
+  with_tool(() => {
+    write_file("c", many_altos())
+    write_file(
+      "s",
+      tight_song("Meri", "+24\nrequired: last")
+        + tight_song("Öö", "+24")
+        + ordinary_song.replace("key: C", "key: C\nrequired: yes")
+        + tight_song("Koit", "D\nrequired: first"),
+    )
+
+    // The required songs overrun too, but that isn't said.
+    for command in planners {
+      expect run_command("{command} --time 1s") == refused([
+        "Meri is required, but can't be sung: too few voices on a part, in every allowed key",
+        "Koit is required, but can't be sung: no key is known to have enough voices",
+      ])
+    }
+  })
+}
+
+test "required songs are refused if they overrun by a second" with scenarios {
+  with_tool(() => {
+    text = held_song("Koit", 120, "required: yes")
+      + held_song("Öö", 9)
+      + held_song("Meri", 150, "required: first")
+    for command in planners {
+      expect run_for_sopranos("{command} --time 299s --gap 30s", text)
+        == refused(["the required songs take 5:00, but --time is 4:59"])
+      expect run_command("{command} --time 0s")
+        == refused(["the required songs take 4:30, but --time is 0:00"])
+      expect run_command("{command} --time 300s --gap 30s").exit_code == 0
+    }
+  })
+}
+
 test "each way to fail has its exit code" with scenarios {
   with_tool(() => {
     expect run_command("strain c c") == CommandResult {

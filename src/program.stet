@@ -96,15 +96,57 @@ fn find_shortfalls(festival: Festival, pieces: [Version], max_strain: Int) -> Li
   shortfalls
 }
 
+// Why a song can't be in any program, however long.
+pub table Obstacle | reason: Str {
+  too_few_voices   | "too few voices on a part, in every allowed key"
+  in_doubt         | "no key is known to have enough voices"
+  too_long         | "longer than a stretch"
+}
+
+pub fn obstacle(song: Size, songs: [Song], shortlist: Shortlist, timing: Timing) -> Obstacle? {
+  if shortlist.versions[song].is_empty() {
+    return if shortlist.doubts[song].is_empty() {
+      Obstacle.too_few_voices
+    } else {
+      Obstacle.in_doubt
+    }
+  }
+
+  if timing.is_over_a_stretch(songs[song].seconds) { Obstacle.too_long } else { none }
+}
+
+pub data Blocked { song: Size, obstacle: Obstacle }
+
+// Why no program has every required song.
+pub type Refusal = blocked(List<Blocked>) | overrun(seconds: Int)
+
+fn refusal(songs: [Song], shortlist: Shortlist, timing: Timing) -> Refusal? {
+  var required = List<Size>(), blocked = List<Blocked>()
+  for at, song in songs {
+    if song.required is :no { continue }
+    required.push(at)
+    if obstacle(at, songs, shortlist, timing) is some(found) {
+      blocked.push(Blocked { song: at, obstacle: found })
+    }
+  }
+
+  if not blocked.is_empty() { return Refusal.blocked(blocked) }
+  required.sort_by_int(at => songs[at].required.turn)
+  seconds = Schedule.of(required.map(at => songs[at].seconds), timing).seconds
+  if seconds > timing.limit { Refusal.overrun(seconds) } else { none }
+}
+
 // The shortlist is the festival's, for this `max_strain`.
 pub fn plan(festival: Festival, shortlist: Shortlist, timing: Timing, max_strain: Int) -> Program {
   proved require is_shortlist(shortlist.versions, festival, max_strain)
-  claim result.is_right(festival, timing, max_strain)
+  claim if succeeds { result.is_right(festival, timing, max_strain) }
 
   // A program is never called the best while any key is in doubt.
-  claim if result.is_best {
+  claim if succeeds and result.is_best {
     every shifts in shortlist.doubts { shifts.is_empty() }
   }
+
+  if refusal(festival.songs, shortlist, timing) is some(reason) { fail reason }
 
   versions = shortlist.versions
   problem = Problem.of(festival, versions, timing)

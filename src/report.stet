@@ -5,7 +5,7 @@ import ./choirs { Roster }
 import ./festival { Festival }
 import ./lineup { Audition }
 import ./page { Page, Phrases, put_spaces, put_span }
-import ./program { Program }
+import ./program { Obstacle, Program, Refusal, obstacle }
 import ./schedule { Timing }
 import ./songs { Song, clock }
 import ./survey { Shortlist, Version, are_versions }
@@ -178,7 +178,13 @@ fn add_piece(festival: Festival, roll: Roll, piece: Version, max_strain: Int, ed
   roll.add_resting(Audition(song, shift, festival.roster, max_strain), resting, edit page)
 }
 
-fn add_left_out(festival: Festival, shortlist: Shortlist, program: Program, edit page: Page) {
+fn add_left_out(
+  festival: Festival,
+  shortlist: Shortlist,
+  program: Program,
+  timing: Timing,
+  edit page: Page,
+) {
   chosen = Set.of(program.pieces.map(piece => piece.song))
   var titles = Names {}, left_out = List<Size>()
   for at, song in festival.songs {
@@ -188,15 +194,11 @@ fn add_left_out(festival: Festival, shortlist: Shortlist, program: Program, edit
 
   if left_out.is_empty() { return }
   page.add("\nSongs left out:\n")
-  reasons = Phrases.of([
-    "no time for it\n",
-    "too few voices on a part, in every allowed key\n",
-    "no key is known to have enough voices\n",
-  ])
+  var reasons = Phrases.of(["no time for it\n"])
+  for kind in Obstacle.all { reasons.push("{kind.reason}\n") }
   titles.add_table(2, left_out, reasons.longest, edit page, (row, edit out, edit at) => {
-    (versions, doubts) = (shortlist.versions[left_out[row]], shortlist.doubts[left_out[row]])
-    reason = if not versions.is_empty() { 0 } else if doubts.is_empty() { 1 } else { 2 }
-    reasons.put(reason, edit out, edit at)
+    found = obstacle(left_out[row], festival.songs, shortlist, timing)
+    reasons.put(if found is some(kind) { 1 + Int(kind) } else { 0 }, edit out, edit at)
   })
 }
 
@@ -272,8 +274,19 @@ pub fn write_plan<E>(
     page.print_if_full(print)
   }
 
-  add_left_out(festival, shortlist, program, edit page)
+  add_left_out(festival, shortlist, program, timing, edit page)
   add_doubts(festival.songs, shortlist, edit page)
   add_shortfalls(festival.roster, roll, shortlist.versions, program, edit page)
   print(page.text())
+}
+
+pub fn refusal_lines(refusal: Refusal, songs: [Song], timing: Timing) -> List<Text> {
+  match refusal {
+    :blocked(all) => all.map(
+      blocked => "{songs[blocked.song].title} is required, but can't be sung: {blocked.obstacle.reason}"
+    )
+    :overrun(seconds) => [
+      "the required songs take {clock(seconds)}, but --time is {clock(timing.limit)}",
+    ]
+  }
 }
