@@ -3,7 +3,7 @@ import ./bits { Block, Counts }
 import ./catalog { Catalog, Places, are_by_song, songs_have_their_places }
 import ./festival { Festival }
 import ./schedule { Timing }
-import ./songs { Seconds }
+import ./songs { Required, Seconds }
 import ./survey { Version }
 
 // Greater is better, and an earlier field outweighs all the later ones.
@@ -36,6 +36,8 @@ pub type Problem {
   pub readonly entries: List<Entry>,
   pub readonly catalog: Catalog,
   pub readonly song_count: Size,
+  // This is by song.
+  pub readonly required: List<Required>,
   // The time limit and one gap, since the last song needs none.
   pub readonly budget: Int,
   // The sum of the choirs' promises.
@@ -109,11 +111,14 @@ pub fn Problem.of(festival: Festival, versions: [List<Version>], timing: Timing)
     entries,
     catalog,
     song_count,
+    required: festival.songs.map(song => song.required),
     budget,
     promised_songs,
     ahead: Counts.of(ahead, most_songs),
   }
 }
+
+pub inline fn Problem.is_required(self, song: Size) -> Bool { @required[song] is not :no }
 
 pub type Draft {
   // The positions of the program's entries, in rising order.
@@ -176,6 +181,20 @@ pub fn Draft.empty(problem: Problem) -> Draft {
 
   taken = List.filled(problem.entries.size.ceil_div(64), u64(0))
   Draft { time_left: problem.budget, taken, ahead: problem.ahead }
+}
+
+// Returns a draft of just the required songs, each in its first key. They have to fit.
+pub fn Draft.of_required(problem: Problem) -> Draft {
+  claim result.is_sound(problem)
+
+  var draft = Draft.empty(problem)
+  for at, entry in problem.entries {
+    if problem.is_required(entry.song) and draft.has_room_for(problem, entry) {
+      draft.add(problem, at)
+    }
+  }
+
+  draft
 }
 
 // Unlike an assignment, this reuses the draft's memory.
@@ -345,4 +364,20 @@ pub simd fn Draft.remove(edit self, problem: Problem, at: Size) {
     ease: @merit.ease - entry.merit.ease,
     nearness: @merit.nearness - entry.merit.nearness,
   }
+}
+
+// If the song is sung, this gives it the key that's best with the rest of the draft.
+pub fn Draft.choose_key(edit self, problem: Problem, song: Size) {
+  proved require @is_sound(problem)
+  claim @is_sound(problem)
+
+  var best: Size = @sung[@find(problem, song) else return], best_merit = @merit
+  @remove(problem, best)
+  places = problem.catalog.places_of_song[song]
+  for at in problem.catalog.entry_at[places.first..places.end] {
+    merit = @merit_with(problem.entries[at])
+    if merit > best_merit { (best, best_merit) = (at, merit) }
+  }
+
+  @add(problem, best)
 }

@@ -559,6 +559,78 @@ test "the first song opens, the last closes, and the others keep the file's orde
   })
 }
 
+test "required songs displace a better one, and count toward the promises" with scenarios {
+  with_tool(() => {
+    write_file("c", "{choirs_header}Kaja,2,Soprano,20,C4,D4,F5,A5\nKalev,4,Bass,30,E2,G2,B3,D4\n")
+    write_file(
+      "s",
+      held_song("Isamaa", 180, "required: last")
+        + "part: Bass\nnotes: C3:180\n"
+        + held_song("Meri", 240, "required: no")
+        + "part: Bass\nnotes: C3:240\n"
+        + "song: Öö\nlength: 1:00\ntempo: 60\nkey: C\npart: Bass\nnotes: C3:60\n"
+        + held_song("Tuljak", 120, "required: yes")
+        + held_song("Koit", 120, "required: first")
+        + "part: Bass\nnotes: C3:120\n",
+    )
+    expect run_command("plan c s --time 10m --gap 30s") == CommandResult {
+      stdout: """
+        The best program has 4 songs, and takes 9:30 of 10:00.
+
+        1. Koit in C, 2:00
+          50 singers from 2 choirs, with a strain of 0
+          Soprano: 20, Bass: 30
+          No choir rests.
+
+        2. Öö in C, 1:00
+          30 singers from 1 choir, with a strain of 0
+          Bass: 30
+          Resting:
+            Kaja  no part is for its sections
+
+        3. Tuljak in C, 2:00
+          20 singers from 1 choir, with a strain of 0
+          Soprano: 20
+          Resting:
+            Kalev  no part is for its sections
+
+        4. Isamaa in C, 3:00
+          50 singers from 2 choirs, with a strain of 0
+          Soprano: 20, Bass: 30
+          No choir rests.
+
+        Songs left out:
+          Meri  no time for it
+
+        Choirs below their promise:
+          Kalev  sings 3 of 4 promised  4 songs are within its reach
+
+        """,
+    }
+  })
+}
+
+test "a required song's key is chosen with the rest of the program" with scenarios {
+  with_tool(() => {
+    write_file("c", "{choirs_header}Kaja,1,Soprano,20,C4,C4,G5,G5\nÕie,1,Soprano,10,D4,D4,Ab5,A5\n")
+    write_file(
+      "s",
+      held_song("Isamaa", 60, "required: last\nallowed: 0 +2").replace("G4:60", "C4:30 G5:30")
+        + held_song("Meri", 60).replace("G4", "C4"),
+    )
+    expect run_command("parts c s --time 2m") == CommandResult {
+      stdout: """
+        song,key,shift,choir,section,singers,part,strain
+        Meri,C,0,Kaja,Soprano,20,Soprano,0
+        Meri,C,0,Õie,Soprano,10,,
+        Isamaa,D,2,Kaja,Soprano,20,,
+        Isamaa,D,2,Õie,Soprano,10,Soprano,30000
+
+        """,
+    }
+  })
+}
+
 const planners: List<Text> = ["plan c s", "parts c s"]
 
 fn refused(lines: [Str]) -> CommandResult {

@@ -2,9 +2,16 @@
 import random { Rng }
 import ./bits
 import ./draft { Entry, Merit }
+import ./songs { Required }
 
 // The entries are in the order of their songs.
-pub data Task { entries: [Entry], song_count: Size, promised: List<Int>, budget: Int }
+pub data Task {
+  entries: [Entry],
+  song_count: Size,
+  required: List<Required>,
+  promised: List<Int>,
+  budget: Int,
+}
 
 pub data Choice { chosen: List<Size?>, time_left: Int, merit: Merit = Merit {}, owed: List<Int> }
 
@@ -17,6 +24,14 @@ pub fn Choice.sung(self) -> List<u32> { @chosen.filter_map(at => u32(try at)) }
 
 fn Choice.has_room_for(self, entry: Entry) -> Bool {
   entry.cost <= @time_left and @chosen[entry.song] is none
+}
+
+fn Choice.has_required(self, task: Task) -> Bool {
+  for song, required in task.required {
+    if required is not :no and @chosen[song] is none { return false }
+  }
+
+  true
 }
 
 fn Choice.gain(self, entry: Entry) -> Int {
@@ -51,8 +66,12 @@ fn Choice.remove(edit self, task: Task, song: Size) {
 
 // Returns the number of programs that it tried.
 fn try_all(task: Task, end: Size, edit choice: Choice, edit best: Choice) -> Int {
-  if choice.merit > best.merit { best = copy choice }
-  var programs = 1
+  var programs = 0
+  if choice.has_required(task) {
+    if choice.merit > best.merit { best = copy choice }
+    programs = 1
+  }
+
   for at, entry in task.entries[..end] {
     if not choice.has_room_for(entry) { continue }
     choice.add(task, at)
@@ -70,6 +89,18 @@ pub fn best_of_all(task: Task) -> (Choice, Int) {
   (best, programs)
 }
 
+fn choose_key(task: Task, edit choice: Choice, song: Size) {
+  var best = choice.chosen[song] else panic("a required song is sung"), best_merit = choice.merit
+  choice.remove(task, song)
+  for at, entry in task.entries {
+    if entry.song != song { continue }
+    merit = choice.merit_with(entry)
+    if merit > best_merit { (best, best_merit) = (at, merit) }
+  }
+
+  choice.add(task, best)
+}
+
 fn fill(task: Task, edit choice: Choice, weight: F64) {
   loop {
     var best: Size? = none, best_rate = -1.0
@@ -84,19 +115,28 @@ fn fill(task: Task, edit choice: Choice, weight: F64) {
   }
 }
 
-fn neighbor(task: Task, choice: Choice, weight: F64, edit rng: Rng) -> Choice {
+fn neighbor(task: Task, choice: Choice, weight: F64, edit rng: Rng) -> Choice? {
   var trial = copy choice
   forced = rng.below(task.entries.size)
   entry = task.entries[forced]
   trial.remove(task, entry.song)
 
   var songs = trial.sung().map(at => task.entries[at].song), extra = rng.below(4)
+  var rekeyed = List<Size>()
   while not songs.is_empty() and (extra > 0 or not trial.has_room_for(entry)) {
-    trial.remove(task, songs.swap_remove(rng.below(songs.size)))
+    song = songs.swap_remove(rng.below(songs.size))
+    if task.required[song] is :no {
+      trial.remove(task, song)
+    } else if extra > 0 {
+      rekeyed.push(song)
+    }
+
     extra -= 1
   }
 
+  if not trial.has_room_for(entry) { return none }
   trial.add(task, forced)
+  for song in rekeyed { choose_key(task, edit trial, song) }
   fill(task, edit trial, weight)
   trial
 }
@@ -105,6 +145,11 @@ fn polish(task: Task, edit choice: Choice) {
   loop {
     before = choice.merit
     for song in 0..task.song_count {
+      if task.required[song] is not :no {
+        choose_key(task, edit choice, song)
+        continue
+      }
+
       var best = choice.chosen[song], best_merit = choice.merit
       choice.remove(task, song)
       for at, entry in task.entries {
@@ -122,16 +167,22 @@ fn polish(task: Task, edit choice: Choice) {
 
 pub fn climb(task: Task, seed: u64, rounds: Int) -> Choice {
   var rng = random.new(seed), choice = Choice.empty(task)
+  for at, entry in task.entries {
+    if task.required[entry.song] is not :no and choice.chosen[entry.song] is none {
+      choice.add(task, at)
+    }
+  }
+
   fill(task, edit choice, F64(1 << 26))
   for _ in 0..rounds {
     if choice.owed.all(songs => songs <= 0) { break }
-    trial = neighbor(task, choice, F64(1 << 26), edit rng)
+    trial = neighbor(task, choice, F64(1 << 26), edit rng) else continue
     if trial.merit.promised_songs >= choice.merit.promised_songs { choice = trial }
   }
 
   for _ in 0..rounds {
     weight = F64(1 << rng.between(10, 26))
-    trial = neighbor(task, choice, weight, edit rng)
+    trial = neighbor(task, choice, weight, edit rng) else continue
     if trial.merit >= choice.merit { choice = trial }
   }
 

@@ -65,12 +65,19 @@ pub spec fn are_the_shortfalls(
     }
 }
 
-// Each piece is right and can be sung, the songs are in order with none twice, the program fits its
-// time limit, and its shortfalls are the true ones.
+pub spec fn has_required(pieces: [Version], songs: [Song]) -> Bool {
+  every at, song in songs {
+    song.required is :no or any piece in pieces { piece.song == at }
+  }
+}
+
+// Each piece is right and can be sung, none that's required is missing, the songs are in order with
+// none twice, the program fits its time limit, and its shortfalls are the true ones.
 pub spec fn Program.is_right(self, festival: Festival, timing: Timing, max_strain: Int) -> Bool {
   (every piece in @pieces {
     piece.is_right(festival, max_strain) and can_be_sung(piece, festival)
   })
+    and has_required(@pieces, festival.songs)
     and (every j in 0..@pieces.size {
       every i in 0..j {
         comes_before(@pieces[i].song, @pieces[j].song, festival.songs)
@@ -136,6 +143,18 @@ fn refusal(songs: [Song], shortlist: Shortlist, timing: Timing) -> Refusal? {
   if seconds > timing.limit { Refusal.overrun(seconds) } else { none }
 }
 
+// The search is only tested to keep the required songs, so this makes sure.
+fn check_required(pieces: [Version], songs: [Song]) {
+  claim has_required(pieces, songs)
+
+  chosen = Set.of(pieces.map(piece => piece.song))
+  for at, song in songs {
+    if song.required is not :no and not chosen.has(at) {
+      panic("the search dropped a required song")
+    }
+  }
+}
+
 // The shortlist is the festival's, for this `max_strain`.
 pub fn plan(festival: Festival, shortlist: Shortlist, timing: Timing, max_strain: Int) -> Program {
   proved require is_shortlist(shortlist.versions, festival, max_strain)
@@ -170,6 +189,7 @@ pub fn plan(festival: Festival, shortlist: Shortlist, timing: Timing, max_strain
   }
 
   pieces.sort_by_int(piece => festival.songs[piece.song].required.turn)
+  check_required(pieces, festival.songs)
   schedule = Schedule.of(pieces.map(piece => festival.songs[piece.song].seconds), timing)
   shortfalls = find_shortfalls(festival, pieces, max_strain)
   Program { pieces, schedule, shortfalls, is_best: found.is_best and not shortlist.has_doubts() }

@@ -4,7 +4,7 @@ import ./choirs { Choir, Range, Roster, Section }
 import ./festival { Festival }
 import ./notes { Note, max_ms }
 import ./pitch { Key, Pitch, Shift }
-import ./songs { Part, Song }
+import ./songs { Part, Required, Song }
 
 // Works out a score note by note, or returns none if a note is outside the limits.
 pub fn plain_strain(notes: [Note], shift: Int, range: Range) -> Int? {
@@ -136,6 +136,21 @@ pub fn any_festival(edit rng: Rng, choir_count: Int, song_count: Int) -> Festiva
   }
 
   Festival { roster: any_roster(edit rng, choir_count), songs }
+}
+
+// Returns a value for each song. None, some or most are required.
+pub fn any_required(edit rng: Rng, song_count: Size) -> List<Required> {
+  var values = List<Required>()
+  share = [0.0, 0.2, 0.8][rng.below(3)]
+  for _ in 0..song_count {
+    values.push(if rng.chance(share) { :yes } else { :no })
+  }
+
+  for end in [Required.first, Required.last] {
+    if rng.chance(0.5) { values[rng.below(song_count)] = end }
+  }
+
+  values
 }
 
 fn pitch_near(edit rng: Rng, center: Int, distance: Int) -> Pitch {

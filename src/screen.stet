@@ -122,7 +122,14 @@ pub inline fn Screen.rules_out(self, problem: Problem, shake: Shake, singing_cou
     }
   }
 
-  (songs, forced) = (F64(time / problem.catalog.lengths[1].cost), @by_entry[shake.forced])
+  // A required song that was drawn is sure to come back, in any key.
+  var forced = @by_entry[shake.forced]
+  for at in shake.rekeyed {
+    lost = sum(lost, @by_entry[at])
+    forced = sum(forced, @by_song[problem.entries[at].song])
+  }
+
+  songs = F64(time / problem.catalog.lengths[1].cost)
   var added = zeros
   for k in 0..4 {
     added[k] = forced[k] + smaller(songs * by_song[k], by_time[k])

@@ -22,6 +22,7 @@ const trials_before_screen = 12
 // `is_best` means that every program was tried.
 pub data Found { draft: Draft, is_best: Bool }
 
+// The required songs have to fit by themselves. Each search starts from them, and never drops one.
 pub fn search(problem: Problem) -> Found {
   claim result.draft.is_sound(problem)
 
@@ -50,17 +51,24 @@ fn count_off(songs: [Slot], ways: Int, time_left: Int, edit allowance: Int) -> B
 }
 
 fn has_at_most(problem: Problem, programs: Int) -> Bool {
-  var songs = List<Slot>(), allowance = programs
+  var songs = List<Slot>(), allowance = programs, ways = 1, time_left = problem.budget
   for keys in problem.entries.chunks_by(entry => entry.song) {
-    songs.push(Slot { cost: keys[0].cost, keys: keys.size })
+    if problem.is_required(keys[0].song) {
+      ways *= keys.size
+      time_left -= keys[0].cost
+      if ways > programs { return false }
+    } else {
+      songs.push(Slot { cost: keys[0].cost, keys: keys.size })
+    }
   }
 
   songs.sort_by_int(song => song.cost)
-  count_off(songs, 1, problem.budget, edit allowance)
+  count_off(songs, ways, time_left, edit allowance)
 }
 
-// Tries every way to add entries from before `end`. Going from the first entry keeps the recursion
-// shallow, since a depth of n is only reached after 2^(n - 1) programs.
+// Tries every way to add entries from before `end`, where a required song's entry takes the place
+// of its first key. Going from the first entry keeps the recursion shallow, since a depth of n is
+// only reached after 2^(n - 1) programs.
 fn try_all(problem: Problem, end: Size, edit draft: Draft, edit best: Draft) {
   proved require draft.is_sound(problem) and best.is_sound(problem)
   claim draft.is_sound(problem) and best.is_sound(problem)
@@ -72,6 +80,17 @@ fn try_all(problem: Problem, end: Size, edit draft: Draft, edit best: Draft) {
     invariant every own in old draft.sung { draft.sung.has(own) }
 
     entry = problem.entries[at]
+    if problem.is_required(entry.song) {
+      first_key = draft.sung[draft.find(problem, entry.song) else continue]
+      if at <= first_key { continue }
+      draft.remove(problem, first_key)
+      draft.add(problem, at)
+      try_all(problem, first_key, edit draft, edit best)
+      draft.remove(problem, at)
+      draft.add(problem, first_key)
+      continue
+    }
+
     if not draft.has_room_for(problem, entry) { continue }
     is_last = problem.catalog.longest_within(draft.time_left - entry.cost) == 0
     if is_last and draft.merit_with(entry) <= best.merit { continue }
@@ -84,7 +103,7 @@ fn try_all(problem: Problem, end: Size, edit draft: Draft, edit best: Draft) {
 fn best_of_all(problem: Problem) -> Draft {
   claim result.is_sound(problem)
 
-  var draft = Draft.empty(problem), best = Draft.empty(problem)
+  var draft = Draft.of_required(problem), best = copy draft
   try_all(problem, problem.entries.size, edit draft, edit best)
   best
 }
@@ -106,6 +125,11 @@ fn polish(problem: Problem, edit draft: Draft, edit picker: Picker) {
   loop {
     before = draft.merit
     for song in 0..problem.song_count {
+      if problem.is_required(song) {
+        draft.choose_key(problem, song)
+        continue
+      }
+
       merit = draft.merit
       var best = draft.find(problem, song).map(own => Size(draft.sung[own]))
       if best is some(at) { draft.remove(problem, at) }
@@ -129,7 +153,7 @@ simd fn climb(problem: Problem, seed: u64, rounds: Int) -> Draft {
   claim result.is_sound(problem)
 
   var rng = random.new(seed), picker = Picker(problem), shake = Shake(problem)
-  var draft = Draft.empty(problem), trial = Draft.empty(problem)
+  var draft = Draft.of_required(problem), trial = Draft.empty(problem)
   var screen = Screen(problem), idle_trials = 0
   fill(problem, edit draft, F64(1 << max_weight_bits), edit picker)
 
@@ -145,6 +169,7 @@ simd fn climb(problem: Problem, seed: u64, rounds: Int) -> Draft {
       }
 
       shake.draw(problem, draft, edit rng)
+      if shake.time_left < 0 { continue }
       if idle_trials >= trials_before_screen and screen.rules_out(problem, shake, singing_counts) {
         continue
       }

@@ -3,7 +3,7 @@ import ./bits
 import ./festival { Festival }
 import ./plain_search { Task }
 import ./samples
-import ./schedule { Timing }
+import ./schedule { Schedule, Timing }
 import ./survey { Version }
 
 const max_strain = 8000
@@ -17,6 +17,7 @@ fn plain_merit(
 ) -> Merit? {
   var merit = Merit {}, seconds = 0, sung = List.filled(festival.roster.choirs.size, 0)
   for at, song in festival.songs {
+    if song.required is not :no and keys[at] is none { return none }
     version = versions[at][keys[at] else continue]
     if version.thin_part is not none { return none }
     seconds += song.seconds + if seconds > 0 { timing.gap } else { 0 }
@@ -85,6 +86,15 @@ test "the local search keeps to the rules, and no single change improves its pro
   problem = Problem.of(festival, shortlist, timing)
   if problem.entries.is_empty() { return }
 
+  expect_no_better_change(festival, versions, timing, problem)
+}
+
+fn expect_no_better_change(
+  festival: Festival,
+  versions: [List<Version>],
+  timing: Timing,
+  problem: Problem,
+) {
   found = best_nearby(problem, rounds: 2)
   keys = keys_of(found, problem)
   expect plain_merit(festival, versions, timing, keys) == found.merit
@@ -117,6 +127,7 @@ fn Sample.task(self, problem: Problem) -> Task {
   Task {
     entries: problem.entries,
     song_count: problem.song_count,
+    required: @festival.songs.map(song => song.required),
     promised,
     budget: problem.budget,
   }
@@ -194,4 +205,57 @@ test "and it does with more entries, more choirs or a longer program than a vect
     or choir_count > 512
     or climb(problem, 7, rounds: 0).sung.size > 64
   sample.expect_plain_climb(problem, 7, rounds: 100)
+}
+
+// Requires some of the songs that can be sung, and returns a timing that they fit.
+fn Sample.constrain(edit self, edit rng: Rng, most_spare: Int) -> Timing {
+  var timing = Timing { limit: 0, gap: rng.below(8) }
+  for at, required in samples.any_required(edit rng, @shortlist.size) {
+    if not @shortlist[at].is_empty() { @festival.songs[at].required = required }
+  }
+
+  required =
+    @festival.songs.filter(song => song.required is not :no).sorted_by(song => song.required.turn)
+  timing.limit =
+    Schedule.of(required.map(song => song.seconds), timing).seconds + rng.below(most_spare)
+  timing
+}
+
+test "with more rules, the exact search counts and chooses as the plain ones do" (seed: u64) {
+  var rng = random.new(seed), sample = Sample(seed, song_count: 6, choir_count: 3)
+  timing = sample.constrain(edit rng, most_spare: 200)
+  problem = Problem.of(sample.festival, sample.shortlist, timing)
+  (plain, programs) = plain_search.best_of_all(sample.task(problem))
+  best = best_of_all(problem)
+  expect best.sung == plain.sung()
+  expect has_at_most(problem, programs) and not has_at_most(problem, programs - 1)
+
+  versions = survey.survey(sample.festival, max_strain, (take all) => all)
+  expect best.merit == plain_best(sample.festival, versions, timing, [])
+}
+
+test "with more rules, the local search ends where the plain one does" (seed: u64) {
+  var rng = random.new(seed)
+  var sample = Sample(seed, song_count: rng.between(1, 30), choir_count: rng.between(1, 12))
+  timing = sample.constrain(edit rng, most_spare: 300)
+  problem = Problem.of(sample.festival, sample.shortlist, timing)
+  sample.expect_plain_climb(problem, seed, rounds: rng.below(120))
+}
+
+test "with more rules, no single change improves the local search's program" (seed: u64) {
+  var rng = random.new(seed), sample = Sample(seed, song_count: 10, choir_count: 8)
+  timing = sample.constrain(edit rng, most_spare: 200)
+  problem = Problem.of(sample.festival, sample.shortlist, timing)
+  versions = survey.survey(sample.festival, max_strain, (take all) => all)
+  if not problem.entries.is_empty() {
+    expect_no_better_change(sample.festival, versions, timing, problem)
+  }
+}
+
+test "with more rules, the local search finds the best program on these problems" {
+  seed = u64(each(0..10))
+  var rng = random.new(seed), sample = Sample(seed, song_count: 14)
+  timing = sample.constrain(edit rng, most_spare: 120)
+  problem = Problem.of(sample.festival, sample.shortlist, timing)
+  expect best_nearby(problem, rounds: 100).merit == best_of_all(problem).merit
 }

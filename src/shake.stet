@@ -1,11 +1,14 @@
-// A random change to a draft, which takes out a few songs and forces in an entry.
+// A random change to a draft, which takes out a few songs and forces in an entry. A required song
+// stays in, and has its key chosen again.
 import random { Rng }
 import ./draft { Draft, Problem }
 
 pub type Shake {
   pub readonly forced: Size = 0,
-  // The time that's left after the change.
+  // The time that's left after the change. It's below 0 if the required songs leave no room.
   pub readonly time_left: Int = 0,
+  // The entries of the required songs that were drawn.
+  pub readonly rekeyed: List<Size> = [],
   drop_count: Size = 0,
   drops: List<Size>,
   // Songs are drawn from `order` as if by `swap_remove`, to save copying the draft's list. Between
@@ -51,7 +54,7 @@ pub inline fn Shake.dropped(self) -> [Size] { @drops[..@drop_count] }
 // Takes out the forced entry's song and up to three others, and then more if it needs room.
 pub inline fn Shake.draw(edit self, problem: Problem, draft: Draft, edit rng: Rng) {
   proved require draft.is_sound(problem)
-  claim @suits(draft, problem)
+  claim if @time_left >= 0 { @suits(draft, problem) }
 
   @forced = rng.below(problem.entries.size)
   (entry, sung) = (problem.entries[@forced], draft.sung[..])
@@ -63,11 +66,13 @@ pub inline fn Shake.draw(edit self, problem: Problem, draft: Draft, edit rng: Rn
     (time_left, count) = (draft.time_left, 1)
   }
 
-  // These are the entries that haven't been dropped, in the order that they're drawn from.
+  // These are the entries that haven't been drawn, in the order that they're drawn from.
   spec var kept = if own < sung.size { sung.without(own) } else { sung }
   at_least = count + rng.below(4)
-  while (count < sung.size) & ((count < at_least) | (time_left < 0)) {
-    invariant count <= @drops.size and kept.size == sung.size - count
+  var drawn: Size = count
+  @rekeyed.clear()
+  while (drawn < sung.size) & ((drawn < at_least) | (time_left < 0)) {
+    invariant count <= @drops.size and kept.size == sung.size - drawn
     invariant every i, left in kept {
       if @order.get(i) is some(p) { sung.get(p + Int(p >= own)) == left }
     }
@@ -79,20 +84,26 @@ pub inline fn Shake.draw(edit self, problem: Problem, draft: Draft, edit rng: Rn
     invariant every left in kept { not @drops[..count].has(left) }
     invariant are_drops(@drops[..count], entry.song, draft, problem)
     invariant time_left == draft.time_left + freed_by(@drops[..count], problem) - entry.cost
-    invariant time_left == problem.budget - problem.cost_of(kept) - entry.cost
-    invariant every i, p in @order { p == i or (count <= @picks.size and @picks[..count].has(i)) }
+    invariant every i, p in @order { p == i or (drawn <= @picks.size and @picks[..drawn].has(i)) }
 
-    pick = rng.below(sung.size - count)
+    pick = rng.below(sung.size - drawn)
     position = @order[pick]
-    @order[pick] = @order[sung.size - count - 1]
+    @order[pick] = @order[sung.size - drawn - 1]
     at = sung[position + Int(position >= own)]
-    (@picks[count], @drops[count]) = (pick, at)
-    time_left += problem.entries[at].cost
-    count += 1
+    if not problem.is_required(problem.entries[at].song) {
+      @drops[count] = at
+      time_left += problem.entries[at].cost
+      count += 1
+    } else if drawn < at_least {
+      @rekeyed.push(at)
+    }
+
+    @picks[drawn] = pick
+    drawn += 1
     spec kept = kept.swap_removed(pick)
   }
 
-  for pick in @picks[..count] { @order[pick] = pick }
+  for pick in @picks[..drawn] { @order[pick] = pick }
 
   (@time_left, @drop_count) = (time_left, count)
 }
@@ -113,4 +124,5 @@ pub fn Shake.apply(self, problem: Problem, edit draft: Draft) {
   }
 
   draft.add(problem, @forced)
+  for at in @rekeyed { draft.choose_key(problem, problem.entries[at].song) }
 }
