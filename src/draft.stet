@@ -2,6 +2,7 @@
 import ./bits { Block, Counts }
 import ./catalog { Catalog, Places, are_by_song, songs_have_their_places }
 import ./festival { Festival }
+import ./room { Stretches }
 import ./schedule { Timing }
 import ./songs { Required, Seconds }
 import ./survey { Version }
@@ -32,7 +33,7 @@ pub data Entry {
 }
 
 pub type Problem {
-  // They're in the order of their songs, and each fits the time limit by itself.
+  // They're in the order of their songs, and each fits the time limit and a stretch by itself.
   pub readonly entries: List<Entry>,
   pub readonly catalog: Catalog,
   pub readonly song_count: Size,
@@ -40,6 +41,7 @@ pub type Problem {
   pub readonly required: List<Required>,
   // The time limit and one gap, since the last song needs none.
   pub readonly budget: Int,
+  pub readonly stretches: Stretches?,
   // The sum of the choirs' promises.
   pub readonly promised_songs: i128,
   // An empty draft's `ahead`.
@@ -71,6 +73,7 @@ pub spec fn Entry.is_from(self, versions: [[Version]], festival: Festival, timin
     and (any version in versions[@song] { version.key == @key })
     and @cost == festival.songs[@song].seconds + timing.gap
     and @cost <= timing.limit + timing.gap
+    and not timing.is_over_a_stretch(festival.songs[@song].seconds)
 }
 
 // `versions` is the festival's shortlist.
@@ -91,7 +94,7 @@ pub fn Problem.of(festival: Festival, versions: [List<Version>], timing: Timing)
       entry.song < at and entry.is_from(versions, festival, timing)
     }
 
-    if song.seconds > timing.limit { continue }
+    if song.seconds > timing.limit or timing.is_over_a_stretch(song.seconds) { continue }
     for version in versions[at] { entries.push(Entry.of(version, song.seconds, timing)) }
 
     most_songs = max(most_songs, min(budget / (song.seconds + timing.gap), festival.songs.size))
@@ -113,6 +116,7 @@ pub fn Problem.of(festival: Festival, versions: [List<Version>], timing: Timing)
     song_count,
     required: festival.songs.map(song => song.required),
     budget,
+    stretches: timing.breaks.map(breaks => Stretches.of(festival.songs, timing.gap, breaks)),
     promised_songs,
     ahead: Counts.of(ahead, most_songs),
   }
@@ -123,6 +127,7 @@ pub inline fn Problem.is_required(self, song: Size) -> Bool { @required[song] is
 pub type Draft {
   // The positions of the program's entries, in rising order.
   pub readonly sung: List<u32> = [],
+  // Any intervals have to come out of this.
   pub readonly time_left: Int,
   pub readonly merit: Merit = Merit {},
   // A bit for each place in the catalog, which is set if its song is in the program.
@@ -285,6 +290,9 @@ inline fn position_in(sung: [u32], entry: u32) -> Size {
     sung.partition_point(other => other < entry)
   }
 }
+
+// Returns where an entry would go in `sung`.
+pub inline fn Draft.position_for(self, at: Size) -> Size { position_in(@sung, u32(at)) }
 
 // Returns the song's position in `sung`.
 pub inline fn Draft.find(self, problem: Problem, song: Size) -> Size? {
