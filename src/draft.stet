@@ -153,7 +153,7 @@ pub spec fn Problem.has_song(self, sung: [u32], song: Int) -> Bool {
   any at in sung { @entries.get(at)?.song == song }
 }
 
-spec fn is_set(words: [u64], place: Int) -> Bool {
+pub spec fn is_set(words: [u64], place: Int) -> Bool {
   0 <= place < 64 * words.size and has_bit(words[place / 64], place % 64)
 }
 
@@ -232,7 +232,7 @@ inline fn run_of_bits(first: Size, size: Size) -> u64 {
   (u64.max_value() >> (64 - size)) << first
 }
 
-fn toggle(edit taken: [u64], places: Places) {
+pub fn toggle(edit taken: [u64], places: Places) {
   claim every p: Size {
     is_set(taken, p) == (is_set(old taken, p) != (places.first <= p < places.end))
   }

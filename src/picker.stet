@@ -1,17 +1,65 @@
 // Picks the entry to add to a draft, from all those that it has room for.
 import masks
 import ./catalog { Rates, lanes }
-import ./draft { Draft, Problem }
+import ./draft { Draft, Problem, toggle }
 import ./gains { Gains }
+import ./room { Stretches }
 
 // Rates are first worked out as F32s, which are off by less than one part in a million.
 const nearly: F32 = 0.999_998
 
 // This is only scratch space.
-pub type Picker { gains: Gains, rates: List<Rates> }
+pub type Picker {
+  gains: Gains,
+  rates: List<Rates>,
+  // A bit for each place, which is set if the intervals leave no room for its entry.
+  crowded: List<u64>,
+}
 
 pub fn Picker.new(problem: Problem) -> Picker {
-  Picker { gains: Gains(problem.catalog), rates: problem.catalog.singing }
+  crowded = List.filled(problem.entries.size.ceil_div(64), u64(0))
+  Picker { gains: Gains(problem.catalog), rates: problem.catalog.singing, crowded }
+}
+
+// Marks the places whose entries are crowded out, and returns a cost that no other entry is above.
+simd fn Picker.mark_crowded(
+  edit self,
+  problem: Problem,
+  draft: Draft,
+  stretches: Stretches,
+) -> Int {
+  (catalog, room) = (problem.catalog, stretches.room_in(problem, draft))
+  (least, most) = (room.min() else never, room.max() else never)
+  @crowded.fill(0)
+
+  // The entries before these fit anywhere.
+  var place = catalog.places_within(least), end = catalog.places_within(most)
+  while place < end {
+    entry = problem.entries[catalog.entry_at[place]]
+    keys = catalog.places_of_song[entry.song]
+    if entry.cost > room[draft.position_for(catalog.entry_at[place])] {
+      toggle(edit @crowded, keys)
+    }
+
+    place = keys.end
+  }
+
+  most
+}
+
+// Returns the number of places to pick from.
+inline fn Picker.narrow(edit self, problem: Problem, draft: Draft) -> Size {
+  claim result <= problem.catalog.entry_at.size
+  claim every at in problem.catalog.entry_at[..result] {
+    at < problem.entries.size and problem.entries[at].cost <= draft.time_left
+  }
+
+  var time = draft.time_left
+  if problem.stretches is some(stretches) {
+    time = min(time, @mark_crowded(problem, draft, stretches))
+  }
+
+  problem.catalog.places_within(time)
 }
 
 inline fn larger(a: F32, b: F32) -> F32 {
@@ -32,14 +80,14 @@ pub simd fn Picker.best_rate(edit self, problem: Problem, draft: Draft, weight: 
   claim if result is some(at) { draft.can_add(problem, at) }
 
   catalog = problem.catalog
-  places = catalog.places_within(draft.time_left)
+  places = @narrow(problem, draft)
   if places == 0 { return none }
   @gains.count(catalog, draft.waiting(), places)
 
   rough_weight = F32(weight)
   var highest = [F32(0); lanes]
   for word in 0..places.ceil_div(64) {
-    open = draft.open_places(word, places)
+    open = draft.open_places(word, places) & ~@crowded[word]
     (gains, singing) = (@gains.rows[4 * word..][..4], catalog.singing[4 * word..][..4])
     per_second = catalog.per_second[4 * word..][..4]
     edit rates = @rates[4 * word..][..4]
@@ -100,13 +148,13 @@ pub fn Picker.best_merit(edit self, problem: Problem, draft: Draft) -> Size? {
   proved require draft.is_sound(problem)
   claim if result is some(at) { draft.can_add(problem, at) }
 
-  places = problem.catalog.places_within(draft.time_left)
+  places = @narrow(problem, draft)
   if places == 0 { return none }
   @gains.count(problem.catalog, draft.waiting(), places)
 
   var best: Size = 0, best_gain = -1, best_singing = F32(0)
   for word in reverse 0..places.ceil_div(64) {
-    var left = draft.open_places(word, places)
+    var left = draft.open_places(word, places) & ~@crowded[word]
     while left != 0 {
       invariant if best_gain >= 0 { draft.can_add(problem, best) }
       invariant are_open(left, word, places, draft)

@@ -2,6 +2,8 @@
 import random { Rng }
 import ./bits
 import ./draft { Entry, Merit }
+import ./samples
+import ./schedule { Timing }
 import ./songs { Required }
 
 // The entries are in the order of their songs.
@@ -10,20 +12,28 @@ pub data Task {
   song_count: Size,
   required: List<Required>,
   promised: List<Int>,
-  budget: Int,
+  timing: Timing,
 }
 
-pub data Choice { chosen: List<Size?>, time_left: Int, merit: Merit = Merit {}, owed: List<Int> }
+pub data Choice { chosen: List<Size?>, merit: Merit = Merit {}, owed: List<Int> }
 
 fn Choice.empty(task: Task) -> Choice {
   chosen = List<Size?>.filled(task.song_count, none)
-  Choice { chosen, time_left: task.budget, owed: task.promised }
+  Choice { chosen, owed: task.promised }
 }
 
 pub fn Choice.sung(self) -> List<u32> { @chosen.filter_map(at => u32(try at)) }
 
-fn Choice.has_room_for(self, entry: Entry) -> Bool {
-  entry.cost <= @time_left and @chosen[entry.song] is none
+fn Choice.has_room_for(self, task: Task, entry: Entry) -> Bool {
+  if @chosen[entry.song] is not none { return false }
+  var songs = List<(Required, Int)>()
+  for song, chosen in @chosen {
+    cost = if song == entry.song { entry.cost } else { task.entries[chosen else continue].cost }
+    songs.push((task.required[song], cost - task.timing.gap))
+  }
+
+  samples.plain_time(songs, task.timing.gap, task.timing.breaks) is some(seconds)
+    and seconds <= task.timing.limit
 }
 
 fn Choice.has_required(self, task: Task) -> Bool {
@@ -52,7 +62,6 @@ fn Choice.merit_with(self, entry: Entry, sign: Int = 1) -> Merit {
 fn Choice.add(edit self, task: Task, at: Size) {
   entry = task.entries[at]
   @chosen[entry.song] = at
-  @time_left -= entry.cost
   @merit = @merit_with(entry)
   for choir in 0..@owed.size { @owed[choir] -= Int(bits.has(entry.choirs, choir)) }
 }
@@ -60,7 +69,6 @@ fn Choice.add(edit self, task: Task, at: Size) {
 fn Choice.remove(edit self, task: Task, song: Size) {
   entry = task.entries[@chosen[song].take() else return]
   for choir in 0..@owed.size { @owed[choir] += Int(bits.has(entry.choirs, choir)) }
-  @time_left += entry.cost
   @merit = @merit_with(entry, sign: -1)
 }
 
@@ -73,7 +81,7 @@ fn try_all(task: Task, end: Size, edit choice: Choice, edit best: Choice) -> Int
   }
 
   for at, entry in task.entries[..end] {
-    if not choice.has_room_for(entry) { continue }
+    if not choice.has_room_for(task, entry) { continue }
     choice.add(task, at)
     programs += try_all(task, at, edit choice, edit best)
     choice.remove(task, entry.song)
@@ -105,7 +113,7 @@ fn fill(task: Task, edit choice: Choice, weight: F64) {
   loop {
     var best: Size? = none, best_rate = -1.0
     for at, entry in task.entries {
-      if not choice.has_room_for(entry) { continue }
+      if not choice.has_room_for(task, entry) { continue }
       worth = weight * F64(choice.gain(entry)) + F64(entry.merit.singer_seconds)
       rate = worth / F64(entry.cost)
       if rate > best_rate { (best, best_rate) = (at, rate) }
@@ -123,7 +131,7 @@ fn neighbor(task: Task, choice: Choice, weight: F64, edit rng: Rng) -> Choice? {
 
   var songs = trial.sung().map(at => task.entries[at].song), extra = rng.below(4)
   var rekeyed = List<Size>()
-  while not songs.is_empty() and (extra > 0 or not trial.has_room_for(entry)) {
+  while not songs.is_empty() and (extra > 0 or not trial.has_room_for(task, entry)) {
     song = songs.swap_remove(rng.below(songs.size))
     if task.required[song] is :no {
       trial.remove(task, song)
@@ -134,7 +142,7 @@ fn neighbor(task: Task, choice: Choice, weight: F64, edit rng: Rng) -> Choice? {
     extra -= 1
   }
 
-  if not trial.has_room_for(entry) { return none }
+  if not trial.has_room_for(task, entry) { return none }
   trial.add(task, forced)
   for song in rekeyed { choose_key(task, edit trial, song) }
   fill(task, edit trial, weight)
@@ -153,7 +161,7 @@ fn polish(task: Task, edit choice: Choice) {
       var best = choice.chosen[song], best_merit = choice.merit
       choice.remove(task, song)
       for at, entry in task.entries {
-        if not choice.has_room_for(entry) { continue }
+        if not choice.has_room_for(task, entry) { continue }
         merit = choice.merit_with(entry)
         if merit > best_merit { (best, best_merit) = (at, merit) }
       }

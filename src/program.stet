@@ -191,6 +191,12 @@ pub fn plan(festival: Festival, shortlist: Shortlist, timing: Timing, max_strain
   pieces.sort_by_int(piece => festival.songs[piece.song].required.turn)
   check_required(pieces, festival.songs)
   schedule = Schedule.of(pieces.map(piece => festival.songs[piece.song].seconds), timing)
+
+  // The search is proved to count the gaps, but only tested to count the intervals.
+  if timing.breaks is not none and schedule.seconds > timing.limit {
+    panic("the intervals take the program past its time limit")
+  }
+
   shortfalls = find_shortfalls(festival, pieces, max_strain)
   Program { pieces, schedule, shortfalls, is_best: found.is_best and not shortlist.has_doubts() }
 }

@@ -45,7 +45,7 @@ pub inline fn cost_between_ends(problem: Problem, at: Size) -> Int {
 }
 
 // Returns the time that intervals add, if songs of these costs come between the first and the last.
-pub fn Stretches.extra_time(self, costs: [Int]) -> Int {
+pub fn Stretches.extra_time(self, costs: [Int]) -> Size {
   var packing = @opening
   for cost in costs { packing.add(cost, @capacity) }
   packing.add(@closing.open, @capacity)

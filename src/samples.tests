@@ -4,6 +4,7 @@ import ./choirs { Choir, Range, Roster, Section }
 import ./festival { Festival }
 import ./notes { Note, max_ms }
 import ./pitch { Key, Pitch, Shift }
+import ./schedule { Breaks }
 import ./songs { Part, Required, Song }
 
 // Works out a score note by note, or returns none if a note is outside the limits.
@@ -151,6 +152,34 @@ pub fn any_required(edit rng: Rng, song_count: Size) -> List<Required> {
   }
 
   values
+}
+
+// Some of `any_song`'s songs may be longer than a stretch.
+pub fn any_breaks(edit rng: Rng, gap: Size) -> Breaks? {
+  if rng.chance(0.3) { return none }
+  Breaks { stretch: rng.between(25, 120), interval: gap + rng.below(40) }
+}
+
+// Returns the time that songs take with as few intervals as can be, or none if one is longer than a
+// stretch. They're given in the file's order.
+pub fn plain_time(songs: [(Required, Int)], gap: Int, breaks: Breaks?) -> Int? {
+  order = songs.filter(song => song.0 is :first)
+    + songs.filter(song => song.0 is :yes | :no)
+    + songs.filter(song => song.0 is :last)
+  var clock = 0, stretch_start = 0
+  for (_, seconds) in order {
+    if breaks is some(rule) and seconds > rule.stretch { return none }
+    if breaks is some(rule) and clock > 0 and clock + gap + seconds - stretch_start > rule.stretch {
+      clock += rule.interval
+      stretch_start = clock
+    } else if clock > 0 {
+      clock += gap
+    }
+
+    clock += seconds
+  }
+
+  clock
 }
 
 fn pitch_near(edit rng: Rng, center: Int, distance: Int) -> Pitch {

@@ -4,6 +4,7 @@ import parallel
 import random { Rng }
 import ./draft { Draft, Merit, Problem }
 import ./picker { Picker }
+import ./room { Stretches }
 import ./screen { Screen }
 import ./shake { Shake }
 
@@ -33,7 +34,8 @@ pub fn search(problem: Problem) -> Found {
   }
 }
 
-data Slot { cost: Int, keys: Int }
+// A song, with the position of its first entry.
+data Slot { cost: Int, keys: Int, at: Size }
 
 // Counts off the programs that add some of these songs to a choice that can be made in `ways` ways.
 // Returns false if the allowance runs out. The songs go from the shortest to the longest.
@@ -50,20 +52,63 @@ fn count_off(songs: [Slot], ways: Int, time_left: Int, edit allowance: Int) -> B
   true
 }
 
+// The same, for songs that are added to a draft with intervals, where a short song may not fit
+// though a longer one does.
+fn count_off_with_intervals(
+  problem: Problem,
+  stretches: Stretches,
+  songs: [Slot],
+  ways: Int,
+  edit draft: Draft,
+  edit allowance: Int,
+) -> Bool {
+  proved require draft.is_sound(problem)
+  claim draft.is_sound(problem)
+  claim every at in old draft.sung { draft.sung.has(at) }
+
+  allowance -= ways
+  if allowance < 0 { return false }
+  if songs.is_empty() or songs[0].cost > draft.time_left { return true }
+  room = stretches.room_in(problem, draft)
+  for done, song in songs {
+    if not draft.has_room_for(problem, problem.entries[song.at]) { break }
+    if song.cost > room[draft.position_for(song.at)] { continue }
+    draft.add(problem, song.at)
+    is_within = count_off_with_intervals(
+      problem,
+      stretches,
+      songs[..done],
+      ways * song.keys,
+      edit draft,
+      edit allowance,
+    )
+    draft.remove(problem, song.at)
+    if not is_within { return false }
+  }
+
+  true
+}
+
 fn has_at_most(problem: Problem, programs: Int) -> Bool {
-  var songs = List<Slot>(), allowance = programs, ways = 1, time_left = problem.budget
+  var songs = List<Slot>(), allowance = programs, ways = 1, at: Size = 0
   for keys in problem.entries.chunks_by(entry => entry.song) {
     if problem.is_required(keys[0].song) {
       ways *= keys.size
-      time_left -= keys[0].cost
       if ways > programs { return false }
     } else {
-      songs.push(Slot { cost: keys[0].cost, keys: keys.size })
+      songs.push(Slot { cost: keys[0].cost, keys: keys.size, at })
     }
+
+    at += keys.size
   }
 
   songs.sort_by_int(song => song.cost)
-  count_off(songs, ways, time_left, edit allowance)
+  var draft = Draft.of_required(problem)
+  match problem.stretches {
+    some(stretches) =>
+      count_off_with_intervals(problem, stretches, songs, ways, edit draft, edit allowance)
+    none => count_off(songs, ways, draft.time_left, edit allowance)
+  }
 }
 
 // Tries every way to add entries from before `end`, where a required song's entry takes the place
@@ -75,6 +120,7 @@ fn try_all(problem: Problem, end: Size, edit draft: Draft, edit best: Draft) {
   claim every at in old draft.sung { draft.sung.has(at) }
 
   if draft.merit > best.merit { best.copy_from(draft) }
+  room = problem.stretches.map(stretches => stretches.room_in(problem, draft))
   for at in 0..end {
     invariant draft.is_sound(problem) and best.is_sound(problem)
     invariant every own in old draft.sung { draft.sung.has(own) }
@@ -92,6 +138,7 @@ fn try_all(problem: Problem, end: Size, edit draft: Draft, edit best: Draft) {
     }
 
     if not draft.has_room_for(problem, entry) { continue }
+    if room is some(most) and entry.cost > most[draft.position_for(at)] { continue }
     is_last = problem.catalog.longest_within(draft.time_left - entry.cost) == 0
     if is_last and draft.merit_with(entry) <= best.merit { continue }
     draft.add(problem, at)

@@ -3,7 +3,8 @@ import ./bits
 import ./festival { Festival }
 import ./plain_search { Task }
 import ./samples
-import ./schedule { Schedule, Timing }
+import ./schedule { Breaks, Schedule, Timing }
+import ./songs { Required }
 import ./survey { Version }
 
 const max_strain = 8000
@@ -15,12 +16,13 @@ fn plain_merit(
   timing: Timing,
   keys: [Size?],
 ) -> Merit? {
-  var merit = Merit {}, seconds = 0, sung = List.filled(festival.roster.choirs.size, 0)
+  var merit = Merit {}, sung = List.filled(festival.roster.choirs.size, 0)
+  var songs = List<(Required, Int)>()
   for at, song in festival.songs {
     if song.required is not :no and keys[at] is none { return none }
     version = versions[at][keys[at] else continue]
     if version.thin_part is not none { return none }
-    seconds += song.seconds + if seconds > 0 { timing.gap } else { 0 }
+    songs.push((song.required, song.seconds))
     merit.singer_seconds += version.singers * song.seconds
     merit.ease -= version.strain
     merit.nearness -= version.shift.abs()
@@ -28,6 +30,7 @@ fn plain_merit(
   }
 
   for at, choir in festival.roster.choirs { merit.promised_songs += min(sung[at], choir.promised) }
+  seconds = try samples.plain_time(songs, timing.gap, timing.breaks)
   if seconds <= timing.limit { merit } else { none }
 }
 
@@ -122,14 +125,14 @@ fn Sample.problem(self, limit: Size, gap: Size = 5) -> Problem {
   Problem.of(@festival, @shortlist, Timing { limit, gap })
 }
 
-fn Sample.task(self, problem: Problem) -> Task {
+fn Sample.task(self, problem: Problem, timing: Timing) -> Task {
   promised = @festival.roster.choirs.map(choir => Int(choir.promised))
   Task {
     entries: problem.entries,
     song_count: problem.song_count,
     required: @festival.songs.map(song => song.required),
     promised,
-    budget: problem.budget,
+    timing,
   }
 }
 
@@ -157,22 +160,24 @@ test "only a problem with few programs is solved exactly" {
 test "the exact search counts and chooses as the plain one does" (seed: u64, limit: u8) {
   sample = Sample(seed, song_count: 6, choir_count: 3)
   problem = sample.problem(limit)
-  (best, programs) = plain_search.best_of_all(sample.task(problem))
+  (best, programs) = plain_search.best_of_all(sample.task(problem, Timing { limit, gap: 5 }))
   expect best_of_all(problem).sung == best.sung()
   expect has_at_most(problem, programs) and not has_at_most(problem, programs - 1)
 }
 
-fn Sample.expect_plain_climb(self, problem: Problem, seed: u64, rounds: Int) {
+fn Sample.expect_plain_climb(self, timing: Timing, seed: u64, rounds: Int) {
+  problem = Problem.of(@festival, @shortlist, timing)
   if problem.entries.is_empty() { return }
-  (found, plain) = (climb(problem, seed, rounds), plain_search.climb(@task(problem), seed, rounds))
+  (found, plain) =
+    (climb(problem, seed, rounds), plain_search.climb(@task(problem, timing), seed, rounds))
   expect found.sung == plain.sung() and found.merit == plain.merit
 }
 
 test "the local search ends where the plain one does" (seed: u64) {
   var rng = random.new(seed)
   sample = Sample(seed, song_count: rng.between(1, 30), choir_count: rng.between(1, 12))
-  problem = sample.problem(limit: rng.between(10, 250), gap: rng.below(8))
-  sample.expect_plain_climb(problem, seed, rounds: rng.below(120))
+  timing = Timing { limit: rng.between(10, 250), gap: rng.below(8) }
+  sample.expect_plain_climb(timing, seed, rounds: rng.below(120))
 }
 
 test "no way to fill the time makes up for a shake that the screen rules out" (seed: u64) {
@@ -204,14 +209,22 @@ test "and it does with more entries, more choirs or a longer program than a vect
   expect problem.entries.size > 512
     or choir_count > 512
     or climb(problem, 7, rounds: 0).sung.size > 64
-  sample.expect_plain_climb(problem, 7, rounds: 100)
+  sample.expect_plain_climb(Timing { limit, gap: 5 }, 7, rounds: 100)
+  breaks = Breaks { stretch: 50, interval: 8 }
+  sample.expect_plain_climb(Timing { limit: limit * 11 / 10, gap: 5, breaks }, 7, rounds: 100)
 }
 
-// Requires some of the songs that can be sung, and returns a timing that they fit.
+// Requires some of the songs that can be sung, and returns a timing that they fit. It may have
+// intervals.
 fn Sample.constrain(edit self, edit rng: Rng, most_spare: Int) -> Timing {
   var timing = Timing { limit: 0, gap: rng.below(8) }
+  timing.breaks = samples.any_breaks(edit rng, timing.gap)
   for at, required in samples.any_required(edit rng, @shortlist.size) {
-    if not @shortlist[at].is_empty() { @festival.songs[at].required = required }
+    if @shortlist[at].is_empty() or timing.is_over_a_stretch(@festival.songs[at].seconds) {
+      continue
+    }
+
+    @festival.songs[at].required = required
   }
 
   required =
@@ -225,7 +238,7 @@ test "with more rules, the exact search counts and chooses as the plain ones do"
   var rng = random.new(seed), sample = Sample(seed, song_count: 6, choir_count: 3)
   timing = sample.constrain(edit rng, most_spare: 200)
   problem = Problem.of(sample.festival, sample.shortlist, timing)
-  (plain, programs) = plain_search.best_of_all(sample.task(problem))
+  (plain, programs) = plain_search.best_of_all(sample.task(problem, timing))
   best = best_of_all(problem)
   expect best.sung == plain.sung()
   expect has_at_most(problem, programs) and not has_at_most(problem, programs - 1)
@@ -238,8 +251,7 @@ test "with more rules, the local search ends where the plain one does" (seed: u6
   var rng = random.new(seed)
   var sample = Sample(seed, song_count: rng.between(1, 30), choir_count: rng.between(1, 12))
   timing = sample.constrain(edit rng, most_spare: 300)
-  problem = Problem.of(sample.festival, sample.shortlist, timing)
-  sample.expect_plain_climb(problem, seed, rounds: rng.below(120))
+  sample.expect_plain_climb(timing, seed, rounds: rng.below(120))
 }
 
 test "with more rules, no single change improves the local search's program" (seed: u64) {

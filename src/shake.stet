@@ -2,10 +2,12 @@
 // stays in, and has its key chosen again.
 import random { Rng }
 import ./draft { Draft, Problem }
+import ./room { cost_between_ends }
 
 pub type Shake {
   pub readonly forced: Size = 0,
-  // The time that's left after the change. It's below 0 if the required songs leave no room.
+  // The time that's left after the change, and its intervals. It's below 0 if the required songs
+  // leave no room.
   pub readonly time_left: Int = 0,
   // The entries of the required songs that were drawn.
   pub readonly rekeyed: List<Size> = [],
@@ -15,6 +17,8 @@ pub type Shake {
   // draws it holds 0, 1, 2 and so on, and `picks` has the positions that have to be put back.
   order: List<Size>,
   picks: List<Size>,
+  // With intervals, the costs of the songs after the change. A dropped song's is 0.
+  costs: List<Int> = [],
 }
   claim every at, position in @order { position == at }
 
@@ -66,12 +70,24 @@ pub inline fn Shake.draw(edit self, problem: Problem, draft: Draft, edit rng: Rn
     (time_left, count) = (draft.time_left, 1)
   }
 
+  var interval_time: Size = 0, forced_at = own
+  if problem.stretches is some(stretches) {
+    @costs.clear()
+    for at in sung { @costs.push(cost_between_ends(problem, at)) }
+    if own == sung.size {
+      forced_at = draft.position_for(@forced)
+      @costs.insert(forced_at, entry.cost)
+    }
+
+    interval_time = stretches.extra_time(@costs)
+  }
+
   // These are the entries that haven't been drawn, in the order that they're drawn from.
   spec var kept = if own < sung.size { sung.without(own) } else { sung }
   at_least = count + rng.below(4)
   var drawn: Size = count
   @rekeyed.clear()
-  while (drawn < sung.size) & ((drawn < at_least) | (time_left < 0)) {
+  while (drawn < sung.size) & ((drawn < at_least) | (time_left < interval_time)) {
     invariant count <= @drops.size and kept.size == sung.size - drawn
     invariant every i, left in kept {
       if @order.get(i) is some(p) { sung.get(p + Int(p >= own)) == left }
@@ -94,6 +110,10 @@ pub inline fn Shake.draw(edit self, problem: Problem, draft: Draft, edit rng: Rn
       @drops[count] = at
       time_left += problem.entries[at].cost
       count += 1
+      if problem.stretches is some(stretches) {
+        @costs[position + Int(position >= forced_at)] = 0
+        interval_time = stretches.extra_time(@costs)
+      }
     } else if drawn < at_least {
       @rekeyed.push(at)
     }
@@ -105,7 +125,7 @@ pub inline fn Shake.draw(edit self, problem: Problem, draft: Draft, edit rng: Rn
 
   for pick in @picks[..drawn] { @order[pick] = pick }
 
-  (@time_left, @drop_count) = (time_left, count)
+  (@time_left, @drop_count) = (time_left - interval_time, count)
 }
 
 pub fn Shake.apply(self, problem: Problem, edit draft: Draft) {
