@@ -10,7 +10,7 @@ import ./input { Mistake }
 import ./pieces
 import ./program { Program }
 import ./report
-import ./schedule { Timing }
+import ./schedule { Breaks, Timing }
 import ./sheets
 import ./songs
 import ./survey { Shortlist, is_shortlist }
@@ -31,10 +31,21 @@ type Span = Duration
 data Plan {
   time: Span,                             // the program's time limit, such as 90m or 2h30m
   gap: Span = 0s,                         // the pause between songs
+  stretch: Span?,                         // the longest that songs may run with no interval
+  interval: Span?,                        // how long an interval lasts
   max_strain: Size = default_max_strain,  // the most that a song may ask of a section
 }
+  where (stretch is none) == (interval is none),
+    "--stretch and --interval have to be given together",
+    (interval else gap) >= gap, "--interval can't be shorter than --gap"
 
-fn Plan.timing(self) -> Timing { Timing { limit: @time.seconds(), gap: @gap.seconds() } }
+fn Plan.breaks(self) -> Breaks? {
+  Breaks { stretch: (try @stretch).seconds(), interval: (try @interval).seconds() }
+}
+
+fn Plan.timing(self) -> Timing {
+  Timing { limit: @time.seconds(), gap: @gap.seconds(), breaks: @breaks() }
+}
 
 data Keys {
   max_strain: Size = default_max_strain,  // the most that a song may ask of a section

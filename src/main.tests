@@ -673,6 +673,95 @@ test "required songs are refused if they overrun by a second" with scenarios {
   })
 }
 
+test "an interval takes the place of a gap, and affects which program is best" with scenarios {
+  with_tool(() => {
+    six_songs = held_song("Kantaat", 301)
+      + held_song("Meri", 150)
+      + held_song("Öö", 180)
+      + held_song("Tuljak", 120)
+      + held_song("Koit", 120, "required: first")
+      + held_song("Missa", 360)
+      + "needs: 21\n"
+    options = "--time 9m --gap 30s --stretch 5m --interval 2m"
+    expect run_for_sopranos("plan c s {options}", six_songs) == CommandResult {
+      stdout: """
+        The best program has 3 songs, and takes 9:00 of 9:00.
+
+        1. Koit in C, 2:00
+          20 singers from 1 choir, with a strain of 0
+          Soprano: 20
+          No choir rests.
+
+        2. Meri in C, 2:30
+          20 singers from 1 choir, with a strain of 0
+          Soprano: 20
+          No choir rests.
+
+        Interval, 2:00
+
+        3. Tuljak in C, 2:00
+          20 singers from 1 choir, with a strain of 0
+          Soprano: 20
+          No choir rests.
+
+        Songs left out:
+          Kantaat  longer than a stretch
+          Öö       no time for it
+          Missa    too few voices on a part, in every allowed key
+
+        Every choir sings as many songs as it was promised.
+
+        """,
+    }
+
+    expect run_command("parts c s {options}").stdout.lines()[1..].map(row => "{row.cut(',').0}")
+      == ["Koit", "Meri", "Tuljak"]
+  })
+}
+
+test "required songs are refused if their intervals overrun, or one is longer than a stretch"
+    with scenarios {
+  with_tool(() => {
+    text = held_song("Koit", 120, "required: yes")
+      + held_song("Meri", 150, "required: yes")
+      + held_song("Tuljak", 120, "required: yes")
+    for command in planners {
+      options = "--gap 30s --interval 2m --stretch"
+      expect run_for_sopranos("{command} --time 539s {options} 5m", text)
+        == refused(["the required songs take 9:00, but --time is 8:59"])
+      expect run_command("{command} --time 540s {options} 5m").exit_code == 0
+      expect run_command("{command} --time 1h {options} 150s").exit_code == 0
+      expect run_command("{command} --time 1h {options} 149s")
+        == refused(["Meri is required, but can't be sung: longer than a stretch"])
+      expect run_for_sopranos("{command} --time 1h {options} 0s", text + "needs: 21\n") == refused([
+        "Koit is required, but can't be sung: longer than a stretch",
+        "Meri is required, but can't be sung: longer than a stretch",
+        "Tuljak is required, but can't be sung: too few voices on a part, in every allowed key",
+      ])
+    }
+  })
+}
+
+test "a stretch and an interval go together, and an interval is at least a gap" with scenarios {
+  with_tool(() => {
+    for command in planners {
+      for (options, message) in [
+        ("--stretch 5m", "--stretch and --interval have to be given together"),
+        ("--interval 5m", "--stretch and --interval have to be given together"),
+        ("--stretch 5m --interval 59s", "--interval can't be shorter than --gap"),
+        ("--stretch 300.5s --interval 1m", "whole number of seconds"),
+        ("--stretch 5m --interval 60.5s", "whole number of seconds"),
+      ] {
+        result = run_command("{command} --time 10m --gap 60s {options}")
+        expect result.exit_code == 2 and result.stdout == "" and result.stderr.contains(message)
+      }
+
+      expect run_command("{command} --time 10m --gap 60s --stretch 5m --interval 60s").exit_code
+        == 0
+    }
+  })
+}
+
 test "each way to fail has its exit code" with scenarios {
   with_tool(() => {
     expect run_command("strain c c") == CommandResult {

@@ -269,6 +269,10 @@ pub fn write_plan<E>(
     "{quality} has {songs}, and takes {clock(program.schedule.seconds)} of {clock(timing.limit)}.\n"
   )
   for at, piece in program.pieces {
+    if timing.breaks is some(breaks) and program.schedule.after_interval[at] {
+      page.add("\nInterval, {clock(breaks.interval)}\n")
+    }
+
     page.add("\n{at + 1}. ")
     add_piece(festival, roll, piece, max_strain, edit page)
     page.print_if_full(print)
