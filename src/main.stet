@@ -14,13 +14,15 @@ import ./schedule { Breaks, Timing }
 import ./sheets
 import ./songs
 import ./survey { Shortlist, is_shortlist }
+import ./timetable { Start }
 
 // Checks every song in every allowed key against every choir's voices.
 type Command =
-  | plan(choirs: cli.File, songs: cli.File, Plan)   // recommend keys and a program
+  | plan(choirs: cli.File, songs: cli.File, Plan)  // recommend keys and a program
   | parts(choirs: cli.File, songs: cli.File, Plan)  // print who sings what in it, as CSV
-  | keys(choirs: cli.File, songs: cli.File, Keys)   // compare each song's keys
-  | strain(choirs: cli.File, songs: cli.File)       // print every strain score, as CSV
+  | timetable(choirs: cli.File, songs: cli.File, Plan, Timetable)  // print when each song starts
+  | keys(choirs: cli.File, songs: cli.File, Keys)  // compare each song's keys
+  | strain(choirs: cli.File, songs: cli.File)  // print every strain score, as CSV
 
 // This is as much as 30 seconds of singing two semitones outside the easy range.
 const default_max_strain = 120_000
@@ -47,12 +49,17 @@ fn Plan.timing(self) -> Timing {
   Timing { limit: @time.seconds(), gap: @gap.seconds(), breaks: @breaks() }
 }
 
+data Timetable {
+  start: Start,  // the time of day that it begins, such as 9:30
+}
+
 data Keys {
   max_strain: Size = default_max_strain,  // the most that a song may ask of a section
 }
 
 Command is cli.Cli
 Plan is cli.Cli
+Timetable is cli.Cli { start as "--start H:MM" }
 Keys is cli.Cli
 
 data Stop { exit_code: u8, message: Text }
@@ -108,6 +115,11 @@ fn run(command: Command) {
       shortlist = survey.shortlist(festival, options.max_strain)
       chosen = choose(festival, shortlist, options)
       io.with_stdout(add => sheets.write_parts(festival, chosen, options.max_strain, add))
+    }
+    :timetable(choirs_file, songs_file, options, when) => {
+      festival = read_festival(choirs_file, songs_file)
+      chosen = choose(festival, survey.shortlist(festival, options.max_strain), options)
+      io.with_stdout(add => add(timetable.text_of(chosen, festival.songs, when.start)))
     }
     :keys(choirs_file, songs_file, options) => {
       festival = read_festival(choirs_file, songs_file)

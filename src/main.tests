@@ -534,7 +534,13 @@ test "keys and strain ignore what's required, but every command refuses a second
         == run_for_sopranos(command, held_song("Meri", 60) + held_song("Koit", 60))
     }
 
-    for command in ["keys c s", "strain c s", "plan c s --time 1h", "parts c s --time 1h"] {
+    for command in [
+      "keys c s",
+      "strain c s",
+      "plan c s --time 1h",
+      "parts c s --time 1h",
+      "timetable c s --time 1h --start 9:30",
+    ] {
       expect run_for_sopranos(command, koit + held_song("Meri", 60, "required: first"))
         == CommandResult {
           exit_code: 1,
@@ -631,7 +637,7 @@ test "a required song's key is chosen with the rest of the program" with scenari
   })
 }
 
-const planners: List<Text> = ["plan c s", "parts c s"]
+const planners: List<Text> = ["plan c s", "parts c s", "timetable c s --start 9:30"]
 
 fn refused(lines: [Str]) -> CommandResult {
   CommandResult { exit_code: 3, stderr: lines.map(line => "reach: {line}\n").join("") }
@@ -759,6 +765,69 @@ test "a stretch and an interval go together, and an interval is at least a gap" 
       expect run_command("{command} --time 10m --gap 60s --stretch 5m --interval 60s").exit_code
         == 0
     }
+  })
+}
+
+test "timetable says when each song and interval starts, past midnight" with scenarios {
+  with_tool(() => {
+    four_songs = held_song("Isamaa", 150, "required: last")
+      + held_song("Meri", 180)
+      + held_song("Koit", 180, "required: first\nallowed: +2")
+      + held_song("Öö", 180)
+    command = "timetable c s --time 1h --gap 60s --stretch 12m --interval 5m --start 23:50"
+    expect run_for_sopranos(command, four_songs) == CommandResult {
+      stdout: """
+        23:50:00  Koit in D (+2)
+        23:54:00  Meri in C
+        23:57:00  Interval
+        00:02:00  Öö in C
+        00:06:00  Isamaa in C
+        00:08:30  End
+
+        """,
+    }
+
+    // The clock may go round more than once.
+    expect run_for_sopranos(
+      "timetable c s --time 99h --gap 49h1s --start 0:00",
+      held_song("Meri", 60) + held_song("Öö", 61),
+    ).stdout == "00:00:00  Meri in C\n01:01:01  Öö in C\n01:02:02  End\n"
+  })
+}
+
+test "timetable needs a time of day, and an empty program just ends" with scenarios {
+  with_tool(() => {
+    for (start, end) in [
+      ("0:00", "00:00"),
+      ("9:30", "09:30"),
+      ("09:30", "09:30"),
+      ("23:59", "23:59"),
+    ] {
+      expect run_command("timetable c s --time 0s --start {start}")
+        == CommandResult { stdout: "{end}:00  End\n" }
+    }
+
+    for wrong in [
+      "24:00", "9:60", "9:5", "9:030", "009:30", "9:30:00", "930", ":30", "9:", "+9:30", "-0:30",
+      "9:+3", "9.30", "9h", "",
+    ] {
+      result = run_command("timetable c s --time 1h --start={wrong}")
+      expect result.exit_code == 2
+        and result.stdout == ""
+        and result.stderr.contains("from 0:00 to 23:59")
+    }
+
+    expect run_command("timetable c s --time 1h").exit_code == 2
+    expect run_command("plan c s --time 1h --start 9:30").exit_code == 2
+  })
+}
+
+test "timetable refuses a required song that has too few voices" with scenarios {
+  with_tool(() => {
+    text = held_song("Meri", 60) + held_song("Koit", 120, "required: first") + "needs: 21\n"
+    expect run_for_sopranos("timetable c s --time 1m --start 9:30", text) == refused([
+      "Koit is required, but can't be sung: too few voices on a part, in every allowed key",
+    ])
   })
 }
 
