@@ -30,18 +30,23 @@ simd fn Picker.mark_crowded(
 ) -> Int {
   (catalog, room) = (problem.catalog, stretches.room_in(problem, draft))
   (least, most) = (room.min() else never, room.max() else never)
-  @crowded.fill(0)
+  if catalog.places_within(least) == catalog.places_within(most) {
+    @crowded.fill(0)
+    return most
+  }
 
-  // The entries before these fit anywhere.
-  var place = catalog.places_within(least), end = catalog.places_within(most)
-  while place < end {
-    entry = problem.entries[catalog.entry_at[place]]
-    keys = catalog.places_of_song[entry.song]
-    if entry.cost > room[draft.position_for(catalog.entry_at[place])] {
-      toggle(edit @crowded, keys)
+  @crowded.fill(u64.max_value())
+  var first_song: Size = 0
+  for position, cost in room {
+    next_sung = draft.sung.get(position).map(at => problem.entries[at].song) else problem.song_count
+    places = catalog.places_within(cost)
+    if places > 0 {
+      for keys in catalog.places_of_song[first_song..next_sung] {
+        if keys.end <= places { toggle(edit @crowded, keys) }
+      }
     }
 
-    place = keys.end
+    first_song = next_sung + 1
   }
 
   most

@@ -120,15 +120,15 @@ fn try_all(problem: Problem, end: Size, edit draft: Draft, edit best: Draft) {
   claim every at in old draft.sung { draft.sung.has(at) }
 
   if draft.merit > best.merit { best.copy_from(draft) }
-  room = problem.stretches.map(stretches => stretches.room_in(problem, draft))
+  var room = List<Int>()
   for at in 0..end {
     invariant draft.is_sound(problem) and best.is_sound(problem)
     invariant every own in old draft.sung { draft.sung.has(own) }
 
     entry = problem.entries[at]
     if problem.is_required(entry.song) {
+      if at == 0 or problem.entries[at - 1].song != entry.song { continue }
       first_key = draft.sung[draft.find(problem, entry.song) else continue]
-      if at <= first_key { continue }
       draft.remove(problem, first_key)
       draft.add(problem, at)
       try_all(problem, first_key, edit draft, edit best)
@@ -138,7 +138,11 @@ fn try_all(problem: Problem, end: Size, edit draft: Draft, edit best: Draft) {
     }
 
     if not draft.has_room_for(problem, entry) { continue }
-    if room is some(most) and entry.cost > most[draft.position_for(at)] { continue }
+    if problem.stretches is some(stretches) {
+      if room.is_empty() { room = stretches.room_in(problem, draft) }
+      if entry.cost > room[draft.position_for(at)] { continue }
+    }
+
     is_last = problem.catalog.longest_within(draft.time_left - entry.cost) == 0
     if is_last and draft.merit_with(entry) <= best.merit { continue }
     draft.add(problem, at)
