@@ -83,8 +83,7 @@ pub spec fn Program.is_right(self, festival: Festival, timing: Timing, max_strai
         comes_before(@pieces[i].song, @pieces[j].song, festival.songs)
       }
     })
-    and @schedule.seconds
-      == running_time(lengths_of(@pieces, festival.songs), @schedule.after_interval, timing)
+    and @schedule.is_right(lengths_of(@pieces, festival.songs), timing)
     and @schedule.seconds <= timing.limit
     and are_the_shortfalls(@shortfalls, @pieces, festival, max_strain)
 }
