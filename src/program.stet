@@ -102,6 +102,18 @@ fn find_shortfalls(festival: Festival, pieces: [Version], max_strain: Int) -> Li
   shortfalls
 }
 
+// The song has no usable key, or is longer than a stretch.
+pub spec fn cannot_be_sung(
+  song: Size,
+  songs: [Song],
+  shortlist: Shortlist,
+  timing: Timing,
+) -> Bool {
+  song < min(songs.size, shortlist.versions.size)
+    and (shortlist.versions[song].is_empty()
+      or (timing.breaks is some(breaks) and songs[song].seconds > breaks.stretch))
+}
+
 // Why a song can't be in any program, however long.
 pub table Obstacle | reason: Str {
   too_few_voices   | "too few voices on a part, in every allowed key"
@@ -110,6 +122,9 @@ pub table Obstacle | reason: Str {
 }
 
 pub fn obstacle(song: Size, songs: [Song], shortlist: Shortlist, timing: Timing) -> Obstacle? {
+  require song < songs.size
+  claim (result is not none) == cannot_be_sung(song, songs, shortlist, timing)
+
   if shortlist.versions[song].is_empty() {
     return if shortlist.doubts[song].is_empty() {
       Obstacle.too_few_voices
@@ -126,20 +141,89 @@ pub data Blocked { song: Size, obstacle: Obstacle }
 // Why no program has every required song.
 pub type Refusal = blocked(List<Blocked>) | overrun(seconds: Int)
 
-fn refusal(songs: [Song], shortlist: Shortlist, timing: Timing) -> Refusal? {
-  var required = List<Size>(), blocked = List<Blocked>()
+// These are just the required songs that can't be sung, in the file's order.
+pub spec fn are_blocked(
+  named: [Blocked],
+  songs: [Song],
+  shortlist: Shortlist,
+  timing: Timing,
+) -> Bool {
+  (every one in named {
+    cannot_be_sung(one.song, songs, shortlist, timing) and songs[one.song].required is not :no
+  })
+    and (every at, song in songs {
+      if song.required is not :no and cannot_be_sung(at, songs, shortlist, timing) {
+        any one in named { one.song == at }
+      }
+    })
+    and every at in 1..named.size { named[at - 1].song < named[at].song }
+}
+
+// These are just the required songs, in their running order.
+pub spec fn are_required(order: [Size], songs: [Song]) -> Bool {
+  (every at in order { at < songs.size and songs[at].required is not :no })
+    and (every at, song in songs { song.required is :no or order.has(at) })
+    and every j in 0..order.size {
+      every i in 0..j { comes_before(order[i], order[j], songs) }
+    }
+}
+
+pub spec fn required_songs_take(seconds: Int, songs: [Song], timing: Timing) -> Bool {
+  any order: List<Size> {
+    are_required(order, songs) and any schedule: Schedule {
+      schedule.is_right(order.map(at => songs.get(at)?.seconds else 1), timing)
+        and schedule.seconds == seconds
+    }
+  }
+}
+
+pub spec fn Refusal.is_true(self, songs: [Song], shortlist: Shortlist, timing: Timing) -> Bool {
+  match self {
+    :blocked(named) => not named.is_empty() and are_blocked(named, songs, shortlist, timing)
+    :overrun(seconds) => are_blocked([], songs, shortlist, timing)
+      and required_songs_take(seconds, songs, timing)
+      and seconds > timing.limit
+  }
+}
+
+fn find_blocked(songs: [Song], shortlist: Shortlist, timing: Timing) -> List<Blocked> {
+  claim are_blocked(result, songs, shortlist, timing)
+
+  var blocked = List<Blocked>()
   for at, song in songs {
-    if song.required is :no { continue }
-    required.push(at)
-    if obstacle(at, songs, shortlist, timing) is some(found) {
+    if song.required is not :no and obstacle(at, songs, shortlist, timing) is some(found) {
       blocked.push(Blocked { song: at, obstacle: found })
     }
   }
 
+  blocked
+}
+
+fn required_in_order(songs: [Song]) -> List<Size> {
+  claim are_required(result, songs)
+
+  var order = List<Size>()
+  for at, song in songs {
+    invariant every j in 0..order.size {
+      order[j] < at and every i in 0..j { order[i] < order[j] }
+    }
+
+    if song.required is not :no { order.push(at) }
+  }
+
+  order.sort_by_int(at => songs[at].required.turn)
+  order
+}
+
+fn refusal(songs: [Song], shortlist: Shortlist, timing: Timing) -> Refusal? {
+  claim if result is some(reason) { reason.is_true(songs, shortlist, timing) }
+
+  blocked = find_blocked(songs, shortlist, timing)
   if not blocked.is_empty() { return Refusal.blocked(blocked) }
-  required.sort_by_int(at => songs[at].required.turn)
-  seconds = Schedule.of(required.map(at => songs[at].seconds), timing).seconds
-  if seconds > timing.limit { Refusal.overrun(seconds) } else { none }
+  order = required_in_order(songs)
+  schedule = Schedule.of(order.map(at => songs[at].seconds), timing)
+  prove schedule.is_right(order.map(at => songs.get(at)?.seconds else 1), timing)
+  if schedule.seconds > timing.limit { Refusal.overrun(schedule.seconds) } else { none }
 }
 
 // The search is only tested to keep the required songs, so this makes sure.
@@ -158,6 +242,7 @@ fn check_required(pieces: [Version], songs: [Song]) {
 pub fn plan(festival: Festival, shortlist: Shortlist, timing: Timing, max_strain: Int) -> Program {
   proved require is_shortlist(shortlist.versions, festival, max_strain)
   claim if succeeds { result.is_right(festival, timing, max_strain) }
+  claim if fails Refusal(reason) { reason.is_true(festival.songs, shortlist, timing) }
 
   // A program is never called the best while any key is in doubt.
   claim if succeeds and result.is_best {
