@@ -62,9 +62,9 @@ def plain_strain(notes, shift, section):
     return sum(ms * max(low - pitch - shift, pitch + shift - high, 0) ** 2 for pitch, ms in notes)
 
 
-def run(command, *options):
+def run(command, *options, songs_file="songs.txt"):
     start = time.monotonic()
-    words = [os.environ["PROGRAM"], command, "choirs.csv", "songs.txt", *options]
+    words = [os.environ["PROGRAM"], command, "choirs.csv", songs_file, *options]
     text = subprocess.run(words, check=True, stdout=subprocess.PIPE, encoding="utf-8").stdout
     print(f"{command} took {time.monotonic() - start:.2f} s")
     return text
@@ -134,3 +134,74 @@ for path, piped in ("solos.txt", ""), ("/dev/stdin", "".join(texts)):
     words = [os.environ["PROGRAM"], "keys", "choirs.csv", path]
     result = subprocess.run(words, input=piped, check=True, capture_output=True, encoding="utf-8")
     assert warnings and result.stderr.splitlines() == warnings, result.stderr
+
+# A concert around required songs, with intervals. The first and last are at the wrong ends of the file.
+CONCERT, STRETCH, INTERVAL, START = 4 * 3600, 50 * 60, 15 * 60, 22 * 3600 + 30 * 60
+titles = list(songs)
+no_voices = set(re.findall(r"(Song \d+) +(?:too few|no key)", report))
+usable = [title for title in titles if title not in no_voices]
+required = {title: "yes" for title in rng.sample(usable, 10)} | {usable[-1]: "first", usable[0]: "last"}
+
+
+def write_concert(required):
+    with open("songs.txt") as whole, open("concert.txt", "w") as out:
+        out.write(re.sub(r"song: (.*)", lambda line: f"{line[0]}\nrequired: {required.get(line[1], 'no')}", whole.read()))
+
+
+def in_order(chosen):
+    turns = {"first": 0, "last": 2}
+    return sorted(chosen, key=lambda title: (turns.get(required.get(title), 1), titles.index(title)))
+
+
+def stretches_of(order, longest):
+    stretches = [[]]
+    for title in order:
+        if sum(songs[one][0] + GAP for one in stretches[-1]) + songs[title][0] > longest:
+            stretches.append([])
+        stretches[-1].append(title)
+    return stretches
+
+
+def time_of(chosen):
+    intervals = len(stretches_of(in_order(chosen), STRETCH)) - 1
+    return sum(songs[title][0] + GAP for title in chosen) - GAP + intervals * (INTERVAL - GAP)
+
+
+write_concert(required)
+options = ["--time", f"{CONCERT}s", "--gap", f"{GAP}s", "--stretch", f"{STRETCH}s", "--interval", f"{INTERVAL}s"]
+report = run("plan", *options, songs_file="concert.txt")
+rows = csv.DictReader(io.StringIO(run("parts", *options, songs_file="concert.txt")))
+shifts = {row["song"]: int(row["shift"]) for row in rows}
+order = list(shifts)
+assert order == in_order(order) and set(required) <= set(order) and time_of(order) <= CONCERT
+
+no_time = re.findall(r"(Song \d+) +no time for it", report)
+assert no_time == [title for title in usable if title not in order]
+assert all(time_of(order + [title]) > CONCERT for title in no_time)
+
+fewest = len(stretches_of(order, STRETCH))
+tries = (stretches_of(order, longest) for longest in range(max(songs[title][0] for title in order), STRETCH + 1))
+stretches = next(way for way in tries if len(way) == fewest)
+keys = dict(re.findall(r"(?m)^\d+\. (Song \d+) in (.*),", report))
+assert all(keys[title].endswith(f" ({shift:+})") if shift else keys[title] == "C" for title, shift in shifts.items())
+
+cues, now = [], START
+for stretch in stretches:
+    if cues:
+        cues.append((now, "Interval"))
+        now += INTERVAL
+    for at, title in enumerate(stretch):
+        now += GAP if at else 0
+        cues.append((now, f"{title} in {keys[title]}"))
+        now += songs[title][0]
+assert fewest > 1 and now == START + time_of(order)
+assert re.findall(r"\n\n(?:\d+\. )?(Interval|Song \d+ in .*), ", report) == [what for _, what in cues]
+timetable = run("timetable", *options, "--start", "22:30", songs_file="concert.txt")
+assert timetable.splitlines() == [f"{time.strftime('%H:%M:%S', time.gmtime(at))}  {what}" for at, what in cues + [(now, "End")]]
+
+# These two are in different pieces of the file.
+write_concert({titles[0]: "first", titles[-1]: "first"})
+with open("concert.txt") as concert:
+    line = concert.read().splitlines().index(f"song: {titles[-1]}") + 2
+result = subprocess.run([os.environ["PROGRAM"], "keys", "choirs.csv", "concert.txt"], capture_output=True, encoding="utf-8")
+assert (result.returncode, result.stderr) == (1, f"reach: concert.txt, line {line}: another song is already first\n")
