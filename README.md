@@ -22,14 +22,29 @@ That prints, among the rest:
 |-|-|
 | `plan CHOIRS SONGS --time T` | The program. `--gap` is the pause between songs. |
 | `parts CHOIRS SONGS --time T` | Each section's part in each song of that same program, as CSV. |
+| `timetable CHOIRS SONGS --time T --start 19:00` | When each song and interval of that same program starts, and when it ends. |
 | `keys CHOIRS SONGS` | Each song's voices and strain in each allowed key, and its best key by itself. |
 | `strain CHOIRS SONGS` | The score of every part in every key against every section, as CSV. |
+
+`plan`, `parts` and `timetable` also take `--stretch 50m --interval 15m`, for a concert with intervals.
+
+    tmp/reach timetable example/choirs.csv example/songs.txt --time 5m --gap 15s \
+      --stretch 90s --interval 1m --start 19:00
+
+That prints:
+
+    19:00:00  Hommikutuul in E (-3)
+    19:01:05  Interval
+    19:02:05  Väike kägu in F
+    19:02:50  Kodutee in C (-2)
+    19:03:35  End
 
 The CSV has no byte-order mark. **In a spreadsheet, import it as UTF-8,** or letters such as õ may be
 garbled.
 
-It exits with 1 for a mistake in a file, with 2 for a wrong option or a file that can't be read, and
-with 101 if its output can't be written.
+It exits with 1 for a mistake in a file, with 2 for a wrong option or a file that can't be read, with
+3 if the required songs can't be sung or don't fit the time, and with 101 if its output can't be
+written.
 
 ## The two files
 Both are UTF-8. A pitch is an English name, such as `C4` (middle C), `F#3` or `Bb2`, or a MIDI
@@ -59,6 +74,8 @@ The songs are in a text file, where a line that starts with `#` is a comment.
       notes: D3:4 | G2:2 A2:2
 
 - `length` is the song's time on stage, and `tempo` is in beats a minute.
+- `required` is `yes` for a song that the program has to have, `first` for the one that opens it,
+  `last` for the one that closes it, or `no`, which is the default.
 - `key` is the written key. `allowed` lists keys, or moves in semitones. Without it, only the written
   key is allowed. A key is printed as `allowed` first names it, or else as `key` does, in any octave,
   so `+12` from Gb is "Gb (+12)". One that neither names gets its usual name.
@@ -79,7 +96,12 @@ The songs are in a text file, where a line that starts with `#` is a comment.
   **in doubt**: it isn't used, and `plan` and `keys` say that another seating might meet its needs.
   Lowering the parts' `needs` a little usually settles it.
 - The **best program** gives the most promised songs. Ties go to the most singers times seconds, then
-  the least strain, and then the least transposing.
+  the least strain, and then the least transposing. Only programs with every **required song** count,
+  and its key is chosen with the rest.
+- The **running order** is the file's, apart from the first and last songs.
+- A **stretch** is a run of songs and their gaps, and lasts at most `--stretch`. An **interval** takes
+  the place of a gap, so it can't be shorter than one, and it counts toward `--time`. A program has as
+  few as its order allows. They're placed to keep the longest stretch short, and then as late as can be.
 
 With up to 200,000 candidate programs it tries them all, and says "The best program". With more, or
 if a key is in doubt, it says "The best program that was found", since a better one may exist.
@@ -98,6 +120,9 @@ Those times are with the output thrown away. A file or a pipe adds 0.1 to 0.3 s 
 long program with a promise that can't be kept takes two or three times as long to plan. A key whose
 parts compete for nearly every voice can take some 50 ms more of one core.
 
+With intervals, `plan` takes about 50 ms for four hours of the smaller festival. The slowest cases
+that we found took 0.5 s, with most of its songs required, or 2.3 s for the larger one.
+
 ## What's proved, and what isn't
 The proofs start from the choirs and songs as they were read, and hold for any of those. The rules
 that they use are written out in src/rules.stet and at the top of src/strain.stet.
@@ -115,8 +140,16 @@ Proved, for every key that `keys` shows and every song that `plan` or `parts` do
 - The seats that `parts` is given to print keep those rules too, and each has its plain strain.
 
 Proved of the program:
-- It fits its time limit, with the gaps, and has the right running time.
+- With no intervals, it fits its time limit, with the gaps.
 - It has no song twice, and each is in an allowed key, with the voices that each part needs.
+- A first song opens it, a last song closes it, and the others are in the file's order.
+- No stretch passes `--stretch`. No other way to place the intervals has fewer, or as few and a
+  shorter longest stretch, or ties on both and puts one later.
+- Each song starts exactly a gap or an interval after the one before ends, and the running time is
+  the sum of the songs, gaps and intervals.
+- It's only refused if a required song has no usable key or is longer than a stretch, and then just
+  those are listed, in the file's order. Or else the required songs alone take the time that's given
+  for them, which is over the limit.
 - Its shortfalls are all the choirs below their promise and no others, each with its number of songs.
 - It isn't marked as the best if any key is listed as in doubt.
 
@@ -129,7 +162,9 @@ Proved of `strain`:
 - The rows for a part in a key end, byte for byte, in each section's plain score, in the order of the
   sections. They say "out of reach" just when a note is outside that section's limits.
 
-None of those rests on a check at run time. This one does, with a proof that it isn't skipped:
+None of those rests on a check at run time. These do, with a proof that it isn't skipped:
+- The program has every required song, and with intervals, it still fits its time limit. The search is
+  only tested to keep to those two rules, so its answer is checked on every run.
 - The seats that `parts` prints add up to the voices and strain that `plan` shows, and so meet
   `needs`. They're worked out by different code, which is only tested to choose alike.
 
@@ -140,9 +175,12 @@ script on a festival of 1,000 choirs:
   adding up a part's time, both on each pitch and in all.
 - Printing, apart from the scores above. That includes the names in each row of `strain`, that it goes
   through every song, key, part and run of sections, and the count under "Choirs" in `keys`.
+- That `plan`, `parts` and `timetable` print the same program, and turning its times into a
+  timetable's lines, which includes when each interval starts.
 - Which spelling a key gets, that its name is printed for the right song and shift, and that each
   unfinished song's warning is printed.
 - Which part a section gets when it could take several, and that no other seating would meet the
   `needs` of a key that's ruled out.
-- The best key, how good the program is, which keys are in doubt, why a song is left out, and how
-  many songs are within a choir's reach. An empty program would satisfy the proofs.
+- The best key, how good the program is, which keys are in doubt, which reason is given for a
+  song that's left out or refused, that "no time for it" is true, and how many songs are within a
+  choir's reach. A program of just the required songs would satisfy the proofs.

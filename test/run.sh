@@ -23,10 +23,14 @@ example=$(dirname "$0")/../example
 expect_exit 0 "$PROGRAM" strain "$example/choirs.csv" "$example/songs.txt"
 expect_text out 'Hommikutuul,G,0,Soprano,Võru Kirikukoor,Soprano,out of reach'
 
-# This is README.md's example.
+# These are README.md's examples.
 expect_exit 0 "$PROGRAM" plan "$example/choirs.csv" "$example/songs.txt" --time 3m --gap 15s
 expect_text out '124 singers from 4 choirs, with a strain of 8560'
 [ ! -s err ] || { echo "expected no warning, but got: $(cat err)"; exit 1; }
+
+expect_exit 0 "$PROGRAM" timetable "$example/choirs.csv" "$example/songs.txt" --time 5m --gap 15s \
+  --stretch 90s --interval 1m --start 19:00
+expect_text out '19:03:35  End'
 
 expect_exit 2 "$PROGRAM" strain missing missing
 expect_text err 'no such file or folder'
