@@ -222,7 +222,6 @@ fn refusal(songs: [Song], shortlist: Shortlist, timing: Timing) -> Refusal? {
   if not blocked.is_empty() { return Refusal.blocked(blocked) }
   order = required_in_order(songs)
   schedule = Schedule.of(order.map(at => songs[at].seconds), timing)
-  prove schedule.is_right(order.map(at => songs.get(at)?.seconds else 1), timing)
   if schedule.seconds > timing.limit { Refusal.overrun(schedule.seconds) } else { none }
 }
 

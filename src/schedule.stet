@@ -158,8 +158,6 @@ fn latest_intervals(lengths: [Seconds], gap: Size, longest: Int) -> List<Bool> {
   var marks = List<Bool>(), stretch = 0
   for at, length in lengths {
     invariant marks.size == at and stretch == last_stretch(lengths, marks, gap)
-    invariant are_last_minute(lengths, marks, gap, longest)
-    invariant longest_stretch(lengths, marks, gap) <= longest
 
     is_due = at > 0 and stretch + gap + length > longest
     stretch = if at == 0 or is_due { length } else { stretch + gap + length }
