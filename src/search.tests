@@ -271,3 +271,48 @@ test "with more rules, the local search finds the best program on these problems
   problem = Problem.of(sample.festival, sample.shortlist, timing)
   expect best_nearby(problem, rounds: 100).merit == best_of_all(problem).merit
 }
+
+// With this many choirs, most songs have several keys that a program could want.
+fn Sample.half_required(seed: u64, song_count: Int) -> Sample {
+  var sample = Sample(seed, song_count, choir_count: 30)
+  for at in 0..song_count by 2 {
+    if not sample.shortlist[at].is_empty() { sample.festival.songs[at].required = :yes }
+  }
+
+  sample
+}
+
+test "the last pass gives each required song its best key" {
+  sample = Sample.half_required(u64(each(0..5)), song_count: 12)
+  timing = Timing { limit: 300, gap: 5 }
+  sample.expect_plain_climb(timing, 1, rounds: 0)
+}
+
+test "the screen allows for a required song's better key" {
+  seed = u64(each(0..20))
+  sample = Sample.half_required(seed, song_count: 12)
+  problem = sample.problem(limit: 1000)
+
+  // Each required song is still in its first key.
+  var draft = Draft.of_required(problem), picker = Picker(problem), rng = random.new(seed)
+  fill(problem, edit draft, 1.0, edit picker)
+  var screen = Screen(problem), shake = Shake(problem)
+  screen.measure(problem, draft)
+  for _ in 0..200 {
+    shake.draw(problem, draft, edit rng)
+    if not screen.rules_out(problem, shake, singing_counts: true) { continue }
+    var trial = copy draft
+    shake.apply(problem, edit trial)
+    fill(problem, edit trial, 1.0, edit picker)
+    expect trial.merit < draft.merit
+  }
+}
+
+test "programs are counted exactly, though a short song may not fit where a longer one does" {
+  sample = Sample(u64(each(0..10)), song_count: 9, choir_count: 3)
+  timing = Timing { limit: 190, gap: 0, breaks: Breaks { stretch: 50, interval: 80 } }
+  problem = Problem.of(sample.festival, sample.shortlist, timing)
+  (best, programs) = plain_search.best_of_all(sample.task(problem, timing))
+  expect best_of_all(problem).sung == best.sung()
+  expect has_at_most(problem, programs) and not has_at_most(problem, programs - 1)
+}
