@@ -121,11 +121,12 @@ long program with a promise that can't be kept takes two or three times as long 
 parts compete for nearly every voice can take some 50 ms more of one core.
 
 With intervals, `plan` takes about 50 ms for four hours of the smaller festival. The slowest cases
-that we found took 0.5 s, with most of its songs required, or 2.3 s for the larger one.
+that we found took 0.5 s for that festival, and 2.3 s for the larger one.
 
 ## What's proved, and what isn't
 The proofs start from the choirs and songs as they were read, and hold for any of those. The rules
-that they use are written out in src/rules.stet and at the top of src/strain.stet.
+that they use are written out in src/rules.stet, src/program.stet and src/schedule.stet, and at the
+top of src/strain.stet.
 
 Proved, for every key that `keys` shows and every song that `plan` or `parts` does:
 - The voices on each part, the singers and the strain are exactly the plain totals of one way to seat
@@ -140,7 +141,7 @@ Proved, for every key that `keys` shows and every song that `plan` or `parts` do
 - The seats that `parts` is given to print keep those rules too, and each has its plain strain.
 
 Proved of the program:
-- With no intervals, it fits its time limit, with the gaps.
+- Without `--stretch`, it fits its time limit, with the gaps.
 - It has no song twice, and each is in an allowed key, with the voices that each part needs.
 - A first song opens it, a last song closes it, and the others are in the file's order.
 - No stretch passes `--stretch`. No other way to place the intervals has fewer, or as few and a
@@ -163,8 +164,8 @@ Proved of `strain`:
   sections. They say "out of reach" just when a note is outside that section's limits.
 
 None of those rests on a check at run time. These do, with a proof that it isn't skipped:
-- The program has every required song, and with intervals, it still fits its time limit. The search is
-  only tested to keep to those two rules, so its answer is checked on every run.
+- The program has every required song, and with `--stretch`, it still fits its time limit. The search
+  is only tested to keep to those two rules, so its answer is checked on every run.
 - The seats that `parts` prints add up to the voices and strain that `plan` shows, and so meet
   `needs`. They're worked out by different code, which is only tested to choose alike.
 
