@@ -637,6 +637,114 @@ test "a required song's key is chosen with the rest of the program" with scenari
   })
 }
 
+// Kaja can only sing a `two_key_song` in C, and Õie only in D.
+fn run_for_rivals(command: Str, songs: Str, promised: Int = 2) -> CommandResult {
+  write_file(
+    "c",
+    "{choirs_header}Kaja,0,Soprano,10,C4,C4,G5,G5\nÕie,{promised},Soprano,40,D4,D4,A5,A5\n",
+  )
+  write_file("s", songs)
+  run_command(command)
+}
+
+fn two_key_song(title: Str, required: Str) -> Text {
+  held_song(title, 180, "required: {required}\nallowed: C D").replace("G4:180", "C4:90 G5:90")
+}
+
+test "a song that just fits is sung beside a required song in its better key" with scenarios {
+  with_tool(() => {
+    two_songs = two_key_song("Koit", "first") + held_song("Meri", 60)
+    expect run_for_rivals("plan c s --time 4m", two_songs) == CommandResult {
+      stdout: """
+        The best program has 2 songs, and takes 4:00 of 4:00.
+
+        1. Koit in D (+2), 3:00
+          40 singers from 1 choir, with a strain of 0
+          Soprano: 40
+          Resting:
+            Kaja  out of reach for its Soprano
+
+        2. Meri in C, 1:00
+          50 singers from 2 choirs, with a strain of 0
+          Soprano: 50
+          No choir rests.
+
+        Every choir sings as many songs as it was promised.
+
+        """,
+    }
+
+    expect run_command("plan c s --time 239s") == CommandResult {
+      stdout: """
+        The best program has 1 song, and takes 3:00 of 3:59.
+
+        1. Koit in D (+2), 3:00
+          40 singers from 1 choir, with a strain of 0
+          Soprano: 40
+          Resting:
+            Kaja  out of reach for its Soprano
+
+        Songs left out:
+          Meri  no time for it
+
+        Choirs below their promise:
+          Õie  sings 1 of 2 promised  2 songs are within its reach
+
+        """,
+    }
+  })
+}
+
+test "the last minute goes to the better song, though it's after a required one" with scenarios {
+  with_tool(() => {
+    three_songs =
+      held_song("Öö", 60).replace("G4", "A5") + two_key_song("Koit", "yes") + held_song("Meri", 60)
+    expect run_for_rivals("parts c s --time 4m", three_songs) == CommandResult {
+      stdout: """
+        song,key,shift,choir,section,singers,part,strain
+        Koit,D,2,Kaja,Soprano,10,,
+        Koit,D,2,Õie,Soprano,40,Soprano,0
+        Meri,C,0,Kaja,Soprano,10,Soprano,0
+        Meri,C,0,Õie,Soprano,40,Soprano,0
+
+        """,
+    }
+  })
+}
+
+test "a song just fits with an interval, and a last song in its better key" with scenarios {
+  with_tool(() => {
+    command = "timetable c s --time 5m --gap 30s --stretch 3m --interval 1m --start 19:00"
+    expect run_for_rivals(command, two_key_song("Koit", "last") + held_song("Meri", 60))
+      == CommandResult {
+        stdout: """
+          19:00:00  Meri in C
+          19:01:00  Interval
+          19:02:00  Koit in D (+2)
+          19:05:00  End
+
+          """,
+      }
+  })
+}
+
+test "a song just fits between two required songs in their better keys" with scenarios {
+  with_tool(() => {
+    three_songs =
+      two_key_song("Isamaa", "last") + two_key_song("Koit", "first") + held_song("Meri", 60)
+    command = "timetable c s --time 8m --gap 30s --start 12:00"
+    expect run_for_rivals(command, three_songs, promised: 3) == CommandResult {
+      stdout: """
+        12:00:00  Koit in D (+2)
+        12:03:30  Meri in C
+        12:05:00  Isamaa in D (+2)
+        12:08:00  End
+
+        """,
+    }
+  })
+}
+
 const planners: List<Text> = ["plan c s", "parts c s", "timetable c s --start 9:30"]
 
 fn refused(lines: [Str]) -> CommandResult {
