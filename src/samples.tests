@@ -139,6 +139,39 @@ pub fn any_festival(edit rng: Rng, choir_count: Int, song_count: Int) -> Festiva
   Festival { roster: any_roster(edit rng, choir_count), songs }
 }
 
+// Each choir has one section, of a narrow range, so each key of a song suits different choirs.
+pub fn any_rival_festival(edit rng: Rng, choir_count: Int, song_count: Int) -> Festival {
+  var roster = Roster { choirs: [], voices: voices[..1], sections: [] }
+  for choir in 0..choir_count {
+    roster.choirs.push(Choir { name: "Choir {choir}", promised: rng.below(4) })
+    lowest = 56 + choir % 5
+    range = Range {
+      lowest,
+      easy_low: lowest + rng.below(2),
+      easy_high: lowest + 5,
+      highest: lowest + 5,
+    }
+
+    singers = rng.between(1, 9)
+    roster.sections.push(Section { choir, voice: 0, name: voices[0], singers, range })
+  }
+
+  var songs = List<Song>()
+  for at in 0..song_count {
+    var song = any_song(edit rng, "Song {at}", max_parts: 1, max_keys: 1)
+    all_shifts: List<Shift> = [-2, -1, 0, 1, 2]
+    song.shifts = rng.sample(all_shifts, rng.between(2, 3)).sorted()
+    song.parts[0].sung_by = roster.voices
+    song.parts[0].notes = [
+      Note { pitch: 58, ms: 500 },
+      Note { pitch: rng.between(61, 63), ms: 500 },
+    ]
+    songs.push(song)
+  }
+
+  Festival { roster, songs }
+}
+
 // Returns a value for each song. None, some or most are required.
 pub fn any_required(edit rng: Rng, song_count: Size) -> List<Required> {
   var values = List<Required>()

@@ -2,6 +2,7 @@ import random { Rng }
 import ./bits
 import ./festival { Festival }
 import ./plain_search { Task }
+import ./program
 import ./samples
 import ./schedule { Breaks, Schedule, Timing }
 import ./songs { Required }
@@ -315,4 +316,46 @@ test "programs are counted exactly, though a short song may not fit where a long
   (best, programs) = plain_search.best_of_all(sample.task(problem, timing))
   expect best_of_all(problem).sung == best.sung()
   expect has_at_most(problem, programs) and not has_at_most(problem, programs - 1)
+}
+
+// Most songs have several keys that a program could want, whether or not they're required.
+fn Sample.of_rivals(edit rng: Rng, song_count: Int) -> Sample {
+  festival = samples.any_rival_festival(edit rng, rng.between(4, 12), song_count)
+  Sample { shortlist: survey.shortlist(festival, max_strain).versions, festival }
+}
+
+// Checks what `plan` tells the committee against trying every song in every allowed key. Returns
+// the program's running time.
+fn expect_best_plan(festival: Festival, timing: Timing) -> Int {
+  versions = survey.survey(festival, max_strain, (take all) => all)
+  chosen = program.plan(festival, survey.shortlist(festival, max_strain), timing, max_strain)
+  var keys = List<Size?>.filled(festival.songs.size, none)
+  for piece in chosen.pieces { keys[piece.song] = piece.key }
+
+  // There's no time for any song that's left out and can be sung.
+  for version in versions.flat_map(song => song) {
+    if keys[version.song] is not none { continue }
+    var with_it = copy keys
+    with_it[version.song] = version.key
+    expect plain_merit(festival, versions, timing, with_it) is none
+  }
+
+  expect chosen.is_best
+  expect plain_merit(festival, versions, timing, keys) == plain_best(festival, versions, timing, [])
+  chosen.schedule.seconds
+}
+
+test "no program is better than the best, and no song that's left out fits, at any time limit" (
+  seed: u64,
+) {
+  var rng = random.new(seed), sample = Sample.of_rivals(edit rng, song_count: 5)
+  var timing = sample.constrain(edit rng, most_spare: 1)
+  least = timing.limit
+
+  // Each program is tried with its time exactly filled, and then with a second too little.
+  var limit: Int = least + rng.below(300)
+  while limit >= least {
+    timing.limit = limit
+    limit = min(expect_best_plan(sample.festival, timing), limit - 1)
+  }
 }
