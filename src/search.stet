@@ -120,7 +120,7 @@ fn try_all(problem: Problem, end: Size, edit draft: Draft, edit best: Draft) {
   claim every at in old draft.sung { draft.sung.has(at) }
 
   if draft.merit > best.merit { best.copy_from(draft) }
-  var room = List<Int>()
+  var room = List<Int>(), has_keys_to_try = false
   for at in 0..end {
     invariant draft.is_sound(problem) and best.is_sound(problem)
     invariant every own in old draft.sung { draft.sung.has(own) }
@@ -134,6 +134,7 @@ fn try_all(problem: Problem, end: Size, edit draft: Draft, edit best: Draft) {
       try_all(problem, first_key, edit draft, edit best)
       draft.remove(problem, at)
       draft.add(problem, first_key)
+      has_keys_to_try = true
       continue
     }
 
@@ -143,7 +144,10 @@ fn try_all(problem: Problem, end: Size, edit draft: Draft, edit best: Draft) {
       if entry.cost > room[draft.position_for(at)] { continue }
     }
 
-    is_last = problem.catalog.longest_within(draft.time_left - entry.cost) == 0
+    // An entry can only be judged as it stands if nothing could follow it. A required song's other
+    // keys take no time, so they can follow even when no song fits.
+    is_last =
+      not has_keys_to_try and problem.catalog.longest_within(draft.time_left - entry.cost) == 0
     if is_last and draft.merit_with(entry) <= best.merit { continue }
     draft.add(problem, at)
     try_all(problem, at, edit draft, edit best)
