@@ -124,6 +124,22 @@ pub fn Problem.of(festival: Festival, versions: [List<Version>], timing: Timing)
 
 pub inline fn Problem.is_required(self, song: Size) -> Bool { @required[song] is not :no }
 
+// Returns the songs that have entries, in the file's order.
+pub fn Problem.songs(self) -> List<Size> {
+  var songs = @entries.map(entry => entry.song)
+  songs.dedup()
+  songs
+}
+
+// Returns the positions of a song's entries, in rising order.
+pub inline fn Problem.keys_of(self, song: Size) -> [Size] {
+  claim every at in result { at < @entries.size and @entries[at].song == song }
+
+  proof songs_have_their_places(@catalog, @entries)
+  places = @catalog.places_of_song[song]
+  @catalog.entry_at[places.first..places.end]
+}
+
 pub type Draft {
   // The positions of the program's entries, in rising order.
   pub readonly sung: List<u32> = [],
@@ -328,6 +344,7 @@ pub simd fn Draft.add(edit self, problem: Problem, at: Size) {
   proved require @is_sound(problem) and @can_add(problem, at)
   claim @is_sound(problem) and @time_left == old @time_left - problem.entries[at].cost
   claim every other: u32 { @sung.has(other) == (other == at or (old @sung).has(other)) }
+  claim any own in @sung { own == at }
 
   entry = problem.entries[at]
   position = position_in(@sung, u32(at))
@@ -381,8 +398,7 @@ pub fn Draft.choose_key(edit self, problem: Problem, song: Size) {
 
   var best: Size = @sung[@find(problem, song) else return], best_merit = @merit
   @remove(problem, best)
-  places = problem.catalog.places_of_song[song]
-  for at in problem.catalog.entry_at[places.first..places.end] {
+  for at in problem.keys_of(song) {
     merit = @merit_with(problem.entries[at])
     if merit > best_merit { (best, best_merit) = (at, merit) }
   }

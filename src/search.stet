@@ -111,47 +111,72 @@ fn has_at_most(problem: Problem, programs: Int) -> Bool {
   }
 }
 
-// Tries every way to add entries from before `end`, where a required song's entry takes the place
-// of its first key. Going from the first entry keeps the recursion shallow, since a depth of n is
-// only reached after 2^(n - 1) programs.
-fn try_all(problem: Problem, end: Size, edit draft: Draft, edit best: Draft) {
+// The draft still has all of its entries, and as much time left.
+spec fn is_restored(draft: Draft, before: Draft) -> Bool {
+  draft.time_left == before.time_left and every at in before.sung { draft.sung.has(at) }
+}
+
+// Tries every way to add some of these songs, and every key of the required ones, which start in
+// their first. Going from the first song keeps the recursion shallow, since a depth of n is only
+// reached after 2^(n - 1) programs.
+fn try_all(problem: Problem, songs: [Size], edit draft: Draft, edit best: Draft) {
   proved require draft.is_sound(problem) and best.is_sound(problem)
   claim draft.is_sound(problem) and best.is_sound(problem)
-  claim every at in old draft.sung { draft.sung.has(at) }
+  claim is_restored(draft, old draft)
 
   if draft.merit > best.merit { best.copy_from(draft) }
-  var room = List<Int>(), has_keys_to_try = false
-  for at in 0..end {
-    invariant draft.is_sound(problem) and best.is_sound(problem)
-    invariant every own in old draft.sung { draft.sung.has(own) }
 
-    entry = problem.entries[at]
-    if problem.is_required(entry.song) {
-      if at == 0 or problem.entries[at - 1].song != entry.song { continue }
-      first_key = draft.sung[draft.find(problem, entry.song) else continue]
-      draft.remove(problem, first_key)
-      draft.add(problem, at)
-      try_all(problem, first_key, edit draft, edit best)
-      draft.remove(problem, at)
-      draft.add(problem, first_key)
+  // Only the earlier songs that offered a choice are tried again with each later one, since a song
+  // that doesn't fit now can't fit in a fuller program.
+  var earlier = List<Size>(), room = List<Int>(), has_keys_to_try = false
+  earlier.reserve(songs.size)
+  for song in songs {
+    invariant draft.is_sound(problem) and best.is_sound(problem)
+    invariant is_restored(draft, old draft)
+
+    keys = problem.keys_of(song)
+    if problem.is_required(song) {
+      if keys.size == 1 { continue }
+      first_key = draft.sung[draft.find(problem, song) else continue]
+      for at in keys[1..] {
+        invariant draft.is_sound(problem) and best.is_sound(problem)
+        invariant is_restored(draft, old draft) and draft.sung.has(first_key)
+
+        draft.remove(problem, first_key)
+        draft.add(problem, at)
+        try_all(problem, earlier, edit draft, edit best)
+        draft.remove(problem, at)
+        draft.add(problem, first_key)
+      }
+
+      earlier.push(song)
       has_keys_to_try = true
       continue
     }
 
+    // A song takes the same time in all of its keys.
+    entry = problem.entries[keys[0]]
     if not draft.has_room_for(problem, entry) { continue }
     if problem.stretches is some(stretches) {
       if room.is_empty() { room = stretches.room_in(problem, draft) }
-      if entry.cost > room[draft.position_for(at)] { continue }
+      if entry.cost > room[draft.position_for(keys[0])] { continue }
     }
 
     // An entry can only be judged as it stands if nothing could follow it. A required song's other
     // keys take no time, so they can follow even when no song fits.
     is_last =
       not has_keys_to_try and problem.catalog.longest_within(draft.time_left - entry.cost) == 0
-    if is_last and draft.merit_with(entry) <= best.merit { continue }
-    draft.add(problem, at)
-    try_all(problem, at, edit draft, edit best)
-    draft.remove(problem, at)
+    for at in keys {
+      invariant draft.is_sound(problem) and best.is_sound(problem)
+      invariant is_restored(draft, old draft) and not problem.has_song(draft.sung, song)
+
+      if is_last and draft.merit_with(problem.entries[at]) <= best.merit { continue }
+      draft.add(problem, at)
+      try_all(problem, earlier, edit draft, edit best)
+      draft.remove(problem, at)
+    }
+
+    earlier.push(song)
   }
 }
 
@@ -159,7 +184,7 @@ fn best_of_all(problem: Problem) -> Draft {
   claim result.is_sound(problem)
 
   var draft = Draft.of_required(problem), best = copy draft
-  try_all(problem, problem.entries.size, edit draft, edit best)
+  try_all(problem, problem.songs(), edit draft, edit best)
   best
 }
 

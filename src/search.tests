@@ -197,7 +197,7 @@ test "no way to fill the time makes up for a shake that the screen rules out" (s
 
     var trial = copy draft, best = Draft.empty(problem)
     shake.apply(problem, edit trial)
-    try_all(problem, problem.entries.size, edit trial, edit best)
+    try_all(problem, problem.songs(), edit trial, edit best)
     expect not is_as_good(best.merit, draft.merit, singing_counts)
   }
 }
@@ -358,4 +358,14 @@ test "no program is better than the best, and no song that's left out fits, at a
     timing.limit = limit
     limit = min(expect_best_plan(sample.festival, timing), limit - 1)
   }
+}
+
+test "among rival keys, the exact search counts and breaks ties as the plain one does" (seed: u64) {
+  var rng = random.new(seed), sample = Sample.of_rivals(edit rng, song_count: 6)
+  for edit song in sample.festival.songs { song.seconds = 10 * rng.between(1, 3) }
+  timing = sample.constrain(edit rng, most_spare: 100)
+  problem = Problem.of(sample.festival, sample.shortlist, timing)
+  (plain, programs) = plain_search.best_of_all(sample.task(problem, timing))
+  expect best_of_all(problem).sung == plain.sung()
+  expect has_at_most(problem, programs) and not has_at_most(problem, programs - 1)
 }
