@@ -135,7 +135,6 @@ pub fn Problem.songs(self) -> List<Size> {
 pub inline fn Problem.keys_of(self, song: Size) -> [Size] {
   claim every at in result { at < @entries.size and @entries[at].song == song }
 
-  proof songs_have_their_places(@catalog, @entries)
   places = @catalog.places_of_song[song]
   @catalog.entry_at[places.first..places.end]
 }

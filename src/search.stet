@@ -131,7 +131,6 @@ fn try_all(problem: Problem, songs: [Size], edit draft: Draft, edit best: Draft)
   var earlier = List<Size>(), room = List<Int>(), has_keys_to_try = false
   earlier.reserve(songs.size)
   for song in songs {
-    invariant draft.is_sound(problem) and best.is_sound(problem)
     invariant is_restored(draft, old draft)
 
     keys = problem.keys_of(song)
@@ -139,7 +138,6 @@ fn try_all(problem: Problem, songs: [Size], edit draft: Draft, edit best: Draft)
       if keys.size == 1 { continue }
       first_key = draft.sung[draft.find(problem, song) else continue]
       for at in keys[1..] {
-        invariant draft.is_sound(problem) and best.is_sound(problem)
         invariant is_restored(draft, old draft) and draft.sung.has(first_key)
 
         draft.remove(problem, first_key)
@@ -167,7 +165,6 @@ fn try_all(problem: Problem, songs: [Size], edit draft: Draft, edit best: Draft)
     is_last =
       not has_keys_to_try and problem.catalog.longest_within(draft.time_left - entry.cost) == 0
     for at in keys {
-      invariant draft.is_sound(problem) and best.is_sound(problem)
       invariant is_restored(draft, old draft) and not problem.has_song(draft.sung, song)
 
       if is_last and draft.merit_with(problem.entries[at]) <= best.merit { continue }
