@@ -128,7 +128,7 @@ fn try_all(problem: Problem, songs: [Size], edit draft: Draft, edit best: Draft)
 
   // Only the earlier songs that offered a choice are tried again with each later one, since a song
   // that doesn't fit now can't fit in a fuller program.
-  var earlier = List<Size>(), room = List<Int>(), has_keys_to_try = false
+  var earlier = List<Size>(), earlier_required = List<Size>(), room = List<Int>()
   earlier.reserve(songs.size)
   for song in songs {
     invariant is_restored(draft, old draft)
@@ -148,7 +148,7 @@ fn try_all(problem: Problem, songs: [Size], edit draft: Draft, edit best: Draft)
       }
 
       earlier.push(song)
-      has_keys_to_try = true
+      earlier_required.push(song)
       continue
     }
 
@@ -160,16 +160,15 @@ fn try_all(problem: Problem, songs: [Size], edit draft: Draft, edit best: Draft)
       if entry.cost > room[draft.position_for(keys[0])] { continue }
     }
 
-    // An entry can only be judged as it stands if nothing could follow it. A required song's other
-    // keys take no time, so they can follow even when no song fits.
-    is_last =
-      not has_keys_to_try and problem.catalog.longest_within(draft.time_left - entry.cost) == 0
+    // A required song's other keys take no time, so they're left to try even when no song fits.
+    is_full = problem.catalog.longest_within(draft.time_left - entry.cost) == 0
+    left_to_try = if is_full { earlier_required[..] } else { earlier[..] }
     for at in keys {
       invariant is_restored(draft, old draft) and not problem.has_song(draft.sung, song)
 
-      if is_last and draft.merit_with(problem.entries[at]) <= best.merit { continue }
+      if left_to_try.is_empty() and draft.merit_with(problem.entries[at]) <= best.merit { continue }
       draft.add(problem, at)
-      try_all(problem, earlier, edit draft, edit best)
+      try_all(problem, left_to_try, edit draft, edit best)
       draft.remove(problem, at)
     }
 
