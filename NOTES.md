@@ -21,6 +21,8 @@ None.
     a required song has no usable key or is longer than a stretch, or the required songs alone overrun.
 13. A song only has "no time for it" if adding it would pass `--time`, with the intervals then needed.
 14. `plan`, `parts` and `timetable` show the same program, and the timetable's times add up exactly.
+15. If `plan` says "The best program", with no "that was found", then no program that has every
+    required song and fits the time is better, in any of its songs' usable keys.
 
 ## Other rules that a user would notice
 - A choir rests as a whole. If a song calls for one of its sections, and that section can manage no

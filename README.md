@@ -121,7 +121,8 @@ long program with a promise that can't be kept takes two or three times as long 
 parts compete for nearly every voice can take some 50 ms more of one core.
 
 With intervals, `plan` takes about 50 ms for four hours of the smaller festival. The slowest cases
-that we found took 0.5 s for that festival, and 2.3 s for the larger one.
+that we found took 0.5 s for that festival, and 2.3 s for the larger one. Trying nearly 200,000
+candidates for 1,000 choirs and 200 songs, with required songs in several keys, takes up to 0.2 s.
 
 ## What's proved, and what isn't
 The proofs start from the choirs and songs as they were read, and hold for any of those. The rules
@@ -182,6 +183,7 @@ script on a festival of 1,000 choirs:
   unfinished song's warning is printed.
 - Which part a section gets when it could take several, and that no other seating would meet the
   `needs` of a key that's ruled out.
-- The best key, how good the program is, which keys are in doubt, which reason is given for a
-  song that's left out or refused, that "no time for it" is true, and how many songs are within a
-  choir's reach. A program of just the required songs would satisfy the proofs.
+- That "The best program" is the best, and that "no time for it" is true. Both are compared with
+  trying every song in every key. A program of just the required songs would satisfy the proofs.
+- The best key, how good "The best program that was found" is, which keys are in doubt, which reason
+  is given for a song that's left out or refused, and how many songs are within a choir's reach.
