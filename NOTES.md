@@ -1,7 +1,10 @@
 # Notes
 
 ## Open questions about the spec
-None.
+- Should `--rows` also cut "Choirs below their promise" and the keys in doubt? Its ticket asks for
+  every list under a heading to be cut. But SPEC.md and rule 5 say that every such choir is named, and
+  rule 9 that every such key is, and the ticket doesn't mention those rules. So **both lists are
+  printed whole,** however long they are, until the owner says that the rules may give way.
 
 ## Rules that must always hold
 1. No section is counted on a part that has a note outside its stated limits, in the key that's sung.
@@ -23,6 +26,9 @@ None.
 14. `plan`, `parts` and `timetable` show the same program, and the timetable's times add up exactly.
 15. If `plan` says "The best program", with no "that was found", then no program that has every
     required song and fits the time is better, in any of its songs' usable keys.
+16. `--rows` never changes the program: its songs, keys, intervals, times and totals are the same.
+17. Where a list is cut, the rows that are shown and the number in its closing line add up to the whole
+    list.
 
 ## Other rules that a user would notice
 - A choir rests as a whole. If a song calls for one of its sections, and that section can manage no
