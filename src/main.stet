@@ -18,7 +18,7 @@ import ./timetable { Start }
 
 // Checks every song in every allowed key against every choir's voices.
 type Command =
-  | plan(choirs: cli.File, songs: cli.File, Plan)  // recommend keys and a program
+  | plan(choirs: cli.File, songs: cli.File, Plan, Lists)  // recommend keys and a program
   | parts(choirs: cli.File, songs: cli.File, Plan)  // print who sings what in it, as CSV
   | timetable(choirs: cli.File, songs: cli.File, Plan, Timetable)  // print when each song starts
   | keys(choirs: cli.File, songs: cli.File, Keys)  // compare each song's keys
@@ -49,6 +49,10 @@ fn Plan.timing(self) -> Timing {
   Timing { limit: @time.seconds(), gap: @gap.seconds(), breaks: @breaks() }
 }
 
+data Lists {
+  rows: report.RowLimit?,  // show only the first N in each list of resting choirs or songs left out
+}
+
 data Timetable {
   start: Start,  // the time of day that it begins, such as 9:30
 }
@@ -59,6 +63,7 @@ data Keys {
 
 Command is cli.Cli
 Plan is cli.Cli
+Lists is cli.Cli
 Timetable is cli.Cli { start as "--start H:MM" }
 Keys is cli.Cli
 
@@ -95,7 +100,7 @@ fn choose(festival: Festival, shortlist: Shortlist, options: Plan) -> Program {
 
 fn run(command: Command) {
   match command {
-    :plan(choirs_file, songs_file, options) => {
+    :plan(choirs_file, songs_file, options, lists) => {
       festival = read_festival(choirs_file, songs_file)
       shortlist = survey.shortlist(festival, options.max_strain)
       chosen = choose(festival, shortlist, options)
@@ -106,6 +111,7 @@ fn run(command: Command) {
           chosen,
           options.timing(),
           options.max_strain,
+          lists.rows,
           add,
         )
       )

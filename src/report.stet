@@ -85,6 +85,20 @@ pub fn write_keys<E>(festival: Festival, max_strain: Int, print: fn([u8]) fails 
   print(tables.join("\n"))
 }
 
+// The most rows that a list shows.
+pub type RowLimit = Int where it >= 1
+
+// Returns the rows that are shown, and how many others there are.
+fn cut(rows: [Size], max_rows: RowLimit?) -> ([Size], Int) {
+  spec shown = result.0
+  spec others = result.1
+  claim shown.size == min(rows.size, max_rows else rows.size) and shown == rows[..shown.size]
+  claim shown.size + others == rows.size
+
+  first_rows = if max_rows is some(limit) { rows.first_items(limit) } else { rows }
+  (first_rows, rows.size - first_rows.size)
+}
+
 // Names that can be the first column of a table.
 type Names { texts: Phrases = Phrases(), widths: List<Int> = [] }
 
@@ -94,18 +108,20 @@ fn Names.push(edit self, name: Str) {
 }
 
 // Adds a line for each of the rows, with its name, and then in a second column what `put_rest`
-// puts, which is up to `most` bytes.
+// puts, which is up to `most` bytes. Any rows after the first `max_rows` are just counted.
 inline fn Names.add_table(
   self,
   indent: Size,
   rows: [Size],
+  max_rows: RowLimit?,
   most: Int,
   edit page: Page,
   put_rest: fn(Int, edit [u8], edit Size),
 ) {
+  (shown, others) = cut(rows, max_rows)
   var width = 0
-  for row in rows { width = max(width, @widths[row] + 2) }
-  for position, row in rows {
+  for row in shown { width = max(width, @widths[row] + 2) }
+  for position, row in shown {
     // A byte-order mark is dropped from the start of a table.
     skipped = if position == 0 and @texts.get(row).starts_with("\u{feff}") { 3 } else { 0 }
     (first, end) = (@texts.ends[row] + skipped, @texts.ends[row + 1])
@@ -117,6 +133,10 @@ inline fn Names.add_table(
       put_rest(position, edit out, edit at)
       at
     })
+  }
+
+  if others > 0 {
+    page.add("{" ".repeat(indent)}and {others.with_commas()} more\n")
   }
 }
 
@@ -145,12 +165,18 @@ fn Roll.new(roster: Roster) -> Roll {
   roll
 }
 
-simd fn Roll.add_resting(self, audition: Audition, resting: [Size], edit page: Page) {
+simd fn Roll.add_resting(
+  self,
+  audition: Audition,
+  resting: [Size],
+  max_rows: RowLimit?,
+  edit page: Page,
+) {
   proved require @is_for(audition.roster)
   proved require every choir in resting { not audition.casting().sings(choir) }
 
   most = @reasons.longest + @section_names.longest + 1
-  @choirs.add_table(4, resting, most, edit page, (row, edit out, edit at) => {
+  @choirs.add_table(4, resting, max_rows, most, edit page, (row, edit out, edit at) => {
     rest = audition.reason(resting[row], @sections[resting[row]])
     match rest {
       :not_called => @reasons.put(0, edit out, edit at)
@@ -164,7 +190,14 @@ simd fn Roll.add_resting(self, audition: Audition, resting: [Size], edit page: P
   })
 }
 
-fn add_piece(festival: Festival, roll: Roll, piece: Version, max_strain: Int, edit page: Page) {
+fn add_piece(
+  festival: Festival,
+  roll: Roll,
+  piece: Version,
+  max_strain: Int,
+  max_rows: RowLimit?,
+  edit page: Page,
+) {
   proved require roll.is_for(festival.roster) and piece.is_right(festival, max_strain)
 
   (song, choir_count) = (festival.songs[piece.song], festival.roster.choirs.size)
@@ -175,7 +208,7 @@ fn add_piece(festival: Festival, roll: Roll, piece: Version, max_strain: Int, ed
   page.add("{song.title} in {song.key_label(shift)}, {clock(song.seconds)}\n")
   page.add("  {singers} from {choirs}, with a strain of {piece.strain}\n  {parts.join(", ")}\n")
   page.add(if resting.is_empty() { "  No choir rests.\n" } else { "  Resting:\n" })
-  roll.add_resting(Audition(song, shift, festival.roster, max_strain), resting, edit page)
+  roll.add_resting(Audition(song, shift, festival.roster, max_strain), resting, max_rows, edit page)
 }
 
 fn add_left_out(
@@ -183,6 +216,7 @@ fn add_left_out(
   shortlist: Shortlist,
   program: Program,
   timing: Timing,
+  max_rows: RowLimit?,
   edit page: Page,
 ) {
   chosen = Set.of(program.pieces.map(piece => piece.song))
@@ -196,12 +230,13 @@ fn add_left_out(
   page.add("\nSongs left out:\n")
   var reasons = Phrases.of(["no time for it\n"])
   for kind in Obstacle.all { reasons.push("{kind.reason}\n") }
-  titles.add_table(2, left_out, reasons.longest, edit page, (row, edit out, edit at) => {
+  titles.add_table(2, left_out, max_rows, reasons.longest, edit page, (row, edit out, edit at) => {
     found = obstacle(left_out[row], festival.songs, shortlist, timing)
     reasons.put(if found is some(kind) { 1 + Int(kind) } else { 0 }, edit out, edit at)
   })
 }
 
+// Every key in doubt has to be named, so this list is never cut.
 fn add_doubts(songs: [Song], shortlist: Shortlist, edit page: Page) {
   if not shortlist.has_doubts() { return }
   page.add("\nKeys that weren't used, though another seating might meet their needs:\n")
@@ -212,7 +247,8 @@ fn add_doubts(songs: [Song], shortlist: Shortlist, edit page: Page) {
   }
 }
 
-// The songs within a choir's reach tell the committee whether more time could help it.
+// The songs within a choir's reach tell the committee whether more time could help it. Every choir
+// that's below its promise has to be named, so this list is never cut.
 fn add_shortfalls(
   roster: Roster,
   roll: Roll,
@@ -244,6 +280,7 @@ fn add_shortfalls(
   roll.choirs.add_table(
     2,
     rows,
+    max_rows: none,
     details.longest,
     edit page,
     (row, edit out, edit at) => details.put(row, edit out, edit at),
@@ -257,6 +294,7 @@ pub fn write_plan<E>(
   program: Program,
   timing: Timing,
   max_strain: Int,
+  max_rows: RowLimit?,
   print: fn([u8]) fails E,
 ) {
   proved require program.is_right(festival, timing, max_strain)
@@ -274,11 +312,11 @@ pub fn write_plan<E>(
     }
 
     page.add("\n{at + 1}. ")
-    add_piece(festival, roll, piece, max_strain, edit page)
+    add_piece(festival, roll, piece, max_strain, max_rows, edit page)
     page.print_if_full(print)
   }
 
-  add_left_out(festival, shortlist, program, timing, edit page)
+  add_left_out(festival, shortlist, program, timing, max_rows, edit page)
   add_doubts(festival.songs, shortlist, edit page)
   add_shortfalls(festival.roster, roll, shortlist.versions, program, edit page)
   print(page.text())

@@ -196,7 +196,7 @@ test "the reports are the plain ones, whatever the names" (seed: u64, limit: u8)
   shortlist = survey.shortlist(festival, 8000)
   timing = Timing { limit, gap: 0 }
   chosen = program.plan(festival, shortlist, timing, 8000)
-  write_plan(festival, shortlist, chosen, timing, 8000, page => plan.extend(page))
+  write_plan(festival, shortlist, chosen, timing, 8000, none, page => plan.extend(page))
   expect plan.utf8_lossy() == plain_plan(festival, all, chosen, limit)
 }
 
@@ -226,6 +226,6 @@ test "and whichever keys are in doubt" (seed: u64, limit: u8) {
   chosen = program.plan(festival, shortlist, timing, 8000)
   expect chosen.is_best == doubt_rows(festival, all).is_empty()
   var plan = List<u8>()
-  write_plan(festival, shortlist, chosen, timing, 8000, page => plan.extend(page))
+  write_plan(festival, shortlist, chosen, timing, 8000, none, page => plan.extend(page))
   expect plan.utf8_lossy() == plain_plan(festival, all, chosen, timing.limit)
 }
