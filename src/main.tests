@@ -1112,6 +1112,16 @@ test "--rows leaves every song and interval in" with scenarios {
   })
 }
 
+test "the count of the other rows has commas" with scenarios {
+  with_tool(() => {
+    basses = List.filled_by(1205, at => "Koor {at},0,Bass,5,E2,G2,A3,D4\n").join("")
+    write_file("c", "{choirs_header}Kaja,1,Soprano,20,C4,D4,F5,A5\n{basses}")
+    write_file("s", held_song("Koit", 60))
+    expect run_command("plan c s --time 1m --rows 1").stdout
+      .contains("  Resting:\n    Koor 0  no part is for its sections\n    and 1,204 more\n\n")
+  })
+}
+
 test "--rows still names every choir below its promise, and every key in doubt" with scenarios {
   set_time_limit(120s)
   with_tool(() => {

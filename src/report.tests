@@ -55,7 +55,7 @@ fn reason_to_rest(rest: Rest, roster: Roster) -> Text {
   }
 }
 
-fn piece_text(festival: Festival, piece: Version) -> Text {
+fn piece_text(festival: Festival, piece: Version, max_rows: Int?) -> Text {
   song = festival.songs[piece.song]
   lineup = Lineup.of(song, piece.key, festival.roster, 8000)
   audition = Audition(song, song.shifts[piece.key], festival.roster, 8000)
@@ -72,7 +72,7 @@ fn piece_text(festival: Festival, piece: Version) -> Text {
   singers = lineup.singers().with_noun("singer", "singers")
   var details = "{singers} from {choirs}, with a strain of {lineup.strain()}\n{parts.join(", ")}\n"
   details.add(
-    if resting.is_empty() { "No choir rests." } else { titled_table("Resting:", resting) }
+    if resting.is_empty() { "No choir rests." } else { short_table("Resting:", resting, max_rows) }
   )
   key = samples.plain_key_label(song, song.shifts[lineup.key])
   "{song.title} in {key}, {clock(song.seconds)}\n{indented(details)}"
@@ -80,6 +80,14 @@ fn piece_text(festival: Festival, piece: Version) -> Text {
 
 fn titled_table(title: Str, rows: [List<Text>]) -> Text {
   "{title}\n{indented(unicode.format_table(rows, []))}"
+}
+
+fn short_table(title: Str, rows: [List<Text>], max_rows: Int?) -> Text {
+  if max_rows is some(n) and rows.size > n {
+    "{titled_table(title, rows[..n])}  and {rows[n..].size.with_commas()} more\n"
+  } else {
+    titled_table(title, rows)
+  }
 }
 
 fn left_out_rows(
@@ -135,16 +143,21 @@ fn plain_plan(
   versions: [List<Version>],
   program: Program,
   limit: Size,
+  max_rows: Int?,
 ) -> Text {
   songs = program.pieces.size.with_noun("song", "songs")
   quality = if program.is_best { "The best program" } else { "The best program that was found" }
   var blocks: List<Text> = [
     "{quality} has {songs}, and takes {clock(program.schedule.seconds)} of {clock(limit)}.\n",
   ]
-  for at, piece in program.pieces { blocks.push("{at + 1}. {piece_text(festival, piece)}") }
+  for at, piece in program.pieces {
+    blocks.push("{at + 1}. {piece_text(festival, piece, max_rows)}")
+  }
 
   left_out = left_out_rows(festival, versions, program)
-  if not left_out.is_empty() { blocks.push(titled_table("Songs left out:", left_out)) }
+  if not left_out.is_empty() {
+    blocks.push(short_table("Songs left out:", left_out, max_rows))
+  }
 
   doubts = doubt_rows(festival, versions)
   if not doubts.is_empty() {
@@ -163,6 +176,9 @@ fn plain_plan(
   )
   blocks.join("\n")
 }
+
+// No list in these festivals has more than six rows.
+const row_limits: List<RowLimit?> = [none, 1, 2, 3, 4, 5, 6]
 
 const names: List<Text> = [
   "A",
@@ -189,15 +205,18 @@ test "the reports are the plain ones, whatever the names" (seed: u64, limit: u8)
   for edit song in festival.songs { samples.spell_keys(edit rng, edit song) }
 
   all = survey.survey(festival, 8000, (take versions) => versions)
-  var keys = List<u8>(), plan = List<u8>()
+  var keys = List<u8>()
   write_keys(festival, 8000, page => keys.extend(page))
   expect keys.utf8_lossy() == plain_keys(festival, all)
 
   shortlist = survey.shortlist(festival, 8000)
   timing = Timing { limit, gap: 0 }
   chosen = program.plan(festival, shortlist, timing, 8000)
-  write_plan(festival, shortlist, chosen, timing, 8000, none, page => plan.extend(page))
-  expect plan.utf8_lossy() == plain_plan(festival, all, chosen, limit)
+  for max_rows in row_limits {
+    var plan = List<u8>()
+    write_plan(festival, shortlist, chosen, timing, 8000, max_rows, page => plan.extend(page))
+    expect plan.utf8_lossy() == plain_plan(festival, all, chosen, limit, max_rows)
+  }
 }
 
 test "and whichever keys are in doubt" (seed: u64, limit: u8) {
@@ -225,7 +244,9 @@ test "and whichever keys are in doubt" (seed: u64, limit: u8) {
   timing = Timing { limit: limit % 100, gap: 0 }
   chosen = program.plan(festival, shortlist, timing, 8000)
   expect chosen.is_best == doubt_rows(festival, all).is_empty()
-  var plan = List<u8>()
-  write_plan(festival, shortlist, chosen, timing, 8000, none, page => plan.extend(page))
-  expect plan.utf8_lossy() == plain_plan(festival, all, chosen, timing.limit)
+  for max_rows in row_limits {
+    var plan = List<u8>()
+    write_plan(festival, shortlist, chosen, timing, 8000, max_rows, page => plan.extend(page))
+    expect plan.utf8_lossy() == plain_plan(festival, all, chosen, timing.limit, max_rows)
+  }
 }

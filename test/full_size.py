@@ -199,6 +199,24 @@ assert re.findall(r"\n\n(?:\d+\. )?(Interval|Song \d+ in .*), ", report) == [wha
 timetable = run("timetable", *options, "--start", "22:30", songs_file="concert.txt")
 assert timetable.splitlines() == [f"{time.strftime('%H:%M:%S', time.gmtime(at))}  {what}" for at, what in cues + [(now, "End")]]
 
+
+def shortened(report, most):
+    """Cuts the report's lists by hand, as the committee used to."""
+    def cut(found):
+        heading, indent, lines = found["heading"], found["outer"] + "  ", found["rows"].splitlines()
+        shown = [re.split(" {2,}", line.strip()) for line in lines[:most]]
+        width = max(len(name) for name, _ in shown)
+        rows = [f"{name:{width}}  {reason}" for name, reason in shown]
+        closing = [f"and {len(lines) - most:,} more"] if len(lines) > most else []
+        return heading + "".join(f"{indent}{row}\n" for row in rows + closing)
+
+    return re.sub(r"(?m)^(?P<heading>(?P<outer> *)(?:Resting|Songs left out):\n)(?P<rows>(?:.+\n)+)", cut, report)
+
+
+assert shortened(report, 1) != report == shortened(report, CHOIRS + SONGS)
+for most in 1, 5, CHOIRS // 2, CHOIRS + SONGS:
+    assert run("plan", *options, "--rows", str(most), songs_file="concert.txt") == shortened(report, most), most
+
 # These two are in different pieces of the file.
 write_concert({titles[0]: "first", titles[-1]: "first"})
 with open("concert.txt") as concert:
