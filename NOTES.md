@@ -65,5 +65,6 @@
   of one size. A tighter way is searched for, and only then can a key be left in doubt.
 - A choir is credited with a song even if the song calls for only some of its sections.
 - A broken promise or an empty program is a result, and exits with 0.
+- A `--rows` too large for a 64-bit integer is a wrong option.
 - The CSV that's printed has no byte-order mark.
 - The same files and options always give the same program.

@@ -39,6 +39,17 @@ That prints:
     19:02:50  Kodutee in C (-2)
     19:03:35  End
 
+For a plan that's short enough to read at a meeting, give `plan` the option `--rows N`, where N is a
+whole number, 1 or more. Each song's `Resting:`, and `Songs left out:`, then shows its first N rows and
+counts any others. With `--rows 1`, the first example has:
+
+    Songs left out:
+      Meremeeste laul  no time for it
+      and 1 more
+
+The program is the same, with all of its songs, voices and intervals. **The choirs below their promise
+and the keys in doubt are never cut,** since each of those has to be named.
+
 The CSV has no byte-order mark. **In a spreadsheet, import it as UTF-8,** or letters such as õ may be
 garbled.
 
@@ -160,6 +171,10 @@ Proved of keys' names and unfinished parts:
 - A song counts as unfinished just when one of its parts lasts less than half of it. The part that's
   picked is the shortest, or the first of equals.
 
+Proved of `--rows`:
+- When a list is cut, the rows that are picked are its first N, and they and the count of the others add
+  up to the whole list. Printing them is only tested.
+
 Proved of `strain`:
 - The rows for a part in a key end, byte for byte, in each section's plain score, in the order of the
   sections. They say "out of reach" just when a note is outside that section's limits.
@@ -179,6 +194,7 @@ script on a festival of 1,000 choirs:
   through every song, key, part and run of sections, and the count under "Choirs" in `keys`.
 - That `plan`, `parts` and `timetable` print the same program, and turning its times into a
   timetable's lines, which includes when each interval starts.
+- Which lists `--rows` cuts, and that it changes nothing else in the plan.
 - Which spelling a key gets, that its name is printed for the right song and shift, and that each
   unfinished song's warning is printed.
 - Which part a section gets when it could take several, and that no other seating would meet the

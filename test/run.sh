@@ -28,6 +28,9 @@ expect_exit 0 "$PROGRAM" plan "$example/choirs.csv" "$example/songs.txt" --time 
 expect_text out '124 singers from 4 choirs, with a strain of 8560'
 [ ! -s err ] || { echo "expected no warning, but got: $(cat err)"; exit 1; }
 
+expect_exit 0 "$PROGRAM" plan "$example/choirs.csv" "$example/songs.txt" --time 3m --gap 15s --rows 1
+expect_text out '  and 1 more'
+
 expect_exit 0 "$PROGRAM" timetable "$example/choirs.csv" "$example/songs.txt" --time 5m --gap 15s \
   --stretch 90s --interval 1m --start 19:00
 expect_text out '19:03:35  End'
