@@ -136,13 +136,14 @@ that we found took 0.5 s for that festival, and 2.3 s for the larger one. Trying
 candidates for 1,000 choirs and 200 songs, with required songs in several keys, takes up to 0.2 s.
 
 ## What's proved, and what isn't
-The proofs start from the choirs and songs as they were read, and hold for any of those. The rules
-that they use are written out in src/rules.stet, src/program.stet and src/schedule.stet, and at the
-top of src/strain.stet.
+The proofs start from the choirs and songs as they were read, with each note's length rounded down to a
+whole millisecond. They end at the answers that are handed over to be printed. **Reading and printing
+are only tested,** apart from the scores that `strain` prints. The rules that the proofs use are written
+out in src/rules.stet, src/program.stet and src/schedule.stet, and at the top of src/strain.stet.
 
 Proved, for every key that `keys` shows and every song that `plan` or `parts` does:
 - The voices on each part, the singers and the strain are exactly the plain totals of one way to seat
-  the sections, in which nobody is counted twice. No sum in the vector code spoils them by wrapping.
+  the sections, in which nobody is counted twice. That holds however large the totals are.
 - In that seating, a section is only on a part that names it in `sung by`, has no note outside its
   limits, and is within `--max-strain`.
 - A choir counts as singing just when one of its sections has a seat. Then all of its sections that
@@ -156,14 +157,15 @@ Proved of the program:
 - Without `--stretch`, it fits its time limit, with the gaps.
 - It has no song twice, and each is in an allowed key, with the voices that each part needs.
 - A first song opens it, a last song closes it, and the others are in the file's order.
-- No stretch passes `--stretch`. No other way to place the intervals has fewer, or as few and a
-  shorter longest stretch, or ties on both and puts one later.
+- No stretch passes `--stretch`. There are as few intervals as the running order allows. They're placed
+  to make the longest stretch as short as it can be, and then as late as they can be.
 - Each song starts exactly a gap or an interval after the one before ends, and the running time is
   the sum of the songs, gaps and intervals.
-- It's only refused if a required song has no usable key or is longer than a stretch, and then just
-  those are listed, in the file's order. Or else the required songs alone take the time that's given
-  for them, which is over the limit.
-- Its shortfalls are all the choirs below their promise and no others, each with its number of songs.
+- It's only refused for one of two reasons:
+  - No usable key was found for a required song, or the song is longer than a stretch. Just those songs
+    are listed, in the file's order. **That no usable key is missed is only tested.**
+  - The required songs alone pass the time limit. The time that's reported for them is exact.
+- Every choir that's below its promise is listed, with the number of songs that it sings, and no other.
 - It isn't marked as the best if any key is listed as in doubt.
 
 Proved of keys' names and unfinished parts:
@@ -173,21 +175,23 @@ Proved of keys' names and unfinished parts:
 
 Proved of `--rows`:
 - When a list is cut, the rows that are picked are its first N, and they and the count of the others add
-  up to the whole list. Printing them is only tested.
+  up to the whole list.
 
 Proved of `strain`:
-- The rows for a part in a key end, byte for byte, in each section's plain score, in the order of the
-  sections. They say "out of reach" just when a note is outside that section's limits.
+- Each row ends in exactly the score that a plain calculation gives for its section. It says "out of
+  reach" instead just when a note is outside that section's limits.
 
-None of those rests on a check at run time. These do, with a proof that it isn't skipped:
+These rules are checked on every run instead, and the command stops if one is broken. It's proved that
+the check is never skipped:
 - The program has every required song, and with `--stretch`, it still fits its time limit. The search
-  is only tested to keep to those two rules, so its answer is checked on every run.
+  is only tested to keep to those two rules.
 - The seats that `parts` prints add up to the voices and strain that `plan` shows, and so meet
   `needs`. They're worked out by different code, which is only tested to choose alike.
 
-The proofs are about runs that finish. They don't rule out every panic, such as for an index that's
-out of range. These are only tested, by examples, by plain versions on generated festivals, and by a
-script on a festival of 1,000 choirs:
+The proofs are about runs that finish, and don't rule out every crash.
+
+These are only tested, by examples, by plain versions on generated festivals, and by a script on a
+festival of 1,000 choirs:
 - Reading the files and the options, which includes matching names, the warnings about them, and
   adding up a part's time, both on each pitch and in all.
 - Printing, apart from the scores above. That includes the names in each row of `strain`, that it goes
