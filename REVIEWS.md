@@ -52,3 +52,52 @@ each could hurt a user. The worst come first.
     down. Written as one note of seven beats, they get no warning.
 11. **"Bar lines are ignored" holds only for a lone `|` between spaces.** `C4:2|D4:2` and a closing
     `||` are refused, with their line's number.
+
+## 2027-01-09, a second review, of cf7e20d
+
+**No bug was found.**
+
+### What was tried
+- 6,000 extreme festivals: sections of a million singers, day-long songs, pitches of 0 and 127, moves
+  of up to 127 semitones, 70 kinds of section, 17 parts, huge gaps, promises and `--max-strain`, and
+  numbers of choirs on either side of 64, 256 and 512. None crashed. In the 4,730 that weren't refused,
+  the seats, strain, times, shortfalls and "no time for it" matched plain sums, and `plan`, `parts` and
+  `timetable` agreed.
+- The same output on one core or three, and without AVX-512 (under valgrind).
+- 4,000 sets of odd names, in files with four separators, read back from the CSV of `parts` and `strain`.
+- Parts that overlap, such as a middle line for sopranos and altos, canons of up to 40 parts, and songs
+  of 5 seconds beside songs of 50 minutes. The slowest run took 4.5 s, for 5,000 choirs, 1,000 songs,
+  promises of 500 and seven hours with intervals. README.md's slowest case is 2.3 s.
+- Changing one thing: 3,200 plans with `--time` rising by a minute, and the choirs sorted by name.
+- Lone CRs, files that aren't UTF-8, ways to write a time, and output that's full or closed.
+
+### For the owner to decide
+These are new, and the worst come first. None is counted as a bug, since the documents allow it or
+leave it open.
+
+12. **A comment that ends in a lone CR hides the songs after it, with no warning.** Put
+    `# Avalaul\rsong: Koit\rrequired: first\r…`, with old Mac line endings, in front of
+    example/songs.txt. The plan is just as it was without Koit, and exits with 0. It takes a file with
+    mixed endings, since one with only CRs is refused. Should the songs file refuse a lone CR, as the
+    choirs file does?
+13. **Two choirs with one name become one, and a stray space makes one into two.** Take Kaja of Tartu
+    with a Soprano, and Kaja of Võru with a Bass, told apart by a `town` column and promised the same.
+    The basses rest because the other choir's sopranos can't reach a note. The other way round, with
+    two spaces in one of Tartu Koor's rows and its promise on both, the plan says that Tartu Koor rests,
+    and counts its 30 basses. Neither gets a warning.
+14. **Sections can be left out of a song for their names, under "No choir rests."** Kaja has a
+    `Soprano 1` and a `Soprano 2` of 30 each, and an `Alto` of 5. In a song for `Soprano` and `Alto`,
+    only its 5 altos sing, and that counts toward its promise. There's no warning if another song names
+    `Soprano 1` and `Soprano 2`, and another choir has a `Soprano`. Only `parts` shows it.
+15. **A required song that can be sung may be refused, even in a small festival.** For 24 sections and
+    a canon of 8 parts, with `needs` taken from a known seating, 46 of 60 runs exited with 3 and "no key
+    is known to have enough voices". With `needs` 2% lower it was 5, and with 5% lower it was 1. With 4
+    parts it never happened. The message doesn't say that lowering `needs` may help.
+16. **A dotted note loses its dot.** `A5:2.` is read as 2 beats, with no warning. A musician who means
+    3 gets two thirds of the strain.
+17. **A choirs file that's cut short gets no warning either** (see 2). If `singers` is its last column,
+    a last row that's cut from 40 to 4 is read as 4 singers.
+18. **"The best program that was found" can get worse with more time.** For
+    `bench/make_festival.py FOLDER 800 200 2` and `--gap 20s`, 35 minutes leave 84 choirs short by 165
+    songs, and 36 minutes leave 85 short by 169. That was the only such step in the 3,200 plans. Also,
+    sorting the choirs by name changed one song's key in 3 of 40 one-hour plans.
