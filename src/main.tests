@@ -1168,6 +1168,23 @@ test "--rows is a whole number from 1, and only plan takes it" with scenarios {
   })
 }
 
+const ten_sopranos = "{choirs_header}Kaja,1,Soprano,10,C4,D4,E5,G5\n"
+
+fn run_with(command: Str, choirs: Str, songs: Str) -> CommandResult {
+  write_file("c", choirs)
+  write_file("s", songs)
+  run_command(command)
+}
+
+test "a comment that ends in a lone CR is refused, and doesn't hide a song" with scenarios {
+  with_tool(() => {
+    koit = held_song("Koit", 60, "required: first").replace("\n", "\r")
+    text = "# Laulupidu\r\n\n# Avalaul\r{koit}\n{held_song("Meri", 60)}"
+    expect run_with("plan c s --time 5m", ten_sopranos, text)
+      == CommandResult { exit_code: 1, stderr: "reach: s, line 3: a CR isn't followed by an LF\n" }
+  })
+}
+
 test "each way to fail has its exit code" with scenarios {
   with_tool(() => {
     expect run_command("strain c c") == CommandResult {
