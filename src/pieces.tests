@@ -38,6 +38,7 @@ test "a mistake in any piece, or between two, is left to be found in the whole f
     text + song_text("song: F\nrequired: first"),
     text + song_text("song: F\nrequired: last"),
     text + "notes: X",
+    text + "# Avalaul\r{song_text("song: F").replace("\n", "\r")}",
     "key: C\n{text[3..]}",
     "# no songs\n".repeat(40),
   )

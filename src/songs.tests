@@ -145,6 +145,50 @@ test "any songs may be required, but only one is first and one last" {
   expect mistake_in("{sample}\nrequired: yes") == "23: a part has no field 'required'"
 }
 
+// These are all that Unicode has, and two that a bad conversion leaves.
+const endings: List<Text> = [
+  "\n",
+  "\r\n",
+  "\r",
+  "\u{b}",
+  "\u{c}",
+  "\u{85}",
+  "\u{2028}",
+  "\u{2029}",
+  "\n\r",
+  "\r\r\n",
+]
+
+test "however a run of lines is ended, every song is read or the file is refused" {
+  ending = each(endings)
+  plain = "# Avalaul\n{songs_with(["first"])}{sample}".replace("needs", "# Many.\nneeds")
+  (lines, whole) = (plain.lines(), parse(plain))
+  for first in 0..lines.size {
+    for last in first..lines.size {
+      var text = ""
+      for at, line in lines {
+        text.add("{line}{if first <= at <= last { ending } else { "\n" }}")
+      }
+
+      songs = parse(text) catch _ { continue }
+      expect songs == whole
+    }
+  }
+}
+
+test "a CR is a mistake wherever it is, unless an LF follows it" {
+  text = "{sample}\n# The end.".replace("\n", each("\n", "\r\n"))
+  for at in unicode.char_indices(text).map(found => found.0) + [text.size] {
+    (before, after) = (text[..at], text[at..])
+    if after.starts_with("\n") and not before.ends_with("\r") {
+      expect parse("{before}\r{after}") == parse(text)
+    } else {
+      expect mistake_in("{before}\r{after}")
+        == "{1 + before.count("\n")}: a CR isn't followed by an LF"
+    }
+  }
+}
+
 test "a damaged file is read or refused" (position: u16, byte: u8?) {
   var bytes = copy sample.bytes
   at = Int(position) % bytes.size
