@@ -29,6 +29,7 @@
 16. `--rows` never changes the program: its songs, keys, intervals, times and totals are the same.
 17. Where a list is cut, the rows that are shown and the number in its closing line add up to the whole
     list.
+18. No line ending can hide a song: it's read, or the file is refused.
 
 ## Other rules that a user would notice
 - A choir rests as a whole. If a song calls for one of its sections, and that section can manage no
@@ -40,6 +41,8 @@
 - A choir's "strengths" are the sizes of its sections.
 - Apart from the first and the last, songs keep the file's order, even if another order would save an
   interval.
+- A vertical tab, a form feed, U+0085, U+2028 and U+2029 don't end a line, though an editor may show
+  them so. A comment in which one is followed by a field, such as `song:`, is a mistake, by rule 18.
 - The value of `required` is in lower case, so `Yes` is a mistake.
 - The 200,000 candidate programs are counted among those that have every required song, and that fit
   with their intervals.

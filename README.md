@@ -69,7 +69,8 @@ section is comfortable from `easy_low` to `easy_high`, and can't go past `lowest
     Pärnu Meeskoor,3,Tenor,22,A2,C3,F4,A4
     Pärnu Meeskoor,,Bass,26,D2,F2,B3,E4
 
-The songs are in a text file, where a line that starts with `#` is a comment.
+The songs are in a text file, where a line that starts with `#` is a comment. Lines end in LF or
+CR LF. A CR that isn't followed by an LF is a mistake, even in a comment.
 
     song: Meremeeste laul
     length: 2:40

@@ -83,6 +83,10 @@ table Kind | word: Str {
   required | "required"
 }
 
+fn Kind.named(name: Str) -> Kind? {
+  Kind.all.first_where(kind => name.equals_no_case_ascii(kind.word))
+}
+
 // `onward` is the value and all of the text after it.
 data Field { kind: Kind, value: Str, onward: [u8], line: Int }
 
@@ -99,15 +103,50 @@ table has_field(heading: Kind, field: Kind) -> Bool {
 
 const blanks = ascii_set(" \t\r\u{c}")
 
+// Returns the position of the first CR that isn't followed by an LF.
+fn find_lone_cr(bytes: [u8]) -> Size? {
+  var at: Size = 0
+  loop {
+    at += try bytes[at..].find('\r')
+    if bytes.get(at + 1) != '\n' { return at }
+    at += 2
+  }
+}
+
+// An editor may show these as the end of a line, though here they don't end one.
+fn is_other_ending(c: Char) -> Bool { c is '\u{b}' | '\u{c}' | '\u{85}' | '\u{2028}' | '\u{2029}' }
+
+// Returns the first field that looks as if it's on a line of its own, but is in the comment.
+fn hidden_field(comment: Str) -> Kind? {
+  if not comment.has(':') { return none }
+  for shown in unicode.split_where(comment, is_other_ending) {
+    if shown.cut(':') is (name, some(_)) and Kind.named(name.trim()) is some(kind) { return kind }
+  }
+
+  none
+}
+
 fn read_fields(file_text: Str) -> List<Field> {
   // An editor may put a byte-order mark on a file that already has one.
   text = file_text.trim_prefix("\u{feff}").trim_prefix("\u{feff}")
+  lone_cr = find_lone_cr(text.bytes)
   var fields = List<Field>(), heading = Kind.song, heading_at: Size = 0, line = 0, next: Size = 0
   while next < text.size {
     start = text.skip(next, blanks)
     end = start + text.bytes[start..].find_or_end('\n')
     (line, next) = (line + 1, end + 1)
-    if start == end or text.bytes[start] == '#' { continue }
+    if lone_cr is some(at) and at < end {
+      fail Mistake { line, message: "a CR isn't followed by an LF" }
+    }
+
+    if start == end { continue }
+    if text.bytes[start] == '#' {
+      kind = hidden_field(text[start..end]) else continue
+      fail Mistake {
+        line,
+        message: "this comment hides '{kind.word}:' behind a line ending that isn't LF or CR LF",
+      }
+    }
 
     // Most lines are like this.
     if heading is :part and text[start..end].strip_prefix("notes:") is some(value) {
@@ -121,7 +160,7 @@ fn read_fields(file_text: Str) -> List<Field> {
     }
 
     written = name.trim()
-    found = Kind.all.first_where(kind => written.equals_no_case_ascii(kind.word))
+    found = Kind.named(written)
     if fields.is_empty() and found != :song {
       fail Mistake { line, message: "the file has to start with 'song:'" }
     }

@@ -176,6 +176,16 @@ test "however a run of lines is ended, every song is read or the file is refused
   }
 }
 
+test "a comment may have another line ending, so long as no field follows it" {
+  ending = each("\u{b}", "\u{c}", "\u{85}", "\u{2028}", "\u{2029}")
+  for harmless in ["", "song", "Words: Kuhlbars", "# song: Meri"] {
+    expect parse(sample.replace("comment.", "song: no{ending}{harmless}")) == parse(sample)
+  }
+
+  expect mistake_in(sample.replace("tempo: 120", "tempo: 120\n# Avalaul{ending} Required : first"))
+    == "5: this comment hides 'required:' behind a line ending that isn't LF or CR LF"
+}
+
 test "a CR is a mistake wherever it is, unless an LF follows it" {
   text = "{sample}\n# The end.".replace("\n", each("\n", "\r\n"))
   for at in unicode.char_indices(text).map(found => found.0) + [text.size] {
