@@ -1185,6 +1185,22 @@ test "a comment that ends in a lone CR is refused, and doesn't hide a song" with
   })
 }
 
+test "a number of beats may have a point, but can't end in one" with scenarios {
+  with_tool(() => {
+    song = "song: Koit\nlength: 1:00\ntempo: 60\nkey: C\npart: Soprano\n  notes: G4:56 |"
+    pointed = "# Avalaul\n{song} F5:1.5 F#5:2.0 G5:.5\n".replace("\n", "\r\n")
+    expect run_with("strain c s", ten_sopranos, pointed) == CommandResult {
+      stdout: "song,key,shift,part,choir,section,strain\nKoit,C,0,Soprano,Kaja,Soprano,14000\n",
+    }
+
+    expect run_with("strain c s", ten_sopranos, "{song} F5:2. G4:1\n") == CommandResult {
+      exit_code: 1,
+      stderr: "reach: s, line 6: '2.' isn't a number of beats, such as 2, 1.5 or 1/3, "
+        + "that lasts from 1 ms to a day\n",
+    }
+  })
+}
+
 test "each way to fail has its exit code" with scenarios {
   with_tool(() => {
     expect run_command("strain c c") == CommandResult {
