@@ -25,3 +25,33 @@ test "the shortest and longest notes" {
 test "no fraction or tempo overflows" (top: Int, bottom: Int, tempo: Int) {
   if tempo >= 1 { _ = parse_length("{top}/{bottom}", tempo) }
 }
+
+// Returns every word of one to `most` of these characters.
+fn all_words(characters: Str, most: Int) -> List<Text> {
+  if most == 0 { return [] }
+  starts = all_words(characters, most - 1) + [""]
+  starts.flat_map(start => characters.char_list().map(last => "{start}{last}"))
+}
+
+test "only a whole number, a decimal or a fraction is a number of beats, and all of it counts" {
+  // At this tempo a beat is a second.
+  var ms_of = Map<Text, Int>()
+  numerals = all_words("02", 5).map(digits => (digits, digits.to_int() else panic("it's digits")))
+  for (last_digits, last) in numerals {
+    decimals = 1000 * last / 10.pow(last_digits.size)
+    ms_of[last_digits] = 1000 * last
+    ms_of[".{last_digits}"] = decimals
+    for (first_digits, first) in numerals {
+      ms_of["{first_digits}.{last_digits}"] = 1000 * first + decimals
+      if last > 0 { ms_of["{first_digits}/{last_digits}"] = 1000 * first / last }
+    }
+  }
+
+  for beats in all_words("02./,+", 5) {
+    if ms_of.get(beats) is some(ms) and ms > 0 {
+      expect read_word("C4:{beats}", 60, 7).1 == ms
+    } else {
+      expect read_word("C4:{beats}", 60, 7) fails Mistake { line: 7, .. }
+    }
+  }
+}
