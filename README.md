@@ -95,6 +95,7 @@ CR LF. A CR that isn't followed by an LF is a mistake, even in a comment.
   own name. `needs` is the fewest voices that the part can do with, and is 1 by default.
 - A note is a pitch, or `r` for a rest, and its beats. Bar lines are ignored. Use as many `notes`
   lines as you like, and write out every verse, since strain adds up over time.
+- **Write a dotted note's whole length.** Two beats with a dot are `F5:3`, and `F5:2.` is a mistake.
 - If a part's notes and rests last **less than half** of its song's `length`, verses may be missing, so
   every command warns of that song on standard error, and names its shortest part.
 

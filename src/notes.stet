@@ -15,6 +15,8 @@ fn parse_beats(text: Str) -> (Int, Int)? {
     return (try top.parse_digits(10), try bottom.parse_digits(10))
   }
 
+  // A musician means "2." as a dotted note, so it mustn't pass for 2.
+  if text.ends_with(".") { return none }
   (whole, after_point) = text.cut('.')
   places = after_point else ""
   (try "{whole}{places}".parse_digits(10), try 10.checked_pow(places.size))
