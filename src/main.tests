@@ -1201,6 +1201,55 @@ test "a number of beats may have a point, but can't end in one" with scenarios {
   })
 }
 
+test "every command warns of sections that sit out a song for a name like theirs" with scenarios {
+  with_tool(() => {
+    five_sections = choirs_header + """
+      Kaja,2,Soprano 1,30,C4,D4,E5,G5
+      Kaja,,Soprano 2,30,C4,D4,E5,G5
+      Kaja,,Alto,5,F3,A3,C5,E5
+      Lind,1,Soprano,12,C4,D4,E5,G5
+      Lind,,Alto,8,F3,A3,C5,E5
+      """
+    two_songs = """
+      song: Koit\nlength: 1:00\ntempo: 60\nkey: C
+      part: Soprano\nnotes: G4:60\npart: Alto\nnotes: E4:60
+      song: Meri\nlength: 1:00\ntempo: 60\nkey: C
+      part: Soprano 2\nnotes: G4:60\npart: Soprano 1\nnotes: C5:60
+      """
+    warnings = """
+      reach: warning: Koit calls for 'soprano', but not for 'soprano 1' sections
+      reach: warning: Koit calls for 'soprano', but not for 'soprano 2' sections
+      reach: warning: Meri calls for 'soprano 2', but not for 'soprano' sections
+
+      """
+    expect run_with("plan c s --time 2m", five_sections, two_songs) == CommandResult {
+      stdout: """
+        The best program has 2 songs, and takes 2:00 of 2:00.
+
+        1. Koit in C, 1:00
+          25 singers from 2 choirs, with a strain of 0
+          Soprano: 12, Alto: 13
+          No choir rests.
+
+        2. Meri in C, 1:00
+          60 singers from 1 choir, with a strain of 0
+          Soprano 2: 30, Soprano 1: 30
+          Resting:
+            Lind  no part is for its sections
+
+        Every choir sings as many songs as it was promised.
+
+        """,
+      stderr: warnings,
+    }
+
+    for command in planners.map(command => "{command} --time 2m") + ["keys c s", "strain c s"] {
+      result = run_command(command)
+      expect result.exit_code == 0 and result.stderr == warnings
+    }
+  })
+}
+
 test "each way to fail has its exit code" with scenarios {
   with_tool(() => {
     expect run_command("strain c c") == CommandResult {
