@@ -25,6 +25,48 @@ test "a name gets a warning just when it's in only one of the files" (seed: u64)
   expect warnings.size == lone.size
 }
 
+// One name's words are the first of the other's, which has more.
+fn plain_alike(a: Str, b: Str) -> Bool {
+  (a_words, b_words) = (a.words().list(), b.words().list())
+  shared = min(a_words.size, b_words.size)
+  a_words.size != b_words.size and a_words[..shared] == b_words[..shared]
+}
+
+test "a section that a song passes over gets a warning just when it calls for a name that's alike" (
+  seed: u64,
+) {
+  var rng = random.new(seed)
+  var festival = samples.any_festival(edit rng, choir_count: 3, song_count: rng.between(1, 4))
+  names: List<Text> = [
+    "alt", "alt 1", "alt 12", "alt 1 b", "alt 2", "alto", "alt1", "1 alt", "a1", "öö", "öö ö",
+  ]
+  festival.roster.voices = rng.sample(names, rng.between(3, names.size))
+
+  var alike = List<Text>(), unfinished = List<Text>()
+  for edit song in festival.songs {
+    var called = List<Text>()
+    for edit part in song.parts {
+      part.sung_by = rng.sample(names + ["*"], rng.between(1, 2))
+      called.extend(part.sung_by)
+    }
+
+    for voice in festival.roster.voices {
+      if called.has(voice) or called.has("*") { continue }
+      name = called.first_where(name => plain_alike(name, voice)) else continue
+      alike.push("{song.title} calls for '{name}', but not for '{voice}' sections")
+    }
+
+    if rng.chance(0.3) {
+      song.parts[0].ms = 1000
+      unfinished.push(
+        "{song.title} lasts 0:{song.seconds}, but its part Part 0 is written out for only 0:01"
+      )
+    }
+  }
+
+  expect festival.warnings() == festival.name_warnings() + alike + unfinished
+}
+
 // Writes lines of notes and rests that last this long, at a tempo of 60.
 fn any_notes(edit rng: Rng, ms: Int) -> Text {
   var text = "notes: C4:0.001", left = ms - 1
