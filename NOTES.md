@@ -60,6 +60,10 @@
 - A song lasts at most a day, and a section has at most a million singers, so that sums can't overflow.
 - Names are matched whatever their case. A section's name that's in only one file gets a warning,
   unless every part is sung by `*`.
+- A song gets a warning for each section's name that it doesn't call for, if it calls for one that's
+  alike, and the warning gives its first such name. `Soprano 1` isn't like `Soprano 2`, and a part for
+  `*` calls for everyone. These come after the other warnings about names, in the songs' order and then
+  as the choirs file first has the names. They change neither the output nor the exit code.
 - A section is never split, and balance comes before comfort. Of those that can take several parts,
   the largest is seated first. Each goes where the fewest voices are to spare, even if another part
   would strain it less. Balance counts no further, so use `needs` for it.

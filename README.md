@@ -93,6 +93,10 @@ CR LF. A CR that isn't followed by an LF is a mistake, even in a comment.
   so `+12` from Gb is "Gb (+12)". One that neither names gets its usual name.
 - `sung by` lists the sections that may take the part, or is `*` for any. By default it's the part's
   own name. `needs` is the fewest voices that the part can do with, and is 1 by default.
+- A part for `Soprano` isn't for a `Soprano 1` section, nor the other way round. But those names are
+  **alike**, since one is the other, a space, and something more. If a song calls for one and not the
+  other, every command warns of it on standard error. To have both sing, list both in `sung by`.
+  **`S1` and `First Soprano` aren't like `Soprano`,** so they can sit out its song with no warning.
 - A note is a pitch, or `r` for a rest, and its beats. Bar lines are ignored. Use as many `notes`
   lines as you like, and write out every verse, since strain adds up over time.
 - **Write a dotted note's whole length.** Two beats with a dot are `F5:3`, and `F5:2.` is a mistake.

@@ -5,7 +5,37 @@ import ./songs { Song, clock }
 pub data Festival { roster: Roster, songs: List<Song> }
 
 pub fn Festival.warnings(self) -> List<Text> {
-  @name_warnings() + @songs.filter_map(song => length_warning(song))
+  @name_warnings()
+    + @songs.flat_map(song => alike_warnings(song, @roster.voices))
+    + @songs.filter_map(song => length_warning(song))
+}
+
+// One name is the other, a space, and something more. No name ends in a space.
+fn are_alike(a: Str, b: Str) -> Bool {
+  (shorter, longer) = if a.size < b.size { (a, b) } else { (b, a) }
+  longer.get(shorter.size) == ' ' and longer.starts_with(shorter)
+}
+
+// Returns the first name that the song calls for that's like this one.
+fn first_alike(song: Song, voice: Str) -> Str? {
+  for part in song.parts {
+    if part.sung_by.first_where(name => are_alike(name, voice)) is some(name) { return name }
+  }
+
+  none
+}
+
+// Lists the sections that sit out the song, though their names suggest that it's for them too.
+fn alike_warnings(song: Song, voices: [Text]) -> List<Text> {
+  var warnings = List<Text>()
+  for voice in voices {
+    name = first_alike(song, voice) else continue
+    if not song.parts.any(part => part.calls_for(voice)) {
+      warnings.push("{song.title} calls for '{name}', but not for '{voice}' sections")
+    }
+  }
+
+  warnings
 }
 
 fn length_warning(song: Song) -> Text? {
