@@ -1250,6 +1250,72 @@ test "every command warns of sections that sit out a song for a name like theirs
   })
 }
 
+test "a choir with a stray space in one row rests as a whole" with scenarios {
+  with_tool(() => {
+    four_sections = choirs_header + """
+      Tartu Koor,1,Soprano,20,C4,D4,E5,F5
+      Tartu  Koor,1,Bass,30,D2,F2,B3,E4
+      Lind,1,Soprano,12,C4,D4,G5,A5
+      Lind,,Bass,8,D2,F2,B3,E4
+      """
+    song = held_song("Koit", 60).replace("G4:60", "G5:10 G4:50") + "part: Bass\nnotes: C3:60\n"
+    expect run_with("plan c s --time 1m", four_sections, song) == CommandResult {
+      stdout: """
+        The best program has 1 song, and takes 1:00 of 1:00.
+
+        1. Koit in C, 1:00
+          20 singers from 1 choir, with a strain of 0
+          Soprano: 12, Bass: 8
+          Resting:
+            Tartu Koor  out of reach for its Soprano
+
+        Choirs below their promise:
+          Tartu Koor  sings 0 of 1 promised  0 songs are within its reach
+
+        """,
+    }
+  })
+}
+
+test "a doubled or no-break space keeps nobody out of a part" with scenarios {
+  with_tool(() => {
+    three_sections = choirs_header + """
+      Tartu Koor,1,Soprano  1,20,C4,D4,E5,G5
+      Tartu\u{a0}Koor,,Bass,30,D2,F2,B3,E4
+      Lind,1,Soprano 1,12,C4,D4,E5,G5
+      """
+    song = """
+      song: Koit\nlength: 1:00\ntempo: 60\nkey: C
+      part: Melody\nsung by: Soprano\u{a0}1\nnotes: G4:60
+      part: Bass\nnotes: C3:60
+      """
+    expect run_with("plan c s --time 1m", three_sections, song) == CommandResult {
+      stdout: """
+        The best program has 1 song, and takes 1:00 of 1:00.
+
+        1. Koit in C, 1:00
+          62 singers from 2 choirs, with a strain of 0
+          Melody: 32, Bass: 30
+          No choir rests.
+
+        Every choir sings as many songs as it was promised.
+
+        """,
+    }
+
+    // A choir is printed as its first row has it, and a section as its own row does.
+    expect run_command("parts c s --time 1m") == CommandResult {
+      stdout: """
+        song,key,shift,choir,section,singers,part,strain
+        Koit,C,0,Tartu Koor,Soprano  1,20,Melody,0
+        Koit,C,0,Tartu Koor,Bass,30,Bass,0
+        Koit,C,0,Lind,Soprano 1,12,Melody,0
+
+        """,
+    }
+  })
+}
+
 test "each way to fail has its exit code" with scenarios {
   with_tool(() => {
     expect run_command("strain c c") == CommandResult {
