@@ -1,4 +1,5 @@
 import random { Rng }
+import ./input
 import ./samples
 
 test "a name gets a warning just when it's in only one of the files" (seed: u64) {
@@ -103,4 +104,57 @@ test "a song gets a warning just when a part lasts less than half of it" (seed: 
 
   festival = Festival { roster: samples.any_roster(edit rng, 2), songs: songs.parse(text) }
   expect festival.warnings() == expected
+}
+
+// These are Unicode's space separators.
+const spaces = " \u{a0}\u{1680}\u{2000}\u{2001}\u{2002}\u{2003}\u{2004}\u{2005}\u{2006}\u{2007}"
+  + "\u{2008}\u{2009}\u{200a}\u{202f}\u{205f}\u{3000}"
+
+// Puts a run of spaces in place of each underscore.
+fn any_spacing(edit rng: Rng, text: Str) -> Text {
+  var spaced = ""
+  for c in text.chars {
+    if c != '_' {
+      spaced.push_char(c)
+      continue
+    }
+
+    for _ in 0..rng.between(1, 3) {
+      spaced.push_char(if rng.chance(0.5) { ' ' } else { rng.sample(spaces.char_list(), 1)[0] })
+    }
+  }
+
+  spaced
+}
+
+test "the spaces between words never change which choir or section a name means" (seed: u64) {
+  var rng = random.new(seed)
+  rows = ["Võru_Noorte_Koor,1,Alto_1", "Võru_NoorteKoor,1,Alto_1", "võru_noorte_koor,,Alto1"].map(
+    row => any_spacing(edit rng, "{row},5,F3,A3,C5,E5\n")
+  )
+  text = "choir,promised,section,singers,lowest,easy_low,easy_high,highest\n{rows.join("")}"
+  roster = choirs.parse(text)
+  expect roster.sections.map(section => (section.choir, section.voice)) == [(0, 0), (1, 0), (0, 1)]
+  expect roster.voices == ["alto 1", "alto1"]
+  expect rows[0].starts_with("{roster.choirs[0].name},1,{roster.sections[0].name},")
+
+  again = any_spacing(edit rng, "Võru_Noorte_Koor,,Alto_1,5,F3,A3,C5,E5")
+  expect choirs.parse(text + again) fails input.Mistake { line: 5, .. }
+  expect choirs.parse(text.replace("NoorteKoor", "Uus\tKoor")) fails input.Mistake { line: 3, .. }
+}
+
+test "nor which song, part or section it means in the songs file" (seed: u64) {
+  var rng = random.new(seed)
+  part = "part: Alto_1\nnotes: C4:1\n"
+  song = "song: Mu_isamaa\nlength: 0:01\ntempo: 60\nkey: C\n{part}"
+  text = any_spacing(edit rng, "{song}part: Alto1\nsung by: Alto_1,_Väike_alt_2\nnotes: C4:1\n")
+  found = songs.parse(text)[0]
+  expect found.parts.map(one => one.sung_by.join("|")) == ["alto 1", "alto 1|väike alt 2"]
+  expect text.starts_with("song: {found.title}\n") and text.contains(" {found.parts[0].name}\n")
+
+  for again in [song, part] {
+    expect songs.parse(text + any_spacing(edit rng, again)) fails input.Mistake { line: 10, .. }
+  }
+
+  expect songs.parse(text.replace("Väike", "Väike\t")) fails input.Mistake { line: 8, .. }
 }

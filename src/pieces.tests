@@ -35,6 +35,9 @@ test "a mistake in any piece, or between two, is left to be found in the whole f
   text = headings.map(heading => song_text(heading)).join("")
   damaged = each(
     text + song_text("song: öö"),
+    song_text("song: Mu isamaa")
+      + text.replace("\u{feff}", "")
+      + song_text("song: Mu \u{a0}isamaa"),
     text + song_text("song: F\nrequired: first"),
     text + song_text("song: F\nrequired: last"),
     text + "notes: X",
