@@ -30,6 +30,7 @@
 17. Where a list is cut, the rows that are shown and the number in its closing line add up to the whole
     list.
 18. No line ending can hide a song: it's read, or the file is refused.
+19. The spaces between a name's words never change who sings.
 
 ## Other rules that a user would notice
 - A choir rests as a whole. If a song calls for one of its sections, and that section can manage no
@@ -58,8 +59,10 @@
   and after those about names. It names the shortest part, or the first of equals, and gives times
   rounded down to a second. It changes neither the output nor the exit code.
 - A song lasts at most a day, and a section has at most a million singers, so that sums can't overflow.
-- Names are matched whatever their case. A section's name that's in only one file gets a warning,
-  unless every part is sung by `*`.
+- A space in a name is any that Unicode counts as white space, which leaves out the zero-width ones. A
+  choir is printed as its first row has it. A warning gives a section's name as it's matched, in lower
+  case and with single spaces.
+- A section's name that's in only one file gets a warning, unless every part is sung by `*`.
 - A song gets a warning for each section's name that it doesn't call for, if it calls for one that's
   alike, and the warning gives its first such name. `Soprano 1` isn't like `Soprano 2`, and a part for
   `*` calls for everyone. These come after the other warnings about names, in the songs' order and then

@@ -59,11 +59,13 @@ written.
 
 ## The two files
 Both are UTF-8. A pitch is an English name, such as `C4` (middle C), `F#3` or `Bb2`, or a MIDI
-number. **B is the Estonian H, and Bb is the Estonian B.**
+number. **B is the Estonian H, and Bb is the Estonian B.** Names are matched whatever their case, and
+any run of spaces in one, even no-break spaces, counts as one space. A tab in a name is a mistake.
 
 The choirs are in a CSV file, separated by commas or semicolons, with a row for each section. A
 section is comfortable from `easy_low` to `easy_high`, and can't go past `lowest` or `highest`.
-`promised` is the choir's number of songs, and only its first row needs it.
+`promised` is the choir's number of songs, and only its first row needs it. **A choir is known by its
+name alone, so two choirs need two names,** even if another column gives their towns.
 
     choir,promised,section,singers,lowest,easy_low,easy_high,highest
     Pärnu Meeskoor,3,Tenor,22,A2,C3,F4,A4

@@ -1,6 +1,5 @@
 // The choirs and their sections, read from a CSV file that has a row for each section.
 import csv
-import unicode
 import ./input { Mistake, Singers }
 import ./pitch { Pitch }
 import ./simple_csv
@@ -14,7 +13,7 @@ pub data Section { choir: Size, voice: Size, name: Text, singers: Singers, range
 
 pub data Choir { name: Text, promised: Size }
 
-// `voices` has the `unicode.name_key` of each different name of a section, such as "alto".
+// `voices` has the `input.name_key` of each different name of a section, such as "alto".
 pub data Roster { choirs: List<Choir>, voices: List<Text>, sections: List<Section> }
 
 // These are the positions of all of the choir's sections, and of no others.
@@ -114,7 +113,7 @@ fn Builder.choir_of(edit self, row: Cells, line: Int) -> Size {
 
   name = input.read_name(row.choir, "choir", line)
   promise = row.promise(line)
-  choir = @choir_by_name.get_or_insert(unicode.name_key(name), @roster.choirs.size)
+  choir = @choir_by_name.get_or_insert(input.name_key(name), @roster.choirs.size)
   if choir == @roster.choirs.size {
     promised = promise else fail Mistake { line, message: "{name}'s first row needs its promise" }
     @roster.choirs.push(Choir { name, promised })
@@ -129,7 +128,7 @@ fn Builder.choir_of(edit self, row: Cells, line: Int) -> Size {
 fn Builder.name_and_voice(edit self, cell: Str, line: Int) -> (Text, Size) {
   if @spellings.get(cell) is some(known) { return known }
   name = input.read_name(cell, "section", line)
-  key = unicode.name_key(name)
+  key = input.name_key(name)
   voice = @voice_by_name.get_or_insert(key, @roster.voices.size)
   if voice == @roster.voices.size { @roster.voices.push(key) }
   @spellings[cell] = (name, voice)

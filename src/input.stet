@@ -38,3 +38,6 @@ pub fn read_name(text: Str, what: Str, line: Int) -> Text {
 
   name
 }
+
+// Two names are the same if their keys are. A key is in lower case, with one space between words.
+pub fn name_key(name: Str) -> Text { unicode.name_key(unicode.words(name).join(" ")) }

@@ -1,9 +1,9 @@
 // Reads the two files on all cores, with the songs file cut into pieces between its songs.
 import cores
 import io
-import unicode
 import ./choirs { Roster }
 import ./festival { Festival }
+import ./input
 import ./songs { Required, Song }
 
 // A heading is looked for only in this much of a line, so that a piece needn't read any more to see
@@ -88,7 +88,7 @@ pub fn read_festival(
 
   var ends = List<Required>()
   for song in all_songs {
-    if not titles.add(unicode.name_key(song.title)) or ends.has(song.required) { return none }
+    if not titles.add(input.name_key(song.title)) or ends.has(song.required) { return none }
     if song.required.is_first_or_last() { ends.push(song.required) }
   }
 

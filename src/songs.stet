@@ -13,7 +13,7 @@ pub fn clock(seconds: Int) -> Text {
   if hours == 0 { "{minutes}:{rest}" } else { "{hours}:{minutes.zero_pad(2)}:{rest}" }
 }
 
-// `sung_by` has the `unicode.name_key` of each kind of section that may take the part. Strain
+// `sung_by` has the `input.name_key` of each kind of section that may take the part. Strain
 // doesn't depend on the order of the notes, so all those on one pitch are kept as one long note.
 // `ms` is how long its notes and rests last.
 pub data Part { name: Text, sung_by: List<Text>, needs: Singers, notes: List<Note>, ms: Size }
@@ -256,11 +256,11 @@ fn read_part(block: Block, tempo: Int, seconds: Seconds, edit profile: Profile) 
   require tempo >= 1
 
   name = input.read_name(block.heading.value, "part", block.heading.line)
-  var sung_by: List<Text> = [unicode.name_key(name)], needs: Singers = 1
+  var sung_by: List<Text> = [input.name_key(name)], needs: Singers = 1
   if block.find(:sung_by) is some(field) {
     sung_by = field.value.split(',')
       .list()
-      .map(voice => unicode.name_key(input.read_name(voice, "section", field.line)))
+      .map(voice => input.name_key(input.read_name(voice, "section", field.line)))
   }
 
   if block.find(:needs) is some(field) { needs = input.read_singers(field.value, field.line) }
@@ -309,7 +309,7 @@ fn read_song(
   var parts = List<Part>(), names = Set<Text>()
   for part_block in part_blocks {
     part = read_part(part_block, tempo, seconds, edit profile)
-    if not names.add(unicode.name_key(part.name)) {
+    if not names.add(input.name_key(part.name)) {
       fail part_block.heading.mistake("this song already has a part called {part.name}")
     }
 
@@ -330,7 +330,7 @@ pub fn parse_some(text: Str) -> List<Song> fails Mistake {
     var end = at + 1
     while end < blocks.size and blocks[end].heading.kind is :part { end += 1 }
     song = read_song(blocks[at], blocks[at + 1..end], edit profile, edit seen)
-    if not titles.add(unicode.name_key(song.title)) {
+    if not titles.add(input.name_key(song.title)) {
       fail blocks[at].heading.mistake("there's already a song called {song.title}")
     }
 
