@@ -1316,6 +1316,42 @@ test "a doubled or no-break space keeps nobody out of a part" with scenarios {
   })
 }
 
+test "timetable and parts warn of each choir that's below its promise" with scenarios {
+  with_tool(() => {
+    three_choirs = choirs_header + """
+      Pärnu Meeskoor,3,Bass,26,D2,F2,B3,E4
+      Kaja,2,Soprano,10,C4,D4,E5,G5
+      Helin,4,Soprano,15,C4,D4,E5,G5
+      """
+    two_songs = held_song("Koit", 60) + "part: Bass\nnotes: C3:60\n" + held_song("Meri", 60)
+    expect run_with("timetable c s --time 3m --gap 15s --start 19:00", three_choirs, two_songs)
+      == CommandResult {
+        stdout: "19:00:00  Koit in C\n19:01:15  Meri in C\n19:02:15  End\n",
+        stderr: """
+          reach: warning: Pärnu Meeskoor sings 1 of 3 promised
+          reach: warning: Helin sings 2 of 4 promised
+
+          """,
+      }
+
+    expect run_command("parts c s --time 1m") == CommandResult {
+      stdout: """
+        song,key,shift,choir,section,singers,part,strain
+        Koit,C,0,Pärnu Meeskoor,Bass,26,Bass,0
+        Koit,C,0,Kaja,Soprano,10,Soprano,0
+        Koit,C,0,Helin,Soprano,15,Soprano,0
+
+        """,
+      stderr: """
+        reach: warning: Pärnu Meeskoor sings 1 of 3 promised
+        reach: warning: Kaja sings 1 of 2 promised
+        reach: warning: Helin sings 1 of 4 promised
+
+        """,
+    }
+  })
+}
+
 test "each way to fail has its exit code" with scenarios {
   with_tool(() => {
     expect run_command("strain c c") == CommandResult {
