@@ -1,4 +1,5 @@
 // These tests run the real main on a simulated machine.
+import random
 import server/scenarios { CommandResult, run_command, start_command, write_file }
 
 const choirs_text = """
@@ -1348,6 +1349,46 @@ test "timetable and parts warn of each choir that's below its promise" with scen
         reach: warning: Helin sings 1 of 4 promised
 
         """,
+    }
+  })
+}
+
+test "plan, parts and timetable name just the choirs that sing less than promised" (seed: u64)
+    with scenarios {
+  var rng = random.new(seed), rows: Text = choirs_header, text = ""
+  var promises = List<(Text, Int)>()
+  for name in rng.sample(["Õie", "Kaja", "Pärnu Meeskoor", "Helin", "Lind"], rng.between(1, 5)) {
+    promised = [0, 1, 2, 3, 1000][rng.below(5)]
+    voice = ["Soprano", "Alto", "Alto 1"][rng.below(3)]
+    promises.push((name, promised))
+    rows.add("{name},{promised},{voice},10,C4,D4,E5,{rng.between(77, 81)}\n")
+  }
+
+  // Some songs have warnings of their own, for their names or for being unfinished.
+  for at in 0..rng.between(1, 4) {
+    text.add("song: S{at}\nlength: 1:00\ntempo: 60\nkey: C\npart: Melody\n")
+    text.add("sung by: {["Soprano", "Alto", "*"][rng.below(3)]}\n")
+    text.add("notes: {rng.between(76, 80)}:1 r:{rng.between(20, 59)}\n")
+  }
+
+  options = "--time {rng.below(5)}m"
+  with_tool(() => {
+    parts = run_with("parts c s {options}", rows, text)
+    seats = parts.stdout.lines().filter(row => row.contains(",Melody,"))
+    short = promises.filter_map(((name, promised)) => {
+      sings = seats.count(row => row.contains(",{name},"))
+      if sings < promised { "{name} sings {sings} of {promised} promised" } else { none }
+    })
+
+    plan = run_command("plan c s {options}")
+    listed = plan.stdout.lines().filter(line => line.ends_with("within its reach"))
+    expect listed.map(line => "{line.cut_text("promised").0}promised".words().list().join(" "))
+      == short
+    expect plan.stderr == run_command("keys c s").stderr
+
+    warnings = plan.stderr + short.map(line => "reach: warning: {line}\n").join("")
+    for result in [parts, run_command("timetable c s {options} --start 9:30")] {
+      expect result.exit_code == 0 and result.stderr == warnings
     }
   })
 }

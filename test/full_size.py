@@ -62,12 +62,17 @@ def plain_strain(notes, shift, section):
     return sum(ms * max(low - pitch - shift, pitch + shift - high, 0) ** 2 for pitch, ms in notes)
 
 
-def run(command, *options, songs_file="songs.txt"):
+def run_in_full(command, *options, songs_file="songs.txt"):
     start = time.monotonic()
     words = [os.environ["PROGRAM"], command, "choirs.csv", songs_file, *options]
-    text = subprocess.run(words, check=True, stdout=subprocess.PIPE, encoding="utf-8").stdout
+    result = subprocess.run(words, capture_output=True, encoding="utf-8")
     print(f"{command} took {time.monotonic() - start:.2f} s")
-    return text
+    assert result.returncode == 0, result.stderr
+    return result
+
+
+def run(*words, **files):
+    return run_in_full(*words, **files).stdout
 
 
 promises, sections = make_choirs()
@@ -101,6 +106,10 @@ for block, title in zip(blocks[1:], voices):
 sung = Counter(choir for choirs in singing.values() for choir in choirs)
 short = [(choir, str(sung[choir])) for choir in promises if sung[choir] < promises[choir]]
 assert short and re.findall(r"(Choir \d+) +sings (\d+)", blocks[-1]) == short
+
+broken = "".join(f"reach: warning: {choir} sings {count} of {promises[choir]} promised\n" for choir, count in short)
+for words in ["parts"], ["timetable", "--start", "19:00"]:
+    assert run_in_full(*words, *options).stderr == run_in_full("plan", *options).stderr + broken, words
 
 # All the scores would take gigabytes, so this reads the first few songs' and closes the pipe.
 words = [os.environ["PROGRAM"], "strain", "choirs.csv", "songs.txt"]
