@@ -31,6 +31,7 @@
     list.
 18. No line ending can hide a song: it's read, or the file is refused.
 19. The spaces between a name's words never change who sings.
+20. `plan`, `parts` and `timetable` name the same choirs as below their promise.
 
 ## Other rules that a user would notice
 - A choir rests as a whole. If a song calls for one of its sections, and that section can manage no
@@ -74,7 +75,8 @@
   voices to spare as the largest section has, if each part needs one voice, or if the sections are all
   of one size. A tighter way is searched for, and only then can a key be left in doubt.
 - A choir is credited with a song even if the song calls for only some of its sections.
-- A broken promise or an empty program is a result, and exits with 0.
+- A broken promise or an empty program is a result, and exits with 0. `parts` and `timetable` warn of
+  broken promises in `plan`'s order, after all other warnings and before their output.
 - A `--rows` too large for a 64-bit integer is a wrong option.
 - The CSV that's printed has no byte-order mark.
 - The same files and options always give the same program.

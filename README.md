@@ -27,6 +27,8 @@ That prints, among the rest:
 | `strain CHOIRS SONGS` | The score of every part in every key against every section, as CSV. |
 
 `plan`, `parts` and `timetable` also take `--stretch 50m --interval 15m`, for a concert with intervals.
+`parts` and `timetable` warn on standard error of each choir that's below its promise, as in
+`reach: warning: Pärnu Meeskoor sings 2 of 3 promised`.
 
     tmp/reach timetable example/choirs.csv example/songs.txt --time 5m --gap 15s \
       --stretch 90s --interval 1m --start 19:00

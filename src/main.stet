@@ -77,13 +77,17 @@ fn read_file<T: Owned>(file: cli.File, parse: fn(Str) -> T fails Mistake) -> T {
   }
 }
 
+fn warn(warnings: [Text]) {
+  for warning in warnings { Log.line("reach: warning: {system.unquoted_line(warning)}") }
+}
+
 fn read_festival(choirs_file: cli.File, songs_file: cli.File) -> Festival {
   festival = pieces.read_festival(choirs_file.path(), songs_file.path()) else Festival {
     roster: read_file(choirs_file, text => choirs.parse(text)),
     songs: read_file(songs_file, text => songs.parse(text)),
   }
 
-  for warning in festival.warnings() { Log.line("reach: warning: {system.unquoted_line(warning)}") }
+  warn(festival.warnings())
   festival
 }
 
@@ -120,11 +124,13 @@ fn run(command: Command) {
       festival = read_festival(choirs_file, songs_file)
       shortlist = survey.shortlist(festival, options.max_strain)
       chosen = choose(festival, shortlist, options)
+      warn(report.shortfall_lines(chosen, festival.roster))
       io.with_stdout(add => sheets.write_parts(festival, chosen, options.max_strain, add))
     }
     :timetable(choirs_file, songs_file, options, when) => {
       festival = read_festival(choirs_file, songs_file)
       chosen = choose(festival, survey.shortlist(festival, options.max_strain), options)
+      warn(report.shortfall_lines(chosen, festival.roster))
       io.with_stdout(add => add(timetable.text_of(chosen, festival.songs, when.start)))
     }
     :keys(choirs_file, songs_file, options) => {

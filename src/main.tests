@@ -99,10 +99,17 @@ test "plan with no time, and with more than can be used" with scenarios {
   })
 }
 
+const no_song_warnings = """
+  reach: warning: Kaja sings 0 of 1 promised
+  reach: warning: Õie sings 0 of 2 promised
+
+  """
+
 test "parts lists what each section sings" with scenarios {
   with_tool(() => {
     header = "song,key,shift,choir,section,singers,part,strain\n"
-    expect run_command("parts c s --time 0s") == CommandResult { stdout: header }
+    expect run_command("parts c s --time 0s")
+      == CommandResult { stdout: header, stderr: no_song_warnings }
 
     write_file("s", songs_text.replace("C D", "D"))
     expect run_command("parts c s --time 2m").stdout == header + """
@@ -913,7 +920,7 @@ test "timetable needs a time of day, and an empty program just ends" with scenar
       ("23:59", "23:59"),
     ] {
       expect run_command("timetable c s --time 0s --start {start}")
-        == CommandResult { stdout: "{end}:00  End\n" }
+        == CommandResult { stdout: "{end}:00  End\n", stderr: no_song_warnings }
     }
 
     for wrong in [

@@ -322,6 +322,14 @@ pub fn write_plan<E>(
   print(page.text())
 }
 
+// Names the choirs that are below their promise, for output that has no place to list them.
+pub fn shortfall_lines(program: Program, roster: Roster) -> List<Text> {
+  program.shortfalls.map(short => {
+    choir = roster.choirs[short.choir]
+    "{choir.name} sings {short.sings} of {choir.promised} promised"
+  })
+}
+
 pub fn refusal_lines(refusal: Refusal, songs: [Song], timing: Timing) -> List<Text> {
   match refusal {
     :blocked(all) => all.map(
