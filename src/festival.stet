@@ -5,9 +5,7 @@ import ./songs { Song, clock }
 pub data Festival { roster: Roster, songs: List<Song> }
 
 pub fn Festival.warnings(self) -> List<Text> {
-  @name_warnings()
-    + @songs.flat_map(song => alike_warnings(song, @roster.voices))
-    + @songs.filter_map(song => length_warning(song))
+  @name_warnings() + @alike_warnings() + @songs.filter_map(song => length_warning(song))
 }
 
 // One name is the other, a space, and something more. No name ends in a space.
@@ -25,13 +23,23 @@ fn first_alike(song: Song, voice: Str) -> Str? {
   none
 }
 
-// Lists the sections that sit out the song, though their names suggest that it's for them too.
-fn alike_warnings(song: Song, voices: [Text]) -> List<Text> {
-  var warnings = List<Text>()
-  for voice in voices {
-    name = first_alike(song, voice) else continue
-    if not song.parts.any(part => part.calls_for(voice)) {
-      warnings.push("{song.title} calls for '{name}', but not for '{voice}' sections")
+// Lists the sections that sit out a song, though their names suggest that it's for them too.
+fn Festival.alike_warnings(self) -> List<Text> {
+  // Names that are alike start with the same word, so other sections needn't be tried in each song.
+  var first_words = Set<Str>(), warnings = List<Text>()
+  for song in @songs {
+    for part in song.parts {
+      for name in part.sung_by { first_words.add(name.cut(' ').0) }
+    }
+  }
+
+  voices = @roster.voices.filter(voice => first_words.has(voice.cut(' ').0))
+  for song in @songs {
+    for voice in voices {
+      name = first_alike(song, voice) else continue
+      if not song.parts.any(part => part.calls_for(voice)) {
+        warnings.push("{song.title} calls for '{name}', but not for '{voice}' sections")
+      }
     }
   }
 

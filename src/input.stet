@@ -40,4 +40,8 @@ pub fn read_name(text: Str, what: Str, line: Int) -> Text {
 }
 
 // Two names are the same if their keys are. A key is in lower case, with one space between words.
-pub fn name_key(name: Str) -> Text { unicode.name_key(unicode.words(name).join(" ")) }
+pub fn name_key(name: Str) -> Text {
+  has_odd_spaces = name.contains("  ") or name.chars.any(c => c != ' ' and c.is_space())
+  if not has_odd_spaces { return unicode.name_key(name) }
+  unicode.name_key(unicode.words(name).join(" "))
+}

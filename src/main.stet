@@ -77,8 +77,10 @@ fn read_file<T: Owned>(file: cli.File, parse: fn(Str) -> T fails Mistake) -> T {
   }
 }
 
+// There can be thousands, so they're written at once. No name in them has a control character.
 fn warn(warnings: [Text]) {
-  for warning in warnings { Log.line("reach: warning: {system.unquoted_line(warning)}") }
+  if warnings.is_empty() { return }
+  io.print_error(warnings.map(warning => "reach: warning: {warning}").join("\n"))
 }
 
 fn read_festival(choirs_file: cli.File, songs_file: cli.File) -> Festival {

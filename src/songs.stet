@@ -118,7 +118,7 @@ fn is_other_ending(c: Char) -> Bool { c is '\u{b}' | '\u{c}' | '\u{85}' | '\u{20
 
 // Returns the first field that looks as if it's on a line of its own, but is in the comment.
 fn hidden_field(comment: Str) -> Kind? {
-  if not comment.has(':') { return none }
+  if not comment.chars.any(is_other_ending) { return none }
   for shown in unicode.split_where(comment, is_other_ending) {
     if shown.cut(':') is (name, some(_)) and Kind.named(name.trim()) is some(kind) { return kind }
   }
