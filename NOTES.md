@@ -1,10 +1,9 @@
 # Notes
 
 ## Open questions about the spec
-- Should `--rows` also cut "Choirs below their promise" and the keys in doubt? Its ticket asks for
-  every list under a heading to be cut. But SPEC.md and rule 5 say that every such choir is named, and
-  rule 9 that every such key is, and the ticket doesn't mention those rules. So **both lists are
-  printed whole,** however long they are, until the owner says that the rules may give way.
+- Should a warning keep the stray spaces in a section's name? Names are to be "printed as now", but a
+  warning stands for every spelling of a name, and gives it as it's matched, in lower case. So **it has
+  single spaces too.** Everywhere else, names keep the spaces that were typed.
 
 ## Rules that must always hold
 1. No section is counted on a part that has a note outside its stated limits, in the key that's sung.
@@ -61,8 +60,7 @@
   rounded down to a second. It changes neither the output nor the exit code.
 - A song lasts at most a day, and a section has at most a million singers, so that sums can't overflow.
 - A space in a name is any that Unicode counts as white space, which leaves out the zero-width ones. A
-  choir is printed as its first row has it. A warning gives a section's name as it's matched, in lower
-  case and with single spaces.
+  choir is printed as its first row has it.
 - A section's name that's in only one file gets a warning, unless every part is sung by `*`.
 - A song gets a warning for each section's name that it doesn't call for, if it calls for one that's
   alike, and the warning gives its first such name. `Soprano 1` isn't like `Soprano 2`, and a part for

@@ -27,8 +27,6 @@ That prints, among the rest:
 | `strain CHOIRS SONGS` | The score of every part in every key against every section, as CSV. |
 
 `plan`, `parts` and `timetable` also take `--stretch 50m --interval 15m`, for a concert with intervals.
-`parts` and `timetable` warn on standard error of each choir that's below its promise, as in
-`reach: warning: Pärnu Meeskoor sings 2 of 3 promised`.
 
     tmp/reach timetable example/choirs.csv example/songs.txt --time 5m --gap 15s \
       --stretch 90s --interval 1m --start 19:00
@@ -40,6 +38,10 @@ That prints:
     19:02:05  Väike kägu in F
     19:02:50  Kodutee in C (-2)
     19:03:35  End
+
+`parts` and `timetable` also warn on standard error of each choir that's below its promise. Here that's:
+
+    reach: warning: Pärnu Meeskoor sings 2 of 3 promised
 
 For a plan that's short enough to read at a meeting, give `plan` the option `--rows N`, where N is a
 whole number, 1 or more. Each song's `Resting:`, and `Songs left out:`, then shows its first N rows and
@@ -202,12 +204,13 @@ The proofs are about runs that finish, and don't rule out every crash.
 
 These are only tested, by examples, by plain versions on generated festivals, and by a script on a
 festival of 1,000 choirs:
-- Reading the files and the options, which includes matching names, the warnings about them, and
-  adding up a part's time, both on each pitch and in all.
+- Reading the files and the options. That includes line endings, numbers of beats, matching names
+  whatever their spaces, the warnings about names, alike or not, and adding up a part's time, both on
+  each pitch and in all.
 - Printing, apart from the scores above. That includes the names in each row of `strain`, that it goes
   through every song, key, part and run of sections, and the count under "Choirs" in `keys`.
-- That `plan`, `parts` and `timetable` print the same program, and turning its times into a
-  timetable's lines, which includes when each interval starts.
+- That `plan`, `parts` and `timetable` print the same program and name the same choirs as below their
+  promise, and turning its times into a timetable's lines, which includes when each interval starts.
 - Which lists `--rows` cuts, and that it changes nothing else in the plan.
 - Which spelling a key gets, that its name is printed for the right song and shift, and that each
   unfinished song's warning is printed.

@@ -34,6 +34,7 @@ expect_text out '  and 1 more'
 expect_exit 0 "$PROGRAM" timetable "$example/choirs.csv" "$example/songs.txt" --time 5m --gap 15s \
   --stretch 90s --interval 1m --start 19:00
 expect_text out '19:03:35  End'
+expect_text err 'reach: warning: Pärnu Meeskoor sings 2 of 3 promised'
 
 expect_exit 2 "$PROGRAM" strain missing missing
 expect_text err 'no such file or folder'
