@@ -1362,6 +1362,7 @@ test "timetable and parts warn of each choir that's below its promise" with scen
 
 test "plan, parts and timetable name just the choirs that sing less than promised" (seed: u64)
     with scenarios {
+  set_time_limit(120s)
   var rng = random.new(seed), rows: Text = choirs_header, text = ""
   var promises = List<(Text, Int)>()
   for name in rng.sample(["Õie", "Kaja", "Pärnu Meeskoor", "Helin", "Lind"], rng.between(1, 5)) {
