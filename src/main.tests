@@ -1,6 +1,10 @@
 // These tests run the real main on a simulated machine.
 import random
 import server/scenarios { CommandResult, run_command, start_command, write_file }
+import ./commands/texts {
+  altos, basses, choirs_header, many_altos, one_soprano_choir, part_text, song_text, sopranos,
+  tight_song,
+}
 
 const choirs_text = """
   choir,promised,section,singers,lowest,easy_low,easy_high,highest
@@ -9,20 +13,22 @@ const choirs_text = """
   Õie,2,Alto,7,G3,A3,A4,C5
   """
 
-const songs_text = """
-  song: Koit
-  length: 2:00
-  tempo: 60
-  key: C
-  allowed: C D
-  part: Alto
-  notes: C5:2 r:118
-  part: Bass
-  notes: C3:2 r:118
-  """
+fn alto_and_bass_song(title: Str, allowed: Str) -> Text {
+  song_text(title, 120, allowed: allowed, parts: [altos("C5:2 r:118"), basses("C3:2 r:118")])
+}
 
+const songs_text = alto_and_bass_song("Koit", "C D")
+
+// The files c and s start with those choirs and that song.
 fn with_tool(scene: fn()) {
   scenarios.run(main, autostart: false, files: [("c", choirs_text), ("s", songs_text)], scene)
+}
+
+// Writes the files c and s, which later commands can read too, and runs the command.
+fn run_with(command: Str, choirs: Str, songs: Str) -> CommandResult {
+  write_file("c", choirs)
+  write_file("s", songs)
+  run_command(command)
 }
 
 test "strain prints every score" with scenarios {
@@ -47,7 +53,7 @@ test "strain prints every score" with scenarios {
 
 test "plan shows the voices, the rests and the broken promises" with scenarios {
   with_tool(() => {
-    write_file("s", "{songs_text}\n{songs_text.replace("Koit", "Öö").replace("C D", "D")}")
+    write_file("s", songs_text + alto_and_bass_song("Öö", "D"))
     expect run_command("plan c s --time 4m10s --gap 10s") == CommandResult {
       stdout: """
         The best program has 2 songs, and takes 4:10 of 4:10.
@@ -111,7 +117,7 @@ test "parts lists what each section sings" with scenarios {
     expect run_command("parts c s --time 0s")
       == CommandResult { stdout: header, stderr: no_song_warnings }
 
-    write_file("s", songs_text.replace("C D", "D"))
+    write_file("s", alto_and_bass_song("Koit", "D"))
     expect run_command("parts c s --time 2m").stdout == header + """
       Koit,D,2,Kaja,Alto,10,Alto,8000
       Koit,D,2,Kaja,Bass,5,Bass,0
@@ -143,24 +149,10 @@ test "keys compares a song's keys" with scenarios {
   })
 }
 
-const choirs_header = "choir,promised,section,singers,lowest,easy_low,easy_high,highest\n"
-
-// Runs a command for one choir of sopranos.
-fn run_for_sopranos(command: Str, songs: Str) -> CommandResult {
-  write_file("c", "{choirs_header}Kaja,1,Soprano,20,C4,D4,F5,A5\n")
-  write_file("s", songs)
-  run_command(command)
-}
-
-// `keys` has the song's `key` line, and any `allowed` line.
-fn soprano_song(title: Str, keys: Str, pitch: Str) -> Text {
-  "song: {title}\nlength: 0:30\ntempo: 60\n{keys}\npart: Soprano\n  notes: {pitch}:30\n"
-}
-
 test "keys keeps the committee's spelling, in any octave" with scenarios {
   with_tool(() => {
-    song = soprano_song("Koit", "key: Gb\nallowed: +12 C# 0 +2", "Gb4")
-    expect run_for_sopranos("keys c s", song) == CommandResult {
+    song = song_text("Koit", 30, key: "Gb", allowed: "+12 C# 0 +2", parts: [sopranos("Gb4:30")])
+    expect run_with("keys c s", one_soprano_choir, song) == CommandResult {
       stdout: """
         Koit, 0:30
           Key       Choirs  Singers  Strain  Soprano
@@ -176,10 +168,10 @@ test "keys keeps the committee's spelling, in any octave" with scenarios {
 
 test "plan spells each song's key in that song's own way" with scenarios {
   with_tool(() => {
-    three_songs = soprano_song("Öö", "key: D#m", "D#4")
-      + soprano_song("Koit", "key: F#\nallowed: 0 Gb F#", "F#4")
-      + soprano_song("Meri", "key: E\nallowed: +2", "E4")
-    expect run_for_sopranos("plan c s --time 2m", three_songs) == CommandResult {
+    three_songs = song_text("Öö", 30, key: "D#m", parts: [sopranos("D#4:30")])
+      + song_text("Koit", 30, key: "F#", allowed: "0 Gb F#", parts: [sopranos("F#4:30")])
+      + song_text("Meri", 30, key: "E", allowed: "+2", parts: [sopranos("E4:30")])
+    expect run_with("plan c s --time 2m", one_soprano_choir, three_songs) == CommandResult {
       stdout: """
         The best program has 3 songs, and takes 1:30 of 2:00.
 
@@ -207,8 +199,8 @@ test "plan spells each song's key in that song's own way" with scenarios {
 
 test "parts and strain keep the committee's spelling too" with scenarios {
   with_tool(() => {
-    major = soprano_song("Koit", "key: C\nallowed: C C#", "C4")
-    expect run_for_sopranos("parts c s --time 1m", major) == CommandResult {
+    major = song_text("Koit", 30, key: "C", allowed: "C C#", parts: [sopranos("C4:30")])
+    expect run_with("parts c s --time 1m", one_soprano_choir, major) == CommandResult {
       stdout: """
         song,key,shift,choir,section,singers,part,strain
         Koit,C#,1,Kaja,Soprano,20,Soprano,30000
@@ -216,8 +208,8 @@ test "parts and strain keep the committee's spelling too" with scenarios {
         """,
     }
 
-    minor = soprano_song("Öö", "key: Gm\nallowed: 0 Abm +13", "G4")
-    expect run_for_sopranos("strain c s", minor) == CommandResult {
+    minor = song_text("Öö", 30, key: "Gm", allowed: "0 Abm +13", parts: [sopranos("G4:30")])
+    expect run_with("strain c s", one_soprano_choir, minor) == CommandResult {
       stdout: """
         song,key,shift,part,choir,section,strain
         Öö,Gm,0,Soprano,Kaja,Soprano,0
@@ -310,25 +302,6 @@ test "and if its altos and its tenors each have to" with scenarios {
   })
 }
 
-// Just one of these sections has an odd size.
-fn many_altos() -> Text {
-  sizes = List.filled_by(100, at => 4 + 2 * (at % 19)) + [1]
-  rows = List.filled_by(sizes.size, at => "Koor {at},0,Alto,{sizes[at]},F3,A3,C5,E5\n")
-  choirs_header + rows.join("")
-}
-
-// Each part needs an odd number of those altos, with none to spare, so the search gives up.
-fn tight_song(title: Str, allowed: Str) -> Text {
-  var song = "song: {title}\nlength: 2:00\ntempo: 60\nkey: C\nallowed: {allowed}\n"
-  for at, needs in [401, 401, 401, 401, 527] {
-    song.add("part: Alto {at + 1}\nsung by: Alto\nneeds: {needs}\nnotes: A4:120\n")
-  }
-
-  song
-}
-
-const ordinary_song = "song: Hümn\nlength: 1:00\ntempo: 60\nkey: C\npart: Alto\nnotes: E4:60\n"
-
 test "a key that the search can't settle is said to be in doubt" with scenarios {
   with_tool(() => {
     song = tight_song("Koit", "C +12")
@@ -352,7 +325,7 @@ test "a key that the search can't settle is said to be in doubt" with scenarios 
     expect keys[3].ends_with("  Alto 1 needs 401")
 
     // A part that nobody can sing settles it.
-    write_file("s", "{song}part: Low\nsung by: Alto\nnotes: C2:1\n")
+    write_file("s", song + part_text("Low", "C2:1", sung_by: "Alto"))
     settled = run_command("plan c s --time 2m").stdout
     expect settled.starts_with("The best program has 0 songs")
     expect settled.contains("Koit  too few voices on a part, in every allowed key\n\nEvery choir")
@@ -361,7 +334,8 @@ test "a key that the search can't settle is said to be in doubt" with scenarios 
 
 test "and it is with an ordinary song before or after it" with scenarios {
   song = tight_song("Koit", "D")
-  both = each(ordinary_song + song, song + ordinary_song)
+  ordinary = song_text("Hümn", 60, parts: [altos("E4:60")])
+  both = each(ordinary + song, song + ordinary)
   with_tool(() => {
     write_file("c", many_altos())
     write_file("s", both)
@@ -395,7 +369,7 @@ test "each doubt is given for its own song and key, even if another key can be s
     write_file("c", many_altos() + "Suur,0,Alto,500,A4,A4,A4,A4\n")
     write_file(
       "s",
-      ordinary_song
+      song_text("Hümn", 60, parts: [altos("E4:60")])
         + tight_song("Meri", "+24")
         + tight_song("Koit", "-24 A# D")
         + tight_song("Öö", "C C#"),
@@ -527,19 +501,13 @@ test "unfinished songs are warned of in the file's order, after the names" with 
   })
 }
 
-// The sopranos hold one note for all of the song. `lines` has any more of its fields.
-fn held_song(title: Str, seconds: Int, lines: Str = "") -> Text {
-  length = "{seconds / 60}:{(seconds % 60).zero_pad(2)}"
-  "song: {title}\n{lines}\nlength: {length}\ntempo: 60\nkey: C\npart: Soprano\nnotes: G4:{seconds}\n"
-}
-
 test "keys and strain ignore what's required, but every command refuses a second first"
     with scenarios {
   with_tool(() => {
-    koit = held_song("Koit", 60, "required: first")
+    koit = song_text("Koit", 60, required: "first")
     for command in ["keys c s", "strain c s"] {
-      expect run_for_sopranos(command, held_song("Meri", 60, "required: last") + koit)
-        == run_for_sopranos(command, held_song("Meri", 60) + held_song("Koit", 60))
+      expect run_with(command, one_soprano_choir, song_text("Meri", 60, required: "last") + koit)
+        == run_with(command, one_soprano_choir, song_text("Meri", 60) + song_text("Koit", 60))
     }
 
     for command in [
@@ -549,7 +517,7 @@ test "keys and strain ignore what's required, but every command refuses a second
       "parts c s --time 1h",
       "timetable c s --time 1h --start 9:30",
     ] {
-      expect run_for_sopranos(command, koit + held_song("Meri", 60, "required: first"))
+      expect run_with(command, one_soprano_choir, koit + song_text("Meri", 60, required: "first"))
         == CommandResult {
           exit_code: 1,
           stderr: "reach: s, line 9: another song is already first\n",
@@ -560,13 +528,13 @@ test "keys and strain ignore what's required, but every command refuses a second
 
 test "the first song opens, the last closes, and the others keep the file's order" with scenarios {
   with_tool(() => {
-    five_songs = held_song("Isamaa", 60, "required: last")
-      + held_song("Öö", 60)
-      + held_song("Tuljak", 60, "required: yes")
-      + held_song("Meri", 60)
-      + held_song("Koit", 60, "required: first")
+    five_songs = song_text("Isamaa", 60, required: "last")
+      + song_text("Öö", 60)
+      + song_text("Tuljak", 60, required: "yes")
+      + song_text("Meri", 60)
+      + song_text("Koit", 60, required: "first")
     order: List<Text> = ["Koit", "Öö", "Tuljak", "Meri", "Isamaa"]
-    plan = run_for_sopranos("plan c s --time 5m", five_songs).stdout
+    plan = run_with("plan c s --time 5m", one_soprano_choir, five_songs).stdout
     for at, title in order { expect plan.contains("\n{at + 1}. {title} in C") }
     parts = run_command("parts c s --time 5m").stdout
     expect parts.lines()[1..].map(row => "{row.cut(',').0}") == order
@@ -578,14 +546,11 @@ test "required songs displace a better one, and count toward the promises" with 
     write_file("c", "{choirs_header}Kaja,2,Soprano,20,C4,D4,F5,A5\nKalev,4,Bass,30,E2,G2,B3,D4\n")
     write_file(
       "s",
-      held_song("Isamaa", 180, "required: last")
-        + "part: Bass\nnotes: C3:180\n"
-        + held_song("Meri", 240, "required: no")
-        + "part: Bass\nnotes: C3:240\n"
-        + "song: Öö\nlength: 1:00\ntempo: 60\nkey: C\npart: Bass\nnotes: C3:60\n"
-        + held_song("Tuljak", 120, "required: yes")
-        + held_song("Koit", 120, "required: first")
-        + "part: Bass\nnotes: C3:120\n",
+      song_text("Isamaa", 180, required: "last", parts: [sopranos("G4:180"), basses("C3:180")])
+        + song_text("Meri", 240, required: "no", parts: [sopranos("G4:240"), basses("C3:240")])
+        + song_text("Öö", 60, parts: [basses("C3:60")])
+        + song_text("Tuljak", 120, required: "yes")
+        + song_text("Koit", 120, required: "first", parts: [sopranos("G4:120"), basses("C3:120")]),
     )
     expect run_command("plan c s --time 10m --gap 30s") == CommandResult {
       stdout: """
@@ -629,8 +594,8 @@ test "a required song's key is chosen with the rest of the program" with scenari
     write_file("c", "{choirs_header}Kaja,1,Soprano,20,C4,C4,G5,G5\nÕie,1,Soprano,10,D4,D4,Ab5,A5\n")
     write_file(
       "s",
-      held_song("Isamaa", 60, "required: last\nallowed: 0 +2").replace("G4:60", "C4:30 G5:30")
-        + held_song("Meri", 60).replace("G4", "C4"),
+      song_text("Isamaa", 60, required: "last", allowed: "0 +2", parts: [sopranos("C4:30 G5:30")])
+        + song_text("Meri", 60, parts: [sopranos("C4:60")]),
     )
     expect run_command("parts c s --time 2m") == CommandResult {
       stdout: """
@@ -645,24 +610,19 @@ test "a required song's key is chosen with the rest of the program" with scenari
   })
 }
 
-// Kaja can only sing a `two_key_song` in C, and Õie only in D.
-fn run_for_rivals(command: Str, songs: Str, promised: Int = 2) -> CommandResult {
-  write_file(
-    "c",
-    "{choirs_header}Kaja,0,Soprano,10,C4,C4,G5,G5\nÕie,{promised},Soprano,40,D4,D4,A5,A5\n",
-  )
-  write_file("s", songs)
-  run_command(command)
+// Kaja can only sing a `two_key_song` in C, and Õie only in D. `promised` is for Õie.
+fn rival_choirs(promised: Int) -> Text {
+  "{choirs_header}Kaja,0,Soprano,10,C4,C4,G5,G5\nÕie,{promised},Soprano,40,D4,D4,A5,A5\n"
 }
 
 fn two_key_song(title: Str, required: Str) -> Text {
-  held_song(title, 180, "required: {required}\nallowed: C D").replace("G4:180", "C4:90 G5:90")
+  song_text(title, 180, required, allowed: "C D", parts: [sopranos("C4:90 G5:90")])
 }
 
 test "a song that just fits is sung beside a required song in its better key" with scenarios {
   with_tool(() => {
-    two_songs = two_key_song("Koit", "first") + held_song("Meri", 60)
-    expect run_for_rivals("plan c s --time 4m", two_songs) == CommandResult {
+    two_songs = two_key_song("Koit", "first") + song_text("Meri", 60)
+    expect run_with("plan c s --time 4m", rival_choirs(promised: 2), two_songs) == CommandResult {
       stdout: """
         The best program has 2 songs, and takes 4:00 of 4:00.
 
@@ -705,43 +665,45 @@ test "a song that just fits is sung beside a required song in its better key" wi
 
 test "the last minute goes to the better song, though it's after a required one" with scenarios {
   with_tool(() => {
-    three_songs =
-      held_song("Öö", 60).replace("G4", "A5") + two_key_song("Koit", "yes") + held_song("Meri", 60)
-    expect run_for_rivals("parts c s --time 4m", three_songs) == CommandResult {
-      stdout: """
-        song,key,shift,choir,section,singers,part,strain
-        Koit,D,2,Kaja,Soprano,10,,
-        Koit,D,2,Õie,Soprano,40,Soprano,0
-        Meri,C,0,Kaja,Soprano,10,Soprano,0
-        Meri,C,0,Õie,Soprano,40,Soprano,0
-
-        """,
-    }
-  })
-}
-
-test "a song just fits with an interval, and a last song in its better key" with scenarios {
-  with_tool(() => {
-    command = "timetable c s --time 5m --gap 30s --stretch 3m --interval 1m --start 19:00"
-    expect run_for_rivals(command, two_key_song("Koit", "last") + held_song("Meri", 60))
+    three_songs = song_text("Öö", 60, parts: [sopranos("A5:60")])
+      + two_key_song("Koit", "yes")
+      + song_text("Meri", 60)
+    expect run_with("parts c s --time 4m", rival_choirs(promised: 2), three_songs)
       == CommandResult {
         stdout: """
-          19:00:00  Meri in C
-          19:01:00  Interval
-          19:02:00  Koit in D (+2)
-          19:05:00  End
+          song,key,shift,choir,section,singers,part,strain
+          Koit,D,2,Kaja,Soprano,10,,
+          Koit,D,2,Õie,Soprano,40,Soprano,0
+          Meri,C,0,Kaja,Soprano,10,Soprano,0
+          Meri,C,0,Õie,Soprano,40,Soprano,0
 
           """,
       }
   })
 }
 
+test "a song just fits with an interval, and a last song in its better key" with scenarios {
+  with_tool(() => {
+    command = "timetable c s --time 5m --gap 30s --stretch 3m --interval 1m --start 19:00"
+    two_songs = two_key_song("Koit", "last") + song_text("Meri", 60)
+    expect run_with(command, rival_choirs(promised: 2), two_songs) == CommandResult {
+      stdout: """
+        19:00:00  Meri in C
+        19:01:00  Interval
+        19:02:00  Koit in D (+2)
+        19:05:00  End
+
+        """,
+    }
+  })
+}
+
 test "a song just fits between two required songs in their better keys" with scenarios {
   with_tool(() => {
     three_songs =
-      two_key_song("Isamaa", "last") + two_key_song("Koit", "first") + held_song("Meri", 60)
+      two_key_song("Isamaa", "last") + two_key_song("Koit", "first") + song_text("Meri", 60)
     command = "timetable c s --time 8m --gap 30s --start 12:00"
-    expect run_for_rivals(command, three_songs, promised: 3) == CommandResult {
+    expect run_with(command, rival_choirs(promised: 3), three_songs) == CommandResult {
       stdout: """
         12:00:00  Koit in D (+2)
         12:03:30  Meri in C
@@ -764,10 +726,10 @@ test "each required song with no usable key is named, in the file's order" with 
     write_file("c", many_altos())
     write_file(
       "s",
-      tight_song("Meri", "+24\nrequired: last")
+      tight_song("Meri", "+24", required: "last")
         + tight_song("Öö", "+24")
-        + ordinary_song.replace("key: C", "key: C\nrequired: yes")
-        + tight_song("Koit", "D\nrequired: first"),
+        + song_text("Hümn", 60, required: "yes", parts: [altos("E4:60")])
+        + tight_song("Koit", "D", required: "first"),
     )
 
     // The required songs overrun too, but that isn't said.
@@ -782,11 +744,11 @@ test "each required song with no usable key is named, in the file's order" with 
 
 test "required songs are refused if they overrun by a second" with scenarios {
   with_tool(() => {
-    text = held_song("Koit", 120, "required: yes")
-      + held_song("Öö", 9)
-      + held_song("Meri", 150, "required: first")
+    text = song_text("Koit", 120, required: "yes")
+      + song_text("Öö", 9)
+      + song_text("Meri", 150, required: "first")
     for command in planners {
-      expect run_for_sopranos("{command} --time 299s --gap 30s", text)
+      expect run_with("{command} --time 299s --gap 30s", one_soprano_choir, text)
         == refused(["the required songs take 5:00, but --time is 4:59"])
       expect run_command("{command} --time 0s")
         == refused(["the required songs take 4:30, but --time is 0:00"])
@@ -797,15 +759,14 @@ test "required songs are refused if they overrun by a second" with scenarios {
 
 test "an interval takes the place of a gap, and affects which program is best" with scenarios {
   with_tool(() => {
-    six_songs = held_song("Kantaat", 301)
-      + held_song("Meri", 150)
-      + held_song("Öö", 180)
-      + held_song("Tuljak", 120)
-      + held_song("Koit", 120, "required: first")
-      + held_song("Missa", 360)
-      + "needs: 21\n"
+    six_songs = song_text("Kantaat", 301)
+      + song_text("Meri", 150)
+      + song_text("Öö", 180)
+      + song_text("Tuljak", 120)
+      + song_text("Koit", 120, required: "first")
+      + song_text("Missa", 360, parts: [sopranos("G4:360", needs: 21)])
     options = "--time 9m --gap 30s --stretch 5m --interval 2m"
-    expect run_for_sopranos("plan c s {options}", six_songs) == CommandResult {
+    expect run_with("plan c s {options}", one_soprano_choir, six_songs) == CommandResult {
       stdout: """
         The best program has 3 songs, and takes 9:00 of 9:00.
 
@@ -844,22 +805,23 @@ test "an interval takes the place of a gap, and affects which program is best" w
 test "required songs are refused if their intervals overrun, or one is longer than a stretch"
     with scenarios {
   with_tool(() => {
-    text = held_song("Koit", 120, "required: yes")
-      + held_song("Meri", 150, "required: yes")
-      + held_song("Tuljak", 120, "required: yes")
+    text = song_text("Koit", 120, required: "yes")
+      + song_text("Meri", 150, required: "yes")
+      + song_text("Tuljak", 120, required: "yes")
     for command in planners {
       options = "--gap 30s --interval 2m --stretch"
-      expect run_for_sopranos("{command} --time 539s {options} 5m", text)
+      expect run_with("{command} --time 539s {options} 5m", one_soprano_choir, text)
         == refused(["the required songs take 9:00, but --time is 8:59"])
       expect run_command("{command} --time 540s {options} 5m").exit_code == 0
       expect run_command("{command} --time 1h {options} 150s").exit_code == 0
       expect run_command("{command} --time 1h {options} 149s")
         == refused(["Meri is required, but can't be sung: longer than a stretch"])
-      expect run_for_sopranos("{command} --time 1h {options} 0s", text + "needs: 21\n") == refused([
-        "Koit is required, but can't be sung: longer than a stretch",
-        "Meri is required, but can't be sung: longer than a stretch",
-        "Tuljak is required, but can't be sung: too few voices on a part, in every allowed key",
-      ])
+      expect run_with("{command} --time 1h {options} 0s", one_soprano_choir, text + "needs: 21\n")
+        == refused([
+          "Koit is required, but can't be sung: longer than a stretch",
+          "Meri is required, but can't be sung: longer than a stretch",
+          "Tuljak is required, but can't be sung: too few voices on a part, in every allowed key",
+        ])
     }
   })
 }
@@ -886,12 +848,12 @@ test "a stretch and an interval go together, and an interval is at least a gap" 
 
 test "timetable says when each song and interval starts, past midnight" with scenarios {
   with_tool(() => {
-    four_songs = held_song("Isamaa", 150, "required: last")
-      + held_song("Meri", 180)
-      + held_song("Koit", 180, "required: first\nallowed: +2")
-      + held_song("Öö", 180)
+    four_songs = song_text("Isamaa", 150, required: "last")
+      + song_text("Meri", 180)
+      + song_text("Koit", 180, required: "first", allowed: "+2")
+      + song_text("Öö", 180)
     command = "timetable c s --time 1h --gap 60s --stretch 12m --interval 5m --start 23:50"
-    expect run_for_sopranos(command, four_songs) == CommandResult {
+    expect run_with(command, one_soprano_choir, four_songs) == CommandResult {
       stdout: """
         23:50:00  Koit in D (+2)
         23:54:00  Meri in C
@@ -904,9 +866,10 @@ test "timetable says when each song and interval starts, past midnight" with sce
     }
 
     // The clock may go round more than once.
-    expect run_for_sopranos(
+    expect run_with(
       "timetable c s --time 99h --gap 49h1s --start 0:00",
-      held_song("Meri", 60) + held_song("Öö", 61),
+      one_soprano_choir,
+      song_text("Meri", 60) + song_text("Öö", 61),
     ).stdout == "00:00:00  Meri in C\n01:01:01  Öö in C\n01:02:02  End\n"
   })
 }
@@ -940,131 +903,122 @@ test "timetable needs a time of day, and an empty program just ends" with scenar
 
 test "timetable refuses a required song that has too few voices" with scenarios {
   with_tool(() => {
-    text = held_song("Meri", 60) + held_song("Koit", 120, "required: first") + "needs: 21\n"
-    expect run_for_sopranos("timetable c s --time 1m --start 9:30", text) == refused([
+    text = song_text("Meri", 60)
+      + song_text("Koit", 120, required: "first", parts: [sopranos("G4:120", needs: 21)])
+    expect run_with("timetable c s --time 1m --start 9:30", one_soprano_choir, text) == refused([
       "Koit is required, but can't be sung: too few voices on a part, in every allowed key",
     ])
   })
 }
 
-// Runs a command for five choirs and five songs. `promised` is for Pärnu Meeskoor.
-fn run_for_meeting(command: Str, promised: Int = 1) -> CommandResult {
-  write_file(
-    "c",
-    choirs_header + """
-      Kaja,1,Soprano,10,C4,C4,G5,G5
-      Õie,1,Soprano,40,D4,D4,A5,A5
-      Lind,1,Alto,12,G3,G3,D5,D5
-      Pärnu Meeskoor,{promised},Bass,20,E2,E2,C4,C4
-      Saare,0,Alto,8,G3,G3,D5,D5
-      """,
-  )
-  write_file(
-    "s",
+// `promised` is for Pärnu Meeskoor.
+fn five_choirs(promised: Int) -> Text {
+  choirs_header + """
+    Kaja,1,Soprano,10,C4,C4,G5,G5
+    Õie,1,Soprano,40,D4,D4,A5,A5
+    Lind,1,Alto,12,G3,G3,D5,D5
+    Pärnu Meeskoor,{promised},Bass,20,E2,E2,C4,C4
+    Saare,0,Alto,8,G3,G3,D5,D5
     """
-      song: Koit\nrequired: first\nlength: 3:00\ntempo: 60\nkey: C
-      part: Soprano\nnotes: C4:90 G5:90
-      song: Meri\nlength: 1:00\ntempo: 60\nkey: C
-      part: Soprano\nnotes: G4:60\npart: Alto\nnotes: E4:60\npart: Bass\nnotes: C3:60
-      song: Öö\nlength: 1:00\ntempo: 60\nkey: C
-      part: Alto\nnotes: E4:60
-      song: Tuul\nlength: 2:00\ntempo: 60\nkey: C
-      part: Bass\nnotes: C3:120
-      song: Kodumaa kellad\nlength: 1:00\ntempo: 60\nkey: C
-      part: Alto\nnotes: C3:60
-      """,
-  )
-  run_command(command)
 }
+
+const songs_to_list = song_text("Koit", 180, required: "first", parts: [sopranos("C4:90 G5:90")])
+  + song_text("Meri", 60, parts: [sopranos("G4:60"), altos("E4:60"), basses("C3:60")])
+  + song_text("Öö", 60, parts: [altos("E4:60")])
+  + song_text("Tuul", 120, parts: [basses("C3:120")])
+  + song_text("Kodumaa kellad", 60, parts: [altos("C3:60")])
 
 test "--rows cuts a list, counts the others, and lines up what's shown" with scenarios {
   with_tool(() => {
-    expect run_for_meeting("plan c s --time 4m --rows 2") == CommandResult {
-      stdout: """
-        The best program has 2 songs, and takes 4:00 of 4:00.
+    expect run_with("plan c s --time 4m --rows 2", five_choirs(promised: 1), songs_to_list)
+      == CommandResult {
+        stdout: """
+          The best program has 2 songs, and takes 4:00 of 4:00.
 
-        1. Koit in C, 3:00
-          10 singers from 1 choir, with a strain of 0
-          Soprano: 10
-          Resting:
-            Õie   out of reach for its Soprano
-            Lind  no part is for its sections
-            and 2 more
+          1. Koit in C, 3:00
+            10 singers from 1 choir, with a strain of 0
+            Soprano: 10
+            Resting:
+              Õie   out of reach for its Soprano
+              Lind  no part is for its sections
+              and 2 more
 
-        2. Meri in C, 1:00
-          90 singers from 5 choirs, with a strain of 0
-          Soprano: 50, Alto: 20, Bass: 20
-          No choir rests.
+          2. Meri in C, 1:00
+            90 singers from 5 choirs, with a strain of 0
+            Soprano: 50, Alto: 20, Bass: 20
+            No choir rests.
 
-        Songs left out:
-          Öö    no time for it
-          Tuul  no time for it
-          and 1 more
+          Songs left out:
+            Öö    no time for it
+            Tuul  no time for it
+            and 1 more
 
-        Every choir sings as many songs as it was promised.
+          Every choir sings as many songs as it was promised.
 
-        """,
-    }
+          """,
+      }
   })
 }
 
 test "each list is counted by itself, and one that just fits is whole" with scenarios {
   with_tool(() => {
-    expect run_for_meeting("plan c s --time 4m --rows 3") == CommandResult {
-      stdout: """
-        The best program has 2 songs, and takes 4:00 of 4:00.
+    expect run_with("plan c s --time 4m --rows 3", five_choirs(promised: 1), songs_to_list)
+      == CommandResult {
+        stdout: """
+          The best program has 2 songs, and takes 4:00 of 4:00.
 
-        1. Koit in C, 3:00
-          10 singers from 1 choir, with a strain of 0
-          Soprano: 10
-          Resting:
-            Õie             out of reach for its Soprano
-            Lind            no part is for its sections
-            Pärnu Meeskoor  no part is for its sections
-            and 1 more
+          1. Koit in C, 3:00
+            10 singers from 1 choir, with a strain of 0
+            Soprano: 10
+            Resting:
+              Õie             out of reach for its Soprano
+              Lind            no part is for its sections
+              Pärnu Meeskoor  no part is for its sections
+              and 1 more
 
-        2. Meri in C, 1:00
-          90 singers from 5 choirs, with a strain of 0
-          Soprano: 50, Alto: 20, Bass: 20
-          No choir rests.
+          2. Meri in C, 1:00
+            90 singers from 5 choirs, with a strain of 0
+            Soprano: 50, Alto: 20, Bass: 20
+            No choir rests.
 
-        Songs left out:
-          Öö              no time for it
-          Tuul            no time for it
-          Kodumaa kellad  too few voices on a part, in every allowed key
+          Songs left out:
+            Öö              no time for it
+            Tuul            no time for it
+            Kodumaa kellad  too few voices on a part, in every allowed key
 
-        Every choir sings as many songs as it was promised.
+          Every choir sings as many songs as it was promised.
 
-        """,
-    }
+          """,
+      }
 
-    expect run_for_meeting("plan c s --time 4m --rows 4") == CommandResult {
-      stdout: """
-        The best program has 2 songs, and takes 4:00 of 4:00.
+    expect run_with("plan c s --time 4m --rows 4", five_choirs(promised: 1), songs_to_list)
+      == CommandResult {
+        stdout: """
+          The best program has 2 songs, and takes 4:00 of 4:00.
 
-        1. Koit in C, 3:00
-          10 singers from 1 choir, with a strain of 0
-          Soprano: 10
-          Resting:
-            Õie             out of reach for its Soprano
-            Lind            no part is for its sections
-            Pärnu Meeskoor  no part is for its sections
-            Saare           no part is for its sections
+          1. Koit in C, 3:00
+            10 singers from 1 choir, with a strain of 0
+            Soprano: 10
+            Resting:
+              Õie             out of reach for its Soprano
+              Lind            no part is for its sections
+              Pärnu Meeskoor  no part is for its sections
+              Saare           no part is for its sections
 
-        2. Meri in C, 1:00
-          90 singers from 5 choirs, with a strain of 0
-          Soprano: 50, Alto: 20, Bass: 20
-          No choir rests.
+          2. Meri in C, 1:00
+            90 singers from 5 choirs, with a strain of 0
+            Soprano: 50, Alto: 20, Bass: 20
+            No choir rests.
 
-        Songs left out:
-          Öö              no time for it
-          Tuul            no time for it
-          Kodumaa kellad  too few voices on a part, in every allowed key
+          Songs left out:
+            Öö              no time for it
+            Tuul            no time for it
+            Kodumaa kellad  too few voices on a part, in every allowed key
 
-        Every choir sings as many songs as it was promised.
+          Every choir sings as many songs as it was promised.
 
-        """,
-    }
+          """,
+      }
 
     expect run_command("plan c s --time 4m --rows {Int.max_value()}")
       == run_command("plan c s --time 4m")
@@ -1073,50 +1027,47 @@ test "each list is counted by itself, and one that just fits is whole" with scen
 
 test "--rows leaves every song and interval in" with scenarios {
   with_tool(() => {
-    expect run_for_meeting(
-      "plan c s --time 10m --gap 30s --stretch 5m --interval 2m --rows 1",
-      promised: 3,
-    )
-      == CommandResult {
-        stdout: """
-          The best program has 4 songs, and takes 10:00 of 10:00.
+    command = "plan c s --time 10m --gap 30s --stretch 5m --interval 2m --rows 1"
+    expect run_with(command, five_choirs(promised: 3), songs_to_list) == CommandResult {
+      stdout: """
+        The best program has 4 songs, and takes 10:00 of 10:00.
 
-          1. Koit in C, 3:00
-            10 singers from 1 choir, with a strain of 0
-            Soprano: 10
-            Resting:
-              Õie  out of reach for its Soprano
-              and 3 more
+        1. Koit in C, 3:00
+          10 singers from 1 choir, with a strain of 0
+          Soprano: 10
+          Resting:
+            Õie  out of reach for its Soprano
+            and 3 more
 
-          2. Meri in C, 1:00
-            90 singers from 5 choirs, with a strain of 0
-            Soprano: 50, Alto: 20, Bass: 20
-            No choir rests.
+        2. Meri in C, 1:00
+          90 singers from 5 choirs, with a strain of 0
+          Soprano: 50, Alto: 20, Bass: 20
+          No choir rests.
 
-          Interval, 2:00
+        Interval, 2:00
 
-          3. Öö in C, 1:00
-            20 singers from 2 choirs, with a strain of 0
-            Alto: 20
-            Resting:
-              Kaja  no part is for its sections
-              and 2 more
+        3. Öö in C, 1:00
+          20 singers from 2 choirs, with a strain of 0
+          Alto: 20
+          Resting:
+            Kaja  no part is for its sections
+            and 2 more
 
-          4. Tuul in C, 2:00
-            20 singers from 1 choir, with a strain of 0
-            Bass: 20
-            Resting:
-              Kaja  no part is for its sections
-              and 3 more
+        4. Tuul in C, 2:00
+          20 singers from 1 choir, with a strain of 0
+          Bass: 20
+          Resting:
+            Kaja  no part is for its sections
+            and 3 more
 
-          Songs left out:
-            Kodumaa kellad  too few voices on a part, in every allowed key
+        Songs left out:
+          Kodumaa kellad  too few voices on a part, in every allowed key
 
-          Choirs below their promise:
-            Pärnu Meeskoor  sings 2 of 3 promised  2 songs are within its reach
+        Choirs below their promise:
+          Pärnu Meeskoor  sings 2 of 3 promised  2 songs are within its reach
 
-          """,
-      }
+        """,
+    }
   })
 }
 
@@ -1124,7 +1075,7 @@ test "the count of the other rows has commas" with scenarios {
   with_tool(() => {
     basses = List.filled_by(1205, at => "Koor {at},0,Bass,5,E2,G2,A3,D4\n").join("")
     write_file("c", "{choirs_header}Kaja,1,Soprano,20,C4,D4,F5,A5\n{basses}")
-    write_file("s", held_song("Koit", 60))
+    write_file("s", song_text("Koit", 60))
     expect run_command("plan c s --time 1m --rows 1").stdout
       .contains("  Resting:\n    Koor 0  no part is for its sections\n    and 1,204 more\n\n")
   })
@@ -1168,7 +1119,7 @@ test "--rows is a whole number from 1, and only plan takes it" with scenarios {
       "keys c s --rows 2",
       "strain c s --rows 2",
     ] {
-      result = run_for_meeting(wrong)
+      result = run_with(wrong, five_choirs(promised: 1), songs_to_list)
       expect result.exit_code == 2 and result.stdout == "" and result.stderr.contains("--rows")
     }
 
@@ -1178,16 +1129,10 @@ test "--rows is a whole number from 1, and only plan takes it" with scenarios {
 
 const ten_sopranos = "{choirs_header}Kaja,1,Soprano,10,C4,D4,E5,G5\n"
 
-fn run_with(command: Str, choirs: Str, songs: Str) -> CommandResult {
-  write_file("c", choirs)
-  write_file("s", songs)
-  run_command(command)
-}
-
 test "a comment that ends in a lone CR is refused, and doesn't hide a song" with scenarios {
   with_tool(() => {
-    koit = held_song("Koit", 60, "required: first").replace("\n", "\r")
-    text = "# Laulupidu\r\n\n# Avalaul\r{koit}\n{held_song("Meri", 60)}"
+    koit = song_text("Koit", 60, required: "first").replace("\n", "\r")
+    text = "# Laulupidu\r\n\n# Avalaul\r{koit}\n{song_text("Meri", 60)}"
     expect run_with("plan c s --time 5m", ten_sopranos, text)
       == CommandResult { exit_code: 1, stderr: "reach: s, line 3: a CR isn't followed by an LF\n" }
   })
@@ -1266,7 +1211,7 @@ test "a choir with a stray space in one row rests as a whole" with scenarios {
       Lind,1,Soprano,12,C4,D4,G5,A5
       Lind,,Bass,8,D2,F2,B3,E4
       """
-    song = held_song("Koit", 60).replace("G4:60", "G5:10 G4:50") + "part: Bass\nnotes: C3:60\n"
+    song = song_text("Koit", 60, parts: [sopranos("G5:10 G4:50"), basses("C3:60")])
     expect run_with("plan c s --time 1m", four_sections, song) == CommandResult {
       stdout: """
         The best program has 1 song, and takes 1:00 of 1:00.
@@ -1331,7 +1276,8 @@ test "timetable and parts warn of each choir that's below its promise" with scen
       Kaja,2,Soprano,10,C4,D4,E5,G5
       Helin,4,Soprano,15,C4,D4,E5,G5
       """
-    two_songs = held_song("Koit", 60) + "part: Bass\nnotes: C3:60\n" + held_song("Meri", 60)
+    two_songs =
+      song_text("Koit", 60, parts: [sopranos("G4:60"), basses("C3:60")]) + song_text("Meri", 60)
     expect run_with("timetable c s --time 3m --gap 15s --start 19:00", three_choirs, two_songs)
       == CommandResult {
         stdout: "19:00:00  Koit in C\n19:01:15  Meri in C\n19:02:15  End\n",
