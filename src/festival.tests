@@ -143,7 +143,9 @@ test "the spaces between words never change which choir or section a name means"
   expect choirs.parse(text.replace("NoorteKoor", "Uus\tKoor")) fails input.Mistake { line: 3, .. }
 }
 
-test "nor which song, part or section it means in the songs file" (seed: u64) {
+test "the spaces between words never change which song, part or section a songs file means" (
+  seed: u64,
+) {
   var rng = random.new(seed)
   part = "part: Alto_1\nnotes: C4:1\n"
   song = "song: Mu_isamaa\nlength: 0:01\ntempo: 60\nkey: C\n{part}"

@@ -219,7 +219,7 @@ test "the reports are the plain ones, whatever the names" (seed: u64, limit: u8)
   }
 }
 
-test "and whichever keys are in doubt" (seed: u64, limit: u8) {
+test "the reports are the plain ones, whichever keys are in doubt" (seed: u64, limit: u8) {
   var rng = random.new(seed)
   var festival = samples.any_festival(edit rng, choir_count: 6, song_count: rng.between(1, 6))
   for edit song in festival.songs {

@@ -202,7 +202,7 @@ test "no way to fill the time makes up for a shake that the screen rules out" (s
   }
 }
 
-test "and it does with more entries, more choirs or a longer program than a vector holds" {
+test "the local search ends where the plain one does on problems too large for a vector" {
   set_time_limit(120s)
   (song_count, choir_count, limit) = each((700, 12, 60), (12, 600, 90), (120, 5, 2100))
   sample = Sample(7, song_count, choir_count)
@@ -235,7 +235,9 @@ fn Sample.constrain(edit self, edit rng: Rng, most_spare: Int) -> Timing {
   timing
 }
 
-test "with more rules, the exact search counts and chooses as the plain ones do" (seed: u64) {
+test "with required songs and intervals, the exact search counts and chooses as the plain ones do" (
+  seed: u64,
+) {
   var rng = random.new(seed), sample = Sample(seed, song_count: 6, choir_count: 3)
   timing = sample.constrain(edit rng, most_spare: 200)
   problem = Problem.of(sample.festival, sample.shortlist, timing)
@@ -248,14 +250,18 @@ test "with more rules, the exact search counts and chooses as the plain ones do"
   expect best.merit == plain_best(sample.festival, versions, timing, [])
 }
 
-test "with more rules, the local search ends where the plain one does" (seed: u64) {
+test "with required songs and intervals, the local search ends where the plain one does" (
+  seed: u64,
+) {
   var rng = random.new(seed)
   var sample = Sample(seed, song_count: rng.between(1, 30), choir_count: rng.between(1, 12))
   timing = sample.constrain(edit rng, most_spare: 300)
   sample.expect_plain_climb(timing, seed, rounds: rng.below(120))
 }
 
-test "with more rules, no single change improves the local search's program" (seed: u64) {
+test "with required songs and intervals, no single change improves the local search's program" (
+  seed: u64,
+) {
   var rng = random.new(seed), sample = Sample(seed, song_count: 10, choir_count: 8)
   timing = sample.constrain(edit rng, most_spare: 200)
   problem = Problem.of(sample.festival, sample.shortlist, timing)
@@ -265,7 +271,7 @@ test "with more rules, no single change improves the local search's program" (se
   }
 }
 
-test "with more rules, the local search finds the best program on these problems" {
+test "with required songs and intervals, the local search finds the best on these problems" {
   seed = u64(each(0..10))
   var rng = random.new(seed), sample = Sample(seed, song_count: 14)
   timing = sample.constrain(edit rng, most_spare: 120)

@@ -89,13 +89,13 @@ test "the sheets are what the csv library writes, whatever the names" (seed: u64
   expect_plain_sheets(any_festival(seed, choir_count: 3))
 }
 
-test "and they are when they take several pages" {
+test "the sheets are what the csv library writes when they take several pages" {
   var festival = any_festival(1, choir_count: 200)
   for edit song in festival.songs { song.title = "Long".repeat(300) }
   expect_plain_sheets(festival)
 }
 
-test "and at the ends of the scale, with scores of any size" (seed: u64) {
+test "the sheets are the plain ones at the ends of the scale, with scores of any size" (seed: u64) {
   var rng = random.new(seed)
   expect_plain_sheets(samples.any_extreme_festival(edit rng, choir_count: rng.between(1, 12)))
 }

@@ -50,7 +50,7 @@ test "scores match the plain calculation" (seed: u64) {
   expect_plain_scores(song, samples.any_roster(edit rng, 4).sections)
 }
 
-test "and for any notes, shifts and range" (
+test "scores match the plain calculation for any notes, shifts and range" (
   notes: List<Note>,
   shifts: List<Shift>,
   ends: [Pitch; 4],

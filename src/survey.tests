@@ -40,7 +40,7 @@ test "a survey has the totals of the lineups" (seed: u64, max_strain: u16) {
   expect_lineups(Festival { roster, songs: [song] }, max_strain)
 }
 
-test "and it does if scores or singers are too many for 32 bits" {
+test "a survey has the lineups' totals if scores or singers are too many for 32 bits" {
   var rng = random.new(1)
   (choir_count, singers, max_strain) =
     each((9, 5, (1 << 29) - 1), (9, 5, 1 << 40), (1200, 1_000_000, 0))
@@ -88,11 +88,13 @@ fn expect_extreme_survey(seed: u64, choir_count: Int) {
   }
 }
 
-test "and it does at the ends of the scale, with sections and notes of any size" (seed: u64) {
+test "a survey has the lineups' totals at the ends of the scale, for sections and notes of any size" (
+  seed: u64,
+) {
   expect_extreme_survey(seed, choir_count: [1, 2, 7, 20, 63, 64, 65][Int(seed % 7)])
 }
 
-test "and where a key's needs are only just met, or just missed" (seed: u64) {
+test "a survey has the lineups' totals where needs are only just met, or just missed" (seed: u64) {
   var rng = random.new(seed)
   var song = samples.any_song(edit rng, "Song", max_parts: 4, max_keys: 3)
   roster = samples.any_roster(edit rng, rng.between(3, 30))
@@ -103,13 +105,13 @@ test "and where a key's needs are only just met, or just missed" (seed: u64) {
   expect_lineups(Festival { roster, songs: [song] }, 8000)
 }
 
-test "and on either side of a whole block of choirs" {
+test "a survey has the lineups' totals on either side of a whole block of choirs" {
   set_time_limit(120s)
   choir_count = each(511, 512, 513, 1025)
   expect_extreme_survey(u64(choir_count + each(0..6) * 10_000), choir_count)
 }
 
-test "and with as many singers as a lane is trusted with, on one part or between two" {
+test "a survey has the lineups' totals with a lane's most singers, on one part or shared out" {
   set_time_limit(120s)
   var rng = random.new(1)
   var song = samples.any_song(edit rng, "Song", max_parts: 1, max_keys: 1)

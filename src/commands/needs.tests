@@ -45,7 +45,7 @@ test "a song is sung if two sections only have to change places" with scenarios 
   })
 }
 
-test "and if its altos and its tenors each have to" with scenarios {
+test "a song is sung if its altos and its tenors each have to change places" with scenarios {
   with_tool(() => {
     write_file(
       "c",
@@ -114,7 +114,7 @@ test "a key that the search can't settle is said to be in doubt" with scenarios 
   })
 }
 
-test "and it is with an ordinary song before or after it" with scenarios {
+test "a key is still said to be in doubt with an ordinary song before or after it" with scenarios {
   song = tight_song("Koit", "D")
   ordinary = song_text("Hümn", 60, parts: [altos("E4:60")])
   both = each(ordinary + song, song + ordinary)
