@@ -1,7 +1,7 @@
 // These tests run the real main on a simulated machine. Those here show each command's plain use,
 // and the files in commands/ take a subject each.
 import server/scenarios { CommandResult, run_command, start_command, write_file }
-import ./commands/texts { altos, basses, song_text }
+import ./commands/texts { altos, basses, choirs_header, song_text }
 
 pub const choirs_text = """
   choir,promised,section,singers,lowest,easy_low,easy_high,highest
@@ -56,6 +56,27 @@ test "strain prints every score" with scenarios {
 
     """
   with_tool(() => expect run_command("strain c s") == CommandResult { stdout: expected })
+}
+
+test "strain quotes a name with a comma, and the rest of a row from a minus sign on"
+    with scenarios {
+  with_tool(() => {
+    two_choirs = choirs_header + """
+      "Kaja, naiskoor",1,Alto,12,F3,A3,C5,E5
+      Lind,1,Alto,8,G3,A3,A4,D5
+      """
+    song = song_text("Koit", 20, allowed: "Bb C", parts: [altos("E5:10 G4:10")])
+    expect run_with("strain c s", two_choirs, song) == CommandResult {
+      stdout: """
+        song,key,shift,part,choir,section,strain
+        Koit,Bb,"-2","Alto","Kaja, naiskoor","Alto","40000"
+        Koit,Bb,"-2","Alto","Lind","Alto","250000"
+        Koit,C,0,Alto,"Kaja, naiskoor",Alto,160000
+        Koit,C,0,Alto,Lind,Alto,out of reach
+
+        """,
+    }
+  })
 }
 
 test "plan shows the voices, the rests and the broken promises" with scenarios {

@@ -1,9 +1,57 @@
 // How the two files are read, and their mistakes reported.
 import server/scenarios { CommandResult, run_command }
 import ../main { run_with, with_tool }
-import ./texts { basses, choirs_header, song_text, sopranos }
+import ./texts { altos, basses, choirs_header, song_text, sopranos }
 
 const ten_sopranos = "{choirs_header}Kaja,1,Soprano,10,C4,D4,E5,G5\n"
+
+test "a spreadsheet's export is read, and a note is rounded down to a millisecond" with scenarios {
+  with_tool(() => {
+    export = """
+      \u{feff}Choir;Town;Section;Singers;Lowest;Easy_low;Easy_high;Highest;Promised\r
+      "Kaja; naiskoor";Tartu;Alto; 12 ;F3;A3;C5;E5;1\r
+      ;;;;;;;;\r
+      Lind;Võru;ALTO;8;55;57;69;74;1\r
+
+      """
+    triplets =
+      "song: Koit\nlength: 0:03\ntempo: 70\nkey: C\n" + altos("D5:1/3 D5:1/3 D5:1/3 | A4:1 r:1")
+    expect run_with("plan c s --time 3s", export, triplets) == CommandResult {
+      stdout: """
+        The best program has 1 song, and takes 0:03 of 0:03.
+
+        1. Koit in C, 0:03
+          20 singers from 2 choirs, with a strain of 24795
+          Alto: 20
+          No choir rests.
+
+        Every choir sings as many songs as it was promised.
+
+        """,
+    }
+  })
+}
+
+test "a title that's used twice is reported before a later song's mistake" with scenarios {
+  with_tool(() => {
+    too_many_seconds = "song: Meri\nlength: 1:60\ntempo: 60\nkey: C\n{sopranos("G4:60")}"
+    text = song_text("Mu isamaa", 60) + song_text("MU  ISAMAA", 60) + too_many_seconds
+    expect run_with("keys c s", ten_sopranos, text) == CommandResult {
+      exit_code: 1,
+      stderr: "reach: s, line 7: there's already a song called MU  ISAMAA\n",
+    }
+  })
+}
+
+test "a comment that hides a song behind a form feed is refused" with scenarios {
+  with_tool(() => {
+    text = "{song_text("Koit", 60)}# Teine laul\u{c}{song_text("Meri", 60)}"
+    expect run_with("keys c s", ten_sopranos, text) == CommandResult {
+      exit_code: 1,
+      stderr: "reach: s, line 7: this comment hides 'song:' behind a line ending that isn't LF or CR LF\n",
+    }
+  })
+}
 
 test "a comment that ends in a lone CR is refused, and doesn't hide a song" with scenarios {
   with_tool(() => {
@@ -26,6 +74,16 @@ test "a number of beats may have a point, but can't end in one" with scenarios {
       exit_code: 1,
       stderr: "reach: s, line 6: '2.' isn't a number of beats, such as 2, 1.5 or 1/3, "
         + "that lasts from 1 ms to a day\n",
+    }
+  })
+}
+
+test "a double bar line is a mistake" with scenarios {
+  with_tool(() => {
+    song = song_text("Koit", 60, parts: [sopranos("G4:30 | A4:30 ||")])
+    expect run_with("strain c s", ten_sopranos, song) == CommandResult {
+      exit_code: 1,
+      stderr: "reach: s, line 6: '||' isn't a pitch and its beats, such as C4:1\n",
     }
   })
 }

@@ -1,6 +1,6 @@
 // Sharing out the sections to meet the parts' needs, and the keys that are left in doubt.
 import server/scenarios { CommandResult, run_command, write_file }
-import ../main { with_tool }
+import ../main { run_with, with_tool }
 import ./texts { altos, choirs_header, many_altos, part_text, song_text, tight_song }
 
 test "a song is sung if two sections only have to change places" with scenarios {
@@ -78,6 +78,68 @@ test "a song is sung if its altos and its tenors each have to change places" wit
           No choir rests.
 
         Every choir sings as many songs as it was promised.
+
+        """,
+    }
+  })
+}
+
+test "parts for every section are evened out, and a key is short if one gets nobody"
+    with scenarios {
+  with_tool(() => {
+    three_choirs = choirs_header + """
+      Kaja,1,Soprano,12,C4,C4,G5,G5
+      Kaja,,Alto,30,G3,G3,G5,G5
+      Lind,1,Treble,9,C4,C4,G5,G5
+      Õie,1,Soprano,20,C4,C4,G5,G5
+      """
+    parts = [
+      part_text("I", "E4:30", sung_by: "*"),
+      part_text("II", "G4:30", sung_by: "*"),
+      part_text("III", "G5:30", sung_by: "*"),
+    ]
+    canon = song_text("Kaanon", 30, allowed: "C D", parts: parts)
+    expect run_with("keys c s", three_choirs, canon) == CommandResult {
+      stdout: """
+        Kaanon, 0:30
+          Key     Choirs  Singers  Strain   I  II  III
+          C            3       71       0  30  20   21  best
+          D (+2)       3       71       0  39  32    0  III needs 1
+
+        """,
+    }
+  })
+}
+
+test "a song that's short of voices is in nobody's reach, but one that's too long is"
+    with scenarios {
+  with_tool(() => {
+    two_choirs = "{choirs_header}Kaja,3,Alto,12,F3,A3,C5,E5\nLind,3,Alto,8,G3,A3,B4,E5\n"
+
+    // Koit takes Kaja just to the limit of strain, and Öö takes it a millisecond further.
+    four_songs = song_text("Koit", 20, parts: [altos("D5:10 G4:10")])
+      + song_text("Meri", 30, parts: [part_text("Alto", "G4:30", needs: 21)])
+      + song_text("Kantaat", 120, parts: [altos("G4:120")])
+      + song_text("Öö", 20, parts: [altos("D5:10.001 G4:9")])
+    command = "plan c s --time 1m --max-strain 40000"
+    expect run_with(command, two_choirs, four_songs) == CommandResult {
+      stdout: """
+        The best program has 1 song, and takes 0:20 of 1:00.
+
+        1. Koit in C, 0:20
+          12 singers from 1 choir, with a strain of 40000
+          Alto: 12
+          Resting:
+            Lind  too much strain for its Alto
+
+        Songs left out:
+          Meri     too few voices on a part, in every allowed key
+          Kantaat  no time for it
+          Öö       too few voices on a part, in every allowed key
+
+        Choirs below their promise:
+          Kaja  sings 1 of 3 promised  2 songs are within its reach
+          Lind  sings 0 of 3 promised  1 song is within its reach
 
         """,
     }

@@ -2,7 +2,26 @@
 import random
 import server/scenarios { CommandResult, run_command, write_file }
 import ../main { choirs_text, planners, run_with, songs_text, with_tool }
-import ./texts { basses, choirs_header, song_text, sopranos }
+import ./texts { basses, choirs_header, part_text, song_text, sopranos }
+
+test "the kinds of warning come in a fixed order" with scenarios {
+  with_tool(() => {
+    two_choirs = "{choirs_header}Kaja,2,Soprano,12,C4,D4,E5,G5\nLind,1,Soprano 1,9,C4,D4,E5,G5\n"
+    song = song_text("Koit", 60, parts: [part_text("Melody", "G4:29", sung_by: "Soprano, Treble")])
+    expect run_with("timetable c s --time 1m --start 9:30", two_choirs, song) == CommandResult {
+      stdout: "09:30:00  Koit in C\n09:31:00  End\n",
+      stderr: """
+        reach: warning: no part is sung by 'soprano 1' sections
+        reach: warning: no choir has a 'treble' section, which Koit calls for
+        reach: warning: Koit calls for 'soprano', but not for 'soprano 1' sections
+        reach: warning: Koit lasts 1:00, but its part Melody is written out for only 0:29
+        reach: warning: Kaja sings 1 of 2 promised
+        reach: warning: Lind sings 0 of 1 promised
+
+        """,
+    }
+  })
+}
 
 test "a section's name that's in only one file gets a warning" with scenarios {
   with_tool(() => {
