@@ -1,6 +1,8 @@
 #!/usr/bin/env python3
 """Runs the built program on a made-up festival of real size, and checks what it prints against a
-plain calculation. The arguments, if any, are the numbers of choirs and songs."""
+plain calculation. The arguments, if any, are the numbers of choirs and songs.
+
+Each check is a function of its own, and they're listed at the end."""
 import csv
 import io
 import os
@@ -10,12 +12,19 @@ import subprocess
 import sys
 import time
 from collections import Counter
+from functools import cache
 
 CHOIRS, SONGS = map(int, sys.argv[1:]) if sys.argv[1:] else (1000, 200)
-LIMIT, GAP, MAX_STRAIN = 2 * 3600, 45, 120_000
 CENTERS = {"Soprano": 70, "Alto": 64, "Tenor": 58, "Bass": 50, "Treble": 68}
-KINDS = [["Soprano", "Alto", "Tenor", "Bass"]] * 3 + [["Soprano", "Alto"], ["Tenor", "Bass"], ["Treble"]]
+CHOIR_TYPES = [["Soprano", "Alto", "Tenor", "Bass"]] * 3 + [["Soprano", "Alto"], ["Tenor", "Bass"], ["Treble"]]
 rng = random.Random(1869)
+
+# Most checks are of a plain program. The concert has required songs and intervals too.
+LIMIT, GAP, MAX_STRAIN = 2 * 3600, 45, 120_000
+PLAIN_OPTIONS = ["--time", f"{LIMIT}s", "--gap", f"{GAP}s"]
+CONCERT, STRETCH, INTERVAL, START = 4 * 3600, 50 * 60, 15 * 60, 22 * 3600 + 30 * 60
+CONCERT_OPTIONS = ["--time", f"{CONCERT}s", "--gap", f"{GAP}s",
+                   "--stretch", f"{STRETCH}s", "--interval", f"{INTERVAL}s"]
 
 
 def make_choirs():
@@ -26,33 +35,70 @@ def make_choirs():
         for number in range(CHOIRS):
             choir, width = f"Choir {number}", rng.randint(4, 8)
             promises[choir] = rng.randint(2, 14) if number else SONGS  # One is sure to fall short.
-            for voice in rng.choice(KINDS):
-                low = CENTERS[voice] - width - rng.randint(0, 1)
-                high = CENTERS[voice] + width + rng.randint(0, 1)
+            for kind in rng.choice(CHOIR_TYPES):
+                low = CENTERS[kind] - width - rng.randint(0, 1)
+                high = CENTERS[kind] + width + rng.randint(0, 1)
                 row = (rng.randint(3, 30), low - rng.randint(1, 4), low, high, high + rng.randint(1, 4))
-                sections[choir, voice] = row
-                print(choir, promises[choir], voice, *row, sep=",", file=out)
+                sections[choir, kind] = row
+                print(choir, promises[choir], kind, *row, sep=",", file=out)
     return promises, sections
 
 
 def make_songs():
-    """Returns each song's seconds, and its parts' voices and notes."""
+    """Returns each song's seconds, and its parts' kinds of section and notes."""
     songs = {}
     with open("songs.txt", "w") as out:
         for number in range(SONGS):
             title, seconds, parts = f"Song {number}", rng.randint(100, 400), {}
             print(f"song: {title}\nlength: {seconds // 60}:{seconds % 60:02}", file=out)
             print("tempo: 60\nkey: C\nallowed:", *range(-6, 6), file=out)
-            for voice in rng.choice(KINDS):
+            for kind in rng.choice(CHOIR_TYPES):
                 for line in range(rng.randint(1, 2)):
-                    middle, spread = CENTERS[voice] + rng.randint(-2, 2), rng.randint(4, 10)
+                    middle, spread = CENTERS[kind] + rng.randint(-2, 2), rng.randint(4, 10)
                     pitches = (rng.triangular(middle - spread, middle + spread) for _ in range(seconds))
                     notes = [(round(pitch), rng.choice([250, 500, 1000])) for pitch in pitches]
-                    parts[f"{voice} {line + 1}"] = (voice, notes)
-                    print(f"part: {voice} {line + 1}\nsung by: {voice}\nneeds: {CHOIRS // 5}", file=out)
+                    parts[f"{kind} {line + 1}"] = (kind, notes)
+                    print(f"part: {kind} {line + 1}\nsung by: {kind}\nneeds: {CHOIRS // 5}", file=out)
                     print("notes:", *(f"{pitch}:{ms}/1000" for pitch, ms in notes), file=out)
             songs[title] = (seconds, parts)
     return songs
+
+
+promises, sections = make_choirs()
+songs = make_songs()
+titles = list(songs)
+
+
+def start(command, *options, songs_file="songs.txt"):
+    words = [os.environ["PROGRAM"], command, "choirs.csv", songs_file, *options]
+    pipe = subprocess.PIPE
+    return subprocess.Popen(words, stdin=pipe, stdout=pipe, stderr=pipe, encoding="utf-8")
+
+
+def run(command, *options, songs_file="songs.txt", piped="", exit_code=0):
+    """Runs the program to its end, and returns its stdout and stderr."""
+    began = time.monotonic()
+    child = start(command, *options, songs_file=songs_file)
+    stdout, stderr = child.communicate(piped)
+    print(f"  {command} took {time.monotonic() - began:.2f} s")
+    assert child.returncode == exit_code, (child.returncode, stderr)
+    return subprocess.CompletedProcess(child.args, exit_code, stdout, stderr)
+
+
+def rows_of(result):
+    return csv.DictReader(io.StringIO(result.stdout))
+
+
+def write_songs(path, required):
+    """Writes a copy of the songs file, with these values of `required` by title."""
+    def with_required(line):
+        return f"{line[0]}\nrequired: {required.get(line[1], 'no')}"
+
+    with open("songs.txt") as whole, open(path, "w") as out:
+        out.write(re.sub(r"song: (.*)", with_required, whole.read()))
+
+
+# The plain program
 
 
 def plain_strain(notes, shift, section):
@@ -62,104 +108,160 @@ def plain_strain(notes, shift, section):
     return sum(ms * max(low - pitch - shift, pitch + shift - high, 0) ** 2 for pitch, ms in notes)
 
 
-def run_in_full(command, *options, songs_file="songs.txt"):
-    start = time.monotonic()
-    words = [os.environ["PROGRAM"], command, "choirs.csv", songs_file, *options]
-    result = subprocess.run(words, capture_output=True, encoding="utf-8")
-    print(f"{command} took {time.monotonic() - start:.2f} s")
-    assert result.returncode == 0, result.stderr
-    return result
+@cache
+def plain_plan():
+    return run("plan", *PLAIN_OPTIONS)
 
 
-def run(*words, **files):
-    return run_in_full(*words, **files).stdout
+@cache
+def plain_seats():
+    """Returns the rows of `parts` in which a section sings, for each song in the running order."""
+    seats = {}
+    for row in rows_of(run("parts", *PLAIN_OPTIONS)):
+        seats.setdefault(row["song"], [])
+        if row["part"]:
+            seats[row["song"]].append(row)
+    return seats
 
 
-promises, sections = make_choirs()
-songs = make_songs()
-options = ["--time", f"{LIMIT}s", "--gap", f"{GAP}s"]
-report = run("plan", *options)
-assert run("plan", *options) == report, "two runs gave different programs"
-assert run("keys").count("\n") == SONGS * 15 - 1
+def shortfalls():
+    """Returns each choir that `parts` leaves below its promise, with the songs that it sings."""
+    sung = Counter(choir for seats in plain_seats().values() for choir in {row["choir"] for row in seats})
+    return [(choir, str(sung[choir])) for choir in promises if sung[choir] < promises[choir]]
 
-voices, singing = {}, {}
-for row in csv.DictReader(io.StringIO(run("parts", *options))):
-    title, section = row["song"], sections[row["choir"], row["section"]]
-    voices.setdefault(title, Counter())
-    if row["part"]:
-        voice, notes = songs[title][1][row["part"]]
-        assert voice == row["section"], row
-        assert plain_strain(notes, int(row["shift"]), section) == int(row["strain"]) <= MAX_STRAIN, row
-        voices[title][row["part"]] += section[0]
-        singing.setdefault(title, set()).add(row["choir"])
 
-seconds = sum(songs[title][0] + GAP for title in voices) - GAP
-assert LIMIT - 100 - GAP < seconds <= LIMIT, seconds
+def check_two_runs_give_the_same_program():
+    assert run("plan", *PLAIN_OPTIONS).stdout == plain_plan().stdout
 
-blocks = report.split("\n\n")
-for block, title in zip(blocks[1:], voices):
-    assert re.match(rf"\d+\. {title} in ", block), block
-    assert ", ".join(f"{part}: {voices[title][part]}" for part in songs[title][1]) + "\n" in block
-    assert all(voices[title][part] >= CHOIRS // 5 for part in songs[title][1]), title
-    assert set(re.findall(r"Choir \d+", block)) == set(promises) - singing[title], title
 
-sung = Counter(choir for choirs in singing.values() for choir in choirs)
-short = [(choir, str(sung[choir])) for choir in promises if sung[choir] < promises[choir]]
-assert short and re.findall(r"(Choir \d+) +sings (\d+)", blocks[-1]) == short
+def check_keys_has_a_line_for_each_key():
+    assert run("keys").stdout.count("\n") == SONGS * 15 - 1
 
-broken = "".join(f"reach: warning: {choir} sings {count} of {promises[choir]} promised\n" for choir, count in short)
-for words in ["parts"], ["timetable", "--start", "19:00"]:
-    assert run_in_full(*words, *options).stderr == run_in_full("plan", *options).stderr + broken, words
 
-# All the scores would take gigabytes, so this reads the first few songs' and closes the pipe.
-words = [os.environ["PROGRAM"], "strain", "choirs.csv", "songs.txt"]
-with subprocess.Popen(words, stdout=subprocess.PIPE, encoding="utf-8") as child:
+def check_each_seat_is_allowed_and_has_its_plain_strain():
+    for title, seats in plain_seats().items():
+        for row in seats:
+            kind, notes = songs[title][1][row["part"]]
+            assert kind == row["section"], row
+            strain = plain_strain(notes, int(row["shift"]), sections[row["choir"], row["section"]])
+            assert strain == int(row["strain"]) <= MAX_STRAIN, row
+
+
+def check_the_program_fits_and_fills_its_time():
+    seconds = sum(songs[title][0] + GAP for title in plain_seats()) - GAP
+    assert LIMIT - 100 - GAP < seconds <= LIMIT, seconds
+
+
+def check_plan_shows_the_voices_and_rests_of_the_seats():
+    blocks = plain_plan().stdout.split("\n\n")
+    for block, (title, seats) in zip(blocks[1:], plain_seats().items()):
+        voices = Counter()
+        for row in seats:
+            voices[row["part"]] += sections[row["choir"], row["section"]][0]
+        assert re.match(rf"\d+\. {title} in ", block), block
+        assert ", ".join(f"{part}: {voices[part]}" for part in songs[title][1]) + "\n" in block, block
+        assert all(voices[part] >= CHOIRS // 5 for part in songs[title][1]), title
+        resting = set(promises) - {row["choir"] for row in seats}
+        assert set(re.findall(r"Choir \d+", block)) == resting, title
+
+
+def check_plan_names_the_choirs_below_their_promise():
+    last_block = plain_plan().stdout.split("\n\n")[-1]
+    assert shortfalls() and re.findall(r"(Choir \d+) +sings (\d+)", last_block) == shortfalls()
+
+
+def check_parts_and_timetable_warn_of_broken_promises():
+    broken = "".join(f"reach: warning: {choir} sings {count} of {promises[choir]} promised\n"
+                     for choir, count in shortfalls())
+    for command in ["parts"], ["timetable", "--start", "19:00"]:
+        assert run(*command, *PLAIN_OPTIONS).stderr == plain_plan().stderr + broken, command
+
+
+def check_strain_prints_the_plain_scores():
+    """All the scores would take gigabytes, so this reads the first few songs' and closes the pipe."""
     expected = ((title, shift, part, section) for title in songs for shift in range(-6, 6)
                 for part in songs[title][1] for section in sections)
-    for number, row, (title, shift, part, section) in zip(range(300_000), csv.DictReader(child.stdout), expected):
-        assert (row["song"], int(row["shift"]), row["part"]) == (title, shift, part), row
-        assert (row["choir"], row["section"]) == section, row
-        if number % 37 == 0:
-            score = plain_strain(songs[title][1][part][1], shift, sections[section])
-            assert row["strain"] == ("out of reach" if score is None else str(score)), row
-
-# A large file is read in pieces, and a pipe is read whole. Here each song has a part that's a
-# millisecond either side of half its length, or exactly half.
-with open("songs.txt") as whole:
-    texts = re.split(r"(?m)^(?=song: )", whole.read())[1:]
-warnings = []
-for number, (title, (seconds, parts)) in enumerate(songs.items()):
-    lengths = {part: sum(ms for _, ms in notes) for part, (_, notes) in parts.items()}
-    lengths["Solo"] = 500 * seconds + number % 3 - 1
-    texts[number] += f"part: Solo\nsung by: Alto\nnotes: 64:0.25 r:{lengths['Solo'] - 250}/1000\n"
-    shortest = min(lengths, key=lengths.get)
-    if lengths[shortest] < 500 * seconds:
-        length, written = (f"{s // 60}:{s % 60:02}" for s in (seconds, lengths[shortest] // 1000))
-        warnings.append(f"reach: warning: {title} lasts {length}, but its part {shortest} "
-                        f"is written out for only {written}")
-with open("solos.txt", "w") as out:
-    out.writelines(texts)
-for path, piped in ("solos.txt", ""), ("/dev/stdin", "".join(texts)):
-    words = [os.environ["PROGRAM"], "keys", "choirs.csv", path]
-    result = subprocess.run(words, input=piped, check=True, capture_output=True, encoding="utf-8")
-    assert warnings and result.stderr.splitlines() == warnings, result.stderr
-
-# A concert around required songs, with intervals. The first and last are at the wrong ends of the file.
-CONCERT, STRETCH, INTERVAL, START = 4 * 3600, 50 * 60, 15 * 60, 22 * 3600 + 30 * 60
-titles = list(songs)
-no_voices = set(re.findall(r"(Song \d+) +(?:too few|no key)", report))
-usable = [title for title in titles if title not in no_voices]
-required = {title: "yes" for title in rng.sample(usable, 10)} | {usable[-1]: "first", usable[0]: "last"}
+    with start("strain") as child:
+        rows = zip(range(300_000), csv.DictReader(child.stdout), expected)
+        for number, row, (title, shift, part, section) in rows:
+            assert (row["song"], int(row["shift"]), row["part"]) == (title, shift, part), row
+            assert (row["choir"], row["section"]) == section, row
+            if number % 37 == 0:
+                score = plain_strain(songs[title][1][part][1], shift, sections[section])
+                assert row["strain"] == ("out of reach" if score is None else str(score)), row
 
 
-def write_concert(required):
-    with open("songs.txt") as whole, open("concert.txt", "w") as out:
-        out.write(re.sub(r"song: (.*)", lambda line: f"{line[0]}\nrequired: {required.get(line[1], 'no')}", whole.read()))
+# Reading a large file, which is cut into chunks unless it's a pipe
+
+
+def check_unfinished_songs_are_warned_of_in_a_file_or_a_pipe():
+    """Each song gets a part that's a millisecond either side of half its length, or exactly half."""
+    with open("songs.txt") as whole:
+        texts = re.split(r"(?m)^(?=song: )", whole.read())[1:]
+    warnings = []
+    for number, (title, (seconds, parts)) in enumerate(songs.items()):
+        lengths = {part: sum(ms for _, ms in notes) for part, (_, notes) in parts.items()}
+        lengths["Solo"] = 500 * seconds + number % 3 - 1
+        texts[number] += f"part: Solo\nsung by: Alto\nnotes: 64:0.25 r:{lengths['Solo'] - 250}/1000\n"
+        shortest = min(lengths, key=lengths.get)
+        if lengths[shortest] < 500 * seconds:
+            length, written = (f"{s // 60}:{s % 60:02}" for s in (seconds, lengths[shortest] // 1000))
+            warnings.append(f"reach: warning: {title} lasts {length}, but its part {shortest} "
+                            f"is written out for only {written}")
+    with open("solos.txt", "w") as out:
+        out.writelines(texts)
+    for path, piped in ("solos.txt", ""), ("/dev/stdin", "".join(texts)):
+        stderr = run("keys", songs_file=path, piped=piped).stderr
+        assert warnings and stderr.splitlines() == warnings, stderr
+
+
+def check_a_second_first_song_is_refused_in_another_chunk():
+    write_songs("two_firsts.txt", {titles[0]: "first", titles[-1]: "first"})
+    with open("two_firsts.txt") as whole:
+        line = whole.read().splitlines().index(f"song: {titles[-1]}") + 2
+    stderr = run("keys", songs_file="two_firsts.txt", exit_code=1).stderr
+    assert stderr == f"reach: two_firsts.txt, line {line}: another song is already first\n", stderr
+
+
+# The concert
+
+
+def usable_titles():
+    no_voices = set(re.findall(r"(Song \d+) +(?:too few|no key)", plain_plan().stdout))
+    return [title for title in titles if title not in no_voices]
+
+
+@cache
+def required_songs():
+    """The first and last are at the wrong ends of the file."""
+    usable = usable_titles()
+    return {title: "yes" for title in rng.sample(usable, 10)} | {usable[-1]: "first", usable[0]: "last"}
+
+
+def run_concert(command, *options):
+    write_songs("concert.txt", required_songs())
+    return run(command, *CONCERT_OPTIONS, *options, songs_file="concert.txt")
+
+
+@cache
+def concert_plan():
+    return run_concert("plan").stdout
+
+
+@cache
+def concert_shifts():
+    """Returns each song's shift in `parts`, in the running order."""
+    return {row["song"]: int(row["shift"]) for row in rows_of(run_concert("parts"))}
+
+
+def concert_keys():
+    """Returns each song's key as `plan` names it."""
+    return dict(re.findall(r"(?m)^\d+\. (Song \d+) in (.*),", concert_plan()))
 
 
 def in_order(chosen):
     turns = {"first": 0, "last": 2}
-    return sorted(chosen, key=lambda title: (turns.get(required.get(title), 1), titles.index(title)))
+    return sorted(chosen, key=lambda title: (turns.get(required_songs().get(title), 1), titles.index(title)))
 
 
 def stretches_of(order, longest):
@@ -176,37 +278,23 @@ def time_of(chosen):
     return sum(songs[title][0] + GAP for title in chosen) - GAP + intervals * (INTERVAL - GAP)
 
 
-write_concert(required)
-options = ["--time", f"{CONCERT}s", "--gap", f"{GAP}s", "--stretch", f"{STRETCH}s", "--interval", f"{INTERVAL}s"]
-report = run("plan", *options, songs_file="concert.txt")
-rows = csv.DictReader(io.StringIO(run("parts", *options, songs_file="concert.txt")))
-shifts = {row["song"]: int(row["shift"]) for row in rows}
-order = list(shifts)
-assert order == in_order(order) and set(required) <= set(order) and time_of(order) <= CONCERT
-
-no_time = re.findall(r"(Song \d+) +no time for it", report)
-assert no_time == [title for title in usable if title not in order]
-assert all(time_of(order + [title]) > CONCERT for title in no_time)
-
-fewest = len(stretches_of(order, STRETCH))
-tries = (stretches_of(order, longest) for longest in range(max(songs[title][0] for title in order), STRETCH + 1))
-stretches = next(way for way in tries if len(way) == fewest)
-keys = dict(re.findall(r"(?m)^\d+\. (Song \d+) in (.*),", report))
-assert all(keys[title].endswith(f" ({shift:+})") if shift else keys[title] == "C" for title, shift in shifts.items())
-
-cues, now = [], START
-for stretch in stretches:
-    if cues:
-        cues.append((now, "Interval"))
-        now += INTERVAL
-    for at, title in enumerate(stretch):
-        now += GAP if at else 0
-        cues.append((now, f"{title} in {keys[title]}"))
-        now += songs[title][0]
-assert fewest > 1 and now == START + time_of(order)
-assert re.findall(r"\n\n(?:\d+\. )?(Interval|Song \d+ in .*), ", report) == [what for _, what in cues]
-timetable = run("timetable", *options, "--start", "22:30", songs_file="concert.txt")
-assert timetable.splitlines() == [f"{time.strftime('%H:%M:%S', time.gmtime(at))}  {what}" for at, what in cues + [(now, "End")]]
+def plain_cues():
+    """Returns when each song and interval starts, and then the end, with the most even stretches."""
+    order, keys = list(concert_shifts()), concert_keys()
+    fewest = len(stretches_of(order, STRETCH))
+    longest_song = max(songs[title][0] for title in order)
+    tries = (stretches_of(order, longest) for longest in range(longest_song, STRETCH + 1))
+    cues, now = [], START
+    for stretch in next(way for way in tries if len(way) == fewest):
+        if cues:
+            cues.append((now, "Interval"))
+            now += INTERVAL
+        for at, title in enumerate(stretch):
+            now += GAP if at else 0
+            cues.append((now, f"{title} in {keys[title]}"))
+            now += songs[title][0]
+    assert fewest > 1 and now == START + time_of(order)
+    return cues + [(now, "End")]
 
 
 def shortened(report, most):
@@ -222,13 +310,57 @@ def shortened(report, most):
     return re.sub(r"(?m)^(?P<heading>(?P<outer> *)(?:Resting|Songs left out):\n)(?P<rows>(?:.+\n)+)", cut, report)
 
 
-assert shortened(report, 1) != report == shortened(report, CHOIRS + SONGS)
-for most in 1, 5, CHOIRS // 2, CHOIRS + SONGS:
-    assert run("plan", *options, "--rows", str(most), songs_file="concert.txt") == shortened(report, most), most
+def check_the_concert_has_its_required_songs_in_order_and_fits():
+    order = list(concert_shifts())
+    assert order == in_order(order) and set(required_songs()) <= set(order), order
+    assert time_of(order) <= CONCERT, time_of(order)
 
-# These two are in different pieces of the file.
-write_concert({titles[0]: "first", titles[-1]: "first"})
-with open("concert.txt") as concert:
-    line = concert.read().splitlines().index(f"song: {titles[-1]}") + 2
-result = subprocess.run([os.environ["PROGRAM"], "keys", "choirs.csv", "concert.txt"], capture_output=True, encoding="utf-8")
-assert (result.returncode, result.stderr) == (1, f"reach: concert.txt, line {line}: another song is already first\n")
+
+def check_there_is_no_time_for_a_song_that_is_left_out():
+    order = list(concert_shifts())
+    no_time = re.findall(r"(Song \d+) +no time for it", concert_plan())
+    assert no_time == [title for title in usable_titles() if title not in order], no_time
+    for title in no_time:
+        assert time_of(order + [title]) > CONCERT, title
+
+
+def check_plan_and_parts_give_the_same_keys():
+    keys = concert_keys()
+    for title, shift in concert_shifts().items():
+        assert keys[title].endswith(f" ({shift:+})") if shift else keys[title] == "C", title
+
+
+def check_plan_and_timetable_place_the_intervals_evenly():
+    cues = plain_cues()
+    headings = re.findall(r"\n\n(?:\d+\. )?(Interval|Song \d+ in .*), ", concert_plan())
+    assert headings == [what for _, what in cues[:-1]], headings
+    lines = run_concert("timetable", "--start", "22:30").stdout.splitlines()
+    assert lines == [f"{time.strftime('%H:%M:%S', time.gmtime(at))}  {what}" for at, what in cues], lines
+
+
+def check_rows_cuts_the_lists_and_nothing_else():
+    report = concert_plan()
+    assert shortened(report, 1) != report == shortened(report, CHOIRS + SONGS)
+    for most in 1, 5, CHOIRS // 2, CHOIRS + SONGS:
+        assert run_concert("plan", "--rows", str(most)).stdout == shortened(report, most), most
+
+
+for check in [
+    check_two_runs_give_the_same_program,
+    check_keys_has_a_line_for_each_key,
+    check_each_seat_is_allowed_and_has_its_plain_strain,
+    check_the_program_fits_and_fills_its_time,
+    check_plan_shows_the_voices_and_rests_of_the_seats,
+    check_plan_names_the_choirs_below_their_promise,
+    check_parts_and_timetable_warn_of_broken_promises,
+    check_strain_prints_the_plain_scores,
+    check_unfinished_songs_are_warned_of_in_a_file_or_a_pipe,
+    check_a_second_first_song_is_refused_in_another_chunk,
+    check_the_concert_has_its_required_songs_in_order_and_fits,
+    check_there_is_no_time_for_a_song_that_is_left_out,
+    check_plan_and_parts_give_the_same_keys,
+    check_plan_and_timetable_place_the_intervals_evenly,
+    check_rows_cuts_the_lists_and_nothing_else,
+]:
+    print(check.__name__, flush=True)
+    check()
