@@ -1,6 +1,7 @@
 // The committee's two files together.
 import ./choirs { Roster }
-import ./songs { Song, clock }
+import ./songs { Song }
+import ./times { clock }
 
 pub data Festival { roster: Roster, songs: List<Song> }
 

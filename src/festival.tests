@@ -1,6 +1,7 @@
 import random { Rng }
 import ./input
 import ./samples
+import ./song_file
 
 test "a name gets a warning just when it's in only one of the files" (seed: u64) {
   var rng = random.new(seed)
@@ -102,7 +103,7 @@ test "a song gets a warning just when a part lasts less than half of it" (seed: 
     if warning is some(line) { expected.push(line) }
   }
 
-  festival = Festival { roster: samples.any_roster(edit rng, 2), songs: songs.parse(text) }
+  festival = Festival { roster: samples.any_roster(edit rng, 2), songs: song_file.parse(text) }
   expect festival.warnings() == expected
 }
 
@@ -150,13 +151,13 @@ test "the spaces between words never change which song, part or section a songs 
   part = "part: Alto_1\nnotes: C4:1\n"
   song = "song: Mu_isamaa\nlength: 0:01\ntempo: 60\nkey: C\n{part}"
   text = any_spacing(edit rng, "{song}part: Alto1\nsung by: Alto_1,_Väike_alt_2\nnotes: C4:1\n")
-  found = songs.parse(text)[0]
+  found = song_file.parse(text)[0]
   expect found.parts.map(one => one.sung_by.join("|")) == ["alto 1", "alto 1|väike alt 2"]
   expect text.starts_with("song: {found.title}\n") and text.contains(" {found.parts[0].name}\n")
 
   for again in [song, part] {
-    expect songs.parse(text + any_spacing(edit rng, again)) fails input.Mistake { line: 10, .. }
+    expect song_file.parse(text + any_spacing(edit rng, again)) fails input.Mistake { line: 10, .. }
   }
 
-  expect songs.parse(text.replace("Väike", "Väike\t")) fails input.Mistake { line: 8, .. }
+  expect song_file.parse(text.replace("Väike", "Väike\t")) fails input.Mistake { line: 8, .. }
 }

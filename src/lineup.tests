@@ -2,6 +2,7 @@ import random
 import ./choirs
 import ./samples
 import ./songs
+import ./song_file
 
 const choirs_text = """
   choir,promised,section,singers,lowest,easy_low,easy_high,highest
@@ -27,7 +28,7 @@ const song_text = """
   """
 
 fn lineup_of(key: Size, max_strain: Int) -> Lineup {
-  (song, roster) = (songs.parse(song_text)[0], choirs.parse(choirs_text))
+  (song, roster) = (song_file.parse(song_text)[0], choirs.parse(choirs_text))
   Lineup.of(song, key, roster, max_strain)
 }
 
@@ -38,20 +39,20 @@ fn rests_in(song: Song, key: Size, roster: Roster, max_strain: Int) -> List<Rest
 }
 
 fn rests_of(key: Size, max_strain: Int) -> List<Rest?> {
-  rests_in(songs.parse(song_text)[0], key, choirs.parse(choirs_text), max_strain)
+  rests_in(song_file.parse(song_text)[0], key, choirs.parse(choirs_text), max_strain)
 }
 
 test "a choir sings without the sections that the song doesn't call for" {
   lineup = lineup_of(0, max_strain: 18_000)
   expect rests_of(0, 18_000) == [none, none, some(:not_called)]
   expect lineup.voices == [17, 7] and lineup.singers() == 24 and lineup.strain() == 18_000
-  expect thin_part(lineup.voices, songs.parse(song_text)[0]) is none
+  expect thin_part(lineup.voices, song_file.parse(song_text)[0]) is none
 }
 
 test "a whole choir rests if one section would strain too much" {
   lineup = lineup_of(0, max_strain: 17_999)
   expect rests_of(0, 17_999)[1] == some(:strained(4)) and lineup.voices == [10, 5]
-  expect thin_part(lineup.voices, songs.parse(song_text)[0]) == 0
+  expect thin_part(lineup.voices, song_file.parse(song_text)[0]) == 0
 }
 
 test "no allowance for strain lets a section past its limits" {

@@ -12,7 +12,7 @@ import ./program { Program }
 import ./report
 import ./schedule { Breaks, Timing }
 import ./sheets
-import ./songs
+import ./song_file
 import ./survey { Shortlist, is_shortlist }
 import ./timetable { Start }
 
@@ -86,7 +86,7 @@ fn warn(warnings: [Text]) {
 fn read_festival(choirs_file: cli.File, songs_file: cli.File) -> Festival {
   festival = pieces.read_festival(choirs_file.path(), songs_file.path()) else Festival {
     roster: read_file(choirs_file, text => choirs.parse(text)),
-    songs: read_file(songs_file, text => songs.parse(text)),
+    songs: read_file(songs_file, text => song_file.parse(text)),
   }
 
   warn(festival.warnings())

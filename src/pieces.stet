@@ -4,6 +4,7 @@ import io
 import ./choirs { Roster }
 import ./festival { Festival }
 import ./input
+import ./song_file
 import ./songs { Required, Song }
 
 // A heading is looked for only in this much of a line, so that a piece needn't read any more to see
@@ -41,7 +42,7 @@ fn read_piece(file: io.File, file_size: Size, start: Size, size: Size) -> List<S
     end = find_heading(bytes, size)
   }
 
-  songs.parse_some(bytes[first..(end else bytes.size)].utf8() else fail Unreadable {})
+  song_file.parse_some(bytes[first..(end else bytes.size)].utf8() else fail Unreadable {})
 }
 
 type Piece = roster(Roster) | songs(List<Song>)

@@ -27,7 +27,7 @@ fn read_with(songs_text: Str, piece_size: Size) -> Festival? {
 
 test "pieces of any size give the songs that the whole file does" {
   text = headings.map(heading => song_text(heading)).join("")
-  whole = Festival { roster: choirs.parse(choirs_text), songs: songs.parse(text) }
+  whole = Festival { roster: choirs.parse(choirs_text), songs: song_file.parse(text) }
   for piece_size in 1..200 { expect read_with(text, piece_size) == whole }
 }
 

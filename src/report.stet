@@ -7,8 +7,9 @@ import ./lineup { Audition }
 import ./page { Page, Phrases, put_spaces, put_span }
 import ./program { Obstacle, Program, Refusal, obstacle }
 import ./schedule { Timing }
-import ./songs { Song, clock }
+import ./songs { Song }
 import ./survey { Shortlist, Version, are_versions }
+import ./times { clock }
 
 fn add_spaces(edit text: Text, count: Int) {
   for _ in 0..count { text.push(' ') }

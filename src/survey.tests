@@ -3,6 +3,7 @@ import ./choirs { Range, Roster }
 import ./notes { Note, max_ms }
 import ./samples
 import ./songs { Song }
+import ./song_file
 
 // Returns the best shift for a song of one note.
 fn best_shift(note: Str, allowed: Str) -> Shift? {
@@ -12,7 +13,8 @@ fn best_shift(note: Str, allowed: Str) -> Shift? {
     Small,0,Alto,1,68,68,70,70
     """)
   text = "song:S\nlength:1:00\ntempo:60\nkey:C\nallowed:{allowed}\npart:Alto\nnotes:{note}:1"
-  versions = survey(Festival { roster, songs: songs.parse(text) }, 100_000, (take all) => all)[0]
+  versions =
+    survey(Festival { roster, songs: song_file.parse(text) }, 100_000, (take all) => all)[0]
   versions[try best_key(versions)].shift
 }
 

@@ -1,4 +1,6 @@
 import random
+import unicode
+import ./notes { Note }
 import ./samples
 
 const sample = """
