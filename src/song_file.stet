@@ -65,7 +65,7 @@ fn read_part(block: Block, tempo: Int, seconds: Seconds, edit profile: Profile) 
 
   var ms = 0
   for field in block.fields {
-    if field.kind is not :notes { continue }
+    if field.name is not :notes { continue }
     ms += profile.add_line(field.value, field.onward, tempo, field.line)
     if ms > 1000 * seconds { fail field.mistake("these notes go past the song's length") }
   }
@@ -126,7 +126,7 @@ pub fn parse_some(text: Str) -> List<Song> fails Mistake {
   var seen = List<Required>()
   while at < blocks.size {
     var end = at + 1
-    while end < blocks.size and blocks[end].heading.kind is :part { end += 1 }
+    while end < blocks.size and blocks[end].heading.name is :part { end += 1 }
     song = read_song(blocks[at], blocks[at + 1..end], edit profile, edit seen)
     if not titles.add(input.name_key(song.title)) {
       fail blocks[at].heading.mistake("there's already a song called {song.title}")
