@@ -3,9 +3,8 @@ import cores
 import io
 import ./choirs { Roster }
 import ./festival { Festival }
-import ./input
 import ./song_file
-import ./songs { Required, Song }
+import ./songs { Song }
 
 // A heading is looked for only in this much of a line, so that a piece needn't read any more to see
 // where it starts. One that's missed just stays in the piece before.
@@ -79,7 +78,7 @@ pub fn read_festival(
     return none
   }
 
-  var roster: Roster? = none, all_songs = List<Song>(), titles = Set<Text>()
+  var roster: Roster? = none, all_songs = List<Song>()
   for piece in take (read_pieces(choirs_path, songs_path, piece_size) catch _ { return none }) {
     match take piece {
       :roster(found) => roster = found
@@ -87,12 +86,6 @@ pub fn read_festival(
     }
   }
 
-  var ends = List<Required>()
-  for song in all_songs {
-    if not titles.add(input.name_key(song.title)) or ends.has(song.required) { return none }
-    if song.required.is_first_or_last() { ends.push(song.required) }
-  }
-
-  if all_songs.is_empty() { return none }
+  if all_songs.is_empty() or not song_file.go_together(all_songs) { return none }
   Festival { roster: try roster, songs: all_songs }
 }

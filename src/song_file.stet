@@ -38,15 +38,37 @@ fn read_allowed(allowed: Field, written: Key) -> (List<Shift>, List<Text>) {
   (shifts.sorted(), key_names)
 }
 
-// `seen` has the values that the earlier songs have.
-fn read_required(field: Field, edit seen: List<Required>) -> Required {
+// What the songs so far have taken. No two songs have one title, and only one is first and one
+// last.
+type Taken { titles: Set<Text> = Set(), ends: List<Required> = [] }
+
+// Returns false if it's already taken.
+fn Taken.add_title(edit self, title: Str) -> Bool { @titles.add(input.name_key(title)) }
+
+// Returns false if it's first or last, and already taken.
+fn Taken.add_required(edit self, required: Required) -> Bool {
+  if @ends.has(required) { return false }
+  if required.is_first_or_last() { @ends.push(required) }
+  true
+}
+
+// Returns true if songs that were read separately could have been read together.
+pub fn go_together(songs: [Song]) -> Bool {
+  var taken = Taken {}
+  for song in songs {
+    if not (taken.add_title(song.title) and taken.add_required(song.required)) { return false }
+  }
+
+  true
+}
+
+fn read_required(field: Field, edit taken: Taken) -> Required {
   required = Required.from_name(field.value)
     else fail field.mistake("'{field.value}' isn't yes, first, last or no")
-  if required.is_first_or_last() and seen.has(required) {
+  if not taken.add_required(required) {
     fail field.mistake("another song is already {required.name}")
   }
 
-  seen.push_unique(required)
   required
 }
 
@@ -75,15 +97,10 @@ fn read_part(block: Block, tempo: Int, seconds: Seconds, edit profile: Profile) 
   Part { name, sung_by, needs, notes: sung, ms }
 }
 
-fn read_song(
-  block: Block,
-  part_blocks: [Block],
-  edit profile: Profile,
-  edit seen: List<Required>,
-) -> Song {
+fn read_song(block: Block, part_blocks: [Block], edit profile: Profile, edit taken: Taken) -> Song {
   title = input.read_name(block.heading.value, "song", block.heading.line)
   required = if block.find(:required) is some(field) {
-    read_required(field, edit seen)
+    read_required(field, edit taken)
   } else {
     :no
   }
@@ -122,13 +139,12 @@ fn read_song(
 pub fn parse_some(text: Str) -> List<Song> fails Mistake {
   fields = song_fields.read_fields(text)
   blocks = song_fields.blocks_of(fields)
-  var songs = List<Song>(), titles = Set<Text>(), profile = Profile.new(), at = 0
-  var seen = List<Required>()
+  var songs = List<Song>(), taken = Taken {}, profile = Profile.new(), at = 0
   while at < blocks.size {
     var end = at + 1
     while end < blocks.size and blocks[end].heading.name is :part { end += 1 }
-    song = read_song(blocks[at], blocks[at + 1..end], edit profile, edit seen)
-    if not titles.add(input.name_key(song.title)) {
+    song = read_song(blocks[at], blocks[at + 1..end], edit profile, edit taken)
+    if not taken.add_title(song.title) {
       fail blocks[at].heading.mistake("there's already a song called {song.title}")
     }
 
