@@ -7,7 +7,7 @@ import system
 import ./choirs
 import ./festival { Festival }
 import ./input { Mistake }
-import ./pieces
+import ./parallel_read
 import ./program { Program }
 import ./report
 import ./schedule { Breaks, Timing }
@@ -84,7 +84,7 @@ fn warn(warnings: [Text]) {
 }
 
 fn read_festival(choirs_file: cli.File, songs_file: cli.File) -> Festival {
-  festival = pieces.read_festival(choirs_file.path(), songs_file.path()) else Festival {
+  festival = parallel_read.read_festival(choirs_file.path(), songs_file.path()) else Festival {
     roster: read_file(choirs_file, text => choirs.parse(text)),
     songs: read_file(songs_file, text => song_file.parse(text)),
   }

@@ -11,7 +11,8 @@ import ./survey { Shortlist, Version, is_shortlist }
 // A choir that sings fewer songs than it was promised.
 pub data Shortfall { choir: Size, sings: Int }
 
-// The pieces are in their running order. `is_best` means that no other program is better.
+// A piece is a song in the key that it's sung in, and the pieces are in their running order.
+// `is_best` means that no other program is better.
 pub data Program {
   pieces: List<Version>,
   schedule: Schedule,

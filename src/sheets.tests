@@ -2,7 +2,7 @@ import random { Rng }
 import ./samples
 import ./schedule { Timing }
 
-const pieces_of_names: List<Text> = [
+const name_fragments: List<Text> = [
   "a", "Õie", "12", " ", ",", ";", "\"", "'", "=", "-", "+", "@", "ID", "sep=",
 ]
 
@@ -11,7 +11,7 @@ fn any_name(edit rng: Rng) -> Text {
     return "x".repeat(if rng.chance(0.9) { 3 } else { rng.between(30, 140) })
   }
 
-  rng.sample(pieces_of_names, rng.between(1, 3)).join("")
+  rng.sample(name_fragments, rng.between(1, 3)).join("")
 }
 
 fn any_festival(seed: u64, choir_count: Int) -> Festival {

@@ -1,4 +1,4 @@
-// Reads the two files on all cores, with the songs file cut into pieces between its songs.
+// Reads the two files on all cores, with the songs file cut into chunks between its songs.
 import cores
 import io
 import ./choirs { Roster }
@@ -6,8 +6,8 @@ import ./festival { Festival }
 import ./song_file
 import ./songs { Song }
 
-// A heading is looked for only in this much of a line, so that a piece needn't read any more to see
-// where it starts. One that's missed just stays in the piece before.
+// A heading is looked for only in this much of a line, so that a chunk needn't read any more to see
+// where it starts. One that's missed just stays in the chunk before.
 const heading_size = 32
 
 // Returns where the first "song:" line starts that follows a line ending at or after `from`.
@@ -28,9 +28,9 @@ fn read_up_to(file: io.File, file_size: Size, at: Size, size: Size) -> List<u8> 
   file.read_exact(at, min(size, file_size - at)) else fail Unreadable {}
 }
 
-// Reads the songs whose headings follow a line ending in this range of the file. The first piece
+// Reads the songs whose headings follow a line ending in this range of the file. The first chunk
 // also has whatever comes before them.
-fn read_piece(file: io.File, file_size: Size, start: Size, size: Size) -> List<Song> {
+fn read_chunk(file: io.File, file_size: Size, start: Size, size: Size) -> List<Song> {
   var bytes = read_up_to(file, file_size, start, size + size / 4 + heading_size)
   first = if start == 0 { 0 } else { find_heading(bytes, 0) else return [] }
   if first > size { return [] }
@@ -44,17 +44,21 @@ fn read_piece(file: io.File, file_size: Size, start: Size, size: Size) -> List<S
   song_file.parse_some(bytes[first..(end else bytes.size)].utf8() else fail Unreadable {})
 }
 
-type Piece = roster(Roster) | songs(List<Song>)
+// What one job has read: the whole choirs file, or a chunk of the songs file.
+type Parsed = roster(Roster) | songs(List<Song>)
 
-fn read_pieces(choirs_path: Path, songs_path: Path, piece_size: Size) -> List<Piece> {
-  require piece_size > 0
+fn read_on_all_cores(choirs_path: Path, songs_path: Path, chunk_size: Size) -> List<Parsed> {
+  require chunk_size > 0
 
   file = io.open(songs_path)
   file.fail_if_changed(() => {
     size = file.size()
-    cores.map(List.filled_by(size.ceil_div(piece_size) + 1, job => job), job => {
-      if job == 0 { return Piece.roster(choirs.parse(io.read_text(choirs_path))) }
-      Piece.songs(read_piece(file, size, (job - 1) * piece_size, piece_size))
+    cores.map(List.filled_by(size.ceil_div(chunk_size) + 1, job => job), job => {
+      if job == 0 {
+        return Parsed.roster(choirs.parse(io.read_text(choirs_path)))
+      }
+
+      Parsed.songs(read_chunk(file, size, (job - 1) * chunk_size, chunk_size))
     })
   })
 }
@@ -70,17 +74,19 @@ fn size_of_file(path: Path) -> Int? {
 pub fn read_festival(
   choirs_path: Path,
   songs_path: Path,
-  piece_size: Size = 64 * 1024,
+  chunk_size: Size = 64 * 1024,
 ) -> Festival? {
-  require piece_size > 0
+  require chunk_size > 0
 
-  if size_of_file(choirs_path) is none or (try size_of_file(songs_path)) <= 2 * piece_size {
+  if size_of_file(choirs_path) is none or (try size_of_file(songs_path)) <= 2 * chunk_size {
     return none
   }
 
   var roster: Roster? = none, all_songs = List<Song>()
-  for piece in take (read_pieces(choirs_path, songs_path, piece_size) catch _ { return none }) {
-    match take piece {
+  for parsed in take (read_on_all_cores(choirs_path, songs_path, chunk_size) catch _ {
+    return none
+  }) {
+    match take parsed {
       :roster(found) => roster = found
       :songs(found) => all_songs.append(found)
     }

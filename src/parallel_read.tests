@@ -17,21 +17,21 @@ const headings: List<Text> = [
   "song: E\nrequired: yes",
 ]
 
-fn read_with(songs_text: Str, piece_size: Size) -> Festival? {
-  require piece_size > 0
+fn read_with(songs_text: Str, chunk_size: Size) -> Festival? {
+  require chunk_size > 0
 
   io.save("c", choirs_text)
   io.save("s", songs_text)
-  read_festival("c", "s", piece_size)
+  read_festival("c", "s", chunk_size)
 }
 
-test "pieces of any size give the songs that the whole file does" {
+test "chunks of any size give the songs that the whole file does" {
   text = headings.map(heading => song_text(heading)).join("")
   whole = Festival { roster: choirs.parse(choirs_text), songs: song_file.parse(text) }
-  for piece_size in 1..200 { expect read_with(text, piece_size) == whole }
+  for chunk_size in 1..200 { expect read_with(text, chunk_size) == whole }
 }
 
-test "a mistake in any piece, or between two, is left to be found in the whole file" {
+test "a mistake in any chunk, or between two, is left to be found in the whole file" {
   text = headings.map(heading => song_text(heading)).join("")
   damaged = each(
     text + song_text("song: öö"),
