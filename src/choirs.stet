@@ -8,13 +8,14 @@ import ./simple_csv
 pub data Range { lowest: Pitch, easy_low: Pitch, easy_high: Pitch, highest: Pitch }
   where lowest <= easy_low <= easy_high <= highest
 
-// `choir` and `voice` are positions in the Roster's lists.
-pub data Section { choir: Size, voice: Size, name: Text, singers: Singers, range: Range }
+// `choir` and `kind` are positions in the Roster's lists.
+pub data Section { choir: Size, kind: Size, name: Text, singers: Singers, range: Range }
 
 pub data Choir { name: Text, promised: Size }
 
-// `voices` has the `input.name_key` of each different name of a section, such as "alto".
-pub data Roster { choirs: List<Choir>, voices: List<Text>, sections: List<Section> }
+// Sections are of one kind if their names match. `kinds` has the `input.name_key` of each kind,
+// such as "alto".
+pub data Roster { choirs: List<Choir>, kinds: List<Text>, sections: List<Section> }
 
 // These are the positions of all of the choir's sections, and of no others.
 pub spec fn Roster.has_sections(self, choir: Int, positions: [Size]) -> Bool {
@@ -94,14 +95,14 @@ fn Cells.promise(self, line: Int) -> Size? {
 }
 
 type Builder {
-  roster: Roster = Roster { choirs: [], voices: [], sections: [] },
+  roster: Roster = Roster { choirs: [], kinds: [], sections: [] },
   choir_by_name: Map<Text, Size> = Map(),
-  voice_by_name: Map<Text, Size> = Map(),
-  // Each way that a section's cell has been written, with its name and voice.
+  kind_by_name: Map<Text, Size> = Map(),
+  // Each way that a section's cell has been written, with its name and kind.
   spellings: Map<Text, (Text, Size)> = Map(),
-  // For each choir, a bit for each of the first 64 voices that it has. The Set has any others.
-  first_voices: List<u64> = [],
-  later_voices: Set<(Size, Size)> = Set(),
+  // For each choir, a bit for each of the first 64 kinds that it has. The Set has any others.
+  first_kinds: List<u64> = [],
+  later_kinds: Set<(Size, Size)> = Set(),
 }
 
 // Finds the row's choir, or adds it if this is its first row.
@@ -117,7 +118,7 @@ fn Builder.choir_of(edit self, row: Cells, line: Int) -> Size {
   if choir == @roster.choirs.size {
     promised = promise else fail Mistake { line, message: "{name}'s first row needs its promise" }
     @roster.choirs.push(Choir { name, promised })
-    @first_voices.push(0)
+    @first_kinds.push(0)
   } else if promise is some(songs) and songs != @roster.choirs[choir].promised {
     fail Mistake { line, message: "{name} has a different promise on an earlier row" }
   }
@@ -125,33 +126,33 @@ fn Builder.choir_of(edit self, row: Cells, line: Int) -> Size {
   choir
 }
 
-fn Builder.name_and_voice(edit self, cell: Str, line: Int) -> (Text, Size) {
+fn Builder.name_and_kind(edit self, cell: Str, line: Int) -> (Text, Size) {
   if @spellings.get(cell) is some(known) { return known }
   name = input.read_name(cell, "section", line)
   key = input.name_key(name)
-  voice = @voice_by_name.get_or_insert(key, @roster.voices.size)
-  if voice == @roster.voices.size { @roster.voices.push(key) }
-  @spellings[cell] = (name, voice)
-  (name, voice)
+  kind = @kind_by_name.get_or_insert(key, @roster.kinds.size)
+  if kind == @roster.kinds.size { @roster.kinds.push(key) }
+  @spellings[cell] = (name, kind)
+  (name, kind)
 }
 
-// Returns false if the choir already has the voice.
-fn Builder.add_voice(edit self, choir: Size, voice: Size) -> Bool {
-  if voice >= 64 { return @later_voices.add((choir, voice)) }
-  is_new = (@first_voices[choir] >> voice) & 1 == 0
-  @first_voices[choir] |= u64(1) << voice
+// Returns false if the choir already has the kind.
+fn Builder.add_kind(edit self, choir: Size, kind: Size) -> Bool {
+  if kind >= 64 { return @later_kinds.add((choir, kind)) }
+  is_new = (@first_kinds[choir] >> kind) & 1 == 0
+  @first_kinds[choir] |= u64(1) << kind
   is_new
 }
 
 fn Builder.add(edit self, row: Cells, line: Int) {
   choir = @choir_of(row, line)
-  (name, voice) = @name_and_voice(row.section, line)
-  if not @add_voice(choir, voice) {
+  (name, kind) = @name_and_kind(row.section, line)
+  if not @add_kind(choir, kind) {
     fail Mistake { line, message: "{row.choir} already has a section called {name}" }
   }
 
   singers = input.read_singers(row.singers, line)
-  @roster.sections.push(Section { choir, voice, name, singers, range: row.range(line) })
+  @roster.sections.push(Section { choir, kind, name, singers, range: row.range(line) })
 }
 
 fn read_rows(text: Str) -> Roster {

@@ -12,8 +12,8 @@ test "a choir's rows needn't be together, and names ignore case" {
     header + "Õie,3,Alto,12,F3,A3,C5,E5\nKaja,0,ALTO,7,53,57,72,76\nõie,,Bass,9,E2,G2,A3,D4\n"
   )
   expect roster.choirs == [Choir { name: "Õie", promised: 3 }, Choir { name: "Kaja", promised: 0 }]
-  expect roster.voices == ["alto", "bass"]
-  expect roster.sections.map(s => (s.choir, s.voice, s.singers))
+  expect roster.kinds == ["alto", "bass"]
+  expect roster.sections.map(s => (s.choir, s.kind, s.singers))
     == [(0, 0, 12), (1, 0, 7), (0, 1, 9)]
   expect roster.sections[0].range == Range { lowest: 53, easy_low: 57, easy_high: 72, highest: 76 }
   expect roster.sections[1].range == roster.sections[0].range
@@ -86,9 +86,9 @@ test "a simple file is read as the csv library reads it, even when it's damaged"
 }
 
 test "a repeated section is noticed however many kinds there are" {
-  rows = List.filled_by(70, voice => "A,1,Voice {voice},5,F3,A3,C5,E5\n")
-  expect parse(header + rows.join("")).voices.size == 70
-  voice = each(63, 64)
-  expect mistake_in(header + rows.join("") + rows[voice])
-    == "72: A already has a section called Voice {voice}"
+  rows = List.filled_by(70, kind => "A,1,Voice {kind},5,F3,A3,C5,E5\n")
+  expect parse(header + rows.join("")).kinds.size == 70
+  kind = each(63, 64)
+  expect mistake_in(header + rows.join("") + rows[kind])
+    == "72: A already has a section called Voice {kind}"
 }

@@ -16,9 +16,9 @@ fn are_alike(a: Str, b: Str) -> Bool {
 }
 
 // Returns the first name that the song calls for that's like this one.
-fn first_alike(song: Song, voice: Str) -> Str? {
+fn first_alike(song: Song, kind: Str) -> Str? {
   for part in song.parts {
-    if part.sung_by.first_where(name => are_alike(name, voice)) is some(name) { return name }
+    if part.sung_by.first_where(name => are_alike(name, kind)) is some(name) { return name }
   }
 
   none
@@ -34,12 +34,12 @@ fn Festival.alike_warnings(self) -> List<Text> {
     }
   }
 
-  voices = @roster.voices.filter(voice => first_words.has(voice.cut(' ').0))
+  kinds = @roster.kinds.filter(kind => first_words.has(kind.cut(' ').0))
   for song in @songs {
-    for voice in voices {
-      name = first_alike(song, voice) else continue
-      if not song.parts.any(part => part.calls_for(voice)) {
-        warnings.push("{song.title} calls for '{name}', but not for '{voice}' sections")
+    for kind in kinds {
+      name = first_alike(song, kind) else continue
+      if not song.parts.any(part => part.calls_for(kind)) {
+        warnings.push("{song.title} calls for '{name}', but not for '{kind}' sections")
       }
     }
   }
@@ -61,23 +61,23 @@ fn Festival.name_warnings(self) -> List<Text> {
   }
 
   // If every part is for every section, no spelling matters.
-  if named.all(name => name == songs.any_voice) { return warnings }
+  if named.all(name => name == songs.any_kind) { return warnings }
 
-  for voice in @roster.voices {
-    if named.has(voice) { continue }
-    if named.has(songs.any_voice) {
-      warnings.push("no part names '{voice}' sections, so they only sing parts that are for all")
+  for kind in @roster.kinds {
+    if named.has(kind) { continue }
+    if named.has(songs.any_kind) {
+      warnings.push("no part names '{kind}' sections, so they only sing parts that are for all")
     } else {
-      warnings.push("no part is sung by '{voice}' sections")
+      warnings.push("no part is sung by '{kind}' sections")
     }
   }
 
-  var seen = Set.of(@roster.voices)
+  var seen = Set.of(@roster.kinds)
   for song in @songs {
     for part in song.parts {
-      for voice in part.sung_by {
-        if voice != songs.any_voice and seen.add(voice) {
-          warnings.push("no choir has a '{voice}' section, which {song.title} calls for")
+      for kind in part.sung_by {
+        if kind != songs.any_kind and seen.add(kind) {
+          warnings.push("no choir has a '{kind}' section, which {song.title} calls for")
         }
       }
     }

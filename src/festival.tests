@@ -7,7 +7,7 @@ test "a name gets a warning just when it's in only one of the files" (seed: u64)
   var rng = random.new(seed)
   var festival = samples.any_festival(edit rng, choir_count: 3, song_count: rng.between(1, 3))
   names: List<Text> = ["high", "middle", "low", "hihg", "lwo"]
-  festival.roster.voices = rng.sample(names, 3)
+  festival.roster.kinds = rng.sample(names, 3)
 
   var in_songs = Set<Text>()
   for edit song in festival.songs {
@@ -21,7 +21,7 @@ test "a name gets a warning just when it's in only one of the files" (seed: u64)
   // If the songs name no section at all, then no spelling matters.
   warnings = festival.warnings()
   lone = names.filter(
-    name => not in_songs.is_empty() and in_songs.has(name) != festival.roster.voices.has(name)
+    name => not in_songs.is_empty() and in_songs.has(name) != festival.roster.kinds.has(name)
   )
   expect names.filter(name => warnings.any(warning => warning.contains("'{name}'"))) == lone
   expect warnings.size == lone.size
@@ -42,7 +42,7 @@ test "a section that a song passes over gets a warning just when it calls for a 
   names: List<Text> = [
     "alt", "alt 1", "alt 12", "alt 1 b", "alt 2", "alto", "alt1", "1 alt", "a1", "öö", "öö ö",
   ]
-  festival.roster.voices = rng.sample(names, rng.between(3, names.size))
+  festival.roster.kinds = rng.sample(names, rng.between(3, names.size))
 
   var alike = List<Text>(), unfinished = List<Text>()
   for edit song in festival.songs {
@@ -52,10 +52,10 @@ test "a section that a song passes over gets a warning just when it calls for a 
       called.extend(part.sung_by)
     }
 
-    for voice in festival.roster.voices {
-      if called.has(voice) or called.has("*") { continue }
-      name = called.first_where(name => plain_alike(name, voice)) else continue
-      alike.push("{song.title} calls for '{name}', but not for '{voice}' sections")
+    for kind in festival.roster.kinds {
+      if called.has(kind) or called.has("*") { continue }
+      name = called.first_where(name => plain_alike(name, kind)) else continue
+      alike.push("{song.title} calls for '{name}', but not for '{kind}' sections")
     }
 
     if rng.chance(0.3) {
@@ -135,8 +135,8 @@ test "the spaces between words never change which choir or section a name means"
   )
   text = "choir,promised,section,singers,lowest,easy_low,easy_high,highest\n{rows.join("")}"
   roster = choirs.parse(text)
-  expect roster.sections.map(section => (section.choir, section.voice)) == [(0, 0), (1, 0), (0, 1)]
-  expect roster.voices == ["alto 1", "alto1"]
+  expect roster.sections.map(section => (section.choir, section.kind)) == [(0, 0), (1, 0), (0, 1)]
+  expect roster.kinds == ["alto 1", "alto1"]
   expect rows[0].starts_with("{roster.choirs[0].name},1,{roster.sections[0].name},")
 
   again = any_spacing(edit rng, "Võru_Noorte_Koor,,Alto_1,5,F3,A3,C5,E5")

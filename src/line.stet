@@ -15,7 +15,7 @@ pub type Line {
   // The keys in which the part stays at or above each pitch, and at or below it.
   stays_above: [Keys; pitch_count] = [0; pitch_count],
   stays_below: [Keys; pitch_count] = [0; pitch_count],
-  // The keys in which the strain is allowed, for each band of the voices that the part calls for.
+  // The keys in which the strain is allowed, for each band of the kinds that the part calls for.
   bearable: List<Keys>,
 }
 
@@ -185,7 +185,7 @@ inline fn Line.weigh(edit self, bands: [u16], stage: Stage, most: Int, curve: Pr
   }
 }
 
-// `called` has the parts that call for each voice.
+// `called` has the parts that call for each kind.
 inline fn Line.prepare(
   edit self,
   song: Song,
@@ -209,15 +209,15 @@ inline fn Line.prepare(
   // allow(slow-guard): it adds one pass over the notes, and the curve takes several.
   curve = Curve.of(song.parts[part].notes, top)
   @load(curve, most)
-  for voice, parts in called {
-    invariant every v in 0..voice {
+  for kind, parts in called {
+    invariant every v in 0..kind {
       if called[v].has(part) {
-        every band in stage.voices[v].bands { @bears(band, stage, most) }
+        every band in stage.kinds[v].bands { @bears(band, stage, most) }
       }
     }
 
     if parts.has(part) {
-      @weigh(stage.voices[voice].bands, stage, most, proof_only(curve))
+      @weigh(stage.kinds[kind].bands, stage, most, proof_only(curve))
     }
   }
 
@@ -251,7 +251,7 @@ proof fn lane_is_plain(
   unfold scene.can_take(member.section, part, lane)
 }
 
-// Returns a line for each part. `called` has the parts that call for each voice.
+// Returns a line for each part. `called` has the parts that call for each kind.
 pub inline fn lines_of(
   song: Song,
   top: Shift,

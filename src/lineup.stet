@@ -48,13 +48,13 @@ pub spec fn Lineup.is_sound(self, casting: Casting) -> Bool {
     and every part, voices in @voices { voices == casting.singers_on(part, @parts()) }
 }
 
-// These are the parts that call for the voice, in order, and no others.
-pub spec fn are_parts_for(parts: [Size], voice: Int, song: Song, roster: Roster) -> Bool {
+// These are the parts that call for the kind, in order, and no others.
+pub spec fn are_parts_for(parts: [Size], kind: Int, song: Song, roster: Roster) -> Bool {
   (every p in parts {
-    p < song.parts.size and is_sung_by(song.parts[p], roster, voice)
+    p < song.parts.size and is_sung_by(song.parts[p], roster, kind)
   })
     and (every p, part in song.parts {
-      if is_sung_by(part, roster, voice) { parts.has(p) }
+      if is_sung_by(part, roster, kind) { parts.has(p) }
     })
     and every j in 0..parts.size {
       every i in 0..j { parts[i] < parts[j] }
@@ -62,29 +62,29 @@ pub spec fn are_parts_for(parts: [Size], voice: Int, song: Song, roster: Roster)
 }
 
 pub spec fn are_called(called: [[Size]], song: Song, roster: Roster) -> Bool {
-  called.size == roster.voices.size
-    and every voice, parts in called { are_parts_for(parts, voice, song, roster) }
+  called.size == roster.kinds.size
+    and every kind, parts in called { are_parts_for(parts, kind, song, roster) }
 }
 
-fn parts_for(voice: Size, song: Song, roster: Roster) -> List<Size> {
-  require voice < roster.voices.size
-  claim are_parts_for(result, voice, song, roster)
+fn parts_for(kind: Size, song: Song, roster: Roster) -> List<Size> {
+  require kind < roster.kinds.size
+  claim are_parts_for(result, kind, song, roster)
 
   var parts = List<Size>()
   for p, part in song.parts {
-    if part.calls_for(roster.voices[voice]) { parts.push(p) }
+    if part.calls_for(roster.kinds[kind]) { parts.push(p) }
   }
 
   parts
 }
 
-// For each of the roster's voices, returns the parts that call for it.
-pub fn parts_by_voice(song: Song, roster: Roster) -> List<List<Size>> {
+// For each of the roster's kinds of section, returns the parts that call for it.
+pub fn parts_by_kind(song: Song, roster: Roster) -> List<List<Size>> {
   claim are_called(result, song, roster)
 
   var called = List<List<Size>>()
-  called.reserve(roster.voices.size)
-  for voice in 0..roster.voices.size { called.push(parts_for(voice, song, roster)) }
+  called.reserve(roster.kinds.size)
+  for kind in 0..roster.kinds.size { called.push(parts_for(kind, song, roster)) }
   called
 }
 
@@ -115,7 +115,7 @@ pub fn Audition.new(song: Song, shift: Shift, roster: Roster, max_strain: Int) -
     curves.push(Curve.of(part.notes, shift))
   }
 
-  Audition { song, roster, shift, max_strain, curves, called: parts_by_voice(song, roster) }
+  Audition { song, roster, shift, max_strain, curves, called: parts_by_kind(song, roster) }
 }
 
 // Returns the parts that call for a section.
@@ -128,7 +128,7 @@ inline fn Audition.parts_of(self, s: Size) -> [Size] {
 
   claim result.is_empty() == not @casting().is_called(s)
 
-  @called[@roster.sections[s].voice]
+  @called[@roster.sections[s].kind]
 }
 
 // Returns a section's strain on a part that calls for it, or none if that's out of its reach.

@@ -7,7 +7,7 @@ import ./line { lines_of, most_strain, are_lines, Line }
 import ./lineup { are_called }
 import ./pitch { Shift, max_shift }
 import ./roll_call { who_sings }
-import ./scene { Keys, Row, Scene, has_its_voices_parts, due_if_choir_sings }
+import ./scene { Keys, Row, Scene, has_its_kinds_parts, due_if_choir_sings }
 import ./songs { Song }
 import ./stage { Member, Stage, has_section }
 import ./strain { key_span }
@@ -19,39 +19,39 @@ pub type Rehearsal { tally: Tally, pub readonly scene: ProofOnly<Scene> }
     every s: Size { @tally.ledger.is_seated(s, lane) == @scene.is_due(s, lane) }
   }
 
-// Each voice that has a choice is in one group, whose voices are all called for the same two parts.
-spec fn are_pairs(pairs: [[Size]], called: [[Size]], voice_count: Int) -> Bool {
-  0 <= voice_count <= called.size
-    and (every voices in pairs {
-      voices.size > 0 and every voice in voices {
-        voice < voice_count and called[voice].size == 2 and called.get(voices[0]) == called[voice]
+// Each kind that has a choice is in one group, whose kinds are all called for the same two parts.
+spec fn are_pairs(pairs: [[Size]], called: [[Size]], kind_count: Int) -> Bool {
+  0 <= kind_count <= called.size
+    and (every kinds in pairs {
+      kinds.size > 0 and every kind in kinds {
+        kind < kind_count and called[kind].size == 2 and called.get(kinds[0]) == called[kind]
       }
     })
-    and (every voice in 0..voice_count {
-      called[voice].size < 2 or any voices in pairs { voices.has(voice) }
+    and (every kind in 0..kind_count {
+      called[kind].size < 2 or any kinds in pairs { kinds.has(kind) }
     })
     and every j in 0..pairs.size {
       every i in 0..j {
-        every voice in pairs[i] { not pairs[j].has(voice) }
+        every kind in pairs[i] { not pairs[j].has(kind) }
       }
     }
 }
 
-// Returns the voices that have a choice, grouped by their two parts. Returns none if any has more
+// Returns the kinds that have a choice, grouped by their two parts. Returns none if any has more
 // than two, or if two groups have a part in common.
 fn pairs_of(called: [List<Size>]) -> List<List<Size>>? {
   claim if result is some(pairs) { are_pairs(pairs, called, called.size) }
 
   var pairs = List<List<Size>>()
-  for voice, parts in called {
-    invariant are_pairs(pairs, called, voice)
+  for kind, parts in called {
+    invariant are_pairs(pairs, called, kind)
 
     if parts.size < 2 { continue }
     if parts.size > 2 { return none }
-    match pairs.find_where(voices => called[voices[0]].any(part => parts.has(part))) {
-      some(at) if called[pairs[at][0]] == parts => pairs[at].push(voice)
+    match pairs.find_where(kinds => called[kinds[0]].any(part => parts.has(part))) {
+      some(at) if called[pairs[at][0]] == parts => pairs[at].push(kind)
       some(_) => return none
-      none => pairs.push([voice])
+      none => pairs.push([kind])
     }
   }
 
@@ -67,29 +67,29 @@ spec fn seats_go_to(ledger: Ledger, scene: Scene, has_turn: fn(Size, Int) -> Boo
   }
 }
 
-spec fn voice_of(section: Int, scene: Scene) -> Int {
-  scene.stage.roster.sections.get(section)?.voice else -1
+spec fn kind_of(section: Int, scene: Scene) -> Int {
+  scene.stage.roster.sections.get(section)?.kind else -1
 }
 
 spec fn part_count(section: Int, called: [[Size]], scene: Scene) -> Int {
-  called.get(voice_of(section, scene))?.size else 0
+  called.get(kind_of(section, scene))?.size else 0
 }
 
 spec fn is_set_for(stage: Stage, called: [[Size]], lines: [Line], scene: Scene) -> Bool {
   scene.stage == stage and are_lines(lines, scene) and are_called(called, scene.song, stage.roster)
 }
 
-// A list of all of some voices' members has just the sections of those voices.
-proof fn lists_voices(
+// A list of all of some kinds' members has just the sections of those kinds.
+proof fn lists_kinds(
   members: [Member],
-  voices: [Int],
+  kinds: [Int],
   parts: [Size],
   called: [[Size]],
   scene: Scene,
 ) {
-  require scene.stage.lists(members, voices), are_called(called, scene.song, scene.stage.roster)
-  require every voice in voices { called.get(voice) == parts }
-  claim every s: Size { has_section(members, s) == voices.has(voice_of(s, scene)) }
+  require scene.stage.lists(members, kinds), are_called(called, scene.song, scene.stage.roster)
+  require every kind in kinds { called.get(kind) == parts }
+  claim every s: Size { has_section(members, s) == kinds.has(kind_of(s, scene)) }
   claim every member in members { scene.has_parts(member, parts) }
 }
 
@@ -118,15 +118,15 @@ simd fn seat_one_by_one(
   proved require tally.adds_up(scene) and tally.ledger == Ledger.empty(scene)
   claim tally.adds_up(scene) and seats_go_to(tally.ledger, scene, (_, _) => true)
 
-  for voice, parts in called {
+  for kind, parts in called {
     invariant seats_go_to(
       tally.ledger,
       scene,
-      (s, lane) => 0 <= voice_of(s, scene) < voice and not scene.has_choice(s, lane),
+      (s, lane) => 0 <= kind_of(s, scene) < kind and not scene.has_choice(s, lane),
     )
 
-    proof lists_voices(stage.voices[voice].members, [voice], parts, called, scene)
-    tally.seat_bound(stage.voices[voice].members, parts, lines, scene)
+    proof lists_kinds(stage.kinds[kind].members, [kind], parts, called, scene)
+    tally.seat_bound(stage.kinds[kind].members, parts, lines, scene)
   }
 
   proof due_has_parts(called, scene)
@@ -137,13 +137,13 @@ simd fn seat_one_by_one(
       (s, lane) => not scene.has_choice(s, lane) or has_section(stage.members[..at], s),
     )
 
-    proof has_its_voices_parts(scene, member, called)
+    proof has_its_kinds_parts(scene, member, called)
     prove not has_section(stage.members[..at], member.section)
-    tally.seat_free(member, called[stage.voice_of[at]], lines, scene)
+    tally.seat_free(member, called[stage.kind_of[at]], lines, scene)
   }
 }
 
-// Does the same more quickly, by seating the voices that have one part, and then each pair's.
+// Does the same more quickly, by seating the kinds that have one part, and then each pair's.
 fn seat_in_pairs(
   edit tally: Tally,
   pairs: [List<Size>],
@@ -157,43 +157,43 @@ fn seat_in_pairs(
   claim tally.adds_up(scene) and seats_go_to(tally.ledger, scene, (_, _) => true)
 
   proof due_has_parts(called, scene)
-  for voice, parts in called {
+  for kind, parts in called {
     invariant seats_go_to(
       tally.ledger,
       scene,
-      (s, _) => voice_of(s, scene) < voice and part_count(s, called, scene) == 1,
+      (s, _) => kind_of(s, scene) < kind and part_count(s, called, scene) == 1,
     )
 
-    proof lists_voices(stage.voices[voice].members, [voice], parts, called, scene)
+    proof lists_kinds(stage.kinds[kind].members, [kind], parts, called, scene)
     if parts.size == 1 {
-      tally.seat_bound(stage.voices[voice].members, parts, lines, scene)
+      tally.seat_bound(stage.kinds[kind].members, parts, lines, scene)
     }
   }
 
-  for at, voices in pairs {
+  for at, kinds in pairs {
     invariant tally.adds_up(scene)
     invariant seats_go_to(
       tally.ledger,
       scene,
       (s, _) => part_count(s, called, scene) == 1
-        or any i in 0..at { pairs[i].has(voice_of(s, scene)) },
+        or any i in 0..at { pairs[i].has(kind_of(s, scene)) },
     )
 
-    parts = called[voices[0]]
+    parts = called[kinds[0]]
     (a, b) = (parts[0], parts[1])
     prove parts == [a, b] and a != b
-    if voices is [voice] {
-      proof lists_voices(stage.voices[voice].members, [voice], [a, b], called, scene)
-      tally.divide(stage.voices[voice].members, a, b, lines, scene)
+    if kinds is [kind] {
+      proof lists_kinds(stage.kinds[kind].members, [kind], [a, b], called, scene)
+      tally.divide(stage.kinds[kind].members, a, b, lines, scene)
     } else {
-      members = stage.members_of(voices)
-      proof lists_voices(members, voices, [a, b], called, scene)
+      members = stage.members_of(kinds)
+      proof lists_kinds(members, kinds, [a, b], called, scene)
       tally.divide(members, a, b, lines, scene)
     }
   }
 }
 
-// `top` is the first lane's shift, and `called` has the parts that call for each voice. Returns
+// `top` is the first lane's shift, and `called` has the parts that call for each kind. Returns
 // none if a section might be given a score that's too large for a lane.
 pub simd fn Rehearsal.of(
   song: Song,

@@ -3,7 +3,7 @@ import masks
 import ./bits { Block, holds }
 import ./line { Line, are_lines, choices }
 import ./lineup { are_called }
-import ./scene { Keys, Scene, has_its_voices_parts, same_in_lane }
+import ./scene { Keys, Scene, has_its_kinds_parts, same_in_lane }
 import ./stage { Member, Stage }
 import ./strain { key_span }
 
@@ -132,18 +132,18 @@ pub simd fn who_sings(
   claim is_roll_call(result, scene)
 
   var marks = List.filled(stage.choir_count.round_up(64), u32(0))
-  for voice, parts in called {
+  for kind, parts in called {
     invariant marks.size % 64 == 0 and every choir, mark in marks { is_earned(mark, choir, scene) }
     invariant every s, section in stage.roster.sections {
-      if section.voice < voice and called[section.voice].size > 0 { is_marked(marks, s, scene) }
+      if section.kind < kind and called[section.kind].size > 0 { is_marked(marks, s, scene) }
     }
 
-    members = stage.voices[voice].members
+    members = stage.kinds[kind].members
     prove every member in members { scene.has_parts(member, parts) } by {
-      has_its_voices_parts(scene, member, called)
+      has_its_kinds_parts(scene, member, called)
     }
 
-    // Most voices have one part or two, and for those the loop over the parts is unrolled.
+    // Most kinds have one part or two, and for those the loop over the parts is unrolled.
     match parts {
       [] => {}
       [part] => mark_choirs(edit marks, members, [part], lines, scene)

@@ -7,18 +7,18 @@ import ./strain { is_within_limits, plain_strain }
 // One song in one key, for these choirs. Sections, choirs and parts are named by their positions.
 pub spec data Casting { song: Song, shift: Int, roster: Roster, max_strain: Int }
 
-// The part's `sung by` covers this one of the roster's voices.
-pub spec fn is_sung_by(part: Part, roster: Roster, voice: Int) -> Bool {
+// The part's `sung by` covers this one of the roster's kinds of section.
+pub spec fn is_sung_by(part: Part, roster: Roster, kind: Int) -> Bool {
   opaque
 
-  0 <= voice < roster.voices.size
-    and any name in part.sung_by { name == roster.voices[voice] or name == "*" }
+  0 <= kind < roster.kinds.size
+    and any name in part.sung_by { name == roster.kinds[kind] or name == "*" }
 }
 
 pub spec fn Casting.is_named(self, section: Int, part: Int) -> Bool {
   0 <= section < @roster.sections.size
     and 0 <= part < @song.parts.size
-    and is_sung_by(@song.parts[part], @roster, @roster.sections[section].voice)
+    and is_sung_by(@song.parts[part], @roster, @roster.sections[section].kind)
 }
 
 // The part names the section, and has no note outside its limits.

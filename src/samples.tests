@@ -20,8 +20,8 @@ pub fn plain_strain(notes: [Note], shift: Int, range: Range) -> Int? {
   total
 }
 
-pub fn plain_calls(part: Part, voice: Text) -> Bool {
-  part.sung_by.has(voice) or part.sung_by.has("*")
+pub fn plain_calls(part: Part, kind: Text) -> Bool {
+  part.sung_by.has(kind) or part.sung_by.has("*")
 }
 
 pub fn plain_choir_sings(
@@ -34,7 +34,7 @@ pub fn plain_choir_sings(
   var is_called = false
   for section in roster.sections {
     if section.choir != choir { continue }
-    parts = song.parts.filter(part => plain_calls(part, roster.voices[section.voice]))
+    parts = song.parts.filter(part => plain_calls(part, roster.kinds[section.kind]))
     if parts.is_empty() { continue }
     is_called = true
     strains = parts.filter_map(part => plain_strain(part.notes, shift, section.range))
@@ -82,7 +82,7 @@ pub fn spell_keys(edit rng: Rng, edit song: Song) {
   song.key_names = rng.sample(names, rng.between(1, names.size))
 }
 
-const voices: List<Text> = ["high", "middle", "low"]
+const kinds: List<Text> = ["high", "middle", "low"]
 
 // Ranges and notes stay near middle C, so that they often meet at their ends.
 fn any_range(edit rng: Rng) -> Range {
@@ -91,15 +91,15 @@ fn any_range(edit rng: Rng) -> Range {
 }
 
 pub fn any_roster(edit rng: Rng, choir_count: Int) -> Roster {
-  var roster = Roster { choirs: [], voices, sections: [] }
+  var roster = Roster { choirs: [], kinds, sections: [] }
   for choir in 0..choir_count {
     roster.choirs.push(Choir { name: "Choir {choir}", promised: rng.below(4) })
-    for voice in rng.sample([0, 1, 2], rng.between(1, 3)) {
+    for kind in rng.sample([0, 1, 2], rng.between(1, 3)) {
       singers = rng.between(1, 9)
       roster.sections.push(Section {
         choir,
-        voice,
-        name: voices[voice],
+        kind,
+        name: kinds[kind],
         singers,
         range: any_range(edit rng),
       })
@@ -117,7 +117,7 @@ pub fn any_song(edit rng: Rng, title: Str, max_parts: Int, max_keys: Int) -> Son
       notes.push(Note { pitch: rng.between(55, 65), ms: 500 * rng.between(1, 4) })
     }
 
-    sung_by = rng.sample(voices, rng.between(1, 3))
+    sung_by = rng.sample(kinds, rng.between(1, 3))
     parts.push(Part { name: "Part {part}", sung_by, needs: 1, notes, ms: 0 })
   }
 
@@ -141,7 +141,7 @@ pub fn any_festival(edit rng: Rng, choir_count: Int, song_count: Int) -> Festiva
 
 // Each choir has one section, of a narrow range, so each key of a song suits different choirs.
 pub fn any_rival_festival(edit rng: Rng, choir_count: Int, song_count: Int) -> Festival {
-  var roster = Roster { choirs: [], voices: voices[..1], sections: [] }
+  var roster = Roster { choirs: [], kinds: kinds[..1], sections: [] }
   for choir in 0..choir_count {
     roster.choirs.push(Choir { name: "Choir {choir}", promised: rng.below(4) })
     lowest = 56 + choir % 5
@@ -153,7 +153,7 @@ pub fn any_rival_festival(edit rng: Rng, choir_count: Int, song_count: Int) -> F
     }
 
     singers = rng.between(1, 9)
-    roster.sections.push(Section { choir, voice: 0, name: voices[0], singers, range })
+    roster.sections.push(Section { choir, kind: 0, name: kinds[0], singers, range })
   }
 
   var songs = List<Song>()
@@ -161,7 +161,7 @@ pub fn any_rival_festival(edit rng: Rng, choir_count: Int, song_count: Int) -> F
     var song = any_song(edit rng, "Song {at}", max_parts: 1, max_keys: 1)
     all_shifts: List<Shift> = [-2, -1, 0, 1, 2]
     song.shifts = rng.sample(all_shifts, rng.between(2, 3)).sorted()
-    song.parts[0].sung_by = roster.voices
+    song.parts[0].sung_by = roster.kinds
     song.parts[0].notes = [
       Note { pitch: 58, ms: 500 },
       Note { pitch: rng.between(61, 63), ms: 500 },
@@ -227,17 +227,17 @@ pub fn any_extreme_festival(edit rng: Rng, choir_count: Int) -> Festival {
   (width, most_singers) = ([6, 20, 127][rng.below(3)], [3, 1000, 1_000_000][rng.below(3)])
   longest = [2, 2000, max_ms / 3][rng.below(3)]
 
-  var roster = Roster { choirs: [], voices: voices + ["other"], sections: [] }
+  var roster = Roster { choirs: [], kinds: kinds + ["other"], sections: [] }
   for choir in 0..choir_count {
     roster.choirs.push(Choir { name: "Choir {choir}", promised: rng.below(2) })
-    for voice in rng.sample([0, 1, 2, 3], rng.between(1, 2)) {
+    for kind in rng.sample([0, 1, 2, 3], rng.between(1, 2)) {
       var ends = List<Pitch>()
       for _ in 0..4 { ends.push(pitch_near(edit rng, center, width)) }
       ends.sort()
       roster.sections.push(Section {
         choir,
-        voice,
-        name: roster.voices[voice],
+        kind,
+        name: roster.kinds[kind],
         singers: rng.between(1, most_singers),
         range: Range { lowest: ends[0], easy_low: ends[1], easy_high: ends[2], highest: ends[3] },
       })
@@ -248,7 +248,7 @@ pub fn any_extreme_festival(edit rng: Rng, choir_count: Int) -> Festival {
 
   var song = any_song(edit rng, "Song", max_parts: 5, max_keys: 1)
   for edit part in song.parts {
-    part.sung_by = if rng.chance(0.1) { ["*"] } else { rng.sample(voices, rng.between(1, 2)) }
+    part.sung_by = if rng.chance(0.1) { ["*"] } else { rng.sample(kinds, rng.between(1, 2)) }
     part.needs = rng.between(1, min(most_singers * choir_count / 8 + 1, 1_000_000))
     for edit note in part.notes {
       note = Note { pitch: pitch_near(edit rng, written, 2), ms: rng.between(1, longest) }

@@ -107,9 +107,9 @@ pub spec fn Scene.has_parts(self, member: Member, parts: [Size]) -> Bool {
     }
 }
 
-pub proof fn has_its_voices_parts(scene: Scene, member: Member, called: [[Size]]) {
+pub proof fn has_its_kinds_parts(scene: Scene, member: Member, called: [[Size]]) {
   require scene.stage.knows(member), are_called(called, scene.song, scene.stage.roster)
-  claim scene.has_parts(member, called[member.voice(scene.stage.roster)])
+  claim scene.has_parts(member, called[member.kind(scene.stage.roster)])
 }
 
 // Who's called for doesn't depend on the key.

@@ -80,7 +80,7 @@ fn read_part(block: Block, tempo: Int, seconds: Seconds, edit profile: Profile) 
   if block.find(:sung_by) is some(field) {
     sung_by = field.value.split(',')
       .list()
-      .map(voice => input.name_key(input.read_name(voice, "section", field.line)))
+      .map(kind => input.name_key(input.read_name(kind, "section", field.line)))
   }
 
   if block.find(:needs) is some(field) { needs = input.read_singers(field.value, field.line) }

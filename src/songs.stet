@@ -56,8 +56,8 @@ pub fn Song.unfinished_part(self) -> Size? {
 }
 
 // In `sung_by`, this stands for every section.
-pub const any_voice = "*"
+pub const any_kind = "*"
 
-pub fn Part.calls_for(self, voice: Str) -> Bool {
-  @sung_by.any(name => name == voice or name == any_voice)
+pub fn Part.calls_for(self, kind: Str) -> Bool {
+  @sung_by.any(name => name == kind or name == any_kind)
 }

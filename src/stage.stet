@@ -29,9 +29,7 @@ pub spec fn Member.is_from(self, roster: Roster) -> Bool {
     and @highest == section.range.highest
 }
 
-pub spec fn Member.voice(self, roster: Roster) -> Int {
-  roster.sections.get(@section)?.voice else -1
-}
+pub spec fn Member.kind(self, roster: Roster) -> Int { roster.sections.get(@section)?.kind else -1 }
 
 pub spec fn are_distinct(members: [Member]) -> Bool {
   every j in 0..members.size {
@@ -43,18 +41,18 @@ pub spec fn has_section(members: [Member], section: Int) -> Bool {
   any member in members { member.section == section }
 }
 
-// The sections of one of the roster's voices, and the bands that they have.
-pub data Voice { members: List<Member> = [], bands: List<u16> = [] }
+// The sections of one of the roster's kinds, and the bands that they have.
+pub data Kind { members: List<Member> = [], bands: List<u16> = [] }
 
 // Members are in the order in which those that have a choice are seated, which is largest first.
 pub type Stage {
   pub readonly roster: ProofOnly<Roster>,
-  pub readonly voices: List<Voice>,
+  pub readonly kinds: List<Kind>,
   pub readonly bands: List<Band>,
   // The most semitones that any section can go outside its easy range.
   pub readonly widest_margin: Int,
   pub readonly members: List<Member>,
-  pub readonly voice_of: List<u32>,
+  pub readonly kind_of: List<u32>,
   pub readonly choir_count: Size,
 }
   claim @is_sound()
@@ -62,47 +60,47 @@ pub type Stage {
 // The singers of a stage can be counted in 32 bits.
 pub const max_singers = 1 << 30
 
-// The member has its section's numbers, and its band is among its voice's.
+// The member has its section's numbers, and its band is among its kind's.
 pub spec fn Stage.knows(self, member: Member) -> Bool {
   member.is_from(@roster)
     and @bands.get(member.band) == member.easy
-    and @voices.get(member.voice(@roster)) is some(voice)
-    and voice.bands.has(member.band)
+    and @kinds.get(member.kind(@roster)) is some(kind)
+    and kind.bands.has(member.band)
 }
 
-// The members are all the sections of these voices, once each.
-pub spec fn Stage.lists(self, members: [Member], voices: [Int]) -> Bool {
-  (every member in members { @knows(member) and voices.has(member.voice(@roster)) })
+// The members are all the sections of these kinds, once each.
+pub spec fn Stage.lists(self, members: [Member], kinds: [Int]) -> Bool {
+  (every member in members { @knows(member) and kinds.has(member.kind(@roster)) })
     and are_distinct(members)
     and every s, section in @roster.sections {
-      if voices.has(section.voice) { has_section(members, s) }
+      if kinds.has(section.kind) { has_section(members, s) }
     }
 }
 
 pub spec fn Stage.is_sound(self) -> Bool {
   @roster.sections.sum(section => section.singers) <= max_singers
-    and @voices.size == @roster.voices.size
-    and (every v, voice in @voices { @lists(voice.members, [v]) })
-    and @voice_of.size == @members.size
-    and (every at, member in @members { @knows(member) and @voice_of[at] == member.voice(@roster) })
+    and @kinds.size == @roster.kinds.size
+    and (every v, kind in @kinds { @lists(kind.members, [v]) })
+    and @kind_of.size == @members.size
+    and (every at, member in @members { @knows(member) and @kind_of[at] == member.kind(@roster) })
     and are_distinct(@members)
     and every s, section in @roster.sections {
       has_section(@members, s)
-        and section.voice < @voices.size
+        and section.kind < @kinds.size
         and section.range.easy_low - section.range.lowest <= @widest_margin
         and section.range.highest - section.range.easy_high <= @widest_margin
     }
 }
 
-// Returns the sections as members, largest first, with their voices and their different bands.
+// Returns the sections as members, largest first, with their kinds and their different bands.
 fn line_up(roster: Roster) -> (List<Member>, List<u32>, List<Band>) {
   spec members = result.0
-  spec voice_of = result.1
+  spec kind_of = result.1
   spec bands = result.2
-  claim voice_of.size == members.size and are_distinct(members)
+  claim kind_of.size == members.size and are_distinct(members)
   claim every at, member in members {
     member.is_from(roster)
-      and voice_of[at] == member.voice(roster)
+      and kind_of[at] == member.kind(roster)
       and bands.get(member.band) == member.easy
   }
 
@@ -111,16 +109,16 @@ fn line_up(roster: Roster) -> (List<Member>, List<u32>, List<Band>) {
   var order = List.filled_by(roster.sections.size, at => u32(at))
   order.sort_by_int(at => -roster.sections[at].singers)
 
-  var lined_up = List<Member>(), voices = List<u32>(), easy_ranges = List<Band>()
+  var lined_up = List<Member>(), kinds = List<u32>(), easy_ranges = List<Band>()
   var band_after = List.filled(pitch_count * pitch_count, u16(0))
   lined_up.reserve(order.size)
-  voices.reserve(order.size)
+  kinds.reserve(order.size)
   for done, at in order {
-    invariant lined_up.size == done and voices.size == done
+    invariant lined_up.size == done and kinds.size == done
     invariant every i, member in lined_up {
       member.section == order[i]
         and member.is_from(roster)
-        and voices[i] == member.voice(roster)
+        and kinds[i] == member.kind(roster)
         and easy_ranges.get(member.band) == member.easy
     }
 
@@ -149,38 +147,38 @@ fn line_up(roster: Roster) -> (List<Member>, List<u32>, List<Band>) {
       section: proof_only(at),
     })
 
-    voices.push(u32(section.voice))
+    kinds.push(u32(section.kind))
   }
 
-  (lined_up, voices, easy_ranges)
+  (lined_up, kinds, easy_ranges)
 }
 
-// Returns each voice's members, in order.
-fn split_by_voice(members: [Member], voice_of: [u32], voice_count: Size) -> List<Voice> {
-  proved require voice_of.size == members.size and are_distinct(members)
-  claim result.size == voice_count
+// Returns each kind's members, in order.
+fn split_by_kind(members: [Member], kind_of: [u32], kind_count: Size) -> List<Kind> {
+  proved require kind_of.size == members.size and are_distinct(members)
+  claim result.size == kind_count
   claim every at, member in members {
-    voice_of[at] < voice_count and result[voice_of[at]].members.has(member)
+    kind_of[at] < kind_count and result[kind_of[at]].members.has(member)
   }
 
-  claim every v, voice in result {
-    are_distinct(voice.members) and every own in voice.members {
-      any at, member in members { member == own and voice_of[at] == v }
+  claim every v, kind in result {
+    are_distinct(kind.members) and every own in kind.members {
+      any at, member in members { member == own and kind_of[at] == v }
     }
   }
 
-  var voices = List.filled(voice_count, Voice {})
+  var kinds = List.filled(kind_count, Kind {})
   for at, member in members {
-    invariant every v, voice in voices {
-      every own in voice.members {
-        any i in 0..at { members[i] == own and voice_of[i] == v }
+    invariant every v, kind in kinds {
+      every own in kind.members {
+        any i in 0..at { members[i] == own and kind_of[i] == v }
       }
     }
 
-    voices[voice_of[at]].members.push(member)
+    kinds[kind_of[at]].members.push(member)
   }
 
-  voices
+  kinds
 }
 
 // Returns the members' bands, once each. `is_listed` has a false for each band, before and after.
@@ -210,11 +208,11 @@ pub fn Stage.of(roster: Roster) -> Stage? {
   claim if result is some(stage) { stage.roster == roster }
 
   if roster.sections.sum(section => Int(section.singers)) > max_singers { return none }
-  (members, voice_of, bands) = line_up(roster)
-  var voices = split_by_voice(members, voice_of, roster.voices.size)
+  (members, kind_of, bands) = line_up(roster)
+  var kinds = split_by_kind(members, kind_of, roster.kinds.size)
   var is_listed = List.filled(bands.size, false)
-  for at in 0..voices.size {
-    voices[at].bands = bands_of(voices[at].members, edit is_listed)
+  for at in 0..kinds.size {
+    kinds[at].bands = bands_of(kinds[at].members, edit is_listed)
   }
 
   var widest_margin = 0
@@ -226,36 +224,36 @@ pub fn Stage.of(roster: Roster) -> Stage? {
 
   Stage {
     roster: proof_only(roster),
-    voices,
+    kinds,
     bands,
     widest_margin,
     members,
-    voice_of,
+    kind_of,
     choir_count: roster.choirs.size,
   }
 }
 
-// Returns the members of several voices, in order.
-pub fn Stage.members_of(self, voices: [Size]) -> List<Member> {
-  claim @lists(result, voices)
+// Returns the members of several kinds, in order.
+pub fn Stage.members_of(self, kinds: [Size]) -> List<Member> {
+  claim @lists(result, kinds)
 
-  var is_wanted = List.filled(@voices.size, false)
-  for voice in voices { is_wanted[voice] = true }
-  prove every voice, wanted in is_wanted { wanted == voices.has(voice) }
+  var is_wanted = List.filled(@kinds.size, false)
+  for kind in kinds { is_wanted[kind] = true }
+  prove every kind, wanted in is_wanted { wanted == kinds.has(kind) }
 
-  var members = List.filled(voices.sum(voice => @voices[voice].members.size) + 1, @members[0])
+  var members = List.filled(kinds.sum(kind => @kinds[kind].members.size) + 1, @members[0])
   var size: Size = 0
-  for at, voice in @voice_of {
+  for at, kind in @kind_of {
     invariant every own in members[..size] {
-      voices.has(own.voice(@roster)) and any i in 0..at { @members[i] == own }
+      kinds.has(own.kind(@roster)) and any i in 0..at { @members[i] == own }
     }
 
     invariant every i in 0..at {
-      if voices.has(@voice_of[i]) { members[..size].has(@members[i]) }
+      if kinds.has(@kind_of[i]) { members[..size].has(@members[i]) }
     }
 
     members[size] = @members[at]
-    size += Int(is_wanted[voice])
+    size += Int(is_wanted[kind])
   }
 
   members.truncate(size)

@@ -17,7 +17,7 @@ fn song_of(parts: [List<Note>], shifts: [Shift]) -> Song {
 
 fn section_of(lowest: Pitch, easy_low: Pitch, easy_high: Pitch, highest: Pitch) -> Section {
   range = Range { lowest, easy_low, easy_high, highest }
-  Section { choir: 0, voice: 0, name: "Alto", singers: 1, range }
+  Section { choir: 0, kind: 0, name: "Alto", singers: 1, range }
 }
 
 fn expect_plain_scores(song: Song, sections: [Section]) {

@@ -138,7 +138,7 @@ fn versions_of(festival: Festival, stage: Stage?, at: Size, max_strain: Int) -> 
     and are_versions(result, at, festival, max_strain)
 
   song = festival.songs[at]
-  called = lineup.parts_by_voice(song, festival.roster)
+  called = lineup.parts_by_kind(song, festival.roster)
   var versions = List<Version>()
   versions.reserve(song.shifts.size)
   while versions.size < song.shifts.size {

@@ -83,7 +83,7 @@ fn expect_extreme_survey(seed: u64, choir_count: Int) {
       == List.filled_by(choir_count, choir => Size(choir)).filter(choir => not sings[choir])
 
     called = roster.sections.filter(
-      section => song.parts.any(part => samples.plain_calls(part, roster.voices[section.voice]))
+      section => song.parts.any(part => samples.plain_calls(part, roster.kinds[section.kind]))
     )
     expect version.singers
       == called.sum(section => if sings[section.choir] { Int(section.singers) } else { 0 })
@@ -143,7 +143,7 @@ test "an ordinary song is settled by the vector code, with no need for a whole l
   festival = samples.any_festival(edit rng, choir_count: 70, song_count: 5)
   stage = Stage.of(festival.roster) else panic("the singers are few")
   for song in festival.songs {
-    called = lineup.parts_by_voice(song, festival.roster)
+    called = lineup.parts_by_kind(song, festival.roster)
     expect Rehearsal.of(song, 3, stage, called, 120_000) is some(held) and held.is_settled(3)
   }
 }
