@@ -160,14 +160,14 @@ fn find_lengths(entries: [Entry], entry_at: [Size]) -> List<Length> {
 }
 
 // Each time from `too_short` on has a length that fits in it, or else the empty one.
-spec fn is_time_table(length_by_time: [u32], too_short: Int, lengths: [Length]) -> Bool {
+spec fn is_index_by_time(length_by_time: [u32], too_short: Int, lengths: [Length]) -> Bool {
   length_by_time.first() == 0 and every extra, at in length_by_time {
     at == 0 or (at < lengths.size and lengths[at].cost <= too_short + extra)
   }
 }
 
-fn time_table(lengths: [Length], too_short: Int) -> List<u32> {
-  claim is_time_table(result, too_short, lengths)
+fn index_by_time(lengths: [Length], too_short: Int) -> List<u32> {
+  claim is_index_by_time(result, too_short, lengths)
 
   var length_by_time: List<u32> = [0]
   for at in 1..lengths.size {
@@ -185,7 +185,7 @@ pub spec fn Catalog.is_for(self, entries: [Entry]) -> Bool {
     and are_places(@places_of_song, @entry_at, entries, entries.size)
     and @lengths.first() == Length { cost: 0, end: 0 }
     and (every length in @lengths { length.covers(@entry_at, entries) })
-    and is_time_table(@length_by_time, @too_short, @lengths)
+    and is_index_by_time(@length_by_time, @too_short, @lengths)
 }
 
 // Each place has an entry, and each song has just the places of its own entries.
@@ -215,7 +215,7 @@ pub fn Catalog.of(entries: [Entry], song_count: Size, choir_count: Size) -> Cata
   places_of_song = find_places(entries, entry_at, song_count)
   lengths = find_lengths(entries, entry_at)
   too_short = (lengths.get(1)?.cost else 1) - 1
-  length_by_time = time_table(lengths, too_short)
+  length_by_time = index_by_time(lengths, too_short)
 
   row_count = entries.size.round_up(64) / lanes
   var singing = List.filled(row_count, [F32(0); lanes]), per_second = copy singing

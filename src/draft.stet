@@ -132,7 +132,7 @@ pub fn Problem.songs(self) -> List<Size> {
 }
 
 // Returns the positions of a song's entries, in rising order.
-pub inline fn Problem.keys_of(self, song: Size) -> [Size] {
+pub inline fn Problem.entries_of(self, song: Size) -> [Size] {
   claim every at in result { at < @entries.size and @entries[at].song == song }
 
   places = @catalog.places_of_song[song]
@@ -397,7 +397,7 @@ pub fn Draft.choose_key(edit self, problem: Problem, song: Size) {
 
   var best: Size = @sung[@find(problem, song) else return], best_merit = @merit
   @remove(problem, best)
-  for at in problem.keys_of(song) {
+  for at in problem.entries_of(song) {
     merit = @merit_with(problem.entries[at])
     if merit > best_merit { (best, best_merit) = (at, merit) }
   }

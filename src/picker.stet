@@ -41,8 +41,8 @@ simd fn Picker.mark_crowded(
     next_sung = draft.sung.get(position).map(at => problem.entries[at].song) else problem.song_count
     places = catalog.places_within(cost)
     if places > 0 {
-      for keys in catalog.places_of_song[first_song..next_sung] {
-        if keys.end <= places { toggle(edit @crowded, keys) }
+      for own in catalog.places_of_song[first_song..next_sung] {
+        if own.end <= places { toggle(edit @crowded, own) }
       }
     }
 

@@ -142,7 +142,7 @@ inline fn Names.add_table(
 }
 
 // What the tables of choirs are made from.
-type Roll {
+type RosterNames {
   choirs: Names = Names {},
   sections: List<List<Size>>,
   section_names: Phrases = Phrases(),
@@ -153,20 +153,20 @@ type Roll {
   ]),
 }
 
-spec fn Roll.is_for(self, roster: Roster) -> Bool {
+spec fn RosterNames.is_for(self, roster: Roster) -> Bool {
   every choir, positions in @sections { roster.has_sections(choir, positions) }
 }
 
-fn Roll.new(roster: Roster) -> Roll {
+fn RosterNames.new(roster: Roster) -> RosterNames {
   claim result.is_for(roster)
 
-  var roll = Roll { sections: roster.sections_by_choir() }
-  for choir in roster.choirs { roll.choirs.push(choir.name) }
-  for section in roster.sections { roll.section_names.push(section.name) }
-  roll
+  var names = RosterNames { sections: roster.sections_by_choir() }
+  for choir in roster.choirs { names.choirs.push(choir.name) }
+  for section in roster.sections { names.section_names.push(section.name) }
+  names
 }
 
-simd fn Roll.add_resting(
+simd fn RosterNames.add_resting(
   self,
   audition: Audition,
   resting: [Size],
@@ -193,13 +193,13 @@ simd fn Roll.add_resting(
 
 fn add_piece(
   festival: Festival,
-  roll: Roll,
+  names: RosterNames,
   piece: Version,
   max_strain: Int,
   max_rows: RowLimit?,
   edit page: Page,
 ) {
-  proved require roll.is_for(festival.roster) and piece.is_right(festival, max_strain)
+  proved require names.is_for(festival.roster) and piece.is_right(festival, max_strain)
 
   (song, choir_count) = (festival.songs[piece.song], festival.roster.choirs.size)
   (shift, resting) = (song.shifts[piece.key], bits.missing(piece.choirs, choir_count))
@@ -209,7 +209,12 @@ fn add_piece(
   page.add("{song.title} in {song.key_label(shift)}, {clock(song.seconds)}\n")
   page.add("  {singers} from {choirs}, with a strain of {piece.strain}\n  {parts.join(", ")}\n")
   page.add(if resting.is_empty() { "  No choir rests.\n" } else { "  Resting:\n" })
-  roll.add_resting(Audition(song, shift, festival.roster, max_strain), resting, max_rows, edit page)
+  names.add_resting(
+    Audition(song, shift, festival.roster, max_strain),
+    resting,
+    max_rows,
+    edit page,
+  )
 }
 
 fn add_left_out(
@@ -252,7 +257,7 @@ fn add_doubts(songs: [Song], shortlist: Shortlist, edit page: Page) {
 // that's below its promise has to be named, so this list is never cut.
 fn add_shortfalls(
   roster: Roster,
-  roll: Roll,
+  names: RosterNames,
   versions: [List<Version>],
   program: Program,
   edit page: Page,
@@ -278,7 +283,7 @@ fn add_shortfalls(
 
   page.add("\nChoirs below their promise:\n")
   rows = program.shortfalls.map(short => short.choir)
-  roll.choirs.add_table(
+  names.choirs.add_table(
     2,
     rows,
     max_rows: none,
@@ -302,7 +307,7 @@ pub fn write_plan<E>(
 
   songs = program.pieces.size.with_noun("song", "songs")
   quality = if program.is_best { "The best program" } else { "The best program that was found" }
-  roll = Roll(festival.roster)
+  names = RosterNames(festival.roster)
   var page = Page()
   page.add(
     "{quality} has {songs}, and takes {clock(program.schedule.seconds)} of {clock(timing.limit)}.\n"
@@ -313,13 +318,13 @@ pub fn write_plan<E>(
     }
 
     page.add("\n{at + 1}. ")
-    add_piece(festival, roll, piece, max_strain, max_rows, edit page)
+    add_piece(festival, names, piece, max_strain, max_rows, edit page)
     page.print_if_full(print)
   }
 
   add_left_out(festival, shortlist, program, timing, max_rows, edit page)
   add_doubts(festival.songs, shortlist, edit page)
-  add_shortfalls(festival.roster, roll, shortlist.versions, program, edit page)
+  add_shortfalls(festival.roster, names, shortlist.versions, program, edit page)
   print(page.text())
 }
 

@@ -133,7 +133,7 @@ fn try_all(problem: Problem, songs: [Size], edit draft: Draft, edit best: Draft)
   for song in songs {
     invariant is_restored(draft, old draft)
 
-    keys = problem.keys_of(song)
+    keys = problem.entries_of(song)
     if problem.is_required(song) {
       if keys.size == 1 { continue }
       first_key = draft.sung[draft.find(problem, song) else continue]
