@@ -69,12 +69,6 @@ pub fn Phrases.push(edit self, text: [u8]) {
   @longest = max(@longest, text.size)
 }
 
-pub fn Phrases.of(texts: [Str]) -> Phrases {
-  var phrases = Phrases()
-  for text in texts { phrases.push(text) }
-  phrases
-}
-
 pub fn Phrases.get(self, index: Size) -> [u8] { @bytes[@ends[index]..@ends[index + 1]] }
 
 // Returns the total size of a range of the texts.

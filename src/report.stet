@@ -5,7 +5,7 @@ import ./choirs { Roster }
 import ./festival { Festival }
 import ./lineup { Audition }
 import ./page { Page, Phrases, put_spaces, put_span }
-import ./program { Obstacle, Program, Refusal, obstacle }
+import ./program { Program, Refusal, Shortfall, obstacle }
 import ./schedule { Timing }
 import ./songs { Song }
 import ./survey { Shortlist, Version, are_versions }
@@ -108,32 +108,42 @@ fn Names.push(edit self, name: Str) {
   @widths.push(unicode.display_width(name))
 }
 
-// Adds a line for each of the rows, with its name, and then in a second column what `put_rest`
-// puts, which is up to `most` bytes. Any rows after the first `max_rows` are just counted.
+const byte_order_mark = "\u{feff}"
+
+// Returns where a name starts in `texts`, past any byte-order mark.
+fn Names.start_past_mark(self, row: Size) -> Size {
+  @texts.ends[row]
+    + if @texts.get(row).starts_with(byte_order_mark) { byte_order_mark.size } else { 0 }
+}
+
+// Adds a line for each of the rows, with its name, and then a second column, which `add_rest` adds
+// for that position in `rows`. Any rows after the first `max_rows` are just counted.
 inline fn Names.add_table(
   self,
   indent: Size,
   rows: [Size],
   max_rows: RowLimit?,
-  most: Int,
   edit page: Page,
-  put_rest: fn(Int, edit [u8], edit Size),
+  add_rest: fn(Int, edit Page),
 ) {
   (shown, others) = cut(rows, max_rows)
   var width = 0
   for row in shown { width = max(width, @widths[row] + 2) }
   for position, row in shown {
-    // A byte-order mark is dropped from the start of a table.
-    skipped = if position == 0 and @texts.get(row).starts_with("\u{feff}") { 3 } else { 0 }
-    (first, end) = (@texts.ends[row] + skipped, @texts.ends[row + 1])
-    page.add_with(indent + end - first + width + most, (edit out) => {
+    // The plain version in report.tests indents a table with `Str.lines`, which drops a byte-order
+    // mark from the start of its text and nowhere else. This matches it byte for byte. The mark has
+    // no width, so the table looks the same either way.
+    first = if position == 0 { @start_past_mark(row) } else { @texts.ends[row] }
+    size = @texts.ends[row + 1] - first
+    page.add_with(indent + size + width, (edit out) => {
       var at: Size = 0
       put_spaces(indent, edit out, edit at)
-      put_span(@texts.bytes, first, end - first, edit out, edit at)
+      put_span(@texts.bytes, first, size, edit out, edit at)
       put_spaces(width - @widths[row], edit out, edit at)
-      put_rest(position, edit out, edit at)
       at
     })
+
+    add_rest(position, edit page)
   }
 
   if others > 0 {
@@ -146,11 +156,6 @@ type RosterNames {
   choirs: Names = Names {},
   sections: List<List<Size>>,
   section_names: Phrases = Phrases(),
-  reasons: Phrases = Phrases.of([
-    "no part is for its sections\n",
-    "out of reach for its ",
-    "too much strain for its ",
-  ]),
 }
 
 spec fn RosterNames.is_for(self, roster: Roster) -> Bool {
@@ -166,6 +171,17 @@ fn RosterNames.new(roster: Roster) -> RosterNames {
   names
 }
 
+// Ends a line with these words and a section's name.
+inline fn RosterNames.add_section(self, words: Str, section: Size, edit page: Page) {
+  page.add_with(words.size + @section_names.longest + 1, (edit out) => {
+    out[..words.size].copy_from(words)
+    var at: Size = words.size
+    @section_names.put(section, edit out, edit at)
+    out[at] = '\n'
+    at + 1
+  })
+}
+
 simd fn RosterNames.add_resting(
   self,
   audition: Audition,
@@ -176,17 +192,11 @@ simd fn RosterNames.add_resting(
   proved require @is_for(audition.roster)
   proved require every choir in resting { not audition.casting().sings(choir) }
 
-  most = @reasons.longest + @section_names.longest + 1
-  @choirs.add_table(4, resting, max_rows, most, edit page, (row, edit out, edit at) => {
-    rest = audition.reason(resting[row], @sections[resting[row]])
-    match rest {
-      :not_called => @reasons.put(0, edit out, edit at)
-      :out_of_reach(section) | :strained(section) => {
-        @reasons.put(if rest is :out_of_reach(_) { 1 } else { 2 }, edit out, edit at)
-        @section_names.put(section, edit out, edit at)
-        out[at] = '\n'
-        at += 1
-      }
+  @choirs.add_table(4, resting, max_rows, edit page, (row, edit out) => {
+    match audition.reason(resting[row], @sections[resting[row]]) {
+      :not_called => out.add("no part is for its sections\n")
+      :out_of_reach(section) => @add_section("out of reach for its ", section, edit out)
+      :strained(section) => @add_section("too much strain for its ", section, edit out)
     }
   })
 }
@@ -234,11 +244,11 @@ fn add_left_out(
 
   if left_out.is_empty() { return }
   page.add("\nSongs left out:\n")
-  var reasons = Phrases.of(["no time for it\n"])
-  for kind in Obstacle.all { reasons.push("{kind.reason}\n") }
-  titles.add_table(2, left_out, max_rows, reasons.longest, edit page, (row, edit out, edit at) => {
-    found = obstacle(left_out[row], festival.songs, shortlist, timing)
-    reasons.put(if found is some(kind) { 1 + Int(kind) } else { 0 }, edit out, edit at)
+  titles.add_table(2, left_out, max_rows, edit page, (row, edit out) => {
+    out.add(
+      obstacle(left_out[row], festival.songs, shortlist, timing)?.reason else "no time for it"
+    )
+    out.add("\n")
   })
 }
 
@@ -251,6 +261,10 @@ fn add_doubts(songs: [Song], shortlist: Shortlist, edit page: Page) {
     keys = shifts.map(shift => songs[at].key_label(shift))
     page.add("  {songs[at].title} in {keys.join(", ")}\n")
   }
+}
+
+fn add_songs_sung(edit line: Text, short: Shortfall, roster: Roster) {
+  line.add("sings {short.sings} of {roster.choirs[short.choir].promised} promised")
 }
 
 // The songs within a choir's reach tell the committee whether more time could help it. Every choir
@@ -272,25 +286,16 @@ fn add_shortfalls(
   )
   (most_digits, in_reach) =
     (digits.max() else 0, survey.songs_in_reach(versions, roster.choirs.size))
-  var details = Phrases(), line = ""
-  for row, short in program.shortfalls {
-    line.clear()
-    line.add("sings {short.sings} of {roster.choirs[short.choir].promised} promised")
-    add_spaces(edit line, 2 + most_digits - digits[row])
-    line.add("{in_reach.get(short.choir).with_noun("song is", "songs are")} within its reach\n")
-    details.push(line)
-  }
-
-  page.add("\nChoirs below their promise:\n")
   rows = program.shortfalls.map(short => short.choir)
-  names.choirs.add_table(
-    2,
-    rows,
-    max_rows: none,
-    details.longest,
-    edit page,
-    (row, edit out, edit at) => details.put(row, edit out, edit at),
-  )
+  var line = ""
+  page.add("\nChoirs below their promise:\n")
+  names.choirs.add_table(2, rows, max_rows: none, edit page, (row, edit out) => {
+    line.clear()
+    add_songs_sung(edit line, program.shortfalls[row], roster)
+    add_spaces(edit line, 2 + most_digits - digits[row])
+    line.add("{in_reach.get(rows[row]).with_noun("song is", "songs are")} within its reach\n")
+    out.add(line)
+  })
 }
 
 // The program was chosen from this shortlist, with this `max_strain`.
@@ -330,10 +335,15 @@ pub fn write_plan<E>(
 
 // Names the choirs that are below their promise, for output that has no place to list them.
 pub fn shortfall_lines(program: Program, roster: Roster) -> List<Text> {
-  program.shortfalls.map(short => {
-    choir = roster.choirs[short.choir]
-    "{choir.name} sings {short.sings} of {choir.promised} promised"
-  })
+  var lines = List<Text>(), line = ""
+  for short in program.shortfalls {
+    line.clear()
+    line.add("{roster.choirs[short.choir].name} ")
+    add_songs_sung(edit line, short, roster)
+    lines.push(copy line)
+  }
+
+  lines
 }
 
 pub fn refusal_lines(refusal: Refusal, songs: [Song], timing: Timing) -> List<Text> {

@@ -1,7 +1,6 @@
 // The reports are compared with plain versions, which leave their tables to the unicode library.
 import random
 import ./lineup { Lineup, Rest }
-import ./program { Shortfall }
 import ./samples
 
 fn indented(text: Str) -> Text { text.lines().map(line => "  {line.trim_end()}\n").join("") }
