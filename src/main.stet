@@ -13,7 +13,7 @@ import ./report
 import ./schedule { Breaks, Timing }
 import ./sheets
 import ./song_file
-import ./survey { Shortlist, is_shortlist }
+import ./survey { Shortlist }
 import ./timetable { Start }
 
 // Checks every song in every allowed key against every choir's voices.
@@ -93,28 +93,34 @@ fn read_festival(choirs_file: cli.File, songs_file: cli.File) -> Festival {
   festival
 }
 
-fn choose(festival: Festival, shortlist: Shortlist, options: Plan) -> Program {
-  proved require is_shortlist(shortlist.versions, festival, options.max_strain)
+// A program, and what it was chosen from.
+data Planned { festival: Festival, shortlist: Shortlist, program: Program }
+
+fn read_and_plan(choirs_file: cli.File, songs_file: cli.File, options: Plan) -> Planned {
   claim if succeeds {
-    result.is_right(festival, options.timing(), options.max_strain)
+    result.program.is_right(result.festival, options.timing(), options.max_strain)
   }
 
-  program.plan(festival, shortlist, options.timing(), options.max_strain) catch refusal {
+  festival = read_festival(choirs_file, songs_file)
+  shortlist = survey.shortlist(festival, options.max_strain)
+  chosen = program.plan(festival, shortlist, options.timing(), options.max_strain) catch refusal {
     fail NoProgram { reasons: report.refusal_lines(refusal, festival.songs, options.timing()) }
   }
+
+  Planned { festival, shortlist, program: chosen }
 }
+
+fn Planned.warn_of_shortfalls(self) { warn(report.shortfall_lines(@program, @festival.roster)) }
 
 fn run(command: Command) {
   match command {
     :plan(choirs_file, songs_file, options, lists) => {
-      festival = read_festival(choirs_file, songs_file)
-      shortlist = survey.shortlist(festival, options.max_strain)
-      chosen = choose(festival, shortlist, options)
+      planned = read_and_plan(choirs_file, songs_file, options)
       io.with_stdout(
         add => report.write_plan(
-          festival,
-          shortlist,
-          chosen,
+          planned.festival,
+          planned.shortlist,
+          planned.program,
           options.timing(),
           options.max_strain,
           lists.rows,
@@ -123,17 +129,18 @@ fn run(command: Command) {
       )
     }
     :parts(choirs_file, songs_file, options) => {
-      festival = read_festival(choirs_file, songs_file)
-      shortlist = survey.shortlist(festival, options.max_strain)
-      chosen = choose(festival, shortlist, options)
-      warn(report.shortfall_lines(chosen, festival.roster))
-      io.with_stdout(add => sheets.write_parts(festival, chosen, options.max_strain, add))
+      planned = read_and_plan(choirs_file, songs_file, options)
+      planned.warn_of_shortfalls()
+      io.with_stdout(
+        add => sheets.write_parts(planned.festival, planned.program, options.max_strain, add)
+      )
     }
     :timetable(choirs_file, songs_file, options, when) => {
-      festival = read_festival(choirs_file, songs_file)
-      chosen = choose(festival, survey.shortlist(festival, options.max_strain), options)
-      warn(report.shortfall_lines(chosen, festival.roster))
-      io.with_stdout(add => add(timetable.text_of(chosen, festival.songs, when.start)))
+      planned = read_and_plan(choirs_file, songs_file, options)
+      planned.warn_of_shortfalls()
+      io.with_stdout(
+        add => add(timetable.text_of(planned.program, planned.festival.songs, when.start))
+      )
     }
     :keys(choirs_file, songs_file, options) => {
       festival = read_festival(choirs_file, songs_file)
