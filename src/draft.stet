@@ -139,6 +139,22 @@ pub inline fn Problem.entries_of(self, song: Size) -> [Size] {
   @catalog.entry_at[places.first..places.end]
 }
 
+// Returns the position of a song's first entry.
+pub inline fn Problem.first_entry(self, song: Size) -> Size { @entries_of(song)[0] }
+
+pub inline fn Problem.cost_of_song(self, song: Size) -> Int {
+  claim every entry in @entries {
+    if entry.song == song { entry.cost == result }
+  }
+
+  @entries[@first_entry(song)].cost
+}
+
+// Returns false if every entry costs more than this.
+pub inline fn Problem.has_entry_within(self, time: Int) -> Bool {
+  @catalog.longest_within(time) > 0
+}
+
 pub type Draft {
   // The positions of the program's entries, in rising order.
   pub readonly sung: List<u32> = [],
@@ -196,6 +212,13 @@ pub spec fn Draft.can_add(self, problem: Problem, at: Int) -> Bool {
     and not problem.has_song(@sung, entry.song)
 }
 
+// The song isn't sung yet, and each of its entries fits in the time that's left.
+pub spec fn Draft.can_add_song(self, problem: Problem, song: Size) -> Bool {
+  not problem.has_song(@sung, song) and every entry in problem.entries {
+    if entry.song == song { entry.cost <= @time_left }
+  }
+}
+
 pub fn Draft.empty(problem: Problem) -> Draft {
   claim result.is_sound(problem) and result.sung.is_empty()
 
@@ -209,7 +232,7 @@ pub fn Draft.of_required(problem: Problem) -> Draft {
 
   var draft = Draft.empty(problem)
   for at, entry in problem.entries {
-    if problem.is_required(entry.song) and draft.has_room_for(problem, entry) {
+    if problem.is_required(entry.song) and draft.has_time_for(problem, entry.song) {
       draft.add(problem, at)
     }
   }
@@ -273,12 +296,12 @@ pub inline fn Draft.open_places(self, word: Size, end: Size) -> u64 {
   ~@taken[word] & (u64.max_value() >> max(64 * (word + 1) - end, 0))
 }
 
-pub fn Draft.has_room_for(self, problem: Problem, entry: Entry) -> Bool {
-  claim if @is_sound(problem) {
-    result == (entry.cost <= @time_left and not problem.has_song(@sung, entry.song))
-  }
+// The song isn't sung yet, and fits in `time_left`. That leaves out intervals, which
+// `room.songs_that_fit` allows for.
+pub inline fn Draft.has_time_for(self, problem: Problem, song: Size) -> Bool {
+  claim if @is_sound(problem) { result == @can_add_song(problem, song) }
 
-  entry.cost <= @time_left and not @has_song(problem, entry.song)
+  problem.cost_of_song(song) <= @time_left and not @has_song(problem, song)
 }
 
 spec fn is_rising(sung: [u32]) -> Bool {

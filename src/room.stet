@@ -79,3 +79,22 @@ pub fn Stretches.room_in(self, problem: Problem, draft: Draft) -> List<Int> {
 
   room
 }
+
+// Returns those of the songs that could be added to the draft, with the intervals that it would
+// then need. They keep their order.
+pub fn songs_that_fit(problem: Problem, draft: Draft, songs: [Size]) -> List<Size> {
+  proved require draft.is_sound(problem)
+  claim every song in result { draft.can_add_song(problem, song) }
+
+  if not problem.has_entry_within(draft.time_left) { return [] }
+  var fitting = songs.filter(song => draft.has_time_for(problem, song))
+  prove every song in fitting { draft.can_add_song(problem, song) }
+  if problem.stretches is some(stretches) and not fitting.is_empty() {
+    room = stretches.room_in(problem, draft)
+    fitting.retain(
+      song => problem.cost_of_song(song) <= room[draft.position_for(problem.first_entry(song))]
+    )
+  }
+
+  fitting
+}

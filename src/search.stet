@@ -4,7 +4,7 @@ import parallel
 import random { Rng }
 import ./draft { Draft, Merit, Problem }
 import ./picker { Picker }
-import ./room { Stretches }
+import ./room { songs_that_fit }
 import ./screen { Screen }
 import ./shake { Shake }
 
@@ -34,8 +34,8 @@ pub fn search(problem: Problem) -> Found {
   }
 }
 
-// A song, with the position of its first entry.
-data Slot { cost: Int, keys: Int, at: Size }
+// A song's cost, and its number of keys.
+data Slot { cost: Int, keys: Int }
 
 // Counts off the programs that add some of these songs to a choice that can be made in `ways` ways.
 // Returns false if the allowance runs out. The songs go from the shortest to the longest.
@@ -52,37 +52,40 @@ fn count_off(songs: [Slot], ways: Int, time_left: Int, edit allowance: Int) -> B
   true
 }
 
-// The same, for songs that are added to a draft with intervals, where a short song may not fit
-// though a longer one does.
+// The same, for adding one or more of the songs to a draft with intervals, where a short song may
+// not fit though a longer one does.
 fn count_off_with_intervals(
   problem: Problem,
-  stretches: Stretches,
-  songs: [Slot],
+  songs: [Size],
   ways: Int,
   edit draft: Draft,
   edit allowance: Int,
 ) -> Bool {
   proved require draft.is_sound(problem)
-  claim draft.is_sound(problem)
-  claim every at in old draft.sung { draft.sung.has(at) }
+  claim draft.is_sound(problem) and is_restored(draft, old draft)
 
-  allowance -= ways
-  if allowance < 0 { return false }
-  if songs.is_empty() or songs[0].cost > draft.time_left { return true }
-  room = stretches.room_in(problem, draft)
-  for done, song in songs {
-    if not draft.has_room_for(problem, problem.entries[song.at]) { break }
-    if song.cost > room[draft.position_for(song.at)] { continue }
-    draft.add(problem, song.at)
+  fitting = songs_that_fit(problem, draft, songs)
+  for done, song in fitting {
+    invariant is_restored(draft, old draft)
+
+    entries = problem.entries_of(song)
+    ways_with_it = ways * entries.size
+    allowance -= ways_with_it
+    if allowance < 0 { return false }
+
+    time_left = draft.time_left - problem.cost_of_song(song)
+    if done == 0 or problem.cost_of_song(fitting[0]) > time_left { continue }
+    short_enough =
+      fitting[..done].partition_point(other => problem.cost_of_song(other) <= time_left)
+    draft.add(problem, entries[0])
     is_within = count_off_with_intervals(
       problem,
-      stretches,
-      songs[..done],
-      ways * song.keys,
+      fitting[..short_enough],
+      ways_with_it,
       edit draft,
       edit allowance,
     )
-    draft.remove(problem, song.at)
+    draft.remove(problem, entries[0])
     if not is_within { return false }
   }
 
@@ -90,98 +93,148 @@ fn count_off_with_intervals(
 }
 
 fn has_at_most(problem: Problem, programs: Int) -> Bool {
-  var songs = List<Slot>(), allowance = programs, ways = 1, at: Size = 0
-  for keys in problem.entries.chunks_by(entry => entry.song) {
-    if problem.is_required(keys[0].song) {
-      ways *= keys.size
+  var optional = List<Size>(), allowance = programs, ways = 1
+  for song in problem.songs() {
+    if problem.is_required(song) {
+      ways *= problem.entries_of(song).size
       if ways > programs { return false }
     } else {
-      songs.push(Slot { cost: keys[0].cost, keys: keys.size, at })
+      optional.push(song)
     }
-
-    at += keys.size
   }
 
-  songs.sort_by_int(song => song.cost)
+  optional.sort_by_int(song => problem.cost_of_song(song))
   var draft = Draft.of_required(problem)
-  match problem.stretches {
-    some(stretches) =>
-      count_off_with_intervals(problem, stretches, songs, ways, edit draft, edit allowance)
-    none => count_off(songs, ways, draft.time_left, edit allowance)
+  if problem.stretches is not none {
+    allowance -= ways  // Those are the programs that add no song.
+    return allowance >= 0
+      and count_off_with_intervals(problem, optional, ways, edit draft, edit allowance)
   }
+
+  slots = optional.map(song => Slot {
+    cost: problem.cost_of_song(song),
+    keys: problem.entries_of(song).size,
+  })
+
+  count_off(slots, ways, draft.time_left, edit allowance)
 }
 
-// The draft still has all of its entries, and as much time left.
+// The draft has the same entries, and as much time left.
 spec fn is_restored(draft: Draft, before: Draft) -> Bool {
-  draft.time_left == before.time_left and every at in before.sung { draft.sung.has(at) }
+  draft.time_left == before.time_left
+    and every at: u32 { draft.sung.has(at) == before.sung.has(at) }
 }
 
-// Tries every way to add some of these songs, and every key of the required ones, which start in
-// their first. Going from the first song keeps the recursion shallow, since a depth of n is only
-// reached after 2^(n - 1) programs.
-fn try_all(problem: Problem, songs: [Size], edit draft: Draft, edit best: Draft) {
+spec fn can_add_each(draft: Draft, problem: Problem, songs: [Size]) -> Bool {
+  every song in songs { draft.can_add_song(problem, song) }
+}
+
+// Tries every key of the `required` songs, which the draft has in their first, with every choice of
+// the `optional` ones, which each fit by themselves. Both lists are in the file's order.
+//
+// A song is only changed once every choice of the earlier ones has been tried, and the first of
+// equal programs is kept. So ties go to the earlier songs and keys.
+simd fn try_all(
+  problem: Problem,
+  required: [Size],
+  optional: [Size],
+  edit draft: Draft,
+  edit best: Draft,
+) {
   proved require draft.is_sound(problem) and best.is_sound(problem)
+  proved require can_add_each(draft, problem, optional)
   claim draft.is_sound(problem) and best.is_sound(problem)
   claim is_restored(draft, old draft)
 
-  if draft.merit > best.merit { best.copy_from(draft) }
+  var tried: Size = 0
+  if required is [.., last] {
+    tried = optional.partition_point(song => song < last)
+    try_keys(problem, last, required[..required.size - 1], optional[..tried], edit draft, edit best)
+  } else if draft.merit > best.merit {
+    best.copy_from(draft)
+  }
 
-  // Only the earlier songs that offered a choice are tried again with each later one, since a song
-  // that doesn't fit now can't fit in a fuller program.
-  var earlier = List<Size>(), earlier_required = List<Size>(), room = List<Int>()
-  earlier.reserve(songs.size)
-  for song in songs {
+  for at in tried..optional.size {
     invariant is_restored(draft, old draft)
 
-    keys = problem.entries_of(song)
-    if problem.is_required(song) {
-      if keys.size == 1 { continue }
-      first_key = draft.sung[draft.find(problem, song) else continue]
-      for at in keys[1..] {
-        invariant is_restored(draft, old draft) and draft.sung.has(first_key)
-
-        draft.remove(problem, first_key)
-        draft.add(problem, at)
-        try_all(problem, earlier, edit draft, edit best)
-        draft.remove(problem, at)
-        draft.add(problem, first_key)
-      }
-
-      earlier.push(song)
-      earlier_required.push(song)
-      continue
-    }
-
-    // A song takes the same time in all of its keys.
-    entry = problem.entries[keys[0]]
-    if not draft.has_room_for(problem, entry) { continue }
-    if problem.stretches is some(stretches) {
-      if room.is_empty() { room = stretches.room_in(problem, draft) }
-      if entry.cost > room[draft.position_for(keys[0])] { continue }
-    }
-
-    // A required song's other keys take no time, so they're left to try even when no song fits.
-    is_full = problem.catalog.longest_within(draft.time_left - entry.cost) == 0
-    left_to_try = if is_full { earlier_required[..] } else { earlier[..] }
-    for at in keys {
-      invariant is_restored(draft, old draft) and not problem.has_song(draft.sung, song)
-
-      if left_to_try.is_empty() and draft.merit_with(problem.entries[at]) <= best.merit { continue }
-      draft.add(problem, at)
-      try_all(problem, left_to_try, edit draft, edit best)
-      draft.remove(problem, at)
-    }
-
-    earlier.push(song)
+    try_adding(problem, optional[at], required, optional[..at], edit draft, edit best)
   }
+}
+
+// Tries a required song in each key, with every choice of the earlier songs. A key takes no more
+// time than another, so the same optional songs fit.
+inline fn try_keys(
+  problem: Problem,
+  song: Size,
+  required: [Size],
+  optional: [Size],
+  edit draft: Draft,
+  edit best: Draft,
+) {
+  proved require draft.is_sound(problem) and best.is_sound(problem)
+  proved require can_add_each(draft, problem, optional)
+  claim draft.is_sound(problem) and best.is_sound(problem)
+  claim is_restored(draft, old draft)
+
+  try_all(problem, required, optional, edit draft, edit best)
+  first_key = draft.sung[draft.find(problem, song) else return]
+  draft.remove(problem, first_key)
+  spec without = draft
+  for at in problem.entries_of(song)[1..] {
+    invariant is_restored(draft, without)
+
+    draft.add(problem, at)
+    try_all(problem, required, optional, edit draft, edit best)
+    draft.remove(problem, at)
+  }
+
+  draft.add(problem, first_key)
+}
+
+// Tries adding an optional song in each key, with every choice of the earlier songs that still fit.
+// That keeps the recursion shallow, since n songs are only added after 2^(n - 1) programs.
+inline fn try_adding(
+  problem: Problem,
+  song: Size,
+  required: [Size],
+  optional: [Size],
+  edit draft: Draft,
+  edit best: Draft,
+) {
+  proved require draft.is_sound(problem) and best.is_sound(problem)
+  proved require draft.can_add_song(problem, song)
+  claim draft.is_sound(problem) and best.is_sound(problem)
+  claim is_restored(draft, old draft)
+
+  is_last_choice = required.is_empty()
+    and (optional.is_empty()
+      or not problem.has_entry_within(draft.time_left - problem.cost_of_song(song)))
+  for at in problem.entries_of(song) {
+    invariant is_restored(draft, old draft)
+
+    if is_last_choice and draft.merit_with(problem.entries[at]) <= best.merit { continue }
+    draft.add(problem, at)
+    try_all(problem, required, songs_that_fit(problem, draft, optional), edit draft, edit best)
+    draft.remove(problem, at)
+  }
+}
+
+// Returns the best program that has the draft's songs. Its required songs are in their first keys.
+fn best_from(problem: Problem, take start: Draft) -> Draft {
+  proved require start.is_sound(problem)
+  claim result.is_sound(problem)
+
+  songs = problem.songs()
+  required = songs.filter(song => problem.is_required(song) and problem.entries_of(song).size > 1)
+  var draft = start, best = copy draft
+  try_all(problem, required, songs_that_fit(problem, draft, songs), edit draft, edit best)
+  best
 }
 
 fn best_of_all(problem: Problem) -> Draft {
   claim result.is_sound(problem)
 
-  var draft = Draft.of_required(problem), best = copy draft
-  try_all(problem, problem.songs(), edit draft, edit best)
-  best
+  best_from(problem, Draft.of_required(problem))
 }
 
 // Keeps adding the entry that does the most for each second that it takes. A promised song counts

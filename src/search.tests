@@ -352,10 +352,9 @@ test "no way to fill the time makes up for a shake that the screen rules out" (s
     shake.draw(problem, draft, edit rng)
     if not screen.rules_out(problem, shake, singing_counts) { continue }
 
-    var trial = copy draft, best = Draft.empty(problem)
+    var trial = copy draft
     shake.apply(problem, edit trial)
-    try_all(problem, problem.songs(), edit trial, edit best)
-    expect not is_as_good(best.merit, draft.merit, singing_counts)
+    expect not is_as_good(best_from(problem, trial).merit, draft.merit, singing_counts)
   }
 }
 
