@@ -39,17 +39,43 @@ pub fn Stretches.of(songs: [Song], gap: Size, breaks: Breaks) -> Stretches {
 }
 
 // Returns an entry's cost, or 0 if it's for the first or last song.
-pub inline fn cost_between_ends(problem: Problem, at: Size) -> Int {
+inline fn cost_between_ends(problem: Problem, at: Size) -> Int {
   entry = problem.entries[at]
   if problem.required[entry.song].is_first_or_last() { 0 } else { entry.cost }
 }
 
 // Returns the time that intervals add, if songs of these costs come between the first and the last.
-pub fn Stretches.extra_time(self, costs: [Int]) -> Size {
+fn Stretches.extra_time(self, costs: [Int]) -> Size {
   var packing = @opening
   for cost in costs { packing.add(cost, @capacity) }
   packing.add(@closing.open, @capacity)
   (packing.intervals + @closing.intervals) * @surcharge
+}
+
+// Keeps track of the intervals that a draft would need, with one entry added and others dropped.
+pub type Forecast {
+  // The draft's costs, with the added entry's in its place. A dropped entry's is 0.
+  costs: List<Int> = [],
+  added_at: Size = 0,
+}
+
+pub fn Forecast.new() -> Forecast { Forecast {} }
+
+pub inline fn Forecast.reset(edit self, problem: Problem, draft: Draft, added: Size) {
+  if problem.stretches is none { return }
+  @costs.clear()
+  for at in draft.sung { @costs.push(cost_between_ends(problem, at)) }
+  @added_at = draft.position_for(added)
+  @costs.insert(@added_at, cost_between_ends(problem, added))
+}
+
+// Drops the entry at this position in the draft's `sung`.
+pub inline fn Forecast.drop(edit self, problem: Problem, position: Size) {
+  if problem.stretches is not none { @costs[position + Int(position >= @added_at)] = 0 }
+}
+
+pub inline fn Forecast.interval_time(self, problem: Problem) -> Size {
+  if problem.stretches is some(stretches) { stretches.extra_time(@costs) } else { 0 }
 }
 
 // Returns the greatest cost that fits between these songs. It may share a stretch with both sides,

@@ -1,8 +1,9 @@
 // A random change to a draft, which takes out a few songs and forces in an entry. A required song
 // stays in, and has its key chosen again.
 import random { Rng }
+import ./deck { Deck }
 import ./draft { Draft, Problem }
-import ./room { cost_between_ends }
+import ./room { Forecast }
 
 pub type Shake {
   pub readonly forced: Size = 0,
@@ -13,22 +14,39 @@ pub type Shake {
   pub readonly rekeyed: List<Size> = [],
   drop_count: Size = 0,
   drops: List<Size>,
-  // Songs are drawn from `order` as if by `swap_remove`, to save copying the draft's list. Between
-  // draws it holds 0, 1, 2 and so on, and `picks` has the positions that have to be put back.
-  order: List<Size>,
-  picks: List<Size>,
-  // With intervals, the costs of the songs after the change. A dropped song's is 0.
-  costs: List<Int> = [],
+  // The positions in the draft's `sung` that haven't been drawn.
+  deck: Deck,
+  forecast: Forecast = Forecast(),
 }
-  claim every at, position in @order { position == at }
 
 // The drops are different entries that are sung. They include any for the forced entry's song, and
 // leave time for it.
 pub spec fn Shake.suits(self, draft: Draft, problem: Problem) -> Bool {
+  @has_drops_from(draft, problem) and @time_after(draft, problem) >= 0
+}
+
+spec fn Shake.has_drops_from(self, draft: Draft, problem: Problem) -> Bool {
   @forced < problem.entries.size
     and @drop_count <= @drops.size
     and are_drops(@drops[..@drop_count], problem.entries[@forced].song, draft, problem)
-    and draft.time_left + freed_by(@drops[..@drop_count], problem) >= problem.entries[@forced].cost
+}
+
+// The time that the change would leave, before any intervals.
+spec fn Shake.time_after(self, draft: Draft, problem: Problem) -> Int {
+  require @has_drops_from(draft, problem)
+
+  draft.time_left + freed_by(@drops[..@drop_count], problem) - problem.entries[@forced].cost
+}
+
+// This holds between the steps of a draw, until the intervals are taken from `time_left`.
+spec fn Shake.is_under_way(self, draft: Draft, problem: Problem) -> Bool {
+  @has_drops_from(draft, problem)
+    and @time_left == @time_after(draft, problem)
+    and every position: Size {
+      if @deck.has(position) {
+        position < draft.sung.size and not @drops[..@drop_count].has(draft.sung[position])
+      }
+    }
 }
 
 spec fn are_drops(drops: [Size], song: Int, draft: Draft, problem: Problem) -> Bool {
@@ -48,8 +66,7 @@ spec fn freed_by(drops: [Size], problem: Problem) -> Int {
 }
 
 pub fn Shake.new(problem: Problem) -> Shake {
-  zeros = List.filled(problem.song_count, Size(0))
-  Shake { drops: zeros, order: List.filled_by(problem.song_count, at => Size(at)), picks: zeros }
+  Shake { drops: List.filled(problem.song_count, Size(0)), deck: Deck(problem.song_count) }
 }
 
 // The entries that are taken out.
@@ -60,72 +77,64 @@ pub inline fn Shake.draw(edit self, problem: Problem, draft: Draft, edit rng: Rn
   proved require draft.is_sound(problem)
   claim if @time_left >= 0 { @suits(draft, problem) }
 
-  @forced = rng.below(problem.entries.size)
-  (entry, sung) = (problem.entries[@forced], draft.sung[..])
-  var time_left = draft.time_left - entry.cost, count: Size = 0
+  @force_in(problem, draft, rng.below(problem.entries.size))
+  for _ in 0..min(rng.below(4), @deck.size) {
+    invariant @is_under_way(draft, problem)
 
-  own = draft.find(problem, entry.song) else sung.size
-  if own < sung.size {
-    @drops[0] = sung[own]
-    (time_left, count) = (draft.time_left, 1)
-  }
-
-  var interval_time: Size = 0, forced_at = own
-  if problem.stretches is some(stretches) {
-    @costs.clear()
-    for at in sung { @costs.push(cost_between_ends(problem, at)) }
-    if own == sung.size {
-      forced_at = draft.position_for(@forced)
-      @costs.insert(forced_at, entry.cost)
+    position = @deck.draw(edit rng)
+    if is_required_at(position, draft, problem) {
+      @rekeyed.push(draft.sung[position])
+    } else {
+      @drop(problem, draft, position)
     }
-
-    interval_time = stretches.extra_time(@costs)
   }
 
-  // These are the entries that haven't been drawn, in the order that they're drawn from.
-  spec var kept = if own < sung.size { sung.without(own) } else { sung }
-  at_least = count + rng.below(4)
-  var drawn: Size = count
+  @make_room(problem, draft, edit rng)
+}
+
+inline fn is_required_at(position: Size, draft: Draft, problem: Problem) -> Bool {
+  problem.is_required(problem.entries[draft.sung[position]].song)
+}
+
+// Starts a change that adds this entry, in place of any other that the draft has for its song.
+inline fn Shake.force_in(edit self, problem: Problem, draft: Draft, at: Size) {
+  proved require draft.is_sound(problem)
+  claim @is_under_way(draft, problem)
+
+  entry = problem.entries[at]
+  replaced = draft.find(problem, entry.song)
+  (@forced, @time_left, @drop_count) = (at, draft.time_left - entry.cost, 0)
   @rekeyed.clear()
-  while (drawn < sung.size) & ((drawn < at_least) | (time_left < interval_time)) {
-    invariant count <= @drops.size and kept.size == sung.size - drawn
-    invariant every i, left in kept {
-      if @order.get(i) is some(p) { sung.get(p + Int(p >= own)) == left }
-    }
+  @deck.reset(draft.sung.size, set_aside: replaced)
+  @forecast.reset(problem, draft, added: at)
+  if replaced is some(position) { @drop(problem, draft, position) }
+}
 
-    invariant every j in 0..kept.size {
-      every i in 0..j { kept[i] != kept[j] }
-    }
+inline fn Shake.drop(edit self, problem: Problem, draft: Draft, position: Size) {
+  at = draft.sung[position]
+  @drops[@drop_count] = at
+  @drop_count += 1
+  @time_left += problem.entries[at].cost
+  @forecast.drop(problem, position)
+}
 
-    invariant every left in kept { not @drops[..count].has(left) }
-    invariant are_drops(@drops[..count], entry.song, draft, problem)
-    invariant time_left == draft.time_left + freed_by(@drops[..count], problem) - entry.cost
-    invariant every i, p in @order { p == i or (drawn <= @picks.size and @picks[..drawn].has(i)) }
+// Drops songs until there's time for the forced entry and the intervals, or just required songs are
+// left.
+inline fn Shake.make_room(edit self, problem: Problem, draft: Draft, edit rng: Rng) {
+  proved require draft.is_sound(problem) and @is_under_way(draft, problem)
+  claim if @time_left >= 0 { @suits(draft, problem) }
 
-    pick = rng.below(sung.size - drawn)
-    position = @order[pick]
-    @order[pick] = @order[sung.size - drawn - 1]
-    at = sung[position + Int(position >= own)]
-    if not problem.is_required(problem.entries[at].song) {
-      @drops[count] = at
-      time_left += problem.entries[at].cost
-      count += 1
-      if problem.stretches is some(stretches) {
-        @costs[position + Int(position >= forced_at)] = 0
-        interval_time = stretches.extra_time(@costs)
-      }
-    } else if drawn < at_least {
-      @rekeyed.push(at)
-    }
+  var interval_time = @forecast.interval_time(problem)
+  while @time_left < interval_time and @deck.size > 0 {
+    invariant @is_under_way(draft, problem)
 
-    @picks[drawn] = pick
-    drawn += 1
-    spec kept = kept.swap_removed(pick)
+    position = @deck.draw(edit rng)
+    if is_required_at(position, draft, problem) { continue }
+    @drop(problem, draft, position)
+    interval_time = @forecast.interval_time(problem)
   }
 
-  for pick in @picks[..drawn] { @order[pick] = pick }
-
-  (@time_left, @drop_count) = (time_left - interval_time, count)
+  @time_left -= interval_time
 }
 
 pub fn Shake.apply(self, problem: Problem, edit draft: Draft) {
