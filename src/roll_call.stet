@@ -3,7 +3,7 @@ import masks
 import ./bits { Block, holds }
 import ./line { Line, are_lines, choices }
 import ./lineup { are_called }
-import ./scene { Keys, Scene, has_its_kinds_parts, same_in_lane }
+import ./scene { Keys, Scene, has_its_kinds_parts }
 import ./stage { Member, Stage }
 import ./strain { key_span }
 
@@ -109,14 +109,6 @@ proof fn marks_tell(marks: [u32], choir: Size, lane: Int, scene: Scene) {
 
   claim scene.sings(choir, lane)
     == (choir < marks.size and marks[choir] != 0 and not has_bit(marks[choir], lane))
-
-  prove every s in 0..scene.stage.roster.sections.size {
-    scene.in_lane(lane).is_called(s) == scene.in_lane(0).is_called(s)
-      and scene.in_lane(lane).is_stuck(s)
-        == (scene.in_lane(0).is_called(s) and not scene.can_sing(s, lane))
-  } by {
-    same_in_lane(scene, s, lane)
-  }
 }
 
 // A choir sings if the song calls for any of its sections, and each of those can take a part.

@@ -87,10 +87,6 @@ pub proof fn due_if_choir_sings(scene: Scene, member: Member, parts: [Size]) {
     scene.is_due(member.section, lane) == (parts.size > 0 and scene.sings(member.choir, lane))
       and if scene.is_due(member.section, lane) { scene.can_sing(member.section, lane) }
   } by {
-    prove every part in 0..scene.song.parts.size {
-      scene.is_named(member.section, part) == scene.in_lane(0).is_named(member.section, part)
-    }
-
     prove scene.in_lane(0).is_called(member.section) == (parts.size > 0)
   }
 }

@@ -210,8 +210,6 @@ inline fn try_adding(
     and (optional.is_empty()
       or not problem.has_entry_within(draft.time_left - problem.cost_of_song(song)))
   for at in problem.entries_of(song) {
-    invariant is_restored(draft, old draft)
-
     if is_last_choice and draft.merit_with(problem.entries[at]) <= best.merit { continue }
     draft.add(problem, at)
     try_all(problem, required, songs_that_fit(problem, draft, optional), edit draft, edit best)

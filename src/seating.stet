@@ -176,7 +176,6 @@ pub fn seat(candidates: [Candidate], choices: [Choice], needs: [Singers]) -> Sea
   }
 
   // Sections with a choice go last, and largest first, so that they can even out the parts.
-  spec empty = seating
   var flexible = List<Size>()
   for at, candidate in candidates {
     if candidate.end - candidate.first > 1 {
@@ -188,7 +187,6 @@ pub fn seat(candidates: [Candidate], choices: [Choice], needs: [Singers]) -> Sea
 
   flexible.sort_by_int(at => -candidates[at].singers)
   for turn, at in flexible {
-    invariant seating.follows(empty)
     invariant every c in 0..candidates.size { seating.is_seated(c) or flexible[turn..].has(c) }
 
     seating.seat_on_thinnest_part(at)
